@@ -1,0 +1,39 @@
+# Notes
+
+## Open questions
+The brief leaves these open. Each says what the app does for now.
+
+- **Is a charge time or money?** Time. A project's charge is the overtime minutes that were worked on it. The app holds no rates of pay.
+- **Who approves a lead's own hours on their own project?** A payroll officer, other than that person.
+- **Is a week closed for one engineer, or for the whole firm?** For one engineer, so one slow approval doesn't hold up everyone's pay.
+- **Does an approval come back if a charge rises and then falls again?** No. Every rise needs a new approval, even a rise back to a figure that was once approved.
+- **How is a mistake in a closed week put right?** Outside the app. Nobody can reopen a week, not even an admin.
+
+## Rules that always hold
+A *timesheet* is one engineer's week. A *slice* is the part of it that was worked on one project.
+
+### Counting
+1. Every worked minute counts once, as regular time or as overtime. Nobody's entries overlap.
+2. Minutes count in the order that they were worked, whatever order they were entered in. Those past the week's threshold are overtime.
+3. Each overtime minute is charged to the project on which it was worked.
+
+### Approving
+4. Only the engineer changes or submits their hours.
+5. Only a project's lead approves or returns its slice, and nobody approves their own hours.
+6. A lead approves just the hours and the charge that they were shown.
+7. If a slice's own entries change, it has to be submitted and approved again.
+8. If a correction elsewhere raises a project's charge, its lead must approve again. If the charge stays or falls, the approval stands.
+
+### Closing
+9. Only a payroll officer closes a week, once it's over and every slice of it is approved.
+10. A closed week never changes.
+11. Only a payroll officer sets up projects, the threshold and the time zone.
+
+### Who sees what
+12. An **engineer** sees their own timesheets, and the projects' names and leads. Everyone with an account can keep a timesheet.
+13. A **lead** is whoever a project names. They also see that project's slices, but nothing of an engineer's other projects beyond what the charge itself implies.
+14. A **payroll officer** sees every timesheet, and invites and disables engineers. An **admin** is a payroll officer who also gives out roles.
+15. Anyone else sees only the sign-in form. People join by invitation.
+
+## Other rules
+- A week runs from Monday to Sunday.
