@@ -37,3 +37,4 @@ A *timesheet* is one engineer's week. A *slice* is the part of it that was worke
 
 ## Other rules
 - A week runs from Monday to Sunday.
+- Each project has a name and a code that no other has. Its code never changes, and it's archived rather than removed. A new name shows in closed weeks too.

@@ -1,0 +1,98 @@
+// The dialogs in which payroll adds a project and changes one.
+import editing { Draft }
+import text_search
+import widgets/combobox { Option }
+import widgets/dialog { Dialog }
+import ../../src/people { Person }
+import ../../src/projects { ListedProject }
+import ./layout { Field }
+
+pub view NewProjectDialog(on.close) {
+  live everyone = Server.people.list()
+  var search = ""
+
+  <Dialog aria-label="New project" on.close={on.close()}>
+    <form
+      on.submit={
+        _ = await Server.projects.add(form)
+        on.close()
+      }
+    >
+      <h2>"New project"</h2>
+      <Field label="Name" name="name" required autocomplete="off" autofocus/>
+      <div>
+        <label>
+          "Code"
+          <input name="code" aria-label="Code" required autocomplete="off"/>
+          <small>"The code that your accounts use. It can't be changed later."</small>
+        </label>
+      </div>
+      <div>
+        <label>
+          "Lead"
+          <combobox.SearchableSelect
+            name="lead_id"
+            options={lead_options(@everyone, @search)}
+            on.search={@search = value}
+            required
+          />
+        </label>
+      </div>
+      <footer>
+        <button type="button" on.click={on.close()}>"Cancel"</button>
+        <button class="primary">"Add project"</button>
+      </footer>
+    </form>
+  </Dialog>
+}
+
+pub view ProjectEditor(project: ListedProject, on.close) {
+  live everyone = Server.people.list()
+  live saved_lead = project.details.lead_id.map(id => Option { value: id, label: project.lead })
+  var draft = Draft.of(project.details)
+  var search = ""
+
+  <Dialog aria-label="Edit project" on.close={on.close()}>
+    <form
+      edits={edit @draft}
+      key={project.label.id}
+      on.submit={
+        await Server.projects.update(project.label.id, form)
+        on.close()
+      }
+    >
+      <h2>"Edit {project.label.code}"</h2>
+      <Field label="Name" value={edit @draft.name} required autocomplete="off"/>
+      <div>
+        <label>
+          "Lead"
+          <combobox.SelectField
+            value={edit @draft.lead_id}
+            saved={@saved_lead}
+            options={lead_options(@everyone, @search)}
+            on.search={@search = value}
+            required
+          />
+        </label>
+      </div>
+      <label>
+        <input type="checkbox" checked={edit @draft.is_archived}/>
+        "Archived, so that it takes no new weeks"
+      </label>
+      <footer>
+        <button type="button" on.click={on.close()}>"Cancel"</button>
+        <button class="primary">"Save"</button>
+      </footer>
+    </form>
+  </Dialog>
+}
+
+// A label has an address too if two people share the name.
+fn lead_options(everyone: List<Person>?, search: Str) -> List<Option>? {
+  active = (try everyone).filter(person => not person.is_disabled)
+  active.filter(person => text_search.contains(person.name, search)).map(person => {
+    is_shared = active.count(other => other.name == person.name) > 1
+    label = if is_shared { "{person.name} ({person.email})" } else { person.name }
+    Option { value: person.id, label }
+  })
+}
