@@ -1,0 +1,42 @@
+// One stretch of work on one project, within one day.
+
+pub const minutes_per_day = 1440
+
+pub type Day = Int where 0 <= it <= 6                      // Monday is 0.
+pub type ClockTime = Int where 0 <= it <= minutes_per_day  // minutes since midnight
+pub type Length = Int where 1 <= it <= 2 * minutes_per_day
+pub type Note = Text where it.char_count() <= 200, "Keep the note to 200 characters."
+
+// `minutes` is the time that really passed. That isn't `stop - start` if the clocks changed.
+pub data Entry {
+  id: Text,
+  project_id: Text,
+  day: Day,
+  start: ClockTime,
+  stop: ClockTime,
+  minutes: Length,
+  note: Note = "",
+} where start < stop
+
+pub fn Entry.ends_before(self, other: Entry) -> Bool {
+  claim result == (@day * 1440 + @stop <= other.day * 1440 + other.start)
+
+  @day < other.day or (@day == other.day and @stop <= other.start)
+}
+
+pub fn Entry.overlaps(self, other: Entry) -> Bool {
+  not @ends_before(other) and not other.ends_before(self)
+}
+
+// Whether these are in the order that they were worked, with no minute in two of them.
+pub fn are_in_order(entries: [Entry]) -> Bool {
+  claim result == every i in 1..entries.size { entries[i - 1].ends_before(entries[i]) }
+
+  for i in 1..entries.size {
+    if not entries[i - 1].ends_before(entries[i]) { return false }
+  }
+
+  true
+}
+
+pub fn total_minutes(entries: [Entry]) -> Int { entries.sum(entry => entry.minutes) }
