@@ -1,0 +1,23 @@
+// The record of who submitted, approved, returned and closed a timesheet.
+
+// Who is making a change, and when.
+pub data Stamp { user_id: Text, at: Moment }
+
+pub type Step =
+  | submitted
+  | edited  // after it had been submitted
+  | approved(charge: Int)
+  | raised(charge: Int)
+  | returned(reason: Text)
+  | closed
+
+// `project_id` is none for a step that covers the whole week.
+pub data Event { stamp: Stamp, project_id: Text?, step: Step }
+
+// Nobody can fill the server by editing and submitting one week over and over.
+const max_events = 500
+
+pub fn record(edit events: List<Event>, stamp: Stamp, project_id: Str?, step: Step) {
+  if events.size >= max_events { _ = events.remove(0) }
+  events.push(Event { stamp, project_id: project_id.map(id => Text(id)), step })
+}

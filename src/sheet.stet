@@ -1,0 +1,125 @@
+// One engineer's week, and what can happen to it. Who may do each thing is up to access.stet.
+import calls
+import ./entry { Entry }
+import ./history { Event, Stamp }
+import ./overtime { Counted, Threshold }
+import ./review { Effect, Reason, Review }
+
+pub type Entries = List<Entry> where entry.are_in_order(it)
+
+// Overtime isn't saved. It's worked out from the entries and the threshold, so it can't go stale.
+pub data Sheet {
+  threshold: Threshold,
+  entries: Entries = [],
+  reviews: Map<Text, Review> = Map(),  // by project id
+  is_closed: Bool = false,
+  events: List<Event> = [],
+}
+
+// ## Reading
+
+// The projects that were worked on, in the order that each was begun.
+pub fn Sheet.project_ids(self) -> List<Text> {
+  var ids = List<Text>()
+  for it in @entries {
+    if not ids.has(it.project_id) { ids.push(it.project_id) }
+  }
+
+  ids
+}
+
+pub fn Sheet.entries_on(self, project_id: Str) -> List<Entry> {
+  @entries.filter(it => it.project_id == project_id)
+}
+
+pub fn Sheet.counted(self) -> List<Counted> { overtime.count(@entries, @threshold) }
+
+pub fn Sheet.charge(self, project_id: Str) -> Int {
+  overtime.charge(@entries, @threshold, project_id)
+}
+
+pub fn Sheet.review(self, project_id: Str) -> Review { @reviews.get(project_id) else :draft }
+
+pub fn Sheet.is_fully_approved(self) -> Bool {
+  not @entries.is_empty() and @entries.all(it => @review(it.project_id) is :approved(_))
+}
+
+// ## Correcting
+
+pub fn Sheet.check_open(self) {
+  if @is_closed {
+    fail calls.invalid("Payroll has closed that week, so it can't be changed.")
+  }
+}
+
+// Every change to the entries or the threshold goes through here, which ends the approvals that no
+// longer hold.
+pub fn Sheet.revised(self, entries: Entries, threshold: Threshold, stamp: Stamp) -> Sheet {
+  @check_open()
+  corrected = Sheet { threshold, entries }
+  var reviews = Map<Text, Review>(), events = copy @events
+  for project_id, previous in @reviews {
+    current = previous.after(effect_on(project_id, self, corrected))
+    reviews[project_id] = current
+    if current == previous { continue }
+    step: history.Step = if current is :draft {
+      :edited
+    } else {
+      :raised(corrected.charge(project_id))
+    }
+
+    history.record(edit events, stamp, project_id, step)
+  }
+
+  Sheet { threshold, entries, reviews, events }
+}
+
+fn effect_on(project_id: Str, before: Sheet, after: Sheet) -> Effect {
+  if after.entries_on(project_id) != before.entries_on(project_id) { return :entries_changed }
+  if after.charge(project_id) > before.charge(project_id) { :charge_rose } else { :harmless }
+}
+
+// ## Approving and closing
+
+// Sends the slices that are drafts or were returned to their leads.
+pub fn Sheet.submit(edit self, stamp: Stamp) {
+  @check_open()
+  unsent = @project_ids().filter(id => @review(id).waits_for_engineer())
+  if unsent.is_empty() {
+    fail calls.invalid("There's nothing new to submit for that week.")
+  }
+
+  for project_id in unsent {
+    @reviews[project_id] = :submitted
+    history.record(edit @events, stamp, project_id, :submitted)
+  }
+}
+
+pub type Verdict = approve | send_back(reason: Reason)
+
+pub fn Sheet.decide(edit self, project_id: Str, verdict: Verdict, stamp: Stamp) {
+  @check_open()
+  match (@review(project_id), verdict) {
+    (:draft | :returned(_), _) => fail calls.invalid("Those hours haven't been submitted yet.")
+    (:approved(_), :approve) => fail calls.invalid("Those hours have already been approved.")
+    (_, :approve) => {
+      charge = @charge(project_id)
+      @reviews[project_id] = :approved(charge)
+      history.record(edit @events, stamp, project_id, :approved(charge))
+    }
+    (_, :send_back(reason)) => {
+      @reviews[project_id] = :returned(reason)
+      history.record(edit @events, stamp, project_id, :returned(reason))
+    }
+  }
+}
+
+pub fn Sheet.close(edit self, stamp: Stamp) {
+  @check_open()
+  if not @is_fully_approved() {
+    fail calls.invalid("A week can't be closed until all of its hours are approved.")
+  }
+
+  @is_closed = true
+  history.record(edit @events, stamp, none, :closed)
+}

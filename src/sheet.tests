@@ -1,0 +1,84 @@
+import ./entry { worked }
+
+pub const stamp = Stamp { user_id: "someone", at: Moment.epoch() }
+
+// The threshold is 10 hours. Monday's 8 are on the bridge, so 2 of the tunnel's 4 are overtime.
+pub fn submitted_sheet() -> Sheet {
+  var sheet = Sheet {
+    threshold: 600,
+    entries: [worked("bridge", 0, 9, 17), worked("tunnel", 1, 9, 13)],
+  }
+
+  sheet.submit(stamp)
+  sheet
+}
+
+pub fn approved_sheet() -> Sheet {
+  var sheet = submitted_sheet()
+  for id in ["bridge", "tunnel"] { sheet.decide(id, :approve, stamp) }
+  sheet
+}
+
+fn with_monday_until(sheet: Sheet, hour: Int) -> Sheet {
+  sheet.revised([worked("bridge", 0, 9, hour), worked("tunnel", 1, 9, 13)], 600, stamp)
+}
+
+test "a longer Monday raises the tunnel's charge, which has to be approved again" {
+  var sheet = with_monday_until(approved_sheet(), 18)
+  expect sheet.review("bridge") == :draft and sheet.review("tunnel") == :raised(120)
+  expect sheet.events[4..].map(it => it.step) == [:edited, :raised(180)]
+  sheet.submit(stamp)
+  sheet.decide("bridge", :approve, stamp)
+  expect sheet.close(stamp) fails _
+  sheet.decide("tunnel", :approve, stamp)
+  expect sheet.review("tunnel") == :approved(180)
+  sheet.close(stamp)
+}
+
+test "an approval stands if the charge falls, but not if it then rises to where it was" {
+  shorter = with_monday_until(approved_sheet(), 16)
+  expect shorter.charge("tunnel") == 60 and shorter.review("tunnel") == :approved(120)
+  expect with_monday_until(shorter, 17).review("tunnel") == :raised(120)
+}
+
+test "undoing a correction doesn't bring an approval back" {
+  undone = with_monday_until(with_monday_until(approved_sheet(), 18), 17)
+  expect undone.review("bridge") == :draft and undone.review("tunnel") == :raised(120)
+}
+
+test "saving the same entries, or later work on another project, disturbs nobody" {
+  sheet = approved_sheet()
+  expect with_monday_until(sheet, 17) == sheet
+  longer = sheet.revised(sheet.entries + [worked("dam", 4, 9, 17)], 600, stamp)
+  expect longer.reviews == sheet.reviews and not longer.is_fully_approved()
+}
+
+test "a lower threshold only ends the approvals whose charge it raises" {
+  sheet = approved_sheet()
+  lowered = sheet.revised(sheet.entries, 480, stamp)
+  expect lowered.review("bridge") == :approved(0) and lowered.review("tunnel") == :raised(120)
+}
+
+test "a returned slice keeps its reason, and can't be approved, until it's submitted again" {
+  var sheet = approved_sheet()
+  sheet.decide("bridge", :send_back("You left at four."), stamp)
+  sheet = with_monday_until(sheet, 16)
+  expect sheet.review("bridge") == :returned("You left at four.")
+  expect sheet.decide("bridge", :approve, stamp) fails _
+  sheet.submit(stamp)
+  expect sheet.review("bridge") == :submitted and sheet.review("tunnel") == :approved(120)
+}
+
+test "an empty week can't be submitted or closed" {
+  var sheet = Sheet { threshold: 600 }
+  expect sheet.submit(stamp) fails _
+  expect sheet.close(stamp) fails _
+}
+
+test "a closed week refuses everything" {
+  var sheet = approved_sheet()
+  sheet.close(stamp)
+  expect with_monday_until(sheet, 16) fails _
+  expect sheet.decide("bridge", :send_back("Too late."), stamp) fails _
+  expect sheet.close(stamp) fails _
+}
