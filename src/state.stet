@@ -1,9 +1,14 @@
 // What the server saves. Rows are held in memory, and each change is synced to a log on disk before
 // the reply is sent.
+import time { Date }
 import server/members
+import server/private_rows { Private }
 import server/saved_state
 import server/store
+import ./overtime { Threshold }
 import ./roles { Role }
+import ./sheet { Sheet }
+import ./sheet_rules
 
 // A form shows the message that follows each `where`.
 pub type UserName = Text
@@ -27,10 +32,33 @@ pub data Project {
   is_archived: Bool = false,
 }
 
+// A week's Monday, and the engineer's id.
+pub type SheetKey = (Date, Text)
+
+pub data SheetIndexes {
+  open: store.Index<Text>,     // the engineer, until the week is closed
+  project: store.Index<Text>,  // each project that was worked on
+  waiting: store.Index<Text>,  // each project whose slice waits for its lead
+}
+
+pub SheetIndexes is store.Indexes<SheetKey, Private<Sheet>> {
+  fn add_keys(edit self, key: SheetKey, stored: Private<Sheet>) {
+    saved = stored.read_for_index(@open)
+    if not saved.is_closed { @open.add(key.1) }
+    for project_id in saved.project_ids() {
+      @project.add(project_id)
+      if saved.review(project_id).waits_for_lead() { @waiting.add(project_id) }
+    }
+  }
+}
+
+pub const usual_threshold: Threshold = 40 * 60
+
 pub type State {
   // By user id. Show these to others, and not email addresses.
   pub names: store.Table<Text, UserName> = store.Table(),
   pub projects: store.Table<Text, Project> = store.Table(),  // by id
+  pub sheets: store.Table<SheetKey, Private<Sheet>, store.InMemory, SheetIndexes> = store.Table(),
 }
 
 pub State is store.Tables
@@ -54,7 +82,7 @@ pub State is saved_state.Stored {
   // This runs after every change, whichever mutation made it. If a rule is broken, nothing is
   // saved.
   fn rules(before: State, after: State, edit tx: saved_state.Tx) {
-    State { names, projects } = after
+    State { names, projects, sheets } = after
     is_payroll = roles.is_payroll(tx.role)
 
     only_own_name = names.all_changes(before.names, (member_id, _, _) => member_id == tx.user_id)
@@ -69,5 +97,47 @@ pub State is saved_state.Stored {
     })
 
     tx.guard_rule("a project is never removed, and keeps its code", projects_last)
+
+    closed_stays = sheets.all_old_rows(before.sheets, stored => not opened(stored).is_closed)
+    tx.guard_rule("a closed week never changes", closed_stays)
+
+    only_own_hours = sheets.all_changes(before.sheets, (key, old_row, new_row) => {
+      (was, now) = (opened(old_row), opened(new_row))
+      key.1 == tx.user_id
+        or (now.entries == was.entries
+          and sheet_rules.all_new_reviews(was, now, (_, review) => review is not :submitted))
+    })
+
+    tx.guard_rule("only the engineer changes or submits their hours", only_own_hours)
+
+    only_approvers = sheets.all_changes(before.sheets, (key, old_row, new_row) => {
+      sheet_rules.all_new_reviews(opened(old_row), opened(new_row), (project_id, review) => {
+        if review is not :approved(_) | :returned(_) { return true }
+        project = before.projects.get(project_id) else return false
+        key.1 != tx.user_id
+          and (project.lead_id == tx.user_id or (project.lead_id == key.1 and is_payroll))
+      })
+    })
+
+    tx.guard_rule("only its lead decides on a slice, and never on their own", only_approvers)
+
+    approvals_hold = sheets.all_changes(before.sheets, (_, old_row, new_row) => {
+      sheet_rules.approvals_hold(opened(old_row), opened(new_row))
+    })
+
+    tx.guard_rule("an approval ends if its entries change or its charge rises", approvals_hold)
+
+    closed_properly = sheets.all_changes(before.sheets, (_, _, new_row) => {
+      now = opened(new_row)
+      not now.is_closed or (is_payroll and now.is_fully_approved())
+    })
+
+    tx.guard_rule("only payroll closes a week, and only a fully approved one", closed_properly)
   }
+}
+
+// The rules look inside everyone's sheets, and count a missing one as blank. This mustn't be `pub`.
+fn opened(row: Private<Sheet>?) -> Sheet {
+  stored = row else return Sheet { threshold: usual_threshold }
+  stored.read(private_rows.read_as(stored.owner)) else panic("that's its owner")
 }

@@ -1,5 +1,9 @@
 // These tests break each rule in `State.rules` on purpose. The mutations never do, so nothing else
 // would notice if a rule were weakened or removed.
+import ./entry { worked }
+import ./review { Review }
+import ./sheet { approved_sheet, stamp, submitted_sheet }
+import ./shift { on_date }
 
 const bridge = Project { code: "BR-1", name: "Bridge", lead_id: "lena", color: 1 }
 
@@ -38,4 +42,75 @@ test "a project is never removed, and keeps its code" {
   recoded = Project { ..bridge, code: "BR-2" }
   expect broken_rule(sample(), "pat", db => db.projects.remove("bridge")) == rule
   expect broken_rule(sample(), "pat", db => db.projects.put("bridge", recoded)) == rule
+}
+
+// Returns the rule that stops `user_id` from replacing a sheet, or from removing it.
+fn rule_against(user_id: Str, before: Sheet, after: Sheet?, engineer: Str = "ann") -> Text? {
+  key = (on_date("2027-02-22"), Text(engineer))
+  var db = sample()
+  db.sheets.put(key, Private(engineer, before))
+  broken_rule(db, user_id, changed => {
+    if after is some(kept) {
+      changed.sheets.put(key, Private(engineer, kept))
+    } else {
+      changed.sheets.remove(key)
+    }
+  })
+}
+
+fn with_bridge(sheet: Sheet, review: Review) -> Sheet {
+  var changed = copy sheet
+  changed.reviews["bridge"] = review
+  changed
+}
+
+test "a closed week never changes" {
+  closed = Sheet { ..approved_sheet(), is_closed: true }
+  after: Sheet? = each(none, some(approved_sheet()), some(Sheet { ..closed, threshold: 601 }))
+  expect rule_against(each("ann", "pat"), closed, after) == "a closed week never changes"
+}
+
+test "only the engineer changes or submits their hours" {
+  draft = Sheet { threshold: 600, entries: [worked("bridge", 0, 9, 17)] }
+  after: Sheet? = each(none, some(Sheet { threshold: 600 }), some(with_bridge(draft, :submitted)))
+  expect rule_against("ann", draft, after) is none
+  expect rule_against(each("lena", "pat"), draft, after)
+    == "only the engineer changes or submits their hours"
+}
+
+test "only its lead decides on a slice, and payroll stands in for the lead's own" {
+  rule = "only its lead decides on a slice, and never on their own"
+  before = submitted_sheet()
+  after = with_bridge(before, each(Review.approved(0), Review.returned("No.")))
+  expect rule_against("lena", before, after) is none
+  expect rule_against(each("ann", "theo", "pat"), before, after) == rule
+  expect rule_against("pat", before, after, engineer: "lena") is none
+  expect rule_against(each("lena", "theo"), before, after, engineer: "lena") == rule
+}
+
+test "an approval ends if its entries change or its charge rises" {
+  rule = "an approval ends if its entries change or its charge rises"
+  before = approved_sheet()
+  tunnel = worked("tunnel", 1, 9, 13)
+  moved = Sheet { ..before, entries: [worked("bridge", 0, 8, 16), tunnel] }
+  longer = Sheet { ..before, entries: [worked("bridge", 0, 9, 18), tunnel] }
+  expect rule_against("ann", before, moved) == rule
+  expect rule_against("ann", before, with_bridge(moved, :draft)) is none
+  expect rule_against("ann", before, with_bridge(longer, :draft)) == rule
+  expect rule_against("ann", before, before.revised(longer.entries, 600, stamp)) is none
+  expect rule_against("pat", before, Sheet { ..before, threshold: 599 }) == rule
+
+  // Nor can a lead approve a draft, or some other charge than the real one.
+  expect rule_against("lena", with_bridge(before, :draft), before) == rule
+  expect rule_against("lena", submitted_sheet(), with_bridge(submitted_sheet(), :approved(9)))
+    == rule
+}
+
+test "only payroll closes a week, and only a fully approved one" {
+  rule = "only payroll closes a week, and only a fully approved one"
+  ready = approved_sheet()
+  expect rule_against("pat", ready, Sheet { ..ready, is_closed: true }) is none
+  expect rule_against(each("ann", "lena"), ready, Sheet { ..ready, is_closed: true }) == rule
+  unready = with_bridge(ready, each(Review.draft, Review.submitted, Review.raised(0)))
+  expect rule_against("pat", unready, Sheet { ..unready, is_closed: true }) == rule
 }
