@@ -3,6 +3,9 @@ import server/scenarios { anonymous }
 import server/two_worlds
 import ./account { signed_in }
 import ./main { play }
+import ./my_week
+import ./office { last_week, submit_week }
+import ./shift { on_date, shift_on }
 import ./people { invited }
 import ./projects
 
@@ -42,7 +45,10 @@ const only_for_admins = """
 fn set_up_users(name: Str) -> Customer {
   ((user, user_id), (signed_out, _)) = (invited(name), invited("old-{name}"))
   admin = signed_in("admin")
-  _ = admin.send(Server.projects.add(name, "Project {name}", user_id))
+  project = admin.send(Server.projects.add(name, "Project {name}", user_id))
+  user.send(Server.my_week.add(shift_on("2027-02-22", "09:00-17:00", project, "Note of {name}")))
+  user.send(Server.my_week.copy_day(last_week, on_date("2027-03-01")))
+  submit_week(user)
   expect signed_out.post("/_calls/sign_out", "").status() == 204
   ((clerk, _), (leaver, leaver_id)) =
     (invited("clerk-{name}", :payroll), invited("left-{name}", :payroll))

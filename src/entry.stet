@@ -40,3 +40,12 @@ pub fn are_in_order(entries: [Entry]) -> Bool {
 }
 
 pub fn total_minutes(entries: [Entry]) -> Int { entries.sum(entry => entry.minutes) }
+
+const day_names = ["Monday", "Tuesday", "Wednesday", "Thursday", "Friday", "Saturday", "Sunday"]
+
+// As in "from 09:00 to 12:30 on Monday".
+pub fn Entry.when(self) -> Text {
+  "from {clock(@start)} to {clock(@stop)} on {day_names[@day]}"
+}
+
+fn clock(minute: ClockTime) -> Text { "{(minute / 60).zero_pad(2)}:{(minute % 60).zero_pad(2)}" }

@@ -5,6 +5,8 @@ import ./history { Event, Stamp }
 import ./overtime { Counted, Threshold }
 import ./review { Effect, Reason, Review }
 
+const max_entries = 300
+
 pub type Entries = List<Entry> where entry.are_in_order(it)
 
 // Overtime isn't saved. It's worked out from the entries and the threshold, so it can't go stale.
@@ -28,6 +30,8 @@ pub fn Sheet.project_ids(self) -> List<Text> {
   ids
 }
 
+pub fn Sheet.entry(self, id: Str) -> Entry? { @entries.first_where(it => it.id == id) }
+
 pub fn Sheet.entries_on(self, project_id: Str) -> List<Entry> {
   @entries.filter(it => it.project_id == project_id)
 }
@@ -50,6 +54,30 @@ pub fn Sheet.check_open(self) {
   if @is_closed {
     fail calls.invalid("Payroll has closed that week, so it can't be changed.")
   }
+}
+
+// Each of `added` replaces the entry that has its id, if there is one.
+pub fn Sheet.including(self, added: [Entry], stamp: Stamp) -> Sheet {
+  @check_open()
+  var entries = @entries.filter(it => not added.any(new => new.id == it.id))
+  for new in added {
+    if entries.first_where(it => it.overlaps(new)) is some(clash) {
+      fail calls.invalid("That overlaps your entry {clash.when()}.")
+    }
+
+    entries.push(new)
+  }
+
+  if entries.size > max_entries {
+    fail calls.invalid("A week can't have over {max_entries} entries.")
+  }
+
+  entries.sort_by(it => (it.day, it.start))
+  @revised(entries, @threshold, stamp)
+}
+
+pub fn Sheet.without(self, id: Str, stamp: Stamp) -> Sheet {
+  @revised(@entries.filter(it => it.id != id), @threshold, stamp)
 }
 
 // Every change to the entries or the threshold goes through here, which ends the approvals that no

@@ -59,6 +59,8 @@ pub type State {
   pub names: store.Table<Text, UserName> = store.Table(),
   pub projects: store.Table<Text, Project> = store.Table(),  // by id
   pub sheets: store.Table<SheetKey, Private<Sheet>, store.InMemory, SheetIndexes> = store.Table(),
+  pub thresholds: store.Table<Date, Threshold> = store.Table(),  // by the first week that has each
+  pub time_zone: Text = "UTC",
 }
 
 pub State is store.Tables
@@ -82,7 +84,7 @@ pub State is saved_state.Stored {
   // This runs after every change, whichever mutation made it. If a rule is broken, nothing is
   // saved.
   fn rules(before: State, after: State, edit tx: saved_state.Tx) {
-    State { names, projects, sheets } = after
+    State { names, projects, sheets, thresholds, time_zone } = after
     is_payroll = roles.is_payroll(tx.role)
 
     only_own_name = names.all_changes(before.names, (member_id, _, _) => member_id == tx.user_id)
@@ -90,6 +92,10 @@ pub State is saved_state.Stored {
 
     same_projects = projects.all_changes(before.projects, (_, _, _) => false)
     tx.guard_rule("only payroll sets up projects", same_projects or is_payroll)
+
+    same_settings = time_zone == before.time_zone
+      and thresholds.all_changes(before.thresholds, (_, _, _) => false)
+    tx.guard_rule("only payroll sets the threshold and the time zone", same_settings or is_payroll)
 
     // A closed week names its projects, and an export knows them by their codes.
     projects_last = projects.all_changes(before.projects, (_, old_project, new_project) => {

@@ -37,6 +37,12 @@ test "only payroll sets up projects" {
     == "only payroll sets up projects"
 }
 
+test "only payroll sets the threshold and the time zone" {
+  rule = "only payroll sets the threshold and the time zone"
+  expect broken_rule(sample(), "ann", db => db.time_zone = "Asia/Tokyo") == rule
+  expect broken_rule(sample(), "ann", db => db.thresholds.put(on_date("2027-02-22"), 60)) == rule
+}
+
 test "a project is never removed, and keeps its code" {
   rule = "a project is never removed, and keeps its code"
   recoded = Project { ..bridge, code: "BR-2" }

@@ -1,0 +1,109 @@
+// What an engineer does with their own weeks. Any date in a week stands for that week.
+import calls { Edit, Seen }
+import time { Date }
+import server/backend { Now, Tx, User }
+import ./access
+import ./calendar
+import ./firm
+import ./history { Stamp }
+import ./sheet { Sheet }
+import ./shift { Piece, Shift }
+import ./state { State }
+import ./timesheet { Timesheet }
+
+// With no date, it shows this week.
+export query show(user: User, db: State, now: Now, date: Date?) -> Timesheet {
+  today = firm.today(db, now)
+  week = calendar.week_of(date else today)
+  Timesheet(db, (week, user.id), access.own_sheet(db, user, week), today)
+}
+
+export mutation add(user: User, edit db: State, edit tx: Tx, shift: Shift) {
+  pieces = shift.pieces(firm.time_zone(db), tx.new_id(), tx.new_id())
+  save_pieces(edit db, user, tx.now, pieces)
+}
+
+export mutation update(
+  user: User,
+  edit db: State,
+  edit tx: Tx,
+  date: Date,
+  id: Text,
+  change: Edit<Shift>,
+) -> Shift {
+  week = calendar.week_of(date)
+  saved = access.own_sheet(db, user, week).entry(id)
+    else fail calls.not_found("That entry has been deleted.")
+  pieces = change.over(Shift(week, saved)).pieces(firm.time_zone(db), id, tx.new_id())
+  if pieces[0].week != week {
+    fail calls.invalid("An entry can't be moved to another week.")
+  }
+
+  save_pieces(edit db, user, tx.now, pieces)
+  Shift(week, pieces[0].entry)
+}
+
+export mutation delete(user: User, edit db: State, edit tx: Tx, id: Text, seen: Seen<Shift>) {
+  week = calendar.week_of(seen.value.date)
+  own = access.own_sheet(db, user, week)
+  saved = own.entry(id) else return
+  seen.check_unchanged(Shift(week, saved))
+  access.save_own_sheet(edit db, user, week, own.without(id, Stamp {
+    user_id: user.id,
+    at: tx.now,
+  }))
+}
+
+// Repeats one day's times and projects on another, without the notes.
+export mutation copy_day(user: User, edit db: State, edit tx: Tx, source: Date, target: Date) {
+  (week, firm_zone) = (calendar.week_of(source), firm.time_zone(db))
+  var pieces = List<Piece>()
+  for saved in access.own_sheet(db, user, week).entries {
+    if saved.day != calendar.day_of(source) { continue }
+    repeated = Shift { ..Shift(week, saved), date: target, note: "" }
+    pieces.append(repeated.pieces(firm_zone, tx.new_id(), tx.new_id()))
+  }
+
+  if pieces.is_empty() { fail calls.invalid("That day has no time to copy.") }
+  save_pieces(edit db, user, tx.now, pieces)
+}
+
+export mutation submit(
+  user: User,
+  edit db: State,
+  edit tx: Tx,
+  date: Date,
+  seen: Seen<List<Shift>>,
+) {
+  week = calendar.week_of(date)
+  var own = access.own_sheet(db, user, week)
+  seen.check_unchanged(own.entries.map(saved => Shift(week, saved)))
+  own.submit(Stamp { user_id: user.id, at: tx.now })
+  access.save_own_sheet(edit db, user, week, own)
+}
+
+// Each week is revised once, so that a charge can't dip and then seem to rise within one save.
+fn save_pieces(edit db: State, user: User, now: Moment, pieces: [Piece]) {
+  today = firm.today(db, now)
+  if pieces.any(it => calendar.days_after(it.week, it.entry.day) > today) {
+    fail calls.invalid("You can't enter time for a day that hasn't begun.")
+  }
+
+  for week in Set.of(pieces.map(it => it.week)) {
+    own = access.own_sheet(db, user, week)
+    added = pieces.filter(it => it.week == week).map(it => it.entry)
+    for it in added { check_takes_time(db, own, it.project_id) }
+    access.save_own_sheet(edit db, user, week, own.including(added, Stamp {
+      user_id: user.id,
+      at: now,
+    }))
+  }
+}
+
+// A week that already has an archived project can still be corrected.
+fn check_takes_time(db: State, own: Sheet, project_id: Str) {
+  project = access.project(db, project_id)
+  if project.is_archived and not own.project_ids().has(project_id) {
+    fail calls.invalid("{project.name} has been archived.", field: "project_id")
+  }
+}

@@ -1,0 +1,63 @@
+// The firm that most scenes share. They begin on Monday 2027-03-01, so last week is over.
+import calls { Edit, Seen }
+import time { Date }
+import server/scenarios { TestClient }
+import ./my_week
+import ./people { invited }
+import ./projects
+import ./shift { Shift, on_date, shift_on }
+import ./timesheet { Timesheet }
+
+pub const last_week: Date = on_date("2027-02-22")
+
+// Ann is an engineer. Lena leads the bridge, Theo leads the tunnel, and Pat is in payroll.
+pub data Office {
+  ann: TestClient,
+  lena: TestClient,
+  theo: TestClient,
+  pat: TestClient,
+  ann_id: Text,
+  lena_id: Text,
+  theo_id: Text,
+  bridge: Text,
+  tunnel: Text,
+}
+
+pub fn Office.new() -> Office {
+  ((ann, ann_id), (lena, lena_id)) = (invited("Ann"), invited("Lena"))
+  ((theo, theo_id), (pat, _)) = (invited("Theo"), invited("Pat", :payroll))
+  bridge = pat.send(Server.projects.add("BR-1", "Bridge", lena_id))
+  tunnel = pat.send(Server.projects.add("TU-1", "Tunnel", theo_id))
+  Office { ann, lena, theo, pat, ann_id, lena_id, theo_id, bridge, tunnel }
+}
+
+// Ann works 43h 30m, and enters it out of order. She reaches 40 hours at noon on Friday. So the
+// bridge has 18h of regular time and 1h 30m of overtime, and the tunnel has 22h and 2h.
+pub fn Office.work_last_week(self) {
+  @ann.send(Server.my_week.add(shift_on("2027-02-26", "15:00-16:30", @bridge, "Load test")))
+  @ann.send(Server.my_week.add(shift_on("2027-02-26", "08:00-14:00", @tunnel, "Survey")))
+  for (date, project) in [
+    ("2027-02-25", @tunnel),
+    ("2027-02-22", @bridge),
+    ("2027-02-24", @tunnel),
+    ("2027-02-23", @bridge),
+  ] {
+    @ann.send(Server.my_week.add(shift_on(date, "08:00-17:00", project)))
+  }
+}
+
+// Changes the times of Ann's Monday on the bridge.
+pub fn Office.correct_monday(self, times: Str) {
+  monday = copy week_of(@ann).entries[0]
+  change = Edit.of(monday.shift, shift_on("2027-02-22", times, @bridge))
+  _ = @ann.send(Server.my_week.update(last_week, monday.id, change))
+}
+
+pub fn week_of(engineer: TestClient, week: Date = last_week) -> Timesheet {
+  engineer.send(Server.my_week.show(week))
+}
+
+pub fn submit_week(engineer: TestClient, week: Date = last_week) {
+  shifts = week_of(engineer, week).entries.map(it => it.shift)
+  engineer.send(Server.my_week.submit(week, Seen.of(shifts)))
+}

@@ -1,0 +1,106 @@
+// A whole week as it's shown to its engineer, and to payroll.
+import time { Date }
+import ./access
+import ./account
+import ./entry
+import ./history { Step }
+import ./overtime { Counted }
+import ./projects { ProjectLabel }
+import ./review { Review }
+import ./sheet { Sheet }
+import ./shift { Shift }
+import ./state { SheetKey, State }
+
+pub type Status = blank | draft | returned | waiting | approved | closed
+
+// `from` and `to` are in minutes since midnight.
+pub data ShownEntry {
+  key id: Text,
+  project: ProjectLabel,
+  shift: Shift,
+  from: Int,
+  to: Int,
+  regular: Int,
+  overtime: Int,
+}
+
+// `lead` is none if the engineer leads the project, so that payroll approves it.
+pub data SliceTotal {
+  project: ProjectLabel,
+  lead: Text?,
+  regular: Int,
+  charge: Int,
+  review: Review,
+}
+
+pub data ShownEvent { at: Moment, person: Text, project: Text?, step: Step }
+
+pub data Timesheet {
+  week: Date,
+  today: Date,
+  engineer: Text,
+  status: Status,
+  threshold: Int,
+  entries: List<ShownEntry>,
+  slices: List<SliceTotal>,
+  events: List<ShownEvent>,
+}
+
+pub fn Timesheet.new(db: State, key: SheetKey, saved: Sheet, today: Date) -> Timesheet {
+  (week, engineer_id) = key
+  Timesheet {
+    week,
+    today,
+    engineer: account.name_of(db, engineer_id),
+    status: status_of(saved),
+    threshold: saved.threshold,
+    entries: saved.counted().map(it => ShownEntry(db, week, it)),
+    slices: slice_totals(db, engineer_id, saved),
+    events: saved.events.map(event => ShownEvent(db, event)),
+  }
+}
+
+// A week has the status of the slice that has furthest to go.
+pub fn status_of(saved: Sheet) -> Status {
+  if saved.is_closed { return :closed }
+  reviews = saved.project_ids().map(id => saved.review(id))
+  if reviews.is_empty() { return :blank }
+  if reviews.any(it => it is :returned(_)) { return :returned }
+  if reviews.has(:draft) { return :draft }
+  if saved.is_fully_approved() { :approved } else { :waiting }
+}
+
+pub fn slice_totals(db: State, engineer_id: Str, saved: Sheet) -> List<SliceTotal> {
+  saved.project_ids().map(id => {
+    (lead_id, charge) = (access.project(db, id).lead_id, saved.charge(id))
+    SliceTotal {
+      project: projects.label_of(db, id),
+      lead: if lead_id == engineer_id { none } else { account.name_of(db, lead_id) },
+      regular: entry.total_minutes(saved.entries_on(id)) - charge,
+      charge,
+      review: saved.review(id),
+    }
+  })
+}
+
+pub fn ShownEntry.new(db: State, week: Date, counted: Counted) -> ShownEntry {
+  saved = counted.entry
+  ShownEntry {
+    id: saved.id,
+    project: projects.label_of(db, saved.project_id),
+    shift: Shift(week, saved),
+    from: saved.start,
+    to: saved.stop,
+    regular: counted.regular,
+    overtime: counted.overtime,
+  }
+}
+
+pub fn ShownEvent.new(db: State, event: history.Event) -> ShownEvent {
+  ShownEvent {
+    at: event.stamp.at,
+    person: account.name_of(db, event.stamp.user_id),
+    project: event.project_id.map(id => projects.label_of(db, id).name),
+    step: event.step,
+  }
+}
