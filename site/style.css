@@ -17,6 +17,8 @@ fieldset[name=code] { display: contents }
 /* The frame */
 .me { flex-wrap: nowrap }
 .me a { overflow: hidden; color: inherit; text-decoration: none; text-overflow: ellipsis; white-space: nowrap }
+.with-aside { display: grid; grid-template-columns: minmax(0, 1fr); align-items: start; gap: 2rem }
+@media (width >= 72rem) { .with-aside { grid-template-columns: minmax(0, 1fr) 18.5rem } }
 
 /* A project has the same color wherever it's drawn. */
 .color-1 { --project: var(--chart-1) }

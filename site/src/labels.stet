@@ -1,6 +1,38 @@
 // The small pieces that name things in the same way on every screen.
 import ../../src/projects { ProjectLabel }
+import ../../src/review { Review }
+import ../../src/timesheet { Status }
+import ./wording { hours }
 
 pub view ProjectName(project: ProjectLabel) {
   <span class="project-name color-{project.color}">{project.name}</span>
+}
+
+pub view ReviewBadge(review: Review) {
+  match review {
+    :draft => <span class="badge">"Not submitted"</span>
+    :submitted => <span class="badge primary">"Waiting"</span>
+    :approved(_) => <span class="badge success">"Approved"</span>
+    :raised(_) => <span class="badge warning">"Charge rose"</span>
+    :returned(_) => <span class="badge danger">"Returned"</span>
+  }
+}
+
+pub view WeekStatus(status: Status) {
+  match status {
+    :blank => <span class="status">"No hours"</span>
+    :draft => <span class="status warning">"Not submitted"</span>
+    :returned => <span class="status danger">"Returned"</span>
+    :waiting => <span class="status primary">"Waiting"</span>
+    :approved => <span class="status success">"Approved"</span>
+    :closed => <span class="status">"Closed"</span>
+  }
+}
+
+// One figure in a list of `stats`.
+pub view Stat(label: Str, minutes: Int, is_overtime: Bool = false) {
+  <div>
+    <dt>{label}</dt>
+    <dd class.warning={is_overtime and minutes > 0}>{hours(minutes)}</dd>
+  </div>
 }

@@ -39,6 +39,7 @@ pub view Shell(children: view()) in Layout {
     <header>
       <a class="brand" href="/"><Icon name={icons.timer}/>"Timesheets"</a>
       <nav>
+        <a href="/" aria-current={current_if("")}><Icon name={icons.calendar_days}/>"My week"</a>
         <a href="/projects" aria-current={current_if("projects")}>
           <Icon name={icons.folder_kanban}/>"Projects"
         </a>
@@ -69,7 +70,7 @@ pub view Shell(children: view()) in Layout {
 }
 
 fn current_if(section: Str) -> Literal? {
-  if router.segments().first() == section { "page" } else { none }
+  if (router.segments().first() else "") == section { "page" } else { none }
 }
 
 // An input and its label. If what's typed is refused, Stet puts the reason after the label, inside

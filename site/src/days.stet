@@ -1,0 +1,39 @@
+// A week's entries, day by day.
+import ../../src/my_week
+import ../../src/timesheet { ShownEntry, Timesheet }
+import ./bars { DayBar, HourAxis, span_of }
+import ./labels { ProjectName }
+import ./wording { day_name, days_of, hours, times, weekday }
+
+pub view Days(sheet: Timesheet) {
+  live span = span_of(sheet.entries)
+
+  <div class="days">
+    <div class="ruler wide-only"><div class="timeline"><HourAxis span={@span}/></div></div>
+    for date in days_of(sheet.week) key date.day {
+      entries = sheet.entries.filter(it => it.shift.date == date)
+      <div class="day" class.today={date == sheet.today} class.to-come={date > sheet.today}>
+        <h3>{day_name(date)}</h3>
+        <div class="timeline"><DayBar entries={entries} span={@span}/></div>
+        <strong class="day-total">
+          if not entries.is_empty() { {hours(entries.sum(it => it.regular + it.overtime))} }
+        </strong>
+        for entry in entries { <EntryRow entry={entry}/> }
+      </div>
+    }
+  </div>
+}
+
+view EntryRow(entry: ShownEntry) {
+  <div class="entry">
+    <span class="times">{times(entry.shift)}</span>
+    <span class="what">
+      <ProjectName project={entry.project}/>
+      if entry.overtime > 0 {
+        <span class="badge warning">"{hours(entry.overtime)} overtime"</span>
+      }
+      <span class="muted">{entry.shift.note}</span>
+    </span>
+    <span class="length">{hours(entry.regular + entry.overtime)}</span>
+  </div>
+}
