@@ -22,6 +22,10 @@ pub fn own_sheet(db: State, user: User, week: Date) -> Sheet {
   stored.read(private_rows.read_as(user.id)) else panic("a sheet is saved under its owner's id")
 }
 
+pub fn own_open_weeks(db: State, user: User) -> List<Date> {
+  db.sheets.all_with_key(it => it.open, user.id).keys().map(key => key.0)
+}
+
 pub fn save_own_sheet(edit db: State, user: User, week: Date, take changed: Sheet) {
   db.sheets.put((week, user.id), Private(user.id, changed))
 }

@@ -18,6 +18,15 @@ export query show(user: User, db: State, now: Now, date: Date?) -> Timesheet {
   Timesheet(db, (week, user.id), access.own_sheet(db, user, week), today)
 }
 
+// The weeks that were returned, or that ended before they were submitted.
+export query unsent(user: User, db: State, now: Now) -> List<Date> {
+  today = firm.today(db, now)
+  access.own_open_weeks(db, user).filter(week => {
+    status = timesheet.status_of(access.own_sheet(db, user, week))
+    status is :returned or (status is :draft and calendar.is_over(week, today))
+  })
+}
+
 export mutation add(user: User, edit db: State, edit tx: Tx, shift: Shift) {
   pieces = shift.pieces(firm.time_zone(db), tx.new_id(), tx.new_id())
   save_pieces(edit db, user, tx.now, pieces)

@@ -1,7 +1,7 @@
 import test_tabs { BrowserTab, css }
-import server/scenarios
+import server/scenarios { wait }
 import ./main { play }
-import ./office { Office }
+import ./office { Office, week_of }
 
 with scenarios, test_tabs
 
@@ -47,5 +47,90 @@ test "the bars are drawn to scale" {
 
     // A day's runs from 6:00 to 18:00, and only Friday has a second entry.
     expect style_of(tab, ".day-bar .bar:nth-child(2)") == "left:75% width:12.5%"
+  })
+}
+
+fn type_times(tab: BrowserTab, start: Str, stop: Str) {
+  tab.type("Start", start)
+  tab.type("Stop", stop)
+}
+
+test "an engineer adds, copies, corrects, deletes and submits time" {
+  play(() => {
+    tab = Office().ann.open_tab("/?week=2027-02-22")
+    tab.click("Add time on Monday")
+    tab.type("Project", "Tunnel")
+    type_times(tab, "09:00", "12:00")
+    tab.click("Add")
+
+    tab.click("Add time on Monday")
+    expect tab.value("Start") == "12:00"
+    tab.type("Project", "Bridge")
+    type_times(tab, "11:00", "17:00")
+    tab.click("Add")
+    expect tab.is_visible("That overlaps your entry from 09:00 to 12:00 on Monday.")
+    tab.type("Start", "12:45")
+    tab.click("Add")
+
+    tab.click("Copy Monday to Wednesday")
+    tab.click("Edit Wednesday 9:00 AM – 12:00 PM")
+    tab.type("Day", "Tue, Feb 23")
+    tab.type("Stop", "10:00")
+    tab.click("Save")
+    tab.click("Delete Monday 12:45 PM – 5:00 PM")
+    tab.click("Delete")
+    expect tab.texts(css(".day-total")) == ["3h", "1h", "4h 15m", "", "", "", ""]
+
+    tab.click("Submit for approval")
+    expect tab.texts(css(".slice .badge")) == ["Waiting", "Waiting"]
+    expect not tab.is_visible("Submit for approval")
+  })
+}
+
+test "Sunday's night shift has to be confirmed, and its morning counts in the next week" {
+  play(() => {
+    tab = Office().ann.open_tab("/?week=2027-02-22")
+    tab.click("Add time on Sunday")
+    tab.type("Project", "Tunnel")
+    type_times(tab, "22:00", "05:00")
+    tab.click("Add")
+    expect tab.is_visible("Stop after you start, or tick “Ends the next day”.")
+    tab.click("Ends the next day")
+    tab.click("Add")
+    expect tab.texts(css(".day-total"))[6] == "2h"
+
+    tab.click("This week")
+    expect tab.texts(css(".day-total"))[0] == "5h" and not tab.is_visible("Add time on Tuesday")
+    expect tab.texts(css(".alert")) == ["Feb 22 – Feb 28, 2027 is waiting for you to submit it."]
+  })
+}
+
+test "time is added once, whatever the network does" {
+  play(() => {
+    ann = Office().ann
+    tab = ann.open_tab("/?week=2027-02-22")
+    tab.click("Add time on Monday")
+    tab.type("Project", "Tunnel")
+    type_times(tab, "09:00", "12:00")
+    tab.set_network(each(:lost_request(1), :lost_reply(1), :repeat(5s)))
+    tab.click("Add")
+    wait(45s)
+    expect week_of(ann).entries.size == 1 and not tab.is_visible("Cancel")
+  })
+}
+
+test "a correction doesn't overwrite one from another device unasked" {
+  play(() => {
+    office = Office()
+    office.work_last_week()
+    tab = office.ann.open_tab("/?week=2027-02-22")
+    tab.click("Edit Monday 8:00 AM – 5:00 PM")
+    tab.type("Stop", "18:00")
+    office.correct_monday("08:00-16:00")
+    tab.click("Save")
+    expect week_of(office.ann).entries[0].regular == 8 * 60
+    tab.click("Keep mine")
+    tab.click("Save")
+    expect week_of(office.ann).entries[0].regular == 10 * 60
   })
 }

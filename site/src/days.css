@@ -1,4 +1,4 @@
-/* The ruler, the days and their entries share four columns: when, what, how long, and a button. */
+/* The ruler, the days and their entries share four columns: when, what, how long, and buttons. */
 .days { display: grid; grid-template-columns: 8.5rem minmax(0, 1fr) 4.25rem auto; column-gap: .6rem }
 .ruler, .day, .entry { display: grid; grid-column: 1 / -1; grid-template-columns: subgrid; align-items: center }
 .timeline { grid-column: 2 }
@@ -12,6 +12,7 @@
 .what { display: flex; flex-wrap: wrap; align-items: center; gap: 0 .5rem; overflow-wrap: anywhere }
 .day-total, .length { font-variant-numeric: tabular-nums; text-align: end; white-space: nowrap }
 .length { color: var(--muted-foreground) }
+.buttons { display: flex; justify-content: end; gap: .15rem }
 
 @media (width < 40rem) {
   .days { grid-template-columns: 6rem minmax(0, 1fr) 4.25rem auto }

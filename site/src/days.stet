@@ -1,11 +1,11 @@
 // A week's entries, day by day.
-import ../../src/my_week
+import time { Date }
 import ../../src/timesheet { ShownEntry, Timesheet }
 import ./bars { DayBar, HourAxis, span_of }
 import ./labels { ProjectName }
 import ./wording { day_name, days_of, hours, times, weekday }
 
-pub view Days(sheet: Timesheet) {
+pub view Days(sheet: Timesheet, day_buttons: view(Date), entry_buttons: view(ShownEntry)) {
   live span = span_of(sheet.entries)
 
   <div class="days">
@@ -18,13 +18,14 @@ pub view Days(sheet: Timesheet) {
         <strong class="day-total">
           if not entries.is_empty() { {hours(entries.sum(it => it.regular + it.overtime))} }
         </strong>
-        for entry in entries { <EntryRow entry={entry}/> }
+        <div class="buttons">day_buttons(date)</div>
+        for entry in entries { <EntryRow entry={entry}>entry_buttons(entry)</EntryRow> }
       </div>
     }
   </div>
 }
 
-view EntryRow(entry: ShownEntry) {
+view EntryRow(entry: ShownEntry, children: view()) {
   <div class="entry">
     <span class="times">{times(entry.shift)}</span>
     <span class="what">
@@ -35,5 +36,6 @@ view EntryRow(entry: ShownEntry) {
       <span class="muted">{entry.shift.note}</span>
     </span>
     <span class="length">{hours(entry.regular + entry.overtime)}</span>
+    <div class="buttons">children()</div>
   </div>
 }

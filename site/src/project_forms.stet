@@ -12,6 +12,7 @@ pub view NewProjectDialog(on.close) {
   var search = ""
 
   <Dialog aria-label="New project" on.close={on.close()}>
+    // allow(unchecked-edit): The fields start empty, and the project is new.
     <form
       on.submit={
         _ = await Server.projects.add(form)

@@ -1,15 +1,24 @@
 // An engineer's own week.
+import calls
+import icons { Icon }
 import router
 import time { Date }
+import widgets/dialog
+import widgets/toasts
 import ../../src/my_week
+import ../../src/projects { ListedProject }
+import ../../src/timesheet { ShownEntry, Timesheet }
 import ./days { Days }
+import ./entry_forms { EntryEditor, NewEntryDialog }
 import ./labels { WeekStatus }
-import ./layout { Shell }
+import ./layout { IconButton, Shell }
 import ./week_parts { History, SliceList, WeekPicker, WeekTotals }
-import ./wording { week_name }
+import ./wording { times, week_name, weekday }
 
 view WeekScreen(week: Date? = none) at "/" in Shell {
   live sheet = await Server.my_week.show(week)
+  live unsent_weeks = await Server.my_week.unsent()
+  live listed = await Server.projects.list()
 
   <title>"My week"</title>
   <header>
@@ -20,15 +29,117 @@ view WeekScreen(week: Date? = none) at "/" in Shell {
     if @sheet.week != @sheet.today.monday() { <a class="button ghost" href="/">"This week"</a> }
     <WeekPicker week={@sheet.week} on.pick={router.push("/?week={value}")}/>
   </header>
+  for other in @unsent_weeks if other != @sheet.week key other.day_number() {
+    <p class="alert warning">
+      <span>
+        <a href="/?week={other}">{week_name(other)}</a> " is waiting for you to submit it."
+      </span>
+    </p>
+  }
+  for slice in @sheet.slices key slice.project.id {
+    if slice.review is :returned(reason) {
+      <p class="alert danger">"{slice.project.name} was returned: “{reason}”"</p>
+    }
+  }
+  if @listed.is_empty() {
+    <p class="alert">
+      <span>
+        "You can enter time once payroll has set up a " <a href="/projects">"project"</a> "."
+      </span>
+    </p>
+  }
   <WeekTotals sheet={@sheet}/>
-  <div class="with-aside">
-    <Days sheet={@sheet}/>
+  <div class="with-aside" key={"{@sheet.week}"}>
+    if @sheet.status is :closed or @listed.is_empty() {
+      <Days sheet={@sheet}/>
+    } else {
+      <OpenDays sheet={@sheet} listed={@listed}/>
+    }
     <aside class="stack">
       <div class="card stack">
         <h2>"Approvals"</h2>
         <SliceList slices={@sheet.slices}/>
+        if @sheet.status is :draft | :returned { <SubmitButton sheet={@sheet}/> }
       </div>
       <History events={@sheet.events}/>
     </aside>
   </div>
+}
+
+view OpenDays(sheet: Timesheet, listed: List<ListedProject>) {
+  live choices = listed
+    .filter(
+      it => not it.details.is_archived or sheet.slices.any(slice => slice.project.id == it.label.id)
+    )
+    .map(it => it.label)
+  var adding_on: Date? = none
+  var edited_id: Text? = none
+
+  <Days sheet={sheet}>
+    view day_buttons(date) {
+      if date <= sheet.today {
+        if day_to_copy(sheet, date) is some(source) {
+          <IconButton
+            label="Copy {weekday(source)} to {weekday(date)}"
+            on.click={await Server.my_week.copy_day(source, date)}
+          >
+            <Icon name={icons.copy_plus}/>
+          </IconButton>
+        }
+        <button class="small" aria-label="Add time on {weekday(date)}" on.click={@adding_on = date}>
+          <Icon name={icons.plus}/><span class="wide-only">"Add time"</span>
+        </button>
+      }
+    }
+    view entry_buttons(entry) {
+      <IconButton label="Edit {entry_name(entry)}" on.click={@edited_id = entry.id}>
+        <Icon name={icons.pencil}/>
+      </IconButton>
+      <DeleteButton entry={entry}/>
+    }
+  </Days>
+  if @adding_on is some(date) {
+    <NewEntryDialog sheet={sheet} choices={@choices} date={date} on.close={@adding_on = none}/>
+  }
+  if sheet.entries.first_where(it => it.id == @edited_id) is some(entry) {
+    <EntryEditor sheet={sheet} choices={@choices} entry={entry} on.close={@edited_id = none}/>
+  }
+}
+
+// An empty day can be filled from the last one that was worked.
+fn day_to_copy(sheet: Timesheet, date: Date) -> Date? {
+  last = try sheet.entries.last_where(it => it.shift.date <= date)
+  if last.shift.date == date { none } else { last.shift.date }
+}
+
+fn entry_name(entry: ShownEntry) -> Text { "{weekday(entry.shift.date)} {times(entry.shift)}" }
+
+view DeleteButton(entry: ShownEntry) {
+  live decision = calls.deciding_on(entry.shift)
+
+  <IconButton
+    label="Delete {entry_name(entry)}"
+    on.click={
+      question = "Delete {entry_name(entry)} on {entry.project.name}?"
+      if await dialog.confirm(question, accept: "Delete", is_destructive: true) {
+        await Server.my_week.delete(entry.id, @decision.seen)
+      }
+    }
+  >
+    <Icon name={icons.trash}/>
+  </IconButton>
+}
+
+view SubmitButton(sheet: Timesheet) {
+  live decision = calls.deciding_on(sheet.entries.map(it => it.shift))
+
+  <button
+    class="primary"
+    on.click={
+      await Server.my_week.submit(sheet.week, @decision.seen)
+      toasts.show("Your hours have been submitted.", kind: :success)
+    }
+  >
+    <Icon name={icons.send}/>"Submit for approval"
+  </button>
 }
