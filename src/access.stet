@@ -5,7 +5,9 @@ import time { Date }
 import server/backend { User }
 import server/private_rows { Private }
 import ./firm
-import ./sheet { Sheet }
+import ./history { Stamp }
+import ./roles
+import ./sheet { Sheet, Slice, Verdict }
 import ./state { Project, State }
 
 // Everyone who is signed in may know of every project, since they may work on any.
@@ -28,4 +30,68 @@ pub fn own_open_weeks(db: State, user: User) -> List<Date> {
 
 pub fn save_own_sheet(edit db: State, user: User, week: Date, take changed: Sheet) {
   db.sheets.put((week, user.id), Private(user.id, changed))
+}
+
+// ## Leads
+
+pub data SliceId { week: Date, engineer_id: Text, project_id: Text }
+
+// Whether they may see this project's slices.
+pub fn oversees(user: User, saved: Project) -> Bool {
+  saved.lead_id == user.id or roles.is_payroll(user.role)
+}
+
+pub fn overseen_projects(db: State, user: User) -> List<(Text, Project)> {
+  db.projects.all().to_list().filter(((_, saved)) => oversees(user, saved))
+}
+
+fn check_oversees(db: State, user: User, project_id: Str) {
+  if not oversees(user, project(db, project_id)) {
+    fail calls.forbidden("Only its lead and payroll can see that project's hours.")
+  }
+}
+
+// A lead's queries never get the whole sheet, so they can't give away the rest of it.
+pub fn slice(db: State, user: User, id: SliceId) -> Slice {
+  check_oversees(db, user, id.project_id)
+  stored = db.sheets.get((id.week, id.engineer_id)) else fail no_such_hours()
+  whole = stored.read(private_rows.read_as(stored.owner)) else panic("that's its owner")
+  found = whole.slice(id.project_id)
+  if found.counted.is_empty() { fail no_such_hours() }
+  found
+}
+
+fn no_such_hours() -> calls.CallError {
+  calls.not_found("That week has no hours on this project. They may have been deleted or moved.")
+}
+
+// Returns why they may not approve or return this engineer's hours, or none if they may.
+pub fn decision_refusal(user: User, saved: Project, engineer_id: Str) -> Text? {
+  if engineer_id == user.id { return "You can't approve or return your own hours." }
+  stands_in = saved.lead_id == engineer_id and roles.is_payroll(user.role)
+  if saved.lead_id == user.id or stands_in { return none }
+  "Only the project's lead can approve or return those hours."
+}
+
+pub fn waiting_for(db: State, user: User) -> List<SliceId> {
+  var ids = List<SliceId>()
+  for (project_id, saved) in overseen_projects(db, user) {
+    for (week, engineer_id) in db.sheets.all_with_key(it => it.waiting, project_id).keys() {
+      if decision_refusal(user, saved, engineer_id) is none {
+        ids.push(SliceId { week, engineer_id, project_id })
+      }
+    }
+  }
+
+  ids.sorted_by(id => id.week)
+}
+
+pub fn decide(edit db: State, user: User, id: SliceId, verdict: Verdict, now: Moment) {
+  refusal = decision_refusal(user, project(db, id.project_id), id.engineer_id)
+  if refusal is some(reason) { fail calls.forbidden(reason) }
+  key = (id.week, id.engineer_id)
+  stored = db.sheets.get(key) else fail no_such_hours()
+  var whole: Sheet = stored.read(private_rows.read_as(stored.owner)) else panic("that's its owner")
+  whole.decide(id.project_id, verdict, Stamp { user_id: user.id, at: now })
+  db.sheets.put(key, Private(stored.owner, whole))
 }

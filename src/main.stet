@@ -18,7 +18,12 @@ import ./routes
 import ./state { database }
 
 // No other code can look inside a saved timesheet.
-claim never uses private_rows.read_as except [access.own_sheet, state.State.rules]
+claim never uses private_rows.read_as except [
+  access.own_sheet,
+  access.slice,
+  access.decide,
+  state.State.rules,
+]
 
 fn main() {
   system.private_file_modes()  // so that this machine's other users can't read what it saves

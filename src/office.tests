@@ -2,6 +2,7 @@
 import calls { Edit, Seen }
 import time { Date }
 import server/scenarios { TestClient }
+import ./approvals { Submission }
 import ./my_week
 import ./people { invited }
 import ./projects
@@ -46,6 +47,19 @@ pub fn Office.work_last_week(self) {
   }
 }
 
+pub fn Office.with_week_submitted() -> Office {
+  office = Office()
+  office.work_last_week()
+  submit_week(office.ann)
+  office
+}
+
+pub fn Office.with_week_approved() -> Office {
+  office = Office.with_week_submitted()
+  for lead in [office.lena, office.theo] { approve_all(lead) }
+  office
+}
+
 // Changes the times of Ann's Monday on the bridge.
 pub fn Office.correct_monday(self, times: Str) {
   monday = copy week_of(@ann).entries[0]
@@ -60,4 +74,12 @@ pub fn week_of(engineer: TestClient, week: Date = last_week) -> Timesheet {
 pub fn submit_week(engineer: TestClient, week: Date = last_week) {
   shifts = week_of(engineer, week).entries.map(it => it.shift)
   engineer.send(Server.my_week.submit(week, Seen.of(shifts)))
+}
+
+pub fn waiting_for(lead: TestClient) -> List<Submission> {
+  lead.send(Server.approvals.waiting()).map(it => it.submission)
+}
+
+pub fn approve_all(lead: TestClient) {
+  for submission in waiting_for(lead) { lead.send(Server.approvals.approve(Seen.of(submission))) }
 }

@@ -3,6 +3,7 @@ import server/backend
 import server/http
 import ./account
 import ./account_mail
+import ./approvals
 import ./my_week
 import ./people
 import ./projects
@@ -19,6 +20,7 @@ pub fn config() -> http.Config {
 // A file's add_routes serves its queries and mutations.
 pub fn add(edit router: backend.Router) {
   account.add_routes(edit router)
+  approvals.add_routes(edit router)
   my_week.add_routes(edit router)
   people.add_routes(edit router)
   projects.add_routes(edit router)

@@ -48,6 +48,21 @@ pub fn Sheet.is_fully_approved(self) -> Bool {
   not @entries.is_empty() and @entries.all(it => @review(it.project_id) is :approved(_))
 }
 
+// All that a project's lead may know of a sheet.
+pub data Slice { counted: List<Counted>, review: Review, is_closed: Bool, events: List<Event> }
+
+pub fn Slice.regular(self) -> Int { @counted.sum(it => it.regular) }
+pub fn Slice.charge(self) -> Int { @counted.sum(it => it.overtime) }
+
+pub fn Sheet.slice(self, project_id: Str) -> Slice {
+  Slice {
+    counted: @counted().filter(it => it.entry.project_id == project_id),
+    review: @review(project_id),
+    is_closed: @is_closed,
+    events: @events.filter(it => it.project_id is none or it.project_id == project_id),
+  }
+}
+
 // ## Correcting
 
 pub fn Sheet.check_open(self) {

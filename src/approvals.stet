@@ -1,0 +1,84 @@
+// The slices that leads approve or return.
+import calls { Seen }
+import server/backend { Tx, User }
+import ./access { SliceId }
+import ./account
+import ./projects { ProjectLabel }
+import ./review { Reason, Review }
+import ./sheet { Slice, Verdict }
+import ./shift { Shift }
+import ./state { State }
+import ./timesheet { ShownEntry, ShownEvent }
+
+// All that a decision depends on. The page passes it back, and is refused if any of it has changed.
+pub data Submission { id: SliceId, shifts: List<Shift>, regular: Int, charge: Int, review: Review }
+
+pub data ShownSlice {
+  submission: Submission,
+  engineer: Text,
+  project: ProjectLabel,
+  entries: List<ShownEntry>,
+  events: List<ShownEvent>,
+  is_closed: Bool,
+  may_approve: Bool,
+  may_return: Bool,
+}
+
+fn Submission.new(id: SliceId, slice: Slice) -> Submission {
+  Submission {
+    id,
+    shifts: slice.counted.map(it => Shift(id.week, it.entry)),
+    regular: slice.regular(),
+    charge: slice.charge(),
+    review: slice.review,
+  }
+}
+
+fn shown(db: State, user: User, id: SliceId) -> ShownSlice {
+  slice = access.slice(db, user, id)
+  refusal = access.decision_refusal(user, access.project(db, id.project_id), id.engineer_id)
+  may_decide = refusal is none and not slice.is_closed
+  ShownSlice {
+    submission: Submission(id, slice),
+    engineer: account.name_of(db, id.engineer_id),
+    project: projects.label_of(db, id.project_id),
+    entries: slice.counted.map(it => ShownEntry(db, id.week, it)),
+    events: slice.events.map(event => ShownEvent(db, event)),
+    is_closed: slice.is_closed,
+    may_approve: may_decide and slice.review.waits_for_lead(),
+    may_return: may_decide and slice.review.can_be_returned(),
+  }
+}
+
+// The oldest week comes first.
+export query waiting(user: User, db: State) -> List<ShownSlice> {
+  access.waiting_for(db, user).map(id => shown(db, user, id))
+}
+
+// It's none for someone who never has anything to approve.
+export query waiting_count(user: User, db: State) -> Int? {
+  if access.overseen_projects(db, user).is_empty() { return none }
+  access.waiting_for(db, user).size
+}
+
+export query one(user: User, db: State, id: SliceId) -> ShownSlice { shown(db, user, id) }
+
+export mutation approve(user: User, edit db: State, edit tx: Tx, seen: Seen<Submission>) {
+  decide(edit db, user, tx.now, seen, :approve)
+}
+
+export mutation send_back(
+  user: User,
+  edit db: State,
+  edit tx: Tx,
+  seen: Seen<Submission>,
+  reason: Reason,
+) {
+  decide(edit db, user, tx.now, seen, :send_back(reason))
+}
+
+fn decide(edit db: State, user: User, now: Moment, seen: Seen<Submission>, verdict: Verdict) {
+  id = seen.value.id
+  seen.check_unchanged(Submission(id, access.slice(db, user, id)))
+  access.decide(edit db, user, id, verdict, now)
+}
