@@ -4,6 +4,7 @@ import calls { CallError }
 import site
 import ./layout { Lobby }
 import ./account_screen
+import ./approval_screens
 import ./people_screen
 import ./projects_screen
 import ./reset_screens

@@ -6,6 +6,7 @@ import widgets/dialog
 import widgets/toasts
 import widgets/tooltips
 import ../../src/account
+import ../../src/approvals
 import ./sign_in { SignInAgain }
 
 // Goes around every screen.
@@ -31,6 +32,7 @@ pub view Lobby(children: view()) in Layout {
 // Goes around the screens that need an account.
 pub view Shell(children: view()) in Layout {
   live me = await Server.account.me()
+  live waiting_count = await Server.approvals.waiting_count()
 
   // Shows what other people have done meanwhile.
   task live { await Server.follow_changes() }
@@ -40,6 +42,12 @@ pub view Shell(children: view()) in Layout {
       <a class="brand" href="/"><Icon name={icons.timer}/>"Timesheets"</a>
       <nav>
         <a href="/" aria-current={current_if("")}><Icon name={icons.calendar_days}/>"My week"</a>
+        if @waiting_count is some(count) {
+          <a href="/approvals" aria-current={current_if("approvals")}>
+            <Icon name={icons.stamp}/>"Approvals"
+            if count > 0 { <span class="badge primary">"{count}"</span> }
+          </a>
+        }
         <a href="/projects" aria-current={current_if("projects")}>
           <Icon name={icons.folder_kanban}/>"Projects"
         </a>

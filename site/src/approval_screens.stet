@@ -1,0 +1,43 @@
+// What's waiting for a lead, and any one slice with its history.
+import icons { Icon }
+import time { Date }
+import ../../src/access { SliceId }
+import ../../src/approvals
+import ./layout { Shell }
+import ./slice_card { SliceCard }
+import ./week_parts { History }
+
+view ApprovalsScreen() at "/approvals" in Shell {
+  live waiting = await Server.approvals.waiting()
+
+  <title>"Approvals"</title>
+  <hgroup>
+    <h1>"Approvals"</h1>
+    <p>
+      "Overtime is worked out across each engineer's whole week. Your project is charged for the part that was worked on it."
+    </p>
+  </hgroup>
+  if @waiting.is_empty() {
+    <div class="empty">
+      <Icon name={icons.check_check}/>
+      <p>"Nothing is waiting for you."</p>
+      <a href="/projects">"See earlier weeks under Projects"</a>
+    </div>
+  }
+  for slice in @waiting key key_of(slice.submission.id) { <SliceCard slice={slice}/> }
+}
+
+fn key_of(id: SliceId) -> Text { "{id.week} {id.engineer_id} {id.project_id}" }
+
+view SliceScreen(
+  project_id: Text,
+  week: Date,
+  engineer_id: Text,
+) at "/projects/{project_id}/{week}/{engineer_id}" in Shell {
+  live slice = await Server.approvals.one(SliceId { week, engineer_id, project_id })
+
+  <title>"{@slice.engineer} on {@slice.project.name}"</title>
+  <h1>{@slice.project.name}</h1>
+  <SliceCard slice={@slice}/>
+  <History events={@slice.events}/>
+}

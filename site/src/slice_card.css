@@ -1,0 +1,24 @@
+.slice-card { container-type: inline-size }
+hgroup { flex: 1; min-width: 10rem; overflow-wrap: anywhere }
+.body { display: grid; grid-template-columns: minmax(0, 1fr); align-items: start; gap: 1rem 2rem }
+
+ul { margin: 0; padding: 0; list-style: none }
+li { display: flex; flex-wrap: wrap; align-items: baseline; gap: 0 .75rem; margin: 0; padding-block: .45rem; border-top: 1px solid var(--border) }
+.date { width: 5.5rem; font-weight: 550; white-space: nowrap }
+.times { width: 9rem; white-space: nowrap }
+.note { order: 1; flex: 1 0 60%; overflow-wrap: anywhere }
+li .badge { order: 2 }
+.length { min-width: 3.5rem; margin-inline-start: auto; font-variant-numeric: tabular-nums; text-align: end }
+
+.summary { padding: 1rem; border-radius: var(--radius); background: var(--muted) }
+dl { display: grid; gap: .4rem; margin: 0 }
+dl :global(div) { display: flex; justify-content: space-between; align-items: baseline }
+dl :global(dd) { margin: 0; font-size: 1.05rem; font-weight: 650 }
+.decision:empty { display: none }
+.decision button { flex: 1 }
+
+@container (width >= 50rem) {
+  .body { grid-template-columns: minmax(0, 1fr) 16rem }
+  .note { flex-basis: 0 }
+  .length { order: 3 }
+}

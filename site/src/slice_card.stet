@@ -1,0 +1,117 @@
+// One engineer's week on one project, with its lead's buttons.
+import avatar { Avatar }
+import calls
+import icons { Icon }
+import widgets/dialog { Dialog }
+import widgets/toasts
+import ../../src/approvals { ShownSlice }
+import ../../src/review { Reason }
+import ../../src/timesheet { ShownEntry }
+import ./labels { ProjectName, ReviewBadge, Stat }
+import ./wording { day_name, hours, times, week_name }
+
+pub view SliceCard(slice: ShownSlice) {
+  live submission = slice.submission
+
+  <article class="card stack slice-card">
+    <div class="row">
+      <Avatar name={slice.engineer}/>
+      <hgroup>
+        <h2>{slice.engineer}</h2>
+        <p><ProjectName project={slice.project}/> " · {week_name(@submission.id.week)}"</p>
+      </hgroup>
+      if slice.is_closed { <span class="badge">"Closed"</span> }
+      <ReviewBadge review={@submission.review}/>
+    </div>
+    if @submission.review is :raised(approved_charge) {
+      <p class="alert warning">
+        "These hours were approved with a charge of {hours(approved_charge)}. They haven't changed, but something else in the week has, and the charge is now {hours(@submission.charge)}."
+      </p>
+    } else if @submission.review is :returned(reason) {
+      <p class="alert danger">"Returned: “{reason}”"</p>
+    }
+    <div class="body">
+      <ul>
+        for entry in slice.entries { <EntryLine entry={entry}/> }
+      </ul>
+      <div class="stack summary">
+        <dl>
+          <Stat label="Worked" minutes={@submission.regular + @submission.charge}/>
+          <Stat label="Regular" minutes={@submission.regular}/>
+          <Stat label="Overtime charge" minutes={@submission.charge} is_overtime={true}/>
+        </dl>
+        <Decision slice={slice}/>
+      </div>
+    </div>
+  </article>
+}
+
+view EntryLine(entry: ShownEntry) {
+  <li>
+    <span class="date">{day_name(entry.shift.date)}</span>
+    <span class="times muted">{times(entry.shift)}</span>
+    <span class="note">{entry.shift.note}</span>
+    if entry.overtime > 0 {
+      <span class="badge warning">"{hours(entry.overtime)} overtime"</span>
+    }
+    <span class="length">{hours(entry.regular + entry.overtime)}</span>
+  </li>
+}
+
+view Decision(slice: ShownSlice) {
+  live decision = calls.deciding_on(slice.submission)
+  live subject = "{slice.engineer}'s hours on {slice.project.name}"
+  var is_returning = false
+
+  <div class="row decision">
+    if slice.may_return {
+      <button aria-label="Return {@subject}" on.click={@is_returning = true}>
+        <Icon name={icons.undo_2}/>"Return"
+      </button>
+    }
+    if slice.may_approve {
+      <button
+        class="primary"
+        aria-label="Approve {@subject}"
+        on.click={
+          notice = "You approved {@subject}."
+          await Server.approvals.approve(@decision.seen)
+          toasts.show(notice, kind: :success)
+        }
+      >
+        <Icon name={icons.check}/>"Approve"
+      </button>
+    }
+  </div>
+  if @is_returning {
+    <ReturnDialog
+      subject={@subject}
+      on.close={@is_returning = false}
+      on.send={
+        notice = "You returned {@subject}."
+        await Server.approvals.send_back(@decision.seen, value)
+        toasts.show(notice)
+        @is_returning = false
+      }
+    />
+  }
+}
+
+view ReturnDialog(subject: Str, on.send: Reason, on.close) {
+  fn send(reason: Reason) { await on.send(reason) }
+
+  <Dialog aria-label="Return these hours" on.close={on.close()}>
+    <form on.submit={await send(form)}>
+      <h2>"Return {subject}?"</h2>
+      <div>
+        <label>
+          "What needs to change?" <textarea name="reason" required autofocus></textarea>
+        </label>
+      </div>
+      <footer>
+        <button type="button" on.click={on.close()}>"Cancel"</button>
+        <button class="primary">"Return them"</button>
+      </footer>
+    </form>
+  </Dialog>
+}

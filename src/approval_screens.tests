@@ -1,0 +1,85 @@
+import test_tabs { css }
+import server/scenarios { becomes_true, wait }
+import ./main { play }
+import ./office { Office, submit_week, week_of }
+
+with scenarios, test_tabs
+
+test "a lead reads their hours and their charge, and approves them" {
+  play(() => {
+    office = Office.with_week_submitted()
+    tab = office.lena.open_tab("/approvals")
+    expect tab.texts(css("nav .badge")) == ["1"]
+    expect tab.texts(css(".slice-card .date")) == ["Mon, Feb 22", "Tue, Feb 23", "Fri, Feb 26"]
+    expect tab.texts(css(".slice-card .length")) == ["9h", "9h", "1h 30m"]
+    expect tab.texts(css(".slice-card dd")) == ["19h 30m", "18h", "1h 30m"]
+    expect not tab.received_text().contains("Survey")
+
+    tab.set_network(each(:ok, :lost_reply(1)))
+    tab.click("Approve Ann's hours on Bridge")
+    wait(45s)
+    expect tab.is_visible("Nothing is waiting for you.") and tab.count(css("nav .badge")) == 0
+    expect week_of(office.ann).slices.map(it => it.review) == [:approved(90), :submitted]
+    expect not office.ann.open_tab("/projects").is_visible("Approvals")
+  })
+}
+
+test "a return reaches the engineer, whose correction sends the other slice back to its lead" {
+  play(() => {
+    office = Office.with_week_submitted()
+    (lena, theo) = (office.lena.open_tab("/approvals"), office.theo.open_tab("/approvals"))
+    expect theo.texts(css(".slice-card li .badge")) == ["2h overtime"]
+    theo.click("Approve Ann's hours on Tunnel")
+    lena.click("Return Ann's hours on Bridge")
+    lena.type("What needs to change?", "You stayed until six on Monday.")
+    lena.click("Return them")
+
+    ann = office.ann.open_tab("/?week=2027-02-22")
+    expect ann.is_visible("Bridge was returned: “You stayed until six on Monday.”")
+    ann.click("Edit Monday 8:00 AM – 5:00 PM")
+    ann.type("Stop", "18:00")
+    ann.click("Save")
+    ann.click("Submit for approval")
+    expect ann.texts(css(".slice .badge")) == ["Waiting", "Charge rose"]
+    expect ann.texts(css(".history p"))[..4] == [
+      "Ann submitted Bridge.",
+      "A change by Ann raised the charge on Tunnel to 3h.",
+      "Lena returned Bridge: “You stayed until six on Monday.”",
+      "Theo approved Tunnel, with 2h of overtime.",
+    ]
+
+    expect becomes_true(15s, () => theo.texts(css(".slice-card dd")) == ["24h", "21h", "3h"])
+    expect theo.has_text(css(".alert"), "approved with a charge of 2h")
+    expect theo.has_text(css(".alert"), "the charge is now 3h")
+  })
+}
+
+test "Approve is stopped once if the charge changes while the lead is looking" {
+  play(() => {
+    office = Office.with_week_submitted()
+    tab = office.theo.open_tab("/approvals")
+    office.correct_monday("08:00-18:00")
+    wait(each(0s, 15s))
+    tab.click("Approve Ann's hours on Tunnel")
+    expect tab.has_text(css("body"), "has changed since")
+    expect week_of(office.ann).slices[1].review == :submitted
+    tab.click("Approve Ann's hours on Tunnel")
+    expect week_of(office.ann).slices[1].review == :approved(180)
+  })
+}
+
+test "a lead takes back an approval from the slice's own page" {
+  play(() => {
+    office = Office.with_week_approved()
+    address = "/projects/{office.bridge}/2027-02-22/{office.ann_id}"
+    tab = office.lena.open_tab(address)
+    expect tab.texts(css(".history p"))
+      == ["Lena approved Bridge, with 1h 30m of overtime.", "Ann submitted Bridge."]
+    tab.click("Return Ann's hours on Bridge")
+    tab.type("What needs to change?", "Wrong week.")
+    tab.click("Return them")
+    expect tab.is_visible("Returned: “Wrong week.”") and week_of(office.ann).status == :returned
+    expect office.theo.open_tab(address)
+      .is_visible("Only its lead and payroll can see that project's hours.")
+  })
+}
