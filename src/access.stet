@@ -2,13 +2,13 @@
 // test the user themselves. main.stet lists the ones that can look inside a timesheet.
 import calls
 import time { Date }
-import server/backend { User }
-import server/private_rows { Private }
+import server/backend { Staff, User }
+import server/private_rows
 import ./firm
 import ./history { Stamp }
 import ./roles
 import ./sheet { Sheet, Slice, Verdict }
-import ./state { Project, State }
+import ./state { Project, SheetKey, State }
 
 // Everyone who is signed in may know of every project, since they may work on any.
 pub fn project(db: State, id: Str) -> Project {
@@ -26,10 +26,6 @@ pub fn own_sheet(db: State, user: User, week: Date) -> Sheet {
 
 pub fn own_open_weeks(db: State, user: User) -> List<Date> {
   db.sheets.all_with_key(it => it.open, user.id).keys().map(key => key.0)
-}
-
-pub fn save_own_sheet(edit db: State, user: User, week: Date, take changed: Sheet) {
-  db.sheets.put((week, user.id), Private(user.id, changed))
 }
 
 // ## Leads
@@ -93,5 +89,13 @@ pub fn decide(edit db: State, user: User, id: SliceId, verdict: Verdict, now: Mo
   stored = db.sheets.get(key) else fail no_such_hours()
   var whole: Sheet = stored.read(private_rows.read_as(stored.owner)) else panic("that's its owner")
   whole.decide(id.project_id, verdict, Stamp { user_id: user.id, at: now })
-  db.sheets.put(key, Private(stored.owner, whole))
+  db.put_sheet(key, whole)
+}
+
+// ## Payroll
+
+// Only payroll's calls have a Staff.
+pub fn any_sheet(db: State, _staff: Staff, key: SheetKey) -> Sheet {
+  stored = db.sheets.get(key) else fail calls.not_found("There's no such timesheet.")
+  stored.read(private_rows.read_as(stored.owner)) else panic("that's its owner")
 }

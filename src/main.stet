@@ -22,6 +22,7 @@ claim never uses private_rows.read_as except [
   access.own_sheet,
   access.slice,
   access.decide,
+  access.any_sheet,
   state.State.rules,
 ]
 

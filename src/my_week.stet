@@ -57,10 +57,7 @@ export mutation delete(user: User, edit db: State, edit tx: Tx, id: Text, seen: 
   own = access.own_sheet(db, user, week)
   saved = own.entry(id) else return
   seen.check_unchanged(Shift(week, saved))
-  access.save_own_sheet(edit db, user, week, own.without(id, Stamp {
-    user_id: user.id,
-    at: tx.now,
-  }))
+  db.put_sheet((week, user.id), own.without(id, Stamp { user_id: user.id, at: tx.now }))
 }
 
 // Repeats one day's times and projects on another, without the notes.
@@ -88,7 +85,7 @@ export mutation submit(
   var own = access.own_sheet(db, user, week)
   seen.check_unchanged(own.entries.map(saved => Shift(week, saved)))
   own.submit(Stamp { user_id: user.id, at: tx.now })
-  access.save_own_sheet(edit db, user, week, own)
+  db.put_sheet((week, user.id), own)
 }
 
 // Each week is revised once, so that a charge can't dip and then seem to rise within one save.
@@ -102,10 +99,7 @@ fn save_pieces(edit db: State, user: User, now: Moment, pieces: [Piece]) {
     own = access.own_sheet(db, user, week)
     added = pieces.filter(it => it.week == week).map(it => it.entry)
     for it in added { check_takes_time(db, own, it.project_id) }
-    access.save_own_sheet(edit db, user, week, own.including(added, Stamp {
-      user_id: user.id,
-      at: now,
-    }))
+    db.put_sheet((week, user.id), own.including(added, Stamp { user_id: user.id, at: now }))
   }
 }
 

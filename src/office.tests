@@ -1,9 +1,10 @@
 // The firm that most scenes share. They begin on Monday 2027-03-01, so last week is over.
-import calls { Edit, Seen }
+import calls { Edit, ExportCall, Seen }
 import time { Date }
 import server/scenarios { TestClient }
 import ./approvals { Submission }
 import ./my_week
+import ./payroll
 import ./people { invited }
 import ./projects
 import ./shift { Shift, on_date, shift_on }
@@ -82,4 +83,10 @@ pub fn waiting_for(lead: TestClient) -> List<Submission> {
 
 pub fn approve_all(lead: TestClient) {
   for submission in waiting_for(lead) { lead.send(Server.approvals.approve(Seen.of(submission))) }
+}
+
+// The call that would close everyone's week, as payroll sees it now.
+pub fn closing(officer: TestClient, week: Date = last_week) -> ExportCall<()> {
+  rows = officer.send(Server.payroll.overview(week)).rows
+  Server.payroll.close(Seen.of(rows.map(row => row.pay)))
 }

@@ -5,6 +5,8 @@ import server/members
 import server/private_rows { Private }
 import server/saved_state
 import server/store
+import ./calendar
+import ./firm
 import ./overtime { Threshold }
 import ./roles { Role }
 import ./sheet { Sheet }
@@ -36,7 +38,7 @@ pub data Project {
 pub type SheetKey = (Date, Text)
 
 pub data SheetIndexes {
-  open: store.Index<Text>,     // the engineer, until the week is closed
+  open: store.Index<Text>,     // the engineer, if the week has hours and isn't closed
   project: store.Index<Text>,  // each project that was worked on
   waiting: store.Index<Text>,  // each project whose slice waits for its lead
 }
@@ -44,7 +46,7 @@ pub data SheetIndexes {
 pub SheetIndexes is store.Indexes<SheetKey, Private<Sheet>> {
   fn add_keys(edit self, key: SheetKey, stored: Private<Sheet>) {
     saved = stored.read_for_index(@open)
-    if not saved.is_closed { @open.add(key.1) }
+    if not saved.is_closed and not saved.entries.is_empty() { @open.add(key.1) }
     for project_id in saved.project_ids() {
       @project.add(project_id)
       if saved.review(project_id).waits_for_lead() { @waiting.add(project_id) }
@@ -64,6 +66,10 @@ pub type State {
 }
 
 pub State is store.Tables
+
+pub fn State.put_sheet(edit self, key: SheetKey, take saved: Sheet) {
+  @sheets.put(key, Private(key.1, saved))
+}
 
 pub const database = saved_state.Database<State>.new()
 
@@ -139,6 +145,12 @@ pub State is saved_state.Stored {
     })
 
     tx.guard_rule("only payroll closes a week, and only a fully approved one", closed_properly)
+
+    closed_when_over = sheets.all_changes(before.sheets, (key, _, new_row) => {
+      not opened(new_row).is_closed or calendar.is_over(key.0, firm.today(before, tx.now))
+    })
+
+    tx.guard_rule("a week isn't closed until it's over", closed_when_over)
   }
 }
 

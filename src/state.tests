@@ -17,7 +17,8 @@ fn sample() -> State {
 // Returns the first rule that stops `user_id` from making this edit. Only Pat is in payroll.
 fn broken_rule(before: State, user_id: Str, make_edit: fn(edit State)) -> Text? {
   role: Role = if user_id == "pat" { :payroll } else { :engineer }
-  var after = copy before, tx = saved_state.fake_tx(user_id, Moment.epoch(), role.rank())
+  now = on_date("2027-03-01").start_of_day()
+  var after = copy before, tx = saved_state.fake_tx(user_id, now, role.rank())
   make_edit(edit after)
   saved_state.run_rules(before, after, edit tx)
   tx.broken_rule.map(rule => "{rule.text()}")
@@ -51,8 +52,14 @@ test "a project is never removed, and keeps its code" {
 }
 
 // Returns the rule that stops `user_id` from replacing a sheet, or from removing it.
-fn rule_against(user_id: Str, before: Sheet, after: Sheet?, engineer: Str = "ann") -> Text? {
-  key = (on_date("2027-02-22"), Text(engineer))
+fn rule_against(
+  user_id: Str,
+  before: Sheet,
+  after: Sheet?,
+  engineer: Str = "ann",
+  week: Str = "2027-02-22",
+) -> Text? {
+  key = (on_date(week), Text(engineer))
   var db = sample()
   db.sheets.put(key, Private(engineer, before))
   broken_rule(db, user_id, changed => {
@@ -119,4 +126,10 @@ test "only payroll closes a week, and only a fully approved one" {
   expect rule_against(each("ann", "lena"), ready, Sheet { ..ready, is_closed: true }) == rule
   unready = with_bridge(ready, each(Review.draft, Review.submitted, Review.raised(0)))
   expect rule_against("pat", unready, Sheet { ..unready, is_closed: true }) == rule
+}
+
+test "a week isn't closed until it's over" {
+  ready = approved_sheet()
+  expect rule_against("pat", ready, Sheet { ..ready, is_closed: true }, week: "2027-03-01")
+    == "a week isn't closed until it's over"
 }

@@ -1,0 +1,112 @@
+import tasks
+import server/scenarios { kill, start, wait }
+import ./access { SliceId }
+import ./account { signed_in }
+import ./approvals
+import ./main { play }
+import ./my_week
+import ./office { Office, approve_all, closing, last_week, submit_week, week_of }
+import ./shift { on_date, shift_on }
+
+with scenarios
+
+const unapproved = "A week can't be closed until all of its hours are approved."
+
+test "a week is closed only by payroll, and only when every lead has approved" {
+  play(() => {
+    Office { ann, lena, theo, pat, .. } = Office.with_week_submitted()
+    approve_all(lena)
+    expect pat.send(closing(pat)) fails e and e.message == unapproved
+    approve_all(theo)
+    for other in [copy ann, lena] {
+      expect other.send(closing(pat)) fails e and e.kind is :forbidden
+    }
+
+    pat.send(closing(pat))
+    expect week_of(ann).status == :closed
+  })
+}
+
+test "a charge that has risen holds up the week until it's approved again" {
+  play(() => {
+    office = Office.with_week_approved()
+    stale = closing(office.pat)
+    office.correct_monday("08:00-18:00")
+    submit_week(office.ann)
+    approve_all(office.lena)
+    expect office.pat.send(closing(office.pat)) fails e and e.message == unapproved
+    approve_all(office.theo)
+    expect office.pat.send(stale) fails e and e.code == "changed_elsewhere"
+    office.pat.send(closing(office.pat))
+  })
+}
+
+test "a week can't be closed until Sunday has ended" {
+  set_time_limit(2m)
+  play(() => {
+    Office { ann, lena, bridge, .. } = Office()
+    this_week = on_date("2027-03-01")
+    ann.send(Server.my_week.add(shift_on("2027-03-01", "08:00-09:00", bridge)))
+    submit_week(ann, this_week)
+    approve_all(lena)
+    wait(158h)  // It's just after 23:00 on Sunday.
+    pat = signed_in("Pat")
+    expect not pat.send(Server.payroll.overview(this_week)).rows[0].may_close
+    expect pat.send(closing(pat, this_week)) fails e
+      and e.message == "A week can't be closed until it's over."
+    wait(1h)
+    pat.send(closing(pat, this_week))
+  })
+}
+
+test "a closed week refuses every change, even after a restart" {
+  play(() => {
+    office = Office.with_week_approved()
+    Office { ann, lena, pat, ann_id, bridge, .. } = office
+    pat.send(closing(pat))
+    closed = week_of(ann)
+    kill()
+    start([])
+
+    why = "Payroll has closed that week, so it can't be changed."
+    monday = closed.entries[0]
+    slice = lena.send(Server.approvals.one(SliceId {
+      week: last_week,
+      engineer_id: ann_id,
+      project_id: bridge,
+    }))
+
+    expect office.correct_monday("08:00-18:00") fails e and e.message == why
+    expect submit_week(ann) fails e and e.message == why
+    for (person, call) in [
+      (ann, Server.my_week.add(shift_on("2027-02-27", "09:00-10:00", bridge))),
+      (ann, Server.my_week.add(shift_on("2027-02-21", "22:00-02:00", bridge))),
+      (ann, Server.my_week.copy_day(last_week, on_date("2027-02-27"))),
+      (ann, Server.my_week.delete(monday.id, Seen.of(monday.shift))),
+      (lena, Server.approvals.send_back(Seen.of(slice.submission), "Too late.")),
+      (pat, closing(pat)),
+    ] {
+      expect person.send(call) fails e and e.message == why
+    }
+
+    expect week_of(ann) == closed and not slice.may_return
+  })
+}
+
+test "of a closing and a late entry that are sent at once, just one is saved" {
+  play(() => {
+    simulate(only: [], () => {
+      Office { ann, pat, bridge, .. } = Office.with_week_approved()
+      late = Server.my_week.add(shift_on("2027-02-27", "09:00-10:00", bridge))
+      (sending, first) = ([(ann, late), (pat, closing(pat))], each(0, 1))
+      replies = tasks.map_index(2, i => {
+        (person, call) = sending[(first + i) % 2]
+        person.post_call(call)
+      })
+
+      expect replies.count(reply => reply.status() == 200) == 1
+      after = week_of(ann)
+      expect (after.status, after.entries.size) is (:closed, 6) | (:draft, 7)
+    })
+  })
+}
