@@ -5,10 +5,12 @@ import site
 import ./layout { Lobby }
 import ./account_screen
 import ./approval_screens
+import ./payroll_screen
 import ./people_screen
 import ./projects_screen
 import ./reset_screens
 import ./sign_in { SignInForm }
+import ./timesheet_screen
 import ./week_screen
 
 // The page's settings, which an ordinary app leaves as they are.

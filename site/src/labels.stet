@@ -29,6 +29,13 @@ pub view WeekStatus(status: Status) {
   }
 }
 
+// Overtime in a table, where it stands out unless there's none.
+pub view Overtime(minutes: Int) {
+  <span class={if minutes > 0 { "badge warning" } else { "muted" }}>
+    {hours(minutes)}
+  </span>
+}
+
 // One figure in a list of `stats`.
 pub view Stat(label: Str, minutes: Int, is_overtime: Bool = false) {
   <div>

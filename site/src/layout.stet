@@ -52,6 +52,9 @@ pub view Shell(children: view()) in Layout {
           <Icon name={icons.folder_kanban}/>"Projects"
         </a>
         if @me.is_payroll {
+          <a href="/payroll" aria-current={current_if("payroll")}>
+            <Icon name={icons.book_check}/>"Payroll"
+          </a>
           <a href="/people" aria-current={current_if("people")}>
             <Icon name={icons.users}/>"People"
           </a>

@@ -1,0 +1,50 @@
+import test_tabs { css }
+import server/scenarios
+import ./main { play }
+import ./my_week
+import ./office { Office, approve_all, submit_week, week_of }
+import ./shift { shift_on }
+
+with scenarios, test_tabs
+
+test "payroll sees who holds up each week, and closes those that are ready" {
+  play(() => {
+    office = Office.with_week_approved()
+    Office { lena, theo, pat, bridge, tunnel, .. } = office
+    lena.send(Server.my_week.add(shift_on("2027-02-22", "09:00-11:00", bridge)))
+    lena.send(Server.my_week.add(shift_on("2027-02-23", "09:00-10:15", tunnel)))
+    submit_week(lena)
+    theo.send(Server.my_week.add(shift_on("2027-02-21", "22:00-05:00", bridge)))
+
+    tab = pat.open_tab("/payroll")
+    expect tab.texts(css(".stats dd")) == ["48h 15m", "3h 30m", "1", "0 of 3"]
+    expect tab.texts(css("tbody td")).chunks(6).map(row => row[..5].join("|")) == [
+      "Ann|Approved||40h|3h 30m",
+      "Lena|Waiting|Payroll, Theo|3h 15m|0h",
+      "Theo|Not submitted|Theo|5h|0h",
+    ]
+    expect tab.is_visible("No hours from Admin or Pat.")
+    expect tab.texts(css(".alert a")) == ["Feb 15 – Feb 21, 2027"]
+
+    tab.click(each("Close all that are ready", "Close Ann's week"))
+    tab.click("Close for good")
+    expect tab.texts(css(".stats dd"))[2..] == ["0", "1 of 3"]
+
+    ann = office.ann.open_tab("/?week=2027-02-22")
+    expect ann.is_visible("Closed") and ann.count(css(".days button")) == 0
+  })
+}
+
+test "payroll opens one timesheet, and closes it there" {
+  play(() => {
+    office = Office.with_week_submitted()
+    for lead in [office.lena, office.theo] { approve_all(lead) }
+    tab = office.pat.open_tab("/payroll")
+    tab.click("Ann")
+    expect tab.texts(css(".stats dd")) == ["43h 30m", "40h", "3h 30m"]
+    expect tab.count(css(".days button")) == 0
+    tab.click("Close this week")
+    tab.click("Close for good")
+    expect tab.is_visible("Pat closed the week.") and week_of(office.ann).status == :closed
+  })
+}
