@@ -45,3 +45,4 @@ A *timesheet* is one engineer's week. A *slice* is the part of it that was worke
 - A return needs a reason. A lead can also return a slice that's approved, until the week is closed.
 - A project's new lead takes over all of its slices, and the old one no longer sees them. Approvals that were given stand.
 - A timesheet keeps its latest 500 steps as its history. A lead sees those for their project, and the closing.
+- Payroll's export lists only closed timesheets, in minutes. A week with no hours can't be closed.

@@ -29,6 +29,7 @@ test "payroll sees who holds up each week, and closes those that are ready" {
     tab.click(each("Close all that are ready", "Close Ann's week"))
     tab.click("Close for good")
     expect tab.texts(css(".stats dd"))[2..] == ["0", "1 of 3"]
+    expect tab.attribute("Export closed", "href") == "/exports/2027-02-22"
 
     ann = office.ann.open_tab("/?week=2027-02-22")
     expect ann.is_visible("Closed") and ann.count(css(".days button")) == 0

@@ -5,6 +5,7 @@ import ./account
 import ./account_mail
 import ./approvals
 import ./my_week
+import ./pay_export
 import ./payroll
 import ./people
 import ./projects
@@ -23,6 +24,7 @@ pub fn add(edit router: backend.Router) {
   account.add_routes(edit router)
   approvals.add_routes(edit router)
   my_week.add_routes(edit router)
+  pay_export.add_routes(edit router)
   payroll.add_routes(edit router)
   people.add_routes(edit router)
   projects.add_routes(edit router)

@@ -74,6 +74,11 @@ view PayTable(overview: PayWeek) {
 
   <DataTable table={@table} label="Timesheets" empty="Nobody has entered hours for this week.">
     view buttons() {
+      if overview.rows.any(row => row.status is :closed) {
+        <a class="button" href="/exports/{overview.week}" rel="external" download>
+          <Icon name={icons.download}/>"Export closed"
+        </a>
+      }
       if not @ready.is_empty() {
         <CloseButton rows={@ready} class="primary">"Close all that are ready"</CloseButton>
       }

@@ -1,0 +1,49 @@
+// The spreadsheet that payroll pays from.
+import csv
+import error
+import time { Date }
+import server/backend { Staff }
+import server/http { Request }
+import server/sheets
+import server/verbs { Verbs }
+import ./access
+import ./account
+import ./state { database, State }
+import ./timesheet
+
+pub fn add_routes(edit router: backend.Router) {
+  router.read("GET /exports/:week", (staff: Staff, request: Request, week: Date) => {
+    // Two people may share a name, but not an address.
+    emails = Map.of(database.members().list().items, member => (member.id, member.name))
+    database.read(request, db => {
+      output = closed_slices(db, staff, week, emails) catch _ { fail error.not_found() }
+      sheets.download("timesheets-{week}.csv", output)
+    })
+  })
+}
+
+// Only closed timesheets are listed, so no figure in an export can change later.
+fn closed_slices(db: State, staff: Staff, week: Date, emails: Map<Text, Text>) -> csv.Writer {
+  var output = csv.Writer.for_people(',', [:general, :words, :words, :words, :words])
+  output.write_row([
+    "Week", "Engineer", "Email", "Code", "Project", "Regular minutes", "Overtime minutes",
+  ])
+  for key in db.sheets.all().under(week).keys() {
+    saved = access.any_sheet(db, staff, key)
+    if not saved.is_closed { continue }
+    (name, email) = (account.name_of(db, key.1), emails.get(key.1) else "")
+    for it in timesheet.slice_totals(db, key.1, saved) {
+      output.write_row([
+        "{week}",
+        name,
+        email,
+        it.project.code,
+        it.project.name,
+        "{it.regular}",
+        "{it.charge}",
+      ])
+    }
+  }
+
+  output
+}
