@@ -46,3 +46,4 @@ A *timesheet* is one engineer's week. A *slice* is the part of it that was worke
 - A project's new lead takes over all of its slices, and the old one no longer sees them. Approvals that were given stand.
 - A timesheet keeps its latest 500 steps as its history. A lead sees those for their project, and the closing.
 - Payroll's export lists only closed timesheets, in minutes. A week with no hours can't be closed.
+- The threshold starts at 40 hours, and the time zone as UTC. A new threshold applies from a chosen week until the next change, and counts as a correction to the open weeks that it covers. A new zone leaves saved entries as they are.

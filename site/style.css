@@ -19,6 +19,12 @@ fieldset[name=code] { display: contents }
 .me a { overflow: hidden; color: inherit; text-decoration: none; text-overflow: ellipsis; white-space: nowrap }
 .with-aside { display: grid; grid-template-columns: minmax(0, 1fr); align-items: start; gap: 2rem }
 @media (width >= 72rem) { .with-aside { grid-template-columns: minmax(0, 1fr) 18.5rem } }
+.settings { align-items: start }
+
+/* A day and two short fields, which take two lines on a phone. */
+.when-fields { display: grid; grid-template-columns: repeat(2, minmax(0, 1fr)); gap: 1rem .75rem }
+@media (width < 40rem) { .when-fields > :first-child { grid-column: 1 / -1 } }
+@media (width >= 40rem) { .when-fields { grid-template-columns: minmax(0, 1.25fr) repeat(2, minmax(0, 1fr)) } }
 
 /* A project has the same color wherever it's drawn. */
 .color-1 { --project: var(--chart-1) }

@@ -4,6 +4,7 @@ import server/http
 import ./account
 import ./account_mail
 import ./approvals
+import ./firm_settings
 import ./my_week
 import ./pay_export
 import ./payroll
@@ -23,6 +24,7 @@ pub fn config() -> http.Config {
 pub fn add(edit router: backend.Router) {
   account.add_routes(edit router)
   approvals.add_routes(edit router)
+  firm_settings.add_routes(edit router)
   my_week.add_routes(edit router)
   pay_export.add_routes(edit router)
   payroll.add_routes(edit router)

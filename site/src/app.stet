@@ -9,6 +9,7 @@ import ./payroll_screen
 import ./people_screen
 import ./projects_screen
 import ./reset_screens
+import ./settings_screen
 import ./sign_in { SignInForm }
 import ./timesheet_screen
 import ./week_screen

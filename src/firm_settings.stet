@@ -1,0 +1,79 @@
+// Payroll's settings: the overtime threshold, and the firm's time zone.
+import calls { Edit, Seen }
+import time { Date }
+import tzdata
+import server/backend { Now, Staff, Tx }
+import ./access
+import ./calendar
+import ./firm
+import ./history { Stamp }
+import ./state { State }
+
+pub type Hours = Int where 1 <= it <= 167, "Enter from 1 to 167 hours."
+pub type Minutes = Int where 0 <= it <= 59, "Enter from 0 to 59 minutes."
+
+// It applies from `week` until the next change.
+pub data ThresholdChange { week: Date, minutes: Int }
+
+pub data Settings {
+  time_zone: Text,
+  today: Date,
+  first_threshold: Int,
+  changes: List<ThresholdChange>,
+}
+
+export query show(_staff: Staff, db: State, now: Now) -> Settings {
+  Settings {
+    time_zone: db.time_zone,
+    today: firm.today(db, now),
+    first_threshold: state.usual_threshold,
+    changes: db.thresholds.all()
+      .to_list()
+      .map(((week, minutes)) => ThresholdChange { week, minutes }),
+  }
+}
+
+export query time_zones(_staff: Staff) -> List<Text> { tzdata.names() }
+
+export mutation set_time_zone(_staff: Staff, edit db: State, change: Edit<Text?>) -> Text? {
+  name = change.over(db.time_zone) else ""
+  if tzdata.load(name) is none { fail calls.invalid("Choose a time zone from the list.") }
+  db.time_zone = name
+  name
+}
+
+export mutation set_threshold(
+  staff: Staff,
+  edit db: State,
+  edit tx: Tx,
+  date: Date,
+  hours: Hours,
+  minutes: Minutes,
+) {
+  week = calendar.week_of(date)
+  db.thresholds.put(week, hours * 60 + minutes)
+  recount_from(edit db, staff, week, tx.now)
+}
+
+export mutation remove_threshold(
+  staff: Staff,
+  edit db: State,
+  edit tx: Tx,
+  seen: Seen<ThresholdChange>,
+) {
+  week = seen.value.week
+  minutes = db.thresholds.get(week) else return
+  seen.check_unchanged(ThresholdChange { week, minutes })
+  db.thresholds.remove(week)
+  recount_from(edit db, staff, week, tx.now)
+}
+
+// Gives each open sheet the threshold that its week now has.
+fn recount_from(edit db: State, staff: Staff, week: Date, now: Moment) {
+  for key in db.sheets.all().from(week).keys() {
+    saved = access.any_sheet(db, staff, key)
+    threshold = firm.threshold_for(db, key.0)
+    if saved.is_closed or saved.threshold == threshold { continue }
+    db.put_sheet(key, saved.revised(saved.entries, threshold, Stamp { user_id: staff.id, at: now }))
+  }
+}
