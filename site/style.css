@@ -37,3 +37,4 @@ fieldset[name=code] { display: contents }
 .color-8 { --project: var(--chart-8) }
 .project-name { font-weight: 550 }
 .project-name::before { content: ""; display: inline-block; width: .7em; height: .7em; margin-inline-end: .5em; border-radius: .2em; background: var(--project) }
+.overtime { background-image: repeating-linear-gradient(135deg, #0009 0 3px, transparent 3px 7px) }

@@ -1,6 +1,7 @@
 // Who may see and do what. Queries and mutations get their rows from these functions, and don't
 // test the user themselves. main.stet lists the ones that can look inside a timesheet.
 import calls
+import fields
 import time { Date }
 import server/backend { Staff, User }
 import server/private_rows
@@ -31,6 +32,7 @@ pub fn own_open_weeks(db: State, user: User) -> List<Date> {
 // ## Leads
 
 pub data SliceId { week: Date, engineer_id: Text, project_id: Text }
+pub SliceId is fields.Fields
 
 // Whether they may see this project's slices.
 pub fn oversees(user: User, saved: Project) -> Bool {
@@ -55,6 +57,20 @@ pub fn slice(db: State, user: User, id: SliceId) -> Slice {
   found = whole.slice(id.project_id)
   if found.counted.is_empty() { fail no_such_hours() }
   found
+}
+
+pub fn slices_between(
+  db: State,
+  user: User,
+  project_id: Str,
+  first: Date,
+  last: Date,
+) -> List<SliceId> {
+  check_oversees(db, user, project_id)
+  keys = db.sheets.all_with_key(it => it.project, project_id).keys()
+  keys
+    .filter(key => first <= key.0 <= last)
+    .map(((week, engineer_id)) => SliceId { week, engineer_id, project_id })
 }
 
 fn no_such_hours() -> calls.CallError {

@@ -15,7 +15,13 @@ pub ProjectLabel is fields.Fields
 pub data ProjectDetails { name: ProjectName, lead_id: Text?, is_archived: Bool }
 pub ProjectDetails is fields.Fields
 
-pub data ListedProject { label: ProjectLabel, details: ProjectDetails, lead: Text }
+pub data ListedProject {
+  label: ProjectLabel,
+  details: ProjectDetails,
+  lead: Text,
+  may_see_hours: Bool,
+}
+
 pub ListedProject is fields.Fields
 
 pub fn label_of(db: State, id: Str) -> ProjectLabel {
@@ -28,11 +34,12 @@ fn details_of(project: Project) -> ProjectDetails {
 }
 
 // Lists them by name, with the archived ones last.
-export query list(_user: User, db: State) -> List<ListedProject> {
+export query list(user: User, db: State) -> List<ListedProject> {
   listed = db.projects.all().to_list().map(((id, project)) => ListedProject {
     label: label_of(db, id),
     details: details_of(project),
     lead: account.name_of(db, project.lead_id),
+    may_see_hours: access.oversees(user, project),
   })
 
   listed.sorted_by(it => (it.details.is_archived, unicode.lower(it.label.name)))

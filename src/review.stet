@@ -1,4 +1,5 @@
 // Where one slice of a timesheet stands with its lead.
+import fields
 
 pub type Reason = Text
   where not it.is_blank() and it.char_count() <= 500, "Say what's wrong, in up to 500 characters."
@@ -9,6 +10,8 @@ pub type Review =
   | approved(charge: Int)
   | raised(approved_charge: Int)  // It was approved, and then its charge rose.
   | returned(reason: Reason)
+
+pub Review is fields.Fields
 
 pub fn Review.waits_for_engineer(self) -> Bool { self is :draft | :returned(_) }
 pub fn Review.waits_for_lead(self) -> Bool { self is :submitted | :raised(_) }

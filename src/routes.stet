@@ -9,6 +9,7 @@ import ./my_week
 import ./pay_export
 import ./payroll
 import ./people
+import ./project_hours
 import ./projects
 import ./reset
 import ./state { database }
@@ -29,6 +30,7 @@ pub fn add(edit router: backend.Router) {
   pay_export.add_routes(edit router)
   payroll.add_routes(edit router)
   people.add_routes(edit router)
+  project_hours.add_routes(edit router)
   projects.add_routes(edit router)
   reset.add_routes(edit router)
   backend.add_sign_out(edit router, database)

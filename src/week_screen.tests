@@ -27,7 +27,7 @@ test "a week shows its totals, and where its overtime fell" {
   })
 }
 
-fn style_of(tab: BrowserTab, selector: Str) -> Text {
+pub fn style_of(tab: BrowserTab, selector: Str) -> Text {
   (tab.attribute(css(selector), "style") else "").replace(" ", "").replace(";", " ").trim()
 }
 

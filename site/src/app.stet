@@ -7,6 +7,7 @@ import ./account_screen
 import ./approval_screens
 import ./payroll_screen
 import ./people_screen
+import ./project_screen
 import ./projects_screen
 import ./reset_screens
 import ./settings_screen

@@ -37,7 +37,10 @@ view SliceScreen(
   live slice = await Server.approvals.one(SliceId { week, engineer_id, project_id })
 
   <title>"{@slice.engineer} on {@slice.project.name}"</title>
-  <h1>{@slice.project.name}</h1>
+  <header>
+    <h1>{@slice.project.name}</h1>
+    <a class="button" href="/projects/{project_id}">"All of its hours"</a>
+  </header>
   <SliceCard slice={@slice}/>
   <History events={@slice.events}/>
 }

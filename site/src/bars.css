@@ -1,6 +1,5 @@
 .track { position: relative; display: flex; border-radius: 5px; background-color: var(--secondary) }
 .bar { display: flex; justify-content: end; overflow: hidden; border-radius: 4px; background: var(--project); box-shadow: 0 0 0 1px var(--background); print-color-adjust: exact }
-.overtime { background: repeating-linear-gradient(135deg, #0009 0 3px, transparent 3px 7px) }
 
 .week-bar { margin-inline: 0; padding-top: 1.25rem }
 .week-bar .track { height: 2rem }

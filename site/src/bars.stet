@@ -4,7 +4,7 @@ import time { TimeOfDay }
 import ../../src/timesheet { ShownEntry }
 import ./wording { hours, times, weekday }
 
-fn percent(part: Int, whole: Int) -> F64 { (F64(part) * 10_000.0 / F64(whole)).round() / 100.0 }
+pub fn percent(part: Int, whole: Int) -> F64 { (F64(part) * 10_000.0 / F64(whole)).round() / 100.0 }
 
 // The week's work laid end to end, which shows where it crosses the threshold.
 pub view WeekBar(entries: List<ShownEntry>, threshold: Int) {

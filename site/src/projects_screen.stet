@@ -36,7 +36,13 @@ view ProjectsScreen() at "/projects" in Shell {
   <DataTable table={@table} label="Projects" empty="Payroll hasn't set up any projects yet.">
     view cell(project, field) {
       match field {
-        "label.name" => <ProjectName project={project.label}/>
+        "label.name" => if project.may_see_hours {
+          <a class="row-link" href="/projects/{project.label.id}">
+            <ProjectName project={project.label}/>
+          </a>
+        } else {
+          <ProjectName project={project.label}/>
+        }
         "details.is_archived" => <ProjectStatus project={project}/>
         "actions" => if @me.is_payroll {
           <button
