@@ -19,6 +19,7 @@ fieldset[name=code] { display: contents }
 .me a { overflow: hidden; color: inherit; text-decoration: none; text-overflow: ellipsis; white-space: nowrap }
 .with-aside { display: grid; grid-template-columns: minmax(0, 1fr); align-items: start; gap: 2rem }
 @media (width >= 72rem) { .with-aside { grid-template-columns: minmax(0, 1fr) 18.5rem } }
+.password { max-width: 26rem }
 .settings { align-items: start }
 
 /* A day and two short fields, which take two lines on a phone. */

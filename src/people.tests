@@ -3,6 +3,7 @@ import server/scenarios { TestClient, anonymous, checkpoint }
 import ./account { mailed_code, signed_in }
 import ./main { play }
 import ./people
+import ./projects
 import ./reset
 import ./roles { Role }
 
@@ -24,6 +25,7 @@ test "an admin invites someone as payroll, demotes them, and disables them"
   play(() => {
     (office, since) = (signed_in("admin").open_tab("/account"), checkpoint())
     office.click("People")
+    office.click("Invite someone")
     office.type("Their name", "ann")
     office.type("Their email", "ann@example.com")
     office.type("Their role", "payroll")
@@ -32,9 +34,12 @@ test "an admin invites someone as payroll, demotes them, and disables them"
 
     ann = signed_in("ann")
     expect ann.send(Server.people.list()).size == 2
-    office.click("Make ann@example.com engineer")
+    office.click("Change ann@example.com")
+    office.click("Make engineer")
     expect ann.send(Server.people.list()) fails e and e.kind is :forbidden
-    office.click("Disable ann@example.com")
+    office.click("Change ann@example.com")
+    office.click("Disable…")
+    office.click("Disable")
     expect ann.send(Server.people.list()) fails e and e.kind is :signed_out
   })
 }
@@ -56,5 +61,20 @@ test "an admin can disable another, even the first, but not themselves" with sce
     ann.send(Server.people.set_disabled(id_of(ann, "admin"), true))
     expect first.send(Server.people.list()) fails e and e.kind is :signed_out
     expect ann.send(Server.people.set_disabled(ann_id, true)) fails e and e.kind is :forbidden
+  })
+}
+
+test "an invitation can't be withdrawn from someone who leads a project" with scenarios {
+  play(() => {
+    admin = signed_in("admin")
+    for name in ["ann", "bo"] {
+      admin.send(Server.people.invite(name, "{name}@example.com", :engineer))
+    }
+
+    _ = admin.send(Server.projects.add("BR-1", "Bridge", id_of(admin, "ann")))
+    expect admin.send(Server.people.withdraw(id_of(admin, "ann"))) fails e
+      and e.message == "Give Bridge another lead first."
+    admin.send(Server.people.withdraw(id_of(admin, "bo")))
+    expect admin.send(Server.people.list()).map(it => it.name) == ["Admin", "ann"]
   })
 }

@@ -1,76 +1,130 @@
-// The staff's list of accounts. For anyone else the query is refused, and they get the error page.
+// Payroll's list of accounts. For anyone else the query is refused, and they get the error page.
+import avatar { Avatar }
+import icons { Icon }
+import extra/data_table { DataTable, column }
+import widgets/dialog { Dialog }
+import widgets/menus { Menu, MenuItem }
+import widgets/toasts
 import ../../src/account
 import ../../src/people { Person }
 import ../../src/roles { Role }
 import ./layout { Field, Shell }
 
+table title_of(role: Role) -> Str {
+  :engineer => "Engineer"
+  :payroll  => "Payroll officer"
+  :admin    => "Admin"
+}
+
 view PeopleScreen() at "/people" in Shell {
   live everyone = await Server.people.list()
   live me = await Server.account.me()
+  live columns = [
+    column("name", "Name"),
+    column("email", "Email"),
+    column("role", "Role"),
+    column("is_disabled", "Status", searchable: false),
+    data_table.actions_column("Actions"),
+  ]
+  live table = data_table.table(@everyone, person => person.id, @columns, default_sort: "name")
+  var is_inviting = false
 
   <title>"People"</title>
-  <h1>"People"</h1>
-  <ul class="list">
-    for person in @everyone { <PersonRow person={person} is_admin={@me.is_admin}/> }
-  </ul>
-  <h2>"Invite someone"</h2>
-  <form
-    class="card"
-    on.submit={
-      await Server.people.invite(form)
-      form.reset()
+  <header>
+    <hgroup>
+      <h1>"People"</h1>
+      <p>"Everyone can keep a timesheet. To make someone a lead, name them on a project."</p>
+    </hgroup>
+    <button class="primary" on.click={@is_inviting = true}>
+      <Icon name={icons.user_plus}/>"Invite someone"
+    </button>
+  </header>
+  <DataTable table={@table} label="Accounts">
+    view cell(person, field) {
+      match field {
+        "name" => <span class="row"><Avatar name={person.name}/>{person.name}</span>
+        "email" => "{person.email}"
+        "role" => "{title_of(person.role)}"
+        "is_disabled" => <AccountStatus person={person}/>
+        else => if person.may_change { <PersonMenu person={person} is_admin={@me.is_admin}/> }
+      }
     }
-  >
-    <Field label="Their name" name="name" required autocomplete="off"/>
-    <Field label="Their email" name="email" type="email" required autocomplete="off"/>
-    <label>
-      "Their role"
-      <select name="role">
-        for role in Role.all.filter(it => @me.is_admin or it is :engineer) key role {
-          <option value={role}>{role.name}</option>
-        }
-      </select>
-    </label>
-    if @me.is_admin {
-      <p class="muted">"An admin can demote or disable any other admin, including you."</p>
-    }
-    <button class="primary">"Invite"</button>
-  </form>
+  </DataTable>
+  if @is_inviting {
+    <InviteDialog is_admin={@me.is_admin} on.close={@is_inviting = false}/>
+  }
 }
 
-view PersonRow(person: Person, is_admin: Bool) {
-  <li tabindex="-1">
-    <div>
-      "{person.name} ({person.email})"
-      <small>
-        {person.role.name}
-        if person.is_invited { ", invited" }
-      </small>
-    </div>
-    if person.may_change {
-      for role in Role.all.filter(it => is_admin and it != person.role) key role {
-        <button
-          aria-label="Make {person.email} {role.name}"
-          on.click={await Server.people.set_role(person.id, role)}
-        >
-          "Make {role.name}"
-        </button>
-      }
-      verb = if person.is_disabled { "Enable" } else { "Disable" }
-      <button
-        aria-label="{verb} {person.email}"
-        on.click={await Server.people.set_disabled(person.id, not person.is_disabled)}
-      >
-        {verb}
-      </button>
-      if person.is_invited {
-        <button
-          aria-label="Delete {person.email}"
-          on.click={await Server.people.withdraw(person.id)}
-        >
-          "Delete"
-        </button>
-      }
+view AccountStatus(person: Person) {
+  if person.is_disabled {
+    <span class="status">"Disabled"</span>
+  } else if person.is_invited {
+    <span class="status warning">"Invited"</span>
+  } else {
+    <span class="status success">"Active"</span>
+  }
+}
+
+view PersonMenu(person: Person, is_admin: Bool) {
+  <Menu class="ghost icon small" aria-label="Change {person.email}">
+    view label() { <Icon name={icons.ellipsis}/> }
+    for role in Role.all if is_admin and role != person.role key role {
+      <MenuItem on.click={await Server.people.set_role(person.id, role)}>
+        "Make {title_of(role).lower_ascii()}"
+      </MenuItem>
     }
-  </li>
+    if person.is_disabled {
+      <MenuItem on.click={await Server.people.set_disabled(person.id, false)}>"Enable"</MenuItem>
+    } else {
+      <MenuItem on.click={disable(person)}>"Disable…"</MenuItem>
+    }
+    if person.is_invited {
+      <MenuItem on.click={await Server.people.withdraw(person.id)}>"Withdraw invitation"</MenuItem>
+    }
+  </Menu>
+}
+
+action disable(person: Person) {
+  skip if running
+
+  detail = "They won't be able to sign in, so have them submit their last hours first, and give their projects new leads."
+  if await dialog.confirm(
+    "Disable {person.name}?",
+    detail: detail,
+    accept: "Disable",
+    is_destructive: true,
+  ) {
+    await Server.people.set_disabled(person.id, true)
+  }
+}
+
+view InviteDialog(is_admin: Bool, on.close) {
+  <Dialog aria-label="Invitation" on.close={on.close()}>
+    <form
+      on.submit={
+        await Server.people.invite(form)
+        toasts.show("Their invitation is on its way.", kind: :success)
+        on.close()
+      }
+    >
+      <h2>"Invite a colleague"</h2>
+      <Field label="Their name" name="name" required autocomplete="off" autofocus/>
+      <Field label="Their email" name="email" type="email" required autocomplete="off"/>
+      <label>
+        "Their role"
+        <select name="role">
+          for role in Role.all if is_admin or role is :engineer key role {
+            <option value={role}>{title_of(role)}</option>
+          }
+        </select>
+      </label>
+      if is_admin {
+        <p class="muted">"An admin can demote or disable any other admin, including you."</p>
+      }
+      <footer>
+        <button type="button" on.click={on.close()}>"Cancel"</button>
+        <button class="primary">"Invite"</button>
+      </footer>
+    </form>
+  </Dialog>
 }
