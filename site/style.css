@@ -3,7 +3,7 @@
 @palette { color: #2456a6; gray: cool }
 
 /* Signing in */
-.lobby { width: min(24rem, 100% - 2rem); margin: 14vh auto 2rem }
+.lobby { width: min(24rem, 100% - 2rem); margin-inline: auto; padding: 14vh 0 2rem }
 .wordmark { display: flex; align-items: center; justify-content: center; gap: .5rem; color: var(--primary-text); font-size: 1.5rem; font-weight: 650; text-decoration: none }
 .wordmark svg { width: 1.75rem; height: 1.75rem }
 .sign-in { width: 100%; max-width: 24rem; margin-inline: auto }
@@ -19,6 +19,16 @@ fieldset[name=code] { display: contents }
 .me a { overflow: hidden; color: inherit; text-decoration: none; text-overflow: ellipsis; white-space: nowrap }
 .with-aside { display: grid; grid-template-columns: minmax(0, 1fr); align-items: start; gap: 2rem }
 @media (width >= 72rem) { .with-aside { grid-template-columns: minmax(0, 1fr) 18.5rem } }
+.with-aside aside button { width: 100%; justify-content: center }
+.alert { max-width: none; overflow-wrap: anywhere }
+.stats { margin-block: 1.25rem }
+@media (width < 40rem) {
+  .stats { grid-template-columns: repeat(auto-fit, minmax(6rem, 1fr)); gap: .75rem }
+  .stats:has(> :nth-child(4)) { grid-template-columns: 1fr 1fr }
+  .stats dd { font-size: 1.3rem }
+}
+dialog:has(.when-fields) { width: 32rem }
+[role=combobox] { width: 100% }
 .password { max-width: 26rem }
 .settings { align-items: start }
 

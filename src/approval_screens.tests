@@ -2,6 +2,7 @@ import test_tabs { css }
 import server/scenarios { becomes_true, wait }
 import ./main { play }
 import ./office { Office, submit_week, week_of }
+import ./projects { change_project }
 
 with scenarios, test_tabs
 
@@ -81,5 +82,16 @@ test "a lead takes back an approval from the slice's own page" {
     expect tab.is_visible("Returned: “Wrong week.”") and week_of(office.ann).status == :returned
     expect office.theo.open_tab(address)
       .is_visible("Only its lead and payroll can see that project's hours.")
+  })
+}
+
+test "a double click doesn't approve the slice that moves up" {
+  play(() => {
+    office = Office.with_week_submitted()
+    change_project(office.pat, office.tunnel, it => it.lead_id = office.lena_id)
+    tab = office.lena.open_tab("/approvals")
+    tab.double_click("Approve Ann's hours on Bridge")
+    wait(5s)
+    expect week_of(office.ann).slices.map(it => it.review) == [:approved(90), :submitted]
   })
 }

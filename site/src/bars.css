@@ -1,7 +1,7 @@
 .track { position: relative; display: flex; border-radius: 5px; background-color: var(--secondary) }
 .bar { display: flex; justify-content: end; overflow: hidden; border-radius: 4px; background: var(--project); box-shadow: 0 0 0 1px var(--background); print-color-adjust: exact }
 
-.week-bar { margin-inline: 0; padding-top: 1.25rem }
+.week-bar { margin-inline: 0; padding-block: 1rem .75rem }
 .week-bar .track { height: 2rem }
 .week-bar figcaption { margin-top: .6rem; color: var(--muted-foreground); font-size: .875rem }
 .key { display: inline-block; width: 1.4em; height: .9em; margin-inline-end: .5em; border-radius: 3px; background-color: var(--input); vertical-align: -.1em }

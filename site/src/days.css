@@ -4,6 +4,8 @@
 .timeline { grid-column: 2 }
 .ruler { padding-bottom: .25rem }
 .day { grid-auto-rows: minmax(1.8rem, auto); padding-block: .55rem; border-top: 1px solid var(--border) }
+.entry { align-items: baseline; padding-top: .35rem }
+.entry .buttons { align-self: start; margin-block: -.25rem }
 .day h3 { margin: 0; font-size: .9rem }
 .today h3 { color: var(--primary-text) }
 .to-come h3 { color: var(--muted-foreground); font-weight: 400 }
@@ -16,6 +18,8 @@
 
 @media (width < 40rem) {
   .days { grid-template-columns: 6rem minmax(0, 1fr) 4.25rem auto }
+  .day .timeline { grid-area: 2 / 1 / auto / -1 }
+  .day-total { grid-column: 3 }
   .entry { padding-block: .25rem }
   .times { grid-column: 1 / 3 }
   .what { grid-area: 2 / 1 / auto / -1 }

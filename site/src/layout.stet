@@ -22,7 +22,9 @@ pub view Layout(children: view()) {
 }
 
 // Goes around the screens that a visitor can reach.
-pub view Lobby(children: view()) in Layout {
+pub view Lobby(children: view()) in Layout { <Welcome>children()</Welcome> }
+
+pub view Welcome(children: view()) {
   <main class="lobby stack">
     <a class="wordmark" href="/"><Icon name={icons.timer}/>"Timesheets"</a>
     children()

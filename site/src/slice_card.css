@@ -1,6 +1,8 @@
 .slice-card { container-type: inline-size }
 hgroup { flex: 1; min-width: 10rem; overflow-wrap: anywhere }
 .body { display: grid; grid-template-columns: minmax(0, 1fr); align-items: start; gap: 1rem 2rem }
+.alert, .body { margin: 0 }
+.week { white-space: nowrap }
 
 ul { margin: 0; padding: 0; list-style: none }
 li { display: flex; flex-wrap: wrap; align-items: baseline; gap: 0 .75rem; margin: 0; padding-block: .45rem; border-top: 1px solid var(--border) }

@@ -18,7 +18,11 @@ pub view SliceCard(slice: ShownSlice) {
       <Avatar name={slice.engineer}/>
       <hgroup>
         <h2>{slice.engineer}</h2>
-        <p><ProjectName project={slice.project}/> " · {week_name(@submission.id.week)}"</p>
+        <p>
+          <ProjectName project={slice.project}/>
+          " · "
+          <span class="week">{week_name(@submission.id.week)}</span>
+        </p>
       </hgroup>
       if slice.is_closed { <span class="badge">"Closed"</span> }
       <ReviewBadge review={@submission.review}/>

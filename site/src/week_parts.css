@@ -1,7 +1,8 @@
 .slice { display: grid; grid-template-columns: minmax(0, 1fr) auto; align-items: start; gap: .15rem .5rem; padding-top: .75rem; border-top: 1px solid var(--border); overflow-wrap: anywhere }
 .slice p, .slice small { grid-column: 1 / -1; margin: 0 }
 
-.history { display: grid; gap: .7rem; max-height: 24rem; margin: 0; padding: 0; overflow-y: auto; list-style: none; font-size: .85rem }
+.history-title { margin-block: .75rem 0; font-size: 1rem }
+.history { display: grid; gap: .7rem; padding: 0; list-style: none; font-size: .85rem }
 .history li { padding-inline-start: .75rem; border-inline-start: 2px solid var(--border); overflow-wrap: anywhere }
 .history p { margin: 0 }
 

@@ -38,6 +38,7 @@ pub view SliceList(slices: List<SliceTotal>) {
 
 // The newest step comes first.
 pub view History(events: List<ShownEvent>) {
+  if not events.is_empty() { <h2 class="history-title">"History"</h2> }
   <ol class="history">
     for i, event in events.reversed() key i {
       <li>
