@@ -20,6 +20,12 @@ pub fn project(db: State, id: Str) -> Project {
 
 // A week that they haven't begun is blank.
 pub fn own_sheet(db: State, user: User, week: Date) -> Sheet {
+  claim if db.sheets.row((week, user.id)) is not none {
+    identical(result, db.sheet_at((week, user.id)))
+  } else {
+    result.entries.is_empty() and result.reviews.size == 0 and not result.is_closed
+  }
+
   stored = db.sheets.get((week, user.id))
     else return Sheet { threshold: firm.threshold_for(db, week) }
   stored.read(private_rows.read_as(user.id)) else panic("a sheet is saved under its owner's id")
@@ -51,6 +57,14 @@ fn check_oversees(db: State, user: User, project_id: Str) {
 
 // A lead's queries never get the whole sheet, so they can't give away the rest of it.
 pub fn slice(db: State, user: User, id: SliceId) -> Slice {
+  claim if succeeds {
+    db.projects.row(id.project_id)?.lead_id == user.id or user.role >= roles.Role.payroll.rank()
+  }
+
+  claim if succeeds {
+    every it in result.counted { it.entry.project_id == id.project_id }
+  }
+
   check_oversees(db, user, id.project_id)
   stored = db.sheets.get((id.week, id.engineer_id)) else fail no_such_hours()
   whole = stored.read(private_rows.read_as(stored.owner)) else panic("that's its owner")
@@ -112,6 +126,8 @@ pub fn decide(edit db: State, user: User, id: SliceId, verdict: Verdict, now: Mo
 
 // Only payroll's calls have a Staff.
 pub fn any_sheet(db: State, _staff: Staff, key: SheetKey) -> Sheet {
+  claim if succeeds { identical(result, db.sheet_at(key)) }
+
   stored = db.sheets.get(key) else fail calls.not_found("There's no such timesheet.")
   stored.read(private_rows.read_as(stored.owner)) else panic("that's its owner")
 }

@@ -7,7 +7,8 @@ import ./access
 import ./calendar
 import ./firm
 import ./history { Stamp }
-import ./state { State }
+import ./sheet_rules
+import ./state { SheetKey, State }
 
 pub type Hours = Int where 1 <= it <= 167, "Enter from 1 to 167 hours."
 pub type Minutes = Int where 0 <= it <= 59, "Enter from 0 to 59 minutes."
@@ -71,9 +72,19 @@ export mutation remove_threshold(
 // Gives each open sheet the threshold that its week now has.
 fn recount_from(edit db: State, staff: Staff, week: Date, now: Moment) {
   for key in db.sheets.all().from(week).keys() {
+    invariant every at: SheetKey {
+      (was, current) = ((old db).sheet_at(at), db.sheet_at(at))
+      identical(db.sheets.row(at), (old db).sheets.row(at))
+        or (current.entries == was.entries and sheet_rules.is_correction(was, current))
+    }
+
     saved = access.any_sheet(db, staff, key)
     threshold = firm.threshold_for(db, key.0)
     if saved.is_closed or saved.threshold == threshold { continue }
-    db.put_sheet(key, saved.revised(saved.entries, threshold, Stamp { user_id: staff.id, at: now }))
+    recounted = saved.revised(saved.entries, threshold, Stamp { user_id: staff.id, at: now })
+    proof sheet_rules.corrections_add_up((old db).sheet_at(key), saved, recounted)
+    prove sheet_rules.is_correction((old db).sheet_at(key), recounted)
+    prove recounted.entries == (old db).sheet_at(key).entries
+    db.put_sheet(key, recounted)
   }
 }

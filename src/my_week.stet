@@ -8,7 +8,8 @@ import ./firm
 import ./history { Stamp }
 import ./sheet { Sheet }
 import ./shift { Piece, Shift }
-import ./state { State }
+import ./sheet_rules
+import ./state { SheetKey, State }
 import ./timesheet { Timesheet }
 
 // With no date, it shows this week.
@@ -96,10 +97,24 @@ fn save_pieces(edit db: State, user: User, now: Moment, pieces: [Piece]) {
   }
 
   for week in Set.of(pieces.map(it => it.week)) {
+    invariant every at: SheetKey {
+      (was, current) = ((old db).sheet_at(at), db.sheet_at(at))
+      identical(db.sheets.row(at), (old db).sheets.row(at))
+        or (at.1 == user.id and sheet_rules.is_correction(was, current))
+    }
+
     own = access.own_sheet(db, user, week)
     added = pieces.filter(it => it.week == week).map(it => it.entry)
     for it in added { check_takes_time(db, own, it.project_id) }
-    db.put_sheet((week, user.id), own.including(added, Stamp { user_id: user.id, at: now }))
+    key = (week, user.id)
+    corrected = own.including(added, Stamp { user_id: user.id, at: now })
+    prove sheet_rules.is_correction((old db).sheet_at(key), own) by {
+      cases db.sheets.row(key) is none
+    }
+
+    proof sheet_rules.corrections_add_up((old db).sheet_at(key), own, corrected)
+    prove sheet_rules.is_correction((old db).sheet_at(key), corrected)
+    db.put_sheet(key, corrected)
   }
 }
 

@@ -82,6 +82,14 @@ export mutation close(staff: Staff, edit db: State, edit tx: Tx, seen: Seen<List
   seen.check_unchanged(keys.map(key => Pay(key, access.any_sheet(db, staff, key))))
   today = firm.today(db, tx.now)
   for key in keys {
+    invariant every at: SheetKey {
+      (was, current) = ((old db).sheet_at(at), db.sheet_at(at))
+      identical(db.sheets.row(at), (old db).sheets.row(at))
+        or (not was.is_closed
+          and was.is_fully_approved()
+          and identical(current, Sheet { ..was, is_closed: true, events: current.events }))
+    }
+
     if not calendar.is_over(key.0, today) {
       fail calls.invalid("A week can't be closed until it's over.")
     }

@@ -4,6 +4,7 @@ import ./entry { Entry }
 import ./history { Event, Stamp }
 import ./overtime { Counted, Threshold }
 import ./review { Effect, Reason, Review }
+import ./sheet_rules
 
 const max_entries = 300
 
@@ -45,6 +46,11 @@ pub fn Sheet.charge(self, project_id: Str) -> Int {
 pub fn Sheet.review(self, project_id: Str) -> Review { @reviews.get(project_id) else :draft }
 
 pub fn Sheet.is_fully_approved(self) -> Bool {
+  // The rules and the code both call this, so only this claim would notice a mistake in it.
+  claim result
+    == (@entries.size > 0
+      and every it in @entries { @reviews.get(it.project_id) is some(:approved(_)) })
+
   not @entries.is_empty() and @entries.all(it => @review(it.project_id) is :approved(_))
 }
 
@@ -55,6 +61,9 @@ pub fn Slice.regular(self) -> Int { @counted.sum(it => it.regular) }
 pub fn Slice.charge(self) -> Int { @counted.sum(it => it.overtime) }
 
 pub fn Sheet.slice(self, project_id: Str) -> Slice {
+  claim every it in result.counted { it.entry.project_id == project_id }
+  claim every it in result.events { it.project_id is none or it.project_id == project_id }
+
   Slice {
     counted: @counted().filter(it => it.entry.project_id == project_id),
     review: @review(project_id),
@@ -73,6 +82,8 @@ pub fn Sheet.check_open(self) {
 
 // Each of `added` replaces the entry that has its id, if there is one.
 pub fn Sheet.including(self, added: [Entry], stamp: Stamp) -> Sheet {
+  claim if succeeds { sheet_rules.is_correction(self, result) }
+
   @check_open()
   var entries = @entries.filter(it => not added.any(new => new.id == it.id))
   for new in added {
@@ -98,10 +109,36 @@ pub fn Sheet.without(self, id: Str, stamp: Stamp) -> Sheet {
 // Every change to the entries or the threshold goes through here, which ends the approvals that no
 // longer hold.
 pub fn Sheet.revised(self, entries: Entries, threshold: Threshold, stamp: Stamp) -> Sheet {
+  claim fails == @is_closed
+  claim if succeeds {
+    result.entries == entries and result.threshold == threshold and not result.is_closed
+  }
+
+  // An approval stands exactly if the slice's entries are the same and its charge hasn't risen.
+  claim if succeeds {
+    every id: Text {
+      (result.review(id) is :approved(_))
+        == (@review(id) is :approved(_)
+          and result.entries_on(id) == @entries_on(id)
+          and result.charge(id) <= @charge(id))
+    }
+  }
+
+  // A correction never submits, approves or returns anything.
+  claim if succeeds { sheet_rules.is_correction(self, result) }
+
   @check_open()
   corrected = Sheet { threshold, entries }
   var reviews = Map<Text, Review>(), events = copy @events
   for project_id, previous in @reviews {
+    invariant every id: Text {
+      if @reviews.get(id) is some(done) and not _rest.has(id) {
+        reviews.get(id) == done.after(effect_on(id, self, corrected))
+      } else {
+        not reviews.has(id)
+      }
+    }
+
     current = previous.after(effect_on(project_id, self, corrected))
     reviews[project_id] = current
     if current == previous { continue }
@@ -126,6 +163,13 @@ fn effect_on(project_id: Str, before: Sheet, after: Sheet) -> Effect {
 
 // Sends the slices that are drafts or were returned to their leads.
 pub fn Sheet.submit(edit self, stamp: Stamp) {
+  claim every id: Text {
+    @review(id) == (old self).review(id) or @review(id) is :submitted
+  }
+
+  claim identical(self, Sheet { ..old self, reviews: @reviews, events: @events })
+  claim if @is_closed { fails }
+
   @check_open()
   unsent = @project_ids().filter(id => @review(id).waits_for_engineer())
   if unsent.is_empty() {
@@ -133,6 +177,10 @@ pub fn Sheet.submit(edit self, stamp: Stamp) {
   }
 
   for project_id in unsent {
+    invariant every id: Text {
+      @review(id) == (old self).review(id) or @review(id) is :submitted
+    }
+
     @reviews[project_id] = :submitted
     history.record(edit @events, stamp, project_id, :submitted)
   }

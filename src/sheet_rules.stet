@@ -8,10 +8,10 @@ import ./sheet { Sheet }
 pub fn approvals_hold(before: Sheet, after: Sheet) -> Bool {
   after.reviews.all((project_id, current) => {
     :approved(approved_charge) = current else return true
-    (previous, charge) = (before.review(project_id), after.charge(project_id))
+    (previous, old_charge) = (before.review(project_id), before.charge(project_id))
     after.entries_on(project_id) == before.entries_on(project_id)
-      and charge <= before.charge(project_id)
-      and (current == previous or (previous.waits_for_lead() and approved_charge == charge))
+      and after.charge(project_id) <= old_charge
+      and (current == previous or (previous.waits_for_lead() and approved_charge == old_charge))
   })
 }
 
@@ -20,4 +20,21 @@ pub fn all_new_reviews(before: Sheet, after: Sheet, is_allowed: fn(Text, Review)
   after.reviews.all((project_id, current) => {
     current == before.review(project_id) or is_allowed(project_id, current)
   })
+}
+
+// All that any number of corrections can do to a sheet, for the proofs of loops that make several.
+pub spec fn is_correction(before: Sheet, after: Sheet) -> Bool {
+  not before.is_closed and not after.is_closed and every id: Text {
+    after.review(id) is :draft | :raised(_)
+      or (after.review(id) == before.review(id)
+        and (after.review(id) is not :approved(_)
+          or (after.entries_on(id) == before.entries_on(id)
+            and after.charge(id) <= before.charge(id))))
+  }
+}
+
+pub proof fn corrections_add_up(first: Sheet, second: Sheet, third: Sheet) {
+  claim if is_correction(first, second) and is_correction(second, third) {
+    is_correction(first, third)
+  }
 }

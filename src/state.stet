@@ -24,7 +24,7 @@ pub type ProjectName = Text
 
 // One of the palette's chart colors.
 pub const color_count = 8
-pub type Color = Int where 1 <= it <= 8
+pub type Color = Int where 1 <= it <= color_count
 
 pub data Project {
   code: ProjectCode,
@@ -68,6 +68,8 @@ pub type State {
 pub State is store.Tables
 
 pub fn State.put_sheet(edit self, key: SheetKey, take saved: Sheet) {
+  claim identical(@sheet_at(key), old saved) and @sheets.differs_only_at(old @sheets, key)
+
   @sheets.put(key, Private(key.1, saved))
 }
 
@@ -97,21 +99,29 @@ pub State is saved_state.Stored {
     tx.guard_rule("only payroll can set someone else's name", only_own_name or is_payroll)
 
     same_projects = projects.all_changes(before.projects, (_, _, _) => false)
-    tx.guard_rule("only payroll sets up projects", same_projects or is_payroll)
+    kept_projects = tx.keeps_rule("only payroll sets up projects", same_projects or is_payroll)
+    proved require kept_projects
 
     same_settings = time_zone == before.time_zone
       and thresholds.all_changes(before.thresholds, (_, _, _) => false)
-    tx.guard_rule("only payroll sets the threshold and the time zone", same_settings or is_payroll)
+    kept_settings = tx.keeps_rule(
+      "only payroll sets the threshold and the time zone",
+      same_settings or is_payroll,
+    )
+    proved require kept_settings
 
     // A closed week names its projects, and an export knows them by their codes.
     projects_last = projects.all_changes(before.projects, (_, old_project, new_project) => {
       old_project is none or old_project?.code == new_project?.code
     })
 
-    tx.guard_rule("a project is never removed, and keeps its code", projects_last)
+    kept_projects_last =
+      tx.keeps_rule("a project is never removed, and keeps its code", projects_last)
+    proved require kept_projects_last
 
     closed_stays = sheets.all_old_rows(before.sheets, stored => not opened(stored).is_closed)
-    tx.guard_rule("a closed week never changes", closed_stays)
+    kept_closed_stays = tx.keeps_rule("a closed week never changes", closed_stays)
+    proved require kept_closed_stays
 
     only_own_hours = sheets.all_changes(before.sheets, (key, old_row, new_row) => {
       (was, now) = (opened(old_row), opened(new_row))
@@ -120,7 +130,9 @@ pub State is saved_state.Stored {
           and sheet_rules.all_new_reviews(was, now, (_, review) => review is not :submitted))
     })
 
-    tx.guard_rule("only the engineer changes or submits their hours", only_own_hours)
+    kept_only_own_hours =
+      tx.keeps_rule("only the engineer changes or submits their hours", only_own_hours)
+    proved require kept_only_own_hours
 
     only_approvers = sheets.all_changes(before.sheets, (key, old_row, new_row) => {
       sheet_rules.all_new_reviews(opened(old_row), opened(new_row), (project_id, review) => {
@@ -131,20 +143,26 @@ pub State is saved_state.Stored {
       })
     })
 
-    tx.guard_rule("only its lead decides on a slice, and never on their own", only_approvers)
+    kept_only_approvers =
+      tx.keeps_rule("only its lead decides on a slice, and never on their own", only_approvers)
+    proved require kept_only_approvers
 
     approvals_hold = sheets.all_changes(before.sheets, (_, old_row, new_row) => {
       sheet_rules.approvals_hold(opened(old_row), opened(new_row))
     })
 
-    tx.guard_rule("an approval ends if its entries change or its charge rises", approvals_hold)
+    kept_approvals_hold =
+      tx.keeps_rule("an approval ends if its entries change or its charge rises", approvals_hold)
+    proved require kept_approvals_hold
 
     closed_properly = sheets.all_changes(before.sheets, (_, _, new_row) => {
       now = opened(new_row)
       not now.is_closed or (is_payroll and now.is_fully_approved())
     })
 
-    tx.guard_rule("only payroll closes a week, and only a fully approved one", closed_properly)
+    kept_closed_properly =
+      tx.keeps_rule("only payroll closes a week, and only a fully approved one", closed_properly)
+    proved require kept_closed_properly
 
     closed_when_over = sheets.all_changes(before.sheets, (key, _, new_row) => {
       not opened(new_row).is_closed or calendar.is_over(key.0, firm.today(before, tx.now))
@@ -159,3 +177,5 @@ fn opened(row: Private<Sheet>?) -> Sheet {
   stored = row else return Sheet { threshold: usual_threshold }
   stored.read(private_rows.read_as(stored.owner)) else panic("that's its owner")
 }
+
+pub spec fn State.sheet_at(self, key: SheetKey) -> Sheet { opened(@sheets.row(key)) }
