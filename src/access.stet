@@ -99,7 +99,7 @@ pub fn decision_refusal(user: User, saved: Project, engineer_id: Str) -> Text? {
   "Only the project's lead can approve or return those hours."
 }
 
-pub fn waiting_for(db: State, user: User) -> List<SliceId> {
+pub fn slices_to_decide(db: State, user: User) -> List<SliceId> {
   var ids = List<SliceId>()
   for (project_id, saved) in overseen_projects(db, user) {
     for (week, engineer_id) in db.sheets.all_with_key(it => it.waiting, project_id).keys() {

@@ -52,13 +52,13 @@ fn shown(db: State, user: User, id: SliceId) -> ShownSlice {
 
 // The oldest week comes first.
 export query waiting(user: User, db: State) -> List<ShownSlice> {
-  access.waiting_for(db, user).map(id => shown(db, user, id))
+  access.slices_to_decide(db, user).map(id => shown(db, user, id))
 }
 
 // It's none for someone who never has anything to approve.
 export query waiting_count(user: User, db: State) -> Int? {
   if access.overseen_projects(db, user).is_empty() { return none }
-  access.waiting_for(db, user).size
+  access.slices_to_decide(db, user).size
 }
 
 export query one(user: User, db: State, id: SliceId) -> ShownSlice { shown(db, user, id) }

@@ -110,3 +110,15 @@ test "of a closing and a late entry that are sent at once, just one is saved" {
     })
   })
 }
+
+test "a week is closed once, even if the server crashes or its disk fails" {
+  set_time_limit(2m)
+  play(() => {
+    Office { ann, pat, .. } = Office.with_week_approved()
+    (same_call, call) = (pat.with_header("idempotency-key", "k1"), closing(pat))
+    _ = simulate(() => same_call.post_call(call))
+    same_call.send(call)
+    after = week_of(ann)
+    expect after.status == :closed and after.events.count(it => it.step is :closed) == 1
+  })
+}

@@ -27,7 +27,8 @@ test "payroll adds a project, and then renames, hands over and archives it"
 
     tab.click("Edit Bridge")
     tab.type("Name", "Old bridge")
-    tab.type("Lead", "Theo")
+    tab.type("Lead", "Th")
+    tab.click(css("[role=option]", text: "Theo"))
     tab.click("Archived, so that it takes no new weeks")
     tab.click("Save")
     expect tab.texts(css("tbody td")) == ["Old bridge", "BR-1", "Theo", "Archived", ""]

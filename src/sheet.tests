@@ -82,3 +82,61 @@ test "a closed week refuses everything" {
   expect sheet.decide("bridge", :send_back("Too late."), stamp) fails _
   expect sheet.close(stamp) fails _
 }
+
+// ## Against a plain model, which knows what project each hour of a short week was worked on
+
+type Site = bridge | tunnel | dam
+type Slot = Int where 0 <= it < 9
+type Move = work(Slot, Site) | erase(Slot) | set_threshold(Slot) | submit | approve(Site)
+
+data Model {
+  hours: List<Site?> = List.filled(9, none),
+  threshold: Int = 2,
+  approved: Set<Site> = Set(),
+}
+
+fn Model.charge(self, site: Site) -> Int {
+  in_order = @hours.filter_map(it => it)
+  60 * in_order[min(@threshold, in_order.size)..].count(it => it == site)
+}
+
+fn Model.slots(self, site: Site) -> List<Bool> { @hours.map(it => it == site) }
+
+test "charges and approvals match the model, whatever is done in whatever order" (
+  moves: List<Move>,
+) {
+  var sheet = Sheet { threshold: 120 }, model = Model {}
+  for move in moves {
+    before = copy model
+    match move {
+      :work(slot, site) => {
+        model.hours[slot] = site
+        sheet = sheet.including([worked(site.name, slot / 3, slot % 3, slot % 3 + 1)], stamp)
+      }
+      :erase(slot) => {
+        model.hours[slot] = none
+        sheet = sheet.without("{slot / 3}-{slot % 3}", stamp)
+      }
+      :set_threshold(slot) => {
+        model.threshold = slot + 1
+        sheet = sheet.revised(sheet.entries, 60 * (slot + 1), stamp)
+      }
+      :submit => sheet.submit(stamp) catch _ {}
+      :approve(site) => if sheet.review(site.name).waits_for_lead() {
+        sheet.decide(site.name, :approve, stamp)
+        model.approved.add(site)
+      }
+    }
+
+    for site in Site.all {
+      if model.slots(site) != before.slots(site) or model.charge(site) > before.charge(site) {
+        _ = model.approved.swap_remove(site)
+      }
+
+      slice = sheet.slice(site.name)
+      expect slice.charge() == model.charge(site) and sheet.charge(site.name) == slice.charge()
+      expect slice.regular() + slice.charge() == 60 * model.slots(site).count(it => it)
+      expect (slice.review is :approved(_)) == model.approved.has(site)
+    }
+  }
+}
