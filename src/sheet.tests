@@ -83,6 +83,28 @@ test "a closed week refuses everything" {
   expect sheet.close(stamp) fails _
 }
 
+test "a week takes 300 entries and keeps 500 steps, and no more" {
+  minutes = List.filled_by(301, i => Entry {
+    id: "{i}",
+    project_id: "dam",
+    day: 0,
+    start: i,
+    stop: i + 1,
+    minutes: 1,
+  })
+
+  expect Sheet { threshold: 100 }.including(minutes[..300], stamp).charge("dam") == 200
+  expect Sheet { threshold: 100 }.including(minutes, stamp) fails _
+
+  var sheet = submitted_sheet()
+  for _ in 0..300 {
+    sheet.decide("bridge", :send_back("Again."), stamp)
+    sheet.submit(stamp)
+  }
+
+  expect sheet.events.size == 500
+}
+
 // ## Against a plain model, which knows what project each hour of a short week was worked on
 
 type Site = bridge | tunnel | dam

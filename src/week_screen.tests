@@ -105,6 +105,19 @@ test "Sunday's night shift has to be confirmed, and its morning counts in the ne
   })
 }
 
+test "a correction can run past midnight" {
+  play(() => {
+    office = Office()
+    office.work_last_week()
+    tab = office.ann.open_tab("/?week=2027-02-22")
+    tab.click("Edit Monday 8:00 AM – 5:00 PM")
+    tab.type("Stop", "01:00")
+    tab.click("Ends the next day")
+    tab.click("Save")
+    expect tab.texts(css(".day-total"))[..2] == ["16h", "10h"] and not tab.is_visible("Cancel")
+  })
+}
+
 test "time is added once, whatever the network does" {
   play(() => {
     ann = Office().ann
