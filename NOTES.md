@@ -7,6 +7,7 @@ The brief leaves these open. Each says what the app does for now.
 - **Who approves a lead's own hours on their own project?** A payroll officer, other than that person.
 - **Is a week closed for one engineer, or for the whole firm?** For one engineer, so one slow approval doesn't hold up everyone's pay.
 - **Does an approval come back if a charge rises and then falls again?** No. Every rise needs a new approval, even a rise back to a figure that was once approved.
+- **Who submits the last hours of someone who has left?** Only they can, so payroll has to enable their account until they have.
 - **How is a mistake in a closed week put right?** Outside the app. Nobody can reopen a week, not even an admin.
 
 ## Rules that always hold
@@ -47,3 +48,6 @@ A *timesheet* is one engineer's week. A *slice* is the part of it that was worke
 - A timesheet keeps its latest 500 steps as its history. A lead sees those for their project, and the closing.
 - Payroll's export lists only closed timesheets, in minutes. A week with no hours can't be closed.
 - The threshold starts at 40 hours, and the time zone as UTC. A new threshold applies from a chosen week until the next change, and counts as a correction to the open weeks that it covers. A new zone leaves saved entries as they are.
+- A payroll officer may close their own week, since others have approved it.
+- A new lead has to have an account that isn't disabled, and a lead's invitation can't be withdrawn.
+- The only mail is for invitations and passwords. What's waiting for someone shows in the app.
