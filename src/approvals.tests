@@ -63,8 +63,8 @@ test "a lead can't approve a charge that has risen since they saw it" {
 
 test "whichever wins a race between an approval and a correction, the higher charge isn't approved" {
   play(() => {
+    office = Office.with_week_submitted()
     simulate(only: [], () => {
-      office = Office.with_week_submitted()
       approving = Server.approvals.approve(Seen.of(waiting_for(office.theo)[0]))
       theos_turn = each(0, 1)
       _ = tasks.map_index(2, i => {

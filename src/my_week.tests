@@ -47,8 +47,8 @@ test "time is refused if it overlaps, is still to come, or has no project" {
 
 test "of overlapping entries that are sent at once, only one is saved" {
   play(() => {
+    Office { ann, bridge, .. } = Office()
     simulate(only: [], () => {
-      Office { ann, bridge, .. } = Office()
       times = ["09:00-12:00", "10:00-13:00", "11:00-14:00"]
       replies = tasks.map_index(
         3,

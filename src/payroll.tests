@@ -95,8 +95,8 @@ test "a closed week refuses every change, even after a restart" {
 
 test "of a closing and a late entry that are sent at once, just one is saved" {
   play(() => {
+    Office { ann, pat, bridge, .. } = Office.with_week_approved()
     simulate(only: [], () => {
-      Office { ann, pat, bridge, .. } = Office.with_week_approved()
       late = Server.my_week.add(shift_on("2027-02-27", "09:00-10:00", bridge))
       (sending, first) = ([(ann, late), (pat, closing(pat))], each(0, 1))
       replies = tasks.map_index(2, i => {
