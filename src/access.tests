@@ -1,5 +1,6 @@
 import calls { Edit, Seen }
 import server/access_test { Customer }
+import server/request_search
 import server/scenarios { TestClient, anonymous }
 import server/two_worlds
 import ./account { signed_in }
@@ -112,4 +113,9 @@ fn work_a_week(name: Str, engineer: TestClient, lead: TestClient, project_id: St
   approve_all(lead)
   submit_week(engineer, on_date("2027-03-01"))
   engineer.send(Server.my_week.copy_day(last_week, on_date("2027-02-15")))
+}
+
+test "no request breaks a rule or panics" (seed: request_search.Seed) with scenarios {
+  set_time_limit(5m)
+  request_search.run(play, seed, set_up_users)
 }
