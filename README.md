@@ -36,7 +36,8 @@ The compiler checks that only the functions listed in src/main.stet open a saved
 - Putting an entry into a week, and adding up each project's charge, are compared with plain models. The proofs about approvals take that sum as it comes.
 - Turning typed times into minutes, across midnight and clock changes, and finding a week's threshold.
 - That a decision from an out-of-date screen is refused, and what happens with races, lost replies and restarts.
-- That no route shows someone another's hours.
+- That the changes which the rules allow do go through.
+- That no route shows someone hours that they may not see.
 - The export, and the figures, lists and bars on the screens. Nothing about the page is proved.
 
 ## Reading the code

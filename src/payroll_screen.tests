@@ -2,7 +2,7 @@ import test_tabs { css }
 import server/scenarios
 import ./main { play }
 import ./my_week
-import ./office { Office, approve_all, submit_week, week_of }
+import ./office { Office, approve_all, closing, submit_week, week_of }
 import ./shift { shift_on }
 
 with scenarios, test_tabs
@@ -47,5 +47,18 @@ test "payroll opens one timesheet, and closes it there" {
     tab.click("Close this week")
     tab.click("Close for good")
     expect tab.is_visible("Pat closed the week.") and week_of(office.ann).status == :closed
+  })
+}
+
+test "a week is still to close only if it's over and open" {
+  play(() => {
+    Office { ann, pat, bridge, .. } = Office.with_week_approved()
+    ann.send(Server.my_week.add(shift_on("2027-03-01", "08:00-09:00", bridge)))
+    tab = pat.open_tab("/payroll?week=2027-01-06")
+    expect tab.is_visible("Nobody has entered hours for this week.")
+    expect tab.texts(css(".alert a")) == ["Feb 22 – Feb 28, 2027"]
+    pat.send(closing(pat))
+    tab.reload()
+    expect tab.count(css(".alert")) == 0
   })
 }

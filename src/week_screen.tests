@@ -1,7 +1,10 @@
+import calls { Seen }
 import test_tabs { BrowserTab, css }
 import server/scenarios { wait }
 import ./main { play }
-import ./office { Office, week_of }
+import ./approvals
+import ./office { Office, waiting_for, week_of }
+import ./projects { change_project }
 
 with scenarios, test_tabs
 
@@ -145,5 +148,33 @@ test "a correction doesn't overwrite one from another device unasked" {
     tab.click("Keep mine")
     tab.click("Save")
     expect week_of(office.ann).entries[0].regular == 10 * 60
+  })
+}
+
+test "an archived project is only offered in a week that has it" {
+  play(() => {
+    office = Office()
+    office.work_last_week()
+    change_project(office.pat, office.bridge, it => it.is_archived = true)
+    tab = office.ann.open_tab("/")
+    tab.click("Add time on Monday")
+    offering =
+      [office.bridge, office.tunnel].map(id => tab.count(css("select:has([value='{id}'])")))
+    expect offering == [0, 1]
+    tab.click("Cancel")
+    tab.click("Previous week")
+    tab.click("Add time on Thursday")
+    tab.type("Project", "Bridge")
+  })
+}
+
+test "an earlier week is pointed out once it's returned" {
+  play(() => {
+    Office { ann, lena, .. } = Office.with_week_submitted()
+    tab = ann.open_tab("/")
+    expect tab.count(css(".alert")) == 0
+    lena.send(Server.approvals.send_back(Seen.of(waiting_for(lena)[0]), "Check Monday."))
+    wait(15s)
+    expect tab.texts(css(".alert a")) == ["Feb 22 – Feb 28, 2027"]
   })
 }
