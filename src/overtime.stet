@@ -42,8 +42,56 @@ pub fn count(entries: [Entry], threshold: Threshold) -> List<Counted> {
   counted
 }
 
-// A project's charge is the overtime that was worked on it.
+// How far these entries go past the threshold.
+pub spec fn excess(entries: [Entry], threshold: Threshold) -> Int {
+  max(0, entries.sum(it => it.minutes) - threshold)
+}
+
+// How much further past the threshold the week went during one of its entries.
+spec fn excess_during(entries: [Entry], threshold: Threshold, at: Int) -> Int {
+  excess(entries[..at + 1], threshold) - excess(entries[..at], threshold)
+}
+
+// The overtime that was worked on a project.
+pub spec fn worked_on(entries: [Entry], threshold: Threshold, project_id: Str) -> Int {
+  range_list(0, entries.size).sum(at => {
+    if entries[at].project_id == project_id { excess_during(entries, threshold, at) } else { 0 }
+  })
+}
+
 pub fn charge(entries: [Entry], threshold: Threshold, project_id: Str) -> Int {
+  claim result == worked_on(entries, threshold, project_id)
+
+  // No project pays for more time than was worked on it.
+  claim 0 <= result <= entries.filter(it => it.project_id == project_id).sum(it => it.minutes)
+
   count(entries, threshold)
     .sum(it => if it.entry.project_id == project_id { it.overtime } else { 0 })
+}
+
+// Between them, a week's projects are charged all of its overtime, and no more.
+pub proof fn charges_add_up(entries: [Entry], threshold: Threshold, project_ids: [Text]) {
+  require every it in entries { project_ids.has(it.project_id) }
+  require every i, id in project_ids { not project_ids[..i].has(id) }
+  claim project_ids.sum(id => worked_on(entries, threshold, id)) == excess(entries, threshold)
+
+  some_charges_add_up(entries, threshold, project_ids)
+  excess_builds_up(entries, threshold, entries.size)
+}
+
+proof fn some_charges_add_up(entries: [Entry], threshold: Threshold, ids: [Text]) {
+  require every i, id in ids { not ids[..i].has(id) }
+  claim ids.sum(id => worked_on(entries, threshold, id)) == range_list(0, entries.size).sum(at => {
+    if ids.has(entries[at].project_id) { excess_during(entries, threshold, at) } else { 0 }
+  })
+
+  if ids.size > 0 { some_charges_add_up(entries, threshold, ids[..ids.size - 1]) }
+}
+
+proof fn excess_builds_up(entries: [Entry], threshold: Threshold, done: Int) {
+  require 0 <= done <= entries.size
+  claim range_list(0, done).sum(at => excess_during(entries, threshold, at))
+    == excess(entries[..done], threshold)
+
+  if done > 0 { excess_builds_up(entries, threshold, done - 1) }
 }

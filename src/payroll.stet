@@ -9,6 +9,7 @@ import ./account
 import ./calendar
 import ./firm
 import ./history { Stamp }
+import ./overtime
 import ./sheet { Sheet }
 import ./state { SheetKey, State }
 import ./timesheet { SliceTotal, Status, Timesheet }
@@ -24,6 +25,9 @@ pub PayRow is fields.Fields
 pub data PayWeek { week: Date, is_over: Bool, rows: List<PayRow>, overdue: List<Date> }
 
 fn Pay.new(key: SheetKey, saved: Sheet) -> Pay {
+  claim result.overtime == overtime.excess(saved.entries, saved.threshold)
+  claim result.regular + result.overtime == saved.entries.sum(it => it.minutes)
+
   counted = saved.counted()
   Pay {
     week: key.0,

@@ -23,6 +23,12 @@ pub data Sheet {
 
 // The projects that were worked on, in the order that each was begun.
 pub fn Sheet.project_ids(self) -> List<Text> {
+  claim every id: Text {
+    result.has(id) == any it in @entries { it.project_id == id }
+  }
+
+  claim every i, id in result { not result[..i].has(id) }
+
   var ids = List<Text>()
   for it in @entries {
     if not ids.has(it.project_id) { ids.push(it.project_id) }

@@ -71,6 +71,20 @@ pub fn status_of(saved: Sheet) -> Status {
 }
 
 pub fn slice_totals(db: State, engineer_id: Str, saved: Sheet) -> List<SliceTotal> {
+  claim if succeeds { result.map(it => it.project.id) == saved.project_ids() }
+  claim if succeeds {
+    every it in result {
+      it.charge == overtime.worked_on(saved.entries, saved.threshold, it.project.id)
+        and it.regular + it.charge == saved.entries_on(it.project.id).sum(worked => worked.minutes)
+    }
+  }
+
+  // The export pays from these, so the engineer gets all of their overtime, once.
+  claim if succeeds {
+    result.sum(it => it.charge) == overtime.excess(saved.entries, saved.threshold)
+  }
+
+  proof overtime.charges_add_up(saved.entries, saved.threshold, saved.project_ids())
   saved.project_ids().map(id => {
     (lead_id, charge) = (access.project(db, id).lead_id, saved.charge(id))
     SliceTotal {
