@@ -65,6 +65,16 @@ pub fn slice(db: State, user: User, id: SliceId) -> Slice {
     every it in result.counted { it.entry.project_id == id.project_id }
   }
 
+  claim if succeeds {
+    result.is_part_of(db.sheet_at((id.week, id.engineer_id)), id.project_id)
+  }
+
+  // A lead is never kept from hours that were worked on their project.
+  claim if db.projects.row(id.project_id)?.lead_id == user.id {
+    succeeds
+      == db.sheet_at((id.week, id.engineer_id)).entries.any(it => it.project_id == id.project_id)
+  }
+
   check_oversees(db, user, id.project_id)
   stored = db.sheets.get((id.week, id.engineer_id)) else fail no_such_hours()
   whole = stored.read(private_rows.read_as(stored.owner)) else panic("that's its owner")

@@ -3,6 +3,7 @@ import calls { Seen }
 import server/backend { Tx, User }
 import ./access { SliceId }
 import ./account
+import ./overtime
 import ./projects { ProjectLabel }
 import ./review { Reason, Review }
 import ./sheet { Slice, Verdict }
@@ -34,7 +35,27 @@ fn Submission.new(id: SliceId, slice: Slice) -> Submission {
   }
 }
 
+// Whether these are all of the slice's hours, and its real charge.
+spec fn Submission.is_true_of(self, db: State) -> Bool {
+  whole = db.sheet_at((@id.week, @id.engineer_id))
+  entries = whole.entries.filter(it => it.project_id == @id.project_id)
+  @shifts.size == entries.size
+    and (every i, it in entries { @shifts[i] == Shift(@id.week, it) })
+    and @charge == overtime.worked_on(whole.entries, whole.threshold, @id.project_id)
+    and @regular + @charge == entries.sum(it => it.minutes)
+}
+
 fn shown(db: State, user: User, id: SliceId) -> ShownSlice {
+  claim if succeeds {
+    result.submission.id == id and result.submission.is_true_of(db)
+  }
+
+  // The page draws `entries`, but it's `submission` that comes back.
+  claim if succeeds {
+    result.entries.map(it => it.shift) == result.submission.shifts
+      and result.entries.sum(it => it.overtime) == result.submission.charge
+  }
+
   slice = access.slice(db, user, id)
   refusal = access.decision_refusal(user, access.project(db, id.project_id), id.engineer_id)
   may_decide = refusal is none and not slice.is_closed
@@ -64,6 +85,15 @@ export query waiting_count(user: User, db: State) -> Int? {
 export query one(user: User, db: State, id: SliceId) -> ShownSlice { shown(db, user, id) }
 
 export mutation approve(user: User, edit db: State, edit tx: Tx, seen: Seen<Submission>) {
+  spec id = seen.value.id
+
+  // A lead approves just the hours and the charge that they were shown.
+  claim if succeeds { seen.value.is_true_of(old db) }
+  claim if succeeds {
+    db.sheet_at((id.week, id.engineer_id)).reviews.get(id.project_id)
+      == Review.approved(seen.value.charge)
+  }
+
   decide(edit db, user, tx.now, seen, :approve)
 }
 

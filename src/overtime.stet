@@ -69,6 +69,25 @@ pub fn charge(entries: [Entry], threshold: Threshold, project_id: Str) -> Int {
     .sum(it => if it.entry.project_id == project_id { it.overtime } else { 0 })
 }
 
+// One project's entries, counted as part of the whole week.
+pub fn count_on(entries: [Entry], threshold: Threshold, project_id: Str) -> List<Counted> {
+  spec own = entries.filter(it => it.project_id == project_id)
+  claim result.map(it => it.entry) == own
+  claim result.sum(it => it.overtime) == worked_on(entries, threshold, project_id)
+  claim result.sum(it => it.regular) + result.sum(it => it.overtime) == own.sum(it => it.minutes)
+
+  counted = count(entries, threshold)
+  prove counted.map(it => it.entry) == entries
+  proof filter_keeps_entries(counted, project_id)
+  proof filter_sum(counted, it => it.entry.project_id == project_id, it => it.overtime)
+  counted.filter(it => it.entry.project_id == project_id)
+}
+
+proof fn filter_keeps_entries(counted: [Counted], project_id: Str) {
+  claim counted.filter(it => it.entry.project_id == project_id).map(it => it.entry)
+    == counted.map(it => it.entry).filter(it => it.project_id == project_id)
+}
+
 // Between them, a week's projects are charged all of its overtime, and no more.
 pub proof fn charges_add_up(entries: [Entry], threshold: Threshold, project_ids: [Text]) {
   require every it in entries { project_ids.has(it.project_id) }

@@ -66,12 +66,28 @@ pub data Slice { counted: List<Counted>, review: Review, is_closed: Bool, events
 pub fn Slice.regular(self) -> Int { @counted.sum(it => it.regular) }
 pub fn Slice.charge(self) -> Int { @counted.sum(it => it.overtime) }
 
+// It has all of the project's entries and no others, and the sheet's own charge and review.
+pub spec fn Slice.is_part_of(self, whole: Sheet, project_id: Str) -> Bool {
+  entries = whole.entries.filter(it => it.project_id == project_id)
+  @counted.map(it => it.entry) == entries
+    and @counted.sum(it => it.regular) + @counted.sum(it => it.overtime)
+      == entries.sum(it => it.minutes)
+    and @counted.sum(it => it.overtime)
+      == overtime.worked_on(whole.entries, whole.threshold, project_id)
+    and @review == (whole.reviews.get(project_id) else :draft)
+    and @is_closed == whole.is_closed
+}
+
 pub fn Sheet.slice(self, project_id: Str) -> Slice {
+  claim result.is_part_of(self, project_id)
   claim every it in result.counted { it.entry.project_id == project_id }
   claim every it in result.events { it.project_id is none or it.project_id == project_id }
+  claim every it in @events {
+    if it.project_id is none or it.project_id == project_id { result.events.has(it) }
+  }
 
   Slice {
-    counted: @counted().filter(it => it.entry.project_id == project_id),
+    counted: overtime.count_on(@entries, @threshold, project_id),
     review: @review(project_id),
     is_closed: @is_closed,
     events: @events.filter(it => it.project_id is none or it.project_id == project_id),
