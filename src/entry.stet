@@ -39,6 +39,25 @@ pub fn are_in_order(entries: [Entry]) -> Bool {
   true
 }
 
+// No two of these have a minute in common.
+pub spec fn are_apart(entries: [Entry]) -> Bool {
+  every i, a in entries {
+    every j, b in entries {
+      i == j or a.day != b.day or a.stop <= b.start or b.stop <= a.start
+    }
+  }
+}
+
+// `are_in_order` only compares neighbors, which is enough.
+pub proof fn ordered_are_apart(entries: [Entry]) {
+  require are_in_order(entries)
+  claim every j in 0..entries.size {
+    every i in 0..j { entries[i].ends_before(entries[j]) }
+  }
+
+  claim are_apart(entries)
+}
+
 pub fn total_minutes(entries: [Entry]) -> Int { entries.sum(entry => entry.minutes) }
 
 const day_names = ["Monday", "Tuesday", "Wednesday", "Thursday", "Friday", "Saturday", "Sunday"]

@@ -104,11 +104,25 @@ pub fn Sheet.check_open(self) {
 
 // Each of `added` replaces the entry that has its id, if there is one.
 pub fn Sheet.including(self, added: [Entry], stamp: Stamp) -> Sheet {
+  spec wanted = @entries.filter(it => not added.any(new => new.id == it.id)) + added
+
+  // No other entry is lost, altered or doubled.
+  claim if succeeds {
+    is_permutation(result.entries, wanted) and result.threshold == @threshold
+  }
+
   claim if succeeds { sheet_rules.is_correction(self, result) }
+
+  // Nothing is refused but for one of these reasons, and nothing overlaps.
+  claim succeeds == (not @is_closed and wanted.size <= 300 and entry.are_apart(wanted))
 
   @check_open()
   var entries = @entries.filter(it => not added.any(new => new.id == it.id))
-  for new in added {
+  spec kept = entries
+  proof entry.ordered_are_apart(@entries)
+  for at, new in added {
+    invariant identical(entries, kept + added[..at]) and entry.are_apart(entries)
+
     if entries.first_where(it => it.overlaps(new)) is some(clash) {
       fail calls.invalid("That overlaps your entry {clash.when()}.")
     }
@@ -121,10 +135,16 @@ pub fn Sheet.including(self, added: [Entry], stamp: Stamp) -> Sheet {
   }
 
   entries.sort_by(it => (it.day, it.start))
+  prove entry.are_in_order(entries)  // So the test on `Entries` can't panic here.
   @revised(entries, @threshold, stamp)
 }
 
 pub fn Sheet.without(self, id: Str, stamp: Stamp) -> Sheet {
+  claim fails == @is_closed
+  claim if succeeds {
+    result.entries == @entries.filter(it => it.id != id) and result.threshold == @threshold
+  }
+
   @revised(@entries.filter(it => it.id != id), @threshold, stamp)
 }
 
