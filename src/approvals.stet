@@ -59,11 +59,13 @@ fn shown(db: State, user: User, id: SliceId) -> ShownSlice {
   slice = access.slice(db, user, id)
   refusal = access.decision_refusal(user, access.project(db, id.project_id), id.engineer_id)
   may_decide = refusal is none and not slice.is_closed
+  entries = slice.counted.map(it => ShownEntry(db, id.week, it))
+  prove entries.sum(it => it.overtime) == slice.counted.sum(it => it.overtime)
   ShownSlice {
     submission: Submission(id, slice),
     engineer: account.name_of(db, id.engineer_id),
     project: projects.label_of(db, id.project_id),
-    entries: slice.counted.map(it => ShownEntry(db, id.week, it)),
+    entries,
     events: slice.events.map(event => ShownEvent(db, event)),
     is_closed: slice.is_closed,
     may_approve: may_decide and slice.review.waits_for_lead(),

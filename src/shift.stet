@@ -4,6 +4,7 @@ import time { Date, TimeOfDay }
 import zone { LocalTime, Zone }
 import ./calendar
 import ./entry { ClockTime, Entry, Length, Note, minutes_per_day }
+import ./entry_rules
 
 // `ends_next_day` has to confirm a stop that isn't after the start. Otherwise 5:00 in place of
 // 17:00 would add twelve hours.
@@ -19,7 +20,19 @@ pub data Shift {
 // An entry, and the week that it belongs in.
 pub data Piece { week: Date, entry: Entry }
 
+// A time on this piece's day, in minutes on the clock since 1970.
+spec fn Piece.on_clock(self, minute: ClockTime) -> Int {
+  (@week.day_number() + @entry.day) * 1440 + minute
+}
+
 pub fn Shift.new(week: Date, saved: Entry) -> Shift {
+  // Each screen shows an entry through this.
+  claim result.date.day_number() == week.day_number() + saved.day
+  claim result.start.ms_since_midnight() == saved.start * 60_000
+  claim result.stop.ms_since_midnight() == saved.stop % 1440 * 60_000
+  claim result.ends_next_day == (saved.stop == 1440)
+  claim result.project_id == saved.project_id and result.note == saved.note
+
   Shift {
     date: calendar.days_after(week, saved.day),
     project_id: saved.project_id,
@@ -33,6 +46,37 @@ pub fn Shift.new(week: Date, saved: Entry) -> Shift {
 // A shift is cut at midnight, so Sunday night's is shared between two weeks. The second piece, if
 // there is one, gets `next_id`.
 pub fn Shift.pieces(self, firm_zone: Zone, id: Str, next_id: Str) -> List<Piece> {
+  spec midnight = @date.day_number() * 1440
+  spec from = midnight + @start.hour * 60 + @start.minute
+  spec to = midnight + @stop.hour * 60 + @stop.minute
+
+  // The pieces run from the start to the stop that were typed, with no gap or overlap.
+  claim if succeeds {
+    result.size > 0
+      and result[0].on_clock(result[0].entry.start) == from
+      and every i, it in result {
+        it.on_clock(it.entry.stop)
+          == if result.get(i + 1) is some(next) {
+            next.on_clock(next.entry.start)
+          } else if from < to {
+            to
+          } else {
+            to + 1440
+          }
+      }
+  }
+
+  claim if succeeds { from < to or @ends_next_day }
+  claim if succeeds {
+    every it in result {
+      it.entry.project_id == @project_id and it.entry.note == @note and it.week.weekday() == 1
+    }
+  }
+
+  claim if succeeds {
+    every it in result { entry_rules.is_timed_right(firm_zone, it.week, it.entry) }
+  }
+
   (start, stop) = (clock_time(@start), clock_time(@stop))
   if start < stop { return [@piece(firm_zone, id, @date, start, stop)] }
   if not @ends_next_day {
@@ -52,6 +96,18 @@ fn Shift.piece(
   start: ClockTime,
   stop: ClockTime,
 ) -> Piece {
+  claim if succeeds {
+    result.week.weekday() == 1 and result.week.day_number() + result.entry.day == date.day_number()
+  }
+
+  claim if succeeds {
+    result.entry == Entry { ..result.entry, id, project_id: @project_id, start, stop, note: @note }
+  }
+
+  claim if succeeds {
+    entry_rules.is_timed_right(firm_zone, result.week, result.entry)
+  }
+
   week = calendar.week_of(date)
   elapsed = moment_at(firm_zone, date, stop) - moment_at(firm_zone, date, start)
   minutes = Length.of(elapsed.ms() / 60_000) else fail skipped_time()

@@ -44,3 +44,49 @@ test "an entry reads back as the shift that made it" {
 test "a date at either end of the calendar is refused" {
   expect cut_up(shift_on(each("0000-01-01", "9999-12-31"), "22:00-06:00", "dam")) fails _
 }
+
+// The first moment of each quarter hour that a clock shows on this date, found by watching it. The
+// next day's first moment is at 1440.
+fn watch_clock(place: Zone, date: Date) -> Map<Int, Moment> {
+  var first_shown = Map<Int, Moment>()
+  for quarter in -96..192 {
+    moment = date.start_of_day() + 15m * quarter
+    shown = place.to_local(moment)
+    if shown.date < date { continue }
+    minute = if shown.date == date { shown.time.hour * 60 + shown.time.minute } else { 1440 }
+    _ = first_shown.get_or_insert(0, moment)  // A day begins even if its midnight is skipped.
+    _ = first_shown.get_or_insert(minute, moment)
+  }
+
+  first_shown
+}
+
+test "every shift matches a watched clock, where it changes at midnight or by half an hour" {
+  (name, day) = each(
+    ("Europe/Berlin", "2026-03-29"),
+    ("Europe/Berlin", "2026-10-25"),
+    ("America/Santiago", "2026-04-04"),
+    ("America/Santiago", "2026-09-05"),
+    ("America/Santiago", "2026-09-06"),
+    ("America/Havana", "2026-11-01"),
+    ("America/Nuuk", "2026-03-28"),
+    ("Australia/Lord_Howe", "2026-04-05"),
+    ("Australia/Lord_Howe", "2026-10-04"),
+  )
+
+  (place, date) = (tzdata.load(name) else panic("that's a zone"), on_date(day))
+  first_shown = watch_clock(place, date)
+  for from in 0..1440 by 15 {
+    for to in from + 15..=1440 by 15 {
+      (start, stop) = (time_of_day(from), time_of_day(to))
+      typed = Shift { date, project_id: "dam", start, stop, ends_next_day: to == 1440 }
+      if first_shown.get(from) is some(began)
+          and first_shown.get(to) is some(ended)
+          and began < ended {
+        expect typed.pieces(place, "1", "2").map(it => 1m * it.entry.minutes) == [ended - began]
+      } else {
+        expect typed.pieces(place, "1", "2") fails e and e.message.contains("went forward")
+      }
+    }
+  }
+}

@@ -6,6 +6,7 @@ import server/private_rows { Private }
 import server/saved_state
 import server/store
 import ./calendar
+import ./entry_rules
 import ./firm
 import ./overtime { Threshold }
 import ./roles { Role }
@@ -133,6 +134,16 @@ pub State is saved_state.Stored {
     kept_only_own_hours =
       tx.keeps_rule("only the engineer changes or submits their hours", only_own_hours)
     proved require kept_only_own_hours
+
+    // An entry that was saved in another time zone keeps its minutes.
+    timed_right = sheets.all_changes(before.sheets, (key, old_row, new_row) => {
+      (was, now) = (opened(old_row), opened(new_row))
+      if now.entries == was.entries { return true }
+      firm_zone = firm.time_zone(after)
+      now.entries.all(it => was.entries.has(it) or entry_rules.is_timed_right(firm_zone, key.0, it))
+    })
+
+    tx.guard_rule("an entry's minutes are the time from its start to its stop", timed_right)
 
     only_approvers = sheets.all_changes(before.sheets, (key, old_row, new_row) => {
       sheet_rules.all_new_reviews(opened(old_row), opened(new_row), (project_id, review) => {

@@ -1,6 +1,6 @@
 // These tests break each rule in `State.rules` on purpose. The mutations never do, so nothing else
 // would notice if a rule were weakened or removed.
-import ./entry { worked }
+import ./entry { Entry, worked }
 import ./review { Review }
 import ./sheet { approved_sheet, stamp, submitted_sheet }
 import ./shift { on_date }
@@ -89,6 +89,18 @@ test "only the engineer changes or submits their hours" {
   expect rule_against("ann", draft, after) is none
   expect rule_against(each("lena", "pat"), draft, after)
     == "only the engineer changes or submits their hours"
+}
+
+test "an entry's minutes are the time from its start to its stop" {
+  rule = "an entry's minutes are the time from its start to its stop"
+  (blank, monday) = (Sheet { threshold: 600 }, worked("bridge", 0, 9, 17))
+  mistimed = Sheet { ..blank, entries: [Entry { ..monday, minutes: each(479, 481) }] }
+  expect rule_against("ann", blank, mistimed) == rule
+  expect rule_against("ann", Sheet { ..blank, entries: [monday] }, mistimed) == rule
+
+  // One that's already saved may be from another time zone.
+  longer = Sheet { ..blank, entries: mistimed.entries + [worked("bridge", 1, 9, 17)] }
+  expect rule_against("ann", mistimed, longer) is none
 }
 
 test "only its lead decides on a slice, and payroll stands in for the lead's own" {

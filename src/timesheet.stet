@@ -98,6 +98,11 @@ pub fn slice_totals(db: State, engineer_id: Str, saved: Sheet) -> List<SliceTota
 }
 
 pub fn ShownEntry.new(db: State, week: Date, counted: Counted) -> ShownEntry {
+  claim if succeeds { result.shift == Shift(week, counted.entry) }
+  claim if succeeds {
+    result.regular == counted.regular and result.overtime == counted.overtime
+  }
+
   saved = counted.entry
   ShownEntry {
     id: saved.id,
