@@ -71,7 +71,12 @@ export mutation remove_threshold(
 
 // Gives each open sheet the threshold that its week now has.
 fn recount_from(edit db: State, staff: Staff, week: Date, now: Moment) {
-  for key in db.sheets.all().from(week).keys() {
+  keys = db.sheets.all().from(week).keys()
+  for done, key in keys {
+    invariant every i in done..keys.size {
+      identical(db.sheets.row(keys[i]), (old db).sheets.row(keys[i]))
+    }
+
     invariant every at: SheetKey {
       (was, current) = ((old db).sheet_at(at), db.sheet_at(at))
       identical(db.sheets.row(at), (old db).sheets.row(at))
@@ -82,7 +87,6 @@ fn recount_from(edit db: State, staff: Staff, week: Date, now: Moment) {
     threshold = firm.threshold_for(db, key.0)
     if saved.is_closed or saved.threshold == threshold { continue }
     recounted = saved.revised(saved.entries, threshold, Stamp { user_id: staff.id, at: now })
-    proof sheet_rules.corrections_add_up((old db).sheet_at(key), saved, recounted)
     prove sheet_rules.is_correction((old db).sheet_at(key), recounted)
     prove recounted.entries == (old db).sheet_at(key).entries
     db.put_sheet(key, recounted)

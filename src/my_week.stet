@@ -96,7 +96,12 @@ fn save_pieces(edit db: State, user: User, now: Moment, pieces: [Piece]) {
     fail calls.invalid("You can't enter time for a day that hasn't begun.")
   }
 
-  for week in Set.of(pieces.map(it => it.week)) {
+  weeks = Set.of(pieces.map(it => it.week)).keys()
+  for done, week in weeks {
+    invariant every i in done..weeks.size {
+      identical(db.sheets.row((weeks[i], user.id)), (old db).sheets.row((weeks[i], user.id)))
+    }
+
     invariant every at: SheetKey {
       (was, current) = ((old db).sheet_at(at), db.sheet_at(at))
       identical(db.sheets.row(at), (old db).sheets.row(at))
@@ -108,12 +113,11 @@ fn save_pieces(edit db: State, user: User, now: Moment, pieces: [Piece]) {
     for it in added { check_takes_time(db, own, it.project_id) }
     key = (week, user.id)
     corrected = own.including(added, Stamp { user_id: user.id, at: now })
-    prove sheet_rules.is_correction((old db).sheet_at(key), own) by {
+    prove identical(db.sheets.row(key), (old db).sheets.row(key))
+    prove sheet_rules.is_correction((old db).sheet_at(key), corrected) by {
       cases db.sheets.row(key) is none
     }
 
-    proof sheet_rules.corrections_add_up((old db).sheet_at(key), own, corrected)
-    prove sheet_rules.is_correction((old db).sheet_at(key), corrected)
     db.put_sheet(key, corrected)
   }
 }

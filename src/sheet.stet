@@ -206,7 +206,8 @@ fn effect_on(project_id: Str, before: Sheet, after: Sheet) -> Effect {
 // Sends the slices that are drafts or were returned to their leads.
 pub fn Sheet.submit(edit self, stamp: Stamp) {
   claim every id: Text {
-    @review(id) == (old self).review(id) or @review(id) is :submitted
+    previous = (old self).review(id)
+    @review(id) == previous or (previous is :draft | :returned(_) and @review(id) is :submitted)
   }
 
   claim identical(self, Sheet { ..old self, reviews: @reviews, events: @events })
@@ -220,7 +221,8 @@ pub fn Sheet.submit(edit self, stamp: Stamp) {
 
   for project_id in unsent {
     invariant every id: Text {
-      @review(id) == (old self).review(id) or @review(id) is :submitted
+      previous = (old self).review(id)
+      @review(id) == previous or (previous is :draft | :returned(_) and @review(id) is :submitted)
     }
 
     @reviews[project_id] = :submitted

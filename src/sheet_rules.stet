@@ -15,26 +15,47 @@ pub fn approvals_hold(before: Sheet, after: Sheet) -> Bool {
   })
 }
 
-// Whether `is_allowed` accepts each review that has changed, given its project's id.
+// Whether `is_allowed` accepts each review that has changed, given its project's id. One that was
+// removed has become a draft.
 pub fn all_new_reviews(before: Sheet, after: Sheet, is_allowed: fn(Text, Review) -> Bool) -> Bool {
   after.reviews.all((project_id, current) => {
     current == before.review(project_id) or is_allowed(project_id, current)
   })
+    and before.reviews.all((project_id, previous) => {
+      after.reviews.has(project_id) or previous is :draft or is_allowed(project_id, :draft)
+    })
 }
 
-// All that any number of corrections can do to a sheet, for the proofs of loops that make several.
-pub spec fn is_correction(before: Sheet, after: Sheet) -> Bool {
-  not before.is_closed and not after.is_closed and every id: Text {
-    after.review(id) is :draft | :raised(_)
-      or (after.review(id) == before.review(id)
-        and (after.review(id) is not :approved(_)
-          or (after.entries_on(id) == before.entries_on(id)
-            and after.charge(id) <= before.charge(id))))
+// Whether a slice has cause to be given this review in place of its last one.
+pub fn has_cause(before: Sheet, after: Sheet, project_id: Str, current: Review) -> Bool {
+  previous = before.review(project_id)
+  match current {
+    :draft => after.entries_on(project_id) != before.entries_on(project_id)
+    :submitted => previous is :draft | :returned(_)
+    :approved(_) => previous is :submitted | :raised(_)
+    :returned(_) => previous is :submitted | :raised(_) | :approved(_)
+    :raised(approved_charge) => previous == :approved(approved_charge)
+      and after.charge(project_id) > before.charge(project_id)
   }
 }
 
-pub proof fn corrections_add_up(first: Sheet, second: Sheet, third: Sheet) {
-  claim if is_correction(first, second) and is_correction(second, third) {
-    is_correction(first, third)
+pub fn changed_slices_are_unsent(before: Sheet, after: Sheet) -> Bool {
+  after.reviews.all((project_id, current) => {
+    current is :draft | :returned(_)
+      or after.entries_on(project_id) == before.entries_on(project_id)
+  })
+}
+
+// Just what one correction does to a sheet's reviews.
+pub spec fn is_correction(before: Sheet, after: Sheet) -> Bool {
+  not before.is_closed and not after.is_closed and every id: Text {
+    (previous, current) = (before.review(id), after.review(id))
+    if previous is not :returned(_) and after.entries_on(id) != before.entries_on(id) {
+      current is :draft
+    } else if previous is :approved(charge) and after.charge(id) > before.charge(id) {
+      current == :raised(charge)
+    } else {
+      current == previous
+    }
   }
 }

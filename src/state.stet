@@ -166,6 +166,25 @@ pub State is saved_state.Stored {
       tx.keeps_rule("an approval ends if its entries change or its charge rises", approvals_hold)
     proved require kept_approvals_hold
 
+    sent_again = sheets.all_changes(before.sheets, (_, old_row, new_row) => {
+      sheet_rules.changed_slices_are_unsent(opened(old_row), opened(new_row))
+    })
+
+    kept_sent_again = tx.keeps_rule("a changed slice has to be submitted again", sent_again)
+    proved require kept_sent_again
+
+    with_cause = sheets.all_changes(before.sheets, (_, old_row, new_row) => {
+      (was, now) = (opened(old_row), opened(new_row))
+      sheet_rules.all_new_reviews(
+        was,
+        now,
+        (id, review) => sheet_rules.has_cause(was, now, id, review),
+      )
+    })
+
+    kept_with_cause = tx.keeps_rule("a review doesn't change without cause", with_cause)
+    proved require kept_with_cause
+
     closed_properly = sheets.all_changes(before.sheets, (_, _, new_row) => {
       now = opened(new_row)
       not now.is_closed or (is_payroll and now.is_fully_approved())

@@ -131,6 +131,52 @@ test "an approval ends if its entries change or its charge rises" {
     == rule
 }
 
+test "a changed slice has to be submitted again" {
+  moved = [worked("bridge", 0, 8, 16), worked("tunnel", 1, 9, 13)]
+  waiting = with_bridge(submitted_sheet(), each(Review.submitted, Review.raised(0)))
+  expect rule_against("ann", waiting, Sheet { ..waiting, entries: moved })
+    == "a changed slice has to be submitted again"
+  returned = with_bridge(waiting, :returned("No."))
+  expect rule_against("ann", returned, Sheet { ..returned, entries: moved }) is none
+}
+
+const without_cause = "a review doesn't change without cause"
+
+test "only an approved slice whose charge rose goes back to its lead unsubmitted" {
+  before = approved_sheet()
+  longer = before.including([worked("bridge", 0, 9, 18)], stamp)
+  expect longer.review("tunnel") == :raised(120) and rule_against("ann", before, longer) is none
+
+  var unapproved = copy before
+  unapproved.reviews["tunnel"] =
+    each(Review.draft, Review.submitted, Review.returned("No."), Review.approved(60))
+  expect rule_against("ann", unapproved, longer) == without_cause
+
+  draft = with_bridge(before, :draft)
+  expect rule_against(each("ann", "lena", "pat"), draft, with_bridge(draft, :raised(0)))
+    == without_cause
+}
+
+test "nobody can end an approval whose entries and charge are the same, but by returning it" {
+  (before, user_id) = (approved_sheet(), each("ann", "lena", "theo", "pat"))
+  var forgotten = copy before
+  _ = forgotten.reviews.swap_remove("bridge")
+  for after in [with_bridge(before, :draft), with_bridge(before, :raised(0)), forgotten] {
+    expect rule_against(user_id, before, after) == without_cause
+  }
+
+  expect rule_against("ann", before, with_bridge(before, :submitted)) == without_cause
+  expect rule_against("lena", before, with_bridge(before, :returned("No."))) is none
+}
+
+test "a submission or a return can't be quietly dropped, and a draft can't be returned" {
+  draft = with_bridge(submitted_sheet(), :draft)
+  returned = with_bridge(draft, :returned("No."))
+  expect rule_against(each("ann", "theo"), each(submitted_sheet(), returned), draft)
+    == without_cause
+  expect rule_against("lena", draft, returned) == without_cause
+}
+
 test "only payroll closes a week, and only a fully approved one" {
   rule = "only payroll closes a week, and only a fully approved one"
   ready = approved_sheet()
