@@ -23,7 +23,10 @@ pub fn own_sheet(db: State, user: User, week: Date) -> Sheet {
   claim if db.sheets.row((week, user.id)) is not none {
     identical(result, db.sheet_at((week, user.id)))
   } else {
-    result.entries.is_empty() and result.reviews.size == 0 and not result.is_closed
+    result.entries.is_empty()
+      and result.reviews.size == 0
+      and not result.is_closed
+      and firm.has_threshold(db.thresholds, week, result.threshold)
   }
 
   stored = db.sheets.get((week, user.id))

@@ -53,6 +53,7 @@ export mutation set_threshold(
 ) {
   week = calendar.week_of(date)
   db.thresholds.put(week, hours * 60 + minutes)
+  proof firm.earlier_weeks_keep_theirs((old db).thresholds, db.thresholds, week)
   recount_from(edit db, staff, week, tx.now)
 }
 
@@ -66,21 +67,26 @@ export mutation remove_threshold(
   minutes = db.thresholds.get(week) else return
   seen.check_unchanged(ThresholdChange { week, minutes })
   db.thresholds.remove(week)
+  proof firm.earlier_weeks_keep_theirs((old db).thresholds, db.thresholds, week)
   recount_from(edit db, staff, week, tx.now)
 }
 
 // Gives each open sheet the threshold that its week now has.
 fn recount_from(edit db: State, staff: Staff, week: Date, now: Moment) {
-  keys = db.sheets.all().from(week).keys()
+  // This uses a filter for the same reason as `firm.threshold_for`.
+  keys = db.sheets.all().keys().filter(key => key.0 >= week)
   for done, key in keys {
     invariant every i in done..keys.size {
       identical(db.sheets.row(keys[i]), (old db).sheets.row(keys[i]))
     }
 
+    invariant every i in 0..done { db.has_right_threshold(keys[i]) }
     invariant every at: SheetKey {
       (was, current) = ((old db).sheet_at(at), db.sheet_at(at))
       identical(db.sheets.row(at), (old db).sheets.row(at))
-        or (current.entries == was.entries and sheet_rules.is_correction(was, current))
+        or (keys.has(at)
+          and current.entries == was.entries
+          and sheet_rules.is_correction(was, current))
     }
 
     saved = access.any_sheet(db, staff, key)
@@ -91,4 +97,6 @@ fn recount_from(edit db: State, staff: Staff, week: Date, now: Moment) {
     prove recounted.entries == (old db).sheet_at(key).entries
     db.put_sheet(key, recounted)
   }
+
+  prove every at: SheetKey { at.0 < week or db.has_right_threshold(at) }
 }

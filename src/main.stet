@@ -24,6 +24,7 @@ claim never uses private_rows.read_as except [
   access.decide,
   access.any_sheet,
   state.State.rules,
+  state.State.invariants,
 ]
 
 fn main() {

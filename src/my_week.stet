@@ -108,6 +108,15 @@ fn save_pieces(edit db: State, user: User, now: Moment, pieces: [Piece]) {
         or (at.1 == user.id and sheet_rules.is_correction(was, current))
     }
 
+    invariant every at: SheetKey {
+      if (old db).sheets.row(at) is none {
+        db.has_right_threshold(at)
+      } else {
+        db.sheets.row(at) is not none
+          and db.sheet_at(at).threshold == (old db).sheet_at(at).threshold
+      }
+    }
+
     own = access.own_sheet(db, user, week)
     added = pieces.filter(it => it.week == week).map(it => it.entry)
     for it in added { check_takes_time(db, own, it.project_id) }

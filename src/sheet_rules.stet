@@ -26,8 +26,14 @@ pub fn all_new_reviews(before: Sheet, after: Sheet, is_allowed: fn(Text, Review)
     })
 }
 
+pub fn new_reviews_have_cause(before: Sheet, after: Sheet) -> Bool {
+  claim if is_correction(before, after) { result }
+
+  all_new_reviews(before, after, (id, current) => has_cause(before, after, id, current))
+}
+
 // Whether a slice has cause to be given this review in place of its last one.
-pub fn has_cause(before: Sheet, after: Sheet, project_id: Str, current: Review) -> Bool {
+fn has_cause(before: Sheet, after: Sheet, project_id: Str, current: Review) -> Bool {
   previous = before.review(project_id)
   match current {
     :draft => after.entries_on(project_id) != before.entries_on(project_id)

@@ -124,6 +124,14 @@ pub State is saved_state.Stored {
     kept_closed_stays = tx.keeps_rule("a closed week never changes", closed_stays)
     proved require kept_closed_stays
 
+    same_copies = sheets.all_changes(before.sheets, (_, old_row, new_row) => {
+      old_row is none or new_row is none or opened(old_row).threshold == opened(new_row).threshold
+    })
+
+    kept_copies =
+      tx.keeps_rule("only payroll changes a week's threshold", same_copies or is_payroll)
+    proved require kept_copies
+
     only_own_hours = sheets.all_changes(before.sheets, (key, old_row, new_row) => {
       (was, now) = (opened(old_row), opened(new_row))
       key.1 == tx.user_id
@@ -174,12 +182,7 @@ pub State is saved_state.Stored {
     proved require kept_sent_again
 
     with_cause = sheets.all_changes(before.sheets, (_, old_row, new_row) => {
-      (was, now) = (opened(old_row), opened(new_row))
-      sheet_rules.all_new_reviews(
-        was,
-        now,
-        (id, review) => sheet_rules.has_cause(was, now, id, review),
-      )
+      sheet_rules.new_reviews_have_cause(opened(old_row), opened(new_row))
     })
 
     kept_with_cause = tx.keeps_rule("a review doesn't change without cause", with_cause)
@@ -199,8 +202,45 @@ pub State is saved_state.Stored {
     })
 
     tx.guard_rule("a week isn't closed until it's over", closed_when_over)
+
+    // `invariants` checks this of the saved rows, and here it's proved that no change breaks it.
+    if not tx.skips_proof {
+      proved require if before.has_right_thresholds() { after.has_right_thresholds() }
+    }
+  }
+
+  // These are checked after every change too, and on all the rows when a new release starts.
+  fn invariants(before: State, after: State, edit checks: saved_state.Checks) {
+    State { sheets, thresholds, .. } = after
+
+    new_copies_right = sheets.all_changes(before.sheets, (key, _, _) => follows_firm(after, key))
+    old_copies_right = thresholds.all_changes(before.thresholds, (week, _, _) => {
+      before.sheets.all().from(week).keys().all(key => follows_firm(after, key))
+    })
+
+    checks.guard_rule(
+      "an open week has the firm's threshold",
+      new_copies_right and old_copies_right,
+    )
   }
 }
+
+fn follows_firm(db: State, key: SheetKey) -> Bool {
+  saved = opened(db.sheets.get(key) else return true)
+  saved.is_closed or saved.threshold == firm.threshold_for(db, key.0)
+}
+
+pub spec fn State.has_right_threshold(self, key: SheetKey) -> Bool {
+  @sheets.row(key) is none
+    or @sheet_at(key).is_closed
+    or firm.has_threshold(@thresholds, key.0, @sheet_at(key).threshold)
+}
+
+spec fn State.has_right_thresholds(self) -> Bool {
+  every key: SheetKey { @has_right_threshold(key) }
+}
+
+pub proof fn new_state_has_right_thresholds() { claim State {}.has_right_thresholds() }
 
 // The rules look inside everyone's sheets, and count a missing one as blank. This mustn't be `pub`.
 fn opened(row: Private<Sheet>?) -> Sheet {

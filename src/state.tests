@@ -9,6 +9,7 @@ const bridge = Project { code: "BR-1", name: "Bridge", lead_id: "lena", color: 1
 
 fn sample() -> State {
   var db = State {}
+  db.thresholds.put(on_date("2027-01-04"), 600)
   db.projects.insert("bridge", bridge)
   db.projects.insert("tunnel", Project { code: "TU-1", name: "Tunnel", lead_id: "theo", color: 2 })
   db
@@ -81,6 +82,29 @@ test "a closed week never changes" {
   closed = Sheet { ..approved_sheet(), is_closed: true }
   after: Sheet? = each(none, some(approved_sheet()), some(Sheet { ..closed, threshold: 601 }))
   expect rule_against(each("ann", "pat"), closed, after) == "a closed week never changes"
+}
+
+test "only payroll changes a week's threshold" {
+  draft = Sheet { threshold: 600, entries: [worked("bridge", 0, 9, 17)] }
+  expect rule_against(each("ann", "lena"), draft, Sheet { ..draft, threshold: each(60, 601) })
+    == "only payroll changes a week's threshold"
+}
+
+test "an open week has the firm's threshold" {
+  rule = "an open week has the firm's threshold"
+  (week, draft) =
+    (on_date("2027-02-22"), Sheet { threshold: 600, entries: [worked("bridge", 0, 9, 17)] })
+  lowered = Sheet { ..draft, threshold: 60 }
+  expect broken_rule(sample(), "ann", db => db.put_sheet((week, "ann"), draft)) is none
+  expect broken_rule(sample(), "ann", db => db.put_sheet((week, "ann"), lowered)) == rule
+  expect rule_against("pat", draft, lowered) == rule
+
+  // Nor can the firm's be changed without the week's, even if that has no hours.
+  var begun = sample()
+  begun.put_sheet((week, "ann"), each(draft, Sheet { threshold: 600 }))
+  expect broken_rule(begun, "pat", db => db.thresholds.put(week, 60)) == rule
+  expect broken_rule(begun, "pat", db => db.thresholds.remove(on_date("2027-01-04"))) == rule
+  expect broken_rule(begun, "pat", db => db.thresholds.put(on_date("2027-03-01"), 60)) is none
 }
 
 test "only the engineer changes or submits their hours" {
