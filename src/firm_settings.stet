@@ -7,6 +7,7 @@ import ./access
 import ./calendar
 import ./firm
 import ./history { Stamp }
+import ./history_rules
 import ./sheet_rules
 import ./state { SheetKey, State }
 
@@ -54,7 +55,7 @@ export mutation set_threshold(
   week = calendar.week_of(date)
   db.thresholds.put(week, hours * 60 + minutes)
   proof firm.earlier_weeks_keep_theirs((old db).thresholds, db.thresholds, week)
-  recount_from(edit db, staff, week, tx.now)
+  recount_from(edit db, staff, tx, week)
 }
 
 export mutation remove_threshold(
@@ -68,11 +69,13 @@ export mutation remove_threshold(
   seen.check_unchanged(ThresholdChange { week, minutes })
   db.thresholds.remove(week)
   proof firm.earlier_weeks_keep_theirs((old db).thresholds, db.thresholds, week)
-  recount_from(edit db, staff, week, tx.now)
+  recount_from(edit db, staff, tx, week)
 }
 
 // Gives each open sheet the threshold that its week now has.
-fn recount_from(edit db: State, staff: Staff, week: Date, now: Moment) {
+fn recount_from(edit db: State, staff: Staff, tx: Tx, week: Date) {
+  stamp = Stamp { user_id: tx.user_id, at: tx.now }
+
   // This uses a filter for the same reason as `firm.threshold_for`.
   keys = db.sheets.all().keys().filter(key => key.0 >= week)
   for done, key in keys {
@@ -86,13 +89,14 @@ fn recount_from(edit db: State, staff: Staff, week: Date, now: Moment) {
       identical(db.sheets.row(at), (old db).sheets.row(at))
         or (keys.has(at)
           and current.entries == was.entries
-          and sheet_rules.is_correction(was, current))
+          and sheet_rules.is_correction(was, current)
+          and history_rules.extends(was.events, current.events, stamp))
     }
 
     saved = access.any_sheet(db, staff, key)
     threshold = firm.threshold_for(db, key.0)
     if saved.is_closed or saved.threshold == threshold { continue }
-    recounted = saved.revised(saved.entries, threshold, Stamp { user_id: staff.id, at: now })
+    recounted = saved.revised(saved.entries, threshold, stamp)
     prove sheet_rules.is_correction((old db).sheet_at(key), recounted)
     prove recounted.entries == (old db).sheet_at(key).entries
     db.put_sheet(key, recounted)

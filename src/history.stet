@@ -1,4 +1,5 @@
 // The record of who submitted, approved, returned and closed a timesheet.
+import ./history_rules
 
 // Who is making a change, and when.
 pub data Stamp { user_id: Text, at: Moment }
@@ -18,6 +19,17 @@ pub data Event { stamp: Stamp, project_id: Text?, step: Step }
 const max_events = 500
 
 pub fn record(edit events: List<Event>, stamp: Stamp, project_id: Str?, step: Step) {
+  claim history_rules.extends(old events, events, stamp)
+  claim every first: List<Event> {
+    if history_rules.extends(first, old events, stamp) {
+      history_rules.extends(first, events, stamp)
+    }
+  } by {
+    history_rules.one_more_step(first, old events, events, stamp)
+  }
+
+  proof history_rules.extends_itself(events, stamp)
   if events.size >= max_events { _ = events.remove(0) }
   events.push(Event { stamp, project_id: project_id.map(id => Text(id)), step })
+  proof history_rules.one_more_step(old events, old events, events, stamp)
 }

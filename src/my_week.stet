@@ -6,6 +6,7 @@ import ./access
 import ./calendar
 import ./firm
 import ./history { Stamp }
+import ./history_rules
 import ./sheet { Sheet }
 import ./shift { Piece, Shift }
 import ./sheet_rules
@@ -96,6 +97,7 @@ fn save_pieces(edit db: State, user: User, now: Moment, pieces: [Piece]) {
     fail calls.invalid("You can't enter time for a day that hasn't begun.")
   }
 
+  stamp = Stamp { user_id: user.id, at: now }
   weeks = Set.of(pieces.map(it => it.week)).keys()
   for done, week in weeks {
     invariant every i in done..weeks.size {
@@ -105,7 +107,9 @@ fn save_pieces(edit db: State, user: User, now: Moment, pieces: [Piece]) {
     invariant every at: SheetKey {
       (was, current) = ((old db).sheet_at(at), db.sheet_at(at))
       identical(db.sheets.row(at), (old db).sheets.row(at))
-        or (at.1 == user.id and sheet_rules.is_correction(was, current))
+        or (at.1 == user.id
+          and sheet_rules.is_correction(was, current)
+          and history_rules.extends(was.events, current.events, stamp))
     }
 
     invariant every at: SheetKey {
@@ -121,7 +125,7 @@ fn save_pieces(edit db: State, user: User, now: Moment, pieces: [Piece]) {
     added = pieces.filter(it => it.week == week).map(it => it.entry)
     for it in added { check_takes_time(db, own, it.project_id) }
     key = (week, user.id)
-    corrected = own.including(added, Stamp { user_id: user.id, at: now })
+    corrected = own.including(added, stamp)
     prove identical(db.sheets.row(key), (old db).sheets.row(key))
     prove sheet_rules.is_correction((old db).sheet_at(key), corrected) by {
       cases db.sheets.row(key) is none

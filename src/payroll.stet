@@ -9,6 +9,7 @@ import ./account
 import ./calendar
 import ./firm
 import ./history { Stamp }
+import ./history_rules
 import ./overtime
 import ./sheet { Sheet }
 import ./state { SheetKey, State }
@@ -85,13 +86,15 @@ export mutation close(staff: Staff, edit db: State, edit tx: Tx, seen: Seen<List
   keys = seen.value.map(pay => (pay.week, pay.engineer_id))
   seen.check_unchanged(keys.map(key => Pay(key, access.any_sheet(db, staff, key))))
   today = firm.today(db, tx.now)
+  stamp = Stamp { user_id: tx.user_id, at: tx.now }
   for key in keys {
     invariant every at: SheetKey {
       (was, current) = ((old db).sheet_at(at), db.sheet_at(at))
       identical(db.sheets.row(at), (old db).sheets.row(at))
         or (not was.is_closed
           and was.is_fully_approved()
-          and identical(current, Sheet { ..was, is_closed: true, events: current.events }))
+          and identical(current, Sheet { ..was, is_closed: true, events: current.events })
+          and history_rules.extends(was.events, current.events, stamp))
     }
 
     if not calendar.is_over(key.0, today) {
@@ -99,7 +102,7 @@ export mutation close(staff: Staff, edit db: State, edit tx: Tx, seen: Seen<List
     }
 
     var saved = access.any_sheet(db, staff, key)
-    saved.close(Stamp { user_id: staff.id, at: tx.now })
+    saved.close(stamp)
     db.put_sheet(key, saved)
   }
 }

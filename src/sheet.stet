@@ -2,6 +2,7 @@
 import calls
 import ./entry { Entry }
 import ./history { Event, Stamp }
+import ./history_rules
 import ./overtime { Counted, Threshold }
 import ./review { Effect, Reason, Review }
 import ./sheet_rules
@@ -112,6 +113,7 @@ pub fn Sheet.including(self, added: [Entry], stamp: Stamp) -> Sheet {
   }
 
   claim if succeeds { sheet_rules.is_correction(self, result) }
+  claim if succeeds { history_rules.extends(@events, result.events, stamp) }
 
   // Nothing is refused but for one of these reasons, and nothing overlaps.
   claim succeeds == (not @is_closed and wanted.size <= 300 and entry.are_apart(wanted))
@@ -168,11 +170,14 @@ pub fn Sheet.revised(self, entries: Entries, threshold: Threshold, stamp: Stamp)
 
   // A correction never submits, approves or returns anything.
   claim if succeeds { sheet_rules.is_correction(self, result) }
+  claim if succeeds { history_rules.extends(@events, result.events, stamp) }
 
   @check_open()
   corrected = Sheet { threshold, entries }
   var reviews = Map<Text, Review>(), events = copy @events
+  proof history_rules.extends_itself(@events, stamp)
   for project_id, previous in @reviews {
+    invariant history_rules.extends(@events, events, stamp)
     invariant every id: Text {
       if @reviews.get(id) is some(done) and not _rest.has(id) {
         reviews.get(id) == done.after(effect_on(id, self, corrected))
@@ -212,6 +217,7 @@ pub fn Sheet.submit(edit self, stamp: Stamp) {
 
   claim identical(self, Sheet { ..old self, reviews: @reviews, events: @events })
   claim if @is_closed { fails }
+  claim if succeeds { history_rules.extends(old @events, @events, stamp) }
 
   @check_open()
   unsent = @project_ids().filter(id => @review(id).waits_for_engineer())
@@ -219,7 +225,9 @@ pub fn Sheet.submit(edit self, stamp: Stamp) {
     fail calls.invalid("There's nothing new to submit for that week.")
   }
 
+  proof history_rules.extends_itself(@events, stamp)
   for project_id in unsent {
+    invariant history_rules.extends(old @events, @events, stamp)
     invariant every id: Text {
       previous = (old self).review(id)
       @review(id) == previous or (previous is :draft | :returned(_) and @review(id) is :submitted)

@@ -8,6 +8,8 @@ import server/store
 import ./calendar
 import ./entry_rules
 import ./firm
+import ./history { Stamp }
+import ./history_rules
 import ./overtime { Threshold }
 import ./roles { Role }
 import ./sheet { Sheet }
@@ -202,6 +204,14 @@ pub State is saved_state.Stored {
     })
 
     tx.guard_rule("a week isn't closed until it's over", closed_when_over)
+
+    stamp = Stamp { user_id: tx.user_id, at: tx.now }
+    history_stays = sheets.all_changes(before.sheets, (_, old_row, new_row) => {
+      history_rules.is_extended(opened(old_row).events, opened(new_row).events, stamp)
+    })
+
+    kept_history = tx.keeps_rule("a history is only added to, in one's own name", history_stays)
+    proved require kept_history
 
     // `invariants` checks this of the saved rows, and here it's proved that no change breaks it.
     if not tx.skips_proof {

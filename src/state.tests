@@ -1,11 +1,16 @@
 // These tests break each rule in `State.rules` on purpose. The mutations never do, so nothing else
 // would notice if a rule were weakened or removed.
 import ./entry { Entry, worked }
+import ./history { Event }
 import ./review { Review }
 import ./sheet { approved_sheet, stamp, submitted_sheet }
 import ./shift { on_date }
 
 const bridge = Project { code: "BR-1", name: "Bridge", lead_id: "lena", color: 1 }
+
+const now: Moment = on_date("2027-03-01").start_of_day()
+
+fn stamp_of(user_id: Str) -> Stamp { Stamp { user_id, at: now } }
 
 fn sample() -> State {
   var db = State {}
@@ -18,7 +23,6 @@ fn sample() -> State {
 // Returns the first rule that stops `user_id` from making this edit. Only Pat is in payroll.
 fn broken_rule(before: State, user_id: Str, make_edit: fn(edit State)) -> Text? {
   role: Role = if user_id == "pat" { :payroll } else { :engineer }
-  now = on_date("2027-03-01").start_of_day()
   var after = copy before, tx = saved_state.fake_tx(user_id, now, role.rank())
   make_edit(edit after)
   saved_state.run_rules(before, after, edit tx)
@@ -146,7 +150,7 @@ test "an approval ends if its entries change or its charge rises" {
   expect rule_against("ann", before, moved) == rule
   expect rule_against("ann", before, with_bridge(moved, :draft)) is none
   expect rule_against("ann", before, with_bridge(longer, :draft)) == rule
-  expect rule_against("ann", before, before.revised(longer.entries, 600, stamp)) is none
+  expect rule_against("ann", before, before.revised(longer.entries, 600, stamp_of("ann"))) is none
   expect rule_against("pat", before, Sheet { ..before, threshold: 599 }) == rule
 
   // Nor can a lead approve a draft, or some other charge than the real one.
@@ -168,7 +172,7 @@ const without_cause = "a review doesn't change without cause"
 
 test "only an approved slice whose charge rose goes back to its lead unsubmitted" {
   before = approved_sheet()
-  longer = before.including([worked("bridge", 0, 9, 18)], stamp)
+  longer = before.including([worked("bridge", 0, 9, 18)], stamp_of("ann"))
   expect longer.review("tunnel") == :raised(120) and rule_against("ann", before, longer) is none
 
   var unapproved = copy before
@@ -214,4 +218,39 @@ test "a week isn't closed until it's over" {
   ready = approved_sheet()
   expect rule_against("pat", ready, Sheet { ..ready, is_closed: true }, week: "2027-03-01")
     == "a week isn't closed until it's over"
+}
+
+const rewritten = "a history is only added to, in one's own name"
+
+test "no step of a history is removed, altered, moved or forged" {
+  before = approved_sheet()
+  (steps, last) = (before.events, before.events[3])
+  events: List<Event> = each(
+    steps[..0],
+    steps[1..],
+    steps[..3],
+    steps.reversed(),
+    steps[..3] + [Event { ..last, step: :approved(0) }],
+    steps[..3] + [Event { ..last, stamp: stamp_of("ann") }],
+    steps + [Event { ..last, stamp: stamp_of("theo") }],
+    steps + [Event { ..last, stamp: Stamp { user_id: "ann", at: now - 1m } }],
+  )
+
+  expect rule_against(each("ann", "lena", "pat"), before, Sheet { ..before, events }) == rewritten
+  expect rule_against("ann", before, none) == rewritten
+}
+
+test "a history only loses its oldest steps once it has 500" {
+  draft = Sheet { ..submitted_sheet(), reviews: Map() }
+  events = List.filled_by(each(498, 499, 500), i => Event {
+    stamp,
+    project_id: "bridge",
+    step: :raised(i),
+  })
+
+  before = Sheet { ..draft, events }
+  var after = copy before
+  after.submit(stamp_of("ann"))
+  expect after.events.size == 500 and rule_against("ann", before, after) is none
+  expect rule_against("ann", before, Sheet { ..after, events: after.events[1..] }) == rewritten
 }
