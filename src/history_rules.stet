@@ -1,5 +1,6 @@
 // How a timesheet's history may change. This doesn't share the code that writes it.
-import ./history { Event, Stamp }
+import ./history { Event, Stamp, Step }
+import ./sheet { Sheet }
 
 const steps_kept = 500
 
@@ -30,6 +31,35 @@ fn extends_after(dropped: Int, before: [Event], after: [Event], stamp: Stamp) ->
     and kept <= after.size
     and after[..kept] == before[dropped..]
     and after[kept..].all(it => it.stamp == stamp)
+}
+
+// Whether the history gained one step for each thing that happened, and no others.
+pub fn records_the_change(before: Sheet, after: Sheet) -> Bool {
+  steps = steps_between(before, after)
+  first_new = after.events.size - steps.size
+  if first_new != min(before.events.size, steps_kept - steps.size) or first_new < 0 { return false }
+  added = after.events[first_new..].map(it => (it.project_id, it.step))
+  after.events[..first_new] == before.events[before.events.size - first_new..]
+    and steps.all(step => added.has(step))
+}
+
+fn steps_between(before: Sheet, after: Sheet) -> List<(Text?, Step)> {
+  var steps = List<(Text?, Step)>()
+  for project_id in Set.of(before.reviews.keys() + after.reviews.keys()) {
+    if after.review(project_id) == before.review(project_id) { continue }
+    step: Step = match after.review(project_id) {
+      :draft => :edited
+      :submitted => :submitted
+      :approved(charge) => :approved(charge)
+      :raised(_) => :raised(after.charge(project_id))
+      :returned(reason) => :returned(reason)
+    }
+
+    steps.push((project_id, step))
+  }
+
+  if after.is_closed and not before.is_closed { steps.push((none, :closed)) }
+  steps
 }
 
 pub proof fn extends_itself(events: [Event], stamp: Stamp) {

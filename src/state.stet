@@ -213,6 +213,12 @@ pub State is saved_state.Stored {
     kept_history = tx.keeps_rule("a history is only added to, in one's own name", history_stays)
     proved require kept_history
 
+    history_is_true = sheets.all_changes(before.sheets, (_, old_row, new_row) => {
+      history_rules.records_the_change(opened(old_row), opened(new_row))
+    })
+
+    tx.guard_rule("a history records just what happened", history_is_true)
+
     // `invariants` checks this of the saved rows, and here it's proved that no change breaks it.
     if not tx.skips_proof {
       proved require if before.has_right_thresholds() { after.has_right_thresholds() }

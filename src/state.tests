@@ -1,7 +1,7 @@
 // These tests break each rule in `State.rules` on purpose. The mutations never do, so nothing else
 // would notice if a rule were weakened or removed.
 import ./entry { Entry, worked }
-import ./history { Event }
+import ./history { Event, Step }
 import ./review { Review }
 import ./sheet { approved_sheet, stamp, submitted_sheet }
 import ./shift { on_date }
@@ -82,6 +82,12 @@ fn with_bridge(sheet: Sheet, review: Review) -> Sheet {
   changed
 }
 
+// Adds a step to the history, as a change has to if it's to pass all the rules.
+fn recorded(sheet: Sheet, user_id: Str, step: Step) -> Sheet {
+  project_id: Text? = if step is :closed { none } else { "bridge" }
+  Sheet { ..sheet, events: sheet.events + [Event { stamp: stamp_of(user_id), project_id, step }] }
+}
+
 test "a closed week never changes" {
   closed = Sheet { ..approved_sheet(), is_closed: true }
   after: Sheet? = each(none, some(approved_sheet()), some(Sheet { ..closed, threshold: 601 }))
@@ -113,7 +119,8 @@ test "an open week has the firm's threshold" {
 
 test "only the engineer changes or submits their hours" {
   draft = Sheet { threshold: 600, entries: [worked("bridge", 0, 9, 17)] }
-  after: Sheet? = each(none, some(Sheet { threshold: 600 }), some(with_bridge(draft, :submitted)))
+  submitted = recorded(with_bridge(draft, :submitted), "ann", :submitted)
+  after: Sheet? = each(none, some(Sheet { threshold: 600 }), some(submitted))
   expect rule_against("ann", draft, after) is none
   expect rule_against(each("lena", "pat"), draft, after)
     == "only the engineer changes or submits their hours"
@@ -134,10 +141,12 @@ test "an entry's minutes are the time from its start to its stop" {
 test "only its lead decides on a slice, and payroll stands in for the lead's own" {
   rule = "only its lead decides on a slice, and never on their own"
   before = submitted_sheet()
-  after = with_bridge(before, each(Review.approved(0), Review.returned("No.")))
-  expect rule_against("lena", before, after) is none
+  (review, step) =
+    each((Review.approved(0), Step.approved(0)), (Review.returned("No."), Step.returned("No.")))
+  after = with_bridge(before, review)
+  expect rule_against("lena", before, recorded(after, "lena", step)) is none
   expect rule_against(each("ann", "theo", "pat"), before, after) == rule
-  expect rule_against("pat", before, after, engineer: "lena") is none
+  expect rule_against("pat", before, recorded(after, "pat", step), engineer: "lena") is none
   expect rule_against(each("lena", "theo"), before, after, engineer: "lena") == rule
 }
 
@@ -148,7 +157,7 @@ test "an approval ends if its entries change or its charge rises" {
   moved = Sheet { ..before, entries: [worked("bridge", 0, 8, 16), tunnel] }
   longer = Sheet { ..before, entries: [worked("bridge", 0, 9, 18), tunnel] }
   expect rule_against("ann", before, moved) == rule
-  expect rule_against("ann", before, with_bridge(moved, :draft)) is none
+  expect rule_against("ann", before, recorded(with_bridge(moved, :draft), "ann", :edited)) is none
   expect rule_against("ann", before, with_bridge(longer, :draft)) == rule
   expect rule_against("ann", before, before.revised(longer.entries, 600, stamp_of("ann"))) is none
   expect rule_against("pat", before, Sheet { ..before, threshold: 599 }) == rule
@@ -194,7 +203,8 @@ test "nobody can end an approval whose entries and charge are the same, but by r
   }
 
   expect rule_against("ann", before, with_bridge(before, :submitted)) == without_cause
-  expect rule_against("lena", before, with_bridge(before, :returned("No."))) is none
+  returned = recorded(with_bridge(before, :returned("No.")), "lena", :returned("No."))
+  expect rule_against("lena", before, returned) is none
 }
 
 test "a submission or a return can't be quietly dropped, and a draft can't be returned" {
@@ -208,7 +218,8 @@ test "a submission or a return can't be quietly dropped, and a draft can't be re
 test "only payroll closes a week, and only a fully approved one" {
   rule = "only payroll closes a week, and only a fully approved one"
   ready = approved_sheet()
-  expect rule_against("pat", ready, Sheet { ..ready, is_closed: true }) is none
+  expect rule_against("pat", ready, recorded(Sheet { ..ready, is_closed: true }, "pat", :closed))
+    is none
   expect rule_against(each("ann", "lena"), ready, Sheet { ..ready, is_closed: true }) == rule
   unready = with_bridge(ready, each(Review.draft, Review.submitted, Review.raised(0)))
   expect rule_against("pat", unready, Sheet { ..unready, is_closed: true }) == rule
@@ -253,4 +264,25 @@ test "a history only loses its oldest steps once it has 500" {
   after.submit(stamp_of("ann"))
   expect after.events.size == 500 and rule_against("ann", before, after) is none
   expect rule_against("ann", before, Sheet { ..after, events: after.events[1..] }) == rewritten
+}
+
+test "a history records just what happened" {
+  rule = "a history records just what happened"
+  before = submitted_sheet()
+  approved = with_bridge(before, :approved(0))
+  for after in [
+    approved,
+    recorded(before, "lena", :approved(0)),
+    recorded(approved, "lena", :approved(9)),
+    recorded(recorded(approved, "lena", :approved(0)), "lena", :approved(0)),
+  ] {
+    expect rule_against("lena", before, after) == rule
+  }
+
+  expect rule_against("pat", approved_sheet(), Sheet { ..approved_sheet(), is_closed: true })
+    == rule
+
+  // So nobody can flush a history with steps that didn't happen.
+  flood = List.filled(500, Event { stamp: stamp_of("ann"), project_id: "bridge", step: :edited })
+  expect rule_against("ann", before, Sheet { ..before, events: flood }) == rule
 }
