@@ -16,4 +16,10 @@ pub fn days_after(date: Date, days: Int) -> Date {
   date.plus_days(days) else panic("week_of keeps dates far from the calendar's ends")
 }
 
-pub fn is_over(week: Date, today: Date) -> Bool { time.days_between(week, today) >= 7 }
+pub fn is_over(week: Date, today: Date) -> Bool {
+  // The rules and the code both call this, so only this claim would notice a mistake in it.
+  spec sunday = week.day_number() + 6
+  claim result == (today.day_number() > sunday)
+
+  time.days_between(week, today) >= 7
+}

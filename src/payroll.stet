@@ -91,7 +91,8 @@ export mutation close(staff: Staff, edit db: State, edit tx: Tx, seen: Seen<List
     invariant every at: SheetKey {
       (was, current) = ((old db).sheet_at(at), db.sheet_at(at))
       identical(db.sheets.row(at), (old db).sheets.row(at))
-        or (not was.is_closed
+        or (calendar.is_over(at.0, today)
+          and not was.is_closed
           and was.is_fully_approved()
           and identical(current, Sheet { ..was, is_closed: true, events: current.events })
           and history_rules.extends(was.events, current.events, stamp))

@@ -41,6 +41,9 @@ pub fn Sheet.project_ids(self) -> List<Text> {
 pub fn Sheet.entry(self, id: Str) -> Entry? { @entries.first_where(it => it.id == id) }
 
 pub fn Sheet.entries_on(self, project_id: Str) -> List<Entry> {
+  // The rules and the code both call this, so only this claim would notice a mistake in it.
+  claim every it in @entries { result.has(it) == (it.project_id == project_id) }
+
   @entries.filter(it => it.project_id == project_id)
 }
 
@@ -216,7 +219,13 @@ pub fn Sheet.submit(edit self, stamp: Stamp) {
   }
 
   claim identical(self, Sheet { ..old self, reviews: @reviews, events: @events })
-  claim if @is_closed { fails }
+  claim succeeds
+    == (not @is_closed
+      and any it in @entries { (old self).review(it.project_id) is :draft | :returned(_) })
+  claim if succeeds {
+    every it in @entries { @review(it.project_id) is not :draft | :returned(_) }
+  }
+
   claim if succeeds { history_rules.extends(old @events, @events, stamp) }
 
   @check_open()
@@ -226,7 +235,8 @@ pub fn Sheet.submit(edit self, stamp: Stamp) {
   }
 
   proof history_rules.extends_itself(@events, stamp)
-  for project_id in unsent {
+  for done, project_id in unsent {
+    invariant every id in unsent[..done] { @review(id) is :submitted }
     invariant history_rules.extends(old @events, @events, stamp)
     invariant every id: Text {
       previous = (old self).review(id)
@@ -241,6 +251,14 @@ pub fn Sheet.submit(edit self, stamp: Stamp) {
 pub type Verdict = approve | send_back(reason: Reason)
 
 pub fn Sheet.decide(edit self, project_id: Str, verdict: Verdict, stamp: Stamp) {
+  spec previous = (old self).review(project_id)
+  claim succeeds
+    == (not @is_closed
+      and (previous is :submitted | :raised(_)
+        or (previous is :approved(_) and verdict is :send_back(_))))
+  claim if succeeds and verdict is :send_back(reason) { @review(project_id) == :returned(reason) }
+  claim every id: Text { id == project_id or @review(id) == (old self).review(id) }
+
   @check_open()
   match (@review(project_id), verdict) {
     (:draft | :returned(_), _) => fail calls.invalid("Those hours haven't been submitted yet.")
@@ -258,6 +276,9 @@ pub fn Sheet.decide(edit self, project_id: Str, verdict: Verdict, stamp: Stamp) 
 }
 
 pub fn Sheet.close(edit self, stamp: Stamp) {
+  claim succeeds == (not old @is_closed and (old self).is_fully_approved())
+  claim if succeeds { @is_closed }
+
   @check_open()
   if not @is_fully_approved() {
     fail calls.invalid("A week can't be closed until all of its hours are approved.")

@@ -203,7 +203,8 @@ pub State is saved_state.Stored {
       not opened(new_row).is_closed or calendar.is_over(key.0, firm.today(before, tx.now))
     })
 
-    tx.guard_rule("a week isn't closed until it's over", closed_when_over)
+    kept_when_over = tx.keeps_rule("a week isn't closed until it's over", closed_when_over)
+    proved require kept_when_over
 
     stamp = Stamp { user_id: tx.user_id, at: tx.now }
     history_stays = sheets.all_changes(before.sheets, (_, old_row, new_row) => {
