@@ -228,7 +228,28 @@ pub State is saved_state.Stored {
 
   // These are checked after every change too, and on all the rows when a new release starts.
   fn invariants(before: State, after: State, edit checks: saved_state.Checks) {
-    State { sheets, thresholds, .. } = after
+    State { projects, sheets, thresholds, .. } = after
+
+    // Otherwise two of an engineer's timesheets could cover the same day.
+    filed_right = sheets.all_changes(before.sheets, (key, _, new_row) => {
+      new_row is none or (key.0.weekday() == 1 and new_row?.owner == key.1)
+    })
+
+    checks.guard_rule("a timesheet is filed under a Monday and its engineer", filed_right)
+
+    // Otherwise correcting or deleting one entry would take another with it.
+    own_ids = sheets.all_changes(before.sheets, (_, _, new_row) => {
+      entries = opened(new_row).entries
+      Set.of(entries.map(it => it.id)).size == entries.size
+    })
+
+    checks.guard_rule("each entry has its own id", own_ids)
+
+    known_projects = sheets.all_changes(before.sheets, (_, _, new_row) => {
+      opened(new_row).entries.all(it => projects.has(it.project_id))
+    })
+
+    checks.guard_rule("each entry's project exists", known_projects)
 
     new_copies_right = sheets.all_changes(before.sheets, (key, _, _) => follows_firm(after, key))
     old_copies_right = thresholds.all_changes(before.thresholds, (week, _, _) => {

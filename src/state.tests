@@ -286,3 +286,18 @@ test "a history records just what happened" {
   flood = List.filled(500, Event { stamp: stamp_of("ann"), project_id: "bridge", step: :edited })
   expect rule_against("ann", before, Sheet { ..before, events: flood }) == rule
 }
+
+test "a timesheet is filed under a Monday and its engineer" {
+  (date, owner) = each(("2027-02-23", "ann"), ("2027-02-22", "lena"))
+  stored = Private(owner, Sheet { threshold: 600 })
+  expect broken_rule(sample(), "ann", db => db.sheets.put((on_date(date), "ann"), stored))
+    == "a timesheet is filed under a Monday and its engineer"
+}
+
+test "each entry has its own id, and a project that exists" {
+  (blank, monday) = (Sheet { threshold: 600 }, worked("bridge", 0, 9, 17))
+  twins = Sheet { ..blank, entries: [monday, Entry { ..monday, day: 1 }] }
+  expect rule_against("ann", blank, twins) == "each entry has its own id"
+  expect rule_against("ann", blank, Sheet { ..blank, entries: [worked("dam", 0, 9, 17)] })
+    == "each entry's project exists"
+}
