@@ -26,11 +26,14 @@ pub fn count(entries: [Entry], threshold: Threshold) -> List<Counted> {
     it.regular == min(entries[i].minutes, max(0, threshold - total_minutes(entries[..i])))
   }
 
+  claim overtime_comes_last(result)
+
   // The engineer gets all of their overtime, and the projects are charged no more than that.
   claim result.sum(it => it.overtime) == max(0, total_minutes(entries) - threshold)
 
   var counted = List<Counted>(), room: Int = threshold
   for at, entry in entries {
+    invariant room == 0 or every it in counted { it.overtime == 0 }
     invariant room == max(0, threshold - total_minutes(entries[..at]))
     invariant counted.sum(it => it.overtime) == max(0, total_minutes(entries[..at]) - threshold)
 
@@ -73,14 +76,27 @@ pub fn charge(entries: [Entry], threshold: Threshold, project_id: Str) -> Int {
 pub fn count_on(entries: [Entry], threshold: Threshold, project_id: Str) -> List<Counted> {
   spec own = entries.filter(it => it.project_id == project_id)
   claim result.map(it => it.entry) == own
+  claim every it in result {
+    0 <= it.overtime <= it.entry.minutes and it.regular == it.entry.minutes - it.overtime
+  }
+
   claim result.sum(it => it.overtime) == worked_on(entries, threshold, project_id)
   claim result.sum(it => it.regular) + result.sum(it => it.overtime) == own.sum(it => it.minutes)
+
+  // Its overtime is its last minutes, so the split tells a lead no more than the charge does.
+  claim overtime_comes_last(result)
 
   counted = count(entries, threshold)
   prove counted.map(it => it.entry) == entries
   proof filter_keeps_entries(counted, project_id)
   proof filter_sum(counted, it => it.entry.project_id == project_id, it => it.overtime)
   counted.filter(it => it.entry.project_id == project_id)
+}
+
+spec fn overtime_comes_last(counted: [Counted]) -> Bool {
+  every j in 0..counted.size {
+    every i in 0..j { counted[i].overtime == 0 or counted[j].regular == 0 }
+  }
 }
 
 proof fn filter_keeps_entries(counted: [Counted], project_id: Str) {

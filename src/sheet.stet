@@ -84,6 +84,7 @@ pub spec fn Slice.is_part_of(self, whole: Sheet, project_id: Str) -> Bool {
 
 pub fn Sheet.slice(self, project_id: Str) -> Slice {
   claim result.is_part_of(self, project_id)
+  claim result.counted == overtime.count_on(@entries, @threshold, project_id)
   claim every it in result.counted { it.entry.project_id == project_id }
   claim every it in result.events { it.project_id is none or it.project_id == project_id }
   claim every it in @events {
