@@ -1,4 +1,4 @@
-import calls { Edit, Seen }
+import calls { Edit, ExportCall, Seen }
 import server/access_test { Customer }
 import server/request_search
 import server/scenarios { TestClient, anonymous }
@@ -8,7 +8,7 @@ import ./approvals
 import ./firm_settings
 import ./main { play }
 import ./my_week
-import ./office { Office, approve_all, last_week, submit_week, waiting_for, week_of }
+import ./office { Office, approve_all, closing, last_week, submit_week, waiting_for, week_of }
 import ./payroll
 import ./people { invited }
 import ./project_hours
@@ -32,12 +32,16 @@ test "only payroll can tell what someone's email address is" with scenarios {
   set_time_limit(5m)
   two_worlds.run(play, worlds => {
     (admin, (bo, _)) = (signed_in("admin"), invited("bo"))
+    office = Office.with_week_submitted()
+    writes = prying_writes(office)
     _ = worlds.secretly_either(
       owner: admin,
-      outsiders: [bo, anonymous()],
-      () => admin.post_call(Server.people.invite("Ann", "ann@example.com", :engineer)),
-      () => admin.post_call(Server.people.invite("Ann", "amy@example.com", :engineer)),
+      outsiders: [bo, office.lena, anonymous()],
+      () => admin.post_call(Server.people.invite("Eve", "eve@example.com", :engineer)),
+      () => admin.post_call(Server.people.invite("Eve", "eva@example.com", :engineer)),
     )
+
+    for outsider in [bo, office.lena, anonymous()] { pry(outsider, office, writes) }
   })
 }
 
@@ -45,7 +49,9 @@ test "nobody else can tell what an engineer did on the tunnel, or what its lead 
     with scenarios {
   set_time_limit(5m)
   two_worlds.run(play, worlds => {
-    Office { ann, lena, theo, ann_id, bridge, tunnel, .. } = Office.with_week_submitted()
+    office = Office.with_week_submitted()
+    writes = prying_writes(office)
+    Office { ann, lena, theo, tunnel, .. } = office
 
     // Saturday comes after all of the bridge's hours, so it can't move their charge.
     _ = worlds.secretly(owner: ann, outsiders: [lena, anonymous()], () => {
@@ -53,19 +59,77 @@ test "nobody else can tell what an engineer did on the tunnel, or what its lead 
       ann.post_call(Server.my_week.add(shift_on("2027-02-27", "09:00-12:00", tunnel, "Flood")))
     })
 
-    for project_id in [bridge, tunnel] {
-      _ = lena.post_call(Server.approvals.one(SliceId {
-        week: last_week,
-        engineer_id: ann_id,
-        project_id,
-      }))
-
-      _ = lena.post_call(Server.project_hours.report(project_id, none))
-    }
-
-    _ = lena.post_call(Server.payroll.one(last_week, ann_id))
-    approve_all(lena)
+    // Nor may the id of a later entry give away that there was one before it.
+    ann.send(Server.my_week.add(shift_on("2027-03-01", "08:00-09:00", office.bridge)))
+    submit_week(ann, on_date("2027-03-01"))
+    for outsider in [lena, anonymous()] { pry(outsider, office, writes) }
   })
+}
+
+test "a lead can't tell how the hours that led to their charge were spent" with scenarios {
+  set_time_limit(5m)
+  two_worlds.run(play, worlds => {
+    office = Office.with_week_approved()
+    Office { ann, lena, pat, theo_id, tunnel, .. } = office
+    dam = pat.send(Server.projects.add("DA-1", "Dam", theo_id))
+
+    // The bridge's charge is then 30 minutes, and either of the entries below adds an hour to it.
+    pat.send(Server.firm_settings.set_threshold(last_week, 43, 0))
+    writes = prying_writes(office)
+    _ = worlds.secretly_either(
+      owner: ann,
+      outsiders: [lena],
+      () => ann.post_call(Server.my_week.add(shift_on("2027-02-22", "06:00-07:00", tunnel))),
+      () => ann.post_call(Server.my_week.add(shift_on("2027-02-25", "20:00-21:00", dam, "Leak"))),
+    )
+
+    expect waiting_for(lena).map(it => (it.charge, it.review)) == [(90, :raised(90))]
+    pry(lena, office, writes)
+  })
+}
+
+// The writes whose arguments `two_worlds` can't guess, aimed at Ann's week as it is now. Make these
+// before the secret, so that a refusal that tells a right guess from a wrong one is noticed.
+fn prying_writes(office: Office) -> List<ExportCall<()>> {
+  var writes = List<ExportCall<()>>()
+  for id in slice_ids(office) {
+    seen = Seen.of(office.pat.send(Server.approvals.one(id)).submission)
+    writes += [Server.approvals.approve(seen), Server.approvals.send_back(seen, "No.")]
+  }
+
+  entries = week_of(office.ann).entries
+  writes + [
+    closing(office.pat),
+    Server.my_week.submit(last_week, Seen.of(entries.map(it => it.shift))),
+    Server.my_week.delete(entries[2].id, Seen.of(entries[2].shift)),
+    Server.my_week.copy_day(on_date("2027-02-27"), on_date("2027-02-28")),
+    Server.my_week.add(shift_on("2027-02-27", "09:00-12:00", office.tunnel)),
+    Server.my_week.copy_day(on_date("2027-02-27"), on_date("2027-02-26")),
+  ]
+}
+
+fn slice_ids(office: Office) -> List<SliceId> {
+  [office.bridge, office.tunnel].map(project_id => SliceId {
+    week: last_week,
+    engineer_id: office.ann_id,
+    project_id,
+  })
+}
+
+// Sends those writes, and the other calls that `two_worlds` can't make up.
+fn pry(outsider: TestClient, office: Office, writes: [ExportCall<()>]) {
+  for id in slice_ids(office) {
+    _ = outsider.post_call(Server.approvals.one(id))
+    _ = outsider.post_call(Server.project_hours.report(id.project_id, none))
+  }
+
+  _ = outsider.post_call(Server.payroll.one(last_week, office.ann_id))
+  _ = outsider.post_call(Server.firm_settings.set_time_zone(Edit<Text?>.of("UTC", "Asia/Tokyo")))
+  tuesday = week_of(office.ann).entries.first_where(it => it.shift.date == on_date("2027-02-23"))
+    else panic("she worked that day")
+  change = Edit.of(tuesday.shift, Shift { ..tuesday.shift, note: "Forged" })
+  _ = outsider.post_call(Server.my_week.update(last_week, tuesday.id, change))
+  for write in writes { _ = outsider.post_call(write) }
 }
 
 // List what a lower role may use after `except`, so that a route that's added later is refused too.
@@ -82,7 +146,7 @@ fn set_up_users(name: Str) -> Customer {
   expect signed_out.post("/_calls/sign_out", "").status() == 204
   ((clerk, _), (leaver, leaver_id)) =
     (invited("clerk-{name}", :payroll), invited("left-{name}", :payroll))
-  admin.send(Server.firm_settings.set_threshold(last_week, 40, 0))
+  administer(name, admin)
   work_a_week(name, user, lead, admin.send(Server.projects.add(name, "Project {name}", lead_id)))
   Customer {
     people: [user, lead],
@@ -98,6 +162,17 @@ fn set_up_users(name: Str) -> Customer {
     refused: [(signed_out, "/_calls/account/me"), (clerk, only_for_admins)],
     leavers: [(leaver, admin.new_call(Server.people.set_disabled(leaver_id, true)))],
   }
+}
+
+// The request search can't get these to save anything without an example.
+fn administer(name: Str, admin: TestClient) {
+  admin.send(Server.firm_settings.set_threshold(last_week, 40, 0))
+  old_zone = admin.send(Server.firm_settings.show()).time_zone
+  new_zone = if old_zone == "UTC" { "Europe/Berlin" } else { "America/Santiago" }
+  _ = admin.send(Server.firm_settings.set_time_zone(Edit<Text?>.of(old_zone, new_zone)))
+  guest_id = admin.send(Server.people.invite("guest-{name}", "guest-{name}@example.com", :engineer))
+  admin.send(Server.people.set_role(guest_id, :payroll))
+  admin.send(Server.people.withdraw(guest_id))
 }
 
 // This makes each call whose arguments the test couldn't guess.

@@ -10,9 +10,9 @@ import ./roles { Role }
 // Returns someone whom the admin has invited, and their account's id.
 pub fn invited(name: Str, role: Role = :engineer) -> (TestClient, Text) {
   (admin, since) = (signed_in("admin"), checkpoint())
-  admin.send(Server.people.invite(name, "{name}@example.com", role))
+  id = admin.send(Server.people.invite(name, "{name}@example.com", role))
   anonymous().send(Server.reset.set_password(mailed_code(name, since), "a-password"))
-  (signed_in(name), id_of(admin, name))
+  (signed_in(name), id)
 }
 
 fn id_of(staff: TestClient, name: Str) -> Text {
@@ -68,7 +68,7 @@ test "an invitation can't be withdrawn from someone who leads a project" with sc
   play(() => {
     admin = signed_in("admin")
     for name in ["ann", "bo"] {
-      admin.send(Server.people.invite(name, "{name}@example.com", :engineer))
+      _ = admin.send(Server.people.invite(name, "{name}@example.com", :engineer))
     }
 
     _ = admin.send(Server.projects.add("BR-1", "Bridge", id_of(admin, "ann")))

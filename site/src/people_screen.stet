@@ -102,7 +102,7 @@ view InviteDialog(is_admin: Bool, on.close) {
   <Dialog aria-label="Invitation" on.close={on.close()}>
     <form
       on.submit={
-        await Server.people.invite(form)
+        _ = await Server.people.invite(form)
         toasts.show("Their invitation is on its way.", kind: :success)
         on.close()
       }
