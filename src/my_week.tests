@@ -1,5 +1,6 @@
 import tasks
 import server/scenarios { anonymous, kill, start }
+import ./firm_settings
 import ./main { play }
 import ./office { Office, last_week, submit_week, week_of }
 import ./projects { change_project }
@@ -112,5 +113,66 @@ test "nobody else can change an engineer's entry" {
     }
 
     expect week_of(office.ann) == before
+  })
+}
+
+test "time is counted in the firm's zone, and a new zone leaves saved entries as they are" {
+  play(() => {
+    Office { ann, pat, bridge, .. } = Office()
+    _ = pat.send(Server.firm_settings.set_time_zone(Edit<Text?>.of("UTC", "Europe/Berlin")))
+
+    // The clocks went back that night, but not on the day that it's copied to.
+    sunday = on_date("2026-10-25")
+    ann.send(Server.my_week.add(shift_on("2026-10-25", "00:00-06:00", bridge)))
+    ann.send(Server.my_week.copy_day(sunday, on_date("2026-10-24")))
+    _ = pat.send(Server.firm_settings.set_time_zone(Edit<Text?>.of("Europe/Berlin", "UTC")))
+    ann.send(Server.my_week.add(shift_on("2026-10-25", "07:00-08:00", bridge)))
+    expect week_of(ann, sunday).entries.map(it => it.regular) == [360, 420, 60]
+  })
+}
+
+// ## Against a plain model, which knows the project of each six hours from Saturday to Tuesday
+
+type Site = bridge | tunnel
+type Watch = Int where 0 <= it < 12
+type Watches = Int where 1 <= it <= 4
+type Week = Int where 0 <= it <= 1
+type Move = work(Watch, Watches, Site) | set_threshold(Week, Watches)
+type Moves = List<Move> where it.size <= 10
+
+test "every hour that's accepted counts once, in its own week and under that week's threshold" (
+  moves: Moves,
+) {
+  play(() => {
+    Office { ann, pat, bridge, tunnel, .. } = Office()
+    (ids, saturday) = ([bridge, tunnel], on_date("2027-02-20"))
+    var worked: List<Site?> = List.filled(16, none), changes: List<Int?> = [none, none]
+    for move in moves {
+      match move {
+        :work(first, count, site) => {
+          times = [first, first + count].map(it => "{(it % 4 * 6).zero_pad(2)}:00").join("-")
+          typed = shift_on("{calendar.days_after(saturday, first / 4)}", times, ids[Int(site)])
+          is_free = worked[first..first + count].all(it => it is none)
+          expect ann.post_call(Server.my_week.add(typed)).status()
+            == if is_free { 200 } else { 400 }
+          if is_free { worked[first..first + count].fill(site) }
+        }
+        :set_threshold(week, watches) => {
+          pat.send(Server.firm_settings.set_threshold([saturday, last_week][week], watches * 6, 0))
+          changes[week] = watches
+        }
+      }
+    }
+
+    for week, date in [saturday, last_week] {
+      threshold = (changes[week] else changes[0]).map(it => it * 6) else 40
+      hours = worked[week * 8..week * 8 + 8].filter_map(it => it).flat_map(it => List.filled(6, it))
+      (split, slices) = (min(threshold, hours.size), week_of(ann, date).slices)
+      for site in Site.all {
+        shown = slices.first_where(it => it.project.id == ids[Int(site)])
+        expect (shown?.regular else 0) == 60 * hours[..split].count(it => it == site)
+        expect (shown?.charge else 0) == 60 * hours[split..].count(it => it == site)
+      }
+    }
   })
 }
