@@ -17,7 +17,14 @@ pub fn with_rank(rank: Int) -> Role {
 }
 
 // An admin can do all that payroll can.
-pub fn is_payroll(rank: Int) -> Bool { rank >= Role.payroll.rank() }
+pub fn is_payroll(rank: Int) -> Bool {
+  // The rules and the code both call this, so only this claim would notice a mistake in it.
+  claim every role: Role {
+    if rank == role.rank() { result == (role is :payroll | :admin) }
+  }
+
+  rank >= Role.payroll.rank()
+}
 
 pub fn check_at_least(rank: Int, least: Role) {
   if rank < least.rank() { fail calls.forbidden("You aren't allowed to do that.") }
