@@ -26,6 +26,7 @@ pub fn count(entries: [Entry], threshold: Threshold) -> List<Counted> {
     it.regular == min(entries[i].minutes, max(0, threshold - total_minutes(entries[..i])))
   }
 
+  claim every i, it in result { it.overtime == excess_during(entries, threshold, i) }
   claim overtime_comes_last(result)
 
   // The engineer gets all of their overtime, and the projects are charged no more than that.
@@ -87,6 +88,8 @@ pub fn count_on(entries: [Entry], threshold: Threshold, project_id: Str) -> List
   claim overtime_comes_last(result)
 
   counted = count(entries, threshold)
+  prove counted.sum(it => if it.entry.project_id == project_id { it.overtime } else { 0 })
+    == worked_on(entries, threshold, project_id)
   prove counted.map(it => it.entry) == entries
   proof filter_keeps_entries(counted, project_id)
   proof filter_sum(counted, it => it.entry.project_id == project_id, it => it.overtime)
