@@ -9,13 +9,14 @@ The brief leaves these open. Each says what the app does for now.
 - **Does an approval come back if a charge rises and then falls again?** No. Every rise needs a new approval, even a rise back to a figure that was once approved.
 - **Who submits the last hours of someone who has left?** Only they can, so payroll has to enable their account until they have.
 - **How is a mistake in a closed week put right?** Outside the app. Nobody can reopen a week, not even an admin.
+- **Should a history's limit be for each project?** It's 500 steps for the whole timesheet. So once one is full, a lead who sees their oldest step go can tell that there was a step on some other project, though not which or what. That's an exception to rule 13.
 
 ## Rules that always hold
 A *timesheet* is one engineer's week. A *slice* is the part of it that was worked on one project.
 
 ### Counting
 1. Every worked minute counts once, as regular time or as overtime. Nobody's entries overlap.
-2. Minutes count in the order that they were worked, whatever order they were entered in. Those past the week's threshold are overtime.
+2. Minutes count in the order that they were worked, whatever order they were entered in. Those past the week's threshold are overtime, and an open week has the threshold that the firm set for it.
 3. Each overtime minute is charged to the project on which it was worked.
 
 ### Approving
@@ -23,7 +24,7 @@ A *timesheet* is one engineer's week. A *slice* is the part of it that was worke
 5. Only a project's lead approves or returns its slice, and nobody approves their own hours.
 6. A lead approves just the hours and the charge that they were shown.
 7. If a slice's own entries change, it has to be submitted and approved again.
-8. If a correction elsewhere raises a project's charge, its lead must approve again. If the charge stays or falls, the approval stands.
+8. If a correction elsewhere raises a project's charge, its lead must approve again. If the charge stays or falls, the approval stands until the slice is returned.
 
 ### Closing
 9. Only a payroll officer closes a week, once it's over and every slice of it is approved.
@@ -38,16 +39,16 @@ A *timesheet* is one engineer's week. A *slice* is the part of it that was worke
 
 ## Other rules
 - A week runs from Monday to Sunday in the firm's time zone, and has at most 300 entries. Time can be entered for today or any earlier day since 2000.
-- A shift that passes midnight has to be ticked "Ends the next day", and is saved as two entries. So Sunday night's is shared between two weeks, and is refused if either is closed.
+- A shift that passes midnight has to be ticked "Ends the next day", and is saved as two entries. So Sunday night's is shared between two weeks, and is refused if either is closed. The tick is ignored if the stop is later than the start, so a shift covers at most 24 hours on the clock.
 - When the clocks change, an entry counts the minutes that really passed. A skipped time is refused, and a repeated one means the first.
 - An archived project can't be added to a week, but a week that has it can still be corrected.
 - Each project has a name and a code that no other has. Its code never changes, and it's archived rather than removed. A new name shows in closed weeks too.
 - Submitting sends only the slices that are new, changed or returned. A lead can see a slice before it's submitted, but can't decide on it.
 - A return needs a reason. A lead can also return a slice that's approved, until the week is closed.
 - A project's new lead takes over all of its slices, and the old one no longer sees them. Approvals that were given stand.
-- A timesheet keeps its latest 500 steps as its history. A lead sees those for their project, and the closing.
+- A timesheet keeps its latest 500 steps as its history, which nobody can edit. A lead sees those for their project, and the closing.
 - Payroll's export lists only closed timesheets, in minutes. A week with no hours can't be closed.
-- The threshold starts at 40 hours, and the time zone as UTC. A new threshold applies from a chosen week until the next change, and counts as a correction to the open weeks that it covers. A new zone leaves saved entries as they are.
+- The threshold starts at 40 hours, and the time zone as UTC. A new threshold applies from a chosen week until the next change, and counts as a correction to the open weeks that it covers. A new zone leaves saved entries as they are, but one that's corrected is counted in the new zone.
 - A payroll officer may close their own week, since others have approved it.
 - A new lead has to have an account that isn't disabled, and a lead's invitation can't be withdrawn.
 - The only mail is for invitations and passwords. What's waiting for someone shows in the app.

@@ -18,26 +18,40 @@ Sign in at http://127.0.0.1:8081. Choose your time zone and threshold under Payr
 ## What's proved
 `stet prove` shows that no mutation can break these rules. They're in src/state.stet, and are checked on every save too.
 - A closed timesheet never changes.
-- Only payroll closes a week, and only when all of its slices are approved.
-- An approval doesn't outlast a change to its slice's entries, or a rise in its charge.
+- Only payroll closes a week, and only when it's over and all of its slices are approved. Finding today's date in the firm's zone is only tested.
+- An approval doesn't outlast a rise in its slice's charge, and a slice whose entries change has to be submitted again. Nothing else ends an approval, unless the slice is returned.
+- A slice only comes to wait for its lead by being submitted, or because it was approved and its charge rose. One that hasn't been submitted can't be approved or returned.
 - Only a project's lead approves or returns its slices, except that payroll does the lead's own. Nobody does their own.
 - Only the engineer changes or submits their hours.
-- Only payroll changes the projects and the firm's settings, and a project is never removed or given another code.
+- Only payroll changes the projects, the firm's settings or a timesheet's threshold. A project is never removed or given another code.
+- Every open timesheet has the threshold that the firm set for its week. That's proved from an empty store onward, and rows that another release saved are checked when this one starts.
+- A timesheet's history is only added to, with the caller's name and the time of the change. It only loses its oldest steps, and only when it has 500.
 
 These are proved of the functions that do the work.
-- Given entries in order, each minute counts once, the earliest minutes are the regular ones, and the overtime adds up to just what's past the threshold (src/overtime.stet).
-- A correction leaves an approval standing if its entries are the same and its charge hasn't risen (src/sheet.stet).
-- A slice is only read for its lead or for payroll, and has no other project's entries (src/access.stet).
+- **Counting** (src/overtime.stet). Each minute counts once, and the earliest are the regular ones. A project's charge is the overtime that was worked on it, and never more than its hours.
+- **Totals** (src/timesheet.stet, src/payroll.stet). A week's charges add up to just what's past its threshold, which is also the overtime in payroll's row. Writing those figures into the export is only tested.
+- **Entering time** (src/shift.stet). A shift's pieces run from its start to its stop with no gap or overlap, and each one's minutes are the time that passed in the firm's zone, by Stet's zone library. That a valid shift is accepted, and that each piece is then saved in its week, are only tested.
+- **Correcting** (src/sheet.stet). Adding, replacing or deleting an entry keeps all the others. A timesheet refuses an entry exactly if it's closed, or would have an overlap or over 300 entries. An approval stands if its entries are the same and its charge hasn't risen.
+- **Approving** (src/approvals.stet). A lead is sent all of a slice's entries and its real charge. An approval only goes through if the hours and the charge that they send back are the slice's at that moment, and it records that charge.
+- **Going through** (src/sheet.stet). A timesheet accepts each submission, decision and closing that its state allows. That the mutations let the right people do those is only tested.
+- **Privacy** (src/access.stet, src/privacy.stet). A slice is only read for its lead or for payroll, and has no other project's entries or steps. Anyone else who asks for one gets a reply that no timesheet affects. Nobody else's timesheet affects the week that an engineer is shown. These proofs leave out the other queries and how long a reply takes, and NOTES.md has an open question about a full history.
 
-The compiler checks that only the functions listed in src/main.stet open a saved timesheet. That a week's entries are in order with no overlap, and that a week is over before it's closed, are checked on every change, but not proved.
+The proofs take the store's word for how its tables behave, and say nothing of a call that panics, which saves nothing. The compiler checks that only the functions listed in src/main.stet open a saved timesheet.
+
+## What's checked on every save
+These aren't proved for every mutation, but a change that breaks one isn't saved.
+- A week's entries are in order, with no overlap. Each has its own id, and a project that exists.
+- A new or corrected entry's minutes are the time from its start to its stop.
+- A timesheet is filed under a Monday and its engineer, so no two of theirs cover the same day.
+- A history gains one step for each thing that happened, and no others.
 
 ## What's only tested
 `stet test --thorough --scripts` covers the rest.
-- Putting an entry into a week, and adding up each project's charge, are compared with plain models. The proofs about approvals take that sum as it comes.
-- Turning typed times into minutes, across midnight and clock changes, and finding a week's threshold.
-- That a decision from an out-of-date screen is refused, and what happens with races, lost replies and restarts.
-- That the changes which the rules allow do go through.
-- That no route shows someone hours that they may not see.
+- Saving shifts across midnight and across weeks, and clock changes, are compared with plain models.
+- Each rule in src/state.stet refuses a change that breaks it, and generated requests break none.
+- That an out-of-date screen can't delete, submit or close, and what happens with races, lost replies and restarts.
+- That no route shows someone hours that they may not see, even by a count or a refusal. The gate notes that the general access test can't judge `approvals.waiting_count`, which is a bare number. The leak tests beside it do.
+- Accounts, roles and invitations.
 - The export, and the figures, lists and bars on the screens. Nothing about the page is proved.
 
 ## Reading the code
