@@ -173,6 +173,9 @@ fn administer(name: Str, admin: TestClient) {
   guest_id = admin.send(Server.people.invite("guest-{name}", "guest-{name}@example.com", :engineer))
   admin.send(Server.people.set_role(guest_id, :payroll))
   admin.send(Server.people.withdraw(guest_id))
+
+  // This leaves a mailed code that still works.
+  _ = admin.send(Server.people.invite("late-{name}", "late-{name}@example.com", :engineer))
 }
 
 // This makes each call whose arguments the test couldn't guess.
