@@ -105,6 +105,17 @@ test "a week takes 300 entries and keeps 500 steps, and no more" {
   expect sheet.events.size == 500
 }
 
+test "editing and submitting the bridge over and over doesn't erase who approved the tunnel" {
+  var sheet = approved_sheet()
+  for i in 0..250 {
+    sheet = sheet.including([Entry { ..worked("bridge", 0, 9, 17), note: "{i}" }], stamp)
+    sheet.submit(stamp)
+  }
+
+  expect sheet.review("tunnel") == :approved(120)
+  expect sheet.slice("tunnel").events.map(it => it.step) == [:submitted, :approved(120)]
+}
+
 // ## Against a plain model, which knows what project each hour of a short week was worked on
 
 type Site = bridge | tunnel | dam
