@@ -18,18 +18,20 @@ pub data Event { stamp: Stamp, project_id: Text?, step: Step }
 // Nobody can fill the server by editing and submitting one week over and over.
 const max_events = 500
 
-pub fn record(edit events: List<Event>, stamp: Stamp, project_id: Str?, step: Step) {
+pub fn record(edit events: List<Event>, stamp: Stamp, project_id: Text?, step: Step) {
+  spec event = Event { stamp, project_id, step }
+  claim history_rules.adds(old events, events, event)
   claim history_rules.extends(old events, events, stamp)
   claim every first: List<Event> {
     if history_rules.extends(first, old events, stamp) {
       history_rules.extends(first, events, stamp)
     }
   } by {
-    history_rules.one_more_step(first, old events, events, stamp)
+    history_rules.one_more_step(first, old events, events, event)
   }
 
   proof history_rules.extends_itself(events, stamp)
   if events.size >= max_events { _ = events.remove(0) }
-  events.push(Event { stamp, project_id: project_id.map(id => Text(id)), step })
-  proof history_rules.one_more_step(old events, old events, events, stamp)
+  events.push(Event { stamp, project_id, step })
+  proof history_rules.one_more_step(old events, old events, events, event)
 }

@@ -4,17 +4,45 @@ import ./sheet { Sheet }
 
 const steps_kept = 500
 
-// Whether `after` is `before` and then steps that have this stamp. The oldest steps may only be
-// dropped from a history that's full.
+// One project's steps, or with none, those for the whole week.
+fn part(events: [Event], project_id: Text?) -> List<Event> {
+  events.filter(it => it.project_id == project_id)
+}
+
+// Whether each project's part of a history has only gained steps that have this stamp. It may only
+// lose its oldest, and only if it's full itself, so no other project can push them out.
 pub spec fn extends(before: [Event], after: [Event], stamp: Stamp) -> Bool {
+  opaque
+
+  every id: Text? { part_extends(part(before, id), part(after, id), stamp) }
+}
+
+spec fn part_extends(before: [Event], after: [Event], stamp: Stamp) -> Bool {
   opaque
 
   any dropped in 0..=before.size { extends_after(dropped, before, after, stamp) }
 }
 
-// The same, for `State.rules` to run.
+// The same as `extends`, for `State.rules` to run.
 pub fn is_extended(before: [Event], after: [Event], stamp: Stamp) -> Bool {
   claim result == extends(before, after, stamp)
+
+  ids = Set.of(before.map(it => it.project_id) + after.map(it => it.project_id))
+  prove every id: Text? {
+    ids.has(id) or part_extends(part(before, id), part(after, id), stamp)
+  } by {
+    prove ids.has(id) or extends_after(0, part(before, id), part(after, id), stamp)
+  }
+
+  for id in ids {
+    if not is_part_extended(part(before, id), part(after, id), stamp) { return false }
+  }
+
+  true
+}
+
+fn is_part_extended(before: [Event], after: [Event], stamp: Stamp) -> Bool {
+  claim result == part_extends(before, after, stamp)
 
   for dropped in 0..before.size + 1 {
     if extends_after(dropped, before, after, stamp) { return true }
@@ -33,14 +61,24 @@ fn extends_after(dropped: Int, before: [Event], after: [Event], stamp: Stamp) ->
     and after[kept..].all(it => it.stamp == stamp)
 }
 
-// Whether the history gained one step for each thing that happened, and no others.
+// Whether the history gained one step for each thing that happened, and no others, and kept its
+// order.
 pub fn records_the_change(before: Sheet, after: Sheet) -> Bool {
   steps = steps_between(before, after)
-  first_new = after.events.size - steps.size
-  if first_new != min(before.events.size, steps_kept - steps.size) or first_new < 0 { return false }
-  added = after.events[first_new..].map(it => (it.project_id, it.step))
-  after.events[..first_new] == before.events[before.events.size - first_new..]
-    and steps.all(step => added.has(step))
+  dropped = steps.count(((id, _)) => part(before.events, id).size >= steps_kept)
+  kept = before.events.size - dropped
+  after.events.size == kept + steps.size
+    and is_subsequence(after.events[..kept], before.events)
+    and steps.all(step => after.events[kept..].any(it => (it.project_id, it.step) == step))
+}
+
+fn is_subsequence(kept: [Event], events: [Event]) -> Bool {
+  var found = 0
+  for event in events {
+    if found < kept.size and kept[found] == event { found += 1 }
+  }
+
+  found == kept.size
 }
 
 fn steps_between(before: Sheet, after: Sheet) -> List<(Text?, Step)> {
@@ -65,18 +103,44 @@ fn steps_between(before: Sheet, after: Sheet) -> List<(Text?, Step)> {
 pub proof fn extends_itself(events: [Event], stamp: Stamp) {
   claim extends(events, events, stamp)
 
-  prove extends_after(0, events, events, stamp)
+  prove every id: Text? { part_extends(part(events, id), part(events, id), stamp) } by {
+    prove extends_after(0, part(events, id), part(events, id), stamp)
+  }
+}
+
+// Whether `after` has this one event more, for which only its own project has made room.
+pub spec fn adds(before: [Event], after: [Event], event: Event) -> Bool {
+  every id: Text? {
+    steps = before.filter(it => it.project_id == id)
+    after.filter(it => it.project_id == id)
+      == if id == event.project_id {
+        steps[if steps.size >= steps_kept { 1 } else { 0 }..] + [event]
+      } else {
+        steps
+      }
+  }
 }
 
 // Adding a step keeps `extends` true.
-pub proof fn one_more_step(first: [Event], second: [Event], third: [Event], stamp: Stamp) {
-  require extends(first, second, stamp)
+pub proof fn one_more_step(first: [Event], second: [Event], third: [Event], event: Event) {
+  require extends(first, second, event.stamp) and adds(second, third, event)
+  claim extends(first, third, event.stamp)
+
+  prove every id: Text? { part_extends(part(first, id), part(third, id), event.stamp) } by {
+    if id == event.project_id {
+      one_more_in_part(part(first, id), part(second, id), part(third, id), event.stamp)
+    }
+  }
+}
+
+proof fn one_more_in_part(first: [Event], second: [Event], third: [Event], stamp: Stamp) {
+  require part_extends(first, second, stamp)
   require third.size > 0 and third[third.size - 1].stamp == stamp
   require third[..third.size - 1] == second[if second.size >= steps_kept { 1 } else { 0 }..]
-  claim extends(first, third, stamp)
+  claim part_extends(first, third, stamp)
 
   prove every dropped in 0..=first.size {
-    if extends_after(dropped, first, second, stamp) { extends(first, third, stamp) }
+    if extends_after(dropped, first, second, stamp) { part_extends(first, third, stamp) }
   } by {
     spec next = if second.size >= steps_kept { min(dropped + 1, first.size) } else { dropped }
     prove extends_after(next, first, third, stamp)

@@ -251,7 +251,7 @@ test "no step of a history is removed, altered, moved or forged" {
   expect rule_against("ann", before, none) == rewritten
 }
 
-test "a history only loses its oldest steps once it has 500" {
+test "a project only loses its oldest steps once it has 500" {
   draft = Sheet { ..submitted_sheet(), reviews: Map() }
   events = List.filled_by(each(498, 499, 500), i => Event {
     stamp,
@@ -262,7 +262,16 @@ test "a history only loses its oldest steps once it has 500" {
   before = Sheet { ..draft, events }
   var after = copy before
   after.submit(stamp_of("ann"))
-  expect after.events.size == 500 and rule_against("ann", before, after) is none
+  expect after.slice("bridge").events.size == min(events.size + 1, 500)
+  expect rule_against("ann", before, after) is none
+  expect rule_against("ann", before, Sheet { ..after, events: after.events[1..] }) == rewritten
+}
+
+test "a project that has 500 steps can't push out another's" {
+  draft = with_bridge(approved_sheet(), :draft)
+  flood = List.filled(500, Event { stamp, project_id: "bridge", step: :edited })
+  before = Sheet { ..draft, events: draft.slice("tunnel").events + flood }
+  after = recorded(with_bridge(before, :submitted), "ann", :submitted)
   expect rule_against("ann", before, Sheet { ..after, events: after.events[1..] }) == rewritten
 }
 
@@ -284,7 +293,11 @@ test "a history records just what happened" {
 
   // So nobody can flush a history with steps that didn't happen.
   flood = List.filled(500, Event { stamp: stamp_of("ann"), project_id: "bridge", step: :edited })
-  expect rule_against("ann", before, Sheet { ..before, events: flood }) == rule
+  flushed = Sheet { ..before, events: before.slice("tunnel").events + flood }
+  expect rule_against("ann", before, flushed) == rule
+
+  // Nor can two projects' steps change places.
+  expect rule_against("ann", before, Sheet { ..before, events: before.events.reversed() }) == rule
 }
 
 test "a timesheet is filed under a Monday and its engineer" {
