@@ -9,7 +9,6 @@ The brief leaves these open. Each says what the app does for now.
 - **Does an approval come back if a charge rises and then falls again?** No. Every rise needs a new approval, even a rise back to a figure that was once approved.
 - **Who submits the last hours of someone who has left?** Only they can, so payroll has to enable their account until they have.
 - **How is a mistake in a closed week put right?** Outside the app. Nobody can reopen a week, not even an admin.
-- **Should a history's limit be for each project?** It's 500 steps for the whole timesheet. So once one is full, a lead who sees their oldest step go can tell that there was a step on some other project, though not which or what. That's an exception to rule 13.
 
 ## Rules that always hold
 A *timesheet* is one engineer's week. A *slice* is the part of it that was worked on one project.
@@ -46,7 +45,7 @@ A *timesheet* is one engineer's week. A *slice* is the part of it that was worke
 - Submitting sends only the slices that are new, changed or returned. A lead can see a slice before it's submitted, but can't decide on it.
 - A return needs a reason. A lead can also return a slice that's approved, until the week is closed.
 - A project's new lead takes over all of its slices, and the old one no longer sees them. Approvals that were given stand.
-- A timesheet keeps its latest 500 steps as its history, which nobody can edit. A lead sees those for their project, and the closing.
+- A timesheet's history keeps each project's latest 500 steps, and nobody can edit it. A lead sees those for their project, and the closing.
 - Payroll's export lists only closed timesheets, in minutes. A week with no hours can't be closed.
 - The threshold starts at 40 hours, and the time zone as UTC. A new threshold applies from a chosen week until the next change, and counts as a correction to the open weeks that it covers. A new zone leaves saved entries as they are, but one that's corrected is counted in the new zone.
 - A payroll officer may close their own week, since others have approved it.

@@ -25,7 +25,7 @@ Sign in at http://127.0.0.1:8081. Choose your time zone and threshold under Payr
 - Only the engineer changes or submits their hours.
 - Only payroll changes the projects, the firm's settings or a timesheet's threshold. A project is never removed or given another code.
 - Every open timesheet has the threshold that the firm set for its week. That's proved from an empty store onward, and rows that another release saved are checked when this one starts.
-- A timesheet's history is only added to, with the caller's name and the time of the change. It only loses its oldest steps, and only when it has 500.
+- Each project's steps in a timesheet's history are only added to, with the caller's name and the time of the change. A project only loses its oldest, and only when it has 500 of its own.
 
 These are proved of the functions that do the work.
 - **Counting** (src/overtime.stet). Each minute counts once, and the earliest are the regular ones. A project's charge is the overtime that was worked on it, and never more than its hours.
@@ -34,7 +34,7 @@ These are proved of the functions that do the work.
 - **Correcting** (src/sheet.stet). Adding, replacing or deleting an entry keeps all the others. A timesheet refuses an entry exactly if it's closed, or would have an overlap or over 300 entries. An approval stands if its entries are the same and its charge hasn't risen.
 - **Approving** (src/approvals.stet). A lead is sent all of a slice's entries and its real charge. An approval only goes through if the hours and the charge that they send back are the slice's at that moment, and it records that charge.
 - **Going through** (src/sheet.stet). A timesheet accepts each submission, decision and closing that its state allows. That the mutations let the right people do those is only tested.
-- **Privacy** (src/access.stet, src/privacy.stet). A slice is only read for its lead or for payroll, and has no other project's entries or steps. Anyone else who asks for one gets a reply that no timesheet affects. Nobody else's timesheet affects the week that an engineer is shown. These proofs leave out the other queries and how long a reply takes, and NOTES.md has an open question about a full history.
+- **Privacy** (src/access.stet, src/privacy.stet). A slice is only read for its lead or for payroll, and has no other project's entries or steps. Anyone else who asks for one gets a reply that no timesheet affects. Nobody else's timesheet affects the week that an engineer is shown. These proofs leave out the other queries and how long a reply takes.
 
 The proofs take the store's word for how its tables behave, and say nothing of a call that panics, which saves nothing. The compiler checks that only the functions listed in src/main.stet open a saved timesheet.
 
@@ -43,7 +43,7 @@ These aren't proved for every mutation, but a change that breaks one isn't saved
 - A week's entries are in order, with no overlap. Each has its own id, and a project that exists.
 - A new or corrected entry's minutes are the time from its start to its stop.
 - A timesheet is filed under a Monday and its engineer, so no two of theirs cover the same day.
-- A history gains one step for each thing that happened, and no others.
+- A history gains one step for each thing that happened, and no others, and keeps its order across projects.
 
 ## What's only tested
 `stet test --thorough --scripts` covers the rest.

@@ -15,8 +15,8 @@ pub type Step =
 // `project_id` is none for a step that covers the whole week.
 pub data Event { stamp: Stamp, project_id: Text?, step: Step }
 
-// Nobody can fill the server by editing and submitting one week over and over.
-const max_events = 500
+// Nobody can fill the server by editing and submitting one slice over and over.
+const max_steps_per_project = 500
 
 pub fn record(edit events: List<Event>, stamp: Stamp, project_id: Text?, step: Step) {
   spec event = Event { stamp, project_id, step }
@@ -31,7 +31,12 @@ pub fn record(edit events: List<Event>, stamp: Stamp, project_id: Text?, step: S
   }
 
   proof history_rules.extends_itself(events, stamp)
-  if events.size >= max_events { _ = events.remove(0) }
+  if events.count(it => it.project_id == project_id) >= max_steps_per_project {
+    oldest = events.find_where(it => it.project_id == project_id) else panic("it has steps")
+    proof history_rules.makes_room(events, oldest, event)
+    _ = events.remove(oldest)
+  }
+
   events.push(Event { stamp, project_id, step })
   proof history_rules.one_more_step(old events, old events, events, event)
 }

@@ -121,6 +121,28 @@ pub spec fn adds(before: [Event], after: [Event], event: Event) -> Bool {
   }
 }
 
+// Taking out a project's oldest step leaves every other project's as they were.
+pub proof fn makes_room(events: [Event], oldest: Int, event: Event) {
+  require 0 <= oldest < events.size and events[oldest].project_id == event.project_id
+  require every it in events[..oldest] { it.project_id != event.project_id }
+  require part(events, event.project_id).size >= steps_kept
+  claim adds(events, events[..oldest] + events[oldest + 1..] + [event], event)
+
+  spec earlier = events[..oldest]
+  spec later = events[oldest + 1..]
+  prove identical(events, earlier + [events[oldest]] + later)
+  filter_none(earlier, it => it.project_id == event.project_id)
+  prove every id: Text? {
+    events.filter(it => it.project_id == id)
+      == earlier.filter(it => it.project_id == id)
+        + [events[oldest]].filter(it => it.project_id == id)
+        + later.filter(it => it.project_id == id)
+  } by {
+    filter_join(earlier + [events[oldest]], later, it => it.project_id == id)
+    filter_join(earlier, [events[oldest]], it => it.project_id == id)
+  }
+}
+
 // Adding a step keeps `extends` true.
 pub proof fn one_more_step(first: [Event], second: [Event], third: [Event], event: Event) {
   require extends(first, second, event.stamp) and adds(second, third, event)

@@ -83,7 +83,7 @@ test "a closed week refuses everything" {
   expect sheet.close(stamp) fails _
 }
 
-test "a week takes 300 entries and keeps 500 steps, and no more" {
+test "a week takes 300 entries and keeps 500 steps for a project, and no more" {
   minutes = List.filled_by(301, i => Entry {
     id: "{i}",
     project_id: "dam",
@@ -102,7 +102,7 @@ test "a week takes 300 entries and keeps 500 steps, and no more" {
     sheet.submit(stamp)
   }
 
-  expect sheet.events.size == 500
+  expect ["bridge", "tunnel"].map(id => sheet.slice(id).events.size) == [500, 1]
 }
 
 test "editing and submitting the bridge over and over doesn't erase who approved the tunnel" {
