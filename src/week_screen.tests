@@ -3,7 +3,7 @@ import test_tabs { BrowserTab, css }
 import server/scenarios { wait }
 import ./main { play }
 import ./approvals
-import ./office { Office, waiting_for, week_of }
+import ./office { Office, closing, waiting_for, week_of }
 import ./projects { change_project }
 
 with scenarios, test_tabs
@@ -176,5 +176,16 @@ test "an earlier week is pointed out once it's returned" {
     lena.send(Server.approvals.send_back(Seen.of(waiting_for(lena)[0]), "Check Monday."))
     wait(15s)
     expect tab.texts(css(".alert a")) == ["Feb 22 – Feb 28, 2027"]
+  })
+}
+
+test "an approved slice still names who approved it once its project has another lead" {
+  play(() => {
+    office = Office.with_week_approved()
+    if each(false, true) { office.pat.send(closing(office.pat)) }
+    change_project(office.pat, office.bridge, it => it.lead_id = office.ann_id)
+    change_project(office.pat, office.tunnel, it => it.lead_id = office.lena_id)
+    expect office.ann.open_tab("/?week=2027-02-22").texts(css(".slice small"))
+      == ["Approver: Lena", "Approver: Theo"]
   })
 }
