@@ -1,0 +1,68 @@
+import calls { Edit }
+import server/scenarios
+import ./access { SliceId }
+import ./approvals { ShownSlice }
+import ./firm_settings { Hours }
+import ./main { play }
+import ./office { Office, closing, last_week, week_of }
+import ./payroll { OneWeek }
+import ./people
+import ./projects { change_project }
+
+// All that anyone is shown of Ann's last week.
+data Views { own: Timesheet, for_payroll: OneWeek, slices: List<ShownSlice>, exported: Text }
+
+fn Views.new(office: Office) -> Views {
+  Office { ann, pat, ann_id, bridge, tunnel, .. } = office
+  Views {
+    own: week_of(ann),
+    for_payroll: pat.send(Server.payroll.one(last_week, ann_id)),
+    slices: [bridge, tunnel].map(project_id => {
+      pat.send(Server.approvals.one(SliceId { week: last_week, engineer_id: ann_id, project_id }))
+    }),
+    exported: pat.get("/exports/{last_week}").body,
+  }
+}
+
+type Site = bridge | tunnel
+type Person = ann | lena | theo
+
+// Renaming a project isn't here, since NOTES.md has its new name show in closed weeks.
+type Change =
+  | hand_over(Site, Person)
+  | set_archived(Site, Bool)
+  | set_threshold(Hours)
+  | move_to_berlin
+
+type Changes = List<Change> where it.size <= 6
+
+test "a closed week reads the same, whatever payroll then changes in the firm" (changes: Changes)
+    with scenarios {
+  play(() => {
+    office = Office.with_week_approved()
+    Office { pat, ann_id, lena_id, theo_id, bridge, tunnel, .. } = office
+    (sites, leads) = ([bridge, tunnel], [ann_id, lena_id, theo_id])
+    pat.send(closing(pat))
+    closed = Views(office)
+    for change in changes {
+      match change {
+        :hand_over(site, person) => {
+          change_project(pat, sites[Int(site)], it => it.lead_id = leads[Int(person)])
+        }
+        :set_archived(site, is_archived) => {
+          change_project(pat, sites[Int(site)], it => it.is_archived = is_archived)
+        }
+        :set_threshold(hours) => pat.send(Server.firm_settings.set_threshold(last_week, hours, 0))
+        :move_to_berlin => {
+          moving = Edit<Text?>.of(pat.send(Server.firm_settings.show()).time_zone, "Europe/Berlin")
+          _ = pat.send(Server.firm_settings.set_time_zone(moving))
+        }
+      }
+
+      expect Views(office) == closed
+    }
+
+    pat.send(Server.people.set_disabled(lena_id, true))
+    expect Views(office) == closed
+  })
+}
