@@ -44,7 +44,7 @@ A *timesheet* is one engineer's week. A *slice* is the part of it that was worke
 - Each project has a name and a code that no other has. Its code never changes, and it's archived rather than removed. A new name shows in closed weeks too.
 - Submitting sends only the slices that are new, changed or returned. A lead can see a slice before it's submitted, but can't decide on it.
 - A return needs a reason. A lead can also return a slice that's approved, until the week is closed.
-- A project's new lead takes over all of its slices, and the old one no longer sees them. Approvals that were given stand.
+- A project's new lead takes over all of its slices, and the old one no longer sees them. Approvals that were given stand, in the name of whoever gave them.
 - A timesheet's history keeps each project's latest 500 steps, and nobody can edit it. A lead sees those for their project, and the closing.
 - Payroll's export lists only closed timesheets, in minutes. A week with no hours can't be closed.
 - The threshold starts at 40 hours, and the time zone as UTC. A new threshold applies from a chosen week until the next change, and counts as a correction to the open weeks that it covers. A new zone leaves saved entries as they are, but one that's corrected is counted in the new zone.

@@ -67,7 +67,8 @@ fn row_for(db: State, staff: Staff, key: SheetKey, today: Date) -> PayRow {
 
 fn held_up_by(slice: SliceTotal, engineer: Str) -> Text? {
   if slice.review.waits_for_engineer() { return engineer }
-  if slice.review.waits_for_lead() { slice.lead else "Payroll" } else { none }
+  if not slice.review.waits_for_lead() { return none }
+  if slice.approver is :person(name) { name } else { "Payroll" }
 }
 
 pub data OneWeek { row: PayRow, sheet: Timesheet }

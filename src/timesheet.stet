@@ -24,10 +24,15 @@ pub data ShownEntry {
   overtime: Int,
 }
 
-// `lead` is none if the engineer leads the project, so that payroll approves it.
+// Who approved a slice, or else who has to.
+pub type Approver =
+  | person(name: Text)
+  | payroll     // The engineer leads the project.
+  | unrecorded  // The first release could drop an approval from a full history.
+
 pub data SliceTotal {
   project: ProjectLabel,
-  lead: Text?,
+  approver: Approver,
   regular: Int,
   charge: Int,
   review: Review,
@@ -86,15 +91,27 @@ pub fn slice_totals(db: State, engineer_id: Str, saved: Sheet) -> List<SliceTota
 
   proof overtime.charges_add_up(saved.entries, saved.threshold, saved.project_ids())
   saved.project_ids().map(id => {
-    (lead_id, charge) = (access.project(db, id).lead_id, saved.charge(id))
+    charge = saved.charge(id)
     SliceTotal {
       project: projects.label_of(db, id),
-      lead: if lead_id == engineer_id { none } else { account.name_of(db, lead_id) },
+      approver: approver_of(db, engineer_id, saved, id),
       regular: entry.total_minutes(saved.entries_on(id)) - charge,
       charge,
       review: saved.review(id),
     }
   })
+}
+
+fn approver_of(db: State, engineer_id: Str, saved: Sheet, project_id: Str) -> Approver {
+  if saved.review(project_id) is :approved(_) {
+    approval = saved.events.last_where(
+      it => it.project_id == project_id and it.step is :approved(_)
+    ) else return :unrecorded
+    return :person(account.name_of(db, approval.stamp.user_id))
+  }
+
+  lead_id = access.project(db, project_id).lead_id
+  if lead_id == engineer_id { :payroll } else { :person(account.name_of(db, lead_id)) }
 }
 
 pub fn ShownEntry.new(db: State, week: Date, counted: Counted) -> ShownEntry {

@@ -4,10 +4,11 @@ import ./access { SliceId }
 import ./approvals { ShownSlice }
 import ./firm_settings { Hours }
 import ./main { play }
-import ./office { Office, closing, last_week, week_of }
+import ./office { Office, approve_all, closing, last_week, week_of }
 import ./payroll { OneWeek }
 import ./people
 import ./projects { change_project }
+import ./sheet { approved_sheet }
 
 // All that anyone is shown of Ann's last week.
 data Views { own: Timesheet, for_payroll: OneWeek, slices: List<ShownSlice>, exported: Text }
@@ -65,4 +66,23 @@ test "a closed week reads the same, whatever payroll then changes in the firm" (
     pat.send(Server.people.set_disabled(lena_id, true))
     expect Views(office) == closed
   })
+}
+
+test "a slice that has to be approved again names the new lead, and then keeps them"
+    with scenarios {
+  play(() => {
+    office = Office.with_week_approved()
+    Office { ann, lena, pat, lena_id, theo_id, tunnel, .. } = office
+    change_project(pat, tunnel, it => it.lead_id = lena_id)
+    office.correct_monday("08:00-18:00")
+    expect week_of(ann).slices[1].approver == :person("Lena")
+    approve_all(lena)
+    change_project(pat, tunnel, it => it.lead_id = theo_id)
+    expect week_of(ann).slices[1].approver == :person("Lena")
+  })
+}
+
+test "an approval that isn't in the history is put in nobody's name" {
+  expect approver_of(State {}, "ann", Sheet { ..approved_sheet(), events: [] }, "bridge")
+    == :unrecorded
 }

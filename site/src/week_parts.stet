@@ -30,7 +30,12 @@ pub view SliceList(slices: List<SliceTotal>) {
       <ReviewBadge review={slice.review}/>
       <p>"{hours(slice.regular)} regular, {hours(slice.charge)} overtime"</p>
       <small class="muted">
-        "Approver: {slice.lead else "payroll, since these are the lead's own hours"}"
+        "Approver: "
+        match slice.approver {
+          :person(name) => "{name}"
+          :payroll => "payroll, since these are the lead's own hours"
+          :unrecorded => "not on record"
+        }
       </small>
     </div>
   }
