@@ -75,6 +75,13 @@ fn shown(db: State, user: User, id: SliceId) -> ShownSlice {
 
 // The oldest week comes first.
 export query waiting(user: User, db: State) -> List<ShownSlice> {
+  // However much one engineer submits, they can't make the list too large to send.
+  claim if succeeds {
+    every engineer_id: Text {
+      result.count(it => it.submission.id.engineer_id == engineer_id) <= 10
+    }
+  }
+
   access.slices_to_decide(db, user).map(id => shown(db, user, id))
 }
 
