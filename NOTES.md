@@ -43,6 +43,7 @@ A *timesheet* is one engineer's week. A *slice* is the part of it that was worke
 - An archived project can't be added to a week, but a week that has it can still be corrected.
 - Each project has a name and a code that no other has. Its code never changes, and it's archived rather than removed. A new name shows in closed weeks too.
 - Submitting sends only the slices that are new, changed or returned. A lead can see a slice before it's submitted, but can't decide on it.
+- Approvals lists each engineer's ten oldest waiting slices, and says how many more there are. Any slice can be opened under Projects.
 - A return needs a reason. A lead can also return a slice that's approved, until the week is closed.
 - A project's new lead takes over all of its slices, and the old one no longer sees them. Approvals that were given stand, in the name of whoever gave them.
 - A timesheet's history keeps each project's latest 500 steps, and nobody can edit it. A lead sees those for their project, and the closing.

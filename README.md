@@ -9,7 +9,7 @@ A weekly timesheet in which each project lead approves their own slice, and over
 NOTES.md has the rules, and the questions that the brief leaves open.
 
 ## Starting it
-It's written in Stet, and its tests and `stet run --watch` need Node 22.15 or later.
+It's written in Stet, and its tests and `stet run --watch` need Node 22.15 or later. One test script needs Python 3.9 or later.
 
     ADMIN_EMAIL=you@example.com ADMIN_PASSWORD=a-long-password stet run --watch
 
@@ -32,7 +32,7 @@ These are proved of the functions that do the work.
 - **Totals** (src/timesheet.stet, src/payroll.stet). A week's charges add up to just what's past its threshold, which is also the overtime in payroll's row. Writing those figures into the export is only tested.
 - **Entering time** (src/shift.stet). A shift's pieces run from its start to its stop with no gap or overlap, and each one's minutes are the time that passed in the firm's zone, by Stet's zone library. That a valid shift is accepted, and that each piece is then saved in its week, are only tested.
 - **Correcting** (src/sheet.stet). Adding, replacing or deleting an entry keeps all the others. A timesheet refuses an entry exactly if it's closed, or would have an overlap or over 300 entries. An approval stands if its entries are the same and its charge hasn't risen.
-- **Approving** (src/approvals.stet). A lead is sent all of a slice's entries and its real charge. An approval only goes through if the hours and the charge that they send back are the slice's at that moment, and it records that charge.
+- **Approving** (src/approvals.stet). A lead is sent all of a slice's entries and its real charge. An approval only goes through if the hours and the charge that they send back are the slice's at that moment, and it records that charge. Of the slices that are found to be waiting for a lead, each engineer's first ten are picked, and no more are sent. Finding and ordering them is only tested.
 - **Going through** (src/sheet.stet). A timesheet accepts each submission, decision and closing that its state allows. That the mutations let the right people do those is only tested.
 - **Privacy** (src/access.stet, src/privacy.stet). A slice is only read for its lead or for payroll, and has no other project's entries or steps. Anyone else who asks for one gets a reply that no timesheet affects. Nobody else's timesheet affects the week that an engineer is shown. These proofs leave out the other queries and how long a reply takes.
 
@@ -51,6 +51,8 @@ These aren't proved for every mutation, but a change that breaks one isn't saved
 - Each rule in src/state.stet refuses a change that breaks it, and generated requests break none.
 - That an out-of-date screen can't delete, submit or close, and what happens with races, lost replies and restarts.
 - That no route shows someone hours that they may not see, even by a count or a refusal. The gate notes that the general access test can't judge `approvals.waiting_count`, which is a bare number. The leak tests beside it do.
+- That a closed week reads the same after a change of lead, threshold or zone, and names who approved it.
+- That a lead can still approve after one engineer has submitted 1,350 full weeks (test/flood.py).
 - Accounts, roles and invitations.
 - The export, and the figures, lists and bars on the screens. Nothing about the page is proved.
 

@@ -1,8 +1,11 @@
 import test_tabs { css }
 import server/scenarios { becomes_true, wait }
+import ./calendar
 import ./main { play }
-import ./office { Office, submit_week, week_of }
+import ./my_week
+import ./office { Office, last_week, submit_week, week_of }
 import ./projects { change_project }
+import ./shift { shift_on }
 
 with scenarios, test_tabs
 
@@ -93,5 +96,28 @@ test "a double click doesn't approve the slice that moves up" {
     tab.double_click("Approve Ann's hours on Bridge")
     wait(5s)
     expect week_of(office.ann).slices.map(it => it.review) == [:approved(90), :submitted]
+  })
+}
+
+test "a lead works through a backlog ten at a time, and it doesn't hide a colleague's week" {
+  play(() => {
+    Office { ann, lena, theo, bridge, .. } = Office()
+    for (engineer, week_count) in [(ann, 11), (theo, 1)] {
+      for i in 0..week_count {
+        week = calendar.days_after(last_week, -7 * i)
+        engineer.send(Server.my_week.add(shift_on("{week}", "09:00-17:00", bridge)))
+        submit_week(engineer, week)
+      }
+    }
+
+    tab = lena.open_tab("/approvals")
+    expect tab.texts(css("nav .badge")) == ["12"]
+    expect tab.texts(css(".slice-card h2"))[9..] == ["Ann", "Theo"]
+    expect tab.texts(css(".slice-card .week"))[9] == "Feb 15 – Feb 21, 2027"
+    expect tab.texts(css(".alert")) == ["1 more will be listed as you decide on these."]
+
+    tab.click(css(".slice-card:first-of-type button.primary"))
+    expect tab.texts(css(".slice-card .week"))[9] == "Feb 22 – Feb 28, 2027"
+    expect tab.count(css(".slice-card")) == 11 and tab.count(css(".alert")) == 0
   })
 }

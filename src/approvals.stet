@@ -82,7 +82,32 @@ export query waiting(user: User, db: State) -> List<ShownSlice> {
     }
   }
 
-  access.slices_to_decide(db, user).map(id => shown(db, user, id))
+  first_from_each(access.slices_to_decide(db, user)).map(id => shown(db, user, id))
+}
+
+const listed_per_engineer = 10
+
+fn first_from_each(ids: [SliceId]) -> List<SliceId> {
+  // Nobody's slices are crowded out by someone else's.
+  claim every engineer_id: Text {
+    own = ids.filter(it => it.engineer_id == engineer_id)
+    result.filter(it => it.engineer_id == engineer_id) == own[..min(10, own.size)]
+  }
+
+  var listed = List<SliceId>(), counts = Map<Text, Int>()
+  for at, id in ids {
+    invariant every engineer_id: Text {
+      own = ids[..at].filter(it => it.engineer_id == engineer_id)
+      (counts.get(engineer_id) else 0) == own.size
+        and listed.filter(it => it.engineer_id == engineer_id) == own[..min(10, own.size)]
+    }
+
+    earlier = counts.get(id.engineer_id) else 0
+    if earlier < listed_per_engineer { listed.push(id) }
+    counts[id.engineer_id] = earlier + 1
+  }
+
+  listed
 }
 
 // It's none for someone who never has anything to approve.

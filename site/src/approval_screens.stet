@@ -9,6 +9,7 @@ import ./week_parts { History }
 
 view ApprovalsScreen() at "/approvals" in Shell {
   live waiting = await Server.approvals.waiting()
+  live waiting_count = await Server.approvals.waiting_count()
 
   <title>"Approvals"</title>
   <hgroup>
@@ -25,6 +26,9 @@ view ApprovalsScreen() at "/approvals" in Shell {
     </div>
   }
   for slice in @waiting key key_of(slice.submission.id) { <SliceCard slice={slice}/> }
+  if @waiting_count is some(count) and count > @waiting.size {
+    <p class="alert">"{count - @waiting.size} more will be listed as you decide on these."</p>
+  }
 }
 
 fn key_of(id: SliceId) -> Text { "{id.week} {id.engineer_id} {id.project_id}" }
