@@ -15,3 +15,12 @@ test "the export has each slice of the closed weeks, and only payroll gets it" w
     expect [ann, lena, anonymous()].map(other => other.get(address).status()) == [403, 403, 401]
   })
 }
+
+test "any date in a week gets that week's export" with scenarios {
+  play(() => {
+    pat = Office.with_week_approved().pat
+    pat.send(closing(pat))
+    expect pat.get("/exports/2027-02-{each(23..=28)}").body == pat.get("/exports/2027-02-22").body
+    expect pat.get("/exports/9999-12-31").status() == 404
+  })
+}
