@@ -8,11 +8,14 @@ import server/sheets
 import server/verbs { Verbs }
 import ./access
 import ./account
+import ./calendar
 import ./state { database, State }
 import ./timesheet
 
 pub fn add_routes(edit router: backend.Router) {
-  router.read("GET /exports/:week", (staff: Staff, request: Request, week: Date) => {
+  router.read("GET /exports/:date", (staff: Staff, request: Request, date: Date) => {
+    week = calendar.week_of(date) catch _ { fail error.not_found() }
+
     // Two people may share a name, but not an address.
     emails = Map.of(database.members().list().items, member => (member.id, member.name))
     database.read(request, db => {
