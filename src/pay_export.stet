@@ -19,7 +19,10 @@ pub fn add_routes(edit router: backend.Router) {
     // Two people may share a name, but not an address.
     emails = Map.of(database.members().list().items, member => (member.id, member.name))
     database.read(request, db => {
-      output = closed_slices(db, staff, week, emails) catch _ { fail error.not_found() }
+      output = closed_slices(db, staff, week, emails) catch _ {
+        panic("its timesheets and their projects exist")
+      }
+
       sheets.download("timesheets-{week}.csv", output)
     })
   })
@@ -34,7 +37,8 @@ fn closed_slices(db: State, staff: Staff, week: Date, emails: Map<Text, Text>) -
   for key in db.sheets.all().under(week).keys() {
     saved = access.any_sheet(db, staff, key)
     if not saved.is_closed { continue }
-    (name, email) = (account.name_of(db, key.1), emails.get(key.1) else "")
+    name = account.name_of(db, key.1)
+    email = emails.get(key.1) else panic("an account that has been used is never removed")
     for it in timesheet.slice_totals(db, key.1, saved) {
       output.write_row([
         "{week}",
