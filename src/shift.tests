@@ -28,6 +28,13 @@ test "a stop that isn't after the start has to be confirmed" {
     and e.message.starts_with("Stop after")
 }
 
+test "a time with seconds is refused, and not counted as some other time" {
+  start = TimeOfDay.parse("09:00:10") else panic("that's a time")
+  stop = TimeOfDay.parse("09:00:50") else panic("that's a time")
+  typed = Shift { date: on_date("2027-02-24"), project_id: "dam", start, stop, ends_next_day: true }
+  expect cut_up(typed) fails e and e.message == "Enter times in whole minutes."
+}
+
 test "a night when the clocks change counts the minutes that really passed" {
   expect cut_up(shift_on("2027-03-28", "00:00-06:00", "dam")) == ["2027-03-22 6 300"]
   expect cut_up(shift_on("2026-10-25", "00:00-06:00", "dam")) == ["2026-10-19 6 420"]
