@@ -20,9 +20,9 @@ pub data Shift {
 // An entry, and the week that it belongs in.
 pub data Piece { week: Date, entry: Entry }
 
-// A time on this piece's day, in minutes on the clock since 1970.
+// A time on this piece's day, in milliseconds on the clock since 1970.
 spec fn Piece.on_clock(self, minute: ClockTime) -> Int {
-  (@week.day_number() + @entry.day) * 1440 + minute
+  ((@week.day_number() + @entry.day) * 1440 + minute) * 60_000
 }
 
 pub fn Shift.new(week: Date, saved: Entry) -> Shift {
@@ -46,9 +46,9 @@ pub fn Shift.new(week: Date, saved: Entry) -> Shift {
 // A shift is cut at midnight, so Sunday night's is shared between two weeks. The second piece, if
 // there is one, gets `next_id`.
 pub fn Shift.pieces(self, firm_zone: Zone, id: Str, next_id: Str) -> List<Piece> {
-  spec midnight = @date.day_number() * 1440
-  spec from = midnight + @start.hour * 60 + @start.minute
-  spec to = midnight + @stop.hour * 60 + @stop.minute
+  spec midnight = @date.day_number() * 86_400_000
+  spec from = midnight + @start.ms_since_midnight()
+  spec to = midnight + @stop.ms_since_midnight()
 
   // The pieces run from the start to the stop that were typed, with no gap or overlap.
   claim if succeeds {
@@ -61,7 +61,7 @@ pub fn Shift.pieces(self, firm_zone: Zone, id: Str, next_id: Str) -> List<Piece>
           } else if from < to {
             to
           } else {
-            to + 1440
+            to + 86_400_000
           }
       }
   }
