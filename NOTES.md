@@ -37,7 +37,7 @@ A *timesheet* is one engineer's week. A *slice* is the part of it that was worke
 15. Anyone else sees only the sign-in form. People join by invitation.
 
 ## Other rules
-- A week runs from Monday to Sunday in the firm's time zone, and has at most 300 entries. Time can be entered for today or any earlier day since 2000.
+- A week runs from Monday to Sunday in the firm's time zone, and has at most 300 entries. Time is entered in whole minutes, for today or any earlier day since January 3, 2000.
 - A shift that passes midnight has to be ticked "Ends the next day", and is saved as two entries. So Sunday night's is shared between two weeks, and is refused if either is closed. The tick is ignored if the stop is later than the start, so a shift covers at most 24 hours on the clock.
 - When the clocks change, an entry counts the minutes that really passed. A skipped time is refused, and a repeated one means the first.
 - An archived project can't be added to a week, but a week that has it can still be corrected.

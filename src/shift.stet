@@ -133,6 +133,9 @@ fn skipped_time() -> calls.CallError {
   calls.invalid("The clocks went forward that day, and skipped one of those times.")
 }
 
-fn clock_time(at: TimeOfDay) -> ClockTime { at.hour * 60 + at.minute }
+fn clock_time(at: TimeOfDay) -> ClockTime {
+  if at.ms_since_midnight() % 60_000 != 0 { fail calls.invalid("Enter times in whole minutes.") }
+  at.hour * 60 + at.minute
+}
 
 fn time_of_day(minute: ClockTime) -> TimeOfDay { TimeOfDay.from_ms_since_midnight(minute * 60_000) }
