@@ -1,5 +1,5 @@
 import test_tabs { css }
-import server/scenarios
+import server/scenarios { wait }
 import ./main { play }
 import ./my_week
 import ./office { Office, approve_all, closing, submit_week, week_of }
@@ -60,5 +60,16 @@ test "a week is still to close only if it's over and open" {
     pat.send(closing(pat))
     tab.reload()
     expect tab.count(css(".alert")) == 0
+  })
+}
+
+test "searching for a status finds the weeks that show it" {
+  play(() => {
+    Office { theo, pat, bridge, .. } = Office.with_week_approved()
+    theo.send(Server.my_week.add(shift_on("2027-02-22", "09:00-11:00", bridge)))
+    tab = pat.open_tab("/payroll")
+    tab.type("Search", "Not submitted")
+    wait(1s)
+    expect tab.texts(css("tbody a")) == ["Theo"]
   })
 }
