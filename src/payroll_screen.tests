@@ -73,3 +73,24 @@ test "searching for a status finds the weeks that show it" {
     expect tab.texts(css("tbody a")) == ["Theo"]
   })
 }
+
+test "each table finds a row by what it shows in any column that's searched" {
+  play(() => {
+    Office { theo, pat, bridge, .. } = Office.with_week_submitted()
+    theo.send(Server.my_week.add(shift_on("2027-02-22", "09:00-11:00", bridge)))
+    (address, searched_columns) =
+      each(("/payroll", 3), ("/people", 3), ("/projects", 3), ("/projects/{bridge}", 1))
+    tab = pat.open_tab(address)
+    for column in 1..=searched_columns {
+      cells = css("tbody td:nth-child({column})")
+      for shown in tab.texts(cells) {
+        tab.type("Search", shown)
+        wait(1s)
+        expect tab.texts(cells).has(shown)
+      }
+
+      tab.type("Search", "")
+      wait(1s)
+    }
+  })
+}
