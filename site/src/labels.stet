@@ -18,15 +18,25 @@ pub view ReviewBadge(review: Review) {
   }
 }
 
+pub table status_name(status: Status) -> Str {
+  :blank    => "No hours"
+  :draft    => "Not submitted"
+  :returned => "Returned"
+  :waiting  => "Waiting"
+  :approved => "Approved"
+  :closed   => "Closed"
+}
+
+table status_class(status: Status) -> Literal {
+  :blank or :closed => "status"
+  :draft    => "status warning"
+  :returned => "status danger"
+  :waiting  => "status primary"
+  :approved => "status success"
+}
+
 pub view WeekStatus(status: Status) {
-  match status {
-    :blank => <span class="status">"No hours"</span>
-    :draft => <span class="status warning">"Not submitted"</span>
-    :returned => <span class="status danger">"Returned"</span>
-    :waiting => <span class="status primary">"Waiting"</span>
-    :approved => <span class="status success">"Approved"</span>
-    :closed => <span class="status">"Closed"</span>
-  }
+  <span class={status_class(status)}>{status_name(status)}</span>
 }
 
 // Overtime in a table, where it stands out unless there's none.

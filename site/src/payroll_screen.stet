@@ -4,12 +4,13 @@ import icons { Icon }
 import locale
 import router
 import time { Date }
-import extra/data_table { DataTable, column }
+import extra/data_table { DataTable, FilterOption, column }
 import widgets/dialog
 import widgets/toasts
 import ../../src/payroll { PayRow, PayWeek }
 import ../../src/people
-import ./labels { Overtime, Stat, WeekStatus }
+import ../../src/timesheet { Status }
+import ./labels { Overtime, Stat, WeekStatus, status_name }
 import ./layout { Shell }
 import ./week_parts { WeekPicker }
 import ./wording { hours, week_name }
@@ -62,9 +63,12 @@ view PayrollScreen(week: Date? = none) at "/payroll" in Shell {
 }
 
 view PayTable(overview: PayWeek) {
+  live statuses = Status.all
+    .filter(it => it != :blank)
+    .map(it => FilterOption { value: it.name, label: status_name(it) })
   live columns = [
     column("engineer", "Engineer"),
-    column("status", "Status"),
+    column("status", "Status", options: @statuses),
     column("waiting_on", "Waiting on", cell_class: "wrap"),
     column("pay.regular", "Regular", searchable: false),
     column("pay.overtime", "Overtime", searchable: false),

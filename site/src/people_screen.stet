@@ -1,7 +1,7 @@
 // Payroll's list of accounts. For anyone else the query is refused, and they get the error page.
 import avatar { Avatar }
 import icons { Icon }
-import extra/data_table { DataTable, column }
+import extra/data_table { DataTable, FilterOption, column }
 import widgets/dialog { Dialog }
 import widgets/menus { Menu, MenuItem }
 import widgets/toasts
@@ -19,10 +19,11 @@ table title_of(role: Role) -> Str {
 view PeopleScreen() at "/people" in Shell {
   live everyone = await Server.people.list()
   live me = await Server.account.me()
+  live titles = Role.all.map(it => FilterOption { value: it.name, label: title_of(it) })
   live columns = [
     column("name", "Name"),
     column("email", "Email"),
-    column("role", "Role"),
+    column("role", "Role", options: @titles),
     column("is_disabled", "Status", searchable: false),
     data_table.actions_column("Actions"),
   ]
