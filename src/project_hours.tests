@@ -1,5 +1,5 @@
 import test_tabs { css }
-import server/scenarios
+import server/scenarios { wait }
 import ./main { play }
 import ./my_week
 import ./office { Office }
@@ -34,5 +34,16 @@ test "a lead reads their project's hours, and no other's" with scenarios, test_t
     tab.click("Later")
     expect tab.texts(css(".stats dd"))[0] == "34h 30m" and not tab.is_visible("Later")
     expect lena.send(Server.project_hours.report(tunnel, none)) fails e and e.kind is :forbidden
+  })
+}
+
+test "the keyboard reaches each week's overtime in the chart" with scenarios, test_tabs {
+  play(() => {
+    Office { lena, bridge, .. } = Office.with_week_approved()
+    tab = lena.open_tab("/projects/{bridge}")
+    tab.press_in("Earlier", "tab")
+    for _ in 0..10 { tab.press("tab") }
+    wait(1s)
+    expect tab.is_visible("18h regular, 1h 30m overtime")
   })
 }
