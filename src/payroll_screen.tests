@@ -94,3 +94,23 @@ test "each table finds a row by what it shows in any column that's searched" {
     }
   })
 }
+
+test "the keyboard can reach every tooltip, but for the bars', which repeat the entries" {
+  play(() => {
+    Office { ann, lena, pat, ann_id, bridge, .. } = Office.with_week_submitted()
+    (person, address) = each(
+      (ann, "/?week=2027-02-22"),
+      (lena, "/approvals"),
+      (lena, "/projects/{bridge}"),
+      (lena, "/projects/{bridge}/2027-02-22/{ann_id}"),
+      (pat, "/projects"),
+      (pat, "/payroll"),
+      (pat, "/payroll/2027-02-22/{ann_id}"),
+      (pat, "/payroll/settings"),
+      (pat, "/people"),
+    )
+
+    expect person.open_tab(address).count(css("[data-tip]:not(a, button, [tabindex='0'], .bar)"))
+      == 0
+  })
+}
