@@ -48,7 +48,7 @@ view Chart(report: Report) {
   <ol class="chart color-{report.project.color}" aria-label="Hours in each week">
     for i, rows in @by_week key i {
       (total, charge) = (worked(rows), rows.sum(row => row.charge))
-      <li data-tip="{hours(total - charge)} regular, {hours(charge)} overtime">
+      <li tabindex="0" data-tip="{hours(total - charge)} regular, {hours(charge)} overtime">
         <div class="plot">
           if total > 0 {
             <span class="total wide-only">{hours(total)}</span>
