@@ -3,6 +3,19 @@
 ## Open questions
 The brief leaves these open. Each says what the app does for now.
 
+### To answer before a release
+Each of these lets pay or its record go wrong with no rule broken.
+
+- **Should deleting all of a project's hours need a new submission?** It doesn't. If an engineer deletes a returned slice in order to enter it afresh, and the rest is approved, payroll can close the week in between, and those hours are never paid. The week could wait for the engineer to submit instead.
+- **May a higher threshold take away overtime that's been approved?** Yes. Raise it from 40 to 60 hours, and an open week's approved 8 hours become none. The approval stands, and the history has no step for it. It could be recorded, or refused for weeks that are over.
+- **Is a payroll officer trusted with their own pay?** Yes. One can invite a second address of their own, make it a lead, lower the threshold, and approve and close their own week. One can also take over a project and approve others' hours on it. A second officer could have to close an officer's week, but then a firm needs two. One who leads a project already needs another to approve their hours on it.
+- **How is a time in the repeated hour entered, when the clocks go back?** It always means the first. So a shift that starts in the second counts an hour too much, and one that stops in it an hour too little. The form could ask which is meant.
+- **Should a new time zone recount an entry that's corrected?** It does, even if only the note changed, which can move a clock-change night by an hour. The entry could keep its minutes while its times are the same.
+- **Should a closed week keep its projects' old names?** It shows and exports the new ones, beside codes that never change. The names could be saved at closing.
+- **How far back may time be entered?** To 2000, even in a week that's been exported for others, so a second export repeats their rows. One account can store about 100 MB in under a minute, and a threshold that's backdated over those weeks holds up every save for 5 seconds or more. A cut-off date would stop that, but also a late timesheet.
+- **Does a person or a program read the export?** Codes are written as they are, so a spreadsheet may take one like MAR12 for a date, and one like 007 gets a ' before it. Marking every code would suit a spreadsheet, and marking none a program.
+
+### Others
 - **Is a charge time or money?** Time. A project's charge is the overtime minutes that were worked on it. The app holds no rates of pay.
 - **Who approves a lead's own hours on their own project?** A payroll officer, other than that person.
 - **Is a week closed for one engineer, or for the whole firm?** For one engineer, so one slow approval doesn't hold up everyone's pay.
@@ -22,7 +35,7 @@ A *timesheet* is one engineer's week. A *slice* is the part of it that was worke
 4. Only the engineer changes or submits their hours.
 5. Only a project's lead approves or returns its slice, and nobody approves their own hours.
 6. A lead approves just the hours and the charge that they were shown.
-7. If a slice's own entries change, it has to be submitted and approved again.
+7. If a slice's own entries change, and any are left, it has to be submitted and approved again.
 8. If a correction elsewhere raises a project's charge, its lead must approve again. If the charge stays or falls, the approval stands until the slice is returned.
 
 ### Closing
@@ -41,7 +54,7 @@ A *timesheet* is one engineer's week. A *slice* is the part of it that was worke
 - A shift that passes midnight has to be ticked "Ends the next day", and is saved as two entries. So Sunday night's is shared between two weeks, and is refused if either is closed. The tick is ignored if the stop is later than the start, so a shift covers at most 24 hours on the clock.
 - When the clocks change, an entry counts the minutes that really passed. A skipped time is refused, and a repeated one means the first.
 - An archived project can't be added to a week, but a week that has it can still be corrected.
-- Each project has a name and a code that no other has. Its code never changes, and it's archived rather than removed. A new name shows in closed weeks too.
+- Each project has a name and a code that no other has. Its code never changes, and it's archived rather than removed.
 - Submitting sends only the slices that are new, changed or returned. A lead can see a slice before it's submitted, but can't decide on it.
 - Approvals lists each engineer's ten oldest waiting slices, and says how many more there are. Any slice can be opened under Projects.
 - A return needs a reason. A lead can also return a slice that's approved, until the week is closed.
@@ -49,6 +62,5 @@ A *timesheet* is one engineer's week. A *slice* is the part of it that was worke
 - A timesheet's history keeps each project's latest 500 steps, and nobody can edit it. A lead sees those for their project, and the closing.
 - Payroll's export lists only closed timesheets, in minutes. A week with no hours can't be closed.
 - The threshold starts at 40 hours, and the time zone as UTC. A new threshold applies from a chosen week until the next change, and counts as a correction to the open weeks that it covers. A new zone leaves saved entries as they are, but one that's corrected is counted in the new zone.
-- A payroll officer may close their own week, since others have approved it.
 - A new lead has to have an account that isn't disabled, and a lead's invitation can't be withdrawn.
 - The only mail is for invitations and passwords. What's waiting for someone shows in the app.

@@ -17,11 +17,11 @@ Sign in at http://127.0.0.1:8081. Choose your time zone and threshold under Payr
 
 ## What's proved
 `stet prove` shows that no mutation can break these rules. They're in src/state.stet, and are checked on every save too.
-- A closed timesheet never changes.
+- A closed timesheet never changes, as it's saved. The names that are shown with it aren't part of that.
 - Only payroll closes a week, and only when it's over and all of its slices are approved. Finding today's date in the firm's zone is only tested.
-- An approval doesn't outlast a rise in its slice's charge, and a slice whose entries change has to be submitted again. Nothing else ends an approval, unless the slice is returned.
+- An approval doesn't outlast a rise in its slice's charge, and a slice whose entries change has to be submitted again. A slice with no entries left doesn't hold up its week. Nothing else ends an approval, unless the slice is returned.
 - A slice only comes to wait for its lead by being submitted, or because it was approved and its charge rose. One that hasn't been submitted can't be approved or returned.
-- Only a project's lead approves or returns its slices, except that payroll does the lead's own. Nobody does their own.
+- Only a project's lead approves or returns its slices, except that payroll does the lead's own. No account does its own.
 - Only the engineer changes or submits their hours.
 - Only payroll changes the projects, the firm's settings or a timesheet's threshold. A project is never removed or given another code.
 - Every open timesheet has the threshold that the firm set for its week. That's proved from an empty store onward, and rows that another release saved are checked when this one starts.
@@ -49,7 +49,7 @@ These aren't proved for every mutation, but a change that breaks one isn't saved
 `stet test --thorough --scripts` covers the rest.
 - Saving shifts across midnight and across weeks, and clock changes, are compared with plain models.
 - Each rule in src/state.stet refuses a change that breaks it, and generated requests break none.
-- That an out-of-date screen can't delete, submit or close, and what happens with races, lost replies and restarts.
+- That an out-of-date screen can't delete or submit, or close a week whose totals have changed, and what happens with races, lost replies and restarts.
 - That no route shows someone hours that they may not see, even by a count or a refusal. The gate notes that the general access test can't judge `approvals.waiting_count`, which is a bare number. The leak tests beside it do.
 - That a closed week reads the same after a change of lead, threshold or zone, and names who approved it.
 - That a lead can still approve after one engineer has submitted 1,350 full weeks (test/flood.py).
