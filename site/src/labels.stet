@@ -29,10 +29,10 @@ pub table status_name(status: Status) -> Str {
 
 table status_class(status: Status) -> Literal {
   :blank or :closed => "status"
-  :draft    => "status warning"
-  :returned => "status danger"
-  :waiting  => "status primary"
-  :approved => "status success"
+  :draft            => "status warning"
+  :returned         => "status danger"
+  :waiting          => "status primary"
+  :approved         => "status success"
 }
 
 pub view WeekStatus(status: Status) {
