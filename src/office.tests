@@ -1,5 +1,6 @@
 // The firm that most scenes share. They begin on Monday 2027-03-01, so last week is over.
 import calls { Edit, ExportCall, Seen }
+import test_tabs { css }
 import time { Date }
 import server/scenarios { TestClient }
 import ./approvals { Submission }
@@ -61,6 +62,30 @@ pub fn Office.with_week_approved() -> Office {
   office
 }
 
+// Ann works 40 hours on the bridge, and then 8 on the tunnel, in two entries on Friday. She submits
+// them, and Lena approves the bridge.
+pub fn Office.with_friday_on_tunnel() -> Office {
+  office = Office()
+  for day in 22..=25 {
+    office.ann.send(Server.my_week.add(shift_on("2027-02-{day}", "08:00-18:00", office.bridge)))
+  }
+
+  for times in ["08:00-12:00", "13:00-17:00"] {
+    office.ann.send(Server.my_week.add(shift_on("2027-02-26", times, office.tunnel)))
+  }
+
+  submit_week(office.ann)
+  approve_all(office.lena)
+  office
+}
+
+// Deletes Ann's entries on this project, one at a time.
+pub fn Office.delete_all_on(self, project_id: Str) {
+  for it in week_of(@ann).entries {
+    if it.project.id == project_id { @ann.send(Server.my_week.delete(it.id, Seen.of(it.shift))) }
+  }
+}
+
 // Changes the times of Ann's Monday on the bridge.
 pub fn Office.correct_monday(self, times: Str) {
   monday = copy week_of(@ann).entries[0]
@@ -83,6 +108,11 @@ pub fn waiting_for(lead: TestClient) -> List<Submission> {
 
 pub fn approve_all(lead: TestClient) {
   for submission in waiting_for(lead) { lead.send(Server.approvals.approve(Seen.of(submission))) }
+}
+
+// The history that a screen shows, with the oldest step first.
+pub fn history_at(person: TestClient, address: Str = "/?week={last_week}") -> List<Text> {
+  person.open_tab(address).texts(css(".history p")).reversed()
 }
 
 // The call that would close everyone's week, as payroll sees it now.
