@@ -126,6 +126,7 @@ data Model {
   hours: List<Site?> = List.filled(9, none),
   threshold: Int = 2,
   approved: Set<Site> = Set(),
+  submitted: List<Site?> = List.filled(9, none),
 }
 
 fn Model.charge(self, site: Site) -> Int {
@@ -135,11 +136,21 @@ fn Model.charge(self, site: Site) -> Int {
 
 fn Model.slots(self, site: Site) -> List<Bool> { @hours.map(it => it == site) }
 
-test "charges and approvals match the model, whatever is done in whatever order" (
+fn Model.may_close(self) -> Bool {
+  sites = @hours.filter_map(it => it)
+  @hours == @submitted and not sites.is_empty() and sites.all(it => @approved.has(it))
+}
+
+// Random moves seldom get a week this far.
+const approving_two: List<Move> = [
+  :work(0, :bridge), :work(4, :tunnel), :submit, :approve(:bridge), :approve(:tunnel),
+]
+
+test "charges, approvals and closing match the model, whatever is done in whatever order" (
   moves: List<Move>,
 ) {
   var sheet = Sheet { threshold: 120 }, model = Model {}
-  for move in moves {
+  for move in approving_two[..each(0, 5)] + moves {
     before = copy model
     match move {
       :work(slot, site) => {
@@ -154,7 +165,10 @@ test "charges and approvals match the model, whatever is done in whatever order"
         model.threshold = slot + 1
         sheet = sheet.revised(sheet.entries, 60 * (slot + 1), stamp)
       }
-      :submit => sheet.submit(stamp) catch _ {}
+      :submit => {
+        if model.hours.any(it => it is not none) { model.submitted = model.hours }
+        sheet.submit(stamp) catch _ {}
+      }
       :approve(site) => if sheet.review(site.name).waits_for_lead() {
         sheet.decide(site.name, :approve, stamp)
         model.approved.add(site)
@@ -171,5 +185,7 @@ test "charges and approvals match the model, whatever is done in whatever order"
       expect slice.regular() + slice.charge() == 60 * model.slots(site).count(it => it)
       expect (slice.review is :approved(_)) == model.approved.has(site)
     }
+
+    expect sheet.is_fully_approved() == model.may_close()
   }
 }

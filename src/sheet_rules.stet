@@ -1,5 +1,6 @@
 // The tests that `State.rules` puts to each timesheet that a change touches. They compare the sheet
 // before and after, and don't share the code that makes the changes.
+import ./entry { Entry }
 import ./review { Review }
 import ./sheet { Sheet }
 
@@ -56,7 +57,7 @@ pub fn changed_slices_are_unsent(before: Sheet, after: Sheet) -> Bool {
 pub spec fn is_correction(before: Sheet, after: Sheet) -> Bool {
   not before.is_closed and not after.is_closed and every id: Text {
     (previous, current) = (before.review(id), after.review(id))
-    if previous is not :returned(_) and after.entries_on(id) != before.entries_on(id) {
+    after.reviews.has(id) == before.reviews.has(id) and if previous is not :returned(_) and after.entries_on(id) != before.entries_on(id) {
       current is :draft
     } else if previous is :approved(charge) and after.charge(id) > before.charge(id) {
       current == :raised(charge)
@@ -64,4 +65,50 @@ pub spec fn is_correction(before: Sheet, after: Sheet) -> Bool {
       current == previous
     }
   }
+}
+
+// ## A week only closes as it was last submitted
+
+// Whether this change sends a slice to its lead, or alters which projects have a review.
+pub fn submits(before: Sheet, after: Sheet) -> Bool {
+  claim if is_correction(before, after) { not result }
+
+  after.reviews.any((project_id, current) => {
+    not before.reviews.has(project_id)
+      or (current is :submitted and before.review(project_id) is not :submitted)
+  })
+    or before.reviews.any((project_id, _) => not after.reviews.has(project_id))
+}
+
+// Whether it has hours, all of which have been sent, and a review for no other project.
+pub fn is_all_sent(sheet: Sheet) -> Bool {
+  not sheet.entries.is_empty()
+    and sheet.entries.all(it => sheet.review(it.project_id) is not :draft | :returned(_))
+    and sheet.reviews.all((project_id, _) => sheet.entries.any(it => it.project_id == project_id))
+}
+
+// What a sheet remembers of `sent`, the entries that it had when it was last submitted. They aren't
+// saved, so the three proofs below follow them from one change to the next.
+spec fn remembers(sheet: Sheet, sent: [Entry]) -> Bool {
+  every id: Text {
+    sheet.reviews.has(id) == sent.any(it => it.project_id == id)
+      and (sheet.review(id) is :draft | :returned(_)
+        or sheet.entries_on(id) == sent.filter(it => it.project_id == id))
+  }
+}
+
+pub proof fn starts_by_remembering(sheet: Sheet) {
+  claim if sheet.reviews.size == 0 { remembers(sheet, []) }
+  claim if is_all_sent(sheet) { remembers(sheet, sheet.entries) }
+}
+
+pub proof fn remembers_until_submitted(before: Sheet, after: Sheet, sent: [Entry]) {
+  require changed_slices_are_unsent(before, after) and new_reviews_have_cause(before, after)
+  require remembers(before, sent) and not submits(before, after)
+  claim remembers(after, sent)
+}
+
+pub proof fn closes_as_submitted(sheet: Sheet, sent: [Entry]) {
+  require remembers(sheet, sent) and sheet.is_fully_approved()
+  claim every id: Text { sheet.entries_on(id) == sent.filter(it => it.project_id == id) }
 }

@@ -214,6 +214,14 @@ pub State is saved_state.Stored {
     kept_history = tx.keeps_rule("a history is only added to, in one's own name", history_stays)
     proved require kept_history
 
+    sent_whole = sheets.all_changes(before.sheets, (key, old_row, new_row) => {
+      (was, now) = (opened(old_row), opened(new_row))
+      not sheet_rules.submits(was, now) or (key.1 == tx.user_id and sheet_rules.is_all_sent(now))
+    })
+
+    kept_sent_whole = tx.keeps_rule("a week is submitted whole, by its engineer", sent_whole)
+    proved require kept_sent_whole
+
     history_is_true = sheets.all_changes(before.sheets, (_, old_row, new_row) => {
       history_rules.records_the_change(opened(old_row), opened(new_row))
     })

@@ -275,6 +275,20 @@ test "a project that has 500 steps can't push out another's" {
   expect rule_against("ann", before, Sheet { ..after, events: after.events[1..] }) == rewritten
 }
 
+test "a week is submitted whole, by its engineer" {
+  rule = "a week is submitted whole, by its engineer"
+  unsent = Sheet { ..submitted_sheet(), reviews: Map() }
+  expect rule_against("ann", unsent, with_bridge(unsent, :submitted)) == rule
+
+  // A submission can't leave an emptied project waiting, and nothing else can forget one.
+  emptied = approved_sheet().without("1-9", stamp)
+  expect rule_against("ann", with_bridge(emptied, :draft), with_bridge(emptied, :submitted)) == rule
+  var forgotten = copy emptied
+  _ = forgotten.reviews.swap_remove("tunnel")
+  expect rule_against(each("theo", "pat"), emptied, forgotten) == rule
+  expect rule_against("ann", with_bridge(emptied, :draft), with_bridge(forgotten, :draft)) == rule
+}
+
 test "a history records just what happened" {
   rule = "a history records just what happened"
   before = submitted_sheet()
