@@ -6,7 +6,6 @@ The brief leaves these open. Each says what the app does for now.
 ### To answer before a release
 Each of these lets pay or its record go wrong with no rule broken.
 
-- **Should deleting all of a project's hours need a new submission?** It doesn't. If an engineer deletes a returned slice in order to enter it afresh, and the rest is approved, payroll can close the week in between, and those hours are never paid. The week could wait for the engineer to submit instead.
 - **May a higher threshold take away overtime that's been approved?** Yes. Raise it from 40 to 60 hours, and an open week's approved 8 hours become none. The approval stands, and the history has no step for it. It could be recorded, or refused for weeks that are over.
 - **Is a payroll officer trusted with their own pay?** Yes. One can invite a second address of their own, make it a lead, lower the threshold, and approve and close their own week. One can also take over a project and approve others' hours on it. A second officer could have to close an officer's week, but then a firm needs two. One who leads a project already needs another to approve their hours on it.
 - **How is a time in the repeated hour entered, when the clocks go back?** It always means the first. So a shift that starts in the second counts an hour too much, and one that stops in it an hour too little. The form could ask which is meant.
@@ -35,11 +34,11 @@ A *timesheet* is one engineer's week. A *slice* is the part of it that was worke
 4. Only the engineer changes or submits their hours.
 5. Only a project's lead approves or returns its slice, and nobody approves their own hours.
 6. A lead approves just the hours and the charge that they were shown.
-7. If a slice's own entries change, and any are left, it has to be submitted and approved again.
+7. If a slice's own entries change, it has to be submitted again, and approved again if any are left.
 8. If a correction elsewhere raises a project's charge, its lead must approve again. If the charge stays or falls, the approval stands until the slice is returned.
 
 ### Closing
-9. Only a payroll officer closes a week, once it's over and every slice of it is approved.
+9. Only a payroll officer closes a week, once it's over and every slice of it is approved. It only closes with exactly the entries that it had when its engineer last submitted it.
 10. A closed week never changes.
 11. Only a payroll officer sets up projects, the threshold and the time zone.
 
@@ -53,9 +52,11 @@ A *timesheet* is one engineer's week. A *slice* is the part of it that was worke
 - A week runs from Monday to Sunday in the firm's time zone, and has at most 300 entries. Time is entered in whole minutes, for today or any earlier day since January 3, 2000.
 - A shift that passes midnight has to be ticked "Ends the next day", and is saved as two entries. So Sunday night's is shared between two weeks, and is refused if either is closed. The tick is ignored if the stop is later than the start, so a shift covers at most 24 hours on the clock.
 - When the clocks change, an entry counts the minutes that really passed. A skipped time is refused, and a repeated one means the first.
-- An archived project can't be added to a week, but a week that has it can still be corrected.
+- An archived project can't be added to a week, but a week that has it, or is waiting for its hours, can still be corrected.
 - Each project has a name and a code that no other has. Its code never changes, and it's archived rather than removed.
 - Submitting sends only the slices that are new, changed or returned. A lead can see a slice before it's submitted, but can't decide on it.
+- If a project had hours when the week was last submitted and now has none, the week waits for its engineer, who is told which project it is. That project counts as not submitted, even if it was returned. A week with no hours at all doesn't wait until it has some again.
+- Submitting withdraws such a project, even if there's nothing else to send. Nobody approves that, and the project's history records it. Hours that are entered on it later start as a new slice.
 - Approvals lists each engineer's ten oldest waiting slices, and says how many more there are. Any slice can be opened under Projects.
 - A return needs a reason. A lead can also return a slice that's approved, until the week is closed.
 - A project's new lead takes over all of its slices, and the old one no longer sees them. Approvals that were given stand, in the name of whoever gave them.

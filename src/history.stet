@@ -10,6 +10,7 @@ pub type Step =
   | approved(charge: Int)
   | raised(charge: Int)
   | returned(reason: Text)
+  | withdrawn  // The week was submitted without it.
   | closed
 
 // `project_id` is none for a step that covers the whole week.

@@ -84,6 +84,11 @@ fn is_subsequence(kept: [Event], events: [Event]) -> Bool {
 fn steps_between(before: Sheet, after: Sheet) -> List<(Text?, Step)> {
   var steps = List<(Text?, Step)>()
   for project_id in Set.of(before.reviews.keys() + after.reviews.keys()) {
+    if not after.reviews.has(project_id) {
+      steps.push((project_id, :withdrawn))
+      continue
+    }
+
     if after.review(project_id) == before.review(project_id) { continue }
     step: Step = match after.review(project_id) {
       :draft => :edited

@@ -135,10 +135,11 @@ fn save_pieces(edit db: State, user: User, now: Moment, pieces: [Piece]) {
   }
 }
 
-// A week that already has an archived project can still be corrected.
+// A week that has an archived project, or is waiting for its hours, can still be corrected.
 fn check_takes_time(db: State, own: Sheet, project_id: Str) {
   project = access.project(db, project_id)
-  if project.is_archived and not own.project_ids().has(project_id) {
+  is_in_week = own.has_hours_on(project_id) or own.emptied_ids().has(project_id)
+  if project.is_archived and not is_in_week {
     fail calls.invalid("{project.name} has been archived.", field: "project_id")
   }
 }

@@ -55,7 +55,8 @@ export query overview(staff: Staff, db: State, now: Now, date: Date?) -> PayWeek
 fn row_for(db: State, staff: Staff, key: SheetKey, today: Date) -> PayRow {
   saved = access.any_sheet(db, staff, key)
   (engineer, status) = (account.name_of(db, key.1), timesheet.status_of(saved))
-  holdups = timesheet.slice_totals(db, key.1, saved).filter_map(it => held_up_by(it, engineer))
+  var holdups = timesheet.slice_totals(db, key.1, saved).filter_map(it => held_up_by(it, engineer))
+  if not saved.emptied_ids().is_empty() { holdups.push(engineer) }
   PayRow {
     pay: Pay(key, saved),
     engineer,

@@ -15,7 +15,7 @@ pub type Entries = List<Entry> where entry.are_in_order(it)
 pub data Sheet {
   threshold: Threshold,
   entries: Entries = [],
-  reviews: Map<Text, Review> = Map(),  // by project id
+  reviews: Map<Text, Review> = Map(),  // for each project that had hours when it was last submitted
   is_closed: Bool = false,
   events: List<Event> = [],
 }
@@ -36,6 +36,23 @@ pub fn Sheet.project_ids(self) -> List<Text> {
   }
 
   ids
+}
+
+// The projects that had hours when the week was last submitted, and now have none. The week waits
+// for its engineer to enter those, or to submit without them, unless it's closed or has no hours at
+// all.
+pub fn Sheet.emptied_ids(self) -> List<Text> {
+  claim every id: Text {
+    result.has(id)
+      == (not @is_closed and @entries.size > 0 and @reviews.has(id) and not @has_hours_on(id))
+  }
+
+  if @is_closed or @entries.is_empty() { return [] }
+  @reviews.keys().filter(id => not @has_hours_on(id))
+}
+
+pub fn Sheet.has_hours_on(self, project_id: Str) -> Bool {
+  @entries.any(it => it.project_id == project_id)
 }
 
 pub fn Sheet.entry(self, id: Str) -> Entry? { @entries.first_where(it => it.id == id) }
@@ -59,9 +76,14 @@ pub fn Sheet.is_fully_approved(self) -> Bool {
   // The rules and the code both call this, so only this claim would notice a mistake in it.
   claim result
     == (@entries.size > 0
-      and every it in @entries { @reviews.get(it.project_id) is some(:approved(_)) })
+      and (every it in @entries { @reviews.get(it.project_id) is some(:approved(_)) })
+      and every id, _ in @reviews {
+        any it in @entries { it.project_id == id }
+      })
 
-  not @entries.is_empty() and @entries.all(it => @review(it.project_id) is :approved(_))
+  not @entries.is_empty()
+    and @entries.all(it => @review(it.project_id) is :approved(_))
+    and @reviews.all((project_id, _) => @has_hours_on(project_id))
 }
 
 // All that a project's lead may know of a sheet.
@@ -212,32 +234,35 @@ fn effect_on(project_id: Str, before: Sheet, after: Sheet) -> Effect {
 
 // ## Approving and closing
 
-// Sends the slices that are drafts or were returned to their leads.
+// Sends the slices that are drafts or were returned to their leads, and withdraws the projects that
+// have been emptied.
 pub fn Sheet.submit(edit self, stamp: Stamp) {
   claim every id: Text {
     previous = (old self).review(id)
-    @review(id) == previous or (previous is :draft | :returned(_) and @review(id) is :submitted)
+    @review(id) == previous
+      or (previous is :draft | :returned(_) and @review(id) is :submitted)
+      or (not @reviews.has(id) and not @has_hours_on(id))
   }
 
   claim identical(self, Sheet { ..old self, reviews: @reviews, events: @events })
   claim succeeds
     == (not @is_closed
-      and any it in @entries { (old self).review(it.project_id) is :draft | :returned(_) })
-  claim if succeeds {
-    every it in @entries { @review(it.project_id) is not :draft | :returned(_) }
-  }
-
+      and ((any it in @entries { (old self).review(it.project_id) is :draft | :returned(_) })
+        or (old self).emptied_ids().size > 0))
+  claim if succeeds { sheet_rules.is_all_sent(self) }
   claim if succeeds { history_rules.extends(old @events, @events, stamp) }
 
   @check_open()
   unsent = @project_ids().filter(id => @review(id).waits_for_engineer())
-  if unsent.is_empty() {
+  emptied = @emptied_ids()
+  if unsent.is_empty() and emptied.is_empty() {
     fail calls.invalid("There's nothing new to submit for that week.")
   }
 
   proof history_rules.extends_itself(@events, stamp)
   for done, project_id in unsent {
     invariant every id in unsent[..done] { @review(id) is :submitted }
+    invariant every id: Text { not @reviews.has(id) or @has_hours_on(id) or emptied.has(id) }
     invariant history_rules.extends(old @events, @events, stamp)
     invariant every id: Text {
       previous = (old self).review(id)
@@ -246,6 +271,16 @@ pub fn Sheet.submit(edit self, stamp: Stamp) {
 
     @reviews[project_id] = :submitted
     history.record(edit @events, stamp, project_id, :submitted)
+  }
+
+  for done, project_id in emptied {
+    invariant every id in emptied[..done] { not @reviews.has(id) }
+    invariant every id: Text { not @reviews.has(id) or @has_hours_on(id) or emptied.has(id) }
+    invariant every it in @entries { @review(it.project_id) is not :draft | :returned(_) }
+    invariant history_rules.extends(old @events, @events, stamp)
+
+    _ = @reviews.swap_remove(project_id)
+    history.record(edit @events, stamp, project_id, :withdrawn)
   }
 }
 

@@ -69,6 +69,16 @@ test "a returned slice keeps its reason, and can't be approved, until it's submi
   expect sheet.review("bridge") == :submitted and sheet.review("tunnel") == :approved(120)
 }
 
+test "a withdrawn project starts afresh, and holds nothing up until it's submitted again" {
+  var sheet = approved_sheet()
+  sheet.decide("tunnel", :send_back("Not ours."), stamp)
+  sheet = sheet.without("1-9", stamp)
+  expect sheet.emptied_ids() == ["tunnel"]
+  sheet.submit(stamp)
+  again = sheet.including([worked("tunnel", 1, 9, 13)], stamp)
+  expect again.review("tunnel") == :draft and again.without("1-9", stamp).is_fully_approved()
+}
+
 test "an empty week can't be submitted or closed" {
   var sheet = Sheet { threshold: 600 }
   expect sheet.submit(stamp) fails _

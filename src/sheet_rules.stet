@@ -38,6 +38,7 @@ fn has_cause(before: Sheet, after: Sheet, project_id: Str, current: Review) -> B
   previous = before.review(project_id)
   match current {
     :draft => after.entries_on(project_id) != before.entries_on(project_id)
+      or (not after.reviews.has(project_id) and after.entries.all(it => it.project_id != project_id))
     :submitted => previous is :draft | :returned(_)
     :approved(_) => previous is :submitted | :raised(_)
     :returned(_) => previous is :submitted | :raised(_) | :approved(_)

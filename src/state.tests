@@ -287,6 +287,11 @@ test "a week is submitted whole, by its engineer" {
   _ = forgotten.reviews.swap_remove("tunnel")
   expect rule_against(each("theo", "pat"), emptied, forgotten) == rule
   expect rule_against("ann", with_bridge(emptied, :draft), with_bridge(forgotten, :draft)) == rule
+
+  var withdrawn = copy emptied
+  withdrawn.submit(stamp_of("ann"))
+  expect rule_against("ann", emptied, withdrawn) is none
+  expect rule_against("ann", emptied, forgotten) == "a history records just what happened"
 }
 
 test "a history records just what happened" {

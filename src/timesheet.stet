@@ -48,6 +48,7 @@ pub data Timesheet {
   threshold: Int,
   entries: List<ShownEntry>,
   slices: List<SliceTotal>,
+  emptied: List<ProjectLabel>,
   events: List<ShownEvent>,
 }
 
@@ -61,17 +62,18 @@ pub fn Timesheet.new(db: State, key: SheetKey, saved: Sheet, today: Date) -> Tim
     threshold: saved.threshold,
     entries: saved.counted().map(it => ShownEntry(db, week, it)),
     slices: slice_totals(db, engineer_id, saved),
+    emptied: saved.emptied_ids().map(id => projects.label_of(db, id)),
     events: saved.events.map(event => ShownEvent(db, event)),
   }
 }
 
-// A week has the status of the slice that has furthest to go.
+// A week has the status of the slice that has furthest to go. An emptied one counts as a draft.
 pub fn status_of(saved: Sheet) -> Status {
   if saved.is_closed { return :closed }
   reviews = saved.project_ids().map(id => saved.review(id))
   if reviews.is_empty() { return :blank }
   if reviews.any(it => it is :returned(_)) { return :returned }
-  if reviews.has(:draft) { return :draft }
+  if reviews.has(:draft) or not saved.emptied_ids().is_empty() { return :draft }
   if saved.is_fully_approved() { :approved } else { :waiting }
 }
 

@@ -26,7 +26,7 @@ view TimesheetScreen(week: Date, engineer_id: Text) at "/payroll/{week}/{enginee
     <aside class="stack">
       <div class="card stack">
         <h2>"Approvals"</h2>
-        <SliceList slices={@sheet.slices}/>
+        <SliceList slices={@sheet.slices} emptied={@sheet.emptied}/>
         if @found.row.may_close {
           <CloseButton rows={[@found.row]} class="primary">"Close this week"</CloseButton>
         }

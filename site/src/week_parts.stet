@@ -3,6 +3,7 @@ import icons { Icon }
 import locale
 import time { Date }
 import widgets/menus
+import ../../src/projects { ProjectLabel }
 import ../../src/timesheet { ShownEvent, SliceTotal, Timesheet }
 import ./bars { WeekBar }
 import ./labels { ProjectName, ReviewBadge, Stat }
@@ -20,7 +21,7 @@ pub view WeekTotals(sheet: Timesheet) {
   <WeekBar entries={sheet.entries} threshold={sheet.threshold}/>
 }
 
-pub view SliceList(slices: List<SliceTotal>) {
+pub view SliceList(slices: List<SliceTotal>, emptied: List<ProjectLabel>) {
   if slices.is_empty() {
     <p class="muted">"Each project's hours will be listed here, for its lead to approve."</p>
   }
@@ -37,6 +38,13 @@ pub view SliceList(slices: List<SliceTotal>) {
           :unrecorded => "not on record"
         }
       </small>
+    </div>
+  }
+  for project in emptied key project.id {
+    <div class="slice">
+      <ProjectName project={project}/>
+      <ReviewBadge review={:draft}/>
+      <p>"Its hours have been deleted or moved."</p>
     </div>
   }
 }
@@ -62,6 +70,7 @@ fn describe(event: ShownEvent) -> Text {
     :approved(charge) => "{person} approved {project}, with {hours(charge)} of overtime."
     :raised(charge) => "A change by {person} raised the charge on {project} to {hours(charge)}."
     :returned(reason) => "{person} returned {project}: “{reason}”"
+    :withdrawn => "{person} withdrew {project}."
     :closed => "{person} closed the week."
   }
 }

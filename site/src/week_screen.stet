@@ -41,6 +41,11 @@ view WeekScreen(week: Date? = none) at "/" in Shell {
       <p class="alert danger">"{slice.project.name} was returned: “{reason}”"</p>
     }
   }
+  for project in @sheet.emptied key project.id {
+    <p class="alert warning">
+      "{project.name} had hours when you last submitted this week, and now has none. Enter its hours, or submit without them."
+    </p>
+  }
   if @listed.is_empty() {
     <p class="alert">
       <span>
@@ -58,7 +63,7 @@ view WeekScreen(week: Date? = none) at "/" in Shell {
     <aside class="stack">
       <div class="card stack">
         <h2>"Approvals"</h2>
-        <SliceList slices={@sheet.slices}/>
+        <SliceList slices={@sheet.slices} emptied={@sheet.emptied}/>
         if @sheet.status is :draft | :returned { <SubmitButton sheet={@sheet}/> }
       </div>
       <History events={@sheet.events}/>
@@ -67,10 +72,9 @@ view WeekScreen(week: Date? = none) at "/" in Shell {
 }
 
 view OpenDays(sheet: Timesheet, listed: List<ListedProject>) {
+  live in_week = sheet.slices.map(slice => slice.project) + sheet.emptied
   live choices = listed
-    .filter(
-      it => not it.details.is_archived or sheet.slices.any(slice => slice.project.id == it.label.id)
-    )
+    .filter(it => not it.details.is_archived or @in_week.any(project => project.id == it.label.id))
     .map(it => it.label)
   var adding_on: Date? = none
   var edited_id: Text? = none
