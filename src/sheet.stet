@@ -1,11 +1,13 @@
 // One engineer's week, and what can happen to it. Who may do each thing is up to access.stet.
 import calls
+import server/store
 import ./entry { Entry }
 import ./history { Event, Stamp }
 import ./history_rules
 import ./overtime { Counted, Threshold }
 import ./review { Effect, Reason, Review }
 import ./sheet_rules
+import ./sheet_v1 { SheetV1 }
 
 const max_entries = 300
 
@@ -18,6 +20,11 @@ pub data Sheet {
   reviews: Map<Text, Review> = Map(),  // for each project that had hours when it was last submitted
   is_closed: Bool = false,
   events: List<Event> = [],
+}
+
+pub Sheet is store.Row {
+  version = 2
+  fn upgrade(take old: SheetV1) -> Sheet { old.upgraded() }
 }
 
 // ## Reading
