@@ -1,8 +1,10 @@
 import test_tabs { css }
 import server/scenarios
+import ./access { SliceId }
+import ./approvals
 import ./main { play }
 import ./my_week
-import ./office { Office, closing, last_week, week_of }
+import ./office { Office, approve_all, closing, history_at, last_week, waiting_for, week_of }
 import ./shift { on_date, shift_on }
 
 with scenarios
@@ -31,6 +33,67 @@ test "a new threshold applies from its week, and ends the approvals that it rais
     tab.click("Remove the threshold from Feb 22, 2027")
     tab.click("Remove")
     expect week_of(ann).threshold == 2400
+  })
+}
+
+const to_sixty = "Pat changed the threshold from 40h to 60h, and overtime went from 8h to 0h."
+
+test "a new threshold is in the history that the engineer and payroll see, and leads don't"
+    with test_tabs {
+  play(() => {
+    Office { ann, lena, theo, pat, ann_id, bridge, tunnel, .. } = Office.with_friday_on_tunnel()
+    approve_all(theo)
+    pat.send(Server.firm_settings.set_threshold(last_week, 60, 0))
+    expect week_of(ann).slices.map(it => it.review) == [:approved(0), :approved(480)]
+    expect history_at(ann)[4..] == [to_sixty]
+    expect history_at(pat, "/payroll/{last_week}/{ann_id}")[4..] == [to_sixty]
+    for (lead, project_id) in [(lena, bridge), (theo, tunnel)] {
+      id = SliceId { week: last_week, engineer_id: ann_id, project_id }
+      expect lead.send(Server.approvals.one(id)).events.size == 2
+    }
+
+    pat.send(Server.firm_settings.set_threshold(last_week, 60, 0))
+    pat.send(closing(pat))
+    pat.send(Server.firm_settings.set_threshold(last_week, 50, 0))
+    expect history_at(ann)[4..] == [to_sixty, "Pat closed the week."]
+  })
+}
+
+test "removing a threshold is in the history too, before the rise that it causes" with test_tabs {
+  play(() => {
+    Office { ann, theo, pat, .. } = Office.with_friday_on_tunnel()
+    approve_all(theo)
+    pat.send(Server.firm_settings.set_threshold(last_week, 60, 0))
+    sixty = ThresholdChange { week: last_week, minutes: 3600 }
+    pat.send(Server.firm_settings.remove_threshold(Seen.of(sixty)))
+    expect history_at(ann)[4..] == [
+      to_sixty,
+      "Pat changed the threshold from 60h to 40h, and overtime went from 0h to 8h.",
+      "A change by Pat raised the charge on Tunnel to 8h.",
+    ]
+    expect waiting_for(theo).map(it => (it.charge, it.review)) == [(480, :raised(480))]
+  })
+}
+
+test "a threshold is recorded in each week that it covers, if that has hours" with test_tabs {
+  play(() => {
+    office = Office.with_friday_on_tunnel()
+    Office { ann, lena, pat, bridge, tunnel, .. } = office
+    for date in ["2027-02-08", "2027-02-22", "2027-03-01"] {
+      lena.send(Server.my_week.add(shift_on(date, "08:00-09:00", tunnel)))
+    }
+
+    for id in [bridge, tunnel] { office.delete_all_on(id) }
+    blank = week_of(ann)
+    pat.send(Server.firm_settings.set_threshold(on_date("2027-02-15"), 37, 30))
+    step = "Pat changed the threshold from 40h to 37h 30m, and overtime stayed at 0h."
+    expect history_at(lena) == [step] and history_at(lena, "/") == [step]
+    expect history_at(lena, "/?week=2027-02-08").is_empty()
+    expect week_of(ann).threshold == 2250 and week_of(ann).events == blank.events
+
+    // A week that's begun afterwards has only ever had the new one.
+    ann.send(Server.my_week.add(shift_on("2027-03-01", "08:00-09:00", bridge)))
+    expect history_at(ann, "/").is_empty()
   })
 }
 
