@@ -38,7 +38,8 @@ fn has_cause(before: Sheet, after: Sheet, project_id: Str, current: Review) -> B
   previous = before.review(project_id)
   match current {
     :draft => after.entries_on(project_id) != before.entries_on(project_id)
-      or (not after.reviews.has(project_id) and after.entries.all(it => it.project_id != project_id))
+      or (not after.reviews.has(project_id)
+        and after.entries.all(it => it.project_id != project_id))
     :submitted => previous is :draft | :returned(_)
     :approved(_) => previous is :submitted | :raised(_)
     :returned(_) => previous is :submitted | :raised(_) | :approved(_)
@@ -58,13 +59,14 @@ pub fn changed_slices_are_unsent(before: Sheet, after: Sheet) -> Bool {
 pub spec fn is_correction(before: Sheet, after: Sheet) -> Bool {
   not before.is_closed and not after.is_closed and every id: Text {
     (previous, current) = (before.review(id), after.review(id))
-    after.reviews.has(id) == before.reviews.has(id) and if previous is not :returned(_) and after.entries_on(id) != before.entries_on(id) {
-      current is :draft
-    } else if previous is :approved(charge) and after.charge(id) > before.charge(id) {
-      current == :raised(charge)
-    } else {
-      current == previous
-    }
+    after.reviews.has(id) == before.reviews.has(id)
+      and if previous is not :returned(_) and after.entries_on(id) != before.entries_on(id) {
+        current is :draft
+      } else if previous is :approved(charge) and after.charge(id) > before.charge(id) {
+        current == :raised(charge)
+      } else {
+        current == previous
+      }
   }
 }
 
@@ -77,8 +79,7 @@ pub fn submits(before: Sheet, after: Sheet) -> Bool {
   after.reviews.any((project_id, current) => {
     not before.reviews.has(project_id)
       or (current is :submitted and before.review(project_id) is not :submitted)
-  })
-    or before.reviews.any((project_id, _) => not after.reviews.has(project_id))
+  }) or before.reviews.any((project_id, _) => not after.reviews.has(project_id))
 }
 
 // Whether it has hours, all of which have been sent, and a review for no other project.
@@ -111,5 +112,7 @@ pub proof fn remembers_until_submitted(before: Sheet, after: Sheet, sent: [Entry
 
 pub proof fn closes_as_submitted(sheet: Sheet, sent: [Entry]) {
   require remembers(sheet, sent) and sheet.is_fully_approved()
-  claim every id: Text { sheet.entries_on(id) == sent.filter(it => it.project_id == id) }
+  claim every id: Text {
+    sheet.entries_on(id) == sent.filter(it => it.project_id == id)
+  }
 }
