@@ -59,6 +59,9 @@ test "nobody else can tell what an engineer did on the tunnel, or what its lead 
       ann.post_call(Server.my_week.add(shift_on("2027-02-27", "09:00-12:00", tunnel, "Flood")))
     })
 
+    // A new threshold records the whole week's overtime, which has Saturday in it.
+    office.pat.send(Server.firm_settings.set_threshold(last_week, 41, 0))
+
     // Nor may the id of a later entry give away that there was one before it.
     ann.send(Server.my_week.add(shift_on("2027-03-01", "08:00-09:00", office.bridge)))
     submit_week(ann, on_date("2027-03-01"))

@@ -1,8 +1,11 @@
-// The record of who submitted, approved, returned and closed a timesheet.
+// The record of who submitted, approved, returned and closed a timesheet, or changed its threshold.
 import ./history_rules
 
 // Who is making a change, and when.
 pub data Stamp { user_id: Text, at: Moment }
+
+// A week's threshold and its overtime, in minutes, before and after the threshold changed.
+pub data Recount { old_threshold: Int, new_threshold: Int, old_overtime: Int, new_overtime: Int }
 
 pub type Step =
   | submitted
@@ -11,6 +14,7 @@ pub type Step =
   | raised(charge: Int)
   | returned(reason: Text)
   | withdrawn  // The week was submitted without it.
+  | threshold_changed(Recount)
   | closed
 
 // `project_id` is none for a step that covers the whole week.

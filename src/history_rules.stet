@@ -1,5 +1,5 @@
 // How a timesheet's history may change. This doesn't share the code that writes it.
-import ./history { Event, Stamp, Step }
+import ./history { Event, Recount, Stamp, Step }
 import ./sheet { Sheet }
 
 const steps_kept = 500
@@ -101,8 +101,26 @@ fn steps_between(before: Sheet, after: Sheet) -> List<(Text?, Step)> {
     steps.push((project_id, step))
   }
 
+  if threshold_step(before, after) is some(step) { steps.push((none, step)) }
   if after.is_closed and not before.is_closed { steps.push((none, :closed)) }
   steps
+}
+
+// If a week with hours has a new threshold, the latest step for the whole week has to say so.
+pub fn records_threshold(before: Sheet, after: Sheet, stamp: Stamp) -> Bool {
+  step = threshold_step(before, after) else return true
+  part(after.events, none).last() == Event { stamp, project_id: none, step }
+}
+
+fn threshold_step(before: Sheet, after: Sheet) -> Step? {
+  if after.threshold == before.threshold { return none }
+  if before.entries.is_empty() or after.entries.is_empty() { return none }
+  :threshold_changed(Recount {
+    old_threshold: before.threshold,
+    new_threshold: after.threshold,
+    old_overtime: max(0, before.entries.sum(it => it.minutes) - before.threshold),
+    new_overtime: max(0, after.entries.sum(it => it.minutes) - after.threshold),
+  })
 }
 
 pub proof fn extends_itself(events: [Event], stamp: Stamp) {

@@ -204,6 +204,7 @@ pub fn Sheet.revised(self, entries: Entries, threshold: Threshold, stamp: Stamp)
   // A correction never submits, approves or returns anything.
   claim if succeeds { sheet_rules.is_correction(self, result) }
   claim if succeeds { history_rules.extends(@events, result.events, stamp) }
+  claim if succeeds { history_rules.records_threshold(self, result, stamp) }
 
   @check_open()
   corrected = Sheet { threshold, entries }

@@ -214,6 +214,13 @@ pub State is saved_state.Stored {
     kept_history = tx.keeps_rule("a history is only added to, in one's own name", history_stays)
     proved require kept_history
 
+    is_recorded = sheets.all_changes(before.sheets, (_, old_row, new_row) => {
+      history_rules.records_threshold(opened(old_row), opened(new_row), stamp)
+    })
+
+    kept_recorded = tx.keeps_rule("a new threshold is in the week's history", is_recorded)
+    proved require kept_recorded
+
     sent_whole = sheets.all_changes(before.sheets, (key, old_row, new_row) => {
       (was, now) = (opened(old_row), opened(new_row))
       not sheet_rules.submits(was, now) or (key.1 == tx.user_id and sheet_rules.is_all_sent(now))

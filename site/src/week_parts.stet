@@ -3,6 +3,7 @@ import icons { Icon }
 import locale
 import time { Date }
 import widgets/menus
+import ../../src/history { Recount }
 import ../../src/projects { ProjectLabel }
 import ../../src/timesheet { ShownEvent, SliceTotal, Timesheet }
 import ./bars { WeekBar }
@@ -71,8 +72,15 @@ fn describe(event: ShownEvent) -> Text {
     :raised(charge) => "A change by {person} raised the charge on {project} to {hours(charge)}."
     :returned(reason) => "{person} returned {project}: “{reason}”"
     :withdrawn => "{person} withdrew {project}."
+    :threshold_changed(recount) => "{person} changed the threshold {describe_recount(recount)}."
     :closed => "{person} closed the week."
   }
+}
+
+fn describe_recount(recount: Recount) -> Text {
+  (was, now) = (hours(recount.old_overtime), hours(recount.new_overtime))
+  outcome = if was == now { "stayed at {now}" } else { "went from {was} to {now}" }
+  "from {hours(recount.old_threshold)} to {hours(recount.new_threshold)}, and overtime {outcome}"
 }
 
 // Moves to the week before or after, or to that of any date.
