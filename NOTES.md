@@ -6,7 +6,6 @@ The brief leaves these open. Each says what the app does for now.
 ### To answer before a release
 Each of these lets pay or its record go wrong with no rule broken.
 
-- **May a higher threshold take away overtime that's been approved?** Yes. Raise it from 40 to 60 hours, and an open week's approved 8 hours become none. The approval stands, and the history has no step for it. It could be recorded, or refused for weeks that are over.
 - **Is a payroll officer trusted with their own pay?** Yes. One can invite a second address of their own, make it a lead, lower the threshold, and approve and close their own week. One can also take over a project and approve others' hours on it. A second officer could have to close an officer's week, but then a firm needs two. One who leads a project already needs another to approve their hours on it.
 - **How is a time in the repeated hour entered, when the clocks go back?** It always means the first. So a shift that starts in the second counts an hour too much, and one that stops in it an hour too little. The form could ask which is meant.
 - **Should a new time zone recount an entry that's corrected?** It does, even if only the note changed, which can move a clock-change night by an hour. The entry could keep its minutes while its times are the same.
@@ -27,7 +26,7 @@ A *timesheet* is one engineer's week. A *slice* is the part of it that was worke
 
 ### Counting
 1. Every worked minute counts once, as regular time or as overtime. Nobody's entries overlap.
-2. Minutes count in the order that they were worked, whatever order they were entered in. Those past the week's threshold are overtime, and an open week has the threshold that the firm set for it.
+2. Minutes count in the order that they were worked, whatever order they were entered in. Those past the week's threshold are overtime, and an open week has the threshold that the firm set for it. A week with hours never gets a new threshold without a step that says who changed it.
 3. Each overtime minute is charged to the project on which it was worked.
 
 ### Approving
@@ -60,8 +59,9 @@ A *timesheet* is one engineer's week. A *slice* is the part of it that was worke
 - Approvals lists each engineer's ten oldest waiting slices, and says how many more there are. Any slice can be opened under Projects.
 - A return needs a reason. A lead can also return a slice that's approved, until the week is closed.
 - A project's new lead takes over all of its slices, and the old one no longer sees them. Approvals that were given stand, in the name of whoever gave them.
-- A timesheet's history keeps each project's latest 500 steps, and nobody can edit it. A lead sees those for their project, and the closing.
+- A timesheet's history keeps each project's latest 500 steps, and as many for the whole week, in the order that they happened. Nobody can edit it. A lead sees those for their project, and the closing.
 - Payroll's export lists only closed timesheets, in minutes. A week with no hours can't be closed.
 - The threshold starts at 40 hours, and the time zone as UTC. A new threshold applies from a chosen week until the next change, and counts as a correction to the open weeks that it covers. A new zone leaves saved entries as they are, but one that's corrected is counted in the new zone.
+- A higher threshold can take away approved overtime, and the approval stands. Whenever an open timesheet that has hours gets another threshold, its history gains one step, with who, when, both thresholds, and the week's overtime before and after. The engineer and payroll see it, and leads don't.
 - A new lead has to have an account that isn't disabled, and a lead's invitation can't be withdrawn.
 - The only mail is for invitations and passwords. What's waiting for someone shows in the app.

@@ -90,7 +90,8 @@ fn recount_from(edit db: State, staff: Staff, tx: Tx, week: Date) {
         or (keys.has(at)
           and current.entries == was.entries
           and sheet_rules.is_correction(was, current)
-          and history_rules.extends(was.events, current.events, stamp))
+          and history_rules.extends(was.events, current.events, stamp)
+          and history_rules.records_threshold(was, current, stamp))
     }
 
     saved = access.any_sheet(db, staff, key)

@@ -26,6 +26,10 @@ const max_steps_per_project = 500
 pub fn record(edit events: List<Event>, stamp: Stamp, project_id: Text?, step: Step) {
   spec event = Event { stamp, project_id, step }
   claim history_rules.adds(old events, events, event)
+  claim if project_id is not none {
+    history_rules.part(events, none) == history_rules.part(old events, none)
+  }
+
   claim history_rules.extends(old events, events, stamp)
   claim every first: List<Event> {
     if history_rules.extends(first, old events, stamp) {

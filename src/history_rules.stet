@@ -5,7 +5,7 @@ import ./sheet { Sheet }
 const steps_kept = 500
 
 // One project's steps, or with none, those for the whole week.
-fn part(events: [Event], project_id: Text?) -> List<Event> {
+pub fn part(events: [Event], project_id: Text?) -> List<Event> {
   events.filter(it => it.project_id == project_id)
 }
 

@@ -2,7 +2,7 @@
 import calls
 import server/store
 import ./entry { Entry }
-import ./history { Event, Stamp }
+import ./history { Event, Recount, Stamp }
 import ./history_rules
 import ./overtime { Counted, Threshold }
 import ./review { Effect, Reason, Review }
@@ -77,6 +77,8 @@ pub fn Sheet.charge(self, project_id: Str) -> Int {
   overtime.charge(@entries, @threshold, project_id)
 }
 
+fn Sheet.total_overtime(self) -> Int { @counted().sum(it => it.overtime) }
+
 pub fn Sheet.review(self, project_id: Str) -> Review { @reviews.get(project_id) else :draft }
 
 pub fn Sheet.is_fully_approved(self) -> Bool {
@@ -115,16 +117,23 @@ pub fn Sheet.slice(self, project_id: Str) -> Slice {
   claim result.is_part_of(self, project_id)
   claim result.counted == overtime.count_on(@entries, @threshold, project_id)
   claim every it in result.counted { it.entry.project_id == project_id }
-  claim every it in result.events { it.project_id is none or it.project_id == project_id }
+
+  // A threshold's step has the whole week's overtime, so of the week's steps they get only its closing.
+  claim every it in result.events {
+    it.project_id == project_id or (it.project_id is none and it.step is :closed)
+  }
+
   claim every it in @events {
-    if it.project_id is none or it.project_id == project_id { result.events.has(it) }
+    if it.project_id == project_id or (it.project_id is none and it.step is :closed) {
+      result.events.has(it)
+    }
   }
 
   Slice {
     counted: overtime.count_on(@entries, @threshold, project_id),
     review: @review(project_id),
     is_closed: @is_closed,
-    events: @events.filter(it => it.project_id is none or it.project_id == project_id),
+    events: @events.filter(it => if it.project_id is some(id) { id == project_id } else { it.step is :closed }),
   }
 }
 
@@ -184,7 +193,7 @@ pub fn Sheet.without(self, id: Str, stamp: Stamp) -> Sheet {
 }
 
 // Every change to the entries or the threshold goes through here, which ends the approvals that no
-// longer hold.
+// longer hold, and records a new threshold.
 pub fn Sheet.revised(self, entries: Entries, threshold: Threshold, stamp: Stamp) -> Sheet {
   claim fails == @is_closed
   claim if succeeds {
@@ -210,8 +219,21 @@ pub fn Sheet.revised(self, entries: Entries, threshold: Threshold, stamp: Stamp)
   corrected = Sheet { threshold, entries }
   var reviews = Map<Text, Review>(), events = copy @events
   proof history_rules.extends_itself(@events, stamp)
+  if threshold != @threshold and not @entries.is_empty() and not entries.is_empty() {
+    recount = Recount {
+      old_threshold: @threshold,
+      new_threshold: threshold,
+      old_overtime: @total_overtime(),
+      new_overtime: corrected.total_overtime(),
+    }
+
+    history.record(edit events, stamp, none, :threshold_changed(recount))
+  }
+
+  spec week_steps = history_rules.part(events, none)
   for project_id, previous in @reviews {
     invariant history_rules.extends(@events, events, stamp)
+    invariant history_rules.part(events, none) == week_steps
     invariant every id: Text {
       if @reviews.get(id) is some(done) and not _rest.has(id) {
         reviews.get(id) == done.after(effect_on(id, self, corrected))

@@ -115,6 +115,20 @@ test "a week takes 300 entries and keeps 500 steps for a project, and no more" {
   expect ["bridge", "tunnel"].map(id => sheet.slice(id).events.size) == [500, 1]
 }
 
+test "the whole week keeps its latest 500 steps, which push out no project's" {
+  var sheet = approved_sheet()
+  for threshold in 601..=1101 { sheet = sheet.revised(sheet.entries, threshold, stamp) }
+  sheet.close(stamp)
+  expect sheet.events.size == 504 and sheet.events[..4] == approved_sheet().events
+  expect sheet.events[4].step == :threshold_changed(Recount {
+    old_threshold: 602,
+    new_threshold: 603,
+    old_overtime: 118,
+    new_overtime: 117,
+  })
+  expect sheet.slice("tunnel").events.map(it => it.step) == [:submitted, :approved(120), :closed]
+}
+
 test "editing and submitting the bridge over and over doesn't erase who approved the tunnel" {
   var sheet = approved_sheet()
   for i in 0..250 {

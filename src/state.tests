@@ -1,7 +1,7 @@
 // These tests break each rule in `State.rules` on purpose. The mutations never do, so nothing else
 // would notice if a rule were weakened or removed.
 import ./entry { Entry, worked }
-import ./history { Event, Step }
+import ./history { Event, Recount, Step }
 import ./review { Review }
 import ./sheet { approved_sheet, stamp, submitted_sheet }
 import ./shift { on_date }
@@ -84,7 +84,7 @@ fn with_bridge(sheet: Sheet, review: Review) -> Sheet {
 
 // Adds a step to the history, as a change has to if it's to pass all the rules.
 fn recorded(sheet: Sheet, user_id: Str, step: Step) -> Sheet {
-  project_id: Text? = if step is :closed { none } else { "bridge" }
+  project_id: Text? = if step is :closed | :threshold_changed(_) { none } else { "bridge" }
   Sheet { ..sheet, events: sheet.events + [Event { stamp: stamp_of(user_id), project_id, step }] }
 }
 
@@ -107,7 +107,7 @@ test "an open week has the firm's threshold" {
   lowered = Sheet { ..draft, threshold: 60 }
   expect broken_rule(sample(), "ann", db => db.put_sheet((week, "ann"), draft)) is none
   expect broken_rule(sample(), "ann", db => db.put_sheet((week, "ann"), lowered)) == rule
-  expect rule_against("pat", draft, lowered) == rule
+  expect rule_against("pat", draft, draft.revised(draft.entries, 60, stamp_of("pat"))) == rule
 
   // Nor can the firm's be changed without the week's, even if that has no hours.
   var begun = sample()
@@ -273,6 +273,32 @@ test "a project that has 500 steps can't push out another's" {
   before = Sheet { ..draft, events: draft.slice("tunnel").events + flood }
   after = recorded(with_bridge(before, :submitted), "ann", :submitted)
   expect rule_against("ann", before, Sheet { ..after, events: after.events[1..] }) == rewritten
+}
+
+// Returns the rule that stops Pat from raising the firm's threshold, and saving this as Ann's week.
+fn rule_against_raising(raised: Sheet) -> Text? {
+  key = (on_date("2027-02-22"), Text("ann"))
+  var db = sample()
+  db.put_sheet(key, approved_sheet())
+  broken_rule(db, "pat", changed => {
+    changed.thresholds.put(key.0, raised.threshold)
+    changed.put_sheet(key, raised)
+  })
+}
+
+test "a new threshold is in the week's history" {
+  silent = Sheet { ..approved_sheet(), threshold: 660 }
+  recount = Recount { old_threshold: 600, new_threshold: 660, old_overtime: 120, new_overtime: 60 }
+  expect rule_against_raising(recorded(silent, "pat", :threshold_changed(recount))) is none
+  for raised in [
+    silent,
+    recorded(silent, "pat", :threshold_changed(Recount { ..recount, old_threshold: 660 })),
+    recorded(silent, "pat", :threshold_changed(Recount { ..recount, old_overtime: 60 })),
+  ] {
+    expect rule_against_raising(raised) == "a new threshold is in the week's history"
+  }
+
+  expect rule_against_raising(recorded(silent, "ann", :threshold_changed(recount))) == rewritten
 }
 
 test "a week is submitted whole, by its engineer" {
