@@ -118,7 +118,8 @@ pub fn Sheet.slice(self, project_id: Str) -> Slice {
   claim result.counted == overtime.count_on(@entries, @threshold, project_id)
   claim every it in result.counted { it.entry.project_id == project_id }
 
-  // A threshold's step has the whole week's overtime, so of the week's steps they get only its closing.
+  // A threshold's step has the whole week's overtime, so of the week's steps they get only its
+  // closing.
   claim every it in result.events {
     it.project_id == project_id or (it.project_id is none and it.step is :closed)
   }
@@ -133,7 +134,11 @@ pub fn Sheet.slice(self, project_id: Str) -> Slice {
     counted: overtime.count_on(@entries, @threshold, project_id),
     review: @review(project_id),
     is_closed: @is_closed,
-    events: @events.filter(it => if it.project_id is some(id) { id == project_id } else { it.step is :closed }),
+    events: @events.filter(it => if it.project_id is some(id) {
+      id == project_id
+    } else {
+      it.step is :closed
+    }),
   }
 }
 

@@ -126,6 +126,7 @@ test "the whole week keeps its latest 500 steps, which push out no project's" {
     old_overtime: 118,
     new_overtime: 117,
   })
+
   expect sheet.slice("tunnel").events.map(it => it.step) == [:submitted, :approved(120), :closed]
 }
 
