@@ -3,7 +3,7 @@ import server/scenarios { becomes_true, wait }
 import ./calendar
 import ./main { play }
 import ./my_week
-import ./office { Office, last_week, submit_week, week_of }
+import ./office { Office, history_at, last_week, submit_week, week_of }
 import ./projects { change_project }
 import ./shift { shift_on }
 
@@ -55,6 +55,16 @@ test "a return reaches the engineer, whose correction sends the other slice back
     expect becomes_true(15s, () => theo.texts(css(".slice-card dd")) == ["24h", "21h", "3h"])
     expect theo.has_text(css(".alert"), "approved with a charge of 2h")
     expect theo.has_text(css(".alert"), "the charge is now 3h")
+  })
+}
+
+test "a history has the steps of different projects in the order that they happened" {
+  play(() => {
+    expect history_at(Office.with_friday_on_tunnel().ann) == [
+      "Ann submitted Bridge.",
+      "Ann submitted Tunnel.",
+      "Lena approved Bridge, with 0h of overtime.",
+    ]
   })
 }
 
