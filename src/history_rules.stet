@@ -1,5 +1,6 @@
 // How a timesheet's history may change. This doesn't share the code that writes it.
 import ./history { Event, Recount, Stamp, Step }
+import ./history_order { keeps_order }
 import ./sheet { Sheet }
 
 const steps_kept = 500
@@ -9,9 +10,14 @@ pub fn part(events: [Event], project_id: Text?) -> List<Event> {
   events.filter(it => it.project_id == project_id)
 }
 
+// Whether a history has only been added to, under this stamp.
+pub spec fn extends(before: [Event], after: [Event], stamp: Stamp) -> Bool {
+  parts_extend(before, after, stamp) and keeps_order(before, after, stamp)
+}
+
 // Whether each project's part of a history has only gained steps that have this stamp. It may only
 // lose its oldest, and only if it's full itself, so no other project can push them out.
-pub spec fn extends(before: [Event], after: [Event], stamp: Stamp) -> Bool {
+spec fn parts_extend(before: [Event], after: [Event], stamp: Stamp) -> Bool {
   opaque
 
   every id: Text? { part_extends(part(before, id), part(after, id), stamp) }
@@ -23,9 +29,10 @@ spec fn part_extends(before: [Event], after: [Event], stamp: Stamp) -> Bool {
   any dropped in 0..=before.size { extends_after(dropped, before, after, stamp) }
 }
 
-// The same as `extends`, for `State.rules` to run.
+// The same as `parts_extend`, for `State.rules` to run.
 pub fn is_extended(before: [Event], after: [Event], stamp: Stamp) -> Bool {
-  claim result == extends(before, after, stamp)
+  claim result == parts_extend(before, after, stamp)
+  claim if extends(before, after, stamp) { result }
 
   ids = Set.of(before.map(it => it.project_id) + after.map(it => it.project_id))
   prove every id: Text? {
@@ -126,14 +133,15 @@ fn threshold_step(before: Sheet, after: Sheet) -> Step? {
 pub proof fn extends_itself(events: [Event], stamp: Stamp) {
   claim extends(events, events, stamp)
 
+  history_order.keeps_its_own(events, stamp)
   prove every id: Text? { part_extends(part(events, id), part(events, id), stamp) } by {
     prove extends_after(0, part(events, id), part(events, id), stamp)
   }
 }
 
-// Whether `after` has this one event more, for which only its own project has made room.
+// Whether `after` has this one event more, at its end, and only its own project has made room.
 pub spec fn adds(before: [Event], after: [Event], event: Event) -> Bool {
-  every id: Text? {
+  history_order.appends(before, after, event) and every id: Text? {
     steps = before.filter(it => it.project_id == id)
     after.filter(it => it.project_id == id)
       == if id == event.project_id {
@@ -171,6 +179,7 @@ pub proof fn one_more_step(first: [Event], second: [Event], third: [Event], even
   require extends(first, second, event.stamp) and adds(second, third, event)
   claim extends(first, third, event.stamp)
 
+  history_order.keeps_after_step(first, second, third, event)
   prove every id: Text? { part_extends(part(first, id), part(third, id), event.stamp) } by {
     if id == event.project_id {
       one_more_in_part(part(first, id), part(second, id), part(third, id), event.stamp)

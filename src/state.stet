@@ -9,6 +9,7 @@ import ./calendar
 import ./entry_rules
 import ./firm
 import ./history { Stamp }
+import ./history_order
 import ./history_rules
 import ./overtime { Threshold }
 import ./roles { Role }
@@ -235,8 +236,18 @@ pub State is saved_state.Stored {
 
     tx.guard_rule("a history records just what happened", history_is_true)
 
-    // `invariants` checks this of the saved rows, and here it's proved that no change breaks it.
+    // The rule above checks the order of a history, and `invariants` the thresholds of the saved
+    // rows. Here it's proved that no change breaks either.
     if not tx.skips_proof {
+      proved require every key: SheetKey {
+        identical(sheets.row(key), before.sheets.row(key))
+          or history_order.keeps_order(
+            before.sheet_at(key).events,
+            after.sheet_at(key).events,
+            stamp,
+          )
+      }
+
       proved require if before.has_right_thresholds() { after.has_right_thresholds() }
     }
   }
