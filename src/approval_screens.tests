@@ -1,9 +1,11 @@
+import calls { Seen }
 import test_tabs { css }
 import server/scenarios { becomes_true, wait }
 import ./calendar
+import ./firm_settings { ThresholdChange }
 import ./main { play }
 import ./my_week
-import ./office { Office, history_at, last_week, submit_week, week_of }
+import ./office { Office, approve_all, history_at, last_week, submit_week, week_of }
 import ./projects { change_project }
 import ./shift { shift_on }
 
@@ -55,6 +57,22 @@ test "a return reaches the engineer, whose correction sends the other slice back
     expect becomes_true(15s, () => theo.texts(css(".slice-card dd")) == ["24h", "21h", "3h"])
     expect theo.has_text(css(".alert"), "approved with a charge of 2h")
     expect theo.has_text(css(".alert"), "the charge is now 3h")
+  })
+}
+
+test "a lead is told why they're asked again for the charge that they approved before" {
+  play(() => {
+    Office { theo, pat, .. } = Office.with_friday_on_tunnel()
+    approve_all(theo)
+    pat.send(Server.firm_settings.set_threshold(last_week, 60, 0))
+    sixty = ThresholdChange { week: last_week, minutes: 3600 }
+    pat.send(Server.firm_settings.remove_threshold(Seen.of(sixty)))
+    tab = theo.open_tab("/approvals")
+    expect tab.texts(css(".alert")) == [
+      "These hours were approved with a charge of 8h. They haven't changed, but the charge has moved since, both up and down, and is now 8h. Every rise needs a new approval.",
+    ]
+    tab.click("Approve Ann's hours on Tunnel")
+    expect tab.is_visible("Nothing is waiting for you.")
   })
 }
 
