@@ -76,6 +76,26 @@ test "a lead is told why they're asked again for the charge that they approved b
   })
 }
 
+test "however a charge moves, its card shows a higher figure or else says that it has moved" {
+  play(() => {
+    Office { theo, pat, .. } = Office.with_friday_on_tunnel()
+    pat.send(Server.firm_settings.set_threshold(last_week, 44, 0))
+    approve_all(theo)
+
+    // The approved charge is 4 hours. It falls or rises, and ends below, at or above that.
+    (first, last) = (each(41, 47), each(43, 44, 45))
+    for hours in [first, last] {
+      pat.send(Server.firm_settings.set_threshold(last_week, hours, 0))
+    }
+
+    [reason] = theo.open_tab("/approvals").texts(css(".alert")) else panic("the card has one alert")
+    expect reason.contains("a charge of 4h.") and reason.contains("is now {48 - last}h.")
+    for words in ["has moved since", "Every rise needs a new approval."] {
+      expect reason.contains(words) == (last >= 44)
+    }
+  })
+}
+
 test "a history has the steps of different projects in the order that they happened" {
   play(() => {
     expect history_at(Office.with_friday_on_tunnel().ann) == [
