@@ -29,7 +29,12 @@ pub view SliceCard(slice: ShownSlice) {
     </div>
     if @submission.review is :raised(approved_charge) {
       <p class="alert warning">
-        "These hours were approved with a charge of {hours(approved_charge)}. They haven't changed, but something else in the week has, and the charge is now {hours(@submission.charge)}."
+        "These hours were approved with a charge of {hours(approved_charge)}. They haven't changed, but "
+        if @submission.charge > approved_charge {
+          "something else in the week has, and the charge is now {hours(@submission.charge)}."
+        } else {
+          "the charge has moved since, both up and down, and is now {hours(@submission.charge)}. Every rise needs a new approval."
+        }
       </p>
     } else if @submission.review is :returned(reason) {
       <p class="alert danger">"Returned: “{reason}”"</p>
