@@ -114,3 +114,13 @@ test "the keyboard can reach every tooltip, but for the bars', which repeat the 
       == 0
   })
 }
+
+test "on a phone, the button beside the arrows is drawn from the left edge" {
+  play(() => {
+    (address, button) = each(("/payroll", "Settings"), ("/?week=2027-02-22", "Go to this week"))
+    tab = Office().pat.open_tab(address)
+    tab.resize(390, 800)
+    expect tab.bounding_box(button).x == tab.bounding_box(css("h1")).x
+    expect tab.attribute(button, "class") == "button"
+  })
+}

@@ -102,7 +102,7 @@ test "Sunday's night shift has to be confirmed, and its morning counts in the ne
     tab.click("Add")
     expect tab.texts(css(".day-total"))[6] == "2h"
 
-    tab.click("This week")
+    tab.click("Go to this week")
     expect tab.texts(css(".day-total"))[0] == "5h" and not tab.is_visible("Add time on Tuesday")
     expect tab.texts(css(".alert")) == ["Feb 22 – Feb 28, 2027 is waiting for you to submit it."]
   })
