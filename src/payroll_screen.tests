@@ -1,4 +1,4 @@
-import test_tabs { css }
+import test_tabs { BrowserTab, css }
 import server/scenarios { wait }
 import ./main { play }
 import ./my_week
@@ -95,24 +95,32 @@ test "each table finds a row by what it shows in any column that's searched" {
   })
 }
 
+fn each_screen() -> BrowserTab {
+  Office { ann, lena, pat, ann_id, bridge, .. } = Office.with_week_submitted()
+  (person, address) = each(
+    (ann, "/?week=2027-02-22"),
+    (lena, "/approvals"),
+    (lena, "/projects/{bridge}"),
+    (lena, "/projects/{bridge}/2027-02-22/{ann_id}"),
+    (pat, "/projects"),
+    (pat, "/payroll"),
+    (pat, "/payroll/2027-02-22/{ann_id}"),
+    (pat, "/payroll/settings"),
+    (pat, "/people"),
+  )
+
+  person.open_tab(address)
+}
+
 test "the keyboard can reach every tooltip, but for the bars', which repeat the entries" {
   play(() => {
-    Office { ann, lena, pat, ann_id, bridge, .. } = Office.with_week_submitted()
-    (person, address) = each(
-      (ann, "/?week=2027-02-22"),
-      (lena, "/approvals"),
-      (lena, "/projects/{bridge}"),
-      (lena, "/projects/{bridge}/2027-02-22/{ann_id}"),
-      (pat, "/projects"),
-      (pat, "/payroll"),
-      (pat, "/payroll/2027-02-22/{ann_id}"),
-      (pat, "/payroll/settings"),
-      (pat, "/people"),
-    )
-
-    expect person.open_tab(address).count(css("[data-tip]:not(a, button, [tabindex='0'], .bar)"))
-      == 0
+    expect each_screen().count(css("[data-tip]:not(a, button, [tabindex='0'], .bar)")) == 0
   })
+}
+
+// A phone stretches a header's buttons, so one with no background would float in its row.
+test "every button in a screen's header has a background" {
+  play(() => { expect each_screen().count(css("main > header .ghost")) == 0 })
 }
 
 test "on a phone, the button beside the arrows is drawn from the left edge" {
