@@ -35,7 +35,7 @@ view PayrollScreen(week: Date? = none) at "/payroll" in Shell {
         }
       </p>
     </hgroup>
-    <a class="button ghost" href="/payroll/settings"><Icon name={icons.settings}/>"Settings"</a>
+    <a class="button" href="/payroll/settings"><Icon name={icons.settings}/>"Settings"</a>
     <WeekPicker week={@overview.week} on.pick={router.push("/payroll?week={value}")}/>
   </header>
   if not @overview.overdue.is_empty() {

@@ -26,7 +26,7 @@ view WeekScreen(week: Date? = none) at "/" in Shell {
       <h1>{week_name(@sheet.week)}</h1>
       <p><WeekStatus status={@sheet.status}/></p>
     </hgroup>
-    if @sheet.week != @sheet.today.monday() { <a class="button ghost" href="/">"This week"</a> }
+    if @sheet.week != @sheet.today.monday() { <a class="button" href="/">"Go to this week"</a> }
     <WeekPicker week={@sheet.week} on.pick={router.push("/?week={value}")}/>
   </header>
   for other in @unsent_weeks if other != @sheet.week key other.day_number() {
