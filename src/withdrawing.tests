@@ -1,5 +1,6 @@
 // A week in which a project that was submitted has lost all of its hours.
 import calls { Edit, Seen }
+import tasks
 import test_tabs { css }
 import server/scenarios { TestClient, kill, start }
 import ./approvals
@@ -144,5 +145,30 @@ test "an archived project's hours can be entered afresh, until it's withdrawn" {
     submit_week(ann)
     expect ann.send(Server.my_week.add(shift_on("2027-02-26", "08:00-15:00", tunnel))) fails e
       and e.message == "Tunnel has been archived."
+  })
+}
+
+test "of a closing and the deletion of a project's last hours, sent at once, just one is saved" {
+  play(() => {
+    Office { ann, lena, theo, pat, bridge, tunnel, .. } = Office()
+    for (date, project_id) in [("2027-02-22", bridge), ("2027-02-23", tunnel)] {
+      ann.send(Server.my_week.add(shift_on(date, "09:00-17:00", project_id)))
+    }
+
+    submit_week(ann)
+    for lead in [lena, theo] { approve_all(lead) }
+    tuesday = copy week_of(ann).entries[1]
+    simulate(only: [], () => {
+      deleting = Server.my_week.delete(tuesday.id, Seen.of(tuesday.shift))
+      (sending, first) = ([(ann, deleting), (pat, closing(pat))], each(0, 1))
+      replies = tasks.map_index(2, i => {
+        (person, call) = sending[(first + i) % 2]
+        person.post_call(call)
+      })
+
+      expect replies.count(reply => reply.status() == 200) == 1
+      after = week_of(ann)
+      expect (after.status, after.entries.size) is (:closed, 2) | (:draft, 1)
+    })
   })
 }
