@@ -6,7 +6,15 @@ A weekly timesheet in which each project lead approves their own slice, and over
 - **Leads** approve or return their project's hours and its charge, which is the overtime that was worked on it. A slice comes back to them if its charge rises.
 - **Payroll** invites people, sets up projects, closes fully approved weeks, and exports them.
 
-NOTES.md has the rules, and the questions that the brief leaves open.
+NOTES.md has the rules.
+
+## Limits to know if you run the firm
+- **Payroll officers are trusted, with their own pay too.** One can invite a second address of their own, make it a lead, lower the threshold, and approve and close their own week. One can also take over a project and approve others' hours on it.
+- **A repeated hour means the first.** When the clocks go back, a shift that starts in the second of the two counts an hour too much, and one that stops in it an hour too little.
+- **A corrected entry is counted in the present time zone,** even if only its note changed. After a change of zone, that can move a clock-change night by an hour.
+- **A closed week shows present names beside fixed codes.** Rename a project, and old weeks and their exports have the new name.
+- **Late time has no cut-off, and each export lists the whole week's closed timesheets again.** Time can be entered back to 2000, even in a week that's been exported for others, so take care not to pay a row twice. One account can also store about 100 MB in under a minute, and a threshold that's backdated over that many weeks holds up every save for seconds.
+- **A spreadsheet may misread a code such as MAR12 or 007.** It may take the first for a date, and the second is exported with a ' before it.
 
 ## Starting it
 It's written in Stet, and its tests and `stet run --watch` need Node 22.15 or later. One test script needs Python 3.9 or later.
@@ -19,22 +27,24 @@ Sign in at http://127.0.0.1:8081. Choose your time zone and threshold under Payr
 `stet prove` shows that no mutation can break these rules. They're in src/state.stet, and are checked on every save too.
 - A closed timesheet never changes, as it's saved. The names that are shown with it aren't part of that.
 - Only payroll closes a week, and only when it's over and all of its slices are approved. Finding today's date in the firm's zone is only tested.
-- An approval doesn't outlast a rise in its slice's charge, and a slice whose entries change has to be submitted again. A slice with no entries left doesn't hold up its week. Nothing else ends an approval, unless the slice is returned.
+- A week only closes with exactly the entries that it had when its engineer last submitted it. src/sheet_rules.stet proves that from the rules, for a week that this release began or has seen submitted. What a week that an earlier release saved is waiting for is only tested.
+- An approval doesn't outlast a rise in its slice's charge, and a slice whose entries change has to be submitted again. Nothing else ends an approval, unless the slice is returned.
 - A slice only comes to wait for its lead by being submitted, or because it was approved and its charge rose. One that hasn't been submitted can't be approved or returned.
 - Only a project's lead approves or returns its slices, except that payroll does the lead's own. No account does its own.
 - Only the engineer changes or submits their hours.
 - Only payroll changes the projects, the firm's settings or a timesheet's threshold. A project is never removed or given another code.
 - Every open timesheet has the threshold that the firm set for its week. That's proved from an empty store onward, and rows that another release saved are checked when this one starts.
-- Each project's steps in a timesheet's history are only added to, with the caller's name and the time of the change. A project only loses its oldest, and only when it has 500 of its own.
+- A timesheet that has hours never gets a new threshold without a step that says who changed it and when, both thresholds, and the overtime before and after.
+- A timesheet's history is only added to, at its end, with the caller's name and the time of the change, and its steps stay in order across projects. A project only loses its oldest, and only when it has 500 of its own. So do the steps for the whole week.
 
 These are proved of the functions that do the work.
 - **Counting** (src/overtime.stet). Each minute counts once, and the earliest are the regular ones. A project's charge is the overtime that was worked on it, and never more than its hours.
 - **Totals** (src/timesheet.stet, src/payroll.stet). A week's charges add up to just what's past its threshold, which is also the overtime in payroll's row. Writing those figures into the export is only tested.
 - **Entering time** (src/shift.stet). A shift's pieces run from its start to its stop with no gap or overlap, and each one's minutes are the time that passed in the firm's zone, by Stet's zone library. That a valid shift is accepted, and that each piece is then saved in its week, are only tested.
-- **Correcting** (src/sheet.stet). Adding, replacing or deleting an entry keeps all the others. A timesheet refuses an entry exactly if it's closed, or would have an overlap or over 300 entries. An approval stands if its entries are the same and its charge hasn't risen.
+- **Correcting** (src/sheet.stet). Adding, replacing or deleting an entry keeps all the others. A timesheet refuses an entry exactly if it's closed, or would have an overlap or over 300 entries. An approval stands if its entries are the same and its charge hasn't risen. A correction never submits or withdraws a project.
 - **Approving** (src/approvals.stet). A lead is sent all of a slice's entries and its real charge. An approval only goes through if the hours and the charge that they send back are the slice's at that moment, and it records that charge. Of the slices that are found to be waiting for a lead, each engineer's first ten are picked, and no more are sent. Finding and ordering them is only tested.
 - **Going through** (src/sheet.stet). A timesheet accepts each submission, decision and closing that its state allows. That the mutations let the right people do those is only tested.
-- **Privacy** (src/access.stet, src/privacy.stet). A slice is only read for its lead or for payroll, and has no other project's entries or steps. Anyone else who asks for one gets a reply that no timesheet affects. Nobody else's timesheet affects the week that an engineer is shown. These proofs leave out the other queries and how long a reply takes.
+- **Privacy** (src/access.stet, src/privacy.stet). A slice is only read for its lead or for payroll, and has no other project's entries or steps, and no step for the whole week but its closing. Anyone else who asks for one gets a reply that no timesheet affects. Nobody else's timesheet affects the week that an engineer is shown. These proofs leave out the other queries and how long a reply takes.
 
 The proofs take the store's word for how its tables behave, and say nothing of a call that panics, which saves nothing. The compiler checks that only the functions listed in src/main.stet open a saved timesheet.
 
@@ -43,7 +53,7 @@ These aren't proved for every mutation, but a change that breaks one isn't saved
 - A week's entries are in order, with no overlap. Each has its own id, and a project that exists.
 - A new or corrected entry's minutes are the time from its start to its stop.
 - A timesheet is filed under a Monday and its engineer, so no two of theirs cover the same day.
-- A history gains one step for each thing that happened, and no others, and keeps its order across projects.
+- A history gains one step for each thing that happened, such as a withdrawal, and no others.
 
 ## What's only tested
 `stet test --thorough --scripts` covers the rest.
@@ -51,6 +61,7 @@ These aren't proved for every mutation, but a change that breaks one isn't saved
 - Each rule in src/state.stet refuses a change that breaks it, and generated requests break none.
 - That an out-of-date screen can't delete or submit, or close a week whose totals have changed, and what happens with races, lost replies and restarts.
 - That no route shows someone hours that they may not see, even by a count or a refusal. The gate notes that the general access test can't judge `approvals.waiting_count`, which is a bare number. The leak tests beside it do.
+- That a week which waits for an emptied project shows so in its status, in payroll's list and in its engineer's reminders.
 - That a closed week reads the same after a change of lead, threshold or zone, and names who approved it.
 - That a lead can still approve after one engineer has submitted 1,350 full weeks (test/flood.py).
 - Accounts, roles and invitations.
@@ -66,6 +77,8 @@ The page uses Stet's look, data tables, dialogs, menus, comboboxes, toasts and t
 
 ## Putting it online
 Stet's pages are experimental, and `stet doc KNOWN.pages` lists their known bugs.
+
+Take a backup before you upgrade from a release that couldn't withdraw a project, since that release can't start on this one's data.
 
 For a hosting service, run `stet release --verify --target x86_64-linux-gnu` and then `stet deploy docker`, which adds a Dockerfile and out/backup. Ship everything in out/, and give it these settings. `stet doc DEPLOY BACKUPS` has the rest.
 - HOST=0.0.0.0 serves other machines, and PORT is 8080 by default. HOSTS lists the names that people call it by, separated by commas, such as notes.example.com or a router's nas.lan or nas.fritz.box. The server refuses any other, apart from an address or a local name such as localhost.
