@@ -1,10 +1,11 @@
 # Notes
 
 ## Open questions
-There are none. The owner has settled the earlier ones as the rules below, and as the limits in README.md.
+- **Should payroll be able to discard an amendment whose engineer has left?** The ticket lets only its engineer, so it stays in payroll's list until their account is enabled again.
+- **Is a project's report "amended" once a later amendment has put its figures back?** We say no, since it's compared with the week as first closed.
 
 ## Rules that always hold
-A *timesheet* is one engineer's week. A *slice* is the part of it that was worked on one project.
+A *timesheet* is one engineer's week. A *slice* is the part of it that was worked on one project. An *amendment* corrects a closed week. Rules 1 and 3 to 8 hold for it as they do for an open week.
 
 ### Counting
 1. Every worked minute counts once, as regular time or as overtime. Nobody's entries overlap.
@@ -20,7 +21,7 @@ A *timesheet* is one engineer's week. A *slice* is the part of it that was worke
 
 ### Closing
 9. Only a payroll officer closes a week, once it's over and every slice of it is approved. It only closes with exactly the entries that it had when its engineer last submitted it.
-10. A closed week never changes. Nobody can reopen one, not even an admin, so a mistake in it is put right outside the app.
+10. A closed week never changes. Nobody can reopen one, not even an admin, so a mistake in it is put right by an amendment.
 11. Only a payroll officer sets up projects, the threshold and the time zone.
 
 ### Who sees what
@@ -29,19 +30,28 @@ A *timesheet* is one engineer's week. A *slice* is the part of it that was worke
 14. A **payroll officer** sees every timesheet, and invites and disables engineers. An **admin** is a payroll officer who also gives out roles.
 15. Anyone else sees only the sign-in form. People join by invitation.
 
+### Amending
+16. Only its engineer starts an amendment on a closed week, or discards one that's open. A week has one open amendment at most.
+17. An amendment begins with the entries and approvals as last closed, and is counted at the threshold that the week closed with.
+18. Only a payroll officer closes an amendment, once it's submitted and fully approved, and with just the figures that they were shown. If its entries read the same as last closed, it can't be submitted or closed.
+19. An amendment never pays a project's changed entries or higher charge without approval.
+20. A closed amendment never changes, and nor do the week's own export and payroll totals.
+21. For each project, a week's export plus all of its adjustments equals a fresh count of its latest closed entries. No minute is paid twice or lost.
+22. A lead never sees an amendment's reason. They see no sign of one that leaves their slice's entries, charge and approval alone, and can't return that slice.
+
 ## Other rules
 - A charge is time and not money: the overtime minutes that were worked on a project. The app holds no rates of pay.
 - A week runs from Monday to Sunday in the firm's time zone, and has at most 300 entries. Time is entered in whole minutes, for today or any earlier day since January 3, 2000.
-- A shift that passes midnight has to be ticked "Ends the next day", and is saved as two entries. So Sunday night's is shared between two weeks, and is refused if either is closed. The tick is ignored if the stop is later than the start, so a shift covers at most 24 hours on the clock.
+- A shift that passes midnight has to be ticked "Ends the next day", and is saved as two entries. So Sunday night's is shared between two weeks. Each piece goes to its own open week or open amendment, and if either has neither, the shift is refused, saying which week needs an amendment. The tick is ignored if the stop is later than the start, so a shift covers at most 24 hours on the clock.
 - When the clocks change, an entry counts the minutes that really passed. A skipped time is refused, and a repeated one means the first.
 - An archived project can't be added to a week, but a week that has it, or is waiting for its hours, can still be corrected.
 - Each project has a name and a code that no other has. Its code never changes, and it's archived rather than removed.
 - Submitting sends only the slices that are new, changed or returned. A lead can see a slice before it's submitted, but can't decide on it.
-- If a project had hours when the week was last submitted and now has none, the week waits for its engineer, who is told which project it is. That project counts as not submitted, even if it was returned. A week with no hours at all doesn't wait until it has some again.
+- If a project had hours when the week was last submitted and now has none, the week waits for its engineer, who is told which project it is. That project counts as not submitted, even if it was returned. A week with no hours at all doesn't wait until it has some again, but an amendment does, and submitting it withdraws every project.
 - Submitting withdraws such a project, even if there's nothing else to send. Nobody approves that, and the project's history records it. Hours that are entered on it later start as a new slice.
 - Approvals lists each engineer's ten oldest waiting slices, and says how many more there are. Any slice can be opened under Projects.
 - Every rise in a charge needs a new approval, even a rise back to a figure that was once approved, or one that then falls again. If the charge is no higher than was approved, the lead's card says that it has moved.
-- A return needs a reason. A lead can also return a slice that's approved, until the week is closed.
+- A return needs a reason. A lead can also return a slice that's approved, until its week or amendment is closed.
 - A project's new lead takes over all of its slices, and the old one no longer sees them. Approvals that were given stand, in the name of whoever gave them.
 - A timesheet's history keeps each project's latest 500 steps, and as many for the whole week, in the order that they happened. Nobody can edit it. A lead sees those for their project, and the closing.
 - A week is closed for one engineer at a time, so one slow approval doesn't hold up everyone's pay.
@@ -51,3 +61,14 @@ A *timesheet* is one engineer's week. A *slice* is the part of it that was worke
 - A higher threshold can take away approved overtime, and the approval stands. Whenever an open timesheet that has hours gets another threshold, its history gains one step, with who, when, both thresholds, and the week's overtime before and after. The engineer and payroll see it, and leads don't.
 - A new lead has to have an account that isn't disabled, and a lead's invitation can't be withdrawn.
 - The only mail is for invitations and passwords. What's waiting for someone shows in the app.
+
+### Amendments
+- An amendment needs a reason of up to 500 characters, which can't be changed afterwards. It has its own history, which starts empty. Its engineer is reminded while it's unsent or returned.
+- Entries read the same if their days, times, lengths, projects and notes do. So deleting an entry and typing it again changes nothing, and a new note alone can be approved and closed, though it pays nothing.
+- A charge is compared with the one that was last closed, even if a higher one was once approved. As in an open week, undoing a correction doesn't bring an approval back.
+- Discarding an amendment removes it and its history, but not a Sunday night's piece that went to the other week. A week's closed amendments are numbered from 1.
+- The engineer and payroll can read the week as first closed and after each amendment. Copying a day copies it from the newest of those, or from the open amendment.
+- An amendment's slices join the Approvals list and count. A slice's page has each amendment that touched it, without its number, which would give away the others. A lead whose charge only fell isn't asked, but can see the amendment there and return the slice.
+- A project's report has the latest closed figures, even zero. They're marked as amended if they differ from the week as first closed, or if the project wasn't in that. Open amendments are listed apart, and don't count.
+- Payroll's list of open amendments has the oldest week first. Closing one is refused if any project's difference has changed since it was shown, even if the totals haven't.
+- A week's adjustments export lists the amendments that were closed during it, in the firm's zone at that moment, and a later change of zone doesn't move them. It has a row for each project whose regular or overtime minutes differ from the version before. Rows are in the order of closing, and then by code, whatever its case. Until the week is over, the screen warns that more may follow.
