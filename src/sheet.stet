@@ -1,6 +1,8 @@
-// One engineer's week, and what can happen to it. Who may do each thing is up to access.stet.
+// One engineer's week, or an amendment to it, and what can happen to it. Who may do each thing is
+// up to access.stet.
 import calls
 import server/store
+import ./amendment { Amendment }
 import ./entry { Entry }
 import ./history { Event, Recount, Stamp }
 import ./history_rules
@@ -20,6 +22,7 @@ pub data Sheet {
   reviews: Map<Text, Review> = Map(),  // for each project that had hours when it was last submitted
   is_closed: Bool = false,
   events: List<Event> = [],
+  amendment: Amendment? = none,
 }
 
 pub Sheet is store.Row {
@@ -46,16 +49,25 @@ pub fn Sheet.project_ids(self) -> List<Text> {
 }
 
 // The projects that had hours when the week was last submitted, and now have none. The week waits
-// for its engineer to enter those, or to submit without them, unless it's closed or has no hours at
-// all.
+// for its engineer to enter those, or to submit without them, unless it's closed or blank.
 pub fn Sheet.emptied_ids(self) -> List<Text> {
   claim every id: Text {
     result.has(id)
-      == (not @is_closed and @entries.size > 0 and @reviews.has(id) and not @has_hours_on(id))
+      == (not @is_closed
+        and (@entries.size > 0 or @amendment is not none)
+        and @reviews.has(id)
+        and not @has_hours_on(id))
   }
 
-  if @is_closed or @entries.is_empty() { return [] }
+  if @is_closed or @is_blank() { return [] }
   @reviews.keys().filter(id => not @has_hours_on(id))
+}
+
+// A week with no hours has nothing to submit or close, but an amendment may remove every hour.
+pub fn Sheet.is_blank(self) -> Bool { @entries.is_empty() and @amendment is none }
+
+pub fn Sheet.amends_nothing(self) -> Bool {
+  @amendment is some(it) and amendment.read_the_same(@entries, it.last_closed)
 }
 
 pub fn Sheet.has_hours_on(self, project_id: Str) -> Bool {
@@ -84,13 +96,13 @@ pub fn Sheet.review(self, project_id: Str) -> Review { @reviews.get(project_id) 
 pub fn Sheet.is_fully_approved(self) -> Bool {
   // The rules and the code both call this, so only this claim would notice a mistake in it.
   claim result
-    == (@entries.size > 0
+    == ((@entries.size > 0 or @amendment is not none)
       and (every it in @entries { @reviews.get(it.project_id) is some(:approved(_)) })
       and every id, _ in @reviews {
         any it in @entries { it.project_id == id }
       })
 
-  not @entries.is_empty()
+  not @is_blank()
     and @entries.all(it => @review(it.project_id) is :approved(_))
     and @reviews.all((project_id, _) => @has_hours_on(project_id))
 }
@@ -143,6 +155,19 @@ pub fn Sheet.slice(self, project_id: Str) -> Slice {
 }
 
 // ## Correcting
+
+// A new amendment to this closed week or amendment. The first release could close a week with a
+// review for a project that had no hours left, and an amendment mustn't wait for that.
+pub fn Sheet.amended(self, reason: Reason) -> Sheet {
+  var reviews = copy @reviews
+  reviews.retain((project_id, _) => @has_hours_on(project_id))
+  Sheet {
+    threshold: @threshold,
+    entries: @entries,
+    reviews,
+    amendment: Amendment { reason, last_closed: @entries },
+  }
+}
 
 pub fn Sheet.check_open(self) {
   if @is_closed {
@@ -259,7 +284,7 @@ pub fn Sheet.revised(self, entries: Entries, threshold: Threshold, stamp: Stamp)
     history.record(edit events, stamp, project_id, step)
   }
 
-  Sheet { threshold, entries, reviews, events }
+  Sheet { threshold, entries, reviews, events, amendment: @amendment }
 }
 
 fn effect_on(project_id: Str, before: Sheet, after: Sheet) -> Effect {
@@ -268,6 +293,12 @@ fn effect_on(project_id: Str, before: Sheet, after: Sheet) -> Effect {
 }
 
 // ## Approving and closing
+
+fn Sheet.check_amends_something(self) {
+  if @amends_nothing() {
+    fail calls.invalid("That amendment changes nothing. Its entries are as they were last closed.")
+  }
+}
 
 // Sends the slices that are drafts or were returned to their leads, and withdraws the projects that
 // have been emptied.
@@ -282,12 +313,14 @@ pub fn Sheet.submit(edit self, stamp: Stamp) {
   claim identical(self, Sheet { ..old self, reviews: @reviews, events: @events })
   claim succeeds
     == (not @is_closed
+      and not @amends_nothing()
       and ((any it in @entries { (old self).review(it.project_id) is :draft | :returned(_) })
         or (old self).emptied_ids().size > 0))
   claim if succeeds { sheet_rules.is_all_sent(self) }
   claim if succeeds { history_rules.extends(old @events, @events, stamp) }
 
   @check_open()
+  @check_amends_something()
   unsent = @project_ids().filter(id => @review(id).waits_for_engineer())
   emptied = @emptied_ids()
   if unsent.is_empty() and emptied.is_empty() {
@@ -347,10 +380,12 @@ pub fn Sheet.decide(edit self, project_id: Str, verdict: Verdict, stamp: Stamp) 
 }
 
 pub fn Sheet.close(edit self, stamp: Stamp) {
-  claim succeeds == (not old @is_closed and (old self).is_fully_approved())
+  claim succeeds
+    == (not old @is_closed and (old self).is_fully_approved() and not @amends_nothing())
   claim if succeeds { @is_closed }
 
   @check_open()
+  @check_amends_something()
   if not @is_fully_approved() {
     fail calls.invalid("A week can't be closed until all of its hours are approved.")
   }

@@ -82,9 +82,10 @@ pub fn submits(before: Sheet, after: Sheet) -> Bool {
   }) or before.reviews.any((project_id, _) => not after.reviews.has(project_id))
 }
 
-// Whether it has hours, all of which have been sent, and a review for no other project.
+// Whether it has hours or is an amendment, all of its hours have been sent, and it has a review for
+// no other project.
 pub fn is_all_sent(sheet: Sheet) -> Bool {
-  not sheet.entries.is_empty()
+  (not sheet.entries.is_empty() or sheet.amendment is not none)
     and sheet.entries.all(it => sheet.review(it.project_id) is not :draft | :returned(_))
     and sheet.reviews.all((project_id, _) => sheet.entries.any(it => it.project_id == project_id))
 }

@@ -2,7 +2,7 @@ import ./entry { worked }
 import ./sheet { approved_sheet, stamp }
 
 fn upgrade(saved: Sheet) -> Sheet {
-  Sheet { threshold, entries, reviews, is_closed, events } = saved
+  Sheet { threshold, entries, reviews, is_closed, events, .. } = saved
   SheetV1 { threshold, entries, reviews, is_closed, events }.upgraded()
 }
 
