@@ -5,6 +5,7 @@ import server/members
 import server/private_rows { Private }
 import server/saved_state
 import server/store
+import ./amendment_rules
 import ./calendar
 import ./entry_rules
 import ./firm
@@ -58,6 +59,21 @@ pub SheetIndexes is store.Indexes<SheetKey, Private<Sheet>> {
   }
 }
 
+// The same, and a number. The week itself is 0, and its amendments follow in order. Only the newest
+// version of a week can be open.
+pub type VersionKey = (Date, Text, Int)
+
+pub data AmendmentIndexes {
+  open: store.Index<Text>,  // the engineer, if it isn't closed
+}
+
+pub AmendmentIndexes is store.Indexes<VersionKey, Private<Sheet>> {
+  fn add_keys(edit self, key: VersionKey, stored: Private<Sheet>) {
+    saved = stored.read_for_index(@open)
+    if not saved.is_closed { @open.add(key.1) }
+  }
+}
+
 pub const usual_threshold: Threshold = 40 * 60
 
 pub type State {
@@ -65,6 +81,8 @@ pub type State {
   pub names: store.Table<Text, UserName> = store.Table(),
   pub projects: store.Table<Text, Project> = store.Table(),  // by id
   pub sheets: store.Table<SheetKey, Private<Sheet>, store.InMemory, SheetIndexes> = store.Table(),
+  pub amendments: store.Table<VersionKey, Private<Sheet>, store.InMemory, AmendmentIndexes> =
+    store.Table(),
   pub thresholds: store.Table<Date, Threshold> = store.Table(),  // by the first week that has each
   pub time_zone: Text = "UTC",
 }
@@ -75,6 +93,22 @@ pub fn State.put_sheet(edit self, key: SheetKey, take saved: Sheet) {
   claim identical(@sheet_at(key), old saved) and @sheets.differs_only_at(old @sheets, key)
 
   @sheets.put(key, Private(key.1, saved))
+}
+
+pub fn State.newest(self, key: SheetKey) -> VersionKey {
+  (key.0, key.1, @amendments.count_under(key))
+}
+
+pub fn State.version(self, key: VersionKey) -> Private<Sheet>? {
+  if key.2 == 0 { @sheets.get((key.0, key.1)) } else { @amendments.get(key) }
+}
+
+pub fn State.put_version(edit self, key: VersionKey, take saved: Sheet) {
+  if key.2 == 0 {
+    @put_sheet((key.0, key.1), saved)
+  } else {
+    @amendments.put(key, Private(key.1, saved))
+  }
 }
 
 pub const database = saved_state.Database<State>.new()
@@ -96,7 +130,7 @@ pub State is saved_state.Stored {
   // This runs after every change, whichever mutation made it. If a rule is broken, nothing is
   // saved.
   fn rules(before: State, after: State, edit tx: saved_state.Tx) {
-    State { names, projects, sheets, thresholds, time_zone } = after
+    State { names, projects, sheets, amendments, thresholds, time_zone } = after
     is_payroll = roles.is_payroll(tx.role)
 
     only_own_name = names.all_changes(before.names, (member_id, _, _) => member_id == tx.user_id)
@@ -135,8 +169,7 @@ pub State is saved_state.Stored {
       tx.keeps_rule("only payroll changes a week's threshold", same_copies or is_payroll)
     proved require kept_copies
 
-    only_own_hours = sheets.all_changes(before.sheets, (key, old_row, new_row) => {
-      (was, now) = (opened(old_row), opened(new_row))
+    only_own_hours = all_edits(before, after, (key, was, now) => {
       key.1 == tx.user_id
         or (now.entries == was.entries
           and sheet_rules.all_new_reviews(was, now, (_, review) => review is not :submitted))
@@ -147,8 +180,7 @@ pub State is saved_state.Stored {
     proved require kept_only_own_hours
 
     // An entry that was saved in another time zone keeps its minutes.
-    timed_right = sheets.all_changes(before.sheets, (key, old_row, new_row) => {
-      (was, now) = (opened(old_row), opened(new_row))
+    timed_right = all_edits(before, after, (key, was, now) => {
       if now.entries == was.entries { return true }
       firm_zone = firm.time_zone(after)
       now.entries.all(it => was.entries.has(it) or entry_rules.is_timed_right(firm_zone, key.0, it))
@@ -156,8 +188,8 @@ pub State is saved_state.Stored {
 
     tx.guard_rule("an entry's minutes are the time from its start to its stop", timed_right)
 
-    only_approvers = sheets.all_changes(before.sheets, (key, old_row, new_row) => {
-      sheet_rules.all_new_reviews(opened(old_row), opened(new_row), (project_id, review) => {
+    only_approvers = all_edits(before, after, (key, was, now) => {
+      sheet_rules.all_new_reviews(was, now, (project_id, review) => {
         if review is not :approved(_) | :returned(_) { return true }
         project = before.projects.get(project_id) else return false
         key.1 != tx.user_id
@@ -169,30 +201,26 @@ pub State is saved_state.Stored {
       tx.keeps_rule("only its lead decides on a slice, and never on their own", only_approvers)
     proved require kept_only_approvers
 
-    approvals_hold = sheets.all_changes(before.sheets, (_, old_row, new_row) => {
-      sheet_rules.approvals_hold(opened(old_row), opened(new_row))
-    })
+    approvals_hold =
+      all_edits(before, after, (_, was, now) => { sheet_rules.approvals_hold(was, now) })
 
     kept_approvals_hold =
       tx.keeps_rule("an approval ends if its entries change or its charge rises", approvals_hold)
     proved require kept_approvals_hold
 
-    sent_again = sheets.all_changes(before.sheets, (_, old_row, new_row) => {
-      sheet_rules.changed_slices_are_unsent(opened(old_row), opened(new_row))
-    })
+    sent_again =
+      all_edits(before, after, (_, was, now) => { sheet_rules.changed_slices_are_unsent(was, now) })
 
     kept_sent_again = tx.keeps_rule("a changed slice has to be submitted again", sent_again)
     proved require kept_sent_again
 
-    with_cause = sheets.all_changes(before.sheets, (_, old_row, new_row) => {
-      sheet_rules.new_reviews_have_cause(opened(old_row), opened(new_row))
-    })
+    with_cause =
+      all_edits(before, after, (_, was, now) => { sheet_rules.new_reviews_have_cause(was, now) })
 
     kept_with_cause = tx.keeps_rule("a review doesn't change without cause", with_cause)
     proved require kept_with_cause
 
-    closed_properly = sheets.all_changes(before.sheets, (_, _, new_row) => {
-      now = opened(new_row)
+    closed_properly = all_edits(before, after, (_, _, now) => {
       not now.is_closed or (is_payroll and now.is_fully_approved())
     })
 
@@ -207,9 +235,44 @@ pub State is saved_state.Stored {
     kept_when_over = tx.keeps_rule("a week isn't closed until it's over", closed_when_over)
     proved require kept_when_over
 
+    closed_amendment_stays =
+      amendments.all_old_rows(before.amendments, stored => not opened(stored).is_closed)
+    kept_closed_amendment =
+      tx.keeps_rule("a closed amendment never changes", closed_amendment_stays)
+    proved require kept_closed_amendment
+
+    only_own_amendments = amendments.all_changes(before.amendments, (key, old_row, new_row) => {
+      key.1 == tx.user_id or (old_row is not none and new_row is not none)
+    })
+
+    kept_own_amendments =
+      tx.keeps_rule("only its engineer starts or discards an amendment", only_own_amendments)
+    proved require kept_own_amendments
+
+    begun_right = amendments.all_changes(before.amendments, (key, old_row, new_row) => {
+      old_row is not none or amendment_rules.begins_from(previous(before, key), opened(new_row))
+    })
+
+    kept_begun_right = tx.keeps_rule("an amendment begins as its week was last closed", begun_right)
+    proved require kept_begun_right
+
+    same_start =
+      all_edits(before, after, (_, was, now) => amendment_rules.keeps_its_start(was, now))
+    kept_same_start =
+      tx.keeps_rule("an amendment keeps its reason, threshold and start", same_start)
+    proved require kept_same_start
+
+    amends_something = all_edits(before, after, (_, was, now) => {
+      not now.amends_nothing() or not (now.is_closed or sheet_rules.submits(was, now))
+    })
+
+    kept_amends_something =
+      tx.keeps_rule("an amendment with no change isn't submitted or closed", amends_something)
+    proved require kept_amends_something
+
     stamp = Stamp { user_id: tx.user_id, at: tx.now }
-    history_stays = sheets.all_changes(before.sheets, (_, old_row, new_row) => {
-      history_rules.is_extended(opened(old_row).events, opened(new_row).events, stamp)
+    history_stays = all_edits(before, after, (_, was, now) => {
+      history_rules.is_extended(was.events, now.events, stamp)
     })
 
     kept_history = tx.keeps_rule("a history is only added to, in one's own name", history_stays)
@@ -222,22 +285,20 @@ pub State is saved_state.Stored {
     kept_recorded = tx.keeps_rule("a new threshold is in the week's history", is_recorded)
     proved require kept_recorded
 
-    sent_whole = sheets.all_changes(before.sheets, (key, old_row, new_row) => {
-      (was, now) = (opened(old_row), opened(new_row))
+    sent_whole = all_edits(before, after, (key, was, now) => {
       not sheet_rules.submits(was, now) or (key.1 == tx.user_id and sheet_rules.is_all_sent(now))
     })
 
     kept_sent_whole = tx.keeps_rule("a week is submitted whole, by its engineer", sent_whole)
     proved require kept_sent_whole
 
-    history_is_true = sheets.all_changes(before.sheets, (_, old_row, new_row) => {
-      history_rules.records_the_change(opened(old_row), opened(new_row))
-    })
+    history_is_true =
+      all_edits(before, after, (_, was, now) => { history_rules.records_the_change(was, now) })
 
     tx.guard_rule("a history records just what happened", history_is_true)
 
-    // The rule above checks the order of a history, and `invariants` the thresholds of the saved
-    // rows. Here it's proved that no change breaks either.
+    // The rule above checks the order of a history, and `invariants` the thresholds of
+    // the saved rows. Here it's proved that no change breaks either.
     if not tx.skips_proof {
       proved require every key: SheetKey {
         identical(sheets.row(key), before.sheets.row(key))
@@ -254,7 +315,7 @@ pub State is saved_state.Stored {
 
   // These are checked after every change too, and on all the rows when a new release starts.
   fn invariants(before: State, after: State, edit checks: saved_state.Checks) {
-    State { projects, sheets, thresholds, .. } = after
+    State { projects, sheets, amendments, thresholds, .. } = after
 
     // Otherwise two of an engineer's timesheets could cover the same day.
     filed_right = sheets.all_changes(before.sheets, (key, _, new_row) => {
@@ -264,15 +325,14 @@ pub State is saved_state.Stored {
     checks.guard_rule("a timesheet is filed under a Monday and its engineer", filed_right)
 
     // Otherwise correcting or deleting one entry would take another with it.
-    own_ids = sheets.all_changes(before.sheets, (_, _, new_row) => {
-      entries = opened(new_row).entries
-      Set.of(entries.map(it => it.id)).size == entries.size
+    own_ids = all_new_sheets(before, after, saved => {
+      Set.of(saved.entries.map(it => it.id)).size == saved.entries.size
     })
 
     checks.guard_rule("each entry has its own id", own_ids)
 
-    known_projects = sheets.all_changes(before.sheets, (_, _, new_row) => {
-      opened(new_row).entries.all(it => projects.has(it.project_id))
+    known_projects = all_new_sheets(before, after, saved => {
+      saved.entries.all(it => projects.has(it.project_id))
     })
 
     checks.guard_rule("each entry's project exists", known_projects)
@@ -286,8 +346,50 @@ pub State is saved_state.Stored {
       "an open week has the firm's threshold",
       new_copies_right and old_copies_right,
     )
+
+    // So a week has one open amendment at most, and their numbers have no gap.
+    in_sequence = amendments.all_changes(before.amendments, (key, _, new_row) => {
+      stored = new_row else return true
+      key.2 >= 1
+        and stored.owner == key.1
+        and amendment_rules.follows(previous(after, key), opened(stored))
+    })
+
+    checks.guard_rule("an amendment follows its engineer's closed week or amendment", in_sequence)
+
+    paid_as_approved = amendments.all_changes(before.amendments, (key, _, new_row) => {
+      saved = opened(new_row)
+      not saved.is_closed
+        or amendment_rules.pays_only_what_was_approved(previous(after, key), saved)
+    })
+
+    checks.guard_rule("an amendment pays no change without approval", paid_as_approved)
   }
 }
+
+// Whether `is_allowed` accepts each week and each amendment that changed, as it was and as it is.
+// Starting and discarding an amendment have their own rules.
+fn all_edits(before: State, after: State, is_allowed: fn(SheetKey, Sheet, Sheet) -> Bool) -> Bool {
+  after.sheets.all_changes(before.sheets, (key, old_row, new_row) => {
+    is_allowed(key, opened(old_row), opened(new_row))
+  })
+    and after.amendments.all_changes(before.amendments, (key, old_row, new_row) => {
+      old_row is none
+        or new_row is none
+        or is_allowed((key.0, key.1), opened(old_row), opened(new_row))
+    })
+}
+
+fn all_new_sheets(before: State, after: State, is_valid: fn(Sheet) -> Bool) -> Bool {
+  after.sheets.all_changes(before.sheets, (_, _, new_row) => is_valid(opened(new_row)))
+    and after.amendments.all_changes(
+      before.amendments,
+      (_, _, new_row) => is_valid(opened(new_row)),
+    )
+}
+
+// The version that an amendment amends.
+fn previous(db: State, key: VersionKey) -> Sheet { opened(db.version((key.0, key.1, key.2 - 1))) }
 
 fn follows_firm(db: State, key: SheetKey) -> Bool {
   saved = opened(db.sheets.get(key) else return true)

@@ -1,5 +1,6 @@
 // These tests break each rule in `State.rules` on purpose. The mutations never do, so nothing else
 // would notice if a rule were weakened or removed.
+import ./amendment { Amendment, amended_until, closed_sheet, seen_through }
 import ./entry { Entry, worked }
 import ./history { Event, Recount, Step }
 import ./review { Review }
@@ -358,4 +359,150 @@ test "each entry has its own id, and a project that exists" {
   expect rule_against("ann", blank, twins) == "each entry has its own id"
   expect rule_against("ann", blank, Sheet { ..blank, entries: [worked("dam", 0, 9, 17)] })
     == "each entry's project exists"
+}
+
+// ## Amendments
+
+// Ann's week is closed, and has these amendments.
+fn with_amendments(amendments: [Sheet]) -> State {
+  var db = sample()
+  for number, saved in [closed_sheet()] + amendments { db.put_version(anns(number), saved) }
+  db
+}
+
+fn anns(number: Int) -> VersionKey { (on_date("2027-02-22"), "ann", number) }
+
+// Returns the rule that stops `user_id` from starting, replacing or removing her first amendment.
+fn rule_against_amending(user_id: Str, before: Sheet?, after: Sheet?) -> Text? {
+  broken_rule(with_amendments(if before is some(saved) { [saved] } else { [] }), user_id, db => {
+    if after is some(kept) { db.put_version(anns(1), kept) } else { db.amendments.remove(anns(1)) }
+  })
+}
+
+fn begun() -> Sheet { closed_sheet().amended("Wrong Monday.") }
+
+// Monday is an hour longer, so the bridge waits for Lena, and the tunnel's higher charge for Theo.
+fn submitted_amendment() -> Sheet {
+  var amended = amended_until(18)
+  amended.submit(stamp)
+  amended
+}
+
+fn closed_by(user_id: Str, amended: Sheet) -> Sheet {
+  recorded(Sheet { ..amended, is_closed: true }, user_id, :closed)
+}
+
+test "only its engineer starts or discards an amendment" {
+  (before, after) = each<(Sheet?, Sheet?)>((none, begun()), (submitted_amendment(), none))
+  expect rule_against_amending("ann", before, after) is none
+  expect rule_against_amending(each("lena", "pat"), before, after)
+    == "only its engineer starts or discards an amendment"
+}
+
+test "a closed amendment never changes" {
+  expect rule_against_amending("ann", seen_through(amended_until(18)), none)
+    == "a closed amendment never changes"
+  closed = seen_through(amended_until(18))
+  expect rule_against_amending(each("ann", "pat"), closed, Sheet { ..closed, is_closed: false })
+    == "a closed amendment never changes"
+}
+
+test "an amendment begins as its week was last closed" {
+  rule = "an amendment begins as its week was last closed"
+  var with_dam = begun()
+  with_dam.reviews["dam"] = :approved(0)
+  for forged in [
+    Sheet { ..begun(), threshold: 60 },
+    Sheet { ..begun(), entries: amended_until(18).entries },
+    Sheet { ..begun(), is_closed: true },
+    Sheet { ..begun(), events: closed_sheet().events },
+    Sheet { ..begun(), amendment: none },
+    Sheet { ..begun(), amendment: Amendment { reason: "Unpaid.", last_closed: [] } },
+    with_bridge(begun(), :approved(60)),
+    with_dam,
+  ] {
+    expect rule_against_amending("ann", none, forged) == rule
+  }
+
+  // It can't follow an open week or amendment, or start from any but the latest closed one.
+  first = seen_through(amended_until(18))
+  second = first.amended("Wrong again.")
+  expect broken_rule(with_amendments([first]), "ann", db => db.put_version(anns(2), second)) is none
+  expect broken_rule(with_amendments([first]), "ann", db => db.put_version(anns(3), second)) == rule
+  expect broken_rule(
+    with_amendments([each(first, begun())]),
+    "ann",
+    db => db.put_version(anns(2), begun()),
+  ) == rule
+  var still_open = sample()
+  still_open.put_version(anns(0), approved_sheet())
+  expect broken_rule(still_open, "ann", db => db.put_version(anns(1), begun())) == rule
+}
+
+test "an amendment keeps its reason, threshold and start" {
+  rule = "an amendment keeps its reason, threshold and start"
+  for changed in [
+    Sheet { ..begun(), threshold: 660 },
+    Sheet { ..begun(), amendment: none },
+    Sheet { ..begun(), amendment: Amendment { reason: "Wrong Monday.", last_closed: [] } },
+    closed_sheet().amended("Wrong Tuesday."),
+  ] {
+    expect rule_against_amending(each("ann", "pat"), begun(), changed) == rule
+  }
+
+  // Nor can a week become one.
+  expect rule_against("ann", approved_sheet(), Sheet {
+    ..approved_sheet(),
+    amendment: begun().amendment,
+  }) == rule
+}
+
+test "an amendment with no change isn't submitted or closed" {
+  rule = "an amendment with no change isn't submitted or closed"
+  expect rule_against_amending("pat", begun(), closed_by("pat", begun())) == rule
+  undone = with_bridge(begun(), :draft)
+  expect rule_against_amending(
+    "ann",
+    undone,
+    recorded(with_bridge(undone, :submitted), "ann", :submitted),
+  ) == rule
+}
+
+test "an amendment is corrected, approved and closed under a week's rules" {
+  longer = begun().including([worked("bridge", 0, 9, 18)], stamp_of("ann"))
+  expect rule_against_amending("ann", begun(), longer) is none
+  expect rule_against_amending(each("lena", "pat"), begun(), longer)
+    == "only the engineer changes or submits their hours"
+  expect rule_against_amending("ann", begun(), Sheet { ..begun(), entries: longer.entries })
+    == "an approval ends if its entries change or its charge rises"
+
+  waiting = submitted_amendment()
+  approved = recorded(with_bridge(waiting, :approved(0)), "lena", :approved(0))
+  expect rule_against_amending("lena", waiting, approved) is none
+  expect rule_against_amending(each("ann", "theo", "pat"), waiting, approved)
+    == "only its lead decides on a slice, and never on their own"
+  expect rule_against_amending("pat", approved, closed_by("pat", approved))
+    == "only payroll closes a week, and only a fully approved one"
+  expect rule_against_amending("ann", approved, Sheet { ..approved, events: [] }) == rewritten
+}
+
+test "an amendment follows its engineer's closed week or amendment" {
+  expect broken_rule(
+    with_amendments([]),
+    "ann",
+    db => db.amendments.put(anns(1), Private("lena", begun())),
+  ) == "an amendment follows its engineer's closed week or amendment"
+}
+
+test "an amendment pays no change without approval, whatever its reviews say" {
+  // The bridge's entries have changed, and the tunnel's charge has risen.
+  var ready = submitted_amendment()
+  for id in ["bridge", "tunnel"] { ready.decide(id, :approve, stamp) }
+  expect rule_against_amending("pat", ready, closed_by("pat", ready)) is none
+  expect rule_against_amending("lena", ready, closed_by("lena", ready))
+    == "only payroll closes a week, and only a fully approved one"
+  unasked = each("bridge", "tunnel")
+  ready.events.retain(it => it.project_id != unasked)
+  expect rule_against_amending("pat", ready, closed_by("pat", ready))
+    == "an amendment pays no change without approval"
 }

@@ -1,0 +1,41 @@
+// The tests that `State.rules` puts to an amendment, besides those that it shares with a week. They
+// don't share the code that makes the changes.
+import ./sheet { Sheet }
+
+// Whether it's an amendment to this closed version of the week, at the same threshold.
+pub fn follows(previous: Sheet, amended: Sheet) -> Bool {
+  previous.is_closed
+    and amended.threshold == previous.threshold
+    and amended.amendment is some(it)
+    and it.last_closed == previous.entries
+}
+
+// Whether it's open, with just that version's entries and their approvals, and no history.
+pub fn begins_from(previous: Sheet, amended: Sheet) -> Bool {
+  follows(previous, amended)
+    and not amended.is_closed
+    and amended.events.is_empty()
+    and amended.entries == previous.entries
+    and amended.entries.all(it => amended.review(it.project_id) == previous.review(it.project_id))
+    and amended.reviews.all((project_id, _) => previous.has_hours_on(project_id))
+}
+
+// A week stays a week, and an amendment keeps its reason, its threshold and what it began with.
+pub fn keeps_its_start(before: Sheet, after: Sheet) -> Bool {
+  was = before.amendment else return after.amendment is none
+  after.threshold == before.threshold
+    and after.amendment is some(now)
+    and now.reason == was.reason
+    and now.last_closed == was.last_closed
+}
+
+// Whether each project that it has hours on either has the entries that were last closed and no
+// higher a charge, or ends this amendment's own history with an approval that covers its charge.
+// This goes by the history, so it doesn't take the reviews on trust.
+pub fn pays_only_what_was_approved(previous: Sheet, amended: Sheet) -> Bool {
+  amended.project_ids().all(id => {
+    last_step = amended.events.last_where(it => it.project_id == id)?.step
+    if last_step is some(:approved(charge)) { return amended.charge(id) <= charge }
+    amended.entries_on(id) == previous.entries_on(id) and amended.charge(id) <= previous.charge(id)
+  })
+}
