@@ -9,7 +9,7 @@ import ./firm
 import ./history { Stamp }
 import ./roles
 import ./sheet { Sheet, Slice, Verdict }
-import ./state { Project, SheetKey, State }
+import ./state { Project, SheetKey, State, VersionKey }
 
 // Everyone who is signed in may know of every project, since they may work on any.
 pub fn project(db: State, id: Str) -> Project {
@@ -18,24 +18,40 @@ pub fn project(db: State, id: Str) -> Project {
 
 // ## Engineers
 
-// A week that they haven't begun is blank.
+// The newest version of a week, which is the only one that can be open.
 pub fn own_sheet(db: State, user: User, week: Date) -> Sheet {
-  claim if db.sheets.row((week, user.id)) is not none {
-    identical(result, db.sheet_at((week, user.id)))
+  own_version(db, user, week, db.newest((week, user.id)).2)
+}
+
+// The week, and then each of its amendments.
+pub fn own_versions(db: State, user: User, week: Date) -> List<Sheet> {
+  List.filled_by(db.newest((week, user.id)).2 + 1, number => own_version(db, user, week, number))
+}
+
+// A week that they haven't begun is blank.
+pub fn own_version(db: State, user: User, week: Date, number: Int) -> Sheet {
+  claim if db.row_at((week, user.id, number)) is not none {
+    identical(result, db.version_at((week, user.id, number)))
   } else {
-    result.entries.is_empty()
-      and result.reviews.size == 0
-      and not result.is_closed
+    number == 0
+      and identical(result, Sheet { threshold: result.threshold })
       and firm.has_threshold(db.thresholds, week, result.threshold)
   }
 
-  stored = db.sheets.get((week, user.id))
-    else return Sheet { threshold: firm.threshold_for(db, week) }
+  stored = db.version((week, user.id, number)) else {
+    if number != 0 { panic("a week's amendments are numbered with no gap") }
+    return Sheet { threshold: firm.threshold_for(db, week) }
+  }
+
   stored.read(private_rows.read_as(user.id)) else panic("a sheet is saved under its owner's id")
 }
 
 pub fn own_open_weeks(db: State, user: User) -> List<Date> {
   db.sheets.all_with_key(it => it.open, user.id).keys().map(key => key.0)
+}
+
+pub fn own_weeks_being_amended(db: State, user: User) -> List<Date> {
+  db.amendments.all_with_key(it => it.open, user.id).keys().map(key => key.0)
 }
 
 // ## Leads
@@ -137,10 +153,22 @@ pub fn decide(edit db: State, user: User, id: SliceId, verdict: Verdict, now: Mo
 
 // ## Payroll
 
-// Only payroll's calls have a Staff.
-pub fn any_sheet(db: State, _staff: Staff, key: SheetKey) -> Sheet {
+// The week itself, without its amendments.
+pub fn any_sheet(db: State, staff: Staff, key: SheetKey) -> Sheet {
   claim if succeeds { identical(result, db.sheet_at(key)) }
 
-  stored = db.sheets.get(key) else fail calls.not_found("There's no such timesheet.")
+  any_version(db, staff, (key.0, key.1, 0))
+}
+
+// The week, and then each of its amendments.
+pub fn any_versions(db: State, staff: Staff, key: SheetKey) -> List<Sheet> {
+  List.filled_by(db.newest(key).2 + 1, number => any_version(db, staff, (key.0, key.1, number)))
+}
+
+// Only payroll's calls have a Staff.
+pub fn any_version(db: State, _staff: Staff, key: VersionKey) -> Sheet {
+  claim if succeeds { identical(result, db.version_at(key)) }
+
+  stored = db.version(key) else fail calls.not_found("There's no such timesheet.")
   stored.read(private_rows.read_as(stored.owner)) else panic("that's its owner")
 }

@@ -20,10 +20,10 @@ import ./state { database }
 
 // No other code can look inside a saved timesheet.
 claim never uses private_rows.read_as except [
-  access.own_sheet,
+  access.own_version,
   access.slice,
   access.decide,
-  access.any_sheet,
+  access.any_version,
   state.State.rules,
   state.State.invariants,
 ]

@@ -1,23 +1,27 @@
-// What an engineer does with their own weeks. Any date in a week stands for that week.
+// What an engineer does with their own weeks. Any date in a week stands for that week, or for its
+// open amendment if it has one.
 import calls { Edit, Seen }
 import time { Date }
+import zone
 import server/backend { Now, Tx, User }
+import server/private_rows { Private }
 import ./access
 import ./calendar
 import ./firm
 import ./history { Stamp }
 import ./history_rules
+import ./review { Reason }
 import ./sheet { Sheet }
 import ./shift { Piece, Shift }
 import ./sheet_rules
 import ./state { SheetKey, State }
 import ./timesheet { Timesheet }
 
-// With no date, it shows this week.
-export query show(user: User, db: State, now: Now, date: Date?) -> Timesheet {
+// With no date, it shows this week, and with no version, the newest.
+export query show(user: User, db: State, now: Now, date: Date?, version: Int? = none) -> Timesheet {
   today = firm.today(db, now)
   week = calendar.week_of(date else today)
-  Timesheet(db, (week, user.id), access.own_sheet(db, user, week), today)
+  Timesheet(db, (week, user.id), access.own_versions(db, user, week), version, today)
 }
 
 // The weeks that were returned, or that ended before they were submitted.
@@ -27,6 +31,48 @@ export query unsent(user: User, db: State, now: Now) -> List<Date> {
     status = timesheet.status_of(access.own_sheet(db, user, week))
     status is :returned or (status is :draft and calendar.is_over(week, today))
   })
+}
+
+// The weeks whose amendment was returned, or hasn't been submitted.
+export query unsent_amendments(user: User, db: State) -> List<Date> {
+  access.own_weeks_being_amended(db, user).filter(week => {
+    timesheet.status_of(access.own_sheet(db, user, week)) is :draft | :returned
+  })
+}
+
+export mutation start_amendment(user: User, edit db: State, date: Date, reason: Reason) {
+  week = calendar.week_of(date)
+  own = access.own_sheet(db, user, week)
+  if not own.is_closed {
+    fail calls.invalid(
+      if own.amendment is none {
+        "That week is still open, so it needs no amendment."
+      } else {
+        "That week already has an open amendment."
+      }
+    )
+  }
+
+  db.amendments.insert(
+    (week, user.id, db.newest((week, user.id)).2 + 1),
+    Private(user.id, own.amended(reason)),
+  )
+}
+
+// What an engineer saw of an amendment when they chose to discard it.
+pub data Unwanted { week: Date, version: Int, reason: Text, shifts: List<Shift> }
+
+export mutation discard_amendment(user: User, edit db: State, seen: Seen<Unwanted>) {
+  week = calendar.week_of(seen.value.week)
+  (key, own) = (db.newest((week, user.id)), access.own_sheet(db, user, week))
+  amendment = own.amendment else fail calls.not_found("That week has no amendment.")
+  if own.is_closed {
+    fail calls.invalid("That week has no open amendment, and a closed one can't be discarded.")
+  }
+
+  shifts = own.entries.map(saved => Shift(week, saved))
+  seen.check_unchanged(Unwanted { week, version: key.2, reason: amendment.reason, shifts })
+  db.amendments.remove(key)
 }
 
 export mutation add(user: User, edit db: State, edit tx: Tx, shift: Shift) {
@@ -59,7 +105,10 @@ export mutation delete(user: User, edit db: State, edit tx: Tx, id: Text, seen: 
   own = access.own_sheet(db, user, week)
   saved = own.entry(id) else return
   seen.check_unchanged(Shift(week, saved))
-  db.put_sheet((week, user.id), own.without(id, Stamp { user_id: user.id, at: tx.now }))
+  db.put_version(
+    db.newest((week, user.id)),
+    own.without(id, Stamp { user_id: user.id, at: tx.now }),
+  )
 }
 
 // Repeats one day's times and projects on another, without the notes.
@@ -87,7 +136,7 @@ export mutation submit(
   var own = access.own_sheet(db, user, week)
   seen.check_unchanged(own.entries.map(saved => Shift(week, saved)))
   own.submit(Stamp { user_id: user.id, at: tx.now })
-  db.put_sheet((week, user.id), own)
+  db.put_version(db.newest((week, user.id)), own)
 }
 
 // Each week is revised once, so that a charge can't dip and then seem to rise within one save.
@@ -99,6 +148,7 @@ fn save_pieces(edit db: State, user: User, now: Moment, pieces: [Piece]) {
 
   stamp = Stamp { user_id: user.id, at: now }
   weeks = Set.of(pieces.map(it => it.week)).keys()
+  if weeks.size > 1 { check_all_are_open(db, user, weeks) }
   for done, week in weeks {
     invariant every i in done..weeks.size {
       identical(db.sheets.row((weeks[i], user.id)), (old db).sheets.row((weeks[i], user.id)))
@@ -124,15 +174,26 @@ fn save_pieces(edit db: State, user: User, now: Moment, pieces: [Piece]) {
     own = access.own_sheet(db, user, week)
     added = pieces.filter(it => it.week == week).map(it => it.entry)
     for it in added { check_takes_time(db, own, it.project_id) }
-    key = (week, user.id)
+    key = db.newest((week, user.id))
     corrected = own.including(added, stamp)
-    prove identical(db.sheets.row(key), (old db).sheets.row(key))
-    prove sheet_rules.is_correction((old db).sheet_at(key), corrected) by {
-      cases db.sheets.row(key) is none
+    prove identical(db.row_at(key), (old db).row_at(key))
+    prove sheet_rules.is_correction((old db).version_at(key), corrected) by {
+      cases db.row_at(key) is none
     }
 
-    db.put_sheet(key, corrected)
+    db.put_version(key, corrected)
   }
+}
+
+// Sunday night's shift touches a week that isn't on the screen, so say which is in the way.
+fn check_all_are_open(db: State, user: User, weeks: [Date]) {
+  names = weeks
+    .filter(week => access.own_sheet(db, user, week).is_closed)
+    .map(week => "the week of {zone.format("%b %-d, %Y", week.start_of_day())}")
+  if names.is_empty() { return }
+  fail calls.invalid(
+    "That shift needs an amendment to {names.join(" and ")}, which payroll has closed."
+  )
 }
 
 // A week that has an archived project, or is waiting for its hours, can still be corrected.

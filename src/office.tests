@@ -4,7 +4,7 @@ import test_tabs { css }
 import time { Date }
 import server/scenarios { TestClient }
 import ./approvals { Submission }
-import ./my_week
+import ./my_week { Unwanted }
 import ./payroll
 import ./people { invited }
 import ./projects
@@ -79,6 +79,20 @@ pub fn Office.with_friday_on_tunnel() -> Office {
   office
 }
 
+// Theo approves too, and Pat closes it. So the bridge has 2400 and 0, and the tunnel 0 and 480.
+pub fn Office.with_week_closed() -> Office {
+  office = Office.with_friday_on_tunnel()
+  approve_all(office.theo)
+  office.pat.send(closing(office.pat))
+  office
+}
+
+pub fn Office.with_amendment_started() -> Office {
+  office = Office.with_week_closed()
+  start_amendment(office.ann)
+  office
+}
+
 // Deletes Ann's entries on this project, one at a time.
 pub fn Office.delete_all_on(self, project_id: Str) {
   for it in week_of(@ann).entries {
@@ -100,6 +114,21 @@ pub fn week_of(engineer: TestClient, week: Date = last_week) -> Timesheet {
 pub fn submit_week(engineer: TestClient, week: Date = last_week) {
   shifts = week_of(engineer, week).entries.map(it => it.shift)
   engineer.send(Server.my_week.submit(week, Seen.of(shifts)))
+}
+
+pub fn start_amendment(engineer: TestClient, week: Date = last_week) {
+  engineer.send(Server.my_week.start_amendment(week, "Forgot Monday's call-out"))
+}
+
+// The call that would discard their amendment, as they see it now.
+pub fn discarding(engineer: TestClient, week: Date = last_week) -> ExportCall<()> {
+  shown = week_of(engineer, week)
+  Server.my_week.discard_amendment(Seen.of(Unwanted {
+    week,
+    version: shown.version,
+    reason: shown.amendment?.reason else "",
+    shifts: shown.entries.map(it => it.shift),
+  }))
 }
 
 pub fn waiting_for(lead: TestClient) -> List<Submission> {

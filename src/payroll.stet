@@ -74,12 +74,20 @@ fn held_up_by(slice: SliceTotal, engineer: Str) -> Text? {
 
 pub data OneWeek { row: PayRow, sheet: Timesheet }
 
-export query one(staff: Staff, db: State, now: Now, week: Date, engineer_id: Text) -> OneWeek {
+// `row` is always for the week itself, whichever version `sheet` is.
+export query one(
+  staff: Staff,
+  db: State,
+  now: Now,
+  week: Date,
+  engineer_id: Text,
+  version: Int = 0,
+) -> OneWeek {
   key = (week, engineer_id)
   today = firm.today(db, now)
   OneWeek {
     row: row_for(db, staff, key, today),
-    sheet: Timesheet(db, key, access.any_sheet(db, staff, key), today),
+    sheet: Timesheet(db, key, access.any_versions(db, staff, key), version, today),
   }
 }
 

@@ -80,7 +80,6 @@ test "a closed week refuses every change, even after a restart" {
     expect submit_week(ann) fails e and e.message == why
     for (person, call) in [
       (ann, Server.my_week.add(shift_on("2027-02-27", "09:00-10:00", bridge))),
-      (ann, Server.my_week.add(shift_on("2027-02-21", "22:00-02:00", bridge))),
       (ann, Server.my_week.copy_day(last_week, on_date("2027-02-27"))),
       (ann, Server.my_week.delete(monday.id, Seen.of(monday.shift))),
       (lena, Server.approvals.send_back(Seen.of(slice.submission), "Too late.")),
@@ -89,6 +88,9 @@ test "a closed week refuses every change, even after a restart" {
       expect person.send(call) fails e and e.message == why
     }
 
+    expect ann.send(Server.my_week.add(shift_on("2027-02-21", "22:00-02:00", bridge))) fails e
+      and e.message
+        == "That shift needs an amendment to the week of Feb 22, 2027, which payroll has closed."
     expect week_of(ann) == closed and not slice.may_return
   })
 }

@@ -21,15 +21,16 @@ pub fn own_week_hides_others(
   user: User,
   now: Now,
   date: Date?,
+  version: Int?,
   key: SheetKey,
   secret: Sheet,
 ) -> ProofOnly<Bool> fails nothing {
   claim result
 
   if key.1 == user.id { return proof_only(true) }
-  before = outcome(() => my_week.show(user, db, now, date))
+  before = outcome(() => my_week.show(user, db, now, date, version))
   db.put_sheet(key, secret)
-  after = outcome(() => my_week.show(user, db, now, date))
+  after = outcome(() => my_week.show(user, db, now, date, version))
   proof_only(identical(before, after))
 }
 

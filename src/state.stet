@@ -415,3 +415,9 @@ fn opened(row: Private<Sheet>?) -> Sheet {
 }
 
 pub spec fn State.sheet_at(self, key: SheetKey) -> Sheet { opened(@sheets.row(key)) }
+
+pub spec fn State.row_at(self, key: VersionKey) -> Private<Sheet>? {
+  if key.2 == 0 { @sheets.row((key.0, key.1)) } else { @amendments.row(key) }
+}
+
+pub spec fn State.version_at(self, key: VersionKey) -> Sheet { opened(@row_at(key)) }

@@ -1,4 +1,5 @@
 // A whole week as it's shown to its engineer, and to payroll.
+import calls
 import time { Date }
 import ./access
 import ./account
@@ -40,6 +41,9 @@ pub data SliceTotal {
 
 pub data ShownEvent { at: Moment, person: Text, project: Text?, step: Step }
 
+pub data ShownAmendment { reason: Text, amends_nothing: Bool }
+
+// Version 0 is the week itself, and the others are its amendments.
 pub data Timesheet {
   week: Date,
   today: Date,
@@ -50,10 +54,24 @@ pub data Timesheet {
   slices: List<SliceTotal>,
   emptied: List<ProjectLabel>,
   events: List<ShownEvent>,
+  version: Int,
+  amendment: ShownAmendment?,
+  closed_amendments: Int,
+  has_open_amendment: Bool,
 }
 
-pub fn Timesheet.new(db: State, key: SheetKey, saved: Sheet, today: Date) -> Timesheet {
+// With no number, it shows the newest version.
+pub fn Timesheet.new(
+  db: State,
+  key: SheetKey,
+  versions: [Sheet],
+  number: Int?,
+  today: Date,
+) -> Timesheet {
   (week, engineer_id) = key
+  version = number else versions.size - 1
+  saved = versions.get(version)
+    else fail calls.not_found("There's no such amendment. It may have been discarded.")
   Timesheet {
     week,
     today,
@@ -61,23 +79,40 @@ pub fn Timesheet.new(db: State, key: SheetKey, saved: Sheet, today: Date) -> Tim
     status: status_of(saved),
     threshold: saved.threshold,
     entries: saved.counted().map(it => ShownEntry(db, week, it)),
-    slices: slice_totals(db, engineer_id, saved),
+    slices: slice_totals(db, engineer_id, saved, earlier: versions[..version]),
     emptied: saved.emptied_ids().map(id => projects.label_of(db, id)),
     events: saved.events.map(event => ShownEvent(db, event)),
+    version,
+    amendment: saved.amendment.map(it => ShownAmendment {
+      reason: it.reason,
+      amends_nothing: saved.amends_nothing(),
+    }),
+    closed_amendments: versions[1..].count(it => it.is_closed),
+    has_open_amendment: versions[1..].any(it => not it.is_closed),
   }
 }
 
-// A week has the status of the slice that has furthest to go. An emptied one counts as a draft.
+// A week has the status of the slice that has furthest to go. An emptied one counts as a draft,
+// and so does an amendment that changes nothing.
 pub fn status_of(saved: Sheet) -> Status {
   if saved.is_closed { return :closed }
+  if saved.is_blank() { return :blank }
   reviews = saved.project_ids().map(id => saved.review(id))
-  if reviews.is_empty() { return :blank }
   if reviews.any(it => it is :returned(_)) { return :returned }
-  if reviews.has(:draft) or not saved.emptied_ids().is_empty() { return :draft }
+  if reviews.has(:draft) or not saved.emptied_ids().is_empty() or saved.amends_nothing() {
+    return :draft
+  }
+
   if saved.is_fully_approved() { :approved } else { :waiting }
 }
 
-pub fn slice_totals(db: State, engineer_id: Str, saved: Sheet) -> List<SliceTotal> {
+// An amendment keeps approvals that were given in the `earlier` versions of its week.
+pub fn slice_totals(
+  db: State,
+  engineer_id: Str,
+  saved: Sheet,
+  earlier: [Sheet] = [],
+) -> List<SliceTotal> {
   claim if succeeds { result.map(it => it.project.id) == saved.project_ids() }
   claim if succeeds {
     every it in result {
@@ -96,7 +131,7 @@ pub fn slice_totals(db: State, engineer_id: Str, saved: Sheet) -> List<SliceTota
     charge = saved.charge(id)
     SliceTotal {
       project: projects.label_of(db, id),
-      approver: approver_of(db, engineer_id, saved, id),
+      approver: approver_of(db, engineer_id, saved, earlier, id),
       regular: entry.total_minutes(saved.entries_on(id)) - charge,
       charge,
       review: saved.review(id),
@@ -104,16 +139,26 @@ pub fn slice_totals(db: State, engineer_id: Str, saved: Sheet) -> List<SliceTota
   })
 }
 
-fn approver_of(db: State, engineer_id: Str, saved: Sheet, project_id: Str) -> Approver {
+fn approver_of(
+  db: State,
+  engineer_id: Str,
+  saved: Sheet,
+  earlier: [Sheet],
+  project_id: Str,
+) -> Approver {
   if saved.review(project_id) is :approved(_) {
-    approval = saved.events.last_where(
-      it => it.project_id == project_id and it.step is :approved(_)
-    ) else return :unrecorded
+    approval = last_approval(saved, project_id)
+      else earlier.filter_map(it => last_approval(it, project_id)).last()
+      else return :unrecorded
     return :person(account.name_of(db, approval.stamp.user_id))
   }
 
   lead_id = access.project(db, project_id).lead_id
   if lead_id == engineer_id { :payroll } else { :person(account.name_of(db, lead_id)) }
+}
+
+fn last_approval(saved: Sheet, project_id: Str) -> history.Event? {
+  saved.events.last_where(it => it.project_id == project_id and it.step is :approved(_))
 }
 
 pub fn ShownEntry.new(db: State, week: Date, counted: Counted) -> ShownEntry {

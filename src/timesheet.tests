@@ -83,6 +83,6 @@ test "a slice that has to be approved again names the new lead, and then keeps t
 }
 
 test "an approval that isn't in the history is put in nobody's name" {
-  expect approver_of(State {}, "ann", Sheet { ..approved_sheet(), events: [] }, "bridge")
+  expect approver_of(State {}, "ann", Sheet { ..approved_sheet(), events: [] }, [], "bridge")
     == :unrecorded
 }
