@@ -74,32 +74,46 @@ fn check_oversees(db: State, user: User, project_id: Str) {
   }
 }
 
-// A lead's queries never get the whole sheet, so they can't give away the rest of it.
-pub fn slice(db: State, user: User, id: SliceId) -> Slice {
+// A lead's queries never get the whole sheet, so they can't give away the rest of it. This has the
+// slice from each version of the week that concerns the project, with the oldest first.
+pub fn slices(db: State, user: User, id: SliceId) -> List<Slice> {
   claim if succeeds {
     db.projects.row(id.project_id)?.lead_id == user.id or user.role >= roles.Role.payroll.rank()
   }
 
+  check_oversees(db, user, id.project_id)
+  var found = List<Slice>()
+  for number in 0..=db.newest((id.week, id.engineer_id)).2 {
+    stored = db.version((id.week, id.engineer_id, number)) else continue
+    whole = stored.read(private_rows.read_as(stored.owner)) else panic("that's its owner")
+    if whole.concerns(id.project_id) { found.push(whole.slice(id.project_id)) }
+  }
+
+  if found.is_empty() { fail no_such_hours() }
+  found
+}
+
+// The newest of those, which is the only one that can be decided on.
+pub fn slice(db: State, user: User, id: SliceId) -> Slice {
   claim if succeeds {
     every it in result.counted { it.entry.project_id == id.project_id }
   }
 
   claim if succeeds {
-    result.is_part_of(db.sheet_at((id.week, id.engineer_id)), id.project_id)
+    any number in 0..=db.newest((id.week, id.engineer_id)).2 {
+      result.is_part_of(db.version_at((id.week, id.engineer_id, number)), id.project_id)
+    }
   }
 
   // A lead is never kept from hours that were worked on their project.
   claim if db.projects.row(id.project_id)?.lead_id == user.id {
     succeeds
-      == db.sheet_at((id.week, id.engineer_id)).entries.any(it => it.project_id == id.project_id)
+      == any number in 0..=db.newest((id.week, id.engineer_id)).2 {
+        db.version_at((id.week, id.engineer_id, number)).concerns(id.project_id)
+      }
   }
 
-  check_oversees(db, user, id.project_id)
-  stored = db.sheets.get((id.week, id.engineer_id)) else fail no_such_hours()
-  whole = stored.read(private_rows.read_as(stored.owner)) else panic("that's its owner")
-  found = whole.slice(id.project_id)
-  if found.counted.is_empty() { fail no_such_hours() }
-  found
+  slices(db, user, id).last() else panic("there's at least one")
 }
 
 pub fn slices_between(
@@ -131,7 +145,9 @@ pub fn decision_refusal(user: User, saved: Project, engineer_id: Str) -> Text? {
 pub fn slices_to_decide(db: State, user: User) -> List<SliceId> {
   var ids = List<SliceId>()
   for (project_id, saved) in overseen_projects(db, user) {
-    for (week, engineer_id) in db.sheets.all_with_key(it => it.waiting, project_id).keys() {
+    weeks = db.sheets.all_with_key(it => it.waiting, project_id).keys()
+    amended = db.amendments.all_with_key(it => it.waiting, project_id).keys()
+    for (week, engineer_id) in weeks + amended.map(key => (key.0, key.1)) {
       if decision_refusal(user, saved, engineer_id) is none {
         ids.push(SliceId { week, engineer_id, project_id })
       }
@@ -144,11 +160,11 @@ pub fn slices_to_decide(db: State, user: User) -> List<SliceId> {
 pub fn decide(edit db: State, user: User, id: SliceId, verdict: Verdict, now: Moment) {
   refusal = decision_refusal(user, project(db, id.project_id), id.engineer_id)
   if refusal is some(reason) { fail calls.forbidden(reason) }
-  key = (id.week, id.engineer_id)
-  stored = db.sheets.get(key) else fail no_such_hours()
+  key = db.newest((id.week, id.engineer_id))
+  stored = db.version(key) else fail no_such_hours()
   var whole: Sheet = stored.read(private_rows.read_as(stored.owner)) else panic("that's its owner")
   whole.decide(id.project_id, verdict, Stamp { user_id: user.id, at: now })
-  db.put_sheet(key, whole)
+  db.put_version(key, whole)
 }
 
 // ## Payroll

@@ -29,6 +29,16 @@ pub fn keeps_its_start(before: Sheet, after: Sheet) -> Bool {
     and now.last_closed == was.last_closed
 }
 
+// Whether this amendment has done nothing to a project's entries, charge or approval.
+pub fn leaves_alone(amended: Sheet, project_id: Str) -> Bool {
+  start = amended.amendment else return false
+  last_closed = Sheet { threshold: amended.threshold, entries: start.last_closed }
+  amended.entries_on(project_id) == last_closed.entries_on(project_id)
+    and amended.charge(project_id) == last_closed.charge(project_id)
+    and amended.review(project_id) is :approved(_)
+    and amended.events.all(it => it.project_id != project_id)
+}
+
 // Whether each project that it has hours on either has the entries that were last closed and no
 // higher a charge, or ends this amendment's own history with an approval that covers its charge.
 // This goes by the history, so it doesn't take the reviews on trust.

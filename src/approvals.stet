@@ -6,19 +6,30 @@ import ./account
 import ./overtime
 import ./projects { ProjectLabel }
 import ./review { Reason, Review }
-import ./sheet { Slice, Verdict }
+import ./sheet { Sheet, Slice, Verdict }
 import ./shift { Shift }
 import ./state { State }
 import ./timesheet { ShownEntry, ShownEvent }
 
+// What an amendment's slice had when its week was last closed.
+pub data LastClosed { shifts: List<Shift>, regular: Int, charge: Int }
+
 // All that a decision depends on. The page passes it back, and is refused if any of it has changed.
-pub data Submission { id: SliceId, shifts: List<Shift>, regular: Int, charge: Int, review: Review }
+pub data Submission {
+  id: SliceId,
+  shifts: List<Shift>,
+  regular: Int,
+  charge: Int,
+  review: Review,
+  last_closed: LastClosed?,
+}
 
 pub data ShownSlice {
   submission: Submission,
   engineer: Text,
   project: ProjectLabel,
   entries: List<ShownEntry>,
+  last_closed_entries: List<ShownEntry>,
   events: List<ShownEvent>,
   is_closed: Bool,
   may_approve: Bool,
@@ -32,12 +43,16 @@ fn Submission.new(id: SliceId, slice: Slice) -> Submission {
     regular: slice.regular(),
     charge: slice.charge(),
     review: slice.review,
+    last_closed: slice.last_closed.map(counted => LastClosed {
+      shifts: counted.map(it => Shift(id.week, it.entry)),
+      regular: counted.sum(it => it.regular),
+      charge: counted.sum(it => it.overtime),
+    }),
   }
 }
 
 // Whether these are all of the slice's hours, and its real charge.
-spec fn Submission.is_true_of(self, db: State) -> Bool {
-  whole = db.sheet_at((@id.week, @id.engineer_id))
+spec fn Submission.is_true_of(self, whole: Sheet) -> Bool {
   entries = whole.entries.filter(it => it.project_id == @id.project_id)
   @shifts.size == entries.size
     and (every i, it in entries { @shifts[i] == Shift(@id.week, it) })
@@ -45,9 +60,12 @@ spec fn Submission.is_true_of(self, db: State) -> Bool {
     and @regular + @charge == entries.sum(it => it.minutes)
 }
 
-fn shown(db: State, user: User, id: SliceId) -> ShownSlice {
+fn shown(db: State, user: User, id: SliceId, slice: Slice) -> ShownSlice {
+  claim if succeeds { result.submission.id == id }
   claim if succeeds {
-    result.submission.id == id and result.submission.is_true_of(db)
+    every whole: Sheet {
+      if slice.is_part_of(whole, id.project_id) { result.submission.is_true_of(whole) }
+    }
   }
 
   // The page draws `entries`, but it's `submission` that comes back.
@@ -56,7 +74,6 @@ fn shown(db: State, user: User, id: SliceId) -> ShownSlice {
       and result.entries.sum(it => it.overtime) == result.submission.charge
   }
 
-  slice = access.slice(db, user, id)
   refusal = access.decision_refusal(user, access.project(db, id.project_id), id.engineer_id)
   may_decide = refusal is none and not slice.is_closed
   entries = slice.counted.map(it => ShownEntry(db, id.week, it))
@@ -66,6 +83,7 @@ fn shown(db: State, user: User, id: SliceId) -> ShownSlice {
     engineer: account.name_of(db, id.engineer_id),
     project: projects.label_of(db, id.project_id),
     entries,
+    last_closed_entries: (slice.last_closed else []).map(it => ShownEntry(db, id.week, it)),
     events: slice.events.map(event => ShownEvent(db, event)),
     is_closed: slice.is_closed,
     may_approve: may_decide and slice.review.waits_for_lead(),
@@ -82,7 +100,8 @@ export query waiting(user: User, db: State) -> List<ShownSlice> {
     }
   }
 
-  first_from_each(access.slices_to_decide(db, user)).map(id => shown(db, user, id))
+  first_from_each(access.slices_to_decide(db, user))
+    .map(id => shown(db, user, id, access.slice(db, user, id)))
 }
 
 const listed_per_engineer = 10
@@ -116,15 +135,26 @@ export query waiting_count(user: User, db: State) -> Int? {
   access.slices_to_decide(db, user).size
 }
 
-export query one(user: User, db: State, id: SliceId) -> ShownSlice { shown(db, user, id) }
+export query one(user: User, db: State, id: SliceId) -> ShownSlice {
+  shown(db, user, id, access.slice(db, user, id))
+}
+
+// The versions of a slice that came before that one, with the newest first. They aren't numbered,
+// since a gap would give away an amendment that left the slice alone.
+export query earlier(user: User, db: State, id: SliceId) -> List<ShownSlice> {
+  access.slices(db, user, id).reversed()[1..].map(slice => shown(db, user, id, slice))
+}
 
 export mutation approve(user: User, edit db: State, edit tx: Tx, seen: Seen<Submission>) {
   spec id = seen.value.id
 
   // A lead approves just the hours and the charge that they were shown.
-  claim if succeeds { seen.value.is_true_of(old db) }
   claim if succeeds {
-    db.sheet_at((id.week, id.engineer_id)).reviews.get(id.project_id)
+    seen.value.is_true_of((old db).newest_at((id.week, id.engineer_id)))
+  }
+
+  claim if succeeds {
+    db.newest_at((id.week, id.engineer_id)).reviews.get(id.project_id)
       == Review.approved(seen.value.charge)
   }
 

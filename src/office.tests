@@ -3,6 +3,7 @@ import calls { Edit, ExportCall, Seen }
 import test_tabs { css }
 import time { Date }
 import server/scenarios { TestClient }
+import ./access { SliceId }
 import ./approvals { Submission }
 import ./my_week { Unwanted }
 import ./payroll
@@ -91,6 +92,16 @@ pub fn Office.with_amendment_started() -> Office {
   office = Office.with_week_closed()
   start_amendment(office.ann)
   office
+}
+
+// Ann adds two hours on the bridge to Monday, which make Thursday's last two overtime.
+pub fn Office.add_call_out(self) {
+  @ann.send(Server.my_week.add(shift_on("2027-02-22", "18:00-20:00", @bridge)))
+}
+
+// Her slice of last week on this project.
+pub fn Office.slice_on(self, project_id: Str) -> SliceId {
+  SliceId { week: last_week, engineer_id: @ann_id, project_id }
 }
 
 // Deletes Ann's entries on this project, one at a time.

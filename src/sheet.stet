@@ -107,8 +107,25 @@ pub fn Sheet.is_fully_approved(self) -> Bool {
     and @reviews.all((project_id, _) => @has_hours_on(project_id))
 }
 
-// All that a project's lead may know of a sheet.
-pub data Slice { counted: List<Counted>, review: Review, is_closed: Bool, events: List<Event> }
+// Whether a project's lead may know of this sheet. They see no sign of an amendment that leaves
+// their slice's entries, charge and approval alone.
+pub fn Sheet.concerns(self, project_id: Str) -> Bool {
+  last_closed = @amendment?.last_closed else return @has_hours_on(project_id)
+  if @entries_on(project_id) != last_closed.filter(it => it.project_id == project_id) { return true }
+  @has_hours_on(project_id)
+    and (@charge(project_id) != overtime.charge(last_closed, @threshold, project_id)
+      or @review(project_id) is not :approved(_)
+      or @events.any(it => it.project_id == project_id))
+}
+
+// All that a project's lead may know of a sheet. Only an amendment's has `last_closed`.
+pub data Slice {
+  counted: List<Counted>,
+  review: Review,
+  is_closed: Bool,
+  events: List<Event>,
+  last_closed: List<Counted>?,
+}
 
 pub fn Slice.regular(self) -> Int { @counted.sum(it => it.regular) }
 pub fn Slice.charge(self) -> Int { @counted.sum(it => it.overtime) }
@@ -129,6 +146,7 @@ pub fn Sheet.slice(self, project_id: Str) -> Slice {
   claim result.is_part_of(self, project_id)
   claim result.counted == overtime.count_on(@entries, @threshold, project_id)
   claim every it in result.counted { it.entry.project_id == project_id }
+  claim result.last_closed == @amendment.map(it => overtime.count_on(it.last_closed, @threshold, project_id))
 
   // A threshold's step has the whole week's overtime, so of the week's steps they get only its
   // closing.
@@ -151,6 +169,7 @@ pub fn Sheet.slice(self, project_id: Str) -> Slice {
     } else {
       it.step is :closed
     }),
+    last_closed: @amendment.map(it => overtime.count_on(it.last_closed, @threshold, project_id)),
   }
 }
 
@@ -170,9 +189,11 @@ pub fn Sheet.amended(self, reason: Reason) -> Sheet {
 }
 
 pub fn Sheet.check_open(self) {
-  if @is_closed {
-    fail calls.invalid("Payroll has closed that week, so it can't be changed.")
-  }
+  if @is_closed { fail closed_week() }
+}
+
+fn closed_week() -> calls.CallError {
+  calls.invalid("Payroll has closed that week, so it can't be changed.")
 }
 
 // Each of `added` replaces the entry that has its id, if there is one.
@@ -358,12 +379,16 @@ pub fn Sheet.decide(edit self, project_id: Str, verdict: Verdict, stamp: Stamp) 
   spec previous = (old self).review(project_id)
   claim succeeds
     == (not @is_closed
+      and (@amendment is none or (old self).concerns(project_id))
       and (previous is :submitted | :raised(_)
         or (previous is :approved(_) and verdict is :send_back(_))))
   claim if succeeds and verdict is :send_back(reason) { @review(project_id) == :returned(reason) }
   claim every id: Text { id == project_id or @review(id) == (old self).review(id) }
 
   @check_open()
+
+  // To a lead who can't see this amendment, the week is just closed.
+  if @amendment is not none and not @concerns(project_id) { fail closed_week() }
   match (@review(project_id), verdict) {
     (:draft | :returned(_), _) => fail calls.invalid("Those hours haven't been submitted yet.")
     (:approved(_), :approve) => fail calls.invalid("Those hours have already been approved.")

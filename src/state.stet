@@ -64,13 +64,17 @@ pub SheetIndexes is store.Indexes<SheetKey, Private<Sheet>> {
 pub type VersionKey = (Date, Text, Int)
 
 pub data AmendmentIndexes {
-  open: store.Index<Text>,  // the engineer, if it isn't closed
+  open: store.Index<Text>,     // the engineer, if it isn't closed
+  waiting: store.Index<Text>,  // each project whose slice waits for its lead
 }
 
 pub AmendmentIndexes is store.Indexes<VersionKey, Private<Sheet>> {
   fn add_keys(edit self, key: VersionKey, stored: Private<Sheet>) {
     saved = stored.read_for_index(@open)
     if not saved.is_closed { @open.add(key.1) }
+    for project_id in saved.project_ids() {
+      if saved.review(project_id).waits_for_lead() { @waiting.add(project_id) }
+    }
   }
 }
 
@@ -270,6 +274,16 @@ pub State is saved_state.Stored {
       tx.keeps_rule("an amendment with no change isn't submitted or closed", amends_something)
     proved require kept_amends_something
 
+    returned_with_cause = all_edits(before, after, (_, was, now) => {
+      sheet_rules.all_new_reviews(was, now, (project_id, review) => {
+        review is not :returned(_) or not amendment_rules.leaves_alone(was, project_id)
+      })
+    })
+
+    kept_returns =
+      tx.keeps_rule("a slice that an amendment leaves alone isn't returned", returned_with_cause)
+    proved require kept_returns
+
     stamp = Stamp { user_id: tx.user_id, at: tx.now }
     history_stays = all_edits(before, after, (_, was, now) => {
       history_rules.is_extended(was.events, now.events, stamp)
@@ -421,3 +435,5 @@ pub spec fn State.row_at(self, key: VersionKey) -> Private<Sheet>? {
 }
 
 pub spec fn State.version_at(self, key: VersionKey) -> Sheet { opened(@row_at(key)) }
+
+pub spec fn State.newest_at(self, key: SheetKey) -> Sheet { @version_at(@newest(key)) }

@@ -486,6 +486,16 @@ test "an amendment is corrected, approved and closed under a week's rules" {
   expect rule_against_amending("ann", approved, Sheet { ..approved, events: [] }) == rewritten
 }
 
+test "a slice that an amendment leaves alone isn't returned" {
+  rule = "a slice that an amendment leaves alone isn't returned"
+  for (tuesday_on, refusal) in [("tunnel", some(rule)), ("bridge", none)] {
+    var sent = begun().including([worked(tuesday_on, 1, 9, 14)], stamp_of("ann"))
+    sent.submit(stamp_of("ann"))
+    returned = recorded(with_bridge(sent, :returned("No.")), "lena", :returned("No."))
+    expect rule_against_amending("lena", sent, returned) == refusal
+  }
+}
+
 test "an amendment follows its engineer's closed week or amendment" {
   expect broken_rule(
     with_amendments([]),
