@@ -1,10 +1,12 @@
 // What an amendment pays, which is how it differs from the version of its week before it.
+import fields
 import ./entry { Entry }
 import ./overtime { Threshold }
 import ./sheet { Sheet }
 
 // In minutes. A fall is negative.
 pub data Adjustment { project_id: Text, regular: Int, overtime: Int }
+pub Adjustment is fields.Fields
 
 // One for each project whose regular time or overtime differs.
 pub fn all_in(amended: Sheet) -> List<Adjustment> {

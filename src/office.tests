@@ -160,3 +160,25 @@ pub fn closing(officer: TestClient, week: Date = last_week) -> ExportCall<()> {
   rows = officer.send(Server.payroll.overview(week)).rows
   Server.payroll.close(Seen.of(rows.map(row => row.pay)))
 }
+
+// The call that would close the oldest open amendment, as payroll sees it now.
+pub fn closing_amendment(officer: TestClient) -> ExportCall<()> {
+  rows = officer.send(Server.payroll.open_amendments())
+  Server.payroll.close_amendment(Seen.of(rows[0].difference))
+}
+
+// Ann submits her amendment, each lead who is asked approves, and Pat closes it.
+pub fn Office.see_amendment_through(self) {
+  submit_week(@ann)
+  for lead in [@lena, @theo] { approve_all(lead) }
+  @pat.send(closing_amendment(@pat))
+}
+
+// Moves Ann's entries from the tunnel to another project.
+pub fn Office.move_tunnel_to(self, project_id: Str) {
+  for it in week_of(@ann).entries {
+    if it.project.id != @tunnel { continue }
+    change = Edit.of(it.shift, Shift { ..it.shift, project_id })
+    _ = @ann.send(Server.my_week.update(last_week, it.id, change))
+  }
+}

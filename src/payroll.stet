@@ -1,4 +1,4 @@
-// Everyone's weeks, which payroll closes.
+// Everyone's weeks and amendments, which payroll closes.
 import calls { Seen }
 import fields
 import time { Date }
@@ -6,13 +6,14 @@ import unicode
 import server/backend { Now, Staff, Tx }
 import ./access
 import ./account
+import ./adjustment { Adjustment }
 import ./calendar
 import ./firm
 import ./history { Stamp }
 import ./history_rules
 import ./overtime
 import ./sheet { Sheet }
-import ./state { SheetKey, State }
+import ./state { SheetKey, State, VersionKey }
 import ./timesheet { SliceTotal, Status, Timesheet }
 
 // What payroll saw of a week when they chose to close it.
@@ -55,15 +56,21 @@ export query overview(staff: Staff, db: State, now: Now, date: Date?) -> PayWeek
 fn row_for(db: State, staff: Staff, key: SheetKey, today: Date) -> PayRow {
   saved = access.any_sheet(db, staff, key)
   (engineer, status) = (account.name_of(db, key.1), timesheet.status_of(saved))
-  var holdups = timesheet.slice_totals(db, key.1, saved).filter_map(it => held_up_by(it, engineer))
-  if not saved.emptied_ids().is_empty() { holdups.push(engineer) }
   PayRow {
     pay: Pay(key, saved),
     engineer,
     status,
-    waiting_on: Set.of(holdups).keys().join(", "),
+    waiting_on: waiting_on(db, key.1, saved),
     may_close: status is :approved and calendar.is_over(key.0, today),
   }
+}
+
+fn waiting_on(db: State, engineer_id: Str, saved: Sheet) -> Text {
+  engineer = account.name_of(db, engineer_id)
+  var holdups =
+    timesheet.slice_totals(db, engineer_id, saved).filter_map(it => held_up_by(it, engineer))
+  if not saved.emptied_ids().is_empty() or saved.amends_nothing() { holdups.push(engineer) }
+  Set.of(holdups).keys().join(", ")
 }
 
 fn held_up_by(slice: SliceTotal, engineer: Str) -> Text? {
@@ -72,9 +79,9 @@ fn held_up_by(slice: SliceTotal, engineer: Str) -> Text? {
   if slice.approver is :person(name) { name } else { "Payroll" }
 }
 
-pub data OneWeek { row: PayRow, sheet: Timesheet }
+// `row` is for the week itself, and `open_amendment` is there if `sheet` is that.
+pub data OneWeek { row: PayRow, sheet: Timesheet, open_amendment: AmendmentRow? }
 
-// `row` is always for the week itself, whichever version `sheet` is.
 export query one(
   staff: Staff,
   db: State,
@@ -85,9 +92,16 @@ export query one(
 ) -> OneWeek {
   key = (week, engineer_id)
   today = firm.today(db, now)
+  sheet = Timesheet(db, key, access.any_versions(db, staff, key), version, today)
+  is_open_amendment = sheet.amendment is not none and sheet.status is not :closed
   OneWeek {
     row: row_for(db, staff, key, today),
-    sheet: Timesheet(db, key, access.any_versions(db, staff, key), version, today),
+    sheet,
+    open_amendment: if is_open_amendment {
+      amendment_row(db, staff, (week, engineer_id, version))
+    } else {
+      none
+    },
   }
 }
 
@@ -116,4 +130,68 @@ export mutation close(staff: Staff, edit db: State, edit tx: Tx, seen: Seen<List
     saved.close(stamp)
     db.put_sheet(key, saved)
   }
+}
+
+// ## Amendments
+
+// What payroll saw of an amendment when they chose to close it. It has each project's figures,
+// since hours can move between projects and leave the totals as they were.
+pub data Difference {
+  week: Date,
+  engineer_id: Text,
+  version: Int,
+  reason: Text,
+  adjustments: List<Adjustment>,
+}
+
+pub Difference is fields.Fields
+
+// `regular` and `overtime` are the differences for the whole week.
+pub data AmendmentRow {
+  difference: Difference,
+  engineer: Text,
+  status: Status,
+  waiting_on: Text,
+  regular: Int,
+  overtime: Int,
+}
+
+pub AmendmentRow is fields.Fields
+
+fn Difference.new(key: VersionKey, saved: Sheet) -> Difference {
+  reason = saved.amendment?.reason else fail calls.not_found("There's no such amendment.")
+  (week, engineer_id, version) = key
+  Difference { week, engineer_id, version, reason, adjustments: adjustment.all_in(saved) }
+}
+
+// The oldest week comes first.
+export query open_amendments(staff: Staff, db: State) -> List<AmendmentRow> {
+  rows = db.amendments.all_by(it => it.open).keys().map(key => amendment_row(db, staff, key))
+  rows.sorted_by(row => (row.difference.week, unicode.lower(row.engineer)))
+}
+
+fn amendment_row(db: State, staff: Staff, key: VersionKey) -> AmendmentRow {
+  saved = access.any_version(db, staff, key)
+  difference = Difference(key, saved)
+  AmendmentRow {
+    engineer: account.name_of(db, key.1),
+    status: timesheet.status_of(saved),
+    waiting_on: waiting_on(db, key.1, saved),
+    regular: difference.adjustments.sum(it => it.regular),
+    overtime: difference.adjustments.sum(it => it.overtime),
+    difference,
+  }
+}
+
+export mutation close_amendment(staff: Staff, edit db: State, edit tx: Tx, seen: Seen<Difference>) {
+  key = (seen.value.week, seen.value.engineer_id, seen.value.version)
+  if not db.amendments.has(key) { fail calls.not_found("That amendment has been discarded.") }
+  var saved = access.any_version(db, staff, key)
+  if saved.is_closed {
+    fail calls.invalid("That amendment has already been closed.")
+  }
+
+  seen.check_unchanged(Difference(key, saved))
+  saved.close(Stamp { user_id: tx.user_id, at: tx.now })
+  db.put_version(key, saved)
 }

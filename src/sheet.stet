@@ -412,7 +412,11 @@ pub fn Sheet.close(edit self, stamp: Stamp) {
   @check_open()
   @check_amends_something()
   if not @is_fully_approved() {
-    fail calls.invalid("A week can't be closed until all of its hours are approved.")
+    fail calls.invalid(if @amendment is none {
+      "A week can't be closed until all of its hours are approved."
+    } else {
+      "An amendment can't be closed until it's submitted and all of its hours are approved."
+    })
   }
 
   @is_closed = true

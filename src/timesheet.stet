@@ -1,8 +1,10 @@
 // A whole week as it's shown to its engineer, and to payroll.
 import calls
 import time { Date }
+import unicode
 import ./access
 import ./account
+import ./adjustment
 import ./entry
 import ./history { Step }
 import ./overtime { Counted }
@@ -41,7 +43,9 @@ pub data SliceTotal {
 
 pub data ShownEvent { at: Moment, person: Text, project: Text?, step: Step }
 
-pub data ShownAmendment { reason: Text, amends_nothing: Bool }
+pub data ShownAdjustment { project: ProjectLabel, regular: Int, overtime: Int }
+
+pub data ShownAmendment { reason: Text, amends_nothing: Bool, adjustments: List<ShownAdjustment> }
 
 // Version 0 is the week itself, and the others are its amendments.
 pub data Timesheet {
@@ -86,10 +90,21 @@ pub fn Timesheet.new(
     amendment: saved.amendment.map(it => ShownAmendment {
       reason: it.reason,
       amends_nothing: saved.amends_nothing(),
+      adjustments: adjustments_by_code(db, saved),
     }),
     closed_amendments: versions[1..].count(it => it.is_closed),
     has_open_amendment: versions[1..].any(it => not it.is_closed),
   }
+}
+
+pub fn adjustments_by_code(db: State, amended: Sheet) -> List<ShownAdjustment> {
+  shown = adjustment.all_in(amended).map(it => ShownAdjustment {
+    project: projects.label_of(db, it.project_id),
+    regular: it.regular,
+    overtime: it.overtime,
+  })
+
+  shown.sorted_by(it => unicode.lower(it.project.code))
 }
 
 // A week has the status of the slice that has furthest to go. An emptied one counts as a draft,
