@@ -14,6 +14,7 @@ pub fn follows(previous: Sheet, amended: Sheet) -> Bool {
 pub fn begins_from(previous: Sheet, amended: Sheet) -> Bool {
   follows(previous, amended)
     and not amended.is_closed
+    and amended.amendment?.filing is none
     and amended.events.is_empty()
     and amended.entries == previous.entries
     and amended.entries.all(it => amended.review(it.project_id) == previous.review(it.project_id))

@@ -1,4 +1,4 @@
-// The spreadsheet that payroll pays from.
+// The spreadsheets that payroll pays from.
 import csv
 import error
 import time { Date }
@@ -12,19 +12,32 @@ import ./calendar
 import ./state { database, State }
 import ./timesheet
 
+type Export = timesheets | adjustments
+
 pub fn add_routes(edit router: backend.Router) {
   router.read("GET /exports/:date", (staff: Staff, request: Request, date: Date) => {
-    week = calendar.week_of(date) catch _ { fail error.not_found() }
+    download(:timesheets, staff, request, date)
+  })
 
-    // Two people may share a name, but not an address.
-    emails = Map.of(database.members().list().items, member => (member.id, member.name))
-    database.read(request, db => {
-      output = closed_slices(db, staff, week, emails) catch _ {
-        panic("its timesheets and their projects exist")
-      }
+  router.read("GET /exports/:date/adjustments", (staff: Staff, request: Request, date: Date) => {
+    download(:adjustments, staff, request, date)
+  })
+}
 
-      sheets.download("timesheets-{week}.csv", output)
-    })
+fn download(kind: Export, staff: Staff, request: Request, date: Date) -> http.Response {
+  week = calendar.week_of(date) catch _ { fail error.not_found() }
+
+  // Two people may share a name, but not an address.
+  emails = Map.of(database.members().list().items, member => (member.id, member.name))
+  database.read(request, db => {
+    output = match kind {
+      :timesheets => closed_slices(db, staff, week, emails)
+      :adjustments => adjustments(db, staff, week, emails)
+    } catch _ {
+      panic("its timesheets and their projects exist")
+    }
+
+    sheets.download("{kind.name}-{week}.csv", output)
   })
 }
 
@@ -48,6 +61,39 @@ fn closed_slices(db: State, staff: Staff, week: Date, emails: Map<Text, Text>) -
         it.project.name,
         "{it.regular}",
         "{it.charge}",
+      ])
+    }
+  }
+
+  output
+}
+
+// What the amendments that were closed during this week pay, whichever weeks they amend.
+fn adjustments(db: State, staff: Staff, week: Date, emails: Map<Text, Text>) -> csv.Writer {
+  var output = csv.Writer.for_people(',', [:general, :words, :words, :words, :words])
+  output.write_row([
+    "Week", "Engineer", "Email", "Code", "Project", "Amendment", "Regular minutes",
+    "Overtime minutes",
+  ])
+  closed = db.amendments.all_with_key(it => it.filed, week).keys().map(key => {
+    saved = access.any_version(db, staff, key)
+    filing = saved.amendment?.filing else panic("that's how it was found")
+    (filing.position, key, timesheet.adjustments_by_code(db, saved))
+  })
+
+  for (_, (amended_week, engineer_id, number), rows) in closed.sorted_by(it => it.0) {
+    name = account.name_of(db, engineer_id)
+    email = emails.get(engineer_id) else panic("an account that has been used is never removed")
+    for it in rows {
+      output.write_row([
+        "{amended_week}",
+        name,
+        email,
+        it.project.code,
+        it.project.name,
+        "{number}",
+        "{it.regular}",
+        "{it.overtime}",
       ])
     }
   }

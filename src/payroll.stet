@@ -7,6 +7,7 @@ import server/backend { Now, Staff, Tx }
 import ./access
 import ./account
 import ./adjustment { Adjustment }
+import ./amendment { Amendment, Filing }
 import ./calendar
 import ./firm
 import ./history { Stamp }
@@ -193,5 +194,8 @@ export mutation close_amendment(staff: Staff, edit db: State, edit tx: Tx, seen:
 
   seen.check_unchanged(Difference(key, saved))
   saved.close(Stamp { user_id: tx.user_id, at: tx.now })
+  week = firm.today(db, tx.now).monday()
+  filing = Filing { week, position: db.amendments.count_by(it => it.filed, week) }
+  saved.amendment = saved.amendment.map(it => Amendment { ..it, filing })
   db.put_version(key, saved)
 }

@@ -5,6 +5,7 @@ import server/members
 import server/private_rows { Private }
 import server/saved_state
 import server/store
+import ./amendment { Filing }
 import ./amendment_rules
 import ./calendar
 import ./entry_rules
@@ -66,12 +67,14 @@ pub type VersionKey = (Date, Text, Int)
 pub data AmendmentIndexes {
   open: store.Index<Text>,     // the engineer, if it isn't closed
   waiting: store.Index<Text>,  // each project whose slice waits for its lead
+  filed: store.Index<Date>,    // the week during which it was closed
 }
 
 pub AmendmentIndexes is store.Indexes<VersionKey, Private<Sheet>> {
   fn add_keys(edit self, key: VersionKey, stored: Private<Sheet>) {
     saved = stored.read_for_index(@open)
     if not saved.is_closed { @open.add(key.1) }
+    if saved.amendment?.filing is some(filing) { @filed.add(filing.week) }
     for project_id in saved.project_ids() {
       if saved.review(project_id).waits_for_lead() { @waiting.add(project_id) }
     }
@@ -283,6 +286,21 @@ pub State is saved_state.Stored {
     kept_returns =
       tx.keeps_rule("a slice that an amendment leaves alone isn't returned", returned_with_cause)
     proved require kept_returns
+
+    filed_when_closed = amendments.all_changes(before.amendments, (_, old_row, new_row) => {
+      (was, now) = (opened(old_row), opened(new_row))
+      if not now.is_closed {
+        return new_row is none or now.amendment?.filing == was.amendment?.filing
+      }
+
+      week = firm.today(before, tx.now).monday()
+      now.amendment?.filing
+        == Filing { week, position: before.amendments.count_by(it => it.filed, week) }
+    })
+
+    kept_filed =
+      tx.keeps_rule("an amendment is paid in the week that it's closed", filed_when_closed)
+    proved require kept_filed
 
     stamp = Stamp { user_id: tx.user_id, at: tx.now }
     history_stays = all_edits(before, after, (_, was, now) => {

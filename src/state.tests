@@ -389,7 +389,9 @@ fn submitted_amendment() -> Sheet {
 }
 
 fn closed_by(user_id: Str, amended: Sheet) -> Sheet {
-  recorded(Sheet { ..amended, is_closed: true }, user_id, :closed)
+  filing = Filing { week: on_date("2027-03-01"), position: 0 }
+  amendment = amended.amendment.map(it => Amendment { ..it, filing })
+  recorded(Sheet { ..amended, is_closed: true, amendment }, user_id, :closed)
 }
 
 test "only its engineer starts or discards an amendment" {
@@ -494,6 +496,22 @@ test "a slice that an amendment leaves alone isn't returned" {
     returned = recorded(with_bridge(sent, :returned("No.")), "lena", :returned("No."))
     expect rule_against_amending("lena", sent, returned) == refusal
   }
+}
+
+test "an amendment is paid in the week that it's closed" {
+  rule = "an amendment is paid in the week that it's closed"
+  var ready = submitted_amendment()
+  for id in ["bridge", "tunnel"] { ready.decide(id, :approve, stamp) }
+  closed = closed_by("pat", ready)
+  filing: Filing? = each(
+    none,
+    some(Filing { week: on_date("2027-02-22"), position: 0 }),
+    some(Filing { week: on_date("2027-03-01"), position: 1 }),
+  )
+
+  misfiled = Sheet { ..closed, amendment: closed.amendment.map(it => Amendment { ..it, filing }) }
+  expect rule_against_amending("pat", ready, misfiled) == rule
+  expect rule_against_amending("pat", ready, Sheet { ..ready, amendment: closed.amendment }) == rule
 }
 
 test "an amendment follows its engineer's closed week or amendment" {

@@ -1,0 +1,231 @@
+// What's paid for amendments, from the engineer's correction to the rows of the export.
+import calls { Edit }
+import tasks
+import time { Date }
+import server/scenarios { TestClient, anonymous, day, kill, move_clock, start }
+import ./account { signed_in }
+import ./firm_settings
+import ./main { play }
+import ./my_week
+import ./office {
+  Office, approve_all, closing, closing_amendment, discarding, last_week, start_amendment,
+  submit_week, waiting_for, week_of,
+}
+import ./people { invited }
+import ./projects
+import ./shift { on_date, shift_on }
+import ./payroll
+import ./timesheet { Timesheet }
+
+with scenarios
+
+const this_week = on_date("2027-03-01")
+
+fn lines(officer: TestClient, week: Date) -> List<Text> {
+  body = officer.get("/exports/{week}/adjustments").body
+  body.replace("\"", "").replace("\u{feff}", "").lines().map(line => Text(line))
+}
+
+// Each row's project, amendment, regular minutes and overtime minutes.
+fn rows(officer: TestClient, week: Date = this_week) -> List<Text> {
+  lines(officer, week)[1..].map(line => line.split(',').list()[4..].join(" "))
+}
+
+// Plays a scene from Ann's closed week, whose own export has to be the same afterwards.
+fn amend(scene: fn(edit Office)) {
+  play(() => {
+    var office = Office.with_week_closed()
+    exported = office.pat.get("/exports/{last_week}").body
+    expect exported.replace("\"", "")
+      .ends_with("Bridge,2400,0\r\n2027-02-22,Ann,Ann@example.com,TU-1,Tunnel,0,480\r\n")
+    scene(edit office)
+    expect office.pat.get("/exports/{last_week}").body == exported
+  })
+}
+
+test "a forgotten call-out is paid once it's closed, and only payroll gets the file" {
+  amend(office => {
+    Office { ann, lena, pat, .. } = office
+    header = "Week,Engineer,Email,Code,Project,Amendment,Regular minutes,Overtime minutes"
+    start_amendment(ann)
+    office.add_call_out()
+    submit_week(ann)
+    approve_all(lena)
+    expect lines(pat, this_week) == [header]
+    pat.send(closing_amendment(pat))
+    expect lines(pat, on_date("2027-03-07"))
+      == [header, "2027-02-22,Ann,Ann@example.com,BR-1,Bridge,1,0,120"]
+    expect lines(pat, last_week) == [header]
+    address = "/exports/{this_week}/adjustments"
+    expect [ann, lena, anonymous()].map(other => other.get(address).status()) == [403, 403, 401]
+    expect pat.get("/exports/9999-12-31/adjustments").status() == 404
+  })
+}
+
+test "a fall is a plain number, and a later amendment is paid in its own week" {
+  amend(office => {
+    start_amendment(office.ann)
+    office.correct_monday("08:00-15:00")
+    submit_week(office.ann)
+    expect waiting_for(office.theo).is_empty()
+    approve_all(office.lena)
+    office.pat.send(closing_amendment(office.pat))
+    expect rows(office.pat) == ["Bridge 1 -180 0", "Tunnel 1 180 -180"]
+    first_file = lines(office.pat, this_week)
+
+    move_clock(day * 7)
+    (ann, lena, theo, pat) =
+      (signed_in("Ann"), signed_in("Lena"), signed_in("Theo"), signed_in("Pat"))
+    office.pat = pat
+    start_amendment(ann)
+    expect week_of(ann).entries[0].to == 15 * 60
+    ann.send(Server.my_week.add(shift_on("2027-02-23", "18:00-20:00", office.bridge)))
+    submit_week(ann)
+    approve_all(lena)
+    expect pat.send(closing_amendment(pat)) fails e and e.message.ends_with("are approved.")
+    expect waiting_for(theo).map(it => (it.last_closed?.charge, it.charge)) == [(some(300), 420)]
+    approve_all(theo)
+    pat.send(closing_amendment(pat))
+    expect rows(pat, on_date("2027-03-08")) == ["Bridge 2 120 0", "Tunnel 2 -120 120"]
+    expect lines(pat, this_week) == first_file
+    expect week_of(ann).slices.map(it => (it.regular, it.charge)) == [(2340, 0), (60, 420)]
+  })
+}
+
+test "an amendment is paid at the threshold that its week closed with" {
+  amend(office => {
+    Office { ann, pat, tunnel, .. } = office
+    pat.send(Server.firm_settings.set_threshold(last_week, 60, 0))
+    start_amendment(ann)
+    pat.send(Server.firm_settings.set_threshold(last_week, 50, 0))
+    ann.send(Server.my_week.add(shift_on("2027-02-27", "09:00-12:00", tunnel)))
+    office.see_amendment_through()
+    expect rows(pat) == ["Tunnel 1 0 180"]
+  })
+}
+
+test "hours that are moved, and then all deleted, are taken back" {
+  amend(office => {
+    Office { ann, lena, theo, pat, bridge, .. } = office
+    start_amendment(ann)
+    office.move_tunnel_to(bridge)
+    office.see_amendment_through()
+    expect rows(pat) == ["Bridge 1 0 480", "Tunnel 1 0 -480"]
+
+    start_amendment(ann)
+    office.delete_all_on(bridge)
+    expect pat.send(closing_amendment(pat)) fails e and e.message.contains("until it's submitted")
+    submit_week(ann)
+    expect waiting_for(lena).is_empty() and waiting_for(theo).is_empty()
+    pat.send(closing_amendment(pat))
+    expect rows(pat)[2..] == ["Bridge 2 -2400 -480"]
+
+    // A week with no hours left can be amended again.
+    start_amendment(ann)
+    office.add_call_out()
+    office.see_amendment_through()
+    expect rows(pat)[3..] == ["Bridge 3 120 0"]
+  })
+}
+
+test "a discarded amendment pays nothing, and takes no number" {
+  amend(office => {
+    Office { ann, theo, pat, tunnel, .. } = office
+    start_amendment(ann)
+    ann.send(Server.my_week.add(shift_on("2027-02-28", "22:00-02:00", tunnel)))
+    submit_week(ann)
+    ann.send(discarding(ann))
+    expect waiting_for(theo).is_empty() and pat.send(Server.payroll.open_amendments()).is_empty()
+    expect rows(pat).is_empty()
+    start_amendment(ann)
+    office.add_call_out()
+    office.see_amendment_through()
+    expect rows(pat) == ["Bridge 1 0 120"]
+  })
+}
+
+test "rows are in the order of closing and then of codes, even if the clock goes back" {
+  amend(office => {
+    Office { ann, lena, pat, lena_id, bridge, .. } = office
+    (earlier, dam) = (on_date("2027-02-15"), pat.send(Server.projects.add("aa-1", "Dam", lena_id)))
+    start_amendment(ann)
+    office.move_tunnel_to(dam)
+    office.see_amendment_through()
+
+    ann.send(Server.my_week.add(shift_on("2027-02-15", "09:00-10:00", bridge)))
+    submit_week(ann, earlier)
+    approve_all(lena)
+    pat.send(closing(pat, earlier))
+    start_amendment(ann, earlier)
+    for (times, project) in [("10:00-11:00", bridge), ("11:00-13:00", dam)] {
+      ann.send(Server.my_week.add(shift_on("2027-02-15", times, project)))
+    }
+
+    submit_week(ann, earlier)
+    approve_all(lena)
+    move_clock(-10m)
+    pat.send(closing_amendment(pat))
+    expect rows(pat) == ["Dam 1 0 480", "Tunnel 1 0 -480", "Dam 1 120 0", "Bridge 1 60 0"]
+  })
+}
+
+test "an amendment is filed by the firm's zone as it closes, and a new zone doesn't move it" {
+  amend(office => {
+    // It's still Sunday evening in Honolulu.
+    _ = office.pat.send(
+      Server.firm_settings.set_time_zone(Edit<Text?>.of("UTC", "Pacific/Honolulu"))
+    )
+    start_amendment(office.ann)
+    office.add_call_out()
+    office.see_amendment_through()
+    _ = office.pat.send(
+      Server.firm_settings.set_time_zone(Edit<Text?>.of("Pacific/Honolulu", "UTC"))
+    )
+    expect rows(office.pat, last_week) == ["Bridge 1 0 120"] and rows(office.pat).is_empty()
+  })
+}
+
+fn restart() {
+  kill()
+  start([])
+}
+
+test "across restarts, two officers who close an amendment at once pay it once" {
+  amend(office => {
+    Office { ann, lena, pat, .. } = office
+    (closed, (quinn, _)) = (week_of(ann), invited("Quinn", :payroll))
+    start_amendment(ann)
+    restart()
+    office.add_call_out()
+    restart()
+    submit_week(ann)
+    restart()
+    approve_all(lena)
+    restart()
+    simulate(only: [], () => {
+      call = closing_amendment(pat)
+      replies = tasks.map([pat, quinn], officer => officer.post_call(call))
+      expect replies.map(reply => reply.status()).sorted() == [200, 400]
+    })
+
+    restart()
+    expect rows(pat) == ["Bridge 1 0 120"]
+    first = ann.send(Server.my_week.show(last_week, 0))
+    expect first == Timesheet { ..closed, closed_amendments: 1 }
+  })
+}
+
+test "an amendment is paid once, even if the server crashes or its disk fails" {
+  set_time_limit(2m)
+  amend(office => {
+    Office { ann, lena, pat, .. } = office
+    start_amendment(ann)
+    office.add_call_out()
+    submit_week(ann)
+    approve_all(lena)
+    (same_call, call) = (pat.with_header("idempotency-key", "k1"), closing_amendment(pat))
+    _ = simulate(() => same_call.post_call(call))
+    same_call.send(call)
+    expect rows(pat) == ["Bridge 1 0 120"]
+  })
+}
