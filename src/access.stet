@@ -124,9 +124,10 @@ pub fn slices_between(
   last: Date,
 ) -> List<SliceId> {
   check_oversees(db, user, project_id)
-  keys = db.sheets.all_with_key(it => it.project, project_id).keys()
-  keys
-    .filter(key => first <= key.0 <= last)
+  weeks = db.sheets.all_with_key(it => it.project, project_id).keys()
+  amended = db.amendments.all_with_key(it => it.project, project_id).keys()
+  Set.of((weeks + amended.map(key => (key.0, key.1))).filter(key => first <= key.0 <= last))
+    .keys()
     .map(((week, engineer_id)) => SliceId { week, engineer_id, project_id })
 }
 

@@ -8,6 +8,7 @@ import ./calendar
 import ./firm
 import ./projects { ProjectLabel }
 import ./review { Review }
+import ./sheet { Slice }
 import ./state { State }
 
 const weeks_shown = 12
@@ -19,9 +20,13 @@ pub data SliceRow {
   charge: Int,
   review: Review,
   is_closed: Bool,
+  is_amended: Bool,
 }
 
 pub SliceRow is fields.Fields
+
+// A slice that an open amendment touches. That doesn't count until it's closed.
+pub data BeingAmended { id: SliceId, engineer: Text }
 
 // `weeks` has the oldest first, and `rows` the newest.
 pub data Report {
@@ -30,6 +35,7 @@ pub data Report {
   weeks: List<Date>,
   is_latest: Bool,
   rows: List<SliceRow>,
+  being_amended: List<BeingAmended>,
 }
 
 // The last week is that of `until`, or else this one.
@@ -37,26 +43,36 @@ export query report(user: User, db: State, now: Now, project_id: Text, until: Da
   today = firm.today(db, now)
   last = calendar.week_of(until else today)
   weeks = List.filled_by(weeks_shown, i => calendar.days_after(last, (i + 1 - weeks_shown) * 7))
-  ids = access.slices_between(db, user, project_id, weeks[0], last)
+  var rows = List<SliceRow>(), being_amended = List<BeingAmended>()
+  for id in access.slices_between(db, user, project_id, weeks[0], last) {
+    (engineer, versions) = (account.name_of(db, id.engineer_id), access.slices(db, user, id))
+    counted = versions.filter(it => it.last_closed is none or it.is_closed)
+    if not counted.is_empty() { rows.push(row_for(id, engineer, counted)) }
+    if counted.size < versions.size { being_amended.push(BeingAmended { id, engineer }) }
+  }
+
   Report {
     project: projects.label_of(db, project_id),
     lead: account.name_of(db, access.project(db, project_id).lead_id),
     weeks,
     is_latest: not calendar.is_over(last, today),
-    rows: ids
-      .map(id => row_for(db, user, id))
-      .sorted_by(row => (-row.id.week.day_number(), row.engineer[..])),
+    rows: rows.sorted_by(row => (-row.id.week.day_number(), row.engineer[..])),
+    being_amended: being_amended.sorted_by(it => (-it.id.week.day_number(), it.engineer[..])),
   }
 }
 
-fn row_for(db: State, user: User, id: SliceId) -> SliceRow {
-  slice = access.slice(db, user, id)
+// It's amended if its latest figures aren't those that its week first closed with, or if it wasn't
+// in that week at all.
+fn row_for(id: SliceId, engineer: Str, versions: [Slice]) -> SliceRow {
+  (first, latest) = (versions[0], versions[versions.size - 1])
   SliceRow {
     id,
-    engineer: account.name_of(db, id.engineer_id),
-    regular: slice.regular(),
-    charge: slice.charge(),
-    review: slice.review,
-    is_closed: slice.is_closed,
+    engineer,
+    regular: latest.regular(),
+    charge: latest.charge(),
+    review: latest.review,
+    is_closed: latest.is_closed,
+    is_amended: first.last_closed is not none
+      or (latest.regular(), latest.charge()) != (first.regular(), first.charge()),
   }
 }

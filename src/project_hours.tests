@@ -1,8 +1,9 @@
 import test_tabs { css }
-import server/scenarios { wait }
+import server/scenarios { TestClient, wait }
 import ./main { play }
 import ./my_week
-import ./office { Office }
+import ./office { Office, start_amendment }
+import ./projects
 import ./shift { shift_on }
 import ./week_screen { style_of }
 
@@ -45,5 +46,55 @@ test "the keyboard reaches each week's overtime in the chart" with scenarios, te
     for _ in 0..10 { tab.press("tab") }
     wait(1s)
     expect tab.is_visible("18h regular, 1h 30m overtime")
+  })
+}
+
+// Each row's regular minutes, its charge, and whether it's marked as amended.
+fn figures(lead: TestClient, project_id: Str) -> List<(Int, Int, Bool)> {
+  report = lead.send(Server.project_hours.report(project_id, none))
+  report.rows.map(row => (row.regular, row.charge, row.is_amended))
+}
+
+test "a report has the latest closed figures, and marks them while they differ" with scenarios {
+  play(() => {
+    office = Office.with_amendment_started()
+    Office { ann, theo, tunnel, .. } = office
+    office.correct_monday("08:00-15:00")
+    expect figures(theo, tunnel) == [(0, 480, false)]
+    office.see_amendment_through()
+    expect figures(theo, tunnel) == [(180, 300, true)]
+
+    start_amendment(ann)
+    office.correct_monday("08:00-18:00")
+    expect figures(theo, tunnel) == [(180, 300, true)]
+    office.see_amendment_through()
+    expect figures(theo, tunnel) == [(0, 480, false)]
+  })
+}
+
+test "a report keeps a week that's amended to nothing" with scenarios {
+  play(() => {
+    office = Office.with_amendment_started()
+    Office { ann, lena, theo, bridge, tunnel, .. } = office
+    office.move_tunnel_to(bridge)
+    office.see_amendment_through()
+    start_amendment(ann)
+    office.delete_all_on(bridge)
+    office.see_amendment_through()
+    expect figures(lena, bridge) == [(0, 0, true)] and figures(theo, tunnel) == [(0, 0, true)]
+  })
+}
+
+test "a project that only an amendment has is counted once that's closed" with scenarios {
+  play(() => {
+    office = Office.with_amendment_started()
+    Office { theo, pat, theo_id, .. } = office
+    dam = pat.send(Server.projects.add("DA-1", "Dam", theo_id))
+    office.move_tunnel_to(dam)
+    report = Server.project_hours.report(dam, none)
+    expect figures(theo, dam).is_empty()
+    expect theo.send(report).being_amended.map(it => it.id) == [office.slice_on(dam)]
+    office.see_amendment_through()
+    expect figures(theo, dam) == [(0, 480, true)] and theo.send(report).being_amended.is_empty()
   })
 }

@@ -66,6 +66,7 @@ pub type VersionKey = (Date, Text, Int)
 
 pub data AmendmentIndexes {
   open: store.Index<Text>,     // the engineer, if it isn't closed
+  project: store.Index<Text>,  // each project that was worked on
   waiting: store.Index<Text>,  // each project whose slice waits for its lead
   filed: store.Index<Date>,    // the week during which it was closed
 }
@@ -76,6 +77,7 @@ pub AmendmentIndexes is store.Indexes<VersionKey, Private<Sheet>> {
     if not saved.is_closed { @open.add(key.1) }
     if saved.amendment?.filing is some(filing) { @filed.add(filing.week) }
     for project_id in saved.project_ids() {
+      @project.add(project_id)
       if saved.review(project_id).waits_for_lead() { @waiting.add(project_id) }
     }
   }
