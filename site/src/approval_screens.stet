@@ -46,5 +46,5 @@ view SliceScreen(
     <a class="button" href="/projects/{project_id}">"All of its hours"</a>
   </header>
   <SliceCard slice={@slice}/>
-  <History events={@slice.events}/>
+  <History events={@slice.events} is_amendment={@slice.submission.last_closed is not none}/>
 }

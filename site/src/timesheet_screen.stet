@@ -31,7 +31,7 @@ view TimesheetScreen(week: Date, engineer_id: Text) at "/payroll/{week}/{enginee
           <CloseButton rows={[@found.row]} class="primary">"Close this week"</CloseButton>
         }
       </div>
-      <History events={@sheet.events}/>
+      <History events={@sheet.events} is_amendment={@sheet.amendment is not none}/>
     </aside>
   </div>
 }

@@ -23,7 +23,7 @@ pub view WeekTotals(sheet: Timesheet) {
 }
 
 pub view SliceList(slices: List<SliceTotal>, emptied: List<ProjectLabel>) {
-  if slices.is_empty() {
+  if slices.is_empty() and emptied.is_empty() {
     <p class="muted">"Each project's hours will be listed here, for its lead to approve."</p>
   }
   for slice in slices key slice.project.id {
@@ -51,19 +51,19 @@ pub view SliceList(slices: List<SliceTotal>, emptied: List<ProjectLabel>) {
 }
 
 // The newest step comes first.
-pub view History(events: List<ShownEvent>) {
+pub view History(events: List<ShownEvent>, is_amendment: Bool) {
   if not events.is_empty() { <h2 class="history-title">"History"</h2> }
   <ol class="history">
     for i, event in events.reversed() key i {
       <li>
-        <p>{describe(event)}</p>
+        <p>{describe(event, is_amendment)}</p>
         <small class="muted">{locale.date_time(event.at)}</small>
       </li>
     }
   </ol>
 }
 
-fn describe(event: ShownEvent) -> Text {
+fn describe(event: ShownEvent, is_amendment: Bool) -> Text {
   (person, project) = (event.person, event.project else "the week")
   match event.step {
     :submitted => "{person} submitted {project}."
@@ -73,6 +73,7 @@ fn describe(event: ShownEvent) -> Text {
     :returned(reason) => "{person} returned {project}: “{reason}”"
     :withdrawn => "{person} withdrew {project}."
     :threshold_changed(recount) => "{person} changed the threshold {describe_recount(recount)}."
+    :closed if is_amendment => "{person} closed the amendment."
     :closed => "{person} closed the week."
   }
 }

@@ -8,6 +8,8 @@ import widgets/toasts
 import ../../src/my_week
 import ../../src/projects { ListedProject }
 import ../../src/timesheet { ShownEntry, Timesheet }
+import ./amendment_forms { DiscardButton, StartButton }
+import ./amendment_parts { Versions, newest_version }
 import ./days { Days }
 import ./entry_forms { EntryEditor, NewEntryDialog }
 import ./labels { WeekStatus }
@@ -15,10 +17,20 @@ import ./layout { IconButton, Shell }
 import ./week_parts { History, SliceList, WeekPicker, WeekTotals }
 import ./wording { times, week_name, weekday }
 
-view WeekScreen(week: Date? = none) at "/" in Shell {
-  live sheet = await Server.my_week.show(week)
+view WeekScreen(week: Date? = none, version: Int? = none) at "/" in Shell {
+  live sheet = await Server.my_week.show(week, version)
   live unsent_weeks = await Server.my_week.unsent()
+  live unsent_amendments = await Server.my_week.unsent_amendments()
   live listed = await Server.projects.list()
+
+  // The newest version's address has no number, so it still works if that's discarded.
+  fn go_to(number: Int) {
+    if number == newest_version(@sheet) {
+      router.replace("/?week={@sheet.week}")
+    } else {
+      router.replace("/?week={@sheet.week}&version={number}")
+    }
+  }
 
   <title>"My week"</title>
   <header>
@@ -36,37 +48,60 @@ view WeekScreen(week: Date? = none) at "/" in Shell {
       </span>
     </p>
   }
-  for slice in @sheet.slices key slice.project.id {
+  for other in @unsent_amendments key other.day_number() {
+    if other != @sheet.week or @sheet.status is :closed {
+      <p class="alert warning">
+        <span>
+          "Your amendment to " <a href="/?week={other}">{week_name(other)}</a> " is waiting for you to submit it."
+        </span>
+      </p>
+    }
+  }
+  <Versions sheet={@sheet} on.pick={go_to(value)}><OwnSheet sheet={@sheet} listed={@listed}/></Versions>
+}
+
+view OwnSheet(sheet: Timesheet, listed: List<ListedProject>) {
+  for slice in sheet.slices key slice.project.id {
     if slice.review is :returned(reason) {
       <p class="alert danger">"{slice.project.name} was returned: “{reason}”"</p>
     }
   }
-  for project in @sheet.emptied key project.id {
+  for project in sheet.emptied key project.id {
     <p class="alert warning">
-      "{project.name} had hours when you last submitted this week, and now has none. Enter its hours, or submit without them."
+      if sheet.amendment is none {
+        "{project.name} had hours when you last submitted this week, and now has none. "
+      } else {
+        "{project.name} had hours, and now has none in this amendment. "
+      }
+      "Enter its hours, or submit without them."
     </p>
   }
-  if @listed.is_empty() {
+  if listed.is_empty() {
     <p class="alert">
       <span>
         "You can enter time once payroll has set up a " <a href="/projects">"project"</a> "."
       </span>
     </p>
   }
-  <WeekTotals sheet={@sheet}/>
-  <div class="with-aside" key={"{@sheet.week}"}>
-    if @sheet.status is :closed or @listed.is_empty() {
-      <Days sheet={@sheet}/>
+  <WeekTotals sheet={sheet}/>
+  <div class="with-aside" key={"{sheet.week} {sheet.version}"}>
+    if sheet.status is :closed or listed.is_empty() {
+      <Days sheet={sheet}/>
     } else {
-      <OpenDays sheet={@sheet} listed={@listed}/>
+      <OpenDays sheet={sheet} listed={listed}/>
     }
     <aside class="stack">
       <div class="card stack">
         <h2>"Approvals"</h2>
-        <SliceList slices={@sheet.slices} emptied={@sheet.emptied}/>
-        if @sheet.status is :draft | :returned { <SubmitButton sheet={@sheet}/> }
+        <SliceList slices={sheet.slices} emptied={sheet.emptied}/>
+        if sheet.status is :draft | :returned { <SubmitButton sheet={sheet}/> }
+        if sheet.status is :closed {
+          if sheet.version == newest_version(sheet) { <StartButton week={sheet.week}/> }
+        } else if sheet.amendment is some(amendment) {
+          <DiscardButton sheet={sheet} reason={amendment.reason}/>
+        }
       </div>
-      <History events={@sheet.events}/>
+      <History events={sheet.events} is_amendment={sheet.amendment is not none}/>
     </aside>
   </div>
 }

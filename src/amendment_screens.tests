@@ -1,0 +1,84 @@
+import test_tabs { css }
+import server/scenarios { wait }
+import ./main { play }
+import ./office { Office, start_amendment, waiting_for }
+
+with scenarios, test_tabs
+
+const own_week = "/?week=2027-02-22"
+const versions = "[role=tab]"
+
+test "an engineer starts an amendment, corrects it and submits it" {
+  play(() => {
+    Office { ann, lena, .. } = Office.with_week_closed()
+    tab = ann.open_tab(own_week)
+    expect tab.count(css(versions)) == 0
+    tab.click("Amend this week")
+    tab.type("Reason", "  ")
+    tab.click("Start the amendment")
+    expect tab.is_visible("Say what's wrong, in up to 500 characters.")
+    tab.type("Reason", "Forgot Monday's call-out")
+    tab.set_network(each(:ok, :lost_reply(1)))
+    tab.click("Start the amendment")
+    wait(45s)
+    expect tab.texts(css(versions)) == ["As first closed (latest)", "Open amendment"]
+    expect tab.texts(css(".amendment p")) == [
+      "Reason: “Forgot Monday's call-out”",
+      "Its entries are as they were last closed, so there's nothing to submit.",
+    ]
+
+    tab.click("Add time on Monday")
+    tab.type("Stop", "20:00")
+    tab.click("Add")
+    expect tab.texts(css(".stats dd")) == ["50h", "40h", "10h"]
+    expect tab.texts(css(".amendment p"))[1..] == ["Bridge: 0h regular, +2h overtime"]
+    tab.click("Submit for approval")
+    expect tab.texts(css(".slice > .badge")) == ["Waiting", "Approved"]
+    expect tab.texts(css(".slice small")) == ["Approver: Lena", "Approver: Theo"]
+    expect tab.texts(css(".history p"))
+      == ["Ann submitted Bridge.", "Ann changed the entries on Bridge."]
+    expect waiting_for(lena).size == 1
+  })
+}
+
+test "an engineer follows a reminder to an amendment, and discards it" {
+  play(() => {
+    office = Office.with_amendment_started()
+    office.delete_all_on(office.tunnel)
+    tab = office.ann.open_tab("/")
+    expect tab.texts(css(".alert"))
+      == ["Your amendment to Feb 22 – Feb 28, 2027 is waiting for you to submit it."]
+    tab.click("Feb 22 – Feb 28, 2027")
+    expect tab.texts(css(".alert")) == [
+      "Tunnel had hours, and now has none in this amendment. Enter its hours, or submit without them.",
+    ]
+    tab.click("Discard this amendment")
+    tab.click("Discard")
+    expect tab.count(css(versions)) == 0 and tab.count(css(".alert")) == 0
+    expect tab.texts(css(".stats dd")) == ["48h", "40h", "8h"] and tab.is_visible("Amend this week")
+  })
+}
+
+test "an engineer reads each version of a week, and can tell which is the latest" {
+  play(() => {
+    office = Office.with_amendment_started()
+    office.correct_monday("08:00-15:00")
+    office.see_amendment_through()
+    start_amendment(office.ann)
+    office.correct_monday("08:00-16:30")
+    office.see_amendment_through()
+
+    tab = office.ann.open_tab(own_week)
+    expect tab.texts(css(versions)) == ["As first closed", "Amendment 1", "Amendment 2 (latest)"]
+    expect tab.texts(css(".stats dd")) == ["46h 30m", "40h", "6h 30m"]
+    expect tab.is_visible("Pat closed the amendment.") and tab.is_visible("Amend this week")
+    tab.click("Amendment 1")
+    expect tab.texts(css(".amendment p"))[1..]
+      == ["Bridge: -3h regular, 0h overtime", "Tunnel: +3h regular, -3h overtime"]
+    tab.click("As first closed")
+    expect tab.texts(css(".stats dd")) == ["48h", "40h", "8h"]
+    expect tab.texts(css(".alert"))
+      == ["These aren't the latest figures. Those are in amendment 2."]
+    expect tab.is_visible("Pat closed the week.") and tab.count(css(".with-aside button")) == 0
+  })
+}
