@@ -1,7 +1,9 @@
 import test_tabs { css }
 import server/scenarios { wait }
 import ./main { play }
-import ./office { Office, start_amendment, waiting_for }
+import ./office {
+  Office, approve_all, closing_amendment, start_amendment, submit_week, waiting_for,
+}
 
 with scenarios, test_tabs
 
@@ -80,5 +82,85 @@ test "an engineer reads each version of a week, and can tell which is the latest
     expect tab.texts(css(".alert"))
       == ["These aren't the latest figures. Those are in amendment 2."]
     expect tab.is_visible("Pat closed the week.") and tab.count(css(".with-aside button")) == 0
+  })
+}
+
+test "a lead's card has what was last closed beside the amendment, and not its reason" {
+  play(() => {
+    office = Office.with_amendment_started()
+    office.add_call_out()
+    submit_week(office.ann)
+    tab = office.lena.open_tab("/approvals")
+    expect tab.texts(css("nav .badge")) == ["1"]
+    expect tab.texts(css(".slice-card > .row .badge")) == ["Amendment", "Waiting"]
+    expect tab.texts(css(".last-closed .length")) == ["10h", "10h", "10h", "10h"]
+    expect tab.texts(css(".last-closed dd")) == ["40h", "40h", "0h"]
+    expect tab.texts(css(".amended .length")) == ["10h", "2h", "10h", "10h", "10h"]
+    expect tab.texts(css(".amended dd")) == ["42h", "40h", "2h"]
+    expect tab.texts(css(".slice-card li .badge")) == ["New", "2h overtime"]
+    expect not tab.received_text().contains("call-out")
+    tab.click("Approve Ann's hours on Bridge")
+    expect tab.is_visible("Nothing is waiting for you.")
+  })
+}
+
+test "a lead whose charge fell finds the amendment from their report, which counts it once closed" {
+  play(() => {
+    office = Office.with_amendment_started()
+    office.correct_monday("08:00-15:00")
+    tab = office.theo.open_tab("/projects/{office.tunnel}")
+    expect tab.texts(css("tbody td"))[2..] == ["Closed", "0h", "8h"]
+    tab.click("Ann, Feb 22 – Feb 28, 2027")
+    expect tab.texts(css(".amended dd")) == ["8h", "3h", "5h"]
+    expect tab.is_visible("Return Ann's hours on Tunnel")
+
+    office.see_amendment_through()
+    tab.reload()
+    expect tab.texts(css(".history p")) == [
+      "Pat closed the amendment.",
+      "Pat closed the week.",
+      "Theo approved Tunnel, with 8h of overtime.",
+      "Ann submitted Tunnel.",
+    ]
+    tab.click("All of its hours")
+    expect tab.texts(css("tbody td"))[2..] == ["Amended", "3h", "5h"]
+    expect tab.texts(css(".stats dd")) == ["3h", "5h", "0h"] and tab.count(css(".alert")) == 0
+  })
+}
+
+test "a lead sees which hours an amendment took from their project" {
+  play(() => {
+    office = Office.with_amendment_started()
+    office.move_tunnel_to(office.bridge)
+    office.see_amendment_through()
+    tab = office.theo.open_tab("/projects/{office.tunnel}")
+    expect tab.texts(css("tbody td"))[2..] == ["Amended", "0h", "0h"]
+    tab.click("Ann")
+    expect tab.texts(css(".last-closed .badge.primary")) == ["Removed", "Removed"]
+    expect tab.texts(css(".amended p")) == ["No hours on this project."]
+    expect tab.is_visible("Ann withdrew Tunnel.") and not tab.is_visible("Not submitted")
+  })
+}
+
+test "every screen of a lead whose slice is left alone is the same throughout" {
+  play(() => {
+    office = Office.with_week_closed()
+    project = "/projects/{office.tunnel}"
+    tab = office.theo.open_tab(each("/approvals", project, "{project}/2027-02-22/{office.ann_id}"))
+    before = tab.screen()
+    for step in 0..4 {
+      match step {
+        0 => start_amendment(office.ann)
+        1 => office.add_call_out()
+        2 => submit_week(office.ann)
+        else => {
+          approve_all(office.lena)
+          office.pat.send(closing_amendment(office.pat))
+        }
+      }
+
+      tab.reload()
+      expect tab.screen() == before
+    }
   })
 }

@@ -2,7 +2,7 @@
 import icons { Icon }
 import time { Date }
 import ../../src/access { SliceId }
-import ../../src/approvals
+import ../../src/approvals { ShownSlice }
 import ./layout { Shell }
 import ./slice_card { SliceCard }
 import ./week_parts { History }
@@ -39,12 +39,23 @@ view SliceScreen(
   engineer_id: Text,
 ) at "/projects/{project_id}/{week}/{engineer_id}" in Shell {
   live slice = await Server.approvals.one(SliceId { week, engineer_id, project_id })
+  live earlier = await Server.approvals.earlier(SliceId { week, engineer_id, project_id })
 
   <title>"{@slice.engineer} on {@slice.project.name}"</title>
   <header>
     <h1>{@slice.project.name}</h1>
     <a class="button" href="/projects/{project_id}">"All of its hours"</a>
   </header>
-  <SliceCard slice={@slice}/>
-  <History events={@slice.events} is_amendment={@slice.submission.last_closed is not none}/>
+  <SliceWithHistory slice={@slice}/>
+  for i, slice in @earlier key i {
+    <section class="stack">
+      <h2>if slice.submission.last_closed is none { "As first closed" } else { "An earlier amendment" }</h2>
+      <SliceWithHistory slice={slice}/>
+    </section>
+  }
+}
+
+view SliceWithHistory(slice: ShownSlice) {
+  <SliceCard slice={slice}/>
+  <History events={slice.events} is_amendment={slice.submission.last_closed is not none}/>
 }

@@ -26,6 +26,14 @@ view ProjectScreen(id: Text, until: Date? = none) at "/projects/{id}" in Shell {
       <a class="button" href="/projects/{id}?until={days_after(@first, 2 * @days - 1)}">"Later"</a>
     }
   </header>
+  if not @report.being_amended.is_empty() {
+    <p class="alert row">
+      "Open amendments, which don't count here until they're closed:"
+      for it in @report.being_amended key "{it.id.week} {it.id.engineer_id}" {
+        <a href="/projects/{id}/{it.id.week}/{it.id.engineer_id}">"{it.engineer}, {week_name(it.id.week)}"</a>
+      }
+    </p>
+  }
   <dl class="stats">
     <Stat label="Regular" minutes={@report.rows.sum(row => row.regular)}/>
     <Stat label="Overtime charge" minutes={@report.rows.sum(row => row.charge)} is_overtime={true}/>
@@ -83,7 +91,9 @@ view SliceTable(rows: List<SliceRow>) {
           {row.engineer}
         </a>
         "id.week" => "{week_name(row.id.week)}"
-        "review" => if row.is_closed {
+        "review" => if row.is_amended {
+          <span class="badge warning">"Amended"</span>
+        } else if row.is_closed {
           <span class="badge">"Closed"</span>
         } else {
           <ReviewBadge review={row.review}/>

@@ -1,7 +1,9 @@
 .slice-card { container-type: inline-size }
 hgroup { flex: 1; min-width: 10rem; overflow-wrap: anywhere }
 .body { display: grid; grid-template-columns: minmax(0, 1fr); align-items: start; gap: 1rem 2rem }
-.alert, .body { margin: 0 }
+.comparison { display: grid; grid-template-columns: minmax(0, 1fr); gap: 1.5rem 2rem }
+.comparison h3 { font-size: .95rem }
+.alert, .body, .comparison, .comparison h3, .comparison p { margin: 0 }
 .week { white-space: nowrap }
 
 ul { margin: 0; padding: 0; list-style: none }
@@ -21,6 +23,7 @@ dl :global(dd) { margin: 0; font-size: 1.05rem; font-weight: 650 }
 
 @container (width >= 50rem) {
   .body { grid-template-columns: minmax(0, 1fr) 16rem }
-  .note { flex-basis: 0 }
-  .length { order: 3 }
+  .body .note { flex-basis: 0 }
+  .body .length { order: 3 }
+  .comparison { grid-template-columns: repeat(2, minmax(0, 1fr)) }
 }

@@ -24,8 +24,9 @@ pub view SliceCard(slice: ShownSlice) {
           <span class="week">{week_name(@submission.id.week)}</span>
         </p>
       </hgroup>
+      if @submission.last_closed is not none { <span class="badge warning">"Amendment"</span> }
       if slice.is_closed { <span class="badge">"Closed"</span> }
-      <ReviewBadge review={@submission.review}/>
+      if not slice.entries.is_empty() { <ReviewBadge review={@submission.review}/> }
     </div>
     if @submission.review is :raised(approved_charge) {
       <p class="alert warning">
@@ -39,27 +40,63 @@ pub view SliceCard(slice: ShownSlice) {
     } else if @submission.review is :returned(reason) {
       <p class="alert danger">"Returned: “{reason}”"</p>
     }
-    <div class="body">
-      <ul>
-        for entry in slice.entries { <EntryLine entry={entry}/> }
-      </ul>
-      <div class="stack summary">
-        <dl>
-          <Stat label="Worked" minutes={@submission.regular + @submission.charge}/>
-          <Stat label="Regular" minutes={@submission.regular}/>
-          <Stat label="Overtime charge" minutes={@submission.charge} is_overtime={true}/>
-        </dl>
-        <Decision slice={slice}/>
+    if @submission.last_closed is some(last_closed) {
+      <div class="comparison">
+        <div class="stack last-closed">
+          <h3>if slice.is_closed { "Before it" } else { "As last closed" }</h3>
+          <Compared entries={slice.last_closed_entries} others={slice.entries} mark="Removed"/>
+          <div class="summary"><Figures regular={last_closed.regular} charge={last_closed.charge}/></div>
+        </div>
+        <div class="stack amended">
+          <h3>"As amended"</h3>
+          <Compared entries={slice.entries} others={slice.last_closed_entries} mark="New"/>
+          <Summary slice={slice}/>
+        </div>
       </div>
-    </div>
+    } else {
+      <div class="body">
+        <ul>
+          for entry in slice.entries { <EntryLine entry={entry}/> }
+        </ul>
+        <Summary slice={slice}/>
+      </div>
+    }
   </article>
 }
 
-view EntryLine(entry: ShownEntry) {
+view Summary(slice: ShownSlice) {
+  <div class="stack summary">
+    <Figures regular={slice.submission.regular} charge={slice.submission.charge}/>
+    <Decision slice={slice}/>
+  </div>
+}
+
+view Figures(regular: Int, charge: Int) {
+  <dl>
+    <Stat label="Worked" minutes={regular + charge}/>
+    <Stat label="Regular" minutes={regular}/>
+    <Stat label="Overtime charge" minutes={charge} is_overtime={true}/>
+  </dl>
+}
+
+// One side of an amendment. An entry is marked if the other side doesn't have it.
+view Compared(entries: List<ShownEntry>, others: List<ShownEntry>, mark: Str) {
+  if entries.is_empty() { <p class="muted">"No hours on this project."</p> }
+  <ul>
+    for entry in entries {
+      <EntryLine entry={entry}>
+        if not others.any(it => it.shift == entry.shift) { <span class="badge primary">{mark}</span> }
+      </EntryLine>
+    }
+  </ul>
+}
+
+view EntryLine(entry: ShownEntry, children: view()) {
   <li>
     <span class="date">{day_name(entry.shift.date)}</span>
     <span class="times muted">{times(entry.shift)}</span>
     <span class="note">{entry.shift.note}</span>
+    children()
     if entry.overtime > 0 {
       <span class="badge warning">"{hours(entry.overtime)} overtime"</span>
     }
