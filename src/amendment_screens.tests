@@ -2,7 +2,7 @@ import test_tabs { css }
 import server/scenarios { wait }
 import ./main { play }
 import ./office {
-  Office, approve_all, closing_amendment, start_amendment, submit_week, waiting_for,
+  Office, approve_all, closing_amendment, start_amendment, submit_week, waiting_for, week_of,
 }
 
 with scenarios, test_tabs
@@ -162,5 +162,76 @@ test "every screen of a lead whose slice is left alone is the same throughout" {
       tab.reload()
       expect tab.screen() == before
     }
+  })
+}
+
+test "payroll's list shows an amendment's reason, holdup and difference, and closes it" {
+  play(() => {
+    office = Office.with_amendment_started()
+    office.correct_monday("08:00-15:00")
+    submit_week(office.ann)
+    tab = office.pat.open_tab("/payroll")
+    expect tab.texts(css("main header .badge")) == ["1"]
+    tab.click(css("main header a[href='/payroll/amendments']"))
+    expect tab.texts(css("tbody td")).join("|")
+      == "Ann|Feb 22 – Feb 28, 2027|Forgot Monday's call-out|Waiting|Lena|0h|-3h|"
+
+    approve_all(office.lena)
+    tab.reload()
+    tab.click("Close Ann's amendment to Feb 22 – Feb 28, 2027")
+    expect tab.has_text(css("dialog"), "0h of regular time and -3h of overtime")
+    tab.click("Close for good")
+    expect tab.is_visible("No amendments are open.") and week_of(office.ann).closed_amendments == 1
+  })
+}
+
+test "payroll opens an amendment, closes it there, and can still read the week as first closed" {
+  play(() => {
+    office = Office.with_amendment_started()
+    office.add_call_out()
+    submit_week(office.ann)
+    approve_all(office.lena)
+    tab = office.pat.open_tab("/payroll/amendments")
+    tab.click("Ann")
+    expect tab.texts(css(".amendment p"))
+      == ["Reason: “Forgot Monday's call-out”", "Bridge: 0h regular, +2h overtime"]
+    expect tab.texts(css(".with-aside button")) == ["Close this amendment"]
+    tab.click("Close this amendment")
+    tab.click("Close for good")
+    expect tab.texts(css(versions)) == ["As first closed", "Amendment 1 (latest)"]
+    expect tab.texts(css(".stats dd")) == ["50h", "40h", "10h"]
+
+    tab.click("All timesheets")
+    expect tab.texts(css(".stats dd"))[..2] == ["40h", "8h"]
+    tab.click("Ann")
+    expect tab.texts(css(".stats dd")) == ["48h", "40h", "8h"]
+    expect tab.is_visible("These aren't the latest figures. Those are in amendment 1.")
+  })
+}
+
+test "Close is stopped if the figures change while payroll is being asked" {
+  play(() => {
+    office = Office.with_amendment_started()
+    office.add_call_out()
+    submit_week(office.ann)
+    approve_all(office.lena)
+    tab = office.pat.open_tab("/payroll/amendments")
+    tab.click("Close Ann's amendment to Feb 22 – Feb 28, 2027")
+    office.correct_monday("07:00-18:00")
+    submit_week(office.ann)
+    approve_all(office.lena)
+    wait(each(0s, 15s))
+    tab.click("Close for good")
+    expect tab.has_text(css("body"), "has changed since")
+    expect week_of(office.ann).status == :approved
+  })
+}
+
+test "every week has an adjustments export, and the current one warns that it may grow" {
+  play(() => {
+    (week, warnings) = each(("2027-02-22", 0), ("2027-03-01", 1))
+    tab = Office().pat.open_tab("/payroll?week={week}")
+    expect tab.attribute("Export adjustments", "href") == "/exports/{week}/adjustments"
+    expect tab.texts(css(".alert")).count(it => it.contains("more rows may follow")) == warnings
   })
 }

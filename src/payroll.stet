@@ -25,7 +25,7 @@ pub data PayRow { pay: Pay, engineer: Text, status: Status, waiting_on: Text, ma
 pub PayRow is fields.Fields
 
 // `overdue` has the other weeks that are over and still have a timesheet to close.
-pub data PayWeek { week: Date, is_over: Bool, rows: List<PayRow>, overdue: List<Date> }
+pub data PayWeek { week: Date, is_over: Bool, rows: List<PayRow>, overdue: List<Date>, open_amendments: Int }
 
 fn Pay.new(key: SheetKey, saved: Sheet) -> Pay {
   claim result.overtime == overtime.excess(saved.entries, saved.threshold)
@@ -51,6 +51,7 @@ export query overview(staff: Staff, db: State, now: Now, date: Date?) -> PayWeek
     is_over: calendar.is_over(week, today),
     rows: rows.filter(row => row.status != :blank).sorted_by(row => unicode.lower(row.engineer)),
     overdue: open_weeks.keys().filter(it => it != week and calendar.is_over(it, today)).sorted(),
+    open_amendments: db.amendments.all_by(it => it.open).count(),
   }
 }
 

@@ -105,6 +105,7 @@ fn each_screen() -> BrowserTab {
     (pat, "/projects"),
     (pat, "/payroll"),
     (pat, "/payroll/2027-02-22/{ann_id}"),
+    (pat, "/payroll/amendments"),
     (pat, "/payroll/settings"),
     (pat, "/people"),
   )

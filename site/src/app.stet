@@ -4,6 +4,7 @@ import calls { CallError }
 import site
 import ./layout { Layout, Welcome }
 import ./account_screen
+import ./amendments_screen
 import ./approval_screens
 import ./payroll_screen
 import ./people_screen

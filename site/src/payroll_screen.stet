@@ -36,6 +36,10 @@ view PayrollScreen(week: Date? = none) at "/payroll" in Shell {
       </p>
     </hgroup>
     <a class="button" href="/payroll/settings"><Icon name={icons.settings}/>"Settings"</a>
+    <a class="button" href="/payroll/amendments">
+      "Amendments"
+      if @overview.open_amendments > 0 { <span class="badge primary">"{@overview.open_amendments}"</span> }
+    </a>
     <WeekPicker week={@overview.week} on.pick={router.push("/payroll?week={value}")}/>
   </header>
   if not @overview.overdue.is_empty() {
@@ -54,6 +58,11 @@ view PayrollScreen(week: Date? = none) at "/payroll" in Shell {
       <dt>"Closed"</dt><dd>"{@rows.count(row => row.status is :closed)} of {@rows.size}"</dd>
     </div>
   </dl>
+  if not @overview.is_over {
+    <p class="alert warning">
+      "This week isn't over, so more rows may follow in its adjustments, which list the amendments that are closed during it."
+    </p>
+  }
   <PayTable overview={@overview} key={"{@overview.week}"}/>
   if not @missing.is_empty() {
     <p class="muted">
@@ -84,6 +93,9 @@ view PayTable(overview: PayWeek) {
           <Icon name={icons.download}/>"Export closed"
         </a>
       }
+      <a class="button" href="/exports/{overview.week}/adjustments" rel="external" download>
+        <Icon name={icons.download}/>"Export adjustments"
+      </a>
       if not @ready.is_empty() {
         <CloseButton rows={@ready} class="primary">"Close all that are ready"</CloseButton>
       }

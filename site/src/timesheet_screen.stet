@@ -1,6 +1,9 @@
 // One engineer's whole week, as payroll sees it.
+import router
 import time { Date }
 import ../../src/payroll
+import ./amendment_parts { Versions }
+import ./amendments_screen { CloseAmendmentButton }
 import ./days { Days }
 import ./labels { WeekStatus }
 import ./layout { Shell }
@@ -8,8 +11,8 @@ import ./payroll_screen { CloseButton }
 import ./week_parts { History, SliceList, WeekTotals }
 import ./wording { week_name }
 
-view TimesheetScreen(week: Date, engineer_id: Text) at "/payroll/{week}/{engineer_id}" in Shell {
-  live found = await Server.payroll.one(week, engineer_id)
+view TimesheetScreen(week: Date, engineer_id: Text, version: Int = 0) at "/payroll/{week}/{engineer_id}" in Shell {
+  live found = await Server.payroll.one(week, engineer_id, version)
   live sheet = @found.sheet
 
   <title>"{@sheet.engineer}'s week"</title>
@@ -20,18 +23,23 @@ view TimesheetScreen(week: Date, engineer_id: Text) at "/payroll/{week}/{enginee
     </hgroup>
     <a class="button" href="/payroll?week={week}">"All timesheets"</a>
   </header>
-  <WeekTotals sheet={@sheet}/>
-  <div class="with-aside">
-    <Days sheet={@sheet}/>
-    <aside class="stack">
-      <div class="card stack">
-        <h2>"Approvals"</h2>
-        <SliceList slices={@sheet.slices} emptied={@sheet.emptied}/>
-        if @found.row.may_close {
-          <CloseButton rows={[@found.row]} class="primary">"Close this week"</CloseButton>
-        }
-      </div>
-      <History events={@sheet.events} is_amendment={@sheet.amendment is not none}/>
-    </aside>
-  </div>
+  <Versions sheet={@sheet} on.pick={router.replace("/payroll/{week}/{engineer_id}?version={value}")}>
+    <WeekTotals sheet={@sheet}/>
+    <div class="with-aside">
+      <Days sheet={@sheet}/>
+      <aside class="stack">
+        <div class="card stack">
+          <h2>"Approvals"</h2>
+          <SliceList slices={@sheet.slices} emptied={@sheet.emptied}/>
+          if @found.row.may_close {
+            <CloseButton rows={[@found.row]} class="primary">"Close this week"</CloseButton>
+          }
+          if @found.open_amendment is some(row) and row.status is :approved {
+            <CloseAmendmentButton row={row} class="primary">"Close this amendment"</CloseAmendmentButton>
+          }
+        </div>
+        <History events={@sheet.events} is_amendment={@sheet.amendment is not none}/>
+      </aside>
+    </div>
+  </Versions>
 }
