@@ -19,7 +19,8 @@ fieldset[name=code] { display: contents }
 .me a { overflow: hidden; color: inherit; text-decoration: none; text-overflow: ellipsis; white-space: nowrap }
 .with-aside { display: grid; grid-template-columns: minmax(0, 1fr); align-items: start; gap: 2rem }
 @media (width >= 72rem) { .with-aside { grid-template-columns: minmax(0, 1fr) 18.5rem } }
-.with-aside aside button { width: 100%; justify-content: center }
+.with-aside aside .card > button { width: 100%; justify-content: center }
+[role=tablist] { flex-wrap: wrap; row-gap: 0 }
 .alert { max-width: none; overflow-wrap: anywhere }
 .stats { margin-block: 1.25rem }
 @media (width < 40rem) {

@@ -85,6 +85,22 @@ test "an engineer reads each version of a week, and can tell which is the latest
   })
 }
 
+test "on a phone, the tab for the open amendment is in view" {
+  play(() => {
+    office = Office.with_amendment_started()
+    for times in ["08:00-15:00", "08:00-16:00"] {
+      office.correct_monday(times)
+      office.see_amendment_through()
+      start_amendment(office.ann)
+    }
+
+    tab = office.ann.open_tab(own_week)
+    tab.resize(390, 800)
+    box = tab.bounding_box("Open amendment")
+    expect box.x + box.width <= 390.0
+  })
+}
+
 test "a lead's card has what was last closed beside the amendment, and not its reason" {
   play(() => {
     office = Office.with_amendment_started()

@@ -24,9 +24,11 @@ pub view SliceCard(slice: ShownSlice) {
           <span class="week">{week_name(@submission.id.week)}</span>
         </p>
       </hgroup>
-      if @submission.last_closed is not none { <span class="badge warning">"Amendment"</span> }
-      if slice.is_closed { <span class="badge">"Closed"</span> }
-      if not slice.entries.is_empty() { <ReviewBadge review={@submission.review}/> }
+      <div class="row">
+        if @submission.last_closed is not none { <span class="badge warning">"Amendment"</span> }
+        if slice.is_closed { <span class="badge">"Closed"</span> }
+        if not slice.entries.is_empty() { <ReviewBadge review={@submission.review}/> }
+      </div>
     </div>
     if @submission.review is :raised(approved_charge) {
       <p class="alert warning">
