@@ -107,10 +107,9 @@ pub fn slice(db: State, user: User, id: SliceId) -> Slice {
 
   // A lead is never kept from hours that were worked on their project.
   claim if db.projects.row(id.project_id)?.lead_id == user.id {
-    succeeds
-      == any number in 0..=db.newest((id.week, id.engineer_id)).2 {
-        db.version_at((id.week, id.engineer_id, number)).concerns(id.project_id)
-      }
+    succeeds == any number in 0..=db.newest((id.week, id.engineer_id)).2 {
+      db.version_at((id.week, id.engineer_id, number)).concerns(id.project_id)
+    }
   }
 
   slices(db, user, id).last() else panic("there's at least one")

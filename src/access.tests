@@ -8,7 +8,10 @@ import ./approvals
 import ./firm_settings
 import ./main { play }
 import ./my_week
-import ./office { Office, approve_all, closing, last_week, submit_week, waiting_for, week_of }
+import ./office {
+  Office, approve_all, closing, discarding, last_week, start_amendment, submit_week, waiting_for,
+  week_of,
+}
 import ./payroll
 import ./people { invited }
 import ./project_hours
@@ -91,6 +94,51 @@ test "a lead can't tell how the hours that led to their charge were spent" with 
   })
 }
 
+test "a lead can't tell that there's an amendment which leaves their slice alone" with scenarios {
+  set_time_limit(5m)
+  two_worlds.run(play, worlds => {
+    office = Office.with_week_closed()
+    Office { ann, theo, bridge, .. } = office
+    writes = prying_writes(office)
+
+    // One amendment is closed and another left open, and neither moves the tunnel's charge.
+    _ = worlds.secretly(owner: ann, outsiders: [theo, anonymous()], () => {
+      start_amendment(ann)
+      office.add_call_out()
+      office.see_amendment_through()
+      start_amendment(ann)
+      ann.post_call(Server.my_week.add(shift_on("2027-02-27", "09:00-12:00", bridge)))
+    })
+
+    for outsider in [theo, anonymous()] { pry(outsider, office, writes) }
+  })
+}
+
+test "a lead can't tell why an amendment was made, or that others came before it" with scenarios {
+  set_time_limit(5m)
+  two_worlds.run(play, worlds => {
+    office = Office.with_week_closed()
+    Office { ann, lena, tunnel, .. } = office
+    writes = prying_writes(office)
+    _ = worlds.secretly_either(
+      owner: ann,
+      outsiders: [lena],
+      () => ann.post_call(Server.my_week.start_amendment(last_week, "I overslept.")),
+      () => {
+        start_amendment(ann)
+        ann.send(Server.my_week.add(shift_on("2027-02-27", "09:00-12:00", tunnel)))
+        office.see_amendment_through()
+        ann.post_call(Server.my_week.start_amendment(last_week, "I was ill."))
+      },
+    )
+
+    office.correct_monday("09:00-18:00")
+    submit_week(ann)
+    expect waiting_for(lena).size == 1
+    pry(lena, office, writes)
+  })
+}
+
 // The writes whose arguments `two_worlds` can't guess, aimed at Ann's week as it is now. Make these
 // before the secret, so that a refusal that tells a right guess from a wrong one is noticed.
 fn prying_writes(office: Office) -> List<ExportCall<()>> {
@@ -103,6 +151,8 @@ fn prying_writes(office: Office) -> List<ExportCall<()>> {
   entries = week_of(office.ann).entries
   writes + [
     closing(office.pat),
+    discarding(office.ann),
+    Server.my_week.start_amendment(last_week, "Prying."),
     Server.my_week.submit(last_week, Seen.of(entries.map(it => it.shift))),
     Server.my_week.delete(entries[2].id, Seen.of(entries[2].shift)),
     Server.my_week.copy_day(on_date("2027-02-27"), on_date("2027-02-28")),
@@ -123,10 +173,12 @@ fn slice_ids(office: Office) -> List<SliceId> {
 fn pry(outsider: TestClient, office: Office, writes: [ExportCall<()>]) {
   for id in slice_ids(office) {
     _ = outsider.post_call(Server.approvals.one(id))
+    _ = outsider.post_call(Server.approvals.earlier(id))
     _ = outsider.post_call(Server.project_hours.report(id.project_id, none))
   }
 
   _ = outsider.post_call(Server.payroll.one(last_week, office.ann_id))
+  _ = outsider.post_call(Server.payroll.one(last_week, office.ann_id, 1))
   _ = outsider.post_call(Server.firm_settings.set_time_zone(Edit<Text?>.of("UTC", "Asia/Tokyo")))
   tuesday = week_of(office.ann).entries.first_where(it => it.shift.date == on_date("2027-02-23"))
     else panic("she worked that day")
@@ -150,7 +202,9 @@ fn set_up_users(name: Str) -> Customer {
   ((clerk, _), (leaver, leaver_id)) =
     (invited("clerk-{name}", :payroll), invited("left-{name}", :payroll))
   administer(name, admin)
-  work_a_week(name, user, lead, admin.send(Server.projects.add(name, "Project {name}", lead_id)))
+  project_id = admin.send(Server.projects.add(name, "Project {name}", lead_id))
+  work_a_week(name, user, lead, project_id)
+  amend_a_week(name, user, lead, admin, project_id)
   Customer {
     people: [user, lead],
     staff: [copy admin, copy clerk],  // They may see every user's data.
@@ -194,6 +248,39 @@ fn work_a_week(name: Str, engineer: TestClient, lead: TestClient, project_id: St
   approve_all(lead)
   submit_week(engineer, on_date("2027-03-01"))
   engineer.send(Server.my_week.copy_day(last_week, on_date("2027-02-15")))
+}
+
+// This leaves a closed amendment, and an open one that waits for the lead.
+fn amend_a_week(
+  name: Str,
+  engineer: TestClient,
+  lead: TestClient,
+  officer: TestClient,
+  project_id: Str,
+) {
+  week = on_date("2027-02-08")
+  starting = Server.my_week.start_amendment(week, "Mistake of {name}")
+  submit_more(engineer, shift_on("{week}", "09:00-10:00", project_id))
+  lead.send(Server.approvals.approve(Seen.of(waiting_for(lead)[0])))
+  ready = officer.send(Server.payroll.overview(week)).rows.filter(it => it.may_close)
+  officer.send(Server.payroll.close(Seen.of(ready.map(it => it.pay))))
+
+  engineer.send(starting)
+  engineer.send(discarding(engineer, week))
+  engineer.send(starting)
+  submit_more(engineer, shift_on("{week}", "11:00-12:00", project_id))
+  lead.send(Server.approvals.approve(Seen.of(waiting_for(lead)[0])))
+  approved = officer.send(Server.payroll.open_amendments()).filter(it => it.status is :approved)
+  officer.send(Server.payroll.close_amendment(Seen.of(approved[0].difference)))
+
+  engineer.send(starting)
+  submit_more(engineer, shift_on("{week}", "13:00-14:00", project_id))
+  _ = lead.send(Server.approvals.earlier(waiting_for(lead)[0].id))
+}
+
+fn submit_more(engineer: TestClient, shift: Shift) {
+  engineer.send(Server.my_week.add(shift))
+  submit_week(engineer, shift.date)
 }
 
 test "no request breaks a rule or panics" (seed: request_search.Seed) with scenarios {
