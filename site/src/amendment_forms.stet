@@ -49,7 +49,12 @@ pub view DiscardButton(sheet: Timesheet, reason: Str) {
   <button
     on.click={
       detail = "Its corrections and approvals will be lost. The week stays as it was last closed."
-      if await dialog.confirm("Discard this amendment?", detail: detail, accept: "Discard", is_destructive: true) {
+      if await dialog.confirm(
+        "Discard this amendment?",
+        detail: detail,
+        accept: "Discard",
+        is_destructive: true,
+      ) {
         await Server.my_week.discard_amendment(@decision.seen)
         toasts.show("You discarded the amendment.")
       }

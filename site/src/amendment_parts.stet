@@ -11,7 +11,13 @@ pub view Versions(sheet: Timesheet, on.pick: Int, children: view()) {
   if @numbers.size == 1 {
     children()
   } else {
-    <tabs.Tabs id="versions" aria-label="Versions" items={@numbers} selected={sheet.version} on.select={on.pick(value)}>
+    <tabs.Tabs
+      id="versions"
+      aria-label="Versions"
+      items={@numbers}
+      selected={sheet.version}
+      on.select={on.pick(value)}
+    >
       view label(number) { {version_name(sheet, number)} }
     </tabs.Tabs>
     <tabs.Panel id="versions" class="stack">

@@ -21,7 +21,8 @@ view AmendmentsScreen() at "/payroll/amendments" in Shell {
     column("overtime", "Overtime", searchable: false),
     data_table.actions_column("Actions", width: 110),
   ]
-  live table = data_table.table(@rows, row => "{row.difference.week} {row.difference.engineer_id}", @columns)
+  live table =
+    data_table.table(@rows, row => "{row.difference.week} {row.difference.engineer_id}", @columns)
 
   <title>"Amendments"</title>
   <header>
@@ -35,7 +36,10 @@ view AmendmentsScreen() at "/payroll/amendments" in Shell {
     view cell(row, field) {
       (week, engineer_id) = (row.difference.week, row.difference.engineer_id)
       match field {
-        "engineer" => <a class="row-link" href="/payroll/{week}/{engineer_id}?version={row.difference.version}">
+        "engineer" => <a
+          class="row-link"
+          href="/payroll/{week}/{engineer_id}?version={row.difference.version}"
+        >
           {row.engineer}
         </a>
         "difference.week" => "{week_name(week)}"
@@ -43,7 +47,9 @@ view AmendmentsScreen() at "/payroll/amendments" in Shell {
         "regular" => "{difference(row.regular)}"
         "overtime" => "{difference(row.overtime)}"
         "actions" => if row.status is :approved {
-          <CloseAmendmentButton row={row} class="small" aria-label="Close {name_of(row)}">"Close"</CloseAmendmentButton>
+          <CloseAmendmentButton row={row} class="small" aria-label="Close {name_of(row)}">
+            "Close"
+          </CloseAmendmentButton>
         }
         else => "{@table.cell_text(row, field)}"
       }

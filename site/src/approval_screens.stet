@@ -49,7 +49,13 @@ view SliceScreen(
   <SliceWithHistory slice={@slice}/>
   for i, slice in @earlier key i {
     <section class="stack">
-      <h2>if slice.submission.last_closed is none { "As first closed" } else { "An earlier amendment" }</h2>
+      <h2>
+        if slice.submission.last_closed is none {
+          "As first closed"
+        } else {
+          "An earlier amendment"
+        }
+      </h2>
       <SliceWithHistory slice={slice}/>
     </section>
   }

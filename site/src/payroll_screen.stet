@@ -38,7 +38,9 @@ view PayrollScreen(week: Date? = none) at "/payroll" in Shell {
     <a class="button" href="/payroll/settings"><Icon name={icons.settings}/>"Settings"</a>
     <a class="button" href="/payroll/amendments">
       "Amendments"
-      if @overview.open_amendments > 0 { <span class="badge primary">"{@overview.open_amendments}"</span> }
+      if @overview.open_amendments > 0 {
+        <span class="badge primary">"{@overview.open_amendments}"</span>
+      }
     </a>
     <WeekPicker week={@overview.week} on.pick={router.push("/payroll?week={value}")}/>
   </header>

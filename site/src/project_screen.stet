@@ -30,7 +30,9 @@ view ProjectScreen(id: Text, until: Date? = none) at "/projects/{id}" in Shell {
     <p class="alert row">
       "Open amendments, which don't count here until they're closed:"
       for it in @report.being_amended key "{it.id.week} {it.id.engineer_id}" {
-        <a href="/projects/{id}/{it.id.week}/{it.id.engineer_id}">"{it.engineer}, {week_name(it.id.week)}"</a>
+        <a href="/projects/{id}/{it.id.week}/{it.id.engineer_id}">
+          "{it.engineer}, {week_name(it.id.week)}"
+        </a>
       }
     </p>
   }

@@ -45,9 +45,13 @@ pub view SliceCard(slice: ShownSlice) {
     if @submission.last_closed is some(last_closed) {
       <div class="comparison">
         <div class="stack last-closed">
-          <h3>if slice.is_closed { "Before it" } else { "As last closed" }</h3>
+          <h3>
+            if slice.is_closed { "Before it" } else { "As last closed" }
+          </h3>
           <Compared entries={slice.last_closed_entries} others={slice.entries} mark="Removed"/>
-          <div class="summary"><Figures regular={last_closed.regular} charge={last_closed.charge}/></div>
+          <div class="summary">
+            <Figures regular={last_closed.regular} charge={last_closed.charge}/>
+          </div>
         </div>
         <div class="stack amended">
           <h3>"As amended"</h3>
@@ -87,7 +91,9 @@ view Compared(entries: List<ShownEntry>, others: List<ShownEntry>, mark: Str) {
   <ul>
     for entry in entries {
       <EntryLine entry={entry}>
-        if not others.any(it => it.shift == entry.shift) { <span class="badge primary">{mark}</span> }
+        if not others.any(it => it.shift == entry.shift) {
+          <span class="badge primary">{mark}</span>
+        }
       </EntryLine>
     }
   </ul>

@@ -11,7 +11,11 @@ import ./payroll_screen { CloseButton }
 import ./week_parts { History, SliceList, WeekTotals }
 import ./wording { week_name }
 
-view TimesheetScreen(week: Date, engineer_id: Text, version: Int = 0) at "/payroll/{week}/{engineer_id}" in Shell {
+view TimesheetScreen(
+  week: Date,
+  engineer_id: Text,
+  version: Int = 0,
+) at "/payroll/{week}/{engineer_id}" in Shell {
   live found = await Server.payroll.one(week, engineer_id, version)
   live sheet = @found.sheet
 
@@ -23,7 +27,10 @@ view TimesheetScreen(week: Date, engineer_id: Text, version: Int = 0) at "/payro
     </hgroup>
     <a class="button" href="/payroll?week={week}">"All timesheets"</a>
   </header>
-  <Versions sheet={@sheet} on.pick={router.replace("/payroll/{week}/{engineer_id}?version={value}")}>
+  <Versions
+    sheet={@sheet}
+    on.pick={router.replace("/payroll/{week}/{engineer_id}?version={value}")}
+  >
     <WeekTotals sheet={@sheet}/>
     <div class="with-aside">
       <Days sheet={@sheet}/>
@@ -35,7 +42,9 @@ view TimesheetScreen(week: Date, engineer_id: Text, version: Int = 0) at "/payro
             <CloseButton rows={[@found.row]} class="primary">"Close this week"</CloseButton>
           }
           if @found.open_amendment is some(row) and row.status is :approved {
-            <CloseAmendmentButton row={row} class="primary">"Close this amendment"</CloseAmendmentButton>
+            <CloseAmendmentButton row={row} class="primary">
+              "Close this amendment"
+            </CloseAmendmentButton>
           }
         </div>
         <History events={@sheet.events} is_amendment={@sheet.amendment is not none}/>

@@ -52,12 +52,16 @@ view WeekScreen(week: Date? = none, version: Int? = none) at "/" in Shell {
     if other != @sheet.week or @sheet.status is :closed {
       <p class="alert warning">
         <span>
-          "Your amendment to " <a href="/?week={other}">{week_name(other)}</a> " is waiting for you to submit it."
+          "Your amendment to "
+          <a href="/?week={other}">{week_name(other)}</a>
+          " is waiting for you to submit it."
         </span>
       </p>
     }
   }
-  <Versions sheet={@sheet} on.pick={go_to(value)}><OwnSheet sheet={@sheet} listed={@listed}/></Versions>
+  <Versions sheet={@sheet} on.pick={go_to(value)}>
+    <OwnSheet sheet={@sheet} listed={@listed}/>
+  </Versions>
 }
 
 view OwnSheet(sheet: Timesheet, listed: List<ListedProject>) {

@@ -13,7 +13,13 @@ expect [0, 45, 480, 2610].map(it => hours(it)) == ["0h", "45m", "8h", "43h 30m"]
 
 // As in "+7h 30m", "-45m" or "0h".
 pub fn difference(minutes: Int) -> Text {
-  if minutes > 0 { "+{hours(minutes)}" } else if minutes < 0 { "-{hours(-minutes)}" } else { hours(0) }
+  if minutes > 0 {
+    "+{hours(minutes)}"
+  } else if minutes < 0 {
+    "-{hours(-minutes)}"
+  } else {
+    hours(0)
+  }
 }
 
 expect [-90, -45, 0, 120].map(it => difference(it)) == ["-1h 30m", "-45m", "0h", "+2h"]
