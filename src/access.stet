@@ -74,45 +74,68 @@ fn check_oversees(db: State, user: User, project_id: Str) {
   }
 }
 
-// A lead's queries never get the whole sheet, so they can't give away the rest of it. This has the
-// slice from each version of the week that concerns the project, with the oldest first.
-pub fn slices(db: State, user: User, id: SliceId) -> List<Slice> {
+// A lead's queries never get the whole sheet, so they can't give away the rest of it. This is none
+// if that version of the week doesn't concern the project.
+pub fn slice_in(db: State, user: User, id: SliceId, number: Int) -> Slice? {
+  spec version = db.version_at((id.week, id.engineer_id, number))
   claim if succeeds {
     db.projects.row(id.project_id)?.lead_id == user.id or user.role >= roles.Role.payroll.rank()
   }
 
-  check_oversees(db, user, id.project_id)
-  var found = List<Slice>()
-  for number in 0..=db.newest((id.week, id.engineer_id)).2 {
-    stored = db.version((id.week, id.engineer_id, number)) else continue
-    whole = stored.read(private_rows.read_as(stored.owner)) else panic("that's its owner")
-    if whole.concerns(id.project_id) { found.push(whole.slice(id.project_id)) }
+  claim if succeeds and result is some(found) {
+    found.is_part_of(version, id.project_id)
+      and every it in found.counted { it.entry.project_id == id.project_id }
   }
 
+  // A lead is never kept from hours that were worked on their project.
+  claim if db.projects.row(id.project_id)?.lead_id == user.id { succeeds }
+  claim if succeeds { (result is not none) == version.concerns(id.project_id) }
+
+  check_oversees(db, user, id.project_id)
+  stored = try db.version((id.week, id.engineer_id, number))
+  whole = stored.read(private_rows.read_as(stored.owner)) else panic("that's its owner")
+  if whole.concerns(id.project_id) { whole.slice(id.project_id) } else { none }
+}
+
+// The slice in each version of the week that concerns the project, with the oldest first.
+pub fn slices(db: State, user: User, id: SliceId) -> List<Slice> {
+  count = db.newest((id.week, id.engineer_id)).2 + 1
+  found = List.filled_by(count, number => slice_in(db, user, id, number)).filter_map(it => it)
   if found.is_empty() { fail no_such_hours() }
   found
 }
 
 // The newest of those, which is the only one that can be decided on.
 pub fn slice(db: State, user: User, id: SliceId) -> Slice {
+  spec week = id.week
+  spec engineer_id = id.engineer_id
+  spec newest = db.newest((week, engineer_id)).2
   claim if succeeds {
-    every it in result.counted { it.entry.project_id == id.project_id }
-  }
-
-  claim if succeeds {
-    any number in 0..=db.newest((id.week, id.engineer_id)).2 {
-      result.is_part_of(db.version_at((id.week, id.engineer_id, number)), id.project_id)
+    any number in 0..=newest {
+      result.is_part_of(db.version_at((week, engineer_id, number)), id.project_id)
     }
   }
 
-  // A lead is never kept from hours that were worked on their project.
-  claim if db.projects.row(id.project_id)?.lead_id == user.id {
-    succeeds == any number in 0..=db.newest((id.week, id.engineer_id)).2 {
-      db.version_at((id.week, id.engineer_id, number)).concerns(id.project_id)
+  claim if succeeds and db.newest_at((week, engineer_id)).concerns(id.project_id) {
+    result.is_part_of(db.newest_at((week, engineer_id)), id.project_id)
+  }
+
+  claim if db.projects.row(id.project_id)?.lead_id == user.id and fails {
+    every number in 0..=newest {
+      not db.version_at((week, engineer_id, number)).concerns(id.project_id)
     }
   }
 
-  slices(db, user, id).last() else panic("there's at least one")
+  check_oversees(db, user, id.project_id)
+  for number in reverse 0..=db.newest((id.week, id.engineer_id)).2 {
+    invariant every later in number + 1..=newest {
+      not db.version_at((week, engineer_id, later)).concerns(id.project_id)
+    }
+
+    if slice_in(db, user, id, number) is some(found) { return found }
+  }
+
+  fail no_such_hours()
 }
 
 pub fn slices_between(
@@ -163,6 +186,9 @@ pub fn decide(edit db: State, user: User, id: SliceId, verdict: Verdict, now: Mo
   key = db.newest((id.week, id.engineer_id))
   stored = db.version(key) else fail no_such_hours()
   var whole: Sheet = stored.read(private_rows.read_as(stored.owner)) else panic("that's its owner")
+
+  // To a lead who can't see its amendment, the week is just closed.
+  if not whole.concerns(id.project_id) { fail sheet.closed_week() }
   whole.decide(id.project_id, verdict, Stamp { user_id: user.id, at: now })
   db.put_version(key, whole)
 }

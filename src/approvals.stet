@@ -91,6 +91,17 @@ fn shown(db: State, user: User, id: SliceId, slice: Slice) -> ShownSlice {
   }
 }
 
+fn newest_shown(db: State, user: User, id: SliceId) -> ShownSlice {
+  claim if succeeds { result.submission.id == id }
+  claim if succeeds {
+    any number in 0..=db.newest((id.week, id.engineer_id)).2 {
+      result.submission.is_true_of(db.version_at((id.week, id.engineer_id, number)))
+    }
+  }
+
+  shown(db, user, id, access.slice(db, user, id))
+}
+
 // The oldest week comes first.
 export query waiting(user: User, db: State) -> List<ShownSlice> {
   // However much one engineer submits, they can't make the list too large to send.
@@ -100,8 +111,14 @@ export query waiting(user: User, db: State) -> List<ShownSlice> {
     }
   }
 
-  first_from_each(access.slices_to_decide(db, user))
-    .map(id => shown(db, user, id, access.slice(db, user, id)))
+  ids = first_from_each(access.slices_to_decide(db, user))
+  listed = ids.map(id => newest_shown(db, user, id))
+  prove every engineer_id: Text {
+    listed.count(it => it.submission.id.engineer_id == engineer_id)
+      == ids.count(it => it.engineer_id == engineer_id)
+  }
+
+  listed
 }
 
 const listed_per_engineer = 10
@@ -135,9 +152,7 @@ export query waiting_count(user: User, db: State) -> Int? {
   access.slices_to_decide(db, user).size
 }
 
-export query one(user: User, db: State, id: SliceId) -> ShownSlice {
-  shown(db, user, id, access.slice(db, user, id))
-}
+export query one(user: User, db: State, id: SliceId) -> ShownSlice { newest_shown(db, user, id) }
 
 // The versions of a slice that came before that one, with the newest first. They aren't numbered,
 // since a gap would give away an amendment that left the slice alone.
@@ -154,7 +169,7 @@ export mutation approve(user: User, edit db: State, edit tx: Tx, seen: Seen<Subm
   }
 
   claim if succeeds {
-    db.newest_at((id.week, id.engineer_id)).reviews.get(id.project_id)
+    db.version_at((old db).newest((id.week, id.engineer_id))).reviews.get(id.project_id)
       == Review.approved(seen.value.charge)
   }
 

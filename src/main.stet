@@ -21,7 +21,7 @@ import ./state { database }
 // No other code can look inside a saved timesheet.
 claim never uses private_rows.read_as except [
   access.own_version,
-  access.slices,
+  access.slice_in,
   access.decide,
   access.any_version,
   state.State.rules,

@@ -4,7 +4,6 @@ import calls { Edit, Seen }
 import time { Date }
 import zone
 import server/backend { Now, Tx, User }
-import server/private_rows { Private }
 import ./access
 import ./calendar
 import ./firm
@@ -14,7 +13,7 @@ import ./review { Reason }
 import ./sheet { Sheet }
 import ./shift { Piece, Shift }
 import ./sheet_rules
-import ./state { SheetKey, State }
+import ./state { SheetKey, State, VersionKey }
 import ./timesheet { Timesheet }
 
 // With no date, it shows this week, and with no version, the newest.
@@ -53,10 +52,9 @@ export mutation start_amendment(user: User, edit db: State, date: Date, reason: 
     )
   }
 
-  db.amendments.insert(
-    (week, user.id, db.newest((week, user.id)).2 + 1),
-    Private(user.id, own.amended(reason)),
-  )
+  key = (week, user.id, db.newest((week, user.id)).2 + 1)
+  if db.amendments.has(key) { panic("a week's amendments are numbered with no gap") }
+  db.put_amendment(key, own.amended(reason))
 }
 
 // What an engineer saw of an amendment when they chose to discard it.
@@ -141,6 +139,10 @@ export mutation submit(
 
 // Each week is revised once, so that a charge can't dip and then seem to rise within one save.
 fn save_pieces(edit db: State, user: User, now: Moment, pieces: [Piece]) {
+  claim if succeeds {
+    only_corrects(old db, db, Stamp { user_id: user.id, at: now })
+  }
+
   today = firm.today(db, now)
   if pieces.any(it => calendar.days_after(it.week, it.entry.day) > today) {
     fail calls.invalid("You can't enter time for a day that hasn't begun.")
@@ -154,22 +156,13 @@ fn save_pieces(edit db: State, user: User, now: Moment, pieces: [Piece]) {
       identical(db.sheets.row((weeks[i], user.id)), (old db).sheets.row((weeks[i], user.id)))
     }
 
-    invariant every at: SheetKey {
-      (was, current) = ((old db).sheet_at(at), db.sheet_at(at))
-      identical(db.sheets.row(at), (old db).sheets.row(at))
-        or (at.1 == user.id
-          and sheet_rules.is_correction(was, current)
-          and history_rules.extends(was.events, current.events, stamp))
-    }
-
-    invariant every at: SheetKey {
-      if (old db).sheets.row(at) is none {
-        db.has_right_threshold(at)
-      } else {
-        db.sheets.row(at) is not none
-          and db.sheet_at(at).threshold == (old db).sheet_at(at).threshold
+    invariant every i in done..weeks.size {
+      every at: VersionKey {
+        at.0 != weeks[i] or identical(db.amendments.row(at), (old db).amendments.row(at))
       }
     }
+
+    invariant only_corrects(old db, db, stamp)
 
     own = access.own_sheet(db, user, week)
     added = pieces.filter(it => it.week == week).map(it => it.entry)
@@ -183,6 +176,36 @@ fn save_pieces(edit db: State, user: User, now: Moment, pieces: [Piece]) {
 
     db.put_version(key, corrected)
   }
+}
+
+// Whether all that happened to the weeks and amendments is that their engineer corrected some.
+spec fn only_corrects(before: State, after: State, stamp: Stamp) -> Bool {
+  (every at: SheetKey {
+    identical(after.sheets.row(at), before.sheets.row(at))
+      or (at.1 == stamp.user_id and is_corrected(before.sheet_at(at), after.sheet_at(at), stamp))
+  })
+    and (every at: SheetKey {
+      if before.sheets.row(at) is none {
+        after.has_right_threshold(at)
+      } else {
+        after.sheets.row(at) is not none
+          and after.sheet_at(at).threshold == before.sheet_at(at).threshold
+      }
+    })
+    and every at: VersionKey {
+      (was, current) = (before.amendment_at(at), after.amendment_at(at))
+      identical(after.amendments.row(at), before.amendments.row(at))
+        or (at.1 == stamp.user_id
+          and before.amendments.row(at) is not none
+          and after.amendments.row(at) is not none
+          and current.threshold == was.threshold
+          and is_corrected(was, current, stamp))
+    }
+}
+
+spec fn is_corrected(was: Sheet, current: Sheet, stamp: Stamp) -> Bool {
+  sheet_rules.is_correction(was, current)
+    and history_rules.extends(was.events, current.events, stamp)
 }
 
 // Sunday night's shift touches a week that isn't on the screen, so say which is in the way.

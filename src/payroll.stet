@@ -25,7 +25,13 @@ pub data PayRow { pay: Pay, engineer: Text, status: Status, waiting_on: Text, ma
 pub PayRow is fields.Fields
 
 // `overdue` has the other weeks that are over and still have a timesheet to close.
-pub data PayWeek { week: Date, is_over: Bool, rows: List<PayRow>, overdue: List<Date>, open_amendments: Int }
+pub data PayWeek {
+  week: Date,
+  is_over: Bool,
+  rows: List<PayRow>,
+  overdue: List<Date>,
+  open_amendments: Int,
+}
 
 fn Pay.new(key: SheetKey, saved: Sheet) -> Pay {
   claim result.overtime == overtime.excess(saved.entries, saved.threshold)
@@ -136,12 +142,14 @@ export mutation close(staff: Staff, edit db: State, edit tx: Tx, seen: Seen<List
 
 // ## Amendments
 
+pub type Number = Int where it >= 1
+
 // What payroll saw of an amendment when they chose to close it. It has each project's figures,
 // since hours can move between projects and leave the totals as they were.
 pub data Difference {
   week: Date,
   engineer_id: Text,
-  version: Int,
+  version: Number,
   reason: Text,
   adjustments: List<Adjustment>,
 }
@@ -186,6 +194,12 @@ fn amendment_row(db: State, staff: Staff, key: VersionKey) -> AmendmentRow {
 }
 
 export mutation close_amendment(staff: Staff, edit db: State, edit tx: Tx, seen: Seen<Difference>) {
+  // It pays just the figures that payroll were shown.
+  claim if succeeds {
+    closed = db.amendment_at((seen.value.week, seen.value.engineer_id, seen.value.version))
+    closed.is_closed and adjustment.are_for(seen.value.adjustments, closed)
+  }
+
   key = (seen.value.week, seen.value.engineer_id, seen.value.version)
   if not db.amendments.has(key) { fail calls.not_found("That amendment has been discarded.") }
   var saved = access.any_version(db, staff, key)
@@ -198,5 +212,5 @@ export mutation close_amendment(staff: Staff, edit db: State, edit tx: Tx, seen:
   week = firm.today(db, tx.now).monday()
   filing = Filing { week, position: db.amendments.count_by(it => it.filed, week) }
   saved.amendment = saved.amendment.map(it => Amendment { ..it, filing })
-  db.put_version(key, saved)
+  db.put_amendment(key, saved)
 }

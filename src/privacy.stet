@@ -4,10 +4,13 @@
 import time { Date }
 import server/backend { Now, User }
 import ./access { SliceId }
+import ./amendment { Amendment }
+import ./amendment_rules
 import ./approvals
 import ./my_week
+import ./review { Reason }
 import ./sheet { Sheet }
-import ./state { SheetKey, State }
+import ./state { State, VersionKey }
 
 type Outcome<T, E> = replied(T) | refused(E)
 
@@ -15,21 +18,21 @@ fn outcome<T, E>(query: fn() -> T fails E) -> Outcome<T, E> {
   :replied(query() catch refusal { return :refused(refusal) })
 }
 
-// Nobody else's timesheet makes any difference to the week that an engineer is shown.
+// Nobody else's timesheet or amendment makes any difference to the week that an engineer is shown.
 pub fn own_week_hides_others(
   edit db: State,
   user: User,
   now: Now,
   date: Date?,
   version: Int?,
-  key: SheetKey,
+  key: VersionKey,
   secret: Sheet,
 ) -> ProofOnly<Bool> fails nothing {
   claim result
 
   if key.1 == user.id { return proof_only(true) }
   before = outcome(() => my_week.show(user, db, now, date, version))
-  db.put_sheet(key, secret)
+  db.put_version(key, secret)
   after = outcome(() => my_week.show(user, db, now, date, version))
   proof_only(identical(before, after))
 }
@@ -39,7 +42,7 @@ pub fn slice_is_hidden_from_others(
   edit db: State,
   user: User,
   id: SliceId,
-  key: SheetKey,
+  key: VersionKey,
   secret: Sheet,
 ) -> ProofOnly<Bool> fails nothing {
   claim result
@@ -50,26 +53,68 @@ pub fn slice_is_hidden_from_others(
   }
 
   before = outcome(() => approvals.one(user, db, id))
-  db.put_sheet(key, secret)
+  db.put_version(key, secret)
   after = outcome(() => approvals.one(user, db, id))
   proof_only(identical(before, after))
 }
 
-// A lead's queries read hours through `access.slice`, which answers the same for any two timesheets
-// that have the same slice.
+// A lead's queries read hours through `access.slice_in`, which answers the same for any two weeks
+// that have the same slice. So it does for two amendments, if both concern the lead.
 pub fn slice_hides_the_rest(
   edit db: State,
   user: User,
   id: SliceId,
+  number: Int,
   first: Sheet,
   second: Sheet,
 ) -> ProofOnly<Bool> fails nothing {
   claim result
 
+  if first.amendment is not none
+      and first.concerns(id.project_id) != second.concerns(id.project_id) {
+    return proof_only(true)
+  }
+
   (first_slice, second_slice) = (first.slice(id.project_id), second.slice(id.project_id))
-  db.put_sheet((id.week, id.engineer_id), first)
-  before = outcome(() => access.slice(db, user, id))
-  db.put_sheet((id.week, id.engineer_id), second)
-  after = outcome(() => access.slice(db, user, id))
+  prove if identical(first_slice, second_slice) {
+    first.concerns(id.project_id) == second.concerns(id.project_id)
+  }
+
+  db.put_version((id.week, id.engineer_id, number), first)
+  before = outcome(() => access.slice_in(db, user, id, number))
+  db.put_version((id.week, id.engineer_id, number), second)
+  after = outcome(() => access.slice_in(db, user, id, number))
   proof_only(not identical(first_slice, second_slice) or identical(before, after))
+}
+
+// It answers for an amendment that leaves a slice alone just as it does if there's no amendment.
+pub fn amendment_is_hidden_if_it_leaves_a_slice_alone(
+  edit db: State,
+  user: User,
+  id: SliceId,
+  number: Int,
+  secret: Sheet,
+) -> ProofOnly<Bool> fails nothing {
+  claim result
+
+  key = (id.week, id.engineer_id, number)
+  if db.version(key) is not none or not amendment_rules.leaves_alone(secret, id.project_id) {
+    return proof_only(true)
+  }
+
+  before = outcome(() => access.slice_in(db, user, id, number))
+  db.put_version(key, secret)
+  after = outcome(() => access.slice_in(db, user, id, number))
+  proof_only(identical(before, after))
+}
+
+// Nor does an amendment's reason make any difference to it.
+pub proof fn slice_hides_the_reason(amended: Sheet, reason: Reason, project_id: Text) {
+  spec reworded = Sheet {
+    ..amended,
+    amendment: amended.amendment.map(it => Amendment { ..it, reason }),
+  }
+
+  claim identical(reworded.slice(project_id), amended.slice(project_id))
+  claim reworded.concerns(project_id) == amended.concerns(project_id)
 }

@@ -3,6 +3,7 @@
 import calls
 import server/store
 import ./amendment { Amendment }
+import ./amendment_rules
 import ./entry { Entry }
 import ./history { Event, Recount, Stamp }
 import ./history_rules
@@ -110,8 +111,19 @@ pub fn Sheet.is_fully_approved(self) -> Bool {
 // Whether a project's lead may know of this sheet. They see no sign of an amendment that leaves
 // their slice's entries, charge and approval alone.
 pub fn Sheet.concerns(self, project_id: Str) -> Bool {
+  claim if amendment_rules.leaves_alone(self, project_id) { not result }
+  claim if @amendment is none { result == (@entries_on(project_id).size > 0) }
+
+  // A lead is never kept from hours that they might have to decide on.
+  claim if @has_hours_on(project_id) and not amendment_rules.leaves_alone(self, project_id) {
+    result
+  }
+
   last_closed = @amendment?.last_closed else return @has_hours_on(project_id)
-  if @entries_on(project_id) != last_closed.filter(it => it.project_id == project_id) { return true }
+  if @entries_on(project_id) != last_closed.filter(it => it.project_id == project_id) {
+    return true
+  }
+
   @has_hours_on(project_id)
     and (@charge(project_id) != overtime.charge(last_closed, @threshold, project_id)
       or @review(project_id) is not :approved(_)
@@ -146,7 +158,8 @@ pub fn Sheet.slice(self, project_id: Str) -> Slice {
   claim result.is_part_of(self, project_id)
   claim result.counted == overtime.count_on(@entries, @threshold, project_id)
   claim every it in result.counted { it.entry.project_id == project_id }
-  claim result.last_closed == @amendment.map(it => overtime.count_on(it.last_closed, @threshold, project_id))
+  claim result.last_closed
+    == @amendment.map(it => overtime.count_on(it.last_closed, @threshold, project_id))
 
   // A threshold's step has the whole week's overtime, so of the week's steps they get only its
   // closing.
@@ -178,6 +191,8 @@ pub fn Sheet.slice(self, project_id: Str) -> Slice {
 // A new amendment to this closed week or amendment. The first release could close a week with a
 // review for a project that had no hours left, and an amendment mustn't wait for that.
 pub fn Sheet.amended(self, reason: Reason) -> Sheet {
+  claim if @is_closed { amendment_rules.begins_from(self, result) }
+
   var reviews = copy @reviews
   reviews.retain((project_id, _) => @has_hours_on(project_id))
   Sheet {
@@ -192,7 +207,7 @@ pub fn Sheet.check_open(self) {
   if @is_closed { fail closed_week() }
 }
 
-fn closed_week() -> calls.CallError {
+pub fn closed_week() -> calls.CallError {
   calls.invalid("Payroll has closed that week, so it can't be changed.")
 }
 
@@ -379,16 +394,13 @@ pub fn Sheet.decide(edit self, project_id: Str, verdict: Verdict, stamp: Stamp) 
   spec previous = (old self).review(project_id)
   claim succeeds
     == (not @is_closed
-      and (@amendment is none or (old self).concerns(project_id))
       and (previous is :submitted | :raised(_)
         or (previous is :approved(_) and verdict is :send_back(_))))
   claim if succeeds and verdict is :send_back(reason) { @review(project_id) == :returned(reason) }
+  claim if succeeds { not sheet_rules.submits(old self, self) }
   claim every id: Text { id == project_id or @review(id) == (old self).review(id) }
 
   @check_open()
-
-  // To a lead who can't see this amendment, the week is just closed.
-  if @amendment is not none and not @concerns(project_id) { fail closed_week() }
   match (@review(project_id), verdict) {
     (:draft | :returned(_), _) => fail calls.invalid("Those hours haven't been submitted yet.")
     (:approved(_), :approve) => fail calls.invalid("Those hours have already been approved.")
@@ -412,11 +424,13 @@ pub fn Sheet.close(edit self, stamp: Stamp) {
   @check_open()
   @check_amends_something()
   if not @is_fully_approved() {
-    fail calls.invalid(if @amendment is none {
-      "A week can't be closed until all of its hours are approved."
-    } else {
-      "An amendment can't be closed until it's submitted and all of its hours are approved."
-    })
+    fail calls.invalid(
+      if @amendment is none {
+        "A week can't be closed until all of its hours are approved."
+      } else {
+        "An amendment can't be closed until it's submitted and all of its hours are approved."
+      }
+    )
   }
 
   @is_closed = true

@@ -7,6 +7,8 @@ import ./sheet { Sheet }
 // An approval that's kept has the same entries and no higher a charge. A new one is for a slice
 // that was waiting, as it stood, and records its charge.
 pub fn approvals_hold(before: Sheet, after: Sheet) -> Bool {
+  claim if is_correction(before, after) { result }
+
   after.reviews.all((project_id, current) => {
     :approved(approved_charge) = current else return true
     (previous, old_charge) = (before.review(project_id), before.charge(project_id))
@@ -49,6 +51,8 @@ fn has_cause(before: Sheet, after: Sheet, project_id: Str, current: Review) -> B
 }
 
 pub fn changed_slices_are_unsent(before: Sheet, after: Sheet) -> Bool {
+  claim if is_correction(before, after) { result }
+
   after.reviews.all((project_id, current) => {
     current is :draft | :returned(_)
       or after.entries_on(project_id) == before.entries_on(project_id)
@@ -57,17 +61,20 @@ pub fn changed_slices_are_unsent(before: Sheet, after: Sheet) -> Bool {
 
 // Just what one correction does to a sheet's reviews.
 pub spec fn is_correction(before: Sheet, after: Sheet) -> Bool {
-  not before.is_closed and not after.is_closed and every id: Text {
-    (previous, current) = (before.review(id), after.review(id))
-    after.reviews.has(id) == before.reviews.has(id)
-      and if previous is not :returned(_) and after.entries_on(id) != before.entries_on(id) {
-        current is :draft
-      } else if previous is :approved(charge) and after.charge(id) > before.charge(id) {
-        current == :raised(charge)
-      } else {
-        current == previous
-      }
-  }
+  not before.is_closed
+    and not after.is_closed
+    and after.amendment == before.amendment
+    and every id: Text {
+      (previous, current) = (before.review(id), after.review(id))
+      after.reviews.has(id) == before.reviews.has(id)
+        and if previous is not :returned(_) and after.entries_on(id) != before.entries_on(id) {
+          current is :draft
+        } else if previous is :approved(charge) and after.charge(id) > before.charge(id) {
+          current == :raised(charge)
+        } else {
+          current == previous
+        }
+    }
 }
 
 // ## A week only closes as it was last submitted

@@ -104,6 +104,14 @@ pub fn State.put_sheet(edit self, key: SheetKey, take saved: Sheet) {
   @sheets.put(key, Private(key.1, saved))
 }
 
+pub fn State.put_amendment(edit self, key: VersionKey, take saved: Sheet) {
+  claim identical(@amendment_at(key), old saved)
+    and @amendments.differs_only_at(old @amendments, key)
+  claim @amendments.row(key) is not none
+
+  @amendments.put(key, Private(key.1, saved))
+}
+
 pub fn State.newest(self, key: SheetKey) -> VersionKey {
   (key.0, key.1, @amendments.count_under(key))
 }
@@ -113,11 +121,7 @@ pub fn State.version(self, key: VersionKey) -> Private<Sheet>? {
 }
 
 pub fn State.put_version(edit self, key: VersionKey, take saved: Sheet) {
-  if key.2 == 0 {
-    @put_sheet((key.0, key.1), saved)
-  } else {
-    @amendments.put(key, Private(key.1, saved))
-  }
+  if key.2 == 0 { @put_sheet((key.0, key.1), saved) } else { @put_amendment(key, saved) }
 }
 
 pub const database = saved_state.Database<State>.new()
@@ -265,13 +269,20 @@ pub State is saved_state.Stored {
     kept_begun_right = tx.keeps_rule("an amendment begins as its week was last closed", begun_right)
     proved require kept_begun_right
 
-    same_start =
-      all_edits(before, after, (_, was, now) => amendment_rules.keeps_its_start(was, now))
+    same_start = all_amendment_edits(
+      before,
+      after,
+      (_, was, now) => amendment_rules.keeps_its_start(was, now),
+    )
+      and sheets.all_changes(
+        before.sheets,
+        (_, old_row, new_row) => opened(new_row).amendment == opened(old_row).amendment,
+      )
     kept_same_start =
       tx.keeps_rule("an amendment keeps its reason, threshold and start", same_start)
     proved require kept_same_start
 
-    amends_something = all_edits(before, after, (_, was, now) => {
+    amends_something = all_amendment_edits(before, after, (_, was, now) => {
       not now.amends_nothing() or not (now.is_closed or sheet_rules.submits(was, now))
     })
 
@@ -279,7 +290,7 @@ pub State is saved_state.Stored {
       tx.keeps_rule("an amendment with no change isn't submitted or closed", amends_something)
     proved require kept_amends_something
 
-    returned_with_cause = all_edits(before, after, (_, was, now) => {
+    returned_with_cause = all_amendment_edits(before, after, (_, was, now) => {
       sheet_rules.all_new_reviews(was, now, (project_id, review) => {
         review is not :returned(_) or not amendment_rules.leaves_alone(was, project_id)
       })
@@ -343,6 +354,17 @@ pub State is saved_state.Stored {
           )
       }
 
+      proved require every key: VersionKey {
+        identical(amendments.row(key), before.amendments.row(key))
+          or amendments.row(key) is none
+          or before.amendments.row(key) is none
+          or history_order.keeps_order(
+            before.amendment_at(key).events,
+            after.amendment_at(key).events,
+            stamp,
+          )
+      }
+
       proved require if before.has_right_thresholds() { after.has_right_thresholds() }
     }
   }
@@ -402,16 +424,23 @@ pub State is saved_state.Stored {
 }
 
 // Whether `is_allowed` accepts each week and each amendment that changed, as it was and as it is.
-// Starting and discarding an amendment have their own rules.
 fn all_edits(before: State, after: State, is_allowed: fn(SheetKey, Sheet, Sheet) -> Bool) -> Bool {
   after.sheets.all_changes(before.sheets, (key, old_row, new_row) => {
     is_allowed(key, opened(old_row), opened(new_row))
+  }) and all_amendment_edits(before, after, is_allowed)
+}
+
+// This leaves out starting and discarding, which have their own rules.
+fn all_amendment_edits(
+  before: State,
+  after: State,
+  is_allowed: fn(SheetKey, Sheet, Sheet) -> Bool,
+) -> Bool {
+  after.amendments.all_changes(before.amendments, (key, old_row, new_row) => {
+    old_row is none
+      or new_row is none
+      or is_allowed((key.0, key.1), opened(old_row), opened(new_row))
   })
-    and after.amendments.all_changes(before.amendments, (key, old_row, new_row) => {
-      old_row is none
-        or new_row is none
-        or is_allowed((key.0, key.1), opened(old_row), opened(new_row))
-    })
 }
 
 fn all_new_sheets(before: State, after: State, is_valid: fn(Sheet) -> Bool) -> Bool {
@@ -454,6 +483,10 @@ pub spec fn State.row_at(self, key: VersionKey) -> Private<Sheet>? {
   if key.2 == 0 { @sheets.row((key.0, key.1)) } else { @amendments.row(key) }
 }
 
-pub spec fn State.version_at(self, key: VersionKey) -> Sheet { opened(@row_at(key)) }
+pub spec fn State.amendment_at(self, key: VersionKey) -> Sheet { opened(@amendments.row(key)) }
+
+pub spec fn State.version_at(self, key: VersionKey) -> Sheet {
+  if key.2 == 0 { @sheet_at((key.0, key.1)) } else { @amendment_at(key) }
+}
 
 pub spec fn State.newest_at(self, key: SheetKey) -> Sheet { @version_at(@newest(key)) }
