@@ -173,7 +173,7 @@ fn slice_ids(office: Office) -> List<SliceId> {
 fn pry(outsider: TestClient, office: Office, writes: [ExportCall<()>]) {
   for id in slice_ids(office) {
     _ = outsider.post_call(Server.approvals.one(id))
-    _ = outsider.post_call(Server.approvals.earlier(id))
+    for back in 1..=2 { _ = outsider.post_call(Server.approvals.earlier(id, back)) }
     _ = outsider.post_call(Server.project_hours.report(id.project_id, none))
   }
 
@@ -275,7 +275,7 @@ fn amend_a_week(
 
   engineer.send(starting)
   submit_more(engineer, shift_on("{week}", "13:00-14:00", project_id))
-  _ = lead.send(Server.approvals.earlier(waiting_for(lead)[0].id))
+  _ = lead.send(Server.approvals.earlier(waiting_for(lead)[0].id, 1))
 }
 
 fn submit_more(engineer: TestClient, shift: Shift) {

@@ -41,7 +41,7 @@ test "a lead whose slice is left alone gets the same replies, and can't return i
     submit_week(ann)
     if each(false, true) { approve_all(lena) }
     expect theo.send(Server.approvals.one(id)) == closed
-    expect theo.send(Server.approvals.earlier(id)).is_empty()
+    expect theo.send(Server.approvals.earlier(id, 1)) is none
     expect theo.send(Server.approvals.send_back(Seen.of(closed.submission), "No.")) fails e
       and e.message == "Payroll has closed that week, so it can't be changed."
   })
@@ -57,9 +57,8 @@ test "a lead whose charge falls isn't asked, but can see that and return the sli
     shown = theo.send(Server.approvals.one(office.slice_on(tunnel)))
     expect shown.submission.charge == 300 and shown.submission.last_closed?.charge == 480
     expect shown.may_return and not shown.may_approve
-    expect theo.send(Server.approvals.earlier(office.slice_on(tunnel)))
-        .map(it => it.submission.charge)
-      == [480]
+    expect theo.send(Server.approvals.earlier(office.slice_on(tunnel), 1))?.slice.submission.charge
+      == 480
 
     theo.send(Server.approvals.send_back(Seen.of(shown.submission), "You left at six."))
     expect week_of(ann).status == :returned

@@ -144,6 +144,26 @@ test "a lead whose charge fell finds the amendment from their report, which coun
   })
 }
 
+test "a lead steps back through the versions of their slice" {
+  play(() => {
+    office = Office.with_week_closed()
+    for times in ["08:00-15:00", "08:00-14:00"] {
+      start_amendment(office.ann)
+      office.correct_monday(times)
+      office.see_amendment_through()
+    }
+
+    tab = office.theo.open_tab("/projects/{office.tunnel}/2027-02-22/{office.ann_id}")
+    expect tab.texts(css("section .amended dd")) == ["8h", "3h", "5h"]
+    expect not tab.is_visible("Later")
+    tab.click("Earlier")
+    expect tab.is_visible("As first closed") and tab.texts(css("section dd")) == ["8h", "0h", "8h"]
+    expect not tab.is_visible("Earlier")
+    tab.click("Later")
+    expect tab.is_visible("An earlier amendment")
+  })
+}
+
 test "a lead sees which hours an amendment took from their project" {
   play(() => {
     office = Office.with_amendment_started()

@@ -154,10 +154,14 @@ export query waiting_count(user: User, db: State) -> Int? {
 
 export query one(user: User, db: State, id: SliceId) -> ShownSlice { newest_shown(db, user, id) }
 
-// The versions of a slice that came before that one, with the newest first. They aren't numbered,
-// since a gap would give away an amendment that left the slice alone.
-export query earlier(user: User, db: State, id: SliceId) -> List<ShownSlice> {
-  access.slices(db, user, id).reversed()[1..].map(slice => shown(db, user, id, slice))
+pub data EarlierSlice { slice: ShownSlice, is_oldest: Bool }
+
+// A slice as it was this many versions before that one. Only the versions that concern the project
+// are counted, since a gap would give away an amendment that left it alone.
+export query earlier(user: User, db: State, id: SliceId, back: Int) -> EarlierSlice? {
+  newest_first = access.slices(db, user, id).reversed()
+  slice = try newest_first.get(back)
+  EarlierSlice { slice: shown(db, user, id, slice), is_oldest: back == newest_first.size - 1 }
 }
 
 export mutation approve(user: User, edit db: State, edit tx: Tx, seen: Seen<Submission>) {

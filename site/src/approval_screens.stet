@@ -37,9 +37,10 @@ view SliceScreen(
   project_id: Text,
   week: Date,
   engineer_id: Text,
+  edit back: Int = 1,
 ) at "/projects/{project_id}/{week}/{engineer_id}" in Shell {
   live slice = await Server.approvals.one(SliceId { week, engineer_id, project_id })
-  live earlier = await Server.approvals.earlier(SliceId { week, engineer_id, project_id })
+  live earlier = await Server.approvals.earlier(SliceId { week, engineer_id, project_id }, @back)
 
   <title>"{@slice.engineer} on {@slice.project.name}"</title>
   <header>
@@ -47,16 +48,20 @@ view SliceScreen(
     <a class="button" href="/projects/{project_id}">"All of its hours"</a>
   </header>
   <SliceWithHistory slice={@slice}/>
-  for i, slice in @earlier key i {
+  if @earlier is some(earlier) {
     <section class="stack">
-      <h2>
-        if slice.submission.last_closed is none {
-          "As first closed"
-        } else {
-          "An earlier amendment"
-        }
-      </h2>
-      <SliceWithHistory slice={slice}/>
+      <header>
+        <h2>
+          if earlier.slice.submission.last_closed is none {
+            "As first closed"
+          } else {
+            "An earlier amendment"
+          }
+        </h2>
+        if not earlier.is_oldest { <button on.click={@back += 1}>"Earlier"</button> }
+        if @back > 1 { <button on.click={@back -= 1}>"Later"</button> }
+      </header>
+      <SliceWithHistory slice={earlier.slice}/>
     </section>
   }
 }
