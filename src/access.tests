@@ -269,13 +269,13 @@ fn amend_a_week(
   engineer.send(discarding(engineer, week))
   engineer.send(starting)
   submit_more(engineer, shift_on("{week}", "11:00-12:00", project_id))
+  _ = lead.send(Server.approvals.earlier(waiting_for(lead)[0].id, 1))
   lead.send(Server.approvals.approve(Seen.of(waiting_for(lead)[0])))
   approved = officer.send(Server.payroll.open_amendments()).filter(it => it.status is :approved)
   officer.send(Server.payroll.close_amendment(Seen.of(approved[0].difference)))
 
   engineer.send(starting)
   submit_more(engineer, shift_on("{week}", "13:00-14:00", project_id))
-  _ = lead.send(Server.approvals.earlier(waiting_for(lead)[0].id, 1))
 }
 
 fn submit_more(engineer: TestClient, shift: Shift) {

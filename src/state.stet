@@ -269,15 +269,14 @@ pub State is saved_state.Stored {
     kept_begun_right = tx.keeps_rule("an amendment begins as its week was last closed", begun_right)
     proved require kept_begun_right
 
-    same_start = all_amendment_edits(
-      before,
-      after,
-      (_, was, now) => amendment_rules.keeps_its_start(was, now),
-    )
-      and sheets.all_changes(
-        before.sheets,
-        (_, old_row, new_row) => opened(new_row).amendment == opened(old_row).amendment,
-      )
+    weeks_stay_weeks = sheets.all_changes(before.sheets, (_, old_row, new_row) => {
+      opened(new_row).amendment == opened(old_row).amendment
+    })
+
+    same_start = weeks_stay_weeks and all_amendment_edits(before, after, (_, was, now) => {
+      amendment_rules.keeps_its_start(was, now)
+    })
+
     kept_same_start =
       tx.keeps_rule("an amendment keeps its reason, threshold and start", same_start)
     proved require kept_same_start
@@ -338,12 +337,12 @@ pub State is saved_state.Stored {
     proved require kept_sent_whole
 
     history_is_true =
-      all_edits(before, after, (_, was, now) => { history_rules.records_the_change(was, now) })
+      all_edits(before, after, (_, was, now) => history_rules.records_the_change(was, now))
 
     tx.guard_rule("a history records just what happened", history_is_true)
 
-    // The rule above checks the order of a history, and `invariants` the thresholds of
-    // the saved rows. Here it's proved that no change breaks either.
+    // The rule above checks the order of a history, and `invariants` the thresholds of the saved
+    // rows. Here it's proved that no change breaks either.
     if not tx.skips_proof {
       proved require every key: SheetKey {
         identical(sheets.row(key), before.sheets.row(key))
