@@ -2,9 +2,9 @@
 
 A weekly timesheet in which each project lead approves their own slice, and overtime is worked out across the whole week.
 
-- **Engineers** enter start and stop times, see where their week crossed the overtime threshold, and submit it.
+- **Engineers** enter start and stop times, see where their week crossed the overtime threshold, and submit it. If a closed week was wrong, they amend it.
 - **Leads** approve or return their project's hours and its charge, which is the overtime that was worked on it. A slice comes back to them if its charge rises.
-- **Payroll** invites people, sets up projects, closes fully approved weeks, and exports them.
+- **Payroll** invites people, sets up projects, closes fully approved weeks and amendments, and exports the weeks and their adjustments.
 
 NOTES.md has the rules.
 
@@ -14,18 +14,19 @@ NOTES.md has the rules.
 - **A corrected entry is counted in the present time zone,** even if only its note changed. After a change of zone, that can move a clock-change night by an hour.
 - **A closed week shows present names beside fixed codes.** Rename a project, and old weeks and their exports have the new name.
 - **Late time has no cut-off, and each export lists the whole week's closed timesheets again.** Time can be entered back to 2000, even in a week that's been exported for others, so take care not to pay a row twice. One account can also store about 100 MB in under a minute, and a threshold that's backdated over that many weeks holds up every save for seconds.
+- **An amendment is paid from the adjustments of the week during which it was closed,** and not those of the week that it amends. Wait until that week is over before you pay from the file. Moving the time zone west just after a week ends makes it the current one again, and it can then gain rows.
 - **A spreadsheet may misread a code such as MAR12 or 007.** It may take the first for a date, and the second is exported with a ' before it.
 
 ## Starting it
-It's written in Stet, and its tests and `stet run --watch` need Node 22.15 or later. One test script needs Python 3.9 or later.
+It's written in Stet, and its tests and `stet run --watch` need Node 22.15 or later. Two test scripts need Python 3.9 or later.
 
     ADMIN_EMAIL=you@example.com ADMIN_PASSWORD=a-long-password stet run --watch
 
 Sign in at http://127.0.0.1:8081. Choose your time zone and threshold under Payroll, Settings. Then invite people, whose links are printed in the terminal, and add a project. Nobody approves their own hours, so it takes two people to try it all. Any admin can demote or disable the others.
 
 ## What's proved
-`stet prove` shows that no mutation can break these rules. They're in src/state.stet, and are checked on every save too.
-- A closed timesheet never changes, as it's saved. The names that are shown with it aren't part of that.
+`stet prove` shows that no mutation can break these rules. They're in src/state.stet, and are checked on every save too. Those about slices, hours and histories cover an amendment as well, unless its engineer discards it.
+- A closed timesheet or amendment never changes, as it's saved. The names that are shown with it aren't part of that.
 - Only payroll closes a week, and only when it's over and all of its slices are approved. Finding today's date in the firm's zone is only tested.
 - A week only closes with exactly the entries that it had when its engineer last submitted it. src/sheet_rules.stet proves that from the rules, for a week that this release began or has seen submitted. What a week that an earlier release saved is waiting for is only tested.
 - An approval doesn't outlast a rise in its slice's charge, and a slice whose entries change has to be submitted again. Nothing else ends an approval, unless the slice is returned.
@@ -36,15 +37,21 @@ Sign in at http://127.0.0.1:8081. Choose your time zone and threshold under Payr
 - Every open timesheet has the threshold that the firm set for its week. That's proved from an empty store onward, and rows that another release saved are checked when this one starts.
 - A timesheet that has hours never gets a new threshold without a step that says who changed it and when, both thresholds, and the overtime before and after.
 - A timesheet's history is only added to, at its end, with the caller's name and the time of the change, and its steps stay in order across projects. A project only loses its oldest, and only when it has 500 of its own. So do the steps for the whole week.
+- Only its engineer starts or discards an amendment. It begins with the entries, approvals and threshold of the closed version before it, and keeps that threshold and its reason.
+- Only payroll closes an amendment, and only when all of its slices are approved. One whose entries read the same as last closed isn't submitted or closed.
+- An amendment only pays a project for entries that were last closed or that it approved, at no higher a charge than they had then. src/amendment_rules.stet proves that from the rules, one change at a time.
+- A slice that an amendment leaves alone isn't returned.
+- A closed amendment is filed under the week during which it was closed, after those that were closed before it. Finding that week in the firm's zone, and listing the export from it, are only tested.
 
 These are proved of the functions that do the work.
 - **Counting** (src/overtime.stet). Each minute counts once, and the earliest are the regular ones. A project's charge is the overtime that was worked on it, and never more than its hours.
 - **Totals** (src/timesheet.stet, src/payroll.stet). A week's charges add up to just what's past its threshold, which is also the overtime in payroll's row. Writing those figures into the export is only tested.
+- **Adjustments** (src/adjustment.stet). For each project, an amendment's adjustments are just the difference between fresh counts of its entries and of those last closed, and none is all zeros. So a week's figures plus its adjustments so far stay equal to a fresh count of its latest closed entries. An amendment only closes if the adjustments that payroll send back are its real ones. Finding the amendments for an export, and writing their rows, are only tested.
 - **Entering time** (src/shift.stet). A shift's pieces run from its start to its stop with no gap or overlap, and each one's minutes are the time that passed in the firm's zone, by Stet's zone library. That a valid shift is accepted, and that each piece is then saved in its week, are only tested.
 - **Correcting** (src/sheet.stet). Adding, replacing or deleting an entry keeps all the others. A timesheet refuses an entry exactly if it's closed, or would have an overlap or over 300 entries. An approval stands if its entries are the same and its charge hasn't risen. A correction never submits or withdraws a project.
-- **Approving** (src/approvals.stet). A lead is sent all of a slice's entries and its real charge. An approval only goes through if the hours and the charge that they send back are the slice's at that moment, and it records that charge. Of the slices that are found to be waiting for a lead, each engineer's first ten are picked, and no more are sent. Finding and ordering them is only tested.
+- **Approving** (src/approvals.stet). A lead is sent all of a slice's entries and its real charge, from one version of its week. What's shown beside them as last closed is only tested. An approval only goes through if the hours and the charge that they send back are the slice's at that moment, and it records that charge. Of the slices that are found to be waiting for a lead, each engineer's first ten are picked, and no more are sent. Finding and ordering them is only tested.
 - **Going through** (src/sheet.stet). A timesheet accepts each submission, decision and closing that its state allows. That the mutations let the right people do those is only tested.
-- **Privacy** (src/access.stet, src/privacy.stet). A slice is only read for its lead or for payroll, and has no other project's entries or steps, and no step for the whole week but its closing. Anyone else who asks for one gets a reply that no timesheet affects. Nobody else's timesheet affects the week that an engineer is shown. These proofs leave out the other queries and how long a reply takes.
+- **Privacy** (src/access.stet, src/privacy.stet). A slice is only read for its lead or for payroll, and has no other project's entries or steps, and no step for the whole week but its closing. Anyone else who asks for one gets a reply that no timesheet affects. Nobody else's timesheet or amendment affects the week that an engineer is shown. Reading a slice from an amendment doesn't depend on its reason, and if it leaves that slice alone, gives what it would if there were no amendment. Putting a lead's list and report together from those reads is only tested. These proofs leave out the other queries and how long a reply takes.
 
 The proofs take the store's word for how its tables behave, and say nothing of a call that panics, which saves nothing. The compiler checks that only the functions listed in src/main.stet open a saved timesheet.
 
@@ -53,32 +60,37 @@ These aren't proved for every mutation, but a change that breaks one isn't saved
 - A week's entries are in order, with no overlap. Each has its own id, and a project that exists.
 - A new or corrected entry's minutes are the time from its start to its stop.
 - A timesheet is filed under a Monday and its engineer, so no two of theirs cover the same day.
+- Each amendment follows a closed week or amendment of the same engineer's, so a week has one open at most, and their numbers have no gap.
+- In a closed amendment's own history, the last step for each project with hours that changed, or with a higher charge, is an approval of at least that charge.
 - A history gains one step for each thing that happened, such as a withdrawal, and no others.
 
 ## What's only tested
 `stet test --thorough --scripts` covers the rest.
-- Saving shifts across midnight and across weeks, and clock changes, are compared with plain models.
+- Saving shifts across midnight and across weeks, clock changes, and runs of amendments are compared with plain models.
 - Each rule in src/state.stet refuses a change that breaks it, and generated requests break none.
-- That an out-of-date screen can't delete or submit, or close a week whose totals have changed, and what happens with races, lost replies and restarts.
-- That no route shows someone hours that they may not see, even by a count or a refusal. The gate notes that the general access test can't judge `approvals.waiting_count`, which is a bare number. The leak tests beside it do.
+- That an out-of-date screen can't delete, submit or discard, or close a week whose totals have changed, and what happens with races, lost replies and restarts.
+- That no route shows someone hours that they may not see, even by a count or a refusal. The gate notes that the general access test can't judge `approvals.waiting_count`, which is a bare number. The leak tests beside it do. It also notes that those can't get `my_week.start_amendment` to work for an outsider, who has no closed week. That only reads its caller's own.
 - That a week which waits for an emptied project shows so in its status, in payroll's list and in its engineer's reminders.
 - That a closed week reads the same after a change of lead, threshold or zone, and names who approved it.
+- That Sunday night's pieces reach their own week or amendment, that an unsent amendment is in its engineer's reminders, and that a project's report has the latest closed figures.
+- That a week which the last release closed can be amended (test/upgrade.py).
 - That a lead can still approve after one engineer has submitted 1,350 full weeks (test/flood.py).
 - Accounts, roles and invitations.
-- The export, and the figures, lists and bars on the screens. Nothing about the page is proved.
+- The exports, and the figures, lists and bars on the screens. Nothing about the page is proved.
 
 ## Reading the code
-Start at src/sheet.stet, which is one week as a plain value. src/state.stet saves those under the rules, and src/access.stet says who sees what. my_week, approvals and payroll in src/ are what each kind of person calls from the screens in site/src/.
+Start at src/sheet.stet, which is one week as a plain value. An amendment is the same, with what src/amendment.stet adds, and src/adjustment.stet says what it pays. src/state.stet saves both under the rules, and src/access.stet says who sees what. my_week, approvals and payroll in src/ are what each kind of person calls from the screens in site/src/.
 
-The page uses Stet's look, data tables, dialogs, menus, comboboxes, toasts and tooltips. It leaves these:
+The page uses Stet's look, data tables, dialogs, menus, tabs, comboboxes, toasts and tooltips. It leaves these:
 - extra/data_table, for a week's entries and a slice's. Their order is the point, so they're lists that can't be sorted.
 - The combobox, for an entry's project. A plain select is quicker on a phone.
-- Tabs and shortcuts. Each screen has its own address, and few commands.
+- extra/diff_view, for an amendment's entries beside those last closed. It compares text, and these are rows with figures.
+- Shortcuts. Each screen has few commands.
 
 ## Putting it online
 Stet's pages are experimental, and `stet doc KNOWN.pages` lists their known bugs.
 
-Take a backup before you upgrade from a release that couldn't withdraw a project, since that release can't start on this one's data.
+Take a backup before you upgrade. A release that couldn't withdraw a project can't start on this one's data, and nor can one from before amendments, once there's been one.
 
 For a hosting service, run `stet release --verify --target x86_64-linux-gnu` and then `stet deploy docker`, which adds a Dockerfile and out/backup. Ship everything in out/, and give it these settings. `stet doc DEPLOY BACKUPS` has the rest.
 - HOST=0.0.0.0 serves other machines, and PORT is 8080 by default. HOSTS lists the names that people call it by, separated by commas, such as notes.example.com or a router's nas.lan or nas.fritz.box. The server refuses any other, apart from an address or a local name such as localhost.
