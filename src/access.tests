@@ -22,7 +22,7 @@ import ./shift { Shift, on_date, shift_on }
 // each export by itself, and what's meant to be shared is listed here.
 test "each route keeps users apart" with scenarios {
   set_time_limit(5m)
-  access_test.run(play, set_up_users, [
+  access_test.run(play, set_up_with_amendments, [
     :shared("/_calls/reset/*"),
     :shared("/_calls/projects/list"),
     :shared_input("/_calls/my_week/*", "project_id"),  // Anyone may work on any project.
@@ -202,9 +202,7 @@ fn set_up_users(name: Str) -> Customer {
   ((clerk, _), (leaver, leaver_id)) =
     (invited("clerk-{name}", :payroll), invited("left-{name}", :payroll))
   administer(name, admin)
-  project_id = admin.send(Server.projects.add(name, "Project {name}", lead_id))
-  work_a_week(name, user, lead, project_id)
-  amend_a_week(name, user, lead, admin, project_id)
+  work_a_week(name, user, lead, admin.send(Server.projects.add(name, "Project {name}", lead_id)))
   Customer {
     people: [user, lead],
     staff: [copy admin, copy clerk],  // They may see every user's data.
@@ -250,14 +248,11 @@ fn work_a_week(name: Str, engineer: TestClient, lead: TestClient, project_id: St
   engineer.send(Server.my_week.copy_day(last_week, on_date("2027-02-15")))
 }
 
-// This leaves a closed amendment, and an open one that waits for the lead.
-fn amend_a_week(
-  name: Str,
-  engineer: TestClient,
-  lead: TestClient,
-  officer: TestClient,
-  project_id: Str,
-) {
+// This also leaves a closed amendment, and an open one that waits for the lead.
+fn set_up_with_amendments(name: Str) -> Customer {
+  customer = set_up_users(name)
+  (engineer, lead, officer) = (customer.people[0], customer.people[1], customer.staff[0])
+  project_id = week_of(engineer).entries[0].project.id
   week = on_date("2027-02-08")
   starting = Server.my_week.start_amendment(week, "Mistake of {name}")
   submit_more(engineer, shift_on("{week}", "09:00-10:00", project_id))
@@ -276,6 +271,7 @@ fn amend_a_week(
 
   engineer.send(starting)
   submit_more(engineer, shift_on("{week}", "13:00-14:00", project_id))
+  customer
 }
 
 fn submit_more(engineer: TestClient, shift: Shift) {
@@ -283,6 +279,7 @@ fn submit_more(engineer: TestClient, shift: Shift) {
   submit_week(engineer, shift.date)
 }
 
+// This can't replay its way to an amendment, so adjustments_export.tests generates those requests.
 test "no request breaks a rule or panics" (seed: request_search.Seed) with scenarios {
   set_time_limit(5m)
   request_search.run(play, seed, set_up_users)

@@ -1,9 +1,10 @@
 // What's paid for amendments, from the engineer's correction to the rows of the export.
-import calls { Edit }
+import calls { Edit, Seen }
 import tasks
 import time { Date }
 import server/scenarios { TestClient, anonymous, day, kill, move_clock, start }
 import ./account { signed_in }
+import ./approvals
 import ./firm_settings
 import ./main { play }
 import ./my_week
@@ -227,5 +228,92 @@ test "an amendment is paid once, even if the server crashes or its disk fails" {
     _ = simulate(() => same_call.post_call(call))
     same_call.send(call)
     expect rows(pat) == ["Bridge 1 0 120"]
+  })
+}
+
+// ## Generated requests, many of which are refused
+
+type Site = bridge | tunnel
+type Day = Int where 0 <= it <= 6
+type Place = Int where 0 <= it <= 7
+
+type Move =
+  | start
+  | work(Day, Site)
+  | work_overnight(Day, Site)
+  | erase(Place)
+  | submit
+  | approve(Site)
+  | send_back(Site)
+  | close
+  | see_through
+  | discard
+
+type Moves = List<Move> where it.size <= 12
+
+// What the week's export and its adjustments add up to, as regular and overtime minutes.
+fn paid(officer: TestClient, code: Str) -> (Int, Int) {
+  exported =
+    officer.get("/exports/{last_week}").body.replace("\"", "").lines().map(line => Text(line))
+  figures = (exported + lines(officer, this_week))
+    .filter(line => line.contains(code))
+    .map(
+      line => line.split(',')
+        .list()
+        .reversed()[..2]
+        .map(it => it.to_int() else panic("it's a number"))
+    )
+  (figures.sum(it => it[1]), figures.sum(it => it[0]))
+}
+
+fn make(office: Office, move: Move) {
+  Office { ann, lena, theo, pat, bridge, tunnel, .. } = office
+  (ids, leads) = ([bridge, tunnel], [lena, theo])
+  match move {
+    :start => start_amendment(ann)
+    :work(weekday, site) => ann.send(
+      Server.my_week.add(shift_on("2027-02-{22 + weekday}", "18:00-21:00", ids[Int(site)]))
+    )
+    :work_overnight(weekday, site) => ann.send(
+      Server.my_week.add(shift_on("2027-02-{22 + weekday}", "22:00-01:00", ids[Int(site)]))
+    )
+    :erase(place) => if week_of(ann).entries.get(place) is some(it) {
+      ann.send(Server.my_week.delete(it.id, Seen.of(it.shift)))
+    }
+    :submit => submit_week(ann)
+    :approve(site) => approve_all(leads[Int(site)])
+    :send_back(site) => {
+      shown = leads[Int(site)].send(Server.approvals.one(office.slice_on(ids[Int(site)])))
+      leads[Int(site)].send(Server.approvals.send_back(Seen.of(shown.submission), "No."))
+    }
+    :close => if week_of(ann).has_open_amendment { pat.send(closing_amendment(pat)) }
+    :see_through => {
+      office.see_amendment_through()
+      start_amendment(ann)
+    }
+    :discard => ann.send(discarding(ann))
+  }
+}
+
+test "whatever is sent, the exports add up to a fresh count of the latest closed entries" (
+  moves: Moves,
+) {
+  amend(office => {
+    start_amendment(office.ann)
+    for move in moves {
+      make(office, move) catch e { expect e.kind is :invalid | :not_found }
+    }
+
+    closed = week_of(office.ann).closed_amendments
+    entries = office.ann.send(Server.my_week.show(last_week, closed)).entries
+    hours = entries.flat_map(it => List.filled((it.to - it.from) / 60, it.project.code))
+    split = min(40, hours.size)
+    for code in ["BR-1", "TU-1"] {
+      expect paid(office.pat, code)
+        == (
+          60 * hours[..split].count(it => it == code),
+          60 * hours[split..].count(it => it == code),
+        )
+    }
   })
 }

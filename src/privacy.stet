@@ -33,7 +33,10 @@ pub fn own_week_hides_others(
   if key.1 == user.id { return proof_only(true) }
   before = outcome(() => my_week.show(user, db, now, date, version))
   db.put_version(key, secret)
-  prove every week: Date { db.newest((week, user.id)) == (old db).newest((week, user.id)) }
+  prove every week: Date {
+    db.newest((week, user.id)) == (old db).newest((week, user.id))
+  }
+
   after = outcome(() => my_week.show(user, db, now, date, version))
   proof_only(identical(before, after))
 }
