@@ -1,11 +1,11 @@
 # Notes
 
 ## Open questions
-- **Should payroll be able to discard an amendment whose engineer has left?** The ticket lets only its engineer, so it stays in payroll's list until their account is enabled again.
-- **Is a project's report "amended" once a later amendment has put its figures back?** We say no, since it's compared with the week as first closed.
+- **Who approves a deputy's own hours while the lead is away?** The ticket lets a deputy approve "every slice", but nobody approves their own hours (rule 5). So those wait for the lead, and payroll doesn't stand in.
+- **May a deputy approve the lead's own hours?** We say yes, since the ticket says "every slice". They still go to payroll too, and one approval is enough.
 
 ## Rules that always hold
-A *timesheet* is one engineer's week. A *slice* is the part of it that was worked on one project. An *amendment* corrects a closed week. Rules 1 and 3 to 8 hold for it as they do for an open week.
+A *timesheet* is one engineer's week. A *slice* is the part of it that was worked on one project. An *amendment* corrects a closed week. Rules 1 and 3 to 8 hold for it as they do for an open week. A project may have one *deputy*, and what these notes say a lead sees and decides goes for the deputy too.
 
 ### Counting
 1. Every worked minute counts once, as regular time or as overtime. Nobody's entries overlap.
@@ -14,7 +14,7 @@ A *timesheet* is one engineer's week. A *slice* is the part of it that was worke
 
 ### Approving
 4. Only the engineer changes or submits their hours.
-5. Only a project's lead approves or returns its slice, and nobody approves their own hours. A lead's own hours on their project go to a payroll officer other than them.
+5. Only a project's lead or deputy approves or returns its slice, and nobody approves their own hours. A lead's own hours on their project go to a payroll officer other than them, and to its deputy. A deputy's own go to its lead.
 6. A lead approves just the hours and the charge that they were shown.
 7. If a slice's own entries change, it has to be submitted again, and approved again if any are left.
 8. If a correction elsewhere raises a project's charge, its lead must approve again. If the charge stays or falls, the approval stands until the slice is returned.
@@ -25,7 +25,7 @@ A *timesheet* is one engineer's week. A *slice* is the part of it that was worke
 11. Only a payroll officer sets up projects, the threshold and the time zone.
 
 ### Who sees what
-12. An **engineer** sees their own timesheets, and the projects' names and leads. Everyone with an account can keep a timesheet.
+12. An **engineer** sees their own timesheets, and the projects' names, leads and deputies. Everyone with an account can keep a timesheet.
 13. A **lead** is whoever a project names. They also see that project's slices, but nothing of an engineer's other projects beyond what the charge itself implies.
 14. A **payroll officer** sees every timesheet, and invites and disables engineers. An **admin** is a payroll officer who also gives out roles.
 15. Anyone else sees only the sign-in form. People join by invitation.
@@ -39,6 +39,11 @@ A *timesheet* is one engineer's week. A *slice* is the part of it that was worke
 21. For each project, a week's export plus all of its adjustments equals a fresh count of its latest closed entries. No minute is paid twice or lost.
 22. A lead never sees an amendment's reason. They see no sign of one that leaves their slice's entries, charge and approval alone, and can't return that slice.
 
+### Deputies
+23. Only a payroll officer chooses, changes or removes a deputy. Nobody is both lead and deputy of one project.
+24. Being a deputy shows nobody more of a week than the project's lead sees. One who is removed or replaced loses that access at once.
+25. A decision stays in the name of whoever made it.
+
 ## Other rules
 - A charge is time and not money: the overtime minutes that were worked on a project. The app holds no rates of pay.
 - A week runs from Monday to Sunday in the firm's time zone, and has at most 300 entries. Time is entered in whole minutes, for today or any earlier day since January 3, 2000.
@@ -51,7 +56,9 @@ A *timesheet* is one engineer's week. A *slice* is the part of it that was worke
 - Submitting withdraws such a project, even if there's nothing else to send. Nobody approves that, and the project's history records it. Hours that are entered on it later start as a new slice.
 - Approvals lists each engineer's ten oldest waiting slices, and says how many more there are. Any slice can be opened under Projects.
 - Every rise in a charge needs a new approval, even a rise back to a figure that was once approved, or one that then falls again. If the charge is no higher than was approved, the lead's card says that it has moved.
-- A return needs a reason. A lead can also return a slice that's approved, until its week or amendment is closed.
+- A return needs a reason. A lead can also return a slice that's approved, even by their deputy or the other way round, until its week or amendment is closed.
+- A waiting slice is in the Approvals list and count of both the lead and the deputy, whenever it was submitted. The first decision takes it off both.
+- Until a slice is approved or returned, the engineer and payroll see who may decide, as "Theo or Dina", or "Dina or payroll" for the lead's own hours. Then they see who did. Where payroll's "Waiting on" has such a pair, semicolons separate its items.
 - A project's new lead takes over all of its slices, and the old one no longer sees them. Approvals that were given stand, in the name of whoever gave them.
 - A timesheet's history keeps each project's latest 500 steps, and as many for the whole week, in the order that they happened. Nobody can edit it. A lead sees those for their project, and the closing.
 - A week is closed for one engineer at a time, so one slow approval doesn't hold up everyone's pay.
@@ -59,16 +66,17 @@ A *timesheet* is one engineer's week. A *slice* is the part of it that was worke
 - Payroll's export lists only closed timesheets, in minutes. A week with no hours can't be closed.
 - The threshold starts at 40 hours, and the time zone as UTC. A new threshold applies from a chosen week until the next change, and counts as a correction to the open weeks that it covers. A new zone leaves saved entries as they are, but one that's corrected is counted in the new zone.
 - A higher threshold can take away approved overtime, and the approval stands. Whenever an open timesheet that has hours gets another threshold, its history gains one step, with who, when, both thresholds, and the week's overtime before and after. The engineer and payroll see it, and leads don't.
-- A new lead has to have an account that isn't disabled, and a lead's invitation can't be withdrawn.
+- A new lead or deputy has to have an account that isn't disabled, and their invitation can't be withdrawn. One who is disabled later stays named until payroll changes that. A lead and a deputy can swap in one save.
 - The only mail is for invitations and passwords. What's waiting for someone shows in the app.
 
 ### Amendments
 - An amendment needs a reason of up to 500 characters, which can't be changed afterwards. It has its own history, which starts empty. Its engineer is reminded while it's unsent or returned.
 - Entries read the same if their days, times, lengths, projects and notes do. So deleting an entry and typing it again changes nothing, and a new note alone can be approved and closed, though it pays nothing.
 - A charge is compared with the one that was last closed, even if a higher one was once approved. As in an open week, undoing a correction doesn't bring an approval back.
+- If a charge has risen, the card's notice compares it with the charge as last closed. Once the slice has been approved in that amendment, it compares it with that approval.
 - Discarding an amendment removes it and its history, but not a Sunday night's piece that went to the other week. A week's closed amendments are numbered from 1.
 - The engineer and payroll can read the week as first closed and after each amendment. Copying a day copies it from the newest of those, or from the open amendment.
 - An amendment's slices join the Approvals list and count. A slice's page has each amendment that touched it, without its number, which would give away the others. A lead whose charge only fell isn't asked, but can see the amendment there and return the slice.
-- A project's report has the latest closed figures, even zero. They're marked as amended if they differ from the week as first closed, or if the project wasn't in that. Open amendments are listed apart, and don't count.
+- A project's report has the latest closed figures, even zero. They're marked as amended if they differ from the week as first closed, or if the project wasn't in that. So the mark goes if a later amendment puts them back. Open amendments are listed apart, and don't count.
 - Payroll's list of open amendments has the oldest week first. Closing one is refused if any project's difference has changed since it was shown, even if the totals haven't.
 - A week's adjustments export lists the amendments that were closed during it, in the firm's zone at that moment, and a later change of zone doesn't move them. It has a row for each project whose regular or overtime minutes differ from the version before. Rows are in the order of closing, and then by code, whatever its case. Until the week is over, the screen warns that more may follow.
