@@ -8,7 +8,7 @@ import ./approvals { Submission }
 import ./my_week { Unwanted }
 import ./payroll
 import ./people { invited }
-import ./projects
+import ./projects { change_project }
 import ./shift { Shift, on_date, shift_on }
 import ./timesheet { Timesheet }
 
@@ -97,6 +97,13 @@ pub fn Office.with_amendment_started() -> Office {
 // Ann adds two hours on the bridge to Monday, which make Thursday's last two overtime.
 pub fn Office.add_call_out(self) {
   @ann.send(Server.my_week.add(shift_on("2027-02-22", "18:00-20:00", @bridge)))
+}
+
+// Pat invites Dina as an engineer, and makes her the tunnel's deputy. Returns her and her id.
+pub fn Office.name_dina(self) -> (TestClient, Text) {
+  (dina, dina_id) = invited("Dina")
+  change_project(@pat, @tunnel, it => it.deputy_id = dina_id)
+  (dina, dina_id)
 }
 
 // Her slice of last week on this project.

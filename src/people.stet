@@ -85,6 +85,10 @@ export mutation withdraw(staff: Staff, edit db: State, edit tx: Tx, id: Text) {
     fail calls.invalid("Give {led.name} another lead first.")
   }
 
+  if db.projects.all().values().first_where(it => it.deputy_id == id) is some(covered) {
+    fail calls.invalid("Remove or replace {covered.name}'s deputy first.")
+  }
+
   db.names.remove(id)
 }
 

@@ -3,7 +3,7 @@ import server/scenarios { TestClient, anonymous, checkpoint }
 import ./account { mailed_code, signed_in }
 import ./main { play }
 import ./people
-import ./projects
+import ./projects { change_project }
 import ./reset
 import ./roles { Role }
 
@@ -76,5 +76,21 @@ test "an invitation can't be withdrawn from someone who leads a project" with sc
       and e.message == "Give Bridge another lead first."
     admin.send(Server.people.withdraw(id_of(admin, "bo")))
     expect admin.send(Server.people.list()).map(it => it.name) == ["Admin", "ann"]
+  })
+}
+
+test "an invitation can't be withdrawn from a deputy" with scenarios {
+  play(() => {
+    admin = signed_in("admin")
+    dina_id = admin.send(Server.people.invite("dina", "dina@example.com", :engineer))
+    tunnel = admin.send(Server.projects.add("TU-1", "Tunnel", id_of(admin, "admin"), dina_id))
+    before = admin.send(Server.people.list())
+    expect admin.send(Server.people.withdraw(dina_id)) fails e
+      and e.message == "Remove or replace Tunnel's deputy first."
+    expect admin.send(Server.people.list()) == before
+
+    change_project(admin, tunnel, it => it.deputy_id = none)
+    admin.send(Server.people.withdraw(dina_id))
+    expect admin.send(Server.people.list()).map(it => it.name) == ["Admin"]
   })
 }

@@ -12,13 +12,14 @@ pub data ProjectLabel { key id: Text, code: Text, name: Text, color: Int }
 pub ProjectLabel is fields.Fields
 
 // What payroll can change once a project has been added.
-pub data ProjectDetails { name: ProjectName, lead_id: Text?, is_archived: Bool }
+pub data ProjectDetails { name: ProjectName, lead_id: Text?, deputy_id: Text?, is_archived: Bool }
 pub ProjectDetails is fields.Fields
 
 pub data ListedProject {
   label: ProjectLabel,
   details: ProjectDetails,
   lead: Text,
+  deputy: Text?,
   may_see_hours: Bool,
 }
 
@@ -30,7 +31,8 @@ pub fn label_of(db: State, id: Str) -> ProjectLabel {
 }
 
 fn details_of(project: Project) -> ProjectDetails {
-  ProjectDetails { name: project.name, lead_id: project.lead_id, is_archived: project.is_archived }
+  Project { name, lead_id, deputy_id, is_archived, .. } = project
+  ProjectDetails { name, lead_id, deputy_id, is_archived }
 }
 
 // Lists them by name, with the archived ones last.
@@ -39,6 +41,7 @@ export query list(user: User, db: State) -> List<ListedProject> {
     label: label_of(db, id),
     details: details_of(project),
     lead: account.name_of(db, project.lead_id),
+    deputy: project.deputy_id.map(deputy_id => account.name_of(db, deputy_id)),
     may_see_hours: access.oversees(user, project),
   })
 
@@ -53,6 +56,7 @@ export mutation add(
   code: ProjectCode,
   name: ProjectName,
   lead_id: Text,
+  deputy_id: Text? = none,
 ) -> Text {
   if db.projects.all().values().any(other => reads_the_same(other.code, code)) {
     fail calls.invalid("Another project has that code.", field: "code")
@@ -61,8 +65,9 @@ export mutation add(
   id = tx.new_id()
   check_name_is_free(db, id, name)
   check_can_lead(tx, lead_id)
+  check_deputy(tx, lead_id, deputy_id, none)
   color = db.projects.size() % state.color_count + 1
-  db.projects.insert(id, Project { code, name, lead_id, color })
+  db.projects.insert(id, Project { code, name, lead_id, deputy_id, color })
   id
 }
 
@@ -78,10 +83,12 @@ export mutation update(
   lead_id = details.lead_id else fail calls.invalid("Choose a lead.", field: "lead_id")
   check_name_is_free(db, id, details.name)
   if lead_id != saved.lead_id { check_can_lead(tx, lead_id) }
+  check_deputy(tx, lead_id, details.deputy_id, saved.deputy_id)
   db.projects.put(id, Project {
     ..saved,
     name: details.name,
     lead_id,
+    deputy_id: details.deputy_id,
     is_archived: details.is_archived,
   })
 
@@ -101,5 +108,17 @@ fn check_name_is_free(db: State, id: Str, name: Str) {
 fn check_can_lead(tx: Tx, lead_id: Str) {
   if tx.members.get(lead_id)?.disabled != false {
     fail calls.invalid("Choose a lead who can sign in.", field: "lead_id")
+  }
+}
+
+// A deputy who was disabled after being named doesn't stop other changes to the project.
+fn check_deputy(tx: Tx, lead_id: Str, deputy_id: Text?, saved_deputy_id: Text?) {
+  chosen = deputy_id else return
+  if chosen == lead_id {
+    fail calls.invalid("The lead and the deputy have to be different people.", field: "deputy_id")
+  }
+
+  if chosen != saved_deputy_id and tx.members.get(chosen)?.disabled != false {
+    fail calls.invalid("Choose a deputy who can sign in.", field: "deputy_id")
   }
 }

@@ -1,7 +1,9 @@
+import tasks
 import test_tabs { css }
 import server/scenarios { TestClient }
 import ./account { signed_in }
 import ./main { play }
+import ./office { Office }
 import ./people { invited }
 
 pub fn change_project(payroll: TestClient, id: Str, change: fn(edit ProjectDetails)) {
@@ -61,5 +63,94 @@ test "not even its lead can change a project" with scenarios, test_tabs {
       and e.kind is :forbidden
     expect change_project(lena, bridge, it => it.is_archived = true) fails e
       and e.kind is :forbidden
+  })
+}
+
+// Each project's lead and deputy.
+fn approvers(person: TestClient) -> List<(Text, Text?)> {
+  person.send(Server.projects.list()).map(it => (it.lead, it.deputy))
+}
+
+test "neither its lead nor its deputy chooses a project's deputy" with scenarios {
+  play(() => {
+    office = Office()
+    Office { ann, theo, ann_id, theo_id, tunnel, .. } = office
+    (dina, _) = office.name_dina()
+    for person in [theo, dina] {
+      for choice in [some(ann_id), none] {
+        expect change_project(person, tunnel, it => it.deputy_id = choice) fails e
+          and e.kind is :forbidden
+      }
+
+      expect person.send(Server.projects.add("DA-1", "Dam", theo_id, ann_id)) fails e
+        and e.kind is :forbidden
+    }
+
+    expect approvers(ann) == [("Lena", none), ("Theo", some("Dina"))]
+  })
+}
+
+test "a save that makes one person both lead and deputy is refused whole, but a swap works"
+    with scenarios {
+  play(() => {
+    office = Office()
+    Office { pat, theo_id, tunnel, .. } = office
+    (_, dina_id) = office.name_dina()
+    (before, refusal) =
+      (pat.send(Server.projects.list()), "The lead and the deputy have to be different people.")
+    for both in [theo_id, dina_id] {
+      expect change_project(pat, tunnel, it => {
+        it = ProjectDetails { name: "Subway", lead_id: both, deputy_id: both, is_archived: true }
+      }) fails e and e.message == refusal
+
+      expect pat.send(Server.projects.add("DA-1", "Dam", both, both)) fails e
+        and e.message == refusal
+    }
+
+    expect pat.send(Server.projects.list()) == before
+    change_project(pat, tunnel, it => {
+      it.lead_id = dina_id
+      it.deputy_id = theo_id
+    })
+
+    expect approvers(pat) == [("Lena", none), ("Dina", some("Theo"))]
+  })
+}
+
+test "a new deputy has to be able to sign in, but one who is disabled later can stay"
+    with scenarios {
+  play(() => {
+    office = Office()
+    Office { pat, theo_id, bridge, tunnel, .. } = office
+    (_, dina_id) = office.name_dina()
+    pat.send(Server.people.set_disabled(dina_id, true))
+    for deputy_id in [dina_id, "nobody", ""] {
+      expect change_project(pat, bridge, it => it.deputy_id = deputy_id) fails e
+        and e.message == "Choose a deputy who can sign in."
+      expect pat.send(Server.projects.add("DA-1", "Dam", theo_id, deputy_id)) fails e
+        and e.message == "Choose a deputy who can sign in."
+    }
+
+    change_project(pat, tunnel, it => it.name = "Subway")
+    expect approvers(pat) == [("Lena", none), ("Theo", some("Dina"))]
+  })
+}
+
+test "two officers can't make one person lead and deputy by saving at once" with scenarios {
+  play(() => {
+    Office { pat, ann_id, tunnel, .. } = Office()
+    (admin, saved) = (signed_in("admin"), copy pat.send(Server.projects.list())[1].details)
+    simulate(only: [], () => {
+      saves = [
+        (pat, ProjectDetails { ..saved, lead_id: ann_id }),
+        (admin, ProjectDetails { ..saved, deputy_id: ann_id }),
+      ]
+      replies = tasks.map(saves, ((officer, details)) => {
+        officer.post_call(Server.projects.update(tunnel, Edit.of(saved, details)))
+      })
+
+      expect replies.count(reply => reply.status() == 200) == 1
+      expect approvers(pat)[1] is ("Ann", none) | ("Theo", some("Ann"))
+    })
   })
 }

@@ -38,6 +38,7 @@ pub data Project {
   lead_id: Text,
   color: Color,
   is_archived: Bool = false,
+  deputy_id: Text? = none,
 }
 
 // A week's Monday, and the engineer's id.
@@ -169,6 +170,14 @@ pub State is saved_state.Stored {
     kept_projects_last =
       tx.keeps_rule("a project is never removed, and keeps its code", projects_last)
     proved require kept_projects_last
+
+    two_people = projects.all_changes(before.projects, (_, _, new_row) => {
+      project = new_row else return true
+      project.deputy_id != project.lead_id
+    })
+
+    kept_two_people = tx.keeps_rule("a project's lead isn't its deputy too", two_people)
+    proved require kept_two_people
 
     closed_stays = sheets.all_old_rows(before.sheets, stored => not opened(stored).is_closed)
     kept_closed_stays = tx.keeps_rule("a closed week never changes", closed_stays)

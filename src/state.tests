@@ -44,6 +44,16 @@ test "only payroll sets up projects" {
     == "only payroll sets up projects"
 }
 
+test "only payroll chooses a deputy, and never the lead" {
+  (with_dina, with_lena) =
+    (Project { ..bridge, deputy_id: "dina" }, Project { ..bridge, deputy_id: "lena" })
+  expect broken_rule(sample(), "pat", db => db.projects.put("bridge", with_dina)) is none
+  expect broken_rule(sample(), each("lena", "dina"), db => db.projects.put("bridge", with_dina))
+    == "only payroll sets up projects"
+  expect broken_rule(sample(), "pat", db => db.projects.put(each("bridge", "new"), with_lena))
+    == "a project's lead isn't its deputy too"
+}
+
 test "only payroll sets the threshold and the time zone" {
   rule = "only payroll sets the threshold and the time zone"
   expect broken_rule(sample(), "ann", db => db.time_zone = "Asia/Tokyo") == rule
