@@ -19,7 +19,7 @@ pub data ListedProject {
   label: ProjectLabel,
   details: ProjectDetails,
   lead: Text,
-  deputy: Text?,
+  deputy: Text,  // It's empty if there's none.
   may_see_hours: Bool,
 }
 
@@ -41,7 +41,7 @@ export query list(user: User, db: State) -> List<ListedProject> {
     label: label_of(db, id),
     details: details_of(project),
     lead: account.name_of(db, project.lead_id),
-    deputy: project.deputy_id.map(deputy_id => account.name_of(db, deputy_id)),
+    deputy: project.deputy_id.map(deputy_id => account.name_of(db, deputy_id)) else "",
     may_see_hours: access.oversees(user, project),
   })
 

@@ -25,7 +25,7 @@ test "payroll adds a project, and then renames, hands over and archives it"
     tab.type("Code", "BR-1")
     tab.type("Lead", "Lena")
     tab.click("Add project")
-    expect tab.texts(css("tbody td")) == ["Bridge", "BR-1", "Lena", "Active", ""]
+    expect tab.texts(css("tbody td")) == ["Bridge", "BR-1", "Lena", "", "Active", ""]
 
     tab.click("Edit Bridge")
     tab.type("Name", "Old bridge")
@@ -33,7 +33,7 @@ test "payroll adds a project, and then renames, hands over and archives it"
     tab.click(css("[role=option]", text: "Theo"))
     tab.click("Archived, so that it takes no new weeks")
     tab.click("Save")
-    expect tab.texts(css("tbody td")) == ["Old bridge", "BR-1", "Theo", "Archived", ""]
+    expect tab.texts(css("tbody td")) == ["Old bridge", "BR-1", "Theo", "", "Archived", ""]
   })
 }
 
@@ -67,7 +67,7 @@ test "not even its lead can change a project" with scenarios, test_tabs {
 }
 
 // Each project's lead and deputy.
-fn approvers(person: TestClient) -> List<(Text, Text?)> {
+fn approvers(person: TestClient) -> List<(Text, Text)> {
   person.send(Server.projects.list()).map(it => (it.lead, it.deputy))
 }
 
@@ -86,7 +86,7 @@ test "neither its lead nor its deputy chooses a project's deputy" with scenarios
         and e.kind is :forbidden
     }
 
-    expect approvers(ann) == [("Lena", none), ("Theo", some("Dina"))]
+    expect approvers(ann) == [("Lena", ""), ("Theo", "Dina")]
   })
 }
 
@@ -113,12 +113,12 @@ test "a save that makes one person both lead and deputy is refused whole, but a 
       it.deputy_id = theo_id
     })
 
-    expect approvers(pat) == [("Lena", none), ("Dina", some("Theo"))]
+    expect approvers(pat) == [("Lena", ""), ("Dina", "Theo")]
   })
 }
 
 test "a new deputy has to be able to sign in, but one who is disabled later can stay"
-    with scenarios {
+    with scenarios, test_tabs {
   play(() => {
     office = Office()
     Office { pat, theo_id, bridge, tunnel, .. } = office
@@ -131,8 +131,12 @@ test "a new deputy has to be able to sign in, but one who is disabled later can 
         and e.message == "Choose a deputy who can sign in."
     }
 
-    change_project(pat, tunnel, it => it.name = "Subway")
-    expect approvers(pat) == [("Lena", none), ("Theo", some("Dina"))]
+    tab = pat.open_tab("/projects")
+    tab.click("Edit Tunnel")
+    tab.type("Name", "Subway")
+    tab.click("Save")
+    expect tab.is_visible("Edit Subway")
+    expect approvers(pat) == [("Lena", ""), ("Theo", "Dina")]
   })
 }
 
@@ -150,7 +154,45 @@ test "two officers can't make one person lead and deputy by saving at once" with
       })
 
       expect replies.count(reply => reply.status() == 200) == 1
-      expect approvers(pat)[1] is ("Ann", none) | ("Theo", some("Ann"))
+      expect approvers(pat)[1] is ("Ann", "") | ("Theo", "Ann")
     })
+  })
+}
+
+test "payroll adds a project with a deputy, and then swaps, replaces and removes them"
+    with scenarios, test_tabs {
+  play(() => {
+    _ = (invited("Dina"), invited("Theo"))
+    tab = invited("Pat", :payroll).0.open_tab("/projects")
+    tab.click("New project")
+    tab.type("Name", "Tunnel")
+    tab.type("Code", "TU-1")
+    tab.type("Lead", "Theo")
+    tab.type("Deputy", "Theo")
+    tab.click("Add project")
+    expect tab.is_visible("The lead and the deputy have to be different people.")
+    tab.type("Deputy", "Dina")
+    tab.click("Add project")
+    expect tab.texts(css("tbody td"))[2..4] == ["Theo", "Dina"]
+
+    for (lead, deputy) in [("Dina", "Theo"), ("Dina", "Pat"), ("Dina", ""), ("Theo", "Dina")] {
+      tab.click("Edit Tunnel")
+      tab.type("Lead", lead)
+      tab.type("Deputy", deputy)
+      tab.click("Save")
+      expect tab.texts(css("tbody td"))[2..4] == [lead, deputy]
+    }
+  })
+}
+
+test "an engineer sees each project's deputy, on a phone too" with scenarios, test_tabs {
+  play(() => {
+    office = Office()
+    _ = office.name_dina()
+    tab = office.ann.open_tab("/projects")
+    width = each(1280, 390)
+    tab.resize(width, 800)
+    box = tab.bounding_box(css("td", text: "Dina"))
+    expect box.width > 0.0 and box.x + box.width <= F64(width)
   })
 }

@@ -34,7 +34,7 @@ view PeopleScreen() at "/people" in Shell {
   <header>
     <hgroup>
       <h1>"People"</h1>
-      <p>"Everyone can keep a timesheet. To make someone a lead, name them on a project."</p>
+      <p>"Everyone can keep a timesheet. To make someone a lead or a deputy, name them on a project."</p>
     </hgroup>
     <button class="primary" on.click={@is_inviting = true}>
       <Icon name={icons.user_plus}/>"Invite someone"
@@ -88,7 +88,7 @@ view PersonMenu(person: Person, is_admin: Bool) {
 action disable(person: Person) {
   skip if running
 
-  detail = "They won't be able to sign in, so have them submit their last hours first, and give their projects new leads."
+  detail = "They won't be able to sign in, so have them submit their last hours first, and give their projects new leads or deputies."
   if await dialog.confirm(
     "Disable {person.name}?",
     detail: detail,

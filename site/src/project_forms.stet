@@ -7,9 +7,12 @@ import ../../src/people { Person }
 import ../../src/projects { ListedProject }
 import ./layout { Field }
 
+const deputy_hint = "They can approve and return hours as the lead can. Leave it blank for none."
+
 pub view NewProjectDialog(on.close) {
   live everyone = Server.people.list()
-  var search = ""
+  var lead_search = ""
+  var deputy_search = ""
 
   <Dialog aria-label="New project" on.close={on.close()}>
     // allow(unchecked-edit): The fields start empty, and the project is new.
@@ -33,10 +36,22 @@ pub view NewProjectDialog(on.close) {
           "Lead"
           <combobox.SearchableSelect
             name="lead_id"
-            options={lead_options(@everyone, @search)}
-            on.search={@search = value}
+            options={person_options(@everyone, @lead_search)}
+            on.search={@lead_search = value}
             required
           />
+        </label>
+      </div>
+      <div>
+        <label>
+          "Deputy"
+          <combobox.SearchableSelect
+            name="deputy_id"
+            aria-label="Deputy"
+            options={person_options(@everyone, @deputy_search)}
+            on.search={@deputy_search = value}
+          />
+          <small>{deputy_hint}</small>
         </label>
       </div>
       <footer>
@@ -50,8 +65,10 @@ pub view NewProjectDialog(on.close) {
 pub view ProjectEditor(project: ListedProject, on.close) {
   live everyone = Server.people.list()
   live saved_lead = project.details.lead_id.map(id => Option { value: id, label: project.lead })
+  live saved_deputy = project.details.deputy_id.map(id => Option { value: id, label: project.deputy })
   var draft = Draft.of(project.details)
-  var search = ""
+  var lead_search = ""
+  var deputy_search = ""
 
   <Dialog aria-label="Edit project" on.close={on.close()}>
     <form
@@ -70,10 +87,23 @@ pub view ProjectEditor(project: ListedProject, on.close) {
           <combobox.SelectField
             value={edit @draft.lead_id}
             saved={@saved_lead}
-            options={lead_options(@everyone, @search)}
-            on.search={@search = value}
+            options={person_options(@everyone, @lead_search)}
+            on.search={@lead_search = value}
             required
           />
+        </label>
+      </div>
+      <div>
+        <label>
+          "Deputy"
+          <combobox.SelectField
+            aria-label="Deputy"
+            value={edit @draft.deputy_id}
+            saved={@saved_deputy}
+            options={person_options(@everyone, @deputy_search)}
+            on.search={@deputy_search = value}
+          />
+          <small>{deputy_hint}</small>
         </label>
       </div>
       <label>
@@ -89,7 +119,7 @@ pub view ProjectEditor(project: ListedProject, on.close) {
 }
 
 // A label has an address too if two people share the name.
-fn lead_options(everyone: List<Person>?, search: Str) -> List<Option>? {
+fn person_options(everyone: List<Person>?, search: Str) -> List<Option>? {
   active = (try everyone).filter(person => not person.is_disabled)
   active.filter(person => text_search.contains(person.name, search)).map(person => {
     is_shared = active.count(other => other.name == person.name) > 1

@@ -14,6 +14,7 @@ view ProjectsScreen() at "/projects" in Shell {
     column("label.name", "Project"),
     column("label.code", "Code"),
     column("lead", "Lead", filter: true),
+    column("deputy", "Deputy"),
     column("details.is_archived", "Status", searchable: false),
     data_table.actions_column("Actions"),
   ]
@@ -25,7 +26,7 @@ view ProjectsScreen() at "/projects" in Shell {
   <header>
     <hgroup>
       <h1>"Projects"</h1>
-      <p>"Each project's lead approves the hours that are worked on it."</p>
+      <p>"Each project's lead, or its deputy, approves the hours that are worked on it."</p>
     </hgroup>
     if @me.is_payroll {
       <button class="primary" on.click={@is_adding = true}>
