@@ -54,14 +54,24 @@ pub fn own_weeks_being_amended(db: State, user: User) -> List<Date> {
   db.amendments.all_with_key(it => it.open, user.id).keys().map(key => key.0)
 }
 
-// ## Leads
+// ## Leads and deputies
 
 pub data SliceId { week: Date, engineer_id: Text, project_id: Text }
 pub SliceId is fields.Fields
 
+// A deputy sees and decides just as the lead does, so what's said of a lead here goes for both.
+fn is_lead_or_deputy(user: User, saved: Project) -> Bool {
+  saved.lead_id == user.id or saved.deputy_id == user.id
+}
+
+// The same for claims, which mustn't share a mistake with the code.
+spec fn is_named_on(db: State, user: User, project_id: Str) -> Bool {
+  db.projects.row(project_id) is some(it) and (it.lead_id == user.id or it.deputy_id == user.id)
+}
+
 // Whether they may see this project's slices.
 pub fn oversees(user: User, saved: Project) -> Bool {
-  saved.lead_id == user.id or roles.is_payroll(user.role)
+  is_lead_or_deputy(user, saved) or roles.is_payroll(user.role)
 }
 
 pub fn overseen_projects(db: State, user: User) -> List<(Text, Project)> {
@@ -69,8 +79,10 @@ pub fn overseen_projects(db: State, user: User) -> List<(Text, Project)> {
 }
 
 fn check_oversees(db: State, user: User, project_id: Str) {
-  if not oversees(user, project(db, project_id)) {
-    fail calls.forbidden("Only its lead and payroll can see that project's hours.")
+  saved = project(db, project_id)
+  if not oversees(user, saved) {
+    named = if saved.deputy_id is none { "its lead" } else { "its lead, its deputy" }
+    fail calls.forbidden("Only {named} and payroll can see that project's hours.")
   }
 }
 
@@ -79,7 +91,7 @@ fn check_oversees(db: State, user: User, project_id: Str) {
 pub fn slice_in(db: State, user: User, id: SliceId, number: Int) -> Slice? {
   spec version = db.version_at((id.week, id.engineer_id, number))
   claim if succeeds {
-    db.projects.row(id.project_id)?.lead_id == user.id or user.role >= roles.Role.payroll.rank()
+    is_named_on(db, user, id.project_id) or user.role >= roles.Role.payroll.rank()
   }
 
   claim if succeeds and result is some(found) {
@@ -88,7 +100,7 @@ pub fn slice_in(db: State, user: User, id: SliceId, number: Int) -> Slice? {
   }
 
   // A lead is never kept from hours that were worked on their project.
-  claim if db.projects.row(id.project_id)?.lead_id == user.id { succeeds }
+  claim if is_named_on(db, user, id.project_id) { succeeds }
   claim if succeeds { (result is not none) == version.concerns(id.project_id) }
 
   check_oversees(db, user, id.project_id)
@@ -120,7 +132,7 @@ pub fn slice(db: State, user: User, id: SliceId) -> Slice {
     result.is_part_of(db.newest_at((week, engineer_id)), id.project_id)
   }
 
-  claim if db.projects.row(id.project_id)?.lead_id == user.id and fails {
+  claim if is_named_on(db, user, id.project_id) and fails {
     every number in 0..=newest {
       not db.version_at((week, engineer_id, number)).concerns(id.project_id)
     }
@@ -161,8 +173,9 @@ fn no_such_hours() -> calls.CallError {
 pub fn decision_refusal(user: User, saved: Project, engineer_id: Str) -> Text? {
   if engineer_id == user.id { return "You can't approve or return your own hours." }
   stands_in = saved.lead_id == engineer_id and roles.is_payroll(user.role)
-  if saved.lead_id == user.id or stands_in { return none }
-  "Only the project's lead can approve or return those hours."
+  if is_lead_or_deputy(user, saved) or stands_in { return none }
+  named = if saved.deputy_id is none { "lead" } else { "lead or deputy" }
+  "Only the project's {named} can approve or return those hours."
 }
 
 pub fn slices_to_decide(db: State, user: User) -> List<SliceId> {

@@ -41,7 +41,7 @@ pub fn own_week_hides_others(
   proof_only(identical(before, after))
 }
 
-// Someone who isn't its lead or in payroll can't even tell whether a slice exists.
+// Someone who isn't its lead, its deputy or in payroll can't even tell whether a slice exists.
 pub fn slice_is_hidden_from_others(
   edit db: State,
   user: User,
@@ -52,7 +52,8 @@ pub fn slice_is_hidden_from_others(
   claim result
 
   // This doesn't call `access.oversees`, or a mistake there would change the rule too.
-  if user.role >= 1 or db.projects.get(id.project_id)?.lead_id == user.id {
+  project = db.projects.get(id.project_id)
+  if user.role >= 1 or project?.lead_id == user.id or project?.deputy_id == user.id {
     return proof_only(true)
   }
 

@@ -215,12 +215,16 @@ pub State is saved_state.Stored {
         if review is not :approved(_) | :returned(_) { return true }
         project = before.projects.get(project_id) else return false
         key.1 != tx.user_id
-          and (project.lead_id == tx.user_id or (project.lead_id == key.1 and is_payroll))
+          and (project.lead_id == tx.user_id
+            or project.deputy_id == tx.user_id
+            or (project.lead_id == key.1 and is_payroll))
       })
     })
 
-    kept_only_approvers =
-      tx.keeps_rule("only its lead decides on a slice, and never on their own", only_approvers)
+    kept_only_approvers = tx.keeps_rule(
+      "only its lead or deputy decides on a slice, and never on their own",
+      only_approvers,
+    )
     proved require kept_only_approvers
 
     approvals_hold =

@@ -7,7 +7,7 @@ import ./review { Review }
 import ./sheet { approved_sheet, stamp, submitted_sheet }
 import ./shift { on_date }
 
-const bridge = Project { code: "BR-1", name: "Bridge", lead_id: "lena", color: 1 }
+const bridge = Project { code: "BR-1", name: "Bridge", lead_id: "lena", color: 1, deputy_id: "dee" }
 
 const now: Moment = on_date("2027-03-01").start_of_day()
 
@@ -48,8 +48,11 @@ test "only payroll chooses a deputy, and never the lead" {
   (with_dina, with_lena) =
     (Project { ..bridge, deputy_id: "dina" }, Project { ..bridge, deputy_id: "lena" })
   expect broken_rule(sample(), "pat", db => db.projects.put("bridge", with_dina)) is none
-  expect broken_rule(sample(), each("lena", "dina"), db => db.projects.put("bridge", with_dina))
-    == "only payroll sets up projects"
+  expect broken_rule(
+    sample(),
+    each("lena", "dee", "dina"),
+    db => db.projects.put("bridge", with_dina),
+  ) == "only payroll sets up projects"
   expect broken_rule(sample(), "pat", db => db.projects.put(each("bridge", "new"), with_lena))
     == "a project's lead isn't its deputy too"
 }
@@ -149,8 +152,8 @@ test "an entry's minutes are the time from its start to its stop" {
   expect rule_against("ann", mistimed, longer) is none
 }
 
-test "only its lead decides on a slice, and payroll stands in for the lead's own" {
-  rule = "only its lead decides on a slice, and never on their own"
+test "only its lead or deputy decides on a slice, and payroll stands in for the lead's own" {
+  rule = "only its lead or deputy decides on a slice, and never on their own"
   before = submitted_sheet()
   (review, step) =
     each((Review.approved(0), Step.approved(0)), (Review.returned("No."), Step.returned("No.")))
@@ -159,6 +162,14 @@ test "only its lead decides on a slice, and payroll stands in for the lead's own
   expect rule_against(each("ann", "theo", "pat"), before, after) == rule
   expect rule_against("pat", before, recorded(after, "pat", step), engineer: "lena") is none
   expect rule_against(each("lena", "theo"), before, after, engineer: "lena") == rule
+
+  // The deputy decides on anyone's but their own, which are left to the lead.
+  by_deputy = recorded(after, "dee", step)
+  expect rule_against("dee", before, by_deputy, engineer: each("ann", "lena")) is none
+  expect rule_against("lena", before, recorded(after, "lena", step), engineer: "dee") is none
+  for other in ["dee", "pat"] {
+    expect rule_against(other, before, after, engineer: "dee") == rule
+  }
 }
 
 test "an approval ends if its entries change or its charge rises" {
@@ -492,7 +503,7 @@ test "an amendment is corrected, approved and closed under a week's rules" {
   approved = recorded(with_bridge(waiting, :approved(0)), "lena", :approved(0))
   expect rule_against_amending("lena", waiting, approved) is none
   expect rule_against_amending(each("ann", "theo", "pat"), waiting, approved)
-    == "only its lead decides on a slice, and never on their own"
+    == "only its lead or deputy decides on a slice, and never on their own"
   expect rule_against_amending("pat", approved, closed_by("pat", approved))
     == "only payroll closes a week, and only a fully approved one"
   expect rule_against_amending("ann", approved, Sheet { ..approved, events: [] }) == rewritten

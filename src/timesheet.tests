@@ -31,6 +31,7 @@ type Person = ann | lena | theo
 // Renaming a project isn't here, since NOTES.md has its new name show in closed weeks.
 type Change =
   | hand_over(Site, Person)
+  | name_deputy(Site, Person?)
   | set_archived(Site, Bool)
   | set_threshold(Hours)
   | move_to_berlin
@@ -48,8 +49,15 @@ test "a closed week reads the same, whatever payroll then changes in the firm" (
     for change in changes {
       match change {
         :hand_over(site, person) => {
-          change_project(pat, sites[Int(site)], it => it.lead_id = leads[Int(person)])
+          change_project(pat, sites[Int(site)], it => {
+            if it.deputy_id == leads[Int(person)] { it.deputy_id = it.lead_id }
+            it.lead_id = leads[Int(person)]
+          })
         }
+        :name_deputy(site, person) => change_project(pat, sites[Int(site)], it => {
+          deputy_id = person.map(chosen => leads[Int(chosen)])
+          if deputy_id != it.lead_id { it.deputy_id = deputy_id }
+        })
         :set_archived(site, is_archived) => {
           change_project(pat, sites[Int(site)], it => it.is_archived = is_archived)
         }

@@ -1,0 +1,162 @@
+// What a deputy sees and decides. In these scenes Dina is the deputy of Theo's tunnel.
+import calls { Seen }
+import tasks
+import test_tabs { css }
+import server/scenarios { TestClient, becomes_true }
+import ./approvals
+import ./main { play }
+import ./my_week
+import ./office {
+  Office, approve_all, closing, history_at, last_week, submit_week, waiting_for, week_of,
+}
+import ./project_hours
+import ./projects { change_project }
+import ./shift { shift_on }
+
+with scenarios, test_tabs
+
+fn counts(people: [TestClient]) -> List<Int?> {
+  people.map(person => person.send(Server.approvals.waiting_count()))
+}
+
+test "a new deputy gets the slice that's waiting, and their approval takes it off both lists" {
+  play(() => {
+    office = Office.with_friday_on_tunnel()
+    Office { ann, theo, pat, .. } = office
+    (dina, _) = office.name_dina()
+    (leads, deputys) = (theo.open_tab("/approvals"), dina.open_tab("/approvals"))
+    for tab in [leads, deputys] {
+      expect tab.texts(css("nav .badge")) == ["1"]
+      expect tab.texts(css(".slice-card dd")) == ["8h", "0h", "8h"]
+    }
+
+    expect dina.send(Server.approvals.waiting()) == theo.send(Server.approvals.waiting())
+    deputys.click("Approve Ann's hours on Tunnel")
+    expect deputys.is_visible("Nothing is waiting for you.")
+    expect becomes_true(15s, () => leads.is_visible("Nothing is waiting for you."))
+    expect counts([theo, dina]) == [some(0), some(0)]
+    expect history_at(ann).last() == "Dina approved Tunnel, with 8h of overtime."
+
+    pat.send(closing(pat))
+    expect pat.get("/exports/{last_week}").body.replace("\"", "").lines()[1..] == [
+      "2027-02-22,Ann,Ann@example.com,BR-1,Bridge,2400,0",
+      "2027-02-22,Ann,Ann@example.com,TU-1,Tunnel,0,480",
+    ]
+  })
+}
+
+test "of a lead and a deputy who approve at once, one is refused and the other is recorded" {
+  play(() => {
+    office = Office.with_friday_on_tunnel()
+    Office { ann, theo, tunnel, .. } = office
+    (dina, _) = office.name_dina()
+    dina.send(Server.approvals.send_back(Seen.of(waiting_for(dina)[0]), "Check Friday"))
+    expect counts([theo, dina]) == [some(0), some(0)]
+    submit_week(ann)
+    simulate(only: [], () => {
+      approving = Server.approvals.approve(Seen.of(waiting_for(dina)[0]))
+      people = each([("Theo", theo), ("Dina", dina)], [("Dina", dina), ("Theo", theo)])
+      statuses = tasks.map_index(2, i => people[i].1.post_call(approving).status())
+      expect statuses.sorted() == [200, 400]
+      winner = people[statuses.find(200) else panic("one succeeded")].0
+      steps = theo.send(Server.approvals.one(office.slice_on(tunnel))).events
+      expect steps.map(it => it.person) == ["Ann", "Dina", "Ann", winner]
+      expect steps.map(it => it.step)
+        == [:submitted, :returned("Check Friday"), :submitted, :approved(480)]
+    })
+  })
+}
+
+test "a deputy who is removed or replaced loses access at once, and their approval is still theirs" {
+  play(() => {
+    office = Office.with_friday_on_tunnel()
+    Office { ann, theo, pat, lena_id, tunnel, .. } = office
+    (dina, _) = office.name_dina()
+    office.correct_monday("08:00-15:00")
+    submit_week(ann)
+    approve_all(dina)
+    office.correct_monday("08:00-18:00")
+    for person in [theo, dina] { expect waiting_for(person).map(it => it.charge) == [480] }
+
+    (tab, seen) = (dina.open_tab("/approvals"), Seen.of(waiting_for(dina)[0]))
+    successor = each(none, some(lena_id))
+    change_project(pat, tunnel, it => it.deputy_id = successor)
+    for call in [Server.approvals.approve(seen), Server.approvals.send_back(seen, "No.")] {
+      expect dina.send(call) fails e and e.kind is :forbidden
+    }
+
+    id = office.slice_on(tunnel)
+    expect dina.send(Server.approvals.one(id)) fails e and e.kind is :forbidden
+    expect dina.send(Server.approvals.earlier(id, 0)) fails e and e.kind is :forbidden
+    expect dina.send(Server.project_hours.report(tunnel, none)) fails e and e.kind is :forbidden
+    expect counts([theo, dina]) == [some(1), none]
+    expect becomes_true(15s, () => tab.count(css(".slice-card")) == 0)
+    expect history_at(ann).has("Dina approved Tunnel, with 5h of overtime.")
+  })
+}
+
+test "a removed deputy's approval stands, and the lead can return it" {
+  play(() => {
+    office = Office.with_friday_on_tunnel()
+    Office { ann, theo, pat, tunnel, .. } = office
+    approve_all(office.name_dina().0)
+    change_project(pat, tunnel, it => it.deputy_id = none)
+    expect week_of(ann).status == :approved
+    approved = theo.send(Server.approvals.one(office.slice_on(tunnel))).submission
+    theo.send(Server.approvals.send_back(Seen.of(approved), "No."))
+    expect week_of(ann).status == :returned
+  })
+}
+
+test "a deputy can't open or decide on another project's slice" {
+  play(() => {
+    office = Office.with_week_submitted()
+    Office { ann, lena, bridge, tunnel, .. } = office
+    ((dina, _), seen) = (office.name_dina(), Seen.of(waiting_for(lena)[0]))
+    before = week_of(ann)
+    expect dina.send(Server.approvals.one(seen.value.id)) fails e and e.kind is :forbidden
+    expect dina.send(Server.project_hours.report(bridge, none)) fails e and e.kind is :forbidden
+    for call in [Server.approvals.approve(seen), Server.approvals.send_back(seen, "No.")] {
+      expect dina.send(call) fails e and e.kind is :forbidden
+    }
+
+    expect week_of(ann) == before
+    expect dina.send(Server.projects.list()).map(it => it.may_see_hours) == [false, true]
+    expect lena.send(Server.approvals.one(office.slice_on(tunnel))) fails e
+      and e.message == "Only its lead, its deputy and payroll can see that project's hours."
+  })
+}
+
+fn submit_a_day(engineer: TestClient, project_id: Str) {
+  engineer.send(Server.my_week.add(shift_on("2027-02-22", "09:00-17:00", project_id)))
+  submit_week(engineer)
+}
+
+test "a deputy's own hours wait for the lead alone" {
+  play(() => {
+    office = Office()
+    Office { theo, pat, tunnel, .. } = office
+    (dina, _) = office.name_dina()
+    submit_a_day(dina, tunnel)
+    expect counts([theo, dina, pat]) == [some(1), some(0), some(0)]
+    approving = Server.approvals.approve(Seen.of(waiting_for(theo)[0]))
+    expect dina.send(approving) fails e
+      and e.message == "You can't approve or return your own hours."
+    expect pat.send(approving) fails e
+      and e.message == "Only the project's lead or deputy can approve or return those hours."
+    theo.send(approving)
+    expect week_of(dina).status == :approved
+  })
+}
+
+test "a lead's own hours go to the deputy as well as to payroll" {
+  play(() => {
+    office = Office()
+    Office { theo, pat, tunnel, .. } = office
+    (dina, _) = office.name_dina()
+    submit_a_day(theo, tunnel)
+    expect counts([theo, dina, pat]) == [some(0), some(1), some(1)]
+    approve_all(each(dina, pat))
+    expect counts([dina, pat]) == [some(0), some(0)] and week_of(theo).status == :approved
+  })
+}
