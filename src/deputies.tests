@@ -9,6 +9,7 @@ import ./my_week
 import ./office {
   Office, approve_all, closing, history_at, last_week, submit_week, waiting_for, week_of,
 }
+import ./payroll
 import ./project_hours
 import ./projects { change_project }
 import ./shift { shift_on }
@@ -17,6 +18,17 @@ with scenarios, test_tabs
 
 fn counts(people: [TestClient]) -> List<Int?> {
   people.map(person => person.send(Server.approvals.waiting_count()))
+}
+
+// Who an engineer's week names for each of its slices.
+fn approvers(engineer: TestClient) -> List<Text> {
+  lines = engineer.open_tab("/?week={last_week}").texts(css(".slice small"))
+  lines.map(line => line.replace("Approver: ", ""))
+}
+
+// What payroll's list says the first timesheet is waiting on.
+fn waiting_on(officer: TestClient) -> Text {
+  copy officer.open_tab("/payroll").texts(css("tbody td"))[2]
 }
 
 test "a new deputy gets the slice that's waiting, and their approval takes it off both lists" {
@@ -31,10 +43,12 @@ test "a new deputy gets the slice that's waiting, and their approval takes it of
     }
 
     expect dina.send(Server.approvals.waiting()) == theo.send(Server.approvals.waiting())
+    expect approvers(ann) == ["Lena", "Theo or Dina"] and waiting_on(pat) == "Theo or Dina"
     deputys.click("Approve Ann's hours on Tunnel")
     expect deputys.is_visible("Nothing is waiting for you.")
     expect becomes_true(15s, () => leads.is_visible("Nothing is waiting for you."))
     expect counts([theo, dina]) == [some(0), some(0)]
+    expect approvers(ann) == ["Lena", "Dina"] and waiting_on(pat) == ""
     expect history_at(ann).last() == "Dina approved Tunnel, with 8h of overtime."
 
     pat.send(closing(pat))
@@ -91,6 +105,7 @@ test "a deputy who is removed or replaced loses access at once, and their approv
     expect dina.send(Server.project_hours.report(tunnel, none)) fails e and e.kind is :forbidden
     expect counts([theo, dina]) == [some(1), none]
     expect becomes_true(15s, () => tab.count(css(".slice-card")) == 0)
+    expect approvers(ann)[1] == if successor is none { "Theo" } else { "Theo or Lena" }
     expect history_at(ann).has("Dina approved Tunnel, with 5h of overtime.")
   })
 }
@@ -101,10 +116,26 @@ test "a removed deputy's approval stands, and the lead can return it" {
     Office { ann, theo, pat, tunnel, .. } = office
     approve_all(office.name_dina().0)
     change_project(pat, tunnel, it => it.deputy_id = none)
-    expect week_of(ann).status == :approved
+    expect week_of(ann).status == :approved and approvers(ann) == ["Lena", "Dina"]
     approved = theo.send(Server.approvals.one(office.slice_on(tunnel))).submission
     theo.send(Server.approvals.send_back(Seen.of(approved), "No."))
-    expect week_of(ann).status == :returned
+    expect week_of(ann).status == :returned and approvers(ann) == ["Lena", "Theo"]
+  })
+}
+
+test "a returned slice names who returned it, until it's submitted again" {
+  play(() => {
+    office = Office.with_week_submitted()
+    Office { ann, pat, ann_id, lena_id, tunnel, .. } = office
+    (dina, _) = office.name_dina()
+    expect waiting_on(pat) == "Lena; Theo or Dina"
+    dina.send(Server.approvals.send_back(Seen.of(waiting_for(dina)[0]), "Check Friday"))
+    change_project(pat, tunnel, it => it.deputy_id = lena_id)
+    expect approvers(ann) == ["Lena", "Dina"] and waiting_on(pat) == "Lena, Ann"
+    expect pat.open_tab("/payroll/{last_week}/{ann_id}").texts(css(".slice small"))
+      == ["Approver: Lena", "Approver: Dina"]
+    submit_week(ann)
+    expect approvers(ann) == ["Lena", "Theo or Lena"]
   })
 }
 
@@ -139,6 +170,7 @@ test "a deputy's own hours wait for the lead alone" {
     (dina, _) = office.name_dina()
     submit_a_day(dina, tunnel)
     expect counts([theo, dina, pat]) == [some(1), some(0), some(0)]
+    expect approvers(dina) == ["Theo"] and waiting_on(pat) == "Theo"
     approving = Server.approvals.approve(Seen.of(waiting_for(theo)[0]))
     expect dina.send(approving) fails e
       and e.message == "You can't approve or return your own hours."
@@ -156,7 +188,11 @@ test "a lead's own hours go to the deputy as well as to payroll" {
     (dina, _) = office.name_dina()
     submit_a_day(theo, tunnel)
     expect counts([theo, dina, pat]) == [some(0), some(1), some(1)]
-    approve_all(each(dina, pat))
+    expect approvers(theo) == ["Dina or payroll, since these are the lead's own hours"]
+    expect waiting_on(pat) == "Dina or payroll"
+    (name, approver) = each(("Dina", dina), ("Pat", pat))
+    approve_all(approver)
+    expect approvers(theo) == [name]
     expect counts([dina, pat]) == [some(0), some(0)] and week_of(theo).status == :approved
   })
 }

@@ -78,13 +78,20 @@ fn waiting_on(db: State, engineer_id: Str, saved: Sheet) -> Text {
   var holdups =
     timesheet.slice_totals(db, engineer_id, saved).filter_map(it => held_up_by(it, engineer))
   if not saved.emptied_ids().is_empty() or saved.amends_nothing() { holdups.push(engineer) }
-  Set.of(holdups).keys().join(", ")
+
+  // "Lena, Theo or Dina" would read as any one of the three.
+  Set.of(holdups).keys().join(if holdups.any(it => it.contains(" or ")) { "; " } else { ", " })
 }
 
 fn held_up_by(slice: SliceTotal, engineer: Str) -> Text? {
   if slice.review.waits_for_engineer() { return engineer }
   if not slice.review.waits_for_lead() { return none }
-  if slice.approver is :person(name) { name } else { "Payroll" }
+  match slice.approver {
+    :person(name) => name
+    :lead_or_deputy(lead, deputy) => "{lead} or {deputy}"
+    :deputy_or_payroll(deputy) => "{deputy} or payroll"
+    :payroll | :unrecorded => "Payroll"
+  }
 }
 
 // `row` is for the week itself, and `open_amendment` is there if `sheet` is that.

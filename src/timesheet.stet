@@ -27,10 +27,12 @@ pub data ShownEntry {
   overtime: Int,
 }
 
-// Who approved a slice, or else who has to.
+// Who approved or returned a slice, or else who has to decide on it.
 pub type Approver =
   | person(name: Text)
-  | payroll     // The engineer leads the project.
+  | lead_or_deputy(lead: Text, deputy: Text)
+  | payroll  // The engineer leads the project.
+  | deputy_or_payroll(deputy: Text)  // The same, if it has a deputy.
   | unrecorded  // The first release could drop an approval from a full history.
 
 pub data SliceTotal {
@@ -161,19 +163,29 @@ fn approver_of(
   earlier: [Sheet],
   project_id: Str,
 ) -> Approver {
-  if saved.review(project_id) is :approved(_) {
-    approval = last_approval(saved, project_id)
-      else earlier.filter_map(it => last_approval(it, project_id)).last()
+  if saved.review(project_id) is :approved(_) | :returned(_) {
+    decision = last_decision(saved, project_id)
+      else earlier.filter_map(it => last_decision(it, project_id)).last()
       else return :unrecorded
-    return :person(account.name_of(db, approval.stamp.user_id))
+    return :person(account.name_of(db, decision.stamp.user_id))
   }
 
-  lead_id = access.project(db, project_id).lead_id
-  if lead_id == engineer_id { :payroll } else { :person(account.name_of(db, lead_id)) }
+  // Nobody decides on their own hours.
+  project = access.project(db, project_id)
+  lead = account.name_of(db, project.lead_id)
+  is_leads_own = project.lead_id == engineer_id
+  if project.deputy_id is some(deputy_id) and deputy_id != engineer_id {
+    deputy = account.name_of(db, deputy_id)
+    return if is_leads_own { :deputy_or_payroll(deputy) } else { :lead_or_deputy(lead, deputy) }
+  }
+
+  if is_leads_own { :payroll } else { :person(lead) }
 }
 
-fn last_approval(saved: Sheet, project_id: Str) -> history.Event? {
-  saved.events.last_where(it => it.project_id == project_id and it.step is :approved(_))
+fn last_decision(saved: Sheet, project_id: Str) -> history.Event? {
+  saved.events.last_where(
+    it => it.project_id == project_id and it.step is :approved(_) | :returned(_)
+  )
 }
 
 pub fn ShownEntry.new(db: State, week: Date, counted: Counted) -> ShownEntry {

@@ -35,7 +35,9 @@ pub view SliceList(slices: List<SliceTotal>, emptied: List<ProjectLabel>) {
         "Approver: "
         match slice.approver {
           :person(name) => "{name}"
+          :lead_or_deputy(lead, deputy) => "{lead} or {deputy}"
           :payroll => "payroll, since these are the lead's own hours"
+          :deputy_or_payroll(deputy) => "{deputy} or payroll, since these are the lead's own hours"
           :unrecorded => "not on record"
         }
       </small>
