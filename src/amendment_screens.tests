@@ -120,6 +120,35 @@ test "a lead's card has what was last closed beside the amendment, and not its r
   })
 }
 
+test "an amendment's notice compares with the charge as last closed, however it has moved" {
+  play(() => {
+    office = Office.with_second_amendment()
+    stop = each(14, 15, 16, 18, 19)
+    for times in ["08:00-20:00", "08:00-{stop}:00"] { office.correct_monday(times) }
+    start = "The charge for these hours was 5h as last closed. They haven't changed, but"
+    charge = min(stop - 10, 8)
+    expect office.theo.open_tab("/approvals").texts(css(".alert")) == [
+      if stop > 15 {
+        "{start} something else in the week has, and the charge is now {charge}h."
+      } else {
+        "{start} the charge has moved since, both up and down, and is now {charge}h. Every rise needs a new approval."
+      },
+    ]
+  })
+}
+
+test "once a slice has been approved in an amendment, its notice compares with that approval" {
+  play(() => {
+    office = Office.with_second_amendment()
+    office.correct_monday("08:00-16:00")
+    approve_all(office.theo)
+    office.correct_monday("08:00-17:00")
+    expect office.theo.open_tab("/approvals").texts(css(".alert")) == [
+      "These hours were approved with a charge of 6h. They haven't changed, but something else in the week has, and the charge is now 7h.",
+    ]
+  })
+}
+
 test "a lead whose charge fell finds the amendment from their report, which counts it once closed" {
   play(() => {
     office = Office.with_amendment_started()

@@ -7,7 +7,8 @@ import ./approvals
 import ./main { play }
 import ./my_week
 import ./office {
-  Office, approve_all, closing, history_at, last_week, submit_week, waiting_for, week_of,
+  Office, approve_all, closing, closing_amendment, history_at, last_week, submit_week, waiting_for,
+  week_of,
 }
 import ./payroll
 import ./project_hours
@@ -194,5 +195,33 @@ test "a lead's own hours go to the deputy as well as to payroll" {
     approve_all(approver)
     expect approvers(theo) == [name]
     expect counts([dina, pat]) == [some(0), some(0)] and week_of(theo).status == :approved
+  })
+}
+
+test "a deputy approves an amendment, from a card that has the last closed charge and no reason" {
+  play(() => {
+    office = Office.with_second_amendment()
+    Office { ann, lena, theo, pat, bridge, .. } = office
+    (dina, _) = office.name_dina()
+    ann.send(Server.my_week.add(shift_on("2027-02-23", "18:00-20:00", bridge)))
+    submit_week(ann)
+    for person in [theo, dina] {
+      tab = person.open_tab("/approvals")
+      expect tab.texts(css(".alert")) == [
+        "The charge for these hours was 5h as last closed. They haven't changed, but something else in the week has, and the charge is now 7h.",
+      ]
+      expect tab.texts(css(".slice-card dd")) == ["8h", "3h", "5h", "8h", "1h", "7h"]
+      expect not tab.received_text().contains("call-out")
+    }
+
+    expect approvers(ann) == ["Lena", "Theo or Dina"]
+    expect pat.open_tab("/payroll/amendments").texts(css("tbody td"))[4] == "Lena; Theo or Dina"
+    for person in [dina, lena] { approve_all(person) }
+    pat.send(closing_amendment(pat))
+    expect approvers(ann) == ["Lena", "Dina"]
+    expect pat.get("/exports/2027-03-01/adjustments").body.replace("\"", "").lines()[3..] == [
+      "2027-02-22,Ann,Ann@example.com,BR-1,Bridge,2,120,0",
+      "2027-02-22,Ann,Ann@example.com,TU-1,Tunnel,2,-120,120",
+    ]
   })
 }

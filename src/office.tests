@@ -94,6 +94,16 @@ pub fn Office.with_amendment_started() -> Office {
   office
 }
 
+// The tunnel was approved with a charge of 8 hours, which fell to 5 in an amendment that's closed.
+// Ann has started another.
+pub fn Office.with_second_amendment() -> Office {
+  office = Office.with_amendment_started()
+  office.correct_monday("08:00-15:00")
+  office.see_amendment_through()
+  start_amendment(office.ann)
+  office
+}
+
 // Ann adds two hours on the bridge to Monday, which make Thursday's last two overtime.
 pub fn Office.add_call_out(self) {
   @ann.send(Server.my_week.add(shift_on("2027-02-22", "18:00-20:00", @bridge)))

@@ -31,14 +31,7 @@ pub view SliceCard(slice: ShownSlice) {
       </div>
     </div>
     if @submission.review is :raised(approved_charge) {
-      <p class="alert warning">
-        "These hours were approved with a charge of {hours(approved_charge)}. They haven't changed, but "
-        if @submission.charge > approved_charge {
-          "something else in the week has, and the charge is now {hours(@submission.charge)}."
-        } else {
-          "the charge has moved since, both up and down, and is now {hours(@submission.charge)}. Every rise needs a new approval."
-        }
-      </p>
+      <RiseNotice slice={slice} approved_charge={approved_charge}/>
     } else if @submission.review is :returned(reason) {
       <p class="alert danger">"Returned: “{reason}”"</p>
     }
@@ -68,6 +61,28 @@ pub view SliceCard(slice: ShownSlice) {
       </div>
     }
   </article>
+}
+
+// An amendment inherits an approval that may be older than the figures in its columns. So until it
+// has one of its own, the charge is compared with the one that was last closed.
+view RiseNotice(slice: ShownSlice, approved_charge: Int) {
+  live charge = slice.submission.charge
+  live is_approved_here = slice.events.any(it => it.step is :approved(_))
+  live closed_charge = if @is_approved_here { none } else { slice.submission.last_closed?.charge }
+
+  <p class="alert warning">
+    if @closed_charge is some(closed_charge) {
+      "The charge for these hours was {hours(closed_charge)} as last closed. "
+    } else {
+      "These hours were approved with a charge of {hours(approved_charge)}. "
+    }
+    "They haven't changed, but "
+    if @charge > (@closed_charge else approved_charge) {
+      "something else in the week has, and the charge is now {hours(@charge)}."
+    } else {
+      "the charge has moved since, both up and down, and is now {hours(@charge)}. Every rise needs a new approval."
+    }
+  </p>
 }
 
 view Summary(slice: ShownSlice) {
