@@ -139,6 +139,35 @@ test "a lead can't tell why an amendment was made, or that others came before it
   })
 }
 
+test "a deputy can't tell why an amendment was made, or what it did on another project"
+    with scenarios {
+  set_time_limit(5m)
+  two_worlds.run(play, worlds => {
+    office = Office.with_second_amendment()
+    Office { ann, bridge, .. } = office
+    ann.send(discarding(ann))
+    ((dina, _), writes) = (office.name_dina(), prying_writes(office))
+
+    // Either of these adds two hours to the tunnel's charge.
+    _ = worlds.secretly_either(
+      owner: ann,
+      outsiders: [dina],
+      () => {
+        ann.send(Server.my_week.start_amendment(last_week, "I came in early."))
+        ann.post_call(Server.my_week.add(shift_on("2027-02-22", "06:00-08:00", bridge)))
+      },
+      () => {
+        ann.send(Server.my_week.start_amendment(last_week, "I stayed late."))
+        ann.post_call(Server.my_week.add(shift_on("2027-02-23", "18:00-20:00", bridge, "Leak")))
+      },
+    )
+
+    submit_week(ann)
+    expect waiting_for(dina).map(it => it.charge) == [420]
+    pry(dina, office, writes)
+  })
+}
+
 // The writes whose arguments `two_worlds` can't guess, aimed at Ann's week as it is now. Make these
 // before the secret, so that a refusal that tells a right guess from a wrong one is noticed.
 fn prying_writes(office: Office) -> List<ExportCall<()>> {

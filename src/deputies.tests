@@ -3,15 +3,16 @@ import calls { Seen }
 import tasks
 import test_tabs { css }
 import server/scenarios { TestClient, becomes_true }
-import ./approvals
+import ./access { SliceId }
+import ./approvals { ShownSlice }
 import ./main { play }
 import ./my_week
 import ./office {
   Office, approve_all, closing, closing_amendment, history_at, last_week, submit_week, waiting_for,
   week_of,
 }
-import ./payroll
-import ./project_hours
+import ./people
+import ./project_hours { Report }
 import ./projects { change_project }
 import ./shift { shift_on }
 
@@ -223,5 +224,98 @@ test "a deputy approves an amendment, from a card that has the last closed charg
       "2027-02-22,Ann,Ann@example.com,BR-1,Bridge,2,120,0",
       "2027-02-22,Ann,Ann@example.com,TU-1,Tunnel,2,-120,120",
     ]
+  })
+}
+
+// ## Generated scenes
+
+type Person = ann | lena | theo | dina | pat
+
+type Move =
+  | name(lead: Person, deputy: Person?)
+  | approve(Person)
+  | send_back(Person)
+  | lengthen_monday
+  | submit
+
+type Moves = List<Move> where it.size <= 10
+
+// All that someone is sent of Ann's week on the tunnel, apart from which buttons they get.
+fn sent_to(person: TestClient, id: SliceId) -> (List<ShownSlice>, Report)? {
+  report = person.send(Server.project_hours.report(id.project_id, none)) catch e {
+    expect e.kind is :forbidden
+    return none
+  }
+
+  versions = [0, 1, 2].filter_map(back => person.send(Server.approvals.earlier(id, back))?.slice)
+  (versions.map(it => ShownSlice { ..it, may_approve: false, may_return: false }), report)
+}
+
+test "whoever is named, just the lead and the deputy decide, and a decision keeps its name" (
+  is_amendment: Bool,
+  moves: Moves,
+) {
+  play(() => {
+    office = if is_amendment {
+      Office.with_second_amendment()
+    } else {
+      Office.with_friday_on_tunnel()
+    }
+
+    Office { ann, lena, theo, pat, tunnel, .. } = office
+    (people, id) = ([ann, lena, theo, office.name_dina().0, pat], office.slice_on(tunnel))
+    names = ["Ann", "Lena", "Theo", "Dina", "Pat"]
+    ids = Map.of(pat.send(Server.people.list()), it => (it.name, it.id))
+    var lead = Person.theo, deputy: Person? = Person.dina, stop = 15 * 60
+    var decided_by = List<Text>()
+    office.correct_monday("08:00-15:01")
+    for move in moves {
+      match move {
+        :name(new_lead, new_deputy) if new_deputy != new_lead => {
+          (lead, deputy) = (new_lead, new_deputy)
+          change_project(pat, tunnel, it => {
+            it.lead_id = ids.get(names[Int(new_lead)])
+            it.deputy_id =
+              new_deputy.map(chosen => ids.get(names[Int(chosen)]) else panic("invited"))
+          })
+        }
+        :name(_, _) => {}
+        :approve(person) | :send_back(person) => {
+          shown = pat.send(Server.approvals.one(id)).submission
+          call = if move is :approve(_) {
+            Server.approvals.approve(Seen.of(shown))
+          } else {
+            Server.approvals.send_back(Seen.of(shown), "No.")
+          }
+
+          may_decide = person != :ann
+            and (person == lead or person == deputy or (person == :pat and lead == :ann))
+          is_ready = shown.review is :submitted | :raised(_)
+            or (shown.review is :approved(_) and move is :send_back(_))
+          status = people[Int(person)].post_call(call).status()
+          expect status == if not may_decide { 403 } else if is_ready { 200 } else { 400 }
+          if status == 200 { decided_by.push(names[Int(person)]) }
+        }
+        :lengthen_monday => {
+          stop += 10
+          office.correct_monday("08:00-{stop / 60}:{(stop % 60).zero_pad(2)}")
+        }
+        :submit => submit_week(ann) catch e { expect e.kind is :invalid }
+      }
+
+      week = week_of(ann)
+      decisions =
+        week.events.filter(it => it.project == "Tunnel" and it.step is :approved(_) | :returned(_))
+      expect decisions.map(it => it.person) == decided_by
+      if week.slices[1].review is :approved(_) | :returned(_) {
+        expect week.slices[1].approver == :person(decided_by.last() else panic("it was waiting"))
+      }
+
+      for_lead = sent_to(people[Int(lead)], id) else panic("a lead sees their project")
+      for person in Person.all {
+        may_see = person == lead or person == deputy or person == :pat
+        expect sent_to(people[Int(person)], id) == if may_see { some(for_lead) } else { none }
+      }
+    }
   })
 }
