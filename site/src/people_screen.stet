@@ -34,7 +34,9 @@ view PeopleScreen() at "/people" in Shell {
   <header>
     <hgroup>
       <h1>"People"</h1>
-      <p>"Everyone can keep a timesheet. To make someone a lead or a deputy, name them on a project."</p>
+      <p>
+        "Everyone can keep a timesheet. To make someone a lead or a deputy, name them on a project."
+      </p>
     </hgroup>
     <button class="primary" on.click={@is_inviting = true}>
       <Icon name={icons.user_plus}/>"Invite someone"

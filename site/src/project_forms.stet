@@ -65,7 +65,8 @@ pub view NewProjectDialog(on.close) {
 pub view ProjectEditor(project: ListedProject, on.close) {
   live everyone = Server.people.list()
   live saved_lead = project.details.lead_id.map(id => Option { value: id, label: project.lead })
-  live saved_deputy = project.details.deputy_id.map(id => Option { value: id, label: project.deputy })
+  live saved_deputy =
+    project.details.deputy_id.map(id => Option { value: id, label: project.deputy })
   var draft = Draft.of(project.details)
   var lead_search = ""
   var deputy_search = ""
