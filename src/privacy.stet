@@ -63,6 +63,23 @@ pub fn slice_is_hidden_from_others(
   proof_only(identical(before, after))
 }
 
+// A deputy reads just what the lead does from each version of a week.
+pub fn deputy_reads_what_the_lead_does(
+  db: State,
+  deputy: User,
+  lead: User,
+  id: SliceId,
+  number: Int,
+) -> ProofOnly<Bool> fails nothing {
+  claim result
+
+  project = db.projects.get(id.project_id)
+  if project?.lead_id != lead.id or project?.deputy_id != deputy.id { return proof_only(true) }
+  for_lead = outcome(() => access.slice_in(db, lead, id, number))
+  for_deputy = outcome(() => access.slice_in(db, deputy, id, number))
+  proof_only(identical(for_deputy, for_lead))
+}
+
 // A lead's queries read hours through `access.slice_in`, which answers the same for any two weeks
 // that have the same slice. So it does for two amendments, if both concern the lead.
 pub fn slice_hides_the_rest(

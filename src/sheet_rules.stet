@@ -29,6 +29,15 @@ pub fn all_new_reviews(before: Sheet, after: Sheet, is_allowed: fn(Text, Review)
     })
 }
 
+// Whether `is_allowed` accepts each project whose slice has just been approved or returned.
+pub fn all_decisions(before: Sheet, after: Sheet, is_allowed: fn(Text) -> Bool) -> Bool {
+  claim if is_correction(before, after) { result }
+
+  all_new_reviews(before, after, (project_id, review) => {
+    review is not :approved(_) | :returned(_) or is_allowed(project_id)
+  })
+}
+
 pub fn new_reviews_have_cause(before: Sheet, after: Sheet) -> Bool {
   claim if is_correction(before, after) { result }
 

@@ -211,8 +211,7 @@ pub State is saved_state.Stored {
     tx.guard_rule("an entry's minutes are the time from its start to its stop", timed_right)
 
     only_approvers = all_edits(before, after, (key, was, now) => {
-      sheet_rules.all_new_reviews(was, now, (project_id, review) => {
-        if review is not :approved(_) | :returned(_) { return true }
+      sheet_rules.all_decisions(was, now, project_id => {
         project = before.projects.get(project_id) else return false
         key.1 != tx.user_id
           and (project.lead_id == tx.user_id
