@@ -22,12 +22,15 @@ class Client:
         self.cookies += [it.split(";")[0] for it in reply.headers.get_all("set-cookie", [])]
         return json.loads(body)
 
-    # An export's rows, without its header.
-    def rows(self, path):
+    def download(self, path):
         self.connection.request("GET", path, headers={"cookie": "; ".join(self.cookies)})
         reply = self.connection.getresponse()
         assert reply.status == 200, f"{path}: {reply.status}"
-        return list(csv.reader(reply.read().decode().splitlines()))[1:]
+        return reply.read()
+
+    # An export's rows, without its header.
+    def rows(self, path):
+        return list(csv.reader(self.download(path).decode().splitlines()))[1:]
 
 
 def wait_for(find):
