@@ -4,12 +4,15 @@ A weekly timesheet in which each project lead approves their own slice, and over
 
 - **Engineers** enter start and stop times, see where their week crossed the overtime threshold, and submit it. If a closed week was wrong, they amend it.
 - **Leads** approve or return their project's hours and its charge, which is the overtime that was worked on it. A slice comes back to them if its charge rises.
-- **Payroll** invites people, sets up projects, closes fully approved weeks and amendments, and exports the weeks and their adjustments.
+- **Deputies** see and decide on a project's slices as its lead does, so pay needn't wait while the lead is away. One approval is enough.
+- **Payroll** invites people, sets up projects with their leads and deputies, closes fully approved weeks and amendments, and exports the weeks and their adjustments.
 
 NOTES.md has the rules.
 
 ## Limits to know if you run the firm
-- **Payroll officers are trusted, with their own pay too.** One can invite a second address of their own, make it a lead, lower the threshold, and approve and close their own week. One can also take over a project and approve others' hours on it.
+- **Payroll officers are trusted, with their own pay too.** One can invite a second address of their own, make it a lead, lower the threshold, and approve and close their own week. One can also take over a project, or become its deputy, and approve others' hours on it.
+- **A deputy's own hours on their project wait for its lead,** since nobody approves their own. If the lead is away, name another deputy.
+- **Payroll can't discard the amendment of someone who has left.** Only its engineer can discard, correct or submit it. So unless it can be approved and closed as it is, it stays in payroll's list until you enable their account and they see to it.
 - **A repeated hour means the first.** When the clocks go back, a shift that starts in the second of the two counts an hour too much, and one that stops in it an hour too little.
 - **A corrected entry is counted in the present time zone,** even if only its note changed. After a change of zone, that can move a clock-change night by an hour.
 - **A closed week shows present names beside fixed codes.** Rename a project, and old weeks and their exports have the new name.
@@ -18,7 +21,7 @@ NOTES.md has the rules.
 - **A spreadsheet may misread a code such as MAR12 or 007.** It may take the first for a date, and the second is exported with a ' before it.
 
 ## Starting it
-It's written in Stet, and its tests and `stet run --watch` need Node 22.15 or later. Two test scripts need Python 3.9 or later.
+It's written in Stet, and its tests and `stet run --watch` need Node 22.15 or later. Three test scripts need Python 3.9 or later.
 
     ADMIN_EMAIL=you@example.com ADMIN_PASSWORD=a-long-password stet run --watch
 
@@ -31,9 +34,9 @@ Sign in at http://127.0.0.1:8081. Choose your time zone and threshold under Payr
 - A week only closes with exactly the entries that it had when its engineer last submitted it. src/sheet_rules.stet proves that from the rules, for a week that this release began or has seen submitted. What a week that an earlier release saved is waiting for is only tested.
 - An approval doesn't outlast a rise in its slice's charge, and a slice whose entries change has to be submitted again. Nothing else ends an approval, unless the slice is returned.
 - A slice only comes to wait for its lead by being submitted, or because it was approved and its charge rose. One that hasn't been submitted can't be approved or returned.
-- Only a project's lead approves or returns its slices, except that payroll does the lead's own. No account does its own.
+- Only a project's lead or its present deputy approves or returns its slices, except that payroll may also do the lead's own. No account does its own.
 - Only the engineer changes or submits their hours.
-- Only payroll changes the projects, the firm's settings or a timesheet's threshold. A project is never removed or given another code.
+- Only payroll changes the projects and their deputies, the firm's settings or a timesheet's threshold. A project is never removed, given another code, or saved with one account as both its lead and its deputy.
 - Every open timesheet has the threshold that the firm set for its week. That's proved from an empty store onward, and rows that another release saved are checked when this one starts.
 - A timesheet that has hours never gets a new threshold without a step that says who changed it and when, both thresholds, and the overtime before and after.
 - A timesheet's history is only added to, at its end, with the caller's name and the time of the change, and its steps stay in order across projects. A project only loses its oldest, and only when it has 500 of its own. So do the steps for the whole week.
@@ -43,7 +46,7 @@ Sign in at http://127.0.0.1:8081. Choose your time zone and threshold under Payr
 - A slice that an amendment leaves alone isn't returned.
 - A closed amendment is filed under the week during which it was closed, after those that were closed before it. Finding that week in the firm's zone, and listing the export from it, are only tested.
 
-These are proved of the functions that do the work.
+These are proved of the functions that do the work. What they say of a lead goes for a deputy too.
 - **Counting** (src/overtime.stet). Each minute counts once, and the earliest are the regular ones. A project's charge is the overtime that was worked on it, and never more than its hours.
 - **Totals** (src/timesheet.stet, src/payroll.stet). A week's charges add up to just what's past its threshold, which is also the overtime in payroll's row. Writing those figures into the export is only tested.
 - **Adjustments** (src/adjustment.stet). For each project, an amendment's adjustments are just the difference between fresh counts of its entries and of those last closed, and none is all zeros. So a week's figures plus its adjustments so far stay equal to a fresh count of its latest closed entries. An amendment only closes if the adjustments that payroll send back are its real ones. Finding the amendments for an export, and writing their rows, are only tested.
@@ -51,7 +54,7 @@ These are proved of the functions that do the work.
 - **Correcting** (src/sheet.stet). Adding, replacing or deleting an entry keeps all the others. A timesheet refuses an entry exactly if it's closed, or would have an overlap or over 300 entries. An approval stands if its entries are the same and its charge hasn't risen. A correction never submits or withdraws a project.
 - **Approving** (src/approvals.stet). A lead is sent all of a slice's entries and its real charge, from one version of its week. What's shown beside them as last closed is only tested. An approval only goes through if the hours and the charge that they send back are the slice's at that moment, and it records that charge. Of the slices that are found to be waiting for a lead, each engineer's first ten are picked, and no more are sent. Finding and ordering them is only tested.
 - **Going through** (src/sheet.stet). A timesheet accepts each submission, decision and closing that its state allows. That the mutations let the right people do those is only tested.
-- **Privacy** (src/access.stet, src/privacy.stet). A slice is only read for its lead or for payroll, and has no other project's entries or steps, and no step for the whole week but its closing. Anyone else who asks for one gets a reply that no timesheet affects. Nobody else's timesheet or amendment affects the week that an engineer is shown. Reading a slice from an amendment doesn't depend on its reason, and if it leaves that slice alone, gives what it would if there were no amendment. Putting a lead's list and report together from those reads is only tested. These proofs leave out the other queries and how long a reply takes.
+- **Privacy** (src/access.stet, src/privacy.stet). A slice is only read for its lead, its present deputy or payroll, and has no other project's entries or steps, and no step for the whole week but its closing. The deputy reads just what the lead does from each version of a week. Anyone else who asks for one gets a reply that no timesheet affects. Nobody else's timesheet or amendment affects the week that an engineer is shown. Reading a slice from an amendment doesn't depend on its reason, and if it leaves that slice alone, gives what it would if there were no amendment. Putting a lead's list and report together from those reads is only tested. These proofs leave out the other queries and how long a reply takes.
 
 The proofs take the store's word for how its tables behave, and say nothing of a call that panics, which saves nothing. The compiler checks that only the functions listed in src/main.stet open a saved timesheet.
 
@@ -71,9 +74,11 @@ These aren't proved for every mutation, but a change that breaks one isn't saved
 - That an out-of-date screen can't delete, submit or discard, or close a week whose totals have changed, and what happens with races, lost replies and restarts.
 - That no route shows someone hours that they may not see, even by a count or a refusal. The gate notes that the general access test can't judge `approvals.waiting_count`, which is a bare number. The leak tests beside it do. It also notes that those can't get `my_week.start_amendment` to work for an outsider, who has no closed week. That only reads its caller's own. The request search doesn't reach amendments either, so src/adjustments_export.tests generates those requests.
 - That a week which waits for an emptied project shows so in its status, in payroll's list and in its engineer's reminders.
-- That a closed week reads the same after a change of lead, threshold or zone, and names who approved it.
+- That a closed week reads the same after a change of lead, deputy, threshold or zone, and names who approved it.
+- That a deputy gets the lead's list, count and report, and that a slice names who may decide on it and then who did. Generated scenes in src/deputies.tests change the lead and the deputy between decisions.
+- That a new deputy can sign in, and that their invitation can't be withdrawn.
 - That Sunday night's pieces reach their own week or amendment, that an unsent amendment is in its engineer's reminders, and that a project's report has the latest closed figures.
-- That a week which the last release closed can be amended (test/upgrade.py).
+- That a week which an earlier release closed can be amended (test/upgrade.py), and that naming a deputy leaves its approver and its export alone (test/upgrade_deputy.py).
 - That a lead can still approve after one engineer has submitted 1,350 full weeks (test/flood.py).
 - Accounts, roles and invitations.
 - The exports, and the figures, lists and bars on the screens. Nothing about the page is proved.
@@ -90,7 +95,7 @@ The page uses Stet's look, data tables, dialogs, menus, tabs, comboboxes, toasts
 ## Putting it online
 Stet's pages are experimental, and `stet doc KNOWN.pages` lists their known bugs.
 
-Take a backup before you upgrade. A release that couldn't withdraw a project can't start on this one's data, and nor can one from before amendments, once there's been one.
+Take a backup before you upgrade. A release that couldn't withdraw a project can't start on this one's data, and nor can one from before amendments or deputies, once there's been one.
 
 For a hosting service, run `stet release --verify --target x86_64-linux-gnu` and then `stet deploy docker`, which adds a Dockerfile and out/backup. Ship everything in out/, and give it these settings. `stet doc DEPLOY BACKUPS` has the rest.
 - HOST=0.0.0.0 serves other machines, and PORT is 8080 by default. HOSTS lists the names that people call it by, separated by commas, such as notes.example.com or a router's nas.lan or nas.fritz.box. The server refuses any other, apart from an address or a local name such as localhost.
