@@ -300,6 +300,10 @@ fn set_up_with_amendments(name: Str) -> Customer {
 
   engineer.send(starting)
   submit_more(engineer, shift_on("{week}", "13:00-14:00", project_id))
+
+  // Adding a project only works once, so the others can only try it if it comes last.
+  ((_, lead_id), (_, deputy_id)) = (invited("second-{name}"), invited("third-{name}"))
+  _ = officer.send(Server.projects.add("{name}-2", "Second of {name}", lead_id, deputy_id))
   customer
 }
 
