@@ -28,35 +28,43 @@ It's written in Stet, and its tests and `stet run --watch` need Node 22.15 or la
 Sign in at http://127.0.0.1:8081. Choose your time zone and threshold under Payroll, Settings. Then invite people, whose links are printed in the terminal, and add a project. Nobody approves their own hours, so it takes two people to try it all. Any admin can demote or disable the others.
 
 ## What's proved
-`stet prove` shows that no mutation can break these rules. They're in src/state.stet, and are checked on every save too. Those about slices, hours and histories cover an amendment as well, unless its engineer discards it.
+The proofs are about the server. Signing in, who has which role, and everything on the page are only tested. Here "payroll" includes admins, and a *slice* is one project's part of one engineer's week.
+
+`stet prove` shows that no request can break these rules. They're in src/state.stet, and are checked on every save too. Those about slices, hours and histories cover an amendment as well, unless its engineer discards it.
 - A closed timesheet or amendment never changes, as it's saved. The names that are shown with it aren't part of that.
 - Only payroll closes a week, and only when it's over and all of its slices are approved. Finding today's date in the firm's zone is only tested.
-- A week only closes with exactly the entries that it had when its engineer last submitted it. src/sheet_rules.stet proves that from the rules, for a week that this release began or has seen submitted. What a week that an earlier release saved is waiting for is only tested.
-- An approval doesn't outlast a rise in its slice's charge, and a slice whose entries change has to be submitted again. Nothing else ends an approval, unless the slice is returned.
+- A week only closes with exactly the entries that it had when its engineer last submitted it (src/sheet_rules.stet). For a week that was saved before projects could be withdrawn, that's only tested until it's submitted again.
+- An approval ends if its slice's charge rises, and a slice whose entries change has to be submitted again. Nothing else ends an approval, unless the slice is returned.
 - A slice only comes to wait for its lead by being submitted, or because it was approved and its charge rose. One that hasn't been submitted can't be approved or returned.
-- Only a project's lead or its present deputy approves or returns its slices, except that payroll may also do the lead's own. No account does its own.
+- Only a project's lead or its present deputy approves or returns its slices, though payroll may also decide on the lead's own hours. No account decides on its own hours.
 - Only the engineer changes or submits their hours.
 - Only payroll changes the projects and their deputies, the firm's settings or a timesheet's threshold. A project is never removed, given another code, or saved with one account as both its lead and its deputy.
-- Every open timesheet has the threshold that the firm set for its week. That's proved from an empty store onward, and rows that another release saved are checked when this one starts.
-- A timesheet that has hours never gets a new threshold without a step that says who changed it and when, both thresholds, and the overtime before and after.
-- A timesheet's history is only added to, at its end, with the caller's name and the time of the change, and its steps stay in order across projects. A project only loses its oldest, and only when it has 500 of its own. So do the steps for the whole week.
+- Every open week has the threshold that the firm set for it. Weeks that another release saved are checked when this one starts.
+- A timesheet that has hours never gets a new threshold without a step in its history that says who changed it and when, both thresholds, and the overtime before and after.
+- Steps are only added at the end of a history, with the time and the account that made the change, and they stay in order. The oldest of a project's steps is only dropped once that project has 500. The same goes for the steps about the whole week.
 - Only its engineer starts or discards an amendment. It begins with the entries, approvals and threshold of the closed version before it, and keeps that threshold and its reason.
 - Only payroll closes an amendment, and only when all of its slices are approved. One whose entries read the same as last closed isn't submitted or closed.
-- An amendment only pays a project for entries that were last closed or that it approved, at no higher a charge than they had then. src/amendment_rules.stet proves that from the rules, one change at a time.
+- When an amendment closes, each project that has hours in it has the entries that were last closed or last approved, at no higher a charge (src/amendment_rules.stet). Taking away all of a project's hours needs no approval.
 - A slice that an amendment leaves alone isn't returned.
-- A closed amendment is filed under the week during which it was closed, after those that were closed before it. Finding that week in the firm's zone, and listing the export from it, are only tested.
+- A closed amendment is filed under the week during which it was closed, after those that were closed before it. Finding that week in the firm's zone is only tested.
 
-These are proved of the functions that do the work. What they say of a lead goes for a deputy too.
+These are proved of the functions that do the work. What they say of a lead goes for a deputy too. Choosing and writing the rows of both exports is only tested.
 - **Counting** (src/overtime.stet). Each minute counts once, and the earliest are the regular ones. A project's charge is the overtime that was worked on it, and never more than its hours.
-- **Totals** (src/timesheet.stet, src/payroll.stet). A week's charges add up to just what's past its threshold, which is also the overtime in payroll's row. Writing those figures into the export is only tested.
-- **Adjustments** (src/adjustment.stet). For each project, an amendment's adjustments are just the difference between fresh counts of its entries and of those last closed, and none is all zeros. So a week's figures plus its adjustments so far stay equal to a fresh count of its latest closed entries. An amendment only closes if the adjustments that payroll send back are its real ones. Finding the amendments for an export, and writing their rows, are only tested.
-- **Entering time** (src/shift.stet). A shift's pieces run from its start to its stop with no gap or overlap, and each one's minutes are the time that passed in the firm's zone, by Stet's zone library. That a valid shift is accepted, and that each piece is then saved in its week, are only tested.
-- **Correcting** (src/sheet.stet). Adding, replacing or deleting an entry keeps all the others. A timesheet refuses an entry exactly if it's closed, or would have an overlap or over 300 entries. An approval stands if its entries are the same and its charge hasn't risen. A correction never submits or withdraws a project.
-- **Approving** (src/approvals.stet). A lead is sent all of a slice's entries and its real charge, from one version of its week. What's shown beside them as last closed is only tested. An approval only goes through if the hours and the charge that they send back are the slice's at that moment, and it records that charge. Of the slices that are found to be waiting for a lead, each engineer's first ten are picked, and no more are sent. Finding and ordering them is only tested.
-- **Going through** (src/sheet.stet). A timesheet accepts each submission, decision and closing that its state allows. That the mutations let the right people do those is only tested.
-- **Privacy** (src/access.stet, src/privacy.stet). A slice is only read for its lead, its present deputy or payroll, and has no other project's entries or steps, and no step for the whole week but its closing. The deputy reads just what the lead does from each version of a week. Anyone else who asks for one gets a reply that no timesheet affects. Nobody else's timesheet or amendment affects the week that an engineer is shown. Reading a slice from an amendment doesn't depend on its reason, and if it leaves that slice alone, gives what it would if there were no amendment. Putting a lead's list and report together from those reads is only tested. These proofs leave out the other queries and how long a reply takes.
+- **Totals** (src/timesheet.stet, src/payroll.stet). A week's charges add up to just what's past its threshold, which is also the overtime in payroll's row.
+- **Adjustments** (src/adjustment.stet). For each project, an amendment pays just the difference between its entries and those last closed, each counted afresh. No adjustment is all zeros. So a week's figures plus its adjustments equal a fresh count of its latest closed entries. An amendment only closes if the adjustments that payroll confirms are its real ones.
+- **Entering time** (src/shift.stet). A shift's pieces run from its start to its stop with no gap or overlap. Each one's minutes are the time that passed in the firm's zone, taking a repeated hour as the first. That a valid shift is accepted, and that each piece is then saved in its week, are only tested.
+- **Correcting** (src/sheet.stet). Adding, replacing or deleting an entry keeps all the others. An entry is refused if its week is closed, or would have an overlap or over 300 entries. Refusing a day that hasn't begun, or an archived project, is only tested. An approval stands if its entries are the same and its charge hasn't risen. A correction never submits or withdraws a project.
+- **Approving** (src/approvals.stet). A lead is sent all of a slice's entries and its real charge. An approval only goes through if the hours and the charge that they confirm are the slice's at that moment, and it records that charge. Of the slices that are found to be waiting, a lead's list has each engineer's first ten. Finding and ordering them is only tested, and so is what's shown as last closed.
+- **No needless refusals** (src/sheet.stet). A timesheet accepts an entry, a submission, a decision or a closing whenever its own state allows one. That the right people can get that far is only tested.
+- **Privacy** (src/access.stet, src/privacy.stet).
+  - A slice is only read for its lead, its present deputy or payroll, and the deputy reads just what the lead does.
+  - It has no other project's entries or steps, no step about the whole week but its closing, and nothing of an amendment's reason.
+  - If an amendment leaves a slice alone, reading that slice gives no sign of it. That it's also hidden from the lead of a project with no hours in the week is only tested.
+  - Anyone else who opens a slice gets a reply that no timesheet affects.
+  - Nobody else's timesheet or amendment affects the week that an engineer is shown.
+  - That nothing leaks by any other way is only tested. That includes a lead's list, count and report, a slice's earlier versions, and a refused decision. The proofs leave out how long a reply takes.
 
-The proofs take the store's word for how its tables behave, and say nothing of a call that panics, which saves nothing. The compiler checks that only the functions listed in src/main.stet open a saved timesheet.
+The proofs take the store's word for how its tables behave, and the zone library's for when clocks change. They say nothing of a call that panics, which saves nothing. The compiler checks that only the functions listed in src/main.stet open a saved timesheet.
 
 ## What's checked on every save
 These aren't proved for every mutation, but a change that breaks one isn't saved.
