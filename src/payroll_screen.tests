@@ -1,8 +1,10 @@
 import test_tabs { BrowserTab, css }
-import server/scenarios { wait }
+import server/scenarios { day, move_clock, wait }
+import ./account { signed_in }
 import ./main { play }
 import ./my_week
 import ./office { Office, approve_all, closing, submit_week, week_of }
+import ./projects
 import ./shift { shift_on }
 
 with scenarios, test_tabs
@@ -60,6 +62,37 @@ test "a week is still to close only if it's over and open" {
     pat.send(closing(pat))
     tab.reload()
     expect tab.count(css(".alert")) == 0
+  })
+}
+
+test "a week that has no hours still tells payroll of the adjustments to pay" {
+  play(() => {
+    office = Office.with_amendment_started()
+    office.add_call_out()
+    office.see_amendment_through()
+    move_clock(day * 7)
+    tab = signed_in("Pat").open_tab("/payroll")
+    expect tab.texts(css("h1")) == ["Mar 1 – Mar 7, 2027"]
+    expect tab.texts(css(".adjustments"))
+      == ["This week has 1 row of adjustments: 0h regular, +2h overtime."]
+    expect tab.texts(css(".stats dd"))[..2] == ["0h", "0h"]
+
+    tab.click("Previous week")
+    expect tab.texts(css(".adjustments")) == ["This week has no adjustments."]
+    expect tab.texts(css(".stats dd"))[..2] == ["40h", "8h"]
+  })
+}
+
+test "adjustments count once they're closed, even if they come to zero" {
+  play(() => {
+    office = Office.with_amendment_started()
+    office.move_tunnel_to(office.pat.send(Server.projects.add("DA-1", "Dam", office.lena_id)))
+    tab = office.pat.open_tab("/payroll?week=2027-03-01")
+    expect tab.texts(css(".adjustments")) == ["This week has no adjustments."]
+    office.see_amendment_through()
+    wait(15s)
+    expect tab.texts(css(".adjustments"))
+      == ["This week has 2 rows of adjustments: 0h regular, 0h overtime."]
   })
 }
 
