@@ -1,6 +1,7 @@
 // What's paid for amendments, from the engineer's correction to the rows of the export.
 import calls { Edit, Seen }
 import tasks
+import test_tabs { css }
 import time { Date }
 import server/scenarios { TestClient, anonymous, day, kill, move_clock, start }
 import ./account { signed_in }
@@ -314,6 +315,48 @@ test "whatever is sent, the exports add up to a fresh count of the latest closed
           60 * hours[..split].count(it => it == code),
           60 * hours[split..].count(it => it == code),
         )
+    }
+  })
+}
+
+// Honolulu is still in last week, so an amendment that's closed there is paid in that.
+data Round { added: (Day, Site)?, erased: Place?, is_in_honolulu: Bool, is_left_open: Bool }
+type Rounds = List<Round> where it.size <= 5
+
+// What a payroll screen should say of an export that has these rows.
+fn summary_of(exported: [Text]) -> Text {
+  if exported.is_empty() { return "This week has no adjustments." }
+  totals = [2, 3].map(column => {
+    minutes = exported.sum(row => row.words().list()[column].to_int() else panic("it's a number"))
+    "{if minutes > 0 { "+" } else { "" }}{minutes / 60}h"
+  })
+
+  count = if exported.size == 1 { "1 row" } else { "{exported.size} rows" }
+  "This week has {count} of adjustments: {totals[0]} regular, {totals[1]} overtime."
+}
+
+test "whatever is amended, each week's payroll screen agrees with its adjustments export" (
+  rounds: Rounds,
+) with test_tabs {
+  set_time_limit(2m)
+  amend(office => {
+    start_amendment(office.ann)
+    for round in rounds {
+      old_zone = office.pat.send(Server.firm_settings.show()).time_zone
+      new_zone = if round.is_in_honolulu { "Pacific/Honolulu" } else { "UTC" }
+      _ = office.pat.send(Server.firm_settings.set_time_zone(Edit<Text?>.of(old_zone, new_zone)))
+      var moves = List<Move>()
+      if round.erased is some(place) { moves.push(:erase(place)) }
+      if round.added is some((weekday, site)) { moves.push(:work(weekday, site)) }
+      moves.push(if round.is_left_open { :submit } else { :see_through })
+      for move in moves {
+        make(office, move) catch e { expect e.kind is :invalid }
+      }
+    }
+
+    for week in [last_week, this_week] {
+      expect office.pat.open_tab("/payroll?week={week}").texts(css(".adjustments"))
+        == [summary_of(rows(office.pat, week))]
     }
   })
 }
