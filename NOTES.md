@@ -44,6 +44,9 @@ A *timesheet* is one engineer's week. A *slice* is the part of it that was worke
 24. Being a deputy shows nobody more of a week than the project's lead sees. One who is removed or replaced loses that access at once.
 25. A decision stays in the name of whoever made it.
 
+### Notices
+26. The adjustments on a week's payroll screen always agree with that week's adjustments export.
+
 ## Other rules
 - A charge is time and not money: the overtime minutes that were worked on a project. The app holds no rates of pay.
 - A week runs from Monday to Sunday in the firm's time zone, and has at most 300 entries. Time is entered in whole minutes, for today or any earlier day since January 3, 2000.
@@ -80,3 +83,4 @@ A *timesheet* is one engineer's week. A *slice* is the part of it that was worke
 - A project's report has the latest closed figures, even zero. They're marked as amended if they differ from the week as first closed, or if the project wasn't in that. So the mark goes if a later amendment puts them back. Open amendments are listed apart, and don't count.
 - Payroll's list of open amendments has the oldest week first. Closing one is refused if any project's difference has changed since it was shown, even if the totals haven't.
 - A week's adjustments export lists the amendments that were closed during it, in the firm's zone at that moment, and a later change of zone doesn't move them. It has a row for each project whose regular or overtime minutes differ from the version before. Rows are in the order of closing, and then by code, whatever its case. Until the week is over, the screen warns that more may follow.
+- A week's payroll screen says how many rows its adjustments export has, with their signed totals of regular time and overtime, even if those come to zero. Otherwise it says that there are none. They aren't part of the week's own totals.

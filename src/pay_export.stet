@@ -9,6 +9,7 @@ import server/verbs { Verbs }
 import ./access
 import ./account
 import ./calendar
+import ./payroll
 import ./state { database, State }
 import ./timesheet
 
@@ -68,34 +69,25 @@ fn closed_slices(db: State, staff: Staff, week: Date, emails: Map<Text, Text>) -
   output
 }
 
-// What the amendments that were closed during this week pay, whichever weeks they amend.
 fn adjustments(db: State, staff: Staff, week: Date, emails: Map<Text, Text>) -> csv.Writer {
   var output = csv.Writer.for_people(',', [:general, :words, :words, :words, :words])
   output.write_row([
     "Week", "Engineer", "Email", "Code", "Project", "Amendment", "Regular minutes",
     "Overtime minutes",
   ])
-  closed = db.amendments.all_with_key(it => it.filed, week).keys().map(key => {
-    saved = access.any_version(db, staff, key)
-    filing = saved.amendment?.filing else panic("that's how it was found")
-    (filing.position, key, timesheet.adjustments_by_code(db, saved))
-  })
-
-  for (_, (amended_week, engineer_id, number), rows) in closed.sorted_by(it => it.0) {
-    name = account.name_of(db, engineer_id)
+  for row in payroll.adjustment_rows(db, staff, week) {
+    (amended_week, engineer_id, number) = row.amendment
     email = emails.get(engineer_id) else panic("an account that has been used is never removed")
-    for it in rows {
-      output.write_row([
-        "{amended_week}",
-        name,
-        email,
-        it.project.code,
-        it.project.name,
-        "{number}",
-        "{it.regular}",
-        "{it.overtime}",
-      ])
-    }
+    output.write_row([
+      "{amended_week}",
+      account.name_of(db, engineer_id),
+      email,
+      row.paid.project.code,
+      row.paid.project.name,
+      "{number}",
+      "{row.paid.regular}",
+      "{row.paid.overtime}",
+    ])
   }
 
   output

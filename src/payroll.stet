@@ -15,7 +15,7 @@ import ./history_rules
 import ./overtime
 import ./sheet { Sheet }
 import ./state { SheetKey, State, VersionKey }
-import ./timesheet { SliceTotal, Status, Timesheet }
+import ./timesheet { ShownAdjustment, SliceTotal, Status, Timesheet }
 
 // What payroll saw of a week when they chose to close it.
 pub data Pay { week: Date, engineer_id: Text, regular: Int, overtime: Int }
@@ -24,6 +24,9 @@ pub Pay is fields.Fields
 pub data PayRow { pay: Pay, engineer: Text, status: Status, waiting_on: Text, may_close: Bool }
 pub PayRow is fields.Fields
 
+// What a week's adjustments export adds up to. That's paid on top of the week's own timesheets.
+pub data AdjustmentTotals { row_count: Int, regular: Int, overtime: Int }
+
 // `overdue` has the other weeks that are over and still have a timesheet to close.
 pub data PayWeek {
   week: Date,
@@ -31,6 +34,7 @@ pub data PayWeek {
   rows: List<PayRow>,
   overdue: List<Date>,
   open_amendments: Int,
+  adjustments: AdjustmentTotals,
 }
 
 fn Pay.new(key: SheetKey, saved: Sheet) -> Pay {
@@ -52,12 +56,18 @@ export query overview(staff: Staff, db: State, now: Now, date: Date?) -> PayWeek
   week = calendar.week_of(date else calendar.days_after(today, -7))
   rows = db.sheets.all().under(week).keys().map(key => row_for(db, staff, key, today))
   open_weeks = Set.of(db.sheets.all_by(it => it.open).keys().map(key => key.0))
+  adjustments = adjustment_rows(db, staff, week).map(row => row.paid)
   PayWeek {
     week,
     is_over: calendar.is_over(week, today),
     rows: rows.filter(row => row.status != :blank).sorted_by(row => unicode.lower(row.engineer)),
     overdue: open_weeks.keys().filter(it => it != week and calendar.is_over(it, today)).sorted(),
     open_amendments: db.amendments.all_by(it => it.open).count(),
+    adjustments: AdjustmentTotals {
+      row_count: adjustments.size,
+      regular: adjustments.sum(it => it.regular),
+      overtime: adjustments.sum(it => it.overtime),
+    },
   }
 }
 
@@ -220,4 +230,19 @@ export mutation close_amendment(staff: Staff, edit db: State, edit tx: Tx, seen:
   filing = Filing { week, position: db.amendments.count_by(it => it.filed, week) }
   saved.amendment = saved.amendment.map(it => Amendment { ..it, filing })
   db.put_amendment(key, saved)
+}
+
+pub data AdjustmentRow { amendment: VersionKey, paid: ShownAdjustment }
+
+// What the amendments that were closed during this week pay, whichever weeks they amend. The export
+// lists these rows and the screen adds them up, so that the two can't disagree.
+pub fn adjustment_rows(db: State, staff: Staff, week: Date) -> List<AdjustmentRow> {
+  closed = db.amendments.all_with_key(it => it.filed, week).keys().map(key => {
+    saved = access.any_version(db, staff, key)
+    filing = saved.amendment?.filing else panic("that's how it was found")
+    rows = timesheet.adjustments_by_code(db, saved).map(paid => AdjustmentRow { amendment: key, paid })
+    (filing.position, rows)
+  })
+
+  closed.sorted_by(it => it.0).flat_map(it => it.1)
 }

@@ -7,13 +7,13 @@ import time { Date }
 import extra/data_table { DataTable, FilterOption, column }
 import widgets/dialog
 import widgets/toasts
-import ../../src/payroll { PayRow, PayWeek }
+import ../../src/payroll { AdjustmentTotals, PayRow, PayWeek }
 import ../../src/people
 import ../../src/timesheet { Status }
 import ./labels { Overtime, Stat, WeekStatus, status_name }
 import ./layout { Shell }
 import ./week_parts { WeekPicker }
-import ./wording { hours, week_name }
+import ./wording { difference, hours, week_name }
 
 view PayrollScreen(week: Date? = none) at "/payroll" in Shell {
   live overview = await Server.payroll.overview(week)
@@ -60,6 +60,7 @@ view PayrollScreen(week: Date? = none) at "/payroll" in Shell {
       <dt>"Closed"</dt><dd>"{@rows.count(row => row.status is :closed)} of {@rows.size}"</dd>
     </div>
   </dl>
+  <Adjustments totals={@overview.adjustments}/>
   if not @overview.is_over {
     <p class="alert warning">
       "This week isn't over, so more rows may follow in its adjustments, which list the amendments that are closed during it."
@@ -69,6 +70,18 @@ view PayrollScreen(week: Date? = none) at "/payroll" in Shell {
   if not @missing.is_empty() {
     <p class="muted">
       "No hours from {locale.list(@missing.map(person => person.name), list_type: :disjunction)}."
+    </p>
+  }
+}
+
+// Rows that come to zero still move hours between projects or people.
+view Adjustments(totals: AdjustmentTotals) {
+  if totals.row_count == 0 {
+    <p class="muted adjustments">"This week has no adjustments."</p>
+  } else {
+    <p class="alert primary adjustments">
+      "This week has {totals.row_count.with_noun("row", "rows")} of adjustments: "
+      "{difference(totals.regular)} regular, {difference(totals.overtime)} overtime."
     </p>
   }
 }
