@@ -1,0 +1,107 @@
+// What whoever decides is told of an earlier return. Dina is the deputy of Theo's tunnel.
+import calls { Edit, Seen }
+import test_tabs { css }
+import server/scenarios { TestClient }
+import ./approvals
+import ./main { play }
+import ./my_week
+import ./office { Office, approve_all, last_week, submit_week, waiting_for, week_of }
+import ./shift { shift_on }
+
+with scenarios, test_tabs
+
+const from_theo = "Theo returned these hours earlier: “You were not on site”"
+
+fn notices(approver: TestClient, address: Str = "/approvals") -> List<Text> {
+  approver.open_tab(address).texts(css(".slice-card .last-return"))
+}
+
+fn send_back(approver: TestClient, reason: Str = "You were not on site") {
+  approver.send(Server.approvals.send_back(Seen.of(waiting_for(approver)[0]), reason))
+}
+
+test "a slice that's submitted again says who returned it and why, until it's approved" {
+  play(() => {
+    office = Office()
+    Office { ann, lena, theo, bridge, tunnel, .. } = office
+    (dina, _) = office.name_dina()
+    ann.send(Server.my_week.add(shift_on("2027-02-22", "08:00-12:00", tunnel)))
+    ann.send(Server.my_week.add(shift_on("2027-02-23", "08:00-12:00", bridge)))
+    submit_week(ann)
+    send_back(theo)
+    submit_week(ann)
+    for approver in [dina, theo] { expect notices(approver) == [from_theo] }
+    leads = lena.open_tab("/approvals")
+    expect leads.count(css(".slice-card")) == 1 and leads.count(css(".alert")) == 0
+    expect not leads.received_text().contains("not on site") and not leads.screen().contains("Theo")
+
+    resubmit_monday(office, "08:00-11:00")
+    expect notices(dina) == [from_theo]
+    dina.open_tab("/approvals").click("Approve Ann's hours on Tunnel")
+    expect week_of(ann).slices[0].review == :approved(0)
+    resubmit_monday(office, "08:00-10:00")
+    expect waiting_for(dina).size == 1 and notices(dina).is_empty()
+  })
+}
+
+fn resubmit_monday(office: Office, times: Str) {
+  monday = copy week_of(office.ann).entries[0]
+  change = Edit.of(monday.shift, shift_on("2027-02-22", times, office.tunnel))
+  _ = office.ann.send(Server.my_week.update(last_week, monday.id, change))
+  submit_week(office.ann)
+}
+
+test "a card from before the return can't approve the slice once it's submitted again" {
+  play(() => {
+    office = Office.with_friday_on_tunnel()
+    (dina, _) = office.name_dina()
+    stale = Seen.of(waiting_for(dina)[0])
+    send_back(office.theo)
+    submit_week(office.ann)
+    expect dina.send(Server.approvals.approve(stale)) fails e and e.code == "changed_elsewhere"
+    approve_all(dina)
+    expect week_of(office.ann).status == :approved
+  })
+}
+
+test "payroll is told that the deputy returned the lead's own hours" {
+  play(() => {
+    office = Office()
+    Office { theo, pat, tunnel, .. } = office
+    theo.send(Server.my_week.add(shift_on("2027-02-22", "08:00-12:00", tunnel)))
+    submit_week(theo)
+    send_back(office.name_dina().0, "Check Monday")
+    submit_week(theo)
+    expect notices(pat) == ["Dina returned these hours earlier: “Check Monday”"]
+  })
+}
+
+test "an amendment's card has its own project's return, and not the amendment's reason" {
+  play(() => {
+    office = Office.with_amendment_started()
+    Office { ann, lena, theo, tunnel, .. } = office
+    (dina, _) = office.name_dina()
+    office.add_call_out()
+    ann.send(Server.my_week.add(shift_on("2027-02-27", "09:00-11:00", tunnel)))
+    submit_week(ann)
+    send_back(theo)
+    send_back(lena, "The bridge was shut")
+    submit_week(ann)
+    expect notices(dina) == [from_theo]
+    received = dina.open_tab("/approvals").received_text()
+    expect not received.contains("call-out") and not received.contains("was shut")
+  })
+}
+
+test "withdrawing a returned slice and entering it again doesn't hide the return" {
+  play(() => {
+    office = Office.with_friday_on_tunnel()
+    Office { ann, theo, tunnel, .. } = office
+    send_back(theo)
+    office.delete_all_on(tunnel)
+    submit_week(ann)
+    ann.send(Server.my_week.add(shift_on("2027-02-26", "08:00-16:00", tunnel)))
+    submit_week(ann)
+    expect notices(office.name_dina().0) == [from_theo]
+  })
+}
