@@ -6,7 +6,7 @@ import ./approvals
 import ./main { play }
 import ./my_week
 import ./office { Office, approve_all, last_week, submit_week, waiting_for, week_of }
-import ./shift { shift_on }
+import ./shift { Shift, shift_on }
 
 with scenarios, test_tabs
 
@@ -103,5 +103,73 @@ test "withdrawing a returned slice and entering it again doesn't hide the return
     ann.send(Server.my_week.add(shift_on("2027-02-26", "08:00-16:00", tunnel)))
     submit_week(ann)
     expect notices(office.name_dina().0) == [from_theo]
+  })
+}
+
+// ## Generated scenes
+
+type Approver = lena | theo | dina
+
+// A longer Monday changes the bridge's entries, and raises the tunnel's charge.
+type Move = approve(Approver) | send_back(Approver) | lengthen_monday | reword_friday
+
+// Ann may submit after each.
+type Moves = List<(Move, Bool)> where it.size <= 6
+
+test "a card names a return just while it waits and that's its own project's latest decision" (
+  is_amendment: Bool,
+  moves: Moves,
+) {
+  set_time_limit(2m)
+  play(() => {
+    office = if is_amendment {
+      Office.with_second_amendment()
+    } else {
+      Office.with_friday_on_tunnel()
+    }
+
+    Office { ann, lena, theo, ann_id, bridge, tunnel, .. } = office
+    (people, names) = ([lena, theo, office.name_dina().0], ["Lena", "Theo", "Dina"])
+    sites = [bridge, tunnel, tunnel]
+    office.correct_monday("08:00-18:01")
+    submit_week(ann)
+    tabs = List.filled_by(3, i => people[i].open_tab("/projects/{sites[i]}/{last_week}/{ann_id}"))
+    var standing_returns = Map<Text, Text>()
+    for step, (move, is_submitted) in moves {
+      match move {
+        :approve(who) | :send_back(who) => {
+          (person, site) = (people[Int(who)], sites[Int(who)])
+          shown = person.send(Server.approvals.one(office.slice_on(site)))
+          if move is :approve(_) and shown.may_approve {
+            person.send(Server.approvals.approve(Seen.of(shown.submission)))
+            _ = standing_returns.swap_remove(site)
+          } else if move is :send_back(_) and shown.may_return {
+            person.send(Server.approvals.send_back(Seen.of(shown.submission), "No {step}"))
+            standing_returns[site] = "{names[Int(who)]} returned these hours earlier: “No {step}”"
+          }
+        }
+        :lengthen_monday => office.correct_monday("08:00-19:0{step}")
+        :reword_friday => {
+          friday = copy week_of(ann).entries[4]
+          change = Edit.of(friday.shift, Shift { ..friday.shift, note: "Note {step}" })
+          _ = ann.send(Server.my_week.update(last_week, friday.id, change))
+        }
+      }
+
+      if is_submitted {
+        submit_week(ann) catch e { expect e.kind is :invalid }
+      }
+
+      for i, tab in tabs {
+        tab.reload()
+        is_waiting = not waiting_for(people[i]).is_empty()
+        expect tab.texts(css(".last-return"))
+          == if is_waiting and standing_returns.get(sites[i]) is some(notice) {
+            [notice]
+          } else {
+            []
+          }
+      }
+    }
   })
 }
