@@ -46,6 +46,7 @@ A *timesheet* is one engineer's week. A *slice* is the part of it that was worke
 
 ### Notices
 26. The adjustments on a week's payroll screen always agree with that week's adjustments export.
+27. No notice shows a lead or a deputy anything of another project, or an amendment's reason.
 
 ## Other rules
 - A charge is time and not money: the overtime minutes that were worked on a project. The app holds no rates of pay.
@@ -60,6 +61,7 @@ A *timesheet* is one engineer's week. A *slice* is the part of it that was worke
 - Approvals lists each engineer's ten oldest waiting slices, and says how many more there are. Any slice can be opened under Projects.
 - Every rise in a charge needs a new approval, even a rise back to a figure that was once approved, or one that then falls again. If the charge is no higher than was approved, the lead's card says that it has moved.
 - A return needs a reason. A lead can also return a slice that's approved, even by their deputy or the other way round, until its week or amendment is closed.
+- While a slice waits and the latest decision in its history is a return, its card says who returned it and why, even if its entries have changed or it was withdrawn in between. It can still be approved, but not from an out-of-date card that lacks the notice. In an amendment, only that amendment's history counts.
 - A waiting slice is in the Approvals list and count of both the lead and the deputy, whenever it was submitted. The first decision takes it off both.
 - Until a slice is approved or returned, the engineer and payroll see who may decide, as "Theo or Dina", or "Dina or payroll" for the lead's own hours. Then they see who did. Where payroll's "Waiting on" has such a pair, semicolons separate its items.
 - A project's new lead takes over all of its slices, and the old one no longer sees them. Approvals that were given stand, in the name of whoever gave them.

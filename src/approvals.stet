@@ -14,6 +14,9 @@ import ./timesheet { ShownEntry, ShownEvent }
 // What an amendment's slice had when its week was last closed.
 pub data LastClosed { shifts: List<Shift>, regular: Int, charge: Int }
 
+// Who returned a slice that has been submitted again, and why.
+pub data LastReturn { person: Text, reason: Text }
+
 // All that a decision depends on. The page passes it back, and is refused if any of it has changed.
 pub data Submission {
   id: SliceId,
@@ -22,6 +25,7 @@ pub data Submission {
   charge: Int,
   review: Review,
   last_closed: LastClosed?,
+  last_return: LastReturn?,
 }
 
 pub data ShownSlice {
@@ -36,7 +40,7 @@ pub data ShownSlice {
   may_return: Bool,
 }
 
-fn Submission.new(id: SliceId, slice: Slice) -> Submission {
+fn Submission.new(db: State, id: SliceId, slice: Slice) -> Submission {
   Submission {
     id,
     shifts: slice.counted.map(it => Shift(id.week, it.entry)),
@@ -48,7 +52,16 @@ fn Submission.new(id: SliceId, slice: Slice) -> Submission {
       regular: counted.sum(it => it.regular),
       charge: counted.sum(it => it.overtime),
     }),
+    last_return: last_return(db, slice),
   }
+}
+
+// A submission replaces the review that had the reason, so this goes by the history.
+fn last_return(db: State, slice: Slice) -> LastReturn? {
+  if not slice.review.waits_for_lead() { return none }
+  decision = try slice.events.last_where(it => it.step is :approved(_) | :returned(_))
+  :returned(reason) = decision.step else return none
+  LastReturn { person: account.name_of(db, decision.stamp.user_id), reason }
 }
 
 // Whether these are all of the slice's hours, and its real charge.
@@ -79,7 +92,7 @@ fn shown(db: State, user: User, id: SliceId, slice: Slice) -> ShownSlice {
   entries = slice.counted.map(it => ShownEntry(db, id.week, it))
   prove entries.sum(it => it.overtime) == slice.counted.sum(it => it.overtime)
   ShownSlice {
-    submission: Submission(id, slice),
+    submission: Submission(db, id, slice),
     engineer: account.name_of(db, id.engineer_id),
     project: projects.label_of(db, id.project_id),
     entries,
@@ -192,6 +205,6 @@ export mutation send_back(
 
 fn decide(edit db: State, user: User, now: Moment, seen: Seen<Submission>, verdict: Verdict) {
   id = seen.value.id
-  seen.check_unchanged(Submission(id, access.slice(db, user, id)))
+  seen.check_unchanged(Submission(db, id, access.slice(db, user, id)))
   access.decide(edit db, user, id, verdict, now)
 }

@@ -35,6 +35,9 @@ pub view SliceCard(slice: ShownSlice) {
     } else if @submission.review is :returned(reason) {
       <p class="alert danger">"Returned: “{reason}”"</p>
     }
+    if @submission.last_return is some(it) {
+      <p class="alert warning last-return">"{it.person} returned these hours earlier: “{it.reason}”"</p>
+    }
     if @submission.last_closed is some(last_closed) {
       <div class="comparison">
         <div class="stack last-closed">
