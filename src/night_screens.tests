@@ -1,12 +1,13 @@
 // What an engineer is told before they change one half of a night shift.
-import calls { Edit }
+import calls { Edit, Seen }
 import test_tabs { BrowserTab, css }
 import server/scenarios
 import ./firm_settings
 import ./main { play }
 import ./my_week
-import ./office { Office, start_amendment, week_of }
+import ./office { Office, discarding, start_amendment, week_of }
 import ./shift { on_date, shift_on }
+import ./timesheet { ShownEntry }
 
 with scenarios, test_tabs
 
@@ -116,5 +117,96 @@ test "the first week that takes time has halves too" {
     ann.send(Server.my_week.add(shift_on("2000-01-03", "22:00-06:00", bridge)))
     expect entry_warning(ann.open_tab("/?week=2000-01-03"), "Monday 10:00 PM – 12:00 AM")
       == stays("Tuesday, Jan 4 from 12:00 AM to 6:00 AM")
+  })
+}
+
+// ## Generated nights
+
+// The midnights that begin Ann's closed week, fall inside it, and end it.
+table Midnight | eve: Str     | morrow: Str  | eve_name: Str     | morrow_name: Str {
+  first        | "2027-02-21" | "2027-02-22" | "Sunday, Feb 21"  | "Monday, Feb 22"
+  inner        | "2027-02-23" | "2027-02-24" | "Tuesday, Feb 23" | "Wednesday, Feb 24"
+  last         | "2027-02-28" | "2027-03-01" | "Sunday, Feb 28"  | "Monday, Mar 1"
+}
+
+// What's worked on one side of a midnight.
+type Side = bridge | bridge_but_a_minute | tunnel | nothing
+
+// Ann's entry in the three hours before this midnight, and that in the three after it.
+fn around(office: Office, midnight: Midnight) -> (ShownEntry?, ShownEntry?) {
+  (eve, morrow) = (on_date(midnight.eve), on_date(midnight.morrow))
+  (
+    week_of(office.ann, eve).entries.first_where(it => it.shift.date == eve and it.from >= 21 * 60),
+    week_of(office.ann, morrow).entries.first_where(it => it.shift.date == morrow and it.to <= 180),
+  )
+}
+
+// Replaces those two with entries of this many hours.
+fn work_around(office: Office, midnight: Midnight, sides: (Side, Side), hours: Int) {
+  (evening, morning) = around(office, midnight)
+  for it in [evening, morning].filter_map(it => it) {
+    office.ann.send(Server.my_week.delete(it.id, Seen.of(it.shift)))
+  }
+
+  for (side, date, times, short_times) in [
+    (sides.0, midnight.eve, "{24 - hours}:00-00:00", "{24 - hours}:00-23:59"),
+    (sides.1, midnight.morrow, "00:00-0{hours}:00", "00:01-0{hours}:00"),
+  ] {
+    typed = match side {
+      :bridge => shift_on(date, times, office.bridge)
+      :bridge_but_a_minute => shift_on(date, short_times, office.bridge)
+      :tunnel => shift_on(date, times, office.tunnel)
+      :nothing => continue
+    }
+
+    office.ann.send(Server.my_week.add(typed))
+  }
+}
+
+test "a dialog warns just if what it does could leave half of a night shift behind" (
+  midnight: Midnight,
+  closed: (Side, Side),
+  other_sides: (Side, Side)?,
+) {
+  set_time_limit(2m)
+  play(() => {
+    office = Office.with_amendment_started()
+    office.add_call_out()
+    work_around(office, midnight, closed, hours: 2)
+    office.see_amendment_through()
+    start_amendment(office.ann)
+    amended = other_sides else (:bridge, :bridge)
+    work_around(office, midnight, amended, hours: 3)
+
+    are_halves = amended is (:bridge, :bridge) | (:tunnel, :tunnel)
+    (evening, morning) = around(office, midnight)
+    for (half, other) in [
+      (evening, "{midnight.morrow_name} from 12:00 AM to 3:00 AM"),
+      (morning, "{midnight.eve_name} from 9:00 PM to midnight"),
+    ] {
+      entry = half else continue
+      tab = office.ann.open_tab("/?week={entry.shift.date}")
+      row = ".day:nth-child({entry.shift.date.weekday() + 1}) .entry"
+      place = if entry.from <= 1 { ":not(.entry + .entry)" } else { ":last-child" }
+      for action in ["Edit", "Delete"] {
+        expect warning(tab, css("{row}{place} [aria-label^={action}]"))
+          == if are_halves { some(stays(other)) } else { none }
+      }
+    }
+
+    // What the question says is compared with what discarding then does.
+    said = warning(office.ann.open_tab(own_week), "Discard this amendment")
+    office.ann.send(discarding(office.ann))
+    (last_evening, last_morning) = around(office, midnight)
+    left = [last_evening, last_morning]
+      .filter_map(it => it)
+      .filter(it => it.project.id == evening?.project.id and (it.from == 0 or it.to == 1440))
+    expect said == match left {
+      [it] if are_halves and it.from == 0 =>
+        some(stays("{midnight.morrow_name} from 12:00 AM to {it.to / 60}:00 AM"))
+      [it] if are_halves =>
+        some(stays("{midnight.eve_name} from {it.from / 60 - 12}:00 PM to midnight"))
+      else => none
+    }
   })
 }
