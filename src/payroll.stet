@@ -240,7 +240,8 @@ pub fn adjustment_rows(db: State, staff: Staff, week: Date) -> List<AdjustmentRo
   closed = db.amendments.all_with_key(it => it.filed, week).keys().map(key => {
     saved = access.any_version(db, staff, key)
     filing = saved.amendment?.filing else panic("that's how it was found")
-    rows = timesheet.adjustments_by_code(db, saved).map(paid => AdjustmentRow { amendment: key, paid })
+    rows =
+      timesheet.adjustments_by_code(db, saved).map(paid => AdjustmentRow { amendment: key, paid })
     (filing.position, rows)
   })
 

@@ -36,7 +36,9 @@ pub view SliceCard(slice: ShownSlice) {
       <p class="alert danger">"Returned: “{reason}”"</p>
     }
     if @submission.last_return is some(it) {
-      <p class="alert warning last-return">"{it.person} returned these hours earlier: “{it.reason}”"</p>
+      <p class="alert warning last-return">
+        "{it.person} returned these hours earlier: “{it.reason}”"
+      </p>
     }
     if @submission.last_closed is some(last_closed) {
       <div class="comparison">
