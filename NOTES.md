@@ -52,6 +52,7 @@ A *timesheet* is one engineer's week. A *slice* is the part of it that was worke
 - A charge is time and not money: the overtime minutes that were worked on a project. The app holds no rates of pay.
 - A week runs from Monday to Sunday in the firm's time zone, and has at most 300 entries. Time is entered in whole minutes, for today or any earlier day since January 3, 2000.
 - A shift that passes midnight has to be ticked "Ends the next day", and is saved as two entries. So Sunday night's is shared between two weeks. Each piece goes to its own open week or open amendment, and if either has neither, the shift is refused, saying which week needs an amendment. The tick is ignored if the stop is later than the start, so a shift covers at most 24 hours on the clock.
+- Two of an engineer's entries are *halves* if they're on one project and meet at midnight, even between two weeks, each of which is read in its newest version. They stay separate entries. Before either is edited or deleted, the dialog gives the other's day and times, and says that it stays as it is.
 - When the clocks change, an entry counts the minutes that really passed. A skipped time is refused, and a repeated one means the first.
 - An archived project can't be added to a week, but a week that has it, or is waiting for its hours, can still be corrected.
 - Each project has a name and a code that no other has. Its code never changes, and it's archived rather than removed.
@@ -79,7 +80,7 @@ A *timesheet* is one engineer's week. A *slice* is the part of it that was worke
 - Entries read the same if their days, times, lengths, projects and notes do. So deleting an entry and typing it again changes nothing, and a new note alone can be approved and closed, though it pays nothing.
 - A charge is compared with the one that was last closed, even if a higher one was once approved. As in an open week, undoing a correction doesn't bring an approval back.
 - If a charge has risen, the card's notice compares it with the charge as last closed. Once the slice has been approved in that amendment, it compares it with that approval.
-- Discarding an amendment removes it and its history, but not a Sunday night's piece that went to the other week. A week's closed amendments are numbered from 1.
+- Discarding an amendment removes it and its history, but not a Sunday night's piece that went to the other week. If it would remove one half of a night shift and leave the other, in any week, the question gives the one that's left, as it will then be. A half that only goes back to another length or note isn't removed. A week's closed amendments are numbered from 1.
 - The engineer and payroll can read the week as first closed and after each amendment. Copying a day copies it from the newest of those, or from the open amendment.
 - An amendment's slices join the Approvals list and count. A slice's page has each amendment that touched it, without its number, which would give away the others. A lead whose charge only fell isn't asked, but can see the amendment there and return the slice.
 - A project's report has the latest closed figures, even zero. They're marked as amended if they differ from the week as first closed, or if the project wasn't in that. So the mark goes if a later amendment puts them back. Open amendments are listed apart, and don't count.

@@ -9,6 +9,7 @@ import ./calendar
 import ./firm
 import ./history { Stamp }
 import ./history_rules
+import ./night { Night }
 import ./review { Reason }
 import ./sheet { Sheet }
 import ./shift { Piece, Shift }
@@ -21,6 +22,31 @@ export query show(user: User, db: State, now: Now, date: Date?, version: Int? = 
   today = firm.today(db, now)
   week = calendar.week_of(date else today)
   Timesheet(db, (week, user.id), access.own_versions(db, user, week), version, today)
+}
+
+// What an engineer is warned of before they change one half of a night shift.
+pub data Halves { nights: List<Night>, left_by_discarding: List<Shift> }
+
+// Sunday night's other half is in the newest version of the week before or after.
+export query halves(user: User, db: State, now: Now, date: Date?) -> Halves {
+  week = calendar.week_of(date else firm.today(db, now))
+  (own, firm_zone) = (access.own_sheet(db, user, week), firm.time_zone(db))
+  earlier = own_shifts(db, user, calendar.days_after(week, -7))
+  later = own_shifts(db, user, calendar.days_after(week, 7))
+  current = earlier + own.entries.map(saved => Shift(week, saved)) + later
+  Halves {
+    nights: night.all_in(firm_zone, current),
+    left_by_discarding: if own.amendment is some(it) and not own.is_closed {
+      restored = earlier + it.last_closed.map(saved => Shift(week, saved)) + later
+      night.left_behind(firm_zone, current, restored)
+    } else {
+      []
+    },
+  }
+}
+
+fn own_shifts(db: State, user: User, week: Date) -> List<Shift> {
+  access.own_sheet(db, user, week).entries.map(saved => Shift(week, saved))
 }
 
 // The weeks that were returned, or that ended before they were submitted.

@@ -6,8 +6,9 @@ import time { Date }
 import widgets/dialog { Dialog }
 import widgets/toasts
 import ../../src/my_week { Unwanted }
+import ../../src/shift { Shift }
 import ../../src/timesheet { Timesheet }
-import ./wording { week_name }
+import ./wording { halves_stay, week_name }
 
 pub view StartButton(week: Date) {
   var is_asking = false
@@ -38,7 +39,7 @@ pub view StartButton(week: Date) {
   }
 }
 
-pub view DiscardButton(sheet: Timesheet, reason: Str) {
+pub view DiscardButton(sheet: Timesheet, reason: Str, left_behind: List<Shift>) {
   live decision = calls.deciding_on(Unwanted {
     week: sheet.week,
     version: sheet.version,
@@ -48,7 +49,12 @@ pub view DiscardButton(sheet: Timesheet, reason: Str) {
 
   <button
     on.click={
-      detail = "Its corrections and approvals will be lost. The week stays as it was last closed."
+      var detail =
+        "Its corrections and approvals will be lost. The week stays as it was last closed."
+      if halves_stay(left_behind) is some(warning) {
+        detail += " That removes half of a night shift. {warning}"
+      }
+
       if await dialog.confirm(
         "Discard this amendment?",
         detail: detail,

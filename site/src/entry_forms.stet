@@ -3,11 +3,12 @@ import editing { Draft }
 import time { Date }
 import widgets/dialog { Dialog }
 import ../../src/my_week
+import ../../src/night { Night }
 import ../../src/projects { ProjectLabel }
 import ../../src/shift { Shift }
 import ../../src/timesheet { ShownEntry, Timesheet }
 import ./layout { Field }
-import ./wording { day_name, days_of }
+import ./wording { day_name, days_of, night_warning }
 
 pub view NewEntryDialog(sheet: Timesheet, choices: List<ProjectLabel>, date: Date, on.close) {
   // It carries on from the last entry up to this day.
@@ -38,7 +39,13 @@ pub view NewEntryDialog(sheet: Timesheet, choices: List<ProjectLabel>, date: Dat
   </Dialog>
 }
 
-pub view EntryEditor(sheet: Timesheet, choices: List<ProjectLabel>, entry: ShownEntry, on.close) {
+pub view EntryEditor(
+  sheet: Timesheet,
+  choices: List<ProjectLabel>,
+  entry: ShownEntry,
+  nights: List<Night>,
+  on.close,
+) {
   var draft = Draft.of(entry.shift)
 
   <Dialog aria-label="Edit entry" on.close={on.close()}>
@@ -51,6 +58,9 @@ pub view EntryEditor(sheet: Timesheet, choices: List<ProjectLabel>, entry: Shown
       }
     >
       <h2>"Correct an entry"</h2>
+      if night_warning(nights, entry.shift) is some(warning) {
+        <p class="alert warning">{warning}</p>
+      }
       <ShiftFields sheet={sheet} choices={choices} draft={edit @draft}/>
       <footer>
         <button type="button" on.click={on.close()}>"Cancel"</button>

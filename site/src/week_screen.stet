@@ -5,7 +5,8 @@ import router
 import time { Date }
 import widgets/dialog
 import widgets/toasts
-import ../../src/my_week
+import ../../src/my_week { Halves }
+import ../../src/night { Night }
 import ../../src/projects { ListedProject }
 import ../../src/timesheet { ShownEntry, Timesheet }
 import ./amendment_forms { DiscardButton, StartButton }
@@ -15,10 +16,11 @@ import ./entry_forms { EntryEditor, NewEntryDialog }
 import ./labels { WeekStatus }
 import ./layout { IconButton, Shell }
 import ./week_parts { History, SliceList, WeekPicker, WeekTotals }
-import ./wording { times, week_name, weekday }
+import ./wording { night_warning, times, week_name, weekday }
 
 view WeekScreen(week: Date? = none, version: Int? = none) at "/" in Shell {
   live sheet = await Server.my_week.show(week, version)
+  live halves = await Server.my_week.halves(week)
   live unsent_weeks = await Server.my_week.unsent()
   live unsent_amendments = await Server.my_week.unsent_amendments()
   live listed = await Server.projects.list()
@@ -60,11 +62,11 @@ view WeekScreen(week: Date? = none, version: Int? = none) at "/" in Shell {
     }
   }
   <Versions sheet={@sheet} on.pick={go_to(value)}>
-    <OwnSheet sheet={@sheet} listed={@listed}/>
+    <OwnSheet sheet={@sheet} halves={@halves} listed={@listed}/>
   </Versions>
 }
 
-view OwnSheet(sheet: Timesheet, listed: List<ListedProject>) {
+view OwnSheet(sheet: Timesheet, halves: Halves, listed: List<ListedProject>) {
   for slice in sheet.slices key slice.project.id {
     if slice.review is :returned(reason) {
       <p class="alert danger">"{slice.project.name} was returned: “{reason}”"</p>
@@ -92,7 +94,7 @@ view OwnSheet(sheet: Timesheet, listed: List<ListedProject>) {
     if sheet.status is :closed or listed.is_empty() {
       <Days sheet={sheet}/>
     } else {
-      <OpenDays sheet={sheet} listed={listed}/>
+      <OpenDays sheet={sheet} nights={halves.nights} listed={listed}/>
     }
     <aside class="stack">
       <div class="card stack">
@@ -102,7 +104,11 @@ view OwnSheet(sheet: Timesheet, listed: List<ListedProject>) {
         if sheet.status is :closed {
           if sheet.version == newest_version(sheet) { <StartButton week={sheet.week}/> }
         } else if sheet.amendment is some(amendment) {
-          <DiscardButton sheet={sheet} reason={amendment.reason}/>
+          <DiscardButton
+            sheet={sheet}
+            reason={amendment.reason}
+            left_behind={halves.left_by_discarding}
+          />
         }
       </div>
       <History events={sheet.events} is_amendment={sheet.amendment is not none}/>
@@ -110,7 +116,7 @@ view OwnSheet(sheet: Timesheet, listed: List<ListedProject>) {
   </div>
 }
 
-view OpenDays(sheet: Timesheet, listed: List<ListedProject>) {
+view OpenDays(sheet: Timesheet, nights: List<Night>, listed: List<ListedProject>) {
   live in_week = sheet.slices.map(slice => slice.project) + sheet.emptied
   live choices = listed
     .filter(it => not it.details.is_archived or @in_week.any(project => project.id == it.label.id))
@@ -138,14 +144,20 @@ view OpenDays(sheet: Timesheet, listed: List<ListedProject>) {
       <IconButton label="Edit {entry_name(entry)}" on.click={@edited_id = entry.id}>
         <Icon name={icons.pencil}/>
       </IconButton>
-      <DeleteButton entry={entry}/>
+      <DeleteButton entry={entry} nights={nights}/>
     }
   </Days>
   if @adding_on is some(date) {
     <NewEntryDialog sheet={sheet} choices={@choices} date={date} on.close={@adding_on = none}/>
   }
   if sheet.entries.first_where(it => it.id == @edited_id) is some(entry) {
-    <EntryEditor sheet={sheet} choices={@choices} entry={entry} on.close={@edited_id = none}/>
+    <EntryEditor
+      sheet={sheet}
+      choices={@choices}
+      entry={entry}
+      nights={nights}
+      on.close={@edited_id = none}
+    />
   }
 }
 
@@ -157,14 +169,15 @@ fn day_to_copy(sheet: Timesheet, date: Date) -> Date? {
 
 fn entry_name(entry: ShownEntry) -> Text { "{weekday(entry.shift.date)} {times(entry.shift)}" }
 
-view DeleteButton(entry: ShownEntry) {
+view DeleteButton(entry: ShownEntry, nights: List<Night>) {
   live decision = calls.deciding_on(entry.shift)
 
   <IconButton
     label="Delete {entry_name(entry)}"
     on.click={
       question = "Delete {entry_name(entry)} on {entry.project.name}?"
-      if await dialog.confirm(question, accept: "Delete", is_destructive: true) {
+      detail = night_warning(nights, entry.shift) else ""
+      if await dialog.confirm(question, detail: detail, accept: "Delete", is_destructive: true) {
         await Server.my_week.delete(entry.id, @decision.seen)
       }
     }
