@@ -131,6 +131,34 @@ test "time is counted in the firm's zone, and a new zone leaves saved entries as
   })
 }
 
+test "a shift can stop as the day begins, where the clocks skip from midnight to 01:00" {
+  // Each has the minutes of the entries that it makes, and none if it's refused.
+  (name, date, times, minutes): (Str, Str, Str, List<Int>) = each(
+    ("Africa/Cairo", "2026-04-23", "17:00-01:00", [420]),
+    ("Africa/Cairo", "2026-04-23", "17:00-02:00", [420, 60]),
+    ("Africa/Cairo", "2026-04-23", "17:00-00:30", []),
+    ("Africa/Cairo", "2026-04-24", "00:00-04:00", [180]),
+    ("Africa/Cairo", "2026-04-24", "00:00-01:00", []),
+    ("Asia/Beirut", "2026-03-28", "17:00-01:00", [420]),
+    ("America/Santiago", "2026-09-05", "17:00-01:00", [420]),
+  )
+
+  play(() => {
+    Office { ann, pat, bridge, .. } = Office()
+    _ = pat.send(Server.firm_settings.set_time_zone(Edit<Text?>.of("UTC", name)))
+    adding = Server.my_week.add(shift_on(date, times, bridge))
+    if minutes.is_empty() {
+      expect ann.send(adding) fails e and e.message.starts_with("The clocks went forward")
+    } else {
+      ann.send(adding)
+    }
+
+    entries = week_of(ann, on_date(date)).entries
+    expect entries.map(it => it.regular) == minutes
+    expect entries.is_empty() or entries[0].shift.date == on_date(date)
+  })
+}
+
 // ## Against a plain model, which knows the project of each six hours from Saturday to Tuesday
 
 type Site = bridge | tunnel
