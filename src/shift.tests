@@ -97,3 +97,35 @@ test "every shift matches a watched clock, where it changes at midnight or by ha
     }
   }
 }
+
+test "every shift that passes midnight matches a watched clock, and each day gets its part" {
+  (name, day) = each(
+    ("Africa/Cairo", "2026-04-23"),
+    ("Africa/Cairo", "2026-10-29"),
+    ("America/Havana", "2026-10-31"),
+    ("America/Nuuk", "2026-03-28"),
+    ("America/Santiago", "2026-09-05"),
+    ("America/Santiago", "2026-09-06"),
+    ("Asia/Tehran", "2021-03-21"),  // The day that began at 01:00 was a Monday.
+    ("Australia/Lord_Howe", "2026-10-03"),
+    ("Europe/Berlin", "2026-03-28"),
+    ("Pacific/Apia", "2011-12-29"),  // The whole of the next day was skipped.
+    ("Pacific/Apia", "2011-12-30"),
+  )
+
+  (place, date) = (tzdata.load(name) else panic("that's a zone"), on_date(day))
+  (eve, morrow) = (watch_clock(place, date), watch_clock(place, calendar.days_after(date, 1)))
+  midnight = morrow.get(0) else panic("every day begins")
+  for from in 0..1440 by 15 {
+    for to in 0..=from by 15 {
+      (start, stop) = (time_of_day(from), time_of_day(to))
+      typed = Shift { date, project_id: "dam", start, stop, ends_next_day: true }
+      if eve.get(from) is some(began) and morrow.get(to) is some(ended) and began < ended {
+        expect typed.pieces(place, "1", "2").map(it => 1m * it.entry.minutes)
+          == [midnight - began, ended - midnight].filter(it => it > 0s)
+      } else {
+        expect typed.pieces(place, "1", "2") fails e and e.message.contains("went forward")
+      }
+    }
+  }
+}
