@@ -8,7 +8,7 @@
 A *timesheet* is one engineer's week. A *slice* is the part of it that was worked on one project. An *amendment* corrects a closed week. Rules 1 and 3 to 8 hold for it as they do for an open week. A project may have one *deputy*, and what these notes say a lead sees and decides goes for the deputy too.
 
 ### Counting
-1. Every worked minute counts once, as regular time or as overtime. Nobody's entries overlap.
+1. Every worked minute counts once, as regular time or as overtime. Nobody's entries overlap. A shift counts exactly the minutes that passed, even when the clocks change.
 2. Minutes count in the order that they were worked, whatever order they were entered in. Those past the week's threshold are overtime, and an open week has the threshold that the firm set for it. A week with hours never gets a new threshold without a step that says who changed it.
 3. Each overtime minute is charged to the project on which it was worked.
 
@@ -53,7 +53,7 @@ A *timesheet* is one engineer's week. A *slice* is the part of it that was worke
 - A week runs from Monday to Sunday in the firm's time zone, and has at most 300 entries. Time is entered in whole minutes, for today or any earlier day since January 3, 2000.
 - A shift that passes midnight has to be ticked "Ends the next day", and is saved as two entries. So Sunday night's is shared between two weeks. Each piece goes to its own open week or open amendment, and if either has neither, the shift is refused, saying which week needs an amendment. The tick is ignored if the stop is later than the start, so a shift covers at most 24 hours on the clock.
 - Two of an engineer's entries are *halves* if they're on one project and meet at midnight, even between two weeks, each of which is read in its newest version. They stay separate entries. Before either is edited or deleted, the dialog gives the other's day and times, and says that it stays as it is.
-- When the clocks change, an entry counts the minutes that really passed. A skipped time is refused, and a repeated one means the first.
+- Midnight means the moment that the day begins, even if the clocks skip it. Any other skipped time is refused, and so is a shift in which no time passes. A repeated time means the first. A shift that stops as the next day begins, such as at 01:00 after a skipped midnight, is one entry that ends at midnight.
 - An archived project can't be added to a week, but a week that has it, or is waiting for its hours, can still be corrected.
 - Each project has a name and a code that no other has. Its code never changes, and it's archived rather than removed.
 - Submitting sends only the slices that are new, changed or returned. A lead can see a slice before it's submitted, but can't decide on it.

@@ -11,6 +11,11 @@ pub fn is_timed_right(firm_zone: Zone, week: Date, entry: Entry) -> Bool {
   entry.minutes == (stop - start).ms() / 60_000
 }
 
+// Whether no time passes on this date before the clock shows this minute.
+pub spec fn is_start_of_day(firm_zone: Zone, date: Date, minute: ClockTime) -> Bool {
+  first_moment(firm_zone, date, minute) == firm_zone.start_of_day(date)
+}
+
 // Returns none for a time that the clocks skipped.
 fn first_moment(firm_zone: Zone, date: Date, minute: ClockTime) -> Moment? {
   if minute == 0 { return firm_zone.start_of_day(date) }

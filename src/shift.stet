@@ -49,8 +49,11 @@ pub fn Shift.pieces(self, firm_zone: Zone, id: Str, next_id: Str) -> List<Piece>
   spec midnight = @date.day_number() * 86_400_000
   spec from = midnight + @start.ms_since_midnight()
   spec to = midnight + @stop.ms_since_midnight()
+  spec stops_as_next_day_begins = @date.plus_days(1) is some(next)
+    and entry_rules.is_start_of_day(firm_zone, next, @stop.hour * 60 + @stop.minute)
 
-  // The pieces run from the start to the stop that were typed, with no gap or overlap.
+  // The pieces run from the start to the stop that were typed, with no gap or overlap. A stop
+  // that's the same moment as midnight is saved as that.
   claim if succeeds {
     result.size > 0
       and result[0].on_clock(result[0].entry.start) == from
@@ -60,6 +63,8 @@ pub fn Shift.pieces(self, firm_zone: Zone, id: Str, next_id: Str) -> List<Piece>
             next.on_clock(next.entry.start)
           } else if from < to {
             to
+          } else if stops_as_next_day_begins {
+            midnight + 86_400_000
           } else {
             to + 86_400_000
           }
@@ -84,8 +89,11 @@ pub fn Shift.pieces(self, firm_zone: Zone, id: Str, next_id: Str) -> List<Piece>
   }
 
   evening = @piece(firm_zone, id, @date, start, minutes_per_day)
-  if stop == 0 { return [evening] }
-  [evening, @piece(firm_zone, next_id, calendar.days_after(@date, 1), 0, stop)]
+  next_day = calendar.days_after(@date, 1)
+
+  // There's no morning if it stops as the day begins, which may be at 01:00 if midnight is skipped.
+  if moment_at(firm_zone, next_day, stop) == firm_zone.start_of_day(next_day) { return [evening] }
+  [evening, @piece(firm_zone, next_id, next_day, 0, stop)]
 }
 
 fn Shift.piece(
