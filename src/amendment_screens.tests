@@ -1,9 +1,14 @@
+import calls { Seen }
 import test_tabs { css }
-import server/scenarios { wait }
+import server/scenarios { TestClient, wait }
+import ./approvals
 import ./main { play }
+import ./my_week
 import ./office {
   Office, approve_all, closing_amendment, start_amendment, submit_week, waiting_for, week_of,
 }
+import ./projects
+import ./shift { shift_on }
 
 with scenarios, test_tabs
 
@@ -58,6 +63,54 @@ test "an engineer follows a reminder to an amendment, and discards it" {
     tab.click("Discard")
     expect tab.count(css(versions)) == 0 and tab.count(css(".alert")) == 0
     expect tab.texts(css(".stats dd")) == ["48h", "40h", "8h"] and tab.is_visible("Amend this week")
+  })
+}
+
+// Her amendment's screen and both of its reminders point to the two ways out, and not to a third.
+fn expect_change_or_discard(engineer: TestClient) {
+  tab = engineer.open_tab(own_week)
+  expect tab.is_visible("This amendment changes nothing. Change it or discard it.")
+  expect tab.is_visible("Discard this amendment") and not tab.is_visible("Submit for approval")
+  expect not tab.screen().contains("submit without")
+  for address in ["/", "{own_week}&version=0"] {
+    tab.visit(address)
+    expect tab.texts(css(".alert"))
+      == ["Your amendment to Feb 22 – Feb 28, 2027 changes nothing. Change it or discard it."]
+  }
+}
+
+test "an amendment that changes nothing asks to be changed or discarded, and not submitted" {
+  play(() => {
+    office = Office.with_amendment_started()
+    Office { ann, pat, lena_id, .. } = office
+    expect_change_or_discard(ann)
+    dam = pat.send(Server.projects.add("DA-1", "Dam", lena_id))
+    ann.send(Server.my_week.add(shift_on("2027-02-27", "09:00-11:00", dam)))
+    submit_week(ann)
+    office.delete_all_on(dam)
+    expect_change_or_discard(ann)
+    expect not ann.open_tab(own_week).has_text(css("aside .card"), "Dam")
+
+    office.add_call_out()
+    tab = ann.open_tab(own_week)
+    expect tab.texts(css(".alert")) == [
+      "Dam had hours, and now has none in this amendment. Enter its hours, or submit without them.",
+    ]
+    tab.click("Submit for approval")
+    expect tab.is_visible("Ann withdrew Dam.") and week_of(ann).status == :waiting
+  })
+}
+
+test "a returned amendment isn't asked for again once its correction is undone" {
+  play(() => {
+    office = Office.with_amendment_started()
+    Office { ann, lena, .. } = office
+    office.correct_monday("08:00-15:00")
+    submit_week(ann)
+    lena.send(Server.approvals.send_back(Seen.of(waiting_for(lena)[0]), "You left at six."))
+    office.correct_monday("08:00-18:00")
+    expect_change_or_discard(ann)
+    expect ann.open_tab(own_week).is_visible("Bridge was returned: “You left at six.”")
   })
 }
 
