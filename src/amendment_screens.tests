@@ -5,10 +5,11 @@ import ./approvals
 import ./main { play }
 import ./my_week
 import ./office {
-  Office, approve_all, closing_amendment, start_amendment, submit_week, waiting_for, week_of,
+  Office, approve_all, closing_amendment, last_week, start_amendment, submit_week, waiting_for,
+  week_of,
 }
 import ./projects
-import ./shift { shift_on }
+import ./shift { Shift, shift_on }
 
 with scenarios, test_tabs
 
@@ -352,4 +353,62 @@ test "every week has an adjustments export, and the current one warns that it ma
     expect tab.attribute("Export adjustments", "href") == "/exports/{week}/adjustments"
     expect tab.texts(css(".alert")).count(it => it.contains("more rows may follow")) == warnings
   })
+}
+
+// ## Generated scenes
+
+// Each `flip` adds an entry, or deletes it if it's there, so a week often comes back to its start.
+type Move = flip_bridge | flip_dam | submit | approve | send_back
+type Moves = List<Move> where it.size <= 6
+
+test "an engineer is asked for a submission, and offered one, just if it would be accepted" (
+  is_amendment: Bool,
+  moves: Moves,
+  is_undone: Bool,
+) {
+  play(() => {
+    office = if is_amendment {
+      Office.with_amendment_started()
+    } else {
+      Office.with_week_approved()
+    }
+
+    Office { ann, lena, pat, lena_id, bridge, .. } = office
+    dam = pat.send(Server.projects.add("DA-1", "Dam", lena_id))
+    flipped = [
+      shift_on("2027-02-22", "18:00-20:00", bridge),
+      shift_on("2027-02-27", "09:00-11:00", dam),
+    ]
+    for move in moves {
+      match move {
+        :flip_bridge | :flip_dam => if not delete_if_there(ann, flipped[Int(move)]) {
+          ann.send(Server.my_week.add(flipped[Int(move)]))
+        }
+        :submit => submit_week(ann) catch e { expect e.kind is :invalid }
+        :approve => approve_all(lena)
+        :send_back => for it in waiting_for(lena) {
+          lena.send(Server.approvals.send_back(Seen.of(it), "No."))
+        }
+      }
+    }
+
+    if is_undone {
+      for shift in flipped { _ = delete_if_there(ann, shift) }
+    }
+
+    tab = ann.open_tab(own_week)
+    is_offered = tab.is_visible("Submit for approval")
+    is_asked = tab.has_text(css("main"), "or submit")
+    tab.visit("/")
+    is_reminded = tab.has_text(css("main"), "submit it")
+    submitting = Server.my_week.submit(last_week, Seen.of(week_of(ann).entries.map(it => it.shift)))
+    is_accepted = ann.post_call(submitting).status() == 200
+    expect (is_offered, is_reminded) == (is_accepted, is_accepted) and (is_accepted or not is_asked)
+  })
+}
+
+fn delete_if_there(engineer: TestClient, shift: Shift) -> Bool {
+  entry = week_of(engineer).entries.first_where(it => it.shift == shift) else return false
+  engineer.send(Server.my_week.delete(entry.id, Seen.of(shift)))
+  true
 }
