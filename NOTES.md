@@ -77,6 +77,7 @@ A *timesheet* is one engineer's week. A *slice* is the part of it that was worke
 
 ### Amendments
 - An amendment needs a reason of up to 500 characters, which can't be changed afterwards. It has its own history, which starts empty. Its engineer is reminded while it's unsent or returned.
+- While an amendment's entries read as last closed, nothing asks for or offers a submission, even if a project was emptied or returned. Its screen and its reminder tell its engineer to change it or discard it.
 - Entries read the same if their days, times, lengths, projects and notes do. So deleting an entry and typing it again changes nothing, and a new note alone can be approved and closed, though it pays nothing.
 - A charge is compared with the one that was last closed, even if a higher one was once approved. As in an open week, undoing a correction doesn't bring an approval back.
 - If a charge has risen, the card's notice compares it with the charge as last closed. Once the slice has been approved in that amendment, it compares it with that approval.

@@ -5,7 +5,7 @@ import time
 import server/scenarios { TestClient }
 import ./firm_settings
 import ./main { play }
-import ./my_week
+import ./my_week { UnsentAmendment }
 import ./office {
   Office, approve_all, closing, discarding, last_week, start_amendment, submit_week, week_of,
 }
@@ -104,9 +104,11 @@ test "an engineer is reminded of an amendment until it's submitted, even one wit
   play(() => {
     office = Office.with_amendment_started()
     reminders = Server.my_week.unsent_amendments()
-    expect office.ann.send(reminders) == [last_week] and office.lena.send(reminders).is_empty()
+    expect office.ann.send(reminders) == [UnsentAmendment { week: last_week, amends_nothing: true }]
+    expect office.lena.send(reminders).is_empty()
     for id in [office.bridge, office.tunnel] { office.delete_all_on(id) }
-    expect office.ann.send(reminders) == [last_week]
+    expect office.ann.send(reminders)
+      == [UnsentAmendment { week: last_week, amends_nothing: false }]
     submit_week(office.ann)
     expect office.ann.send(reminders).is_empty() and week_of(office.ann).status == :approved
   })

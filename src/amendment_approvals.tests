@@ -62,7 +62,7 @@ test "a lead whose charge falls isn't asked, but can see that and return the sli
 
     theo.send(Server.approvals.send_back(Seen.of(shown.submission), "You left at six."))
     expect week_of(ann).status == :returned
-    expect ann.send(Server.my_week.unsent_amendments()) == [last_week]
+    expect ann.send(Server.my_week.unsent_amendments()).map(it => it.week) == [last_week]
   })
 }
 

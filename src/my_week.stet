@@ -58,10 +58,15 @@ export query unsent(user: User, db: State, now: Now) -> List<Date> {
   })
 }
 
-// The weeks whose amendment was returned, or hasn't been submitted.
-export query unsent_amendments(user: User, db: State) -> List<Date> {
-  access.own_weeks_being_amended(db, user).filter(week => {
-    timesheet.status_of(access.own_sheet(db, user, week)) is :draft | :returned
+// One that amends nothing can't be submitted, but only changed or discarded.
+pub data UnsentAmendment { week: Date, amends_nothing: Bool }
+
+// The amendments that were returned, or haven't been submitted.
+export query unsent_amendments(user: User, db: State) -> List<UnsentAmendment> {
+  access.own_weeks_being_amended(db, user).filter_map(week => {
+    own = access.own_sheet(db, user, week)
+    if timesheet.status_of(own) is not :draft | :returned { return none }
+    UnsentAmendment { week, amends_nothing: own.amends_nothing() }
   })
 }
 

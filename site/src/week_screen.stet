@@ -7,7 +7,7 @@ import widgets/dialog
 import widgets/toasts
 import ../../src/my_week { Halves }
 import ../../src/night { Night }
-import ../../src/projects { ListedProject }
+import ../../src/projects { ListedProject, ProjectLabel }
 import ../../src/timesheet { ShownEntry, Timesheet }
 import ./amendment_forms { DiscardButton, StartButton }
 import ./amendment_parts { Versions, newest_version }
@@ -50,13 +50,17 @@ view WeekScreen(week: Date? = none, version: Int? = none) at "/" in Shell {
       </span>
     </p>
   }
-  for other in @unsent_amendments key other.day_number() {
-    if other != @sheet.week or @sheet.status is :closed {
+  for other in @unsent_amendments key other.week.day_number() {
+    if other.week != @sheet.week or @sheet.status is :closed {
       <p class="alert warning">
         <span>
           "Your amendment to "
-          <a href="/?week={other}">{week_name(other)}</a>
-          " is waiting for you to submit it."
+          <a href="/?week={other.week}">{week_name(other.week)}</a>
+          if other.amends_nothing {
+            " changes nothing. Change it or discard it."
+          } else {
+            " is waiting for you to submit it."
+          }
         </span>
       </p>
     }
@@ -67,12 +71,19 @@ view WeekScreen(week: Date? = none, version: Int? = none) at "/" in Shell {
 }
 
 view OwnSheet(sheet: Timesheet, halves: Halves, listed: List<ListedProject>) {
+  // Such an amendment can't be submitted, so no project in it is waiting to be withdrawn.
+  live amends_nothing = sheet.amendment?.amends_nothing == true
+  live emptied: List<ProjectLabel> = if @amends_nothing { [] } else { sheet.emptied }
+
+  if @amends_nothing {
+    <p class="alert warning">"This amendment changes nothing. Change it or discard it."</p>
+  }
   for slice in sheet.slices key slice.project.id {
     if slice.review is :returned(reason) {
       <p class="alert danger">"{slice.project.name} was returned: “{reason}”"</p>
     }
   }
-  for project in sheet.emptied key project.id {
+  for project in @emptied key project.id {
     <p class="alert warning">
       if sheet.amendment is none {
         "{project.name} had hours when you last submitted this week, and now has none. "
@@ -99,8 +110,10 @@ view OwnSheet(sheet: Timesheet, halves: Halves, listed: List<ListedProject>) {
     <aside class="stack">
       <div class="card stack">
         <h2>"Approvals"</h2>
-        <SliceList slices={sheet.slices} emptied={sheet.emptied}/>
-        if sheet.status is :draft | :returned { <SubmitButton sheet={sheet}/> }
+        <SliceList slices={sheet.slices} emptied={@emptied}/>
+        if sheet.status is :draft | :returned and not @amends_nothing {
+          <SubmitButton sheet={sheet}/>
+        }
         if sheet.status is :closed {
           if sheet.version == newest_version(sheet) { <StartButton week={sheet.week}/> }
         } else if sheet.amendment is some(amendment) {
