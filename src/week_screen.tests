@@ -3,8 +3,10 @@ import test_tabs { BrowserTab, css }
 import server/scenarios { wait }
 import ./main { play }
 import ./approvals
+import ./my_week
 import ./office { Office, closing, waiting_for, week_of }
 import ./projects { change_project }
+import ./shift { shift_on }
 
 with scenarios, test_tabs
 
@@ -50,6 +52,30 @@ test "the bars are drawn to scale" {
 
     // A day's runs from 6:00 to 18:00, and only Friday has a second entry.
     expect style_of(tab, ".day-bar .bar:nth-child(2)") == "left:75% width:12.5%"
+  })
+}
+
+test "the hours above the bars are whole, apart and in their places, at any width" {
+  set_time_limit(2m)
+  play(() => {
+    Office { ann, bridge, .. } = Office()
+    (times, first_hour, last_hour) =
+      each(("22:00-06:00", 0, 24), ("03:00-23:00", 3, 24), ("09:00-17:00", 6, 18))
+    ann.send(Server.my_week.add(shift_on("2027-02-22", times, bridge)))
+    tab = ann.open_tab("/?week=2027-02-22")
+    labels = css(".axis :not(:has(*))")
+    for width in [1152, 1280, 1920, 1024, 900, 768, 640, 639, 390, 320, 260] {
+      tab.resize(width, 800)
+      expect not tab.overflows_horizontally(labels) and not tab.overflows_horizontally(css("html"))
+      (boxes, texts) = (tab.bounding_boxes(labels), tab.texts(labels))
+      track = tab.bounding_boxes(css(".day-bar"))[0]
+      for i, box in boxes {
+        expect box.x + box.width + 4.0 <= (boxes.get(i + 1)?.x else track.x + track.width + 4.0)
+        hour = F64(first_hour) + (box.x - track.x) / track.width * F64(last_hour - first_hour)
+        nearest = hour.round().to_int_clamped(0, 23)
+        expect texts[i] == "{(nearest + 11) % 12 + 1}:00 {if nearest < 12 { "AM" } else { "PM" }}"
+      }
+    }
   })
 }
 
