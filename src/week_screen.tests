@@ -59,15 +59,21 @@ test "the hours above the bars are whole, apart and in their places, at any widt
   set_time_limit(2m)
   play(() => {
     Office { ann, bridge, .. } = Office()
-    (times, first_hour, last_hour) =
-      each(("22:00-06:00", 0, 24), ("03:00-23:00", 3, 24), ("09:00-17:00", 6, 18))
+    (times, first_hour, last_hour) = each(
+      ("22:00-06:00", 0, 24),
+      ("03:00-23:00", 3, 24),
+      ("09:00-23:00", 6, 24),
+      ("09:00-20:00", 6, 21),
+      ("09:00-17:00", 6, 18),
+    )
     ann.send(Server.my_week.add(shift_on("2027-02-22", times, bridge)))
     tab = ann.open_tab("/?week=2027-02-22")
     labels = css(".axis :not(:has(*))")
     for width in [1152, 1280, 1920, 1024, 900, 768, 640, 639, 390, 320, 260] {
       tab.resize(width, 800)
-      expect not tab.overflows_horizontally(labels) and not tab.overflows_horizontally(css("html"))
+      expect not tab.overflows_horizontally(labels) and not tab.overflows_horizontally(css(".axis"))
       (boxes, texts) = (tab.bounding_boxes(labels), tab.texts(labels))
+      expect boxes.size >= 2
       track = tab.bounding_boxes(css(".day-bar"))[0]
       for i, box in boxes {
         expect box.x + box.width + 4.0 <= (boxes.get(i + 1)?.x else track.x + track.width + 4.0)

@@ -10,4 +10,8 @@
 .day-bar { height: 1.1rem; background-image: linear-gradient(to left, var(--background) 1px, transparent 1px) }
 .day-bar .bar { position: absolute; inset-block: 0; min-width: 2px }
 .axis { display: flex; color: var(--muted-foreground); font-size: .7rem }
-.axis span { flex: 1; overflow: hidden; white-space: nowrap }
+.axis div { flex: 1; container-type: inline-size; white-space: nowrap }
+
+/* Where a tick is too narrow for its hour, only every second or third one is named. */
+@container (1.9rem <= width < 4rem) { .axis :is(:nth-child(even), :last-child) > span { display: none } }
+@container (width < 1.9rem) { .axis :is(:not(:nth-child(3n + 1)), :nth-last-child(-n + 2)) > span { display: none } }

@@ -47,7 +47,7 @@ pub fn span_of(entries: [ShownEntry]) -> Span {
 pub view HourAxis(span: Span) {
   <div class="axis" aria-hidden="true">
     for i in span.from / tick..span.to / tick {
-      <span>{locale.time(TimeOfDay.from_ms_since_midnight(i * tick * 60_000))}</span>
+      <div><span>{locale.time(TimeOfDay.from_ms_since_midnight(i * tick * 60_000))}</span></div>
     }
   </div>
 }

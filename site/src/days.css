@@ -23,5 +23,5 @@
   .entry { padding-block: .25rem }
   .times { grid-column: 1 / 3 }
   .what { grid-area: 2 / 1 / auto / -1 }
-  .ruler { display: none }
+  .ruler .timeline { grid-column: 1 / -1 }
 }

@@ -9,7 +9,7 @@ pub view Days(sheet: Timesheet, day_buttons: view(Date), entry_buttons: view(Sho
   live span = span_of(sheet.entries)
 
   <div class="days">
-    <div class="ruler wide-only"><div class="timeline"><HourAxis span={@span}/></div></div>
+    <div class="ruler"><div class="timeline"><HourAxis span={@span}/></div></div>
     for date in days_of(sheet.week) key date.day {
       entries = sheet.entries.filter(it => it.shift.date == date)
       <div class="day" class.today={date == sheet.today} class.to-come={date > sheet.today}>
