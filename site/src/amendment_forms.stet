@@ -52,7 +52,7 @@ pub view DiscardButton(sheet: Timesheet, reason: Str, left_behind: List<Shift>) 
       var detail =
         "Its corrections and approvals will be lost. The week stays as it was last closed."
       if halves_stay(left_behind) is some(warning) {
-        detail += " That removes half of a night shift. {warning}"
+        detail += " Discarding it removes half of a night shift. {warning}"
       }
 
       if await dialog.confirm(
