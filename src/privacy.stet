@@ -41,6 +41,28 @@ pub fn own_week_hides_others(
   proof_only(identical(before, after))
 }
 
+// Nor to the night shifts that they're warned of, which are read from three weeks.
+pub fn own_halves_hide_others(
+  edit db: State,
+  user: User,
+  now: Now,
+  date: Date?,
+  key: VersionKey,
+  secret: Sheet,
+) -> ProofOnly<Bool> fails nothing {
+  claim result
+
+  if key.1 == user.id { return proof_only(true) }
+  before = outcome(() => my_week.halves(user, db, now, date))
+  db.put_version(key, secret)
+  prove every week: Date {
+    db.newest((week, user.id)) == (old db).newest((week, user.id))
+  }
+
+  after = outcome(() => my_week.halves(user, db, now, date))
+  proof_only(identical(before, after))
+}
+
 // Someone who isn't its lead, its deputy or in payroll can't even tell whether a slice exists.
 pub fn slice_is_hidden_from_others(
   edit db: State,
