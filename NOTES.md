@@ -1,8 +1,7 @@
 # Notes
 
 ## Open questions
-- **Who approves a deputy's own hours while the lead is away?** The ticket lets a deputy approve "every slice", but nobody approves their own hours (rule 5). So those wait for the lead, and payroll doesn't stand in.
-- **May a deputy approve the lead's own hours?** We say yes, since the ticket says "every slice". They still go to payroll too, and one approval is enough.
+There are none.
 
 ## Rules that always hold
 A *timesheet* is one engineer's week. A *slice* is the part of it that was worked on one project. An *amendment* corrects a closed week. Rules 1 and 3 to 8 hold for it as they do for an open week. A project may have one *deputy*, and what these notes say a lead sees and decides goes for the deputy too.
@@ -14,7 +13,7 @@ A *timesheet* is one engineer's week. A *slice* is the part of it that was worke
 
 ### Approving
 4. Only the engineer changes or submits their hours.
-5. Only a project's lead or deputy approves or returns its slice, and nobody approves their own hours. A lead's own hours on their project go to a payroll officer other than them, and to its deputy. A deputy's own go to its lead.
+5. Only a project's lead or deputy approves or returns its slice, and nobody approves their own hours. A lead's own hours on their project go to a payroll officer other than them, and to its deputy. A deputy's own wait for its lead.
 6. A lead approves just the hours and the charge that they were shown.
 7. If a slice's own entries change, it has to be submitted again, and approved again if any are left.
 8. If a correction elsewhere raises a project's charge, its lead must approve again. If the charge stays or falls, the approval stands until the slice is returned.

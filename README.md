@@ -11,14 +11,19 @@ NOTES.md has the rules.
 
 ## Limits to know if you run the firm
 - **Payroll officers are trusted, with their own pay too.** One can invite a second address of their own, make it a lead, lower the threshold, and approve and close their own week. One can also take over a project, or become its deputy, and approve others' hours on it.
-- **A deputy's own hours on their project wait for its lead,** since nobody approves their own. If the lead is away, name another deputy.
+- **Disabling an admin doesn't cancel the invitations that they sent,** so they could come back by one. Look under People, and withdraw those.
+- **A deputy's own hours on their project wait for its lead,** since nobody approves their own. If the lead is away, name another deputy. A disabled deputy is still shown as someone who may decide, until you replace them.
+- **Taking away all of a project's hours needs no approval,** even in an amendment that takes back pay. In an open week, its lead then loses sight of the slice and its history.
+- **An engineer can get rid of a return's record, and so of its notice,** by discarding the amendment that it was in, or by editing and submitting the slice some 250 times.
+- **"Close all that are ready" includes the rows that a search or a filter hides,** and closing can't be undone.
+- **People who share a name look the same on cards and in lists, and nobody can be renamed.** Invite them under names that differ. The exports have their addresses.
 - **Payroll can't discard the amendment of someone who has left.** Only its engineer can discard, correct or submit it. So unless it can be approved and closed as it is, it stays in payroll's list until you enable their account and they see to it.
-- **A repeated hour means the first.** When the clocks go back, a shift that starts in the second of the two counts an hour too much, and one that stops in it an hour too little.
+- **A repeated hour means the first.** When the clocks go back, a shift that starts in the second of the two counts an hour too much, and one that stops in it an hour too little. One from the first 01:30 to the second 01:15 can't be entered, and ticking "Ends the next day" would add a day to it.
 - **A corrected entry is counted in the present time zone,** even if only its note changed. After a change of zone, that can move a clock-change night by an hour.
 - **A closed week shows present names beside fixed codes.** Rename a project, and old weeks and their exports have the new name.
 - **Late time has no cut-off, and each export lists the whole week's closed timesheets again.** Time can be entered back to 2000, even in a week that's been exported for others, so take care not to pay a row twice. One account can also store about 100 MB in under a minute, and a threshold that's backdated over that many weeks holds up every save for seconds.
 - **An amendment is paid from the adjustments of the week during which it was closed,** and not those of the week that it amends. Wait until that week is over before you pay from the file. Moving the time zone west just after a week ends makes it the current one again, and it can then gain rows.
-- **A spreadsheet may misread a code such as MAR12 or 007.** It may take the first for a date, and the second is exported with a ' before it.
+- **A spreadsheet may misread a code such as MAR12 or 007.** It may take the first for a date, and the second is exported with a ' before it. A code can't be corrected, even for a stray space.
 
 ## Starting it
 It's written in Stet, and its tests and `stet run --watch` need Node 22.15 or later. Three test scripts need Python 3.9 or later.
@@ -52,7 +57,7 @@ These are proved of the functions that do the work. What they say of a lead goes
 - **Counting** (src/overtime.stet). Each minute counts once, and the earliest are the regular ones. A project's charge is the overtime that was worked on it, and never more than its hours.
 - **Totals** (src/timesheet.stet, src/payroll.stet). A week's charges add up to just what's past its threshold, which is also the overtime in payroll's row.
 - **Adjustments** (src/adjustment.stet). For each project, an amendment pays just the difference between its entries and those last closed, each counted afresh. No adjustment is all zeros. So a week's figures plus its adjustments equal a fresh count of its latest closed entries. An amendment only closes if the adjustments that payroll confirms are its real ones.
-- **Entering time** (src/shift.stet). A shift's pieces run from its start to its stop with no gap or overlap. Each one's minutes are the time that passed in the firm's zone, taking a repeated hour as the first. That a valid shift is accepted, and that each piece is then saved in its week, are only tested.
+- **Entering time** (src/shift.stet). A shift's pieces run from its start to its stop with no gap or overlap, where a stop that's the same moment as midnight counts as midnight. Each one's minutes are the time that passed in the firm's zone, taking a repeated hour as the first. That a valid shift is accepted, and that each piece is then saved in its week, are only tested.
 - **Correcting** (src/sheet.stet). Adding, replacing or deleting an entry keeps all the others. An entry is refused if its week is closed, or would have an overlap or over 300 entries. Refusing a day that hasn't begun, or an archived project, is only tested. An approval stands if its entries are the same and its charge hasn't risen. A correction never submits or withdraws a project.
 - **Approving** (src/approvals.stet). A lead is sent all of a slice's entries and its real charge. An approval only goes through if the hours and the charge that they confirm are the slice's at that moment, and it records that charge. Of the slices that are found to be waiting, a lead's list has each engineer's first ten. Finding and ordering them is only tested, and so is what's shown as last closed.
 - **No needless refusals** (src/sheet.stet). A timesheet accepts an entry, a submission, a decision or a closing whenever its own state allows one. That the right people can get that far is only tested.
@@ -61,7 +66,7 @@ These are proved of the functions that do the work. What they say of a lead goes
   - It has no other project's entries or steps, no step about the whole week but its closing, and nothing of an amendment's reason.
   - If an amendment leaves a slice alone, reading that slice gives no sign of it. That it's also hidden from the lead of a project with no hours in the week is only tested.
   - Anyone else who opens a slice gets a reply that no timesheet affects.
-  - Nobody else's timesheet or amendment affects the week that an engineer is shown.
+  - Nobody else's timesheet or amendment affects the week that an engineer is shown, or the night shifts that they're warned of.
   - That nothing leaks by any other way is only tested. That includes a lead's list, count and report, a slice's earlier versions, and a refused decision. The proofs leave out how long a reply takes.
 
 The proofs take the store's word for how its tables behave, and the zone library's for when clocks change. They say nothing of a call that panics, which saves nothing. The compiler checks that only the functions listed in src/main.stet open a saved timesheet.
@@ -81,6 +86,10 @@ These aren't proved for every mutation, but a change that breaks one isn't saved
 - Each rule in src/state.stet refuses a change that breaks it, and generated requests break none.
 - That an out-of-date screen can't delete, submit or discard, or close a week whose totals have changed, and what happens with races, lost replies and restarts.
 - That no route shows someone hours that they may not see, even by a count or a refusal. The gate notes that the general access test can't judge `approvals.waiting_count`, which is a bare number. The leak tests beside it do. It also notes that those can't get `my_week.start_amendment` to work for an outsider, who has no closed week. That only reads its caller's own. The request search doesn't reach amendments either, so src/adjustments_export.tests generates those requests.
+- That payroll's screen agrees with the week's adjustments export, over generated runs of amendments.
+- That a waiting card names the return before it, and only its own project's, and that a card without that notice can't approve.
+- That editing, deleting or discarding half of a night shift warns of the other half.
+- That an engineer is asked for a submission, and offered one, only if it would be accepted.
 - That a week which waits for an emptied project shows so in its status, in payroll's list and in its engineer's reminders.
 - That a closed week reads the same after a change of lead, deputy, threshold or zone, and names who approved it.
 - That a deputy gets the lead's list, count and report, and that a slice names who may decide on it and then who did. Generated scenes in src/deputies.tests change the lead and the deputy between decisions.
