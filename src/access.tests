@@ -277,7 +277,7 @@ fn work_a_week(name: Str, engineer: TestClient, lead: TestClient, project_id: St
   engineer.send(Server.my_week.copy_day(last_week, on_date("2027-02-15")))
 }
 
-// This also leaves a closed amendment, and an open one that waits for the lead.
+// This also leaves a closed amendment, an open one that waits for the lead, and a night shift.
 fn set_up_with_amendments(name: Str) -> Customer {
   customer = set_up_users(name)
   (engineer, lead, officer) = (customer.people[0], customer.people[1], customer.staff[0])
@@ -300,6 +300,10 @@ fn set_up_with_amendments(name: Str) -> Customer {
 
   engineer.send(starting)
   submit_more(engineer, shift_on("{week}", "13:00-14:00", project_id))
+
+  night = shift_on("2027-02-16", "22:00-02:00", project_id, "Night of {name}")
+  engineer.send(Server.my_week.add(night))
+  _ = engineer.send(Server.my_week.halves(night.date))
 
   // Adding a project only works once, so the others can only try it if it comes last.
   ((_, lead_id), (_, deputy_id)) = (invited("second-{name}"), invited("third-{name}"))
