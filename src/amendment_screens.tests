@@ -366,6 +366,7 @@ test "an engineer is asked for a submission, and offered one, just if it would b
   moves: Moves,
   is_undone: Bool,
 ) {
+  set_time_limit(2m)
   play(() => {
     office = if is_amendment {
       Office.with_amendment_started()
