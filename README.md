@@ -7,7 +7,13 @@ A weekly timesheet in which each project lead approves their own slice, and over
 - **Deputies** see and decide on a project's slices as its lead does, so pay needn't wait while the lead is away. One approval is enough.
 - **Payroll** invites people, sets up projects with their leads and deputies, closes fully approved weeks and amendments, and exports the weeks and their adjustments.
 
-NOTES.md has the rules.
+Four words come up everywhere:
+- A **timesheet** is one engineer's week.
+- A **slice** is the part of a timesheet that was worked on one project.
+- A **charge** is the overtime that was worked on a slice. It's time and not money, since the app holds no rates of pay.
+- An **amendment** corrects a closed week. It's approved and closed as a week is, and pays only the difference.
+
+Payroll's export lists only closed timesheets, in minutes. NOTES.md has the other rules.
 
 ## Limits to know if you run the firm
 - **Payroll officers are trusted, with their own pay too.** One can invite a second address of their own, make it a lead, lower the threshold, and approve and close their own week. One can also take over a project, or become its deputy, and approve others' hours on it.

@@ -28,7 +28,7 @@ fn Views.new(office: Office) -> Views {
 type Site = bridge | tunnel
 type Person = ann | lena | theo
 
-// Renaming a project isn't here, since NOTES.md has its new name show in closed weeks.
+// Renaming a project isn't here, since README.md has its new name show in closed weeks.
 type Change =
   | hand_over(Site, Person)
   | name_deputy(Site, Person?)
