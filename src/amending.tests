@@ -174,3 +174,21 @@ test "a screen that's out of date can't discard what it hasn't shown" {
     expect office.ann.send(stale) fails e and e.code == "changed_elsewhere"
   })
 }
+
+test "an amendment that's been discarded can't be discarded again, or opened" {
+  play(() => {
+    Office { ann, pat, ann_id, .. } = Office.with_amendment_started()
+    call = discarding(ann)
+    ann.send(call)
+    expect ann.send(call) fails e
+      and e.kind is :not_found
+      and e.message == "That week has no amendment."
+    why = "There's no such amendment. It may have been discarded."
+    expect ann.send(Server.my_week.show(last_week, 1)) fails e
+      and e.kind is :not_found
+      and e.message == why
+    expect pat.send(Server.payroll.one(last_week, ann_id, 1)) fails e
+      and e.kind is :not_found
+      and e.message == why
+  })
+}

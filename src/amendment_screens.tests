@@ -8,7 +8,7 @@ import ./office {
   Office, approve_all, closing_amendment, last_week, start_amendment, submit_week, waiting_for,
   week_of,
 }
-import ./projects
+import ./projects { change_project }
 import ./shift { Shift, shift_on }
 
 with scenarios, test_tabs
@@ -99,6 +99,32 @@ test "an amendment that changes nothing asks to be changed or discarded, and not
     ]
     tab.click("Submit for approval")
     expect tab.is_visible("Ann withdrew Dam.") and week_of(ann).status == :waiting
+  })
+}
+
+test "an amendment that changes nothing hides an emptied project, which still takes time" {
+  play(() => {
+    office = Office.with_amendment_started()
+    Office { ann, pat, ann_id, lena_id, .. } = office
+    dam = pat.send(Server.projects.add("DA-1", "Dam", lena_id))
+    ann.send(Server.my_week.add(shift_on("2027-02-27", "09:00-11:00", dam)))
+    submit_week(ann)
+    office.delete_all_on(dam)
+    change_project(pat, dam, it => it.is_archived = true)
+
+    whole = pat.open_tab("/payroll/{last_week}/{ann_id}?version=1")
+    expect whole.texts(css(".slice .project-name")) == ["Bridge", "Tunnel", "Dam"]
+    expect whole.texts(css(".slice .badge"))[2] == "Not submitted"
+    expect whole.texts(css(".slice p"))[2] == "Its hours have been deleted or moved."
+
+    tab = ann.open_tab(own_week)
+    expect tab.texts(css(".slice .project-name")) == ["Bridge", "Tunnel"]
+    tab.click("Add time on Saturday")
+    tab.type("Project", "Dam")
+    tab.type("Start", "09:00")
+    tab.type("Stop", "10:00")
+    tab.click("Add")
+    expect tab.texts(css(".amendment p"))[1..] == ["Dam: 0h regular, +1h overtime"]
   })
 }
 

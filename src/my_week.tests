@@ -74,6 +74,46 @@ test "an entry is saved once, even if it's sent again after a restart" {
   })
 }
 
+test "copying a day repeats its own entries without their notes, and not a night's morning" {
+  play(() => {
+    Office { ann, bridge, tunnel, .. } = Office()
+    ann.send(Server.my_week.add(shift_on("2027-02-22", "08:00-12:00", bridge, "Survey")))
+    ann.send(Server.my_week.add(shift_on("2027-02-22", "22:00-02:00", tunnel, "Pour")))
+    copying = Server.my_week.copy_day(last_week, on_date("2027-02-25"))
+    ann.send(copying)
+    expect week_of(ann).entries[3..].map(it => it.shift) == [
+      shift_on("2027-02-25", "08:00-12:00", bridge),
+      shift_on("2027-02-25", "22:00-00:00", tunnel),
+    ]
+
+    expect ann.send(copying) fails e
+      and e.message == "That overlaps your entry from 08:00 to 12:00 on Thursday."
+    expect ann.send(Server.my_week.copy_day(on_date("2027-02-24"), on_date("2027-02-25"))) fails e
+      and e.message == "That day has no time to copy."
+  })
+}
+
+test "an entry can't leave its week, and once it's deleted it can only be deleted again" {
+  play(() => {
+    Office { ann, bridge, .. } = Office()
+    ann.send(Server.my_week.add(shift_on("2027-02-22", "08:00-12:00", bridge)))
+    monday = copy week_of(ann).entries[0]
+    moved = Edit.of(monday.shift, Shift { ..monday.shift, date: on_date("2027-02-21") })
+    expect ann.send(Server.my_week.update(last_week, monday.id, moved)) fails e
+      and e.message == "An entry can't be moved to another week."
+
+    deleting = Server.my_week.delete(monday.id, Seen.of(monday.shift))
+    ann.send(deleting)
+    emptied = week_of(ann)
+    ann.send(deleting)
+    expect emptied.entries.is_empty() and week_of(ann) == emptied
+    reworded = Edit.of(monday.shift, Shift { ..monday.shift, note: "Survey" })
+    expect ann.send(Server.my_week.update(last_week, monday.id, reworded)) fails e
+      and e.kind is :not_found
+      and e.message == "That entry has been deleted."
+  })
+}
+
 test "an archived project takes corrections, but no new weeks" {
   play(() => {
     office = Office()

@@ -1,6 +1,10 @@
-import server/scenarios { anonymous }
+import calls { Edit }
+import server/scenarios { Reply, anonymous }
 import ./main { play }
-import ./office { Office, closing }
+import ./my_week
+import ./office { Office, approve_all, closing, last_week, start_amendment, submit_week, week_of }
+import ./projects
+import ./shift { shift_on }
 
 test "the export has each slice of the closed weeks, and only payroll gets it" with scenarios {
   play(() => {
@@ -23,4 +27,42 @@ test "any date in a week gets that week's export" with scenarios {
     expect pat.get("/exports/2027-02-{each(23..=28)}").body == pat.get("/exports/2027-02-22").body
     expect pat.get("/exports/9999-12-31").status() == 404
   })
+}
+
+test "both files are named for their week, and are written as a spreadsheet needs" with scenarios {
+  play(() => {
+    office = Office()
+    Office { ann, lena, pat, lena_id, bridge, .. } = office
+    dam = pat.send(Server.projects.add("007", "Dam, \"East\"", lena_id))
+    for day in 22..=25 {
+      ann.send(Server.my_week.add(shift_on("2027-02-{day}", "08:00-18:00", bridge)))
+    }
+
+    ann.send(Server.my_week.add(shift_on("2027-02-26", "08:00-16:00", dam)))
+    submit_week(ann)
+    approve_all(lena)
+    pat.send(closing(pat))
+    start_amendment(ann)
+    friday = copy week_of(ann).entries[4]
+    change = Edit.of(friday.shift, shift_on("2027-02-26", "08:00-15:00", dam))
+    _ = ann.send(Server.my_week.update(last_week, friday.id, change))
+    office.see_amendment_through()
+
+    expect_file(pat.get("/exports/2027-02-24"), "timesheets-2027-02-22.csv", [
+      "Week,Engineer,Email,Code,Project,Regular minutes,Overtime minutes",
+      `"2027-02-22","Ann","Ann@example.com","BR-1","Bridge","2400","0"`,
+      `"2027-02-22","Ann","Ann@example.com","'007","Dam, ""East""","0","480"`,
+    ])
+    expect_file(pat.get("/exports/2027-03-01/adjustments"), "adjustments-2027-03-01.csv", [
+      "Week,Engineer,Email,Code,Project,Amendment,Regular minutes,Overtime minutes",
+      `"2027-02-22","Ann","Ann@example.com","'007","Dam, ""East""","1","0","-60"`,
+    ])
+  })
+}
+
+// A file begins with a byte order mark, and each of its lines ends with CR LF.
+fn expect_file(reply: Reply, name: Str, lines: [Str]) {
+  expect reply.header("content-disposition")
+    == "attachment; filename=\"{name}\"; filename*=UTF-8''{name}"
+  expect reply.body == "\u{feff}{lines.join("\r\n")}\r\n"
 }

@@ -185,6 +185,24 @@ test "payroll adds a project with a deputy, and then swaps, replaces and removes
   })
 }
 
+test "each picker offers those who can sign in, with the addresses of any who share a name"
+    with scenarios, test_tabs {
+  play(() => {
+    Office { pat, ann_id, .. } = Office()
+    _ = pat.send(Server.people.invite("Lena", "lena2@example.com", :engineer))
+    pat.send(Server.people.set_disabled(ann_id, true))
+    tab = pat.open_tab("/projects")
+    tab.click(each("New project", "Edit Tunnel"))
+    (picker, options) = (each("Lead", "Deputy"), css("[role=option]"))
+    tab.type(picker, "Le")
+    expect tab.texts(options) == ["Lena (Lena@example.com)", "Lena (lena2@example.com)"]
+    tab.type(picker, "Th")
+    expect tab.texts(options) == ["Theo"]
+    tab.type(picker, "Ann")
+    expect tab.texts(options).is_empty()
+  })
+}
+
 test "an engineer sees each project's deputy, on a phone too" with scenarios, test_tabs {
   play(() => {
     office = Office()
