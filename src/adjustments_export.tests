@@ -11,8 +11,9 @@ import ./main { play }
 import ./my_week
 import ./office {
   Office, approve_all, closing, closing_amendment, discarding, last_week, start_amendment,
-  submit_week, waiting_for, week_of,
+  submit_week, this_week, waiting_for, week_of,
 }
+import ./pay_export { ExportFile, adjustments_file, timesheets_file }
 import ./people { invited }
 import ./projects
 import ./shift { on_date, shift_on }
@@ -21,25 +22,15 @@ import ./timesheet { Timesheet }
 
 with scenarios
 
-const this_week = on_date("2027-03-01")
-
-fn lines(officer: TestClient, week: Date) -> List<Text> {
-  body = officer.get("/exports/{week}/adjustments").body
-  body.replace("\"", "").replace("\u{feff}", "").lines().map(line => Text(line))
-}
-
-// Each row's project, amendment, regular minutes and overtime minutes.
-fn rows(officer: TestClient, week: Date = this_week) -> List<Text> {
-  lines(officer, week)[1..].map(line => line.split(',').list()[4..].join(" "))
-}
-
 // Plays a scene from Ann's closed week, whose own export has to be the same afterwards.
 fn amend(scene: fn(edit Office)) {
   play(() => {
     var office = Office.with_week_closed()
     exported = office.pat.get("/exports/{last_week}").body
-    expect exported.replace("\"", "")
-      .ends_with("Bridge,2400,0\r\n2027-02-22,Ann,Ann@example.com,TU-1,Tunnel,0,480\r\n")
+    expect timesheets_file(office.pat).rows == [
+      "2027-02-22,Ann,Ann@example.com,BR-1,Bridge,2400,0",
+      "2027-02-22,Ann,Ann@example.com,TU-1,Tunnel,0,480",
+    ]
     scene(edit office)
     expect office.pat.get("/exports/{last_week}").body == exported
   })
@@ -53,11 +44,11 @@ test "a forgotten call-out is paid once it's closed, and only payroll gets the f
     office.add_call_out()
     submit_week(ann)
     approve_all(lena)
-    expect lines(pat, this_week) == [header]
+    expect adjustments_file(pat) == ExportFile { header, rows: [] }
     pat.send(closing_amendment(pat))
-    expect lines(pat, on_date("2027-03-07"))
-      == [header, "2027-02-22,Ann,Ann@example.com,BR-1,Bridge,1,0,120"]
-    expect lines(pat, last_week) == [header]
+    expect adjustments_file(pat, on_date("2027-03-07"))
+      == ExportFile { header, rows: ["2027-02-22,Ann,Ann@example.com,BR-1,Bridge,1,0,120"] }
+    expect adjustments_file(pat, last_week) == ExportFile { header, rows: [] }
     address = "/exports/{this_week}/adjustments"
     expect [ann, lena, anonymous()].map(other => other.get(address).status()) == [403, 403, 401]
     expect pat.get("/exports/9999-12-31/adjustments").status() == 404
@@ -72,8 +63,8 @@ test "a fall is a plain number, and a later amendment is paid in its own week" {
     expect waiting_for(office.theo).is_empty()
     approve_all(office.lena)
     office.pat.send(closing_amendment(office.pat))
-    expect rows(office.pat) == ["Bridge 1 -180 0", "Tunnel 1 180 -180"]
-    first_file = lines(office.pat, this_week)
+    expect adjustments_file(office.pat).figures() == ["Bridge 1 -180 0", "Tunnel 1 180 -180"]
+    first_file = adjustments_file(office.pat)
 
     move_clock(day * 7)
     (ann, lena, theo, pat) =
@@ -88,8 +79,9 @@ test "a fall is a plain number, and a later amendment is paid in its own week" {
     expect waiting_for(theo).map(it => (it.last_closed?.charge, it.charge)) == [(some(300), 420)]
     approve_all(theo)
     pat.send(closing_amendment(pat))
-    expect rows(pat, on_date("2027-03-08")) == ["Bridge 2 120 0", "Tunnel 2 -120 120"]
-    expect lines(pat, this_week) == first_file
+    expect adjustments_file(pat, on_date("2027-03-08")).figures()
+      == ["Bridge 2 120 0", "Tunnel 2 -120 120"]
+    expect adjustments_file(pat) == first_file
     expect week_of(ann).slices.map(it => (it.regular, it.charge)) == [(2340, 0), (60, 420)]
   })
 }
@@ -102,7 +94,7 @@ test "an amendment is paid at the threshold that its week closed with" {
     pat.send(Server.firm_settings.set_threshold(last_week, 50, 0))
     ann.send(Server.my_week.add(shift_on("2027-02-27", "09:00-12:00", tunnel)))
     office.see_amendment_through()
-    expect rows(pat) == ["Tunnel 1 0 180"]
+    expect adjustments_file(pat).figures() == ["Tunnel 1 0 180"]
   })
 }
 
@@ -112,7 +104,7 @@ test "hours that are moved, and then all deleted, are taken back" {
     start_amendment(ann)
     office.move_tunnel_to(bridge)
     office.see_amendment_through()
-    expect rows(pat) == ["Bridge 1 0 480", "Tunnel 1 0 -480"]
+    expect adjustments_file(pat).figures() == ["Bridge 1 0 480", "Tunnel 1 0 -480"]
 
     start_amendment(ann)
     office.delete_all_on(bridge)
@@ -120,13 +112,13 @@ test "hours that are moved, and then all deleted, are taken back" {
     submit_week(ann)
     expect waiting_for(lena).is_empty() and waiting_for(theo).is_empty()
     pat.send(closing_amendment(pat))
-    expect rows(pat)[2..] == ["Bridge 2 -2400 -480"]
+    expect adjustments_file(pat).figures()[2..] == ["Bridge 2 -2400 -480"]
 
     // A week with no hours left can be amended again.
     start_amendment(ann)
     office.add_call_out()
     office.see_amendment_through()
-    expect rows(pat)[3..] == ["Bridge 3 120 0"]
+    expect adjustments_file(pat).figures()[3..] == ["Bridge 3 120 0"]
   })
 }
 
@@ -138,11 +130,11 @@ test "a discarded amendment pays nothing, and takes no number" {
     submit_week(ann)
     ann.send(discarding(ann))
     expect waiting_for(theo).is_empty() and pat.send(Server.payroll.open_amendments()).is_empty()
-    expect rows(pat).is_empty()
+    expect adjustments_file(pat).figures().is_empty()
     start_amendment(ann)
     office.add_call_out()
     office.see_amendment_through()
-    expect rows(pat) == ["Bridge 1 0 120"]
+    expect adjustments_file(pat).figures() == ["Bridge 1 0 120"]
   })
 }
 
@@ -167,7 +159,8 @@ test "rows are in the order of closing and then of codes, even if the clock goes
     approve_all(lena)
     move_clock(-10m)
     pat.send(closing_amendment(pat))
-    expect rows(pat) == ["Dam 1 0 480", "Tunnel 1 0 -480", "Dam 1 120 0", "Bridge 1 60 0"]
+    expect adjustments_file(pat).figures()
+      == ["Dam 1 0 480", "Tunnel 1 0 -480", "Dam 1 120 0", "Bridge 1 60 0"]
   })
 }
 
@@ -183,7 +176,8 @@ test "an amendment is filed by the firm's zone as it closes, and a new zone does
     _ = office.pat.send(
       Server.firm_settings.set_time_zone(Edit<Text?>.of("Pacific/Honolulu", "UTC"))
     )
-    expect rows(office.pat, last_week) == ["Bridge 1 0 120"] and rows(office.pat).is_empty()
+    expect adjustments_file(office.pat, last_week).figures() == ["Bridge 1 0 120"]
+      and adjustments_file(office.pat).figures().is_empty()
   })
 }
 
@@ -211,7 +205,7 @@ test "across restarts, two officers who close an amendment at once pay it once" 
     })
 
     restart()
-    expect rows(pat) == ["Bridge 1 0 120"]
+    expect adjustments_file(pat).figures() == ["Bridge 1 0 120"]
     first = ann.send(Server.my_week.show(last_week, 0))
     expect first == Timesheet { ..closed, closed_amendments: 1 }
   })
@@ -228,7 +222,7 @@ test "an amendment is paid once, even if the server crashes or its disk fails" {
     (same_call, call) = (pat.with_header("idempotency-key", "k1"), closing_amendment(pat))
     _ = simulate(() => same_call.post_call(call))
     same_call.send(call)
-    expect rows(pat) == ["Bridge 1 0 120"]
+    expect adjustments_file(pat).figures() == ["Bridge 1 0 120"]
   })
 }
 
@@ -254,17 +248,8 @@ type Moves = List<Move> where it.size <= 12
 
 // What the week's export and its adjustments add up to, as regular and overtime minutes.
 fn paid(officer: TestClient, code: Str) -> (Int, Int) {
-  exported =
-    officer.get("/exports/{last_week}").body.replace("\"", "").lines().map(line => Text(line))
-  figures = (exported + lines(officer, this_week))
-    .filter(line => line.contains(code))
-    .map(
-      line => line.split(',')
-        .list()
-        .reversed()[..2]
-        .map(it => it.to_int() else panic("it's a number"))
-    )
-  (figures.sum(it => it[1]), figures.sum(it => it[0]))
+  (first, added) = (timesheets_file(officer).totals(code), adjustments_file(officer).totals(code))
+  (first.0 + added.0, first.1 + added.1)
 }
 
 fn make(office: Office, move: Move) {
@@ -323,15 +308,12 @@ test "whatever is sent, the exports add up to a fresh count of the latest closed
 data Round { added: (Day, Site)?, erased: Place?, is_in_honolulu: Bool, is_left_open: Bool }
 type Rounds = List<Round> where it.size <= 5
 
-// What a payroll screen should say of an export that has these rows.
-fn summary_of(exported: [Text]) -> Text {
-  if exported.is_empty() { return "This week has no adjustments." }
-  totals = [2, 3].map(column => {
-    minutes = exported.sum(row => row.words().list()[column].to_int() else panic("it's a number"))
-    "{if minutes > 0 { "+" } else { "" }}{minutes / 60}h"
-  })
-
-  count = if exported.size == 1 { "1 row" } else { "{exported.size} rows" }
+// What a payroll screen should say of this export.
+fn summary_of(file: ExportFile) -> Text {
+  if file.rows.is_empty() { return "This week has no adjustments." }
+  (regular, overtime) = file.totals()
+  totals = [regular, overtime].map(minutes => "{if minutes > 0 { "+" } else { "" }}{minutes / 60}h")
+  count = if file.rows.size == 1 { "1 row" } else { "{file.rows.size} rows" }
   "This week has {count} of adjustments: {totals[0]} regular, {totals[1]} overtime."
 }
 
@@ -356,7 +338,7 @@ test "whatever is amended, each week's payroll screen agrees with its adjustment
 
     for week in [last_week, this_week] {
       expect office.pat.open_tab("/payroll?week={week}").texts(css(".adjustments"))
-        == [summary_of(rows(office.pat, week))]
+        == [summary_of(adjustments_file(office.pat, week))]
     }
   })
 }

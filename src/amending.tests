@@ -7,15 +7,14 @@ import ./firm_settings
 import ./main { play }
 import ./my_week { UnsentAmendment }
 import ./office {
-  Office, approve_all, closing, discarding, last_week, start_amendment, submit_week, week_of,
+  Office, approve_all, closing, discarding, last_week, start_amendment, submit_week, this_week,
+  week_of,
 }
 import ./projects { change_project }
 import ./shift { Shift, on_date, shift_on }
 import ./payroll
 
 with scenarios
-
-const this_week = on_date("2027-03-01")
 
 fn totals(engineer: TestClient, week: time.Date = last_week) -> List<Text> {
   week_of(engineer, week).slices.map(it => "{it.project.name} {it.regular} {it.charge}")

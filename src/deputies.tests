@@ -11,6 +11,7 @@ import ./office {
   Office, approve_all, closing, closing_amendment, history_at, last_week, submit_week, waiting_for,
   week_of,
 }
+import ./pay_export { adjustments_file, timesheets_file }
 import ./people
 import ./project_hours { Report }
 import ./projects { change_project }
@@ -54,7 +55,7 @@ test "a new deputy gets the slice that's waiting, and their approval takes it of
     expect history_at(ann).last() == "Dina approved Tunnel, with 8h of overtime."
 
     pat.send(closing(pat))
-    expect pat.get("/exports/{last_week}").body.replace("\"", "").lines()[1..] == [
+    expect timesheets_file(pat).rows == [
       "2027-02-22,Ann,Ann@example.com,BR-1,Bridge,2400,0",
       "2027-02-22,Ann,Ann@example.com,TU-1,Tunnel,0,480",
     ]
@@ -220,7 +221,7 @@ test "a deputy approves an amendment, from a card that has the last closed charg
     for person in [dina, lena] { approve_all(person) }
     pat.send(closing_amendment(pat))
     expect approvers(ann) == ["Lena", "Dina"]
-    expect pat.get("/exports/2027-03-01/adjustments").body.replace("\"", "").lines()[3..] == [
+    expect adjustments_file(pat).rows[2..] == [
       "2027-02-22,Ann,Ann@example.com,BR-1,Bridge,2,120,0",
       "2027-02-22,Ann,Ann@example.com,TU-1,Tunnel,2,-120,120",
     ]

@@ -13,6 +13,7 @@ import ./shift { Shift, on_date, shift_on }
 import ./timesheet { Timesheet }
 
 pub const last_week: Date = on_date("2027-02-22")
+pub const this_week: Date = on_date("2027-03-01")
 
 // Ann is an engineer. Lena leads the bridge, Theo leads the tunnel, and Pat is in payroll.
 pub data Office {

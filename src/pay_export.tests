@@ -1,21 +1,55 @@
 import calls { Edit }
-import server/scenarios { Reply, anonymous }
+import server/scenarios { Reply, TestClient, anonymous }
 import ./main { play }
 import ./my_week
-import ./office { Office, approve_all, closing, last_week, start_amendment, submit_week, week_of }
+import ./office {
+  Office, approve_all, closing, last_week, start_amendment, submit_week, this_week, week_of,
+}
 import ./projects
 import ./shift { shift_on }
+
+// An export's lines, without their quotes. The last test here checks how a file is really written.
+pub data ExportFile { header: Text, rows: List<Text> }
+
+pub fn timesheets_file(officer: TestClient) -> ExportFile {
+  ExportFile(officer.get("/exports/{last_week}"))
+}
+
+pub fn adjustments_file(officer: TestClient, week: Date = this_week) -> ExportFile {
+  ExportFile(officer.get("/exports/{week}/adjustments"))
+}
+
+fn ExportFile.new(reply: Reply) -> ExportFile {
+  lines = reply.body.replace("\"", "").replace("\u{feff}", "").lines().map(line => Text(line))
+  ExportFile { header: lines[0], rows: lines[1..] }
+}
+
+// Each row from its project's name on, as in "Bridge 2400 0".
+pub fn ExportFile.figures(self) -> List<Text> {
+  @rows.map(row => row.split(',').list()[4..].join(" "))
+}
+
+// The regular minutes and the overtime minutes in all of its rows, or in one project's.
+pub fn ExportFile.totals(self, code: Str? = none) -> (Int, Int) {
+  counted =
+    @rows.map(row => row.split(',').list()).filter(cells => code is none or cells[3] == code)
+  minutes = counted.map(cells => {
+    cells[cells.size - 2..].map(it => it.to_int() else panic("it's a number"))
+  })
+
+  (minutes.sum(it => it[0]), minutes.sum(it => it[1]))
+}
 
 test "the export has each slice of the closed weeks, and only payroll gets it" with scenarios {
   play(() => {
     Office { ann, lena, pat, .. } = Office.with_week_approved()
-    address = "/exports/2027-02-22"
-    expect pat.get(address).body.lines().size == 1
+    expect timesheets_file(pat).rows.is_empty()
     pat.send(closing(pat))
-    expect pat.get(address).body.replace("\"", "").lines()[1..] == [
+    expect timesheets_file(pat).rows == [
       "2027-02-22,Ann,Ann@example.com,BR-1,Bridge,1080,90",
       "2027-02-22,Ann,Ann@example.com,TU-1,Tunnel,1320,120",
     ]
+    address = "/exports/2027-02-22"
     expect [ann, lena, anonymous()].map(other => other.get(address).status()) == [403, 403, 401]
   })
 }
@@ -53,7 +87,7 @@ test "both files are named for their week, and are written as a spreadsheet need
       `"2027-02-22","Ann","Ann@example.com","BR-1","Bridge","2400","0"`,
       `"2027-02-22","Ann","Ann@example.com","'007","Dam, ""East""","0","480"`,
     ])
-    expect_file(pat.get("/exports/2027-03-01/adjustments"), "adjustments-2027-03-01.csv", [
+    expect_file(pat.get("/exports/{this_week}/adjustments"), "adjustments-2027-03-01.csv", [
       "Week,Engineer,Email,Code,Project,Amendment,Regular minutes,Overtime minutes",
       `"2027-02-22","Ann","Ann@example.com","'007","Dam, ""East""","1","0","-60"`,
     ])

@@ -5,7 +5,7 @@ import ./account { signed_in }
 import ./approvals
 import ./main { play }
 import ./my_week
-import ./office { Office, approve_all, closing, last_week, submit_week, week_of }
+import ./office { Office, approve_all, closing, last_week, submit_week, this_week, week_of }
 import ./shift { on_date, shift_on }
 
 with scenarios
@@ -45,7 +45,6 @@ test "a week can't be closed until Sunday has ended" {
   set_time_limit(2m)
   play(() => {
     Office { ann, lena, bridge, .. } = Office()
-    this_week = on_date("2027-03-01")
     ann.send(Server.my_week.add(shift_on("2027-03-01", "08:00-09:00", bridge)))
     submit_week(ann, this_week)
     approve_all(lena)

@@ -9,6 +9,7 @@ import ./my_week
 import ./office {
   Office, approve_all, closing, history_at, last_week, submit_week, waiting_for, week_of,
 }
+import ./pay_export { timesheets_file }
 import ./payroll
 import ./projects { change_project }
 import ./shift { Shift, shift_on }
@@ -18,12 +19,6 @@ with scenarios, test_tabs
 const unapproved = "A week can't be closed until all of its hours are approved."
 const nothing_new = "There's nothing new to submit for that week."
 const notice = "Tunnel had hours when you last submitted this week, and now has none. Enter its hours, or submit without them."
-
-// Each row's project, regular minutes and overtime minutes.
-fn exported(officer: TestClient) -> List<Text> {
-  lines = officer.get("/exports/{last_week}").body.replace("\"", "").lines()
-  lines[1..].map(line => line.split(',').list()[4..].join(" "))
-}
 
 fn payroll_row(officer: TestClient) -> List<Text> {
   officer.open_tab("/payroll").texts(css("tbody td"))[..3]
@@ -48,7 +43,7 @@ test "a week waits while its engineer enters a returned slice afresh" {
     expect waiting_for(lena).is_empty()
     approve_all(theo)
     pat.send(closing(pat))
-    expect exported(pat) == ["Bridge 2400 0", "Tunnel 0 420"]
+    expect timesheets_file(pat).figures() == ["Bridge 2400 0", "Tunnel 0 420"]
   })
 }
 
@@ -71,7 +66,7 @@ test "submitting withdraws an emptied project, and nobody has to approve that" {
     expect waiting_for(lena).is_empty() and waiting_for(theo).is_empty()
     expect submit_week(ann) fails e and e.message == nothing_new
     pat.send(closing(pat))
-    expect exported(pat) == ["Bridge 2400 0"]
+    expect timesheets_file(pat).figures() == ["Bridge 2400 0"]
   })
 }
 
@@ -123,7 +118,7 @@ test "a week with no hours waits for nothing, until it has some again" {
     expect history_at(ann)[5..] == ["Ann submitted Bridge.", "Ann withdrew Tunnel."]
     approve_all(lena)
     pat.send(closing(pat))
-    expect exported(pat) == ["Bridge 600 0"]
+    expect timesheets_file(pat).figures() == ["Bridge 600 0"]
   })
 }
 
