@@ -9,8 +9,8 @@ import ./firm_settings
 import ./main { play }
 import ./my_week
 import ./office {
-  Office, approve_all, closing, discarding, last_week, start_amendment, submit_week, waiting_for,
-  week_of,
+  Office, approve_all, change_entry, closing, discarding, last_week, send_back, set_zone,
+  start_amendment, submit_shift, submit_week, this_week, waiting_for, week_of,
 }
 import ./payroll
 import ./people { invited }
@@ -58,7 +58,7 @@ test "nobody else can tell what an engineer did on the tunnel, or what its lead 
 
     // Saturday comes after all of the bridge's hours, so it can't move their charge.
     _ = worlds.secretly(owner: ann, outsiders: [lena, anonymous()], () => {
-      theo.send(Server.approvals.send_back(Seen.of(waiting_for(theo)[0]), "Add Saturday."))
+      send_back(theo, "Add Saturday.")
       ann.post_call(Server.my_week.add(shift_on("2027-02-27", "09:00-12:00", tunnel, "Flood")))
     })
 
@@ -66,8 +66,7 @@ test "nobody else can tell what an engineer did on the tunnel, or what its lead 
     office.pat.send(Server.firm_settings.set_threshold(last_week, 41, 0))
 
     // Nor may the id of a later entry give away that there was one before it.
-    ann.send(Server.my_week.add(shift_on("2027-03-01", "08:00-09:00", office.bridge)))
-    submit_week(ann, on_date("2027-03-01"))
+    submit_shift(ann, shift_on("2027-03-01", "08:00-09:00", office.bridge))
     for outsider in [lena, anonymous()] { pry(outsider, office, writes) }
   })
 }
@@ -191,11 +190,7 @@ fn prying_writes(office: Office) -> List<ExportCall<()>> {
 }
 
 fn slice_ids(office: Office) -> List<SliceId> {
-  [office.bridge, office.tunnel].map(project_id => SliceId {
-    week: last_week,
-    engineer_id: office.ann_id,
-    project_id,
-  })
+  [office.bridge, office.tunnel].map(project_id => office.slice_on(project_id))
 }
 
 // Sends those writes, and the other calls that `two_worlds` can't make up.
@@ -252,8 +247,7 @@ fn set_up_users(name: Str) -> Customer {
 fn administer(name: Str, admin: TestClient) {
   admin.send(Server.firm_settings.set_threshold(last_week, 40, 0))
   old_zone = admin.send(Server.firm_settings.show()).time_zone
-  new_zone = if old_zone == "UTC" { "Europe/Berlin" } else { "America/Santiago" }
-  _ = admin.send(Server.firm_settings.set_time_zone(Edit<Text?>.of(old_zone, new_zone)))
+  set_zone(admin, if old_zone == "UTC" { "Europe/Berlin" } else { "America/Santiago" })
   guest_id = admin.send(Server.people.invite("guest-{name}", "guest-{name}@example.com", :engineer))
   admin.send(Server.people.set_role(guest_id, :payroll))
   admin.send(Server.people.withdraw(guest_id))
@@ -265,15 +259,13 @@ fn administer(name: Str, admin: TestClient) {
 // This makes each call whose arguments the test couldn't guess.
 fn work_a_week(name: Str, engineer: TestClient, lead: TestClient, project_id: Str) {
   engineer.send(Server.my_week.add(shift_on("2027-02-22", "09:00-17:00", project_id)))
-  engineer.send(Server.my_week.copy_day(last_week, on_date("2027-03-01")))
+  engineer.send(Server.my_week.copy_day(last_week, this_week))
   submit_week(engineer)
-  lead.send(Server.approvals.send_back(Seen.of(waiting_for(lead)[0]), "Reason of {name}"))
-  monday = copy week_of(engineer).entries[0]
-  change = Edit.of(monday.shift, Shift { ..monday.shift, note: "Note of {name}" })
-  _ = engineer.send(Server.my_week.update(last_week, monday.id, change))
+  send_back(lead, "Reason of {name}")
+  change_entry(engineer, 0, it => it.note = "Note of {name}")
   submit_week(engineer)
   approve_all(lead)
-  submit_week(engineer, on_date("2027-03-01"))
+  submit_week(engineer, this_week)
   engineer.send(Server.my_week.copy_day(last_week, on_date("2027-02-15")))
 }
 
@@ -284,7 +276,7 @@ fn set_up_with_amendments(name: Str) -> Customer {
   project_id = week_of(engineer).entries[0].project.id
   week = on_date("2027-02-08")
   starting = Server.my_week.start_amendment(week, "Mistake of {name}")
-  submit_more(engineer, shift_on("{week}", "09:00-10:00", project_id))
+  submit_shift(engineer, shift_on("{week}", "09:00-10:00", project_id))
   lead.send(Server.approvals.approve(Seen.of(waiting_for(lead)[0])))
   ready = officer.send(Server.payroll.overview(week)).rows.filter(it => it.may_close)
   officer.send(Server.payroll.close(Seen.of(ready.map(it => it.pay))))
@@ -292,14 +284,14 @@ fn set_up_with_amendments(name: Str) -> Customer {
   engineer.send(starting)
   engineer.send(discarding(engineer, week))
   engineer.send(starting)
-  submit_more(engineer, shift_on("{week}", "11:00-12:00", project_id))
+  submit_shift(engineer, shift_on("{week}", "11:00-12:00", project_id))
   _ = lead.send(Server.approvals.earlier(waiting_for(lead)[0].id, 1))
   lead.send(Server.approvals.approve(Seen.of(waiting_for(lead)[0])))
   approved = officer.send(Server.payroll.open_amendments()).filter(it => it.status is :approved)
   officer.send(Server.payroll.close_amendment(Seen.of(approved[0].difference)))
 
   engineer.send(starting)
-  submit_more(engineer, shift_on("{week}", "13:00-14:00", project_id))
+  submit_shift(engineer, shift_on("{week}", "13:00-14:00", project_id))
 
   night = shift_on("2027-02-16", "22:00-02:00", project_id, "Night of {name}")
   engineer.send(Server.my_week.add(night))
@@ -309,11 +301,6 @@ fn set_up_with_amendments(name: Str) -> Customer {
   ((_, lead_id), (_, deputy_id)) = (invited("second-{name}"), invited("third-{name}"))
   _ = officer.send(Server.projects.add("{name}-2", "Second of {name}", lead_id, deputy_id))
   customer
-}
-
-fn submit_more(engineer: TestClient, shift: Shift) {
-  engineer.send(Server.my_week.add(shift))
-  submit_week(engineer, shift.date)
 }
 
 // This can't replay its way to an amendment, so adjustments_export.tests generates those requests.

@@ -1,17 +1,15 @@
 // What's paid for amendments, from the engineer's correction to the rows of the export.
-import calls { Edit, Seen }
+import calls { Seen }
 import tasks
 import test_tabs { css }
-import time { Date }
 import server/scenarios { TestClient, anonymous, day, kill, move_clock, start }
 import ./account { signed_in }
-import ./approvals
 import ./firm_settings
 import ./main { play }
 import ./my_week
 import ./office {
-  Office, approve_all, closing, closing_amendment, discarding, last_week, start_amendment,
-  submit_week, this_week, waiting_for, week_of,
+  Office, approve_all, closing, closing_amendment, discarding, last_week, set_zone, start_amendment,
+  submit_shift, submit_week, this_week, waiting_for, week_of,
 }
 import ./pay_export { ExportFile, adjustments_file, timesheets_file }
 import ./people { invited }
@@ -72,8 +70,7 @@ test "a fall is a plain number, and a later amendment is paid in its own week" {
     office.pat = pat
     start_amendment(ann)
     expect week_of(ann).entries[0].to == 15 * 60
-    ann.send(Server.my_week.add(shift_on("2027-02-23", "18:00-20:00", office.bridge)))
-    submit_week(ann)
+    submit_shift(ann, shift_on("2027-02-23", "18:00-20:00", office.bridge))
     approve_all(lena)
     expect pat.send(closing_amendment(pat)) fails e and e.message.ends_with("are approved.")
     expect waiting_for(theo).map(it => (it.last_closed?.charge, it.charge)) == [(some(300), 420)]
@@ -126,8 +123,7 @@ test "a discarded amendment pays nothing, and takes no number" {
   amend(office => {
     Office { ann, theo, pat, tunnel, .. } = office
     start_amendment(ann)
-    ann.send(Server.my_week.add(shift_on("2027-02-28", "22:00-02:00", tunnel)))
-    submit_week(ann)
+    submit_shift(ann, shift_on("2027-02-28", "22:00-02:00", tunnel))
     ann.send(discarding(ann))
     expect waiting_for(theo).is_empty() and pat.send(Server.payroll.open_amendments()).is_empty()
     expect adjustments_file(pat).figures().is_empty()
@@ -146,8 +142,7 @@ test "rows are in the order of closing and then of codes, even if the clock goes
     office.move_tunnel_to(dam)
     office.see_amendment_through()
 
-    ann.send(Server.my_week.add(shift_on("2027-02-15", "09:00-10:00", bridge)))
-    submit_week(ann, earlier)
+    submit_shift(ann, shift_on("2027-02-15", "09:00-10:00", bridge))
     approve_all(lena)
     pat.send(closing(pat, earlier))
     start_amendment(ann, earlier)
@@ -167,15 +162,11 @@ test "rows are in the order of closing and then of codes, even if the clock goes
 test "an amendment is filed by the firm's zone as it closes, and a new zone doesn't move it" {
   amend(office => {
     // It's still Sunday evening in Honolulu.
-    _ = office.pat.send(
-      Server.firm_settings.set_time_zone(Edit<Text?>.of("UTC", "Pacific/Honolulu"))
-    )
+    set_zone(office.pat, "Pacific/Honolulu")
     start_amendment(office.ann)
     office.add_call_out()
     office.see_amendment_through()
-    _ = office.pat.send(
-      Server.firm_settings.set_time_zone(Edit<Text?>.of("Pacific/Honolulu", "UTC"))
-    )
+    set_zone(office.pat, "UTC")
     expect adjustments_file(office.pat, last_week).figures() == ["Bridge 1 0 120"]
       and adjustments_file(office.pat).figures().is_empty()
   })
@@ -268,10 +259,7 @@ fn make(office: Office, move: Move) {
     }
     :submit => submit_week(ann)
     :approve(site) => approve_all(leads[Int(site)])
-    :send_back(site) => {
-      shown = leads[Int(site)].send(Server.approvals.one(office.slice_on(ids[Int(site)])))
-      leads[Int(site)].send(Server.approvals.send_back(Seen.of(shown.submission), "No."))
-    }
+    :send_back(site) => office.send_back_on(ids[Int(site)], leads[Int(site)], "No.")
     :close => if week_of(ann).has_open_amendment { pat.send(closing_amendment(pat)) }
     :see_through => {
       office.see_amendment_through()
@@ -324,9 +312,7 @@ test "whatever is amended, each week's payroll screen agrees with its adjustment
   amend(office => {
     start_amendment(office.ann)
     for round in rounds {
-      old_zone = office.pat.send(Server.firm_settings.show()).time_zone
-      new_zone = if round.is_in_honolulu { "Pacific/Honolulu" } else { "UTC" }
-      _ = office.pat.send(Server.firm_settings.set_time_zone(Edit<Text?>.of(old_zone, new_zone)))
+      set_zone(office.pat, if round.is_in_honolulu { "Pacific/Honolulu" } else { "UTC" })
       var moves = List<Move>()
       if round.erased is some(place) { moves.push(:erase(place)) }
       if round.added is some((weekday, site)) { moves.push(:work(weekday, site)) }

@@ -7,8 +7,8 @@ import ./firm_settings
 import ./main { play }
 import ./my_week { UnsentAmendment }
 import ./office {
-  Office, approve_all, closing, discarding, last_week, start_amendment, submit_week, this_week,
-  week_of,
+  Office, approve_all, closing, discarding, last_week, start_amendment, submit_shift, submit_week,
+  this_week, week_of,
 }
 import ./projects { change_project }
 import ./shift { Shift, on_date, shift_on }
@@ -149,8 +149,7 @@ test "a night between two closed weeks needs an amendment to each" {
   play(() => {
     Office { ann, lena, pat, bridge, .. } = Office.with_week_closed()
     earlier = on_date("2027-02-15")
-    ann.send(Server.my_week.add(shift_on("2027-02-15", "09:00-10:00", bridge)))
-    submit_week(ann, earlier)
+    submit_shift(ann, shift_on("2027-02-15", "09:00-10:00", bridge))
     approve_all(lena)
     pat.send(closing(pat, earlier))
 

@@ -1,12 +1,13 @@
 // What leads see of an amendment, and decide on.
-import calls { Edit, Seen }
+import calls { Seen }
 import tasks
 import server/scenarios
 import ./approvals
 import ./main { play }
 import ./my_week
 import ./office {
-  Office, approve_all, discarding, last_week, start_amendment, submit_week, waiting_for, week_of,
+  Office, approve_all, change_entry, discarding, last_week, race, start_amendment, submit_shift,
+  submit_week, waiting_for, week_of,
 }
 import ./shift { shift_on }
 
@@ -60,7 +61,7 @@ test "a lead whose charge falls isn't asked, but can see that and return the sli
     expect theo.send(Server.approvals.earlier(office.slice_on(tunnel), 1))?.slice.submission.charge
       == 480
 
-    theo.send(Server.approvals.send_back(Seen.of(shown.submission), "You left at six."))
+    office.send_back_on(tunnel, theo, "You left at six.")
     expect week_of(ann).status == :returned
     expect ann.send(Server.my_week.unsent_amendments()).map(it => it.week) == [last_week]
   })
@@ -69,12 +70,9 @@ test "a lead whose charge falls isn't asked, but can see that and return the sli
 test "an approval from a card that's out of date is refused" {
   play(() => {
     Office { ann, theo, tunnel, .. } = Office.with_amendment_started()
-    ann.send(Server.my_week.add(shift_on("2027-02-27", "09:00-11:00", tunnel)))
-    submit_week(ann)
+    submit_shift(ann, shift_on("2027-02-27", "09:00-11:00", tunnel))
     stale = Seen.of(waiting_for(theo)[0])
-    saturday = copy week_of(ann).entries[6]
-    change = Edit.of(saturday.shift, shift_on("2027-02-27", "09:00-12:00", tunnel))
-    _ = ann.send(Server.my_week.update(last_week, saturday.id, change))
+    change_entry(ann, 6, it => it = shift_on("2027-02-27", "09:00-12:00", tunnel))
     submit_week(ann)
     expect theo.send(Server.approvals.approve(stale)) fails e and e.code == "changed_elsewhere"
     approve_all(theo)
@@ -92,12 +90,7 @@ test "a discarded amendment leaves nothing for its lead, even if they approve it
     submit_week(ann)
     simulate(only: [], () => {
       approving = Server.approvals.approve(Seen.of(waiting_for(lena)[0]))
-      (sending, first) = ([(ann, discarding(ann)), (lena, approving)], each(0, 1))
-      _ = tasks.map_index(2, i => {
-        (person, call) = sending[(first + i) % 2]
-        person.post_call(call)
-      })
-
+      _ = race((ann, discarding(ann)), (lena, approving))
       expect lena.send(Server.approvals.waiting_count()) == 0 and week_of(ann).version == 0
       expect lena.send(Server.approvals.one(office.slice_on(bridge))) == closed
     })

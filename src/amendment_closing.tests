@@ -1,14 +1,13 @@
 // Payroll's list of open amendments, and closing one.
-import calls { Edit, Seen }
+import calls { Seen }
 import tasks
 import server/scenarios { TestClient }
 import ./approvals
-import ./firm_settings
 import ./main { play }
 import ./my_week
 import ./office {
-  Office, approve_all, closing, closing_amendment, discarding, last_week, start_amendment,
-  submit_week, waiting_for, week_of,
+  Office, approve_all, closing, closing_amendment, discarding, last_week, race, set_zone,
+  start_amendment, submit_shift, submit_week, waiting_for, week_of,
 }
 import ./payroll
 import ./shift { on_date, shift_on }
@@ -54,8 +53,7 @@ test "the list has the oldest week first, whoever's it is and whenever it was st
   play(() => {
     Office { ann, lena, theo, pat, bridge, .. } = Office.with_amendment_started()
     for (engineer, date) in [(theo, "2027-02-15"), (ann, "2027-02-08")] {
-      engineer.send(Server.my_week.add(shift_on(date, "09:00-10:00", bridge)))
-      submit_week(engineer, on_date(date))
+      submit_shift(engineer, shift_on(date, "09:00-10:00", bridge))
       approve_all(lena)
       pat.send(closing(pat, on_date(date)))
       start_amendment(engineer, on_date(date))
@@ -113,8 +111,7 @@ test "payroll approves a lead's amendment to their own project's hours" {
     Office { lena, pat, bridge, .. } = Office()
     for times in ["09:00-10:00", "11:00-12:00"] {
       if week_of(lena).status is :closed { start_amendment(lena) }
-      lena.send(Server.my_week.add(shift_on("2027-02-22", times, bridge)))
-      submit_week(lena)
+      submit_shift(lena, shift_on("2027-02-22", times, bridge))
       expect waiting_for(lena).is_empty() and waiting_for(pat).size == 1
       approve_all(pat)
       pat.send(if week_of(lena).amendment is none { closing(pat) } else { closing_amendment(pat) })
@@ -127,9 +124,7 @@ test "payroll approves a lead's amendment to their own project's hours" {
 test "an amendment closes even if a new zone has made its week the current one again" {
   play(() => {
     office = Office.with_amendment_started()
-    _ = office.pat.send(
-      Server.firm_settings.set_time_zone(Edit<Text?>.of("UTC", "Pacific/Honolulu"))
-    )
+    set_zone(office.pat, "Pacific/Honolulu")
     expect not office.pat.send(Server.payroll.overview(last_week)).is_over
     office.add_call_out()
     office.see_amendment_through()
@@ -146,13 +141,7 @@ test "of a closing and a late entry or a discard that are sent at once, just one
     simulate(only: [], () => {
       late =
         each(Server.my_week.add(shift_on("2027-02-27", "09:00-10:00", bridge)), discarding(ann))
-      (sending, first) = ([(ann, late), (pat, closing_amendment(pat))], each(0, 1))
-      replies = tasks.map_index(2, i => {
-        (person, call) = sending[(first + i) % 2]
-        person.post_call(call)
-      })
-
-      expect replies.count(reply => reply.status() == 200) == 1
+      expect race((ann, late), (pat, closing_amendment(pat))) == 1
       after = week_of(ann)
       expect (after.version, after.status, after.entries.size) is (1, :closed, 7)
         | (1, :draft, 8)

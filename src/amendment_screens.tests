@@ -5,15 +5,14 @@ import ./approvals
 import ./main { play }
 import ./my_week
 import ./office {
-  Office, approve_all, closing_amendment, last_week, start_amendment, submit_week, waiting_for,
-  week_of,
+  Office, approve_all, closing_amendment, last_week, own_week, send_back, start_amendment,
+  submit_shift, submit_week, waiting_for, week_of,
 }
 import ./projects { change_project }
 import ./shift { Shift, shift_on }
 
 with scenarios, test_tabs
 
-const own_week = "/?week=2027-02-22"
 const versions = "[role=tab]"
 
 test "an engineer starts an amendment, corrects it and submits it" {
@@ -86,8 +85,7 @@ test "an amendment that changes nothing asks to be changed or discarded, and not
     Office { ann, pat, lena_id, .. } = office
     expect_change_or_discard(ann)
     dam = pat.send(Server.projects.add("DA-1", "Dam", lena_id))
-    ann.send(Server.my_week.add(shift_on("2027-02-27", "09:00-11:00", dam)))
-    submit_week(ann)
+    submit_shift(ann, shift_on("2027-02-27", "09:00-11:00", dam))
     office.delete_all_on(dam)
     expect_change_or_discard(ann)
     expect not ann.open_tab(own_week).has_text(css("aside .card"), "Dam")
@@ -107,8 +105,7 @@ test "an amendment that changes nothing hides an emptied project, which still ta
     office = Office.with_amendment_started()
     Office { ann, pat, ann_id, lena_id, .. } = office
     dam = pat.send(Server.projects.add("DA-1", "Dam", lena_id))
-    ann.send(Server.my_week.add(shift_on("2027-02-27", "09:00-11:00", dam)))
-    submit_week(ann)
+    submit_shift(ann, shift_on("2027-02-27", "09:00-11:00", dam))
     office.delete_all_on(dam)
     change_project(pat, dam, it => it.is_archived = true)
 
@@ -134,7 +131,7 @@ test "a returned amendment isn't asked for again once its correction is undone" 
     Office { ann, lena, .. } = office
     office.correct_monday("08:00-15:00")
     submit_week(ann)
-    lena.send(Server.approvals.send_back(Seen.of(waiting_for(lena)[0]), "You left at six."))
+    send_back(lena, "You left at six.")
     office.correct_monday("08:00-18:00")
     expect_change_or_discard(ann)
     expect ann.open_tab(own_week).is_visible("Bridge was returned: “You left at six.”")

@@ -4,8 +4,7 @@ import server/scenarios { becomes_true, wait }
 import ./calendar
 import ./firm_settings { ThresholdChange }
 import ./main { play }
-import ./my_week
-import ./office { Office, approve_all, history_at, last_week, submit_week, week_of }
+import ./office { Office, approve_all, history_at, last_week, own_week, submit_shift, week_of }
 import ./projects { change_project }
 import ./shift { shift_on }
 
@@ -40,7 +39,7 @@ test "a return reaches the engineer, whose correction sends the other slice back
     lena.type("What needs to change?", "You stayed until six on Monday.")
     lena.click("Return them")
 
-    ann = office.ann.open_tab("/?week=2027-02-22")
+    ann = office.ann.open_tab(own_week)
     expect ann.is_visible("Bridge was returned: “You stayed until six on Monday.”")
     ann.click("Edit Monday 8:00 AM – 5:00 PM")
     ann.type("Stop", "18:00")
@@ -153,8 +152,7 @@ test "a lead works through a backlog ten at a time, and it doesn't hide a collea
     for (engineer, week_count) in [(ann, 11), (theo, 1)] {
       for i in 0..week_count {
         week = calendar.days_after(last_week, -7 * i)
-        engineer.send(Server.my_week.add(shift_on("{week}", "09:00-17:00", bridge)))
-        submit_week(engineer, week)
+        submit_shift(engineer, shift_on("{week}", "09:00-17:00", bridge))
       }
     }
 

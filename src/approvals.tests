@@ -1,8 +1,7 @@
 import tasks
 import server/scenarios { anonymous }
 import ./main { play }
-import ./my_week
-import ./office { Office, approve_all, last_week, submit_week, waiting_for, week_of }
+import ./office { Office, approve_all, submit_shift, submit_week, waiting_for, week_of }
 import ./projects { change_project }
 import ./shift { shift_on }
 
@@ -41,8 +40,7 @@ test "nobody but its lead decides on a slice" {
 test "payroll approves a lead's own hours, and the lead can't" {
   play(() => {
     Office { lena, pat, bridge, .. } = Office()
-    lena.send(Server.my_week.add(shift_on("2027-02-22", "09:00-17:00", bridge)))
-    submit_week(lena)
+    submit_shift(lena, shift_on("2027-02-22", "09:00-17:00", bridge))
     expect waiting_for(lena).is_empty()
     expect lena.send(Server.approvals.approve(Seen.of(waiting_for(pat)[0]))) fails e
       and e.message == "You can't approve or return your own hours."
@@ -96,7 +94,7 @@ test "a slice can't be approved before it's submitted, or twice" {
   play(() => {
     office = Office()
     office.work_last_week()
-    id = SliceId { week: last_week, engineer_id: office.ann_id, project_id: office.bridge }
+    id = office.slice_on(office.bridge)
     draft = office.lena.send(Server.approvals.one(id))
     expect not draft.may_approve and not draft.may_return
     expect office.lena.send(Server.approvals.approve(Seen.of(draft.submission))) fails e

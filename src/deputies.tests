@@ -6,10 +6,9 @@ import server/scenarios { TestClient, becomes_true }
 import ./access { SliceId }
 import ./approvals { ShownSlice }
 import ./main { play }
-import ./my_week
 import ./office {
-  Office, approve_all, closing, closing_amendment, history_at, last_week, submit_week, waiting_for,
-  week_of,
+  Office, approve_all, closing, closing_amendment, history_at, last_week, own_week, send_back,
+  submit_shift, submit_week, waiting_for, week_of,
 }
 import ./pay_export { adjustments_file, timesheets_file }
 import ./people
@@ -25,7 +24,7 @@ fn counts(people: [TestClient]) -> List<Int?> {
 
 // Who an engineer's week names for each of its slices.
 fn approvers(engineer: TestClient) -> List<Text> {
-  lines = engineer.open_tab("/?week={last_week}").texts(css(".slice small"))
+  lines = engineer.open_tab(own_week).texts(css(".slice small"))
   lines.map(line => line.replace("Approver: ", ""))
 }
 
@@ -67,7 +66,7 @@ test "of a lead and a deputy who approve at once, one is refused and the other i
     office = Office.with_friday_on_tunnel()
     Office { ann, theo, tunnel, .. } = office
     (dina, _) = office.name_dina()
-    dina.send(Server.approvals.send_back(Seen.of(waiting_for(dina)[0]), "Check Friday"))
+    send_back(dina, "Check Friday")
     expect counts([theo, dina]) == [some(0), some(0)]
     submit_week(ann)
     simulate(only: [], () => {
@@ -120,8 +119,7 @@ test "a removed deputy's approval stands, and the lead can return it" {
     approve_all(office.name_dina().0)
     change_project(pat, tunnel, it => it.deputy_id = none)
     expect week_of(ann).status == :approved and approvers(ann) == ["Lena", "Dina"]
-    approved = theo.send(Server.approvals.one(office.slice_on(tunnel))).submission
-    theo.send(Server.approvals.send_back(Seen.of(approved), "No."))
+    office.send_back_on(tunnel, theo, "No.")
     expect week_of(ann).status == :returned and approvers(ann) == ["Lena", "Theo"]
   })
 }
@@ -132,7 +130,7 @@ test "a returned slice names who returned it, until it's submitted again" {
     Office { ann, pat, ann_id, lena_id, tunnel, .. } = office
     (dina, _) = office.name_dina()
     expect waiting_on(pat) == "Lena; Theo or Dina"
-    dina.send(Server.approvals.send_back(Seen.of(waiting_for(dina)[0]), "Check Friday"))
+    send_back(dina, "Check Friday")
     change_project(pat, tunnel, it => it.deputy_id = lena_id)
     expect approvers(ann) == ["Lena", "Dina"] and waiting_on(pat) == "Lena, Ann"
     expect pat.open_tab("/payroll/{last_week}/{ann_id}").texts(css(".slice small"))
@@ -161,17 +159,12 @@ test "a deputy can't open or decide on another project's slice" {
   })
 }
 
-fn submit_a_day(engineer: TestClient, project_id: Str) {
-  engineer.send(Server.my_week.add(shift_on("2027-02-22", "09:00-17:00", project_id)))
-  submit_week(engineer)
-}
-
 test "a deputy's own hours wait for the lead alone" {
   play(() => {
     office = Office()
     Office { theo, pat, tunnel, .. } = office
     (dina, _) = office.name_dina()
-    submit_a_day(dina, tunnel)
+    submit_shift(dina, shift_on("2027-02-22", "09:00-17:00", tunnel))
     expect counts([theo, dina, pat]) == [some(1), some(0), some(0)]
     expect approvers(dina) == ["Theo"] and waiting_on(pat) == "Theo"
     approving = Server.approvals.approve(Seen.of(waiting_for(theo)[0]))
@@ -189,7 +182,7 @@ test "a lead's own hours go to the deputy as well as to payroll" {
     office = Office()
     Office { theo, pat, tunnel, .. } = office
     (dina, _) = office.name_dina()
-    submit_a_day(theo, tunnel)
+    submit_shift(theo, shift_on("2027-02-22", "09:00-17:00", tunnel))
     expect counts([theo, dina, pat]) == [some(0), some(1), some(1)]
     expect approvers(theo) == ["Dina or payroll, since these are the lead's own hours"]
     expect waiting_on(pat) == "Dina or payroll"
@@ -205,8 +198,7 @@ test "a deputy approves an amendment, from a card that has the last closed charg
     office = Office.with_second_amendment()
     Office { ann, lena, theo, pat, bridge, .. } = office
     (dina, _) = office.name_dina()
-    ann.send(Server.my_week.add(shift_on("2027-02-23", "18:00-20:00", bridge)))
-    submit_week(ann)
+    submit_shift(ann, shift_on("2027-02-23", "18:00-20:00", bridge))
     for person in [theo, dina] {
       tab = person.open_tab("/approvals")
       expect tab.texts(css(".alert")) == [

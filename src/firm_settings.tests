@@ -1,10 +1,11 @@
 import test_tabs { css }
 import server/scenarios
-import ./access { SliceId }
 import ./approvals
 import ./main { play }
 import ./my_week
-import ./office { Office, approve_all, closing, history_at, last_week, waiting_for, week_of }
+import ./office {
+  Office, approve_all, closing, history_at, last_week, set_zone, waiting_for, week_of,
+}
 import ./shift { on_date, shift_on }
 
 with scenarios
@@ -41,15 +42,15 @@ const to_sixty = "Pat changed the threshold from 40h to 60h, and overtime went f
 test "a new threshold is in the history that the engineer and payroll see, and leads don't"
     with test_tabs {
   play(() => {
-    Office { ann, lena, theo, pat, ann_id, bridge, tunnel, .. } = Office.with_friday_on_tunnel()
+    office = Office.with_friday_on_tunnel()
+    Office { ann, lena, theo, pat, ann_id, bridge, tunnel, .. } = office
     approve_all(theo)
     pat.send(Server.firm_settings.set_threshold(last_week, 60, 0))
     expect week_of(ann).slices.map(it => it.review) == [:approved(0), :approved(480)]
     expect history_at(ann)[4..] == [to_sixty]
     expect history_at(pat, "/payroll/{last_week}/{ann_id}")[4..] == [to_sixty]
     for (lead, project_id) in [(lena, bridge), (theo, tunnel)] {
-      id = SliceId { week: last_week, engineer_id: ann_id, project_id }
-      expect lead.send(Server.approvals.one(id)).events.size == 2
+      expect lead.send(Server.approvals.one(office.slice_on(project_id))).events.size == 2
     }
 
     pat.send(Server.firm_settings.set_threshold(last_week, 60, 0))
@@ -112,8 +113,7 @@ test "a closed week keeps its threshold" {
 test "the firm's time zone says what day it is" with test_tabs {
   play(() => {
     Office { ann, pat, bridge, .. } = Office.with_week_approved()
-    unknown = Edit<Text?>.of("UTC", "Mars/Olympus")
-    expect pat.send(Server.firm_settings.set_time_zone(unknown)) fails e and e.kind is :invalid
+    expect set_zone(pat, "Mars/Olympus") fails e and e.kind is :invalid
 
     // It's still Sunday there.
     tab = pat.open_tab("/payroll/settings")

@@ -2,7 +2,7 @@ import tasks
 import server/scenarios { anonymous, kill, start }
 import ./firm_settings
 import ./main { play }
-import ./office { Office, last_week, submit_week, week_of }
+import ./office { Office, last_week, set_zone, submit_week, this_week, week_of }
 import ./projects { change_project }
 import ./shift { on_date, shift_on }
 
@@ -120,7 +120,7 @@ test "an archived project takes corrections, but no new weeks" {
     office.work_last_week()
     change_project(office.pat, office.bridge, it => it.is_archived = true)
     office.correct_monday("08:00-16:00")
-    expect office.ann.send(Server.my_week.copy_day(last_week, on_date("2027-03-01"))) fails e
+    expect office.ann.send(Server.my_week.copy_day(last_week, this_week)) fails e
       and e.message == "Bridge has been archived."
   })
 }
@@ -159,13 +159,13 @@ test "nobody else can change an engineer's entry" {
 test "time is counted in the firm's zone, and a new zone leaves saved entries as they are" {
   play(() => {
     Office { ann, pat, bridge, .. } = Office()
-    _ = pat.send(Server.firm_settings.set_time_zone(Edit<Text?>.of("UTC", "Europe/Berlin")))
+    set_zone(pat, "Europe/Berlin")
 
     // The clocks went back that night, but not on the day that it's copied to.
     sunday = on_date("2026-10-25")
     ann.send(Server.my_week.add(shift_on("2026-10-25", "00:00-06:00", bridge)))
     ann.send(Server.my_week.copy_day(sunday, on_date("2026-10-24")))
-    _ = pat.send(Server.firm_settings.set_time_zone(Edit<Text?>.of("Europe/Berlin", "UTC")))
+    set_zone(pat, "UTC")
     ann.send(Server.my_week.add(shift_on("2026-10-25", "07:00-08:00", bridge)))
     expect week_of(ann, sunday).entries.map(it => it.regular) == [360, 420, 60]
   })
@@ -185,7 +185,7 @@ test "a shift can stop as the day begins, where the clocks skip from midnight to
 
   play(() => {
     Office { ann, pat, bridge, .. } = Office()
-    _ = pat.send(Server.firm_settings.set_time_zone(Edit<Text?>.of("UTC", name)))
+    set_zone(pat, name)
     adding = Server.my_week.add(shift_on(date, times, bridge))
     if minutes.is_empty() {
       expect ann.send(adding) fails e and e.message.starts_with("The clocks went forward")

@@ -2,16 +2,13 @@
 import calls { Edit, Seen }
 import test_tabs { BrowserTab, css }
 import server/scenarios
-import ./firm_settings
 import ./main { play }
 import ./my_week
-import ./office { Office, discarding, start_amendment, week_of }
+import ./office { Office, discarding, own_week, set_zone, start_amendment, this_week, week_of }
 import ./shift { on_date, shift_on }
 import ./timesheet { ShownEntry }
 
 with scenarios, test_tabs
-
-const own_week = "/?week=2027-02-22"
 
 // What the dialog behind this button says of another half.
 fn warning(tab: BrowserTab, button: Str) -> Text? {
@@ -72,7 +69,7 @@ test "Sunday night's halves warn across two weeks, and so does discarding the fi
     expect warning(tab, "Discard this amendment") == monday_stays
     tab.click("Discard this amendment")
     tab.click("Discard")
-    expect week_of(ann, on_date("2027-03-01")).entries.map(it => it.regular) == [120]
+    expect week_of(ann, this_week).entries.map(it => it.regular) == [120]
     tab.click("Next week")
     expect entry_warning(tab, monday) is none
   })
@@ -103,7 +100,7 @@ test "discarding warns of a half that was closed, but not if both halves go or b
 test "where the clocks skip midnight, a morning that starts as the day begins is a half" {
   play(() => {
     Office { ann, pat, bridge, .. } = Office()
-    _ = pat.send(Server.firm_settings.set_time_zone(Edit<Text?>.of("UTC", "Africa/Cairo")))
+    set_zone(pat, "Africa/Cairo")
     ann.send(Server.my_week.add(shift_on("2026-04-23", "17:00-00:00", bridge)))
     ann.send(Server.my_week.add(shift_on("2026-04-24", "01:00-04:00", bridge)))
     expect entry_warning(ann.open_tab("/?week=2026-04-20"), "Thursday 5:00 PM – 12:00 AM")

@@ -1,10 +1,12 @@
 // The firm that most scenes share. They begin on Monday 2027-03-01, so last week is over.
 import calls { Edit, ExportCall, Seen }
+import tasks
 import test_tabs { css }
 import time { Date }
 import server/scenarios { TestClient }
 import ./access { SliceId }
 import ./approvals { Submission }
+import ./firm_settings
 import ./my_week { Unwanted }
 import ./payroll
 import ./people { invited }
@@ -14,6 +16,11 @@ import ./timesheet { Timesheet }
 
 pub const last_week: Date = on_date("2027-02-22")
 pub const this_week: Date = on_date("2027-03-01")
+
+// The address of last week's screen, for whoever opens it.
+pub const own_week = "/?week=2027-02-22"
+
+pub const unapproved = "A week can't be closed until all of its hours are approved."
 
 // Ann is an engineer. Lena leads the bridge, Theo leads the tunnel, and Pat is in payroll.
 pub data Office {
@@ -129,20 +136,32 @@ pub fn Office.delete_all_on(self, project_id: Str) {
   }
 }
 
-// Changes the times of Ann's Monday on the bridge.
+// Changes the times of Ann's first entry, which is on Monday.
 pub fn Office.correct_monday(self, times: Str) {
-  monday = copy week_of(@ann).entries[0]
-  change = Edit.of(monday.shift, shift_on("2027-02-22", times, @bridge))
-  _ = @ann.send(Server.my_week.update(last_week, monday.id, change))
+  change_entry(@ann, 0, it => it = shift_on("2027-02-22", times, it.project_id))
 }
 
 pub fn week_of(engineer: TestClient, week: Date = last_week) -> Timesheet {
   engineer.send(Server.my_week.show(week))
 }
 
+// Corrects the entry at this place in their last week.
+pub fn change_entry(engineer: TestClient, place: Int, change: fn(edit Shift)) {
+  saved = copy week_of(engineer).entries[place]
+  var changed = copy saved.shift
+  change(edit changed)
+  _ = engineer.send(Server.my_week.update(last_week, saved.id, Edit.of(saved.shift, changed)))
+}
+
 pub fn submit_week(engineer: TestClient, week: Date = last_week) {
   shifts = week_of(engineer, week).entries.map(it => it.shift)
   engineer.send(Server.my_week.submit(week, Seen.of(shifts)))
+}
+
+// Adds a shift, and submits its week.
+pub fn submit_shift(engineer: TestClient, shift: Shift) {
+  engineer.send(Server.my_week.add(shift))
+  submit_week(engineer, shift.date)
 }
 
 pub fn start_amendment(engineer: TestClient, week: Date = last_week) {
@@ -168,8 +187,24 @@ pub fn approve_all(lead: TestClient) {
   for submission in waiting_for(lead) { lead.send(Server.approvals.approve(Seen.of(submission))) }
 }
 
+// Returns the first slice in their list.
+pub fn send_back(lead: TestClient, reason: Str) {
+  lead.send(Server.approvals.send_back(Seen.of(waiting_for(lead)[0]), reason))
+}
+
+// Returns Ann's slice from its own page, where it needn't be waiting.
+pub fn Office.send_back_on(self, project_id: Str, lead: TestClient, reason: Str) {
+  shown = lead.send(Server.approvals.one(@slice_on(project_id)))
+  lead.send(Server.approvals.send_back(Seen.of(shown.submission), reason))
+}
+
+pub fn set_zone(officer: TestClient, name: Str) {
+  saved = officer.send(Server.firm_settings.show()).time_zone
+  _ = officer.send(Server.firm_settings.set_time_zone(Edit<Text?>.of(saved, name)))
+}
+
 // The history that a screen shows, with the oldest step first.
-pub fn history_at(person: TestClient, address: Str = "/?week={last_week}") -> List<Text> {
+pub fn history_at(person: TestClient, address: Str = own_week) -> List<Text> {
   person.open_tab(address).texts(css(".history p")).reversed()
 }
 
@@ -194,9 +229,15 @@ pub fn Office.see_amendment_through(self) {
 
 // Moves Ann's entries from the tunnel to another project.
 pub fn Office.move_tunnel_to(self, project_id: Str) {
-  for it in week_of(@ann).entries {
-    if it.project.id != @tunnel { continue }
-    change = Edit.of(it.shift, Shift { ..it.shift, project_id })
-    _ = @ann.send(Server.my_week.update(last_week, it.id, change))
+  for place, entry in week_of(@ann).entries {
+    if entry.project.id == @tunnel { change_entry(@ann, place, it => it.project_id = project_id) }
   }
+}
+
+// Sends two people's calls at once, and returns how many succeeded. The test is run with each of
+// them starting first. Call this inside `simulate`, which tries the ways that they can interleave.
+pub fn race(one: (TestClient, ExportCall<()>), other: (TestClient, ExportCall<()>)) -> Int {
+  sending = if each(true, false) { [one, other] } else { [other, one] }
+  replies = tasks.map(sending, ((person, call)) => person.post_call(call))
+  replies.count(reply => reply.status() == 200)
 }

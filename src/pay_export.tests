@@ -1,9 +1,9 @@
-import calls { Edit }
+import calls
 import server/scenarios { Reply, TestClient, anonymous }
 import ./main { play }
 import ./my_week
 import ./office {
-  Office, approve_all, closing, last_week, start_amendment, submit_week, this_week, week_of,
+  Office, approve_all, change_entry, closing, last_week, start_amendment, submit_shift, this_week,
 }
 import ./projects
 import ./shift { shift_on }
@@ -72,14 +72,11 @@ test "both files are named for their week, and are written as a spreadsheet need
       ann.send(Server.my_week.add(shift_on("2027-02-{day}", "08:00-18:00", bridge)))
     }
 
-    ann.send(Server.my_week.add(shift_on("2027-02-26", "08:00-16:00", dam)))
-    submit_week(ann)
+    submit_shift(ann, shift_on("2027-02-26", "08:00-16:00", dam))
     approve_all(lena)
     pat.send(closing(pat))
     start_amendment(ann)
-    friday = copy week_of(ann).entries[4]
-    change = Edit.of(friday.shift, shift_on("2027-02-26", "08:00-15:00", dam))
-    _ = ann.send(Server.my_week.update(last_week, friday.id, change))
+    change_entry(ann, 4, it => it = shift_on("2027-02-26", "08:00-15:00", dam))
     office.see_amendment_through()
 
     expect_file(pat.get("/exports/2027-02-24"), "timesheets-2027-02-22.csv", [

@@ -1,16 +1,16 @@
 import tasks
 import server/scenarios { kill, start, wait }
-import ./access { SliceId }
 import ./account { signed_in }
 import ./approvals
 import ./main { play }
 import ./my_week
-import ./office { Office, approve_all, closing, last_week, submit_week, this_week, week_of }
+import ./office {
+  Office, approve_all, closing, last_week, race, submit_shift, submit_week, this_week, unapproved,
+  week_of,
+}
 import ./shift { on_date, shift_on }
 
 with scenarios
-
-const unapproved = "A week can't be closed until all of its hours are approved."
 
 test "a week is closed only by payroll, and only when every lead has approved" {
   play(() => {
@@ -45,8 +45,7 @@ test "a week can't be closed until Sunday has ended" {
   set_time_limit(2m)
   play(() => {
     Office { ann, lena, bridge, .. } = Office()
-    ann.send(Server.my_week.add(shift_on("2027-03-01", "08:00-09:00", bridge)))
-    submit_week(ann, this_week)
+    submit_shift(ann, shift_on("2027-03-01", "08:00-09:00", bridge))
     approve_all(lena)
     wait(158h)  // It's just after 23:00 on Sunday.
     pat = signed_in("Pat")
@@ -61,7 +60,7 @@ test "a week can't be closed until Sunday has ended" {
 test "a closed week refuses every change, even after a restart" {
   play(() => {
     office = Office.with_week_approved()
-    Office { ann, lena, pat, ann_id, bridge, .. } = office
+    Office { ann, lena, pat, bridge, .. } = office
     pat.send(closing(pat))
     closed = week_of(ann)
     kill()
@@ -69,12 +68,7 @@ test "a closed week refuses every change, even after a restart" {
 
     why = "Payroll has closed that week, so it can't be changed."
     monday = closed.entries[0]
-    slice = lena.send(Server.approvals.one(SliceId {
-      week: last_week,
-      engineer_id: ann_id,
-      project_id: bridge,
-    }))
-
+    slice = lena.send(Server.approvals.one(office.slice_on(bridge)))
     expect office.correct_monday("08:00-18:00") fails e and e.message == why
     expect submit_week(ann) fails e and e.message == why
     for (person, call) in [
@@ -99,13 +93,7 @@ test "of a closing and a late entry that are sent at once, just one is saved" {
     Office { ann, pat, bridge, .. } = Office.with_week_approved()
     simulate(only: [], () => {
       late = Server.my_week.add(shift_on("2027-02-27", "09:00-10:00", bridge))
-      (sending, first) = ([(ann, late), (pat, closing(pat))], each(0, 1))
-      replies = tasks.map_index(2, i => {
-        (person, call) = sending[(first + i) % 2]
-        person.post_call(call)
-      })
-
-      expect replies.count(reply => reply.status() == 200) == 1
+      expect race((ann, late), (pat, closing(pat))) == 1
       after = week_of(ann)
       expect (after.status, after.entries.size) is (:closed, 6) | (:draft, 7)
     })

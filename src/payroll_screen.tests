@@ -3,7 +3,7 @@ import server/scenarios { day, move_clock, wait }
 import ./account { signed_in }
 import ./main { play }
 import ./my_week
-import ./office { Office, approve_all, closing, submit_week, week_of }
+import ./office { Office, approve_all, closing, own_week, submit_week, week_of }
 import ./projects
 import ./shift { shift_on }
 
@@ -33,7 +33,7 @@ test "payroll sees who holds up each week, and closes those that are ready" {
     expect tab.texts(css(".stats dd"))[2..] == ["0", "1 of 3"]
     expect tab.attribute("Export closed", "href") == "/exports/2027-02-22"
 
-    ann = office.ann.open_tab("/?week=2027-02-22")
+    ann = office.ann.open_tab(own_week)
     expect ann.is_visible("Closed") and ann.count(css(".days button")) == 0
   })
 }
@@ -131,7 +131,7 @@ test "each table finds a row by what it shows in any column that's searched" {
 fn each_screen() -> BrowserTab {
   Office { ann, lena, pat, ann_id, bridge, .. } = Office.with_week_submitted()
   (person, address) = each(
-    (ann, "/?week=2027-02-22"),
+    (ann, own_week),
     (lena, "/approvals"),
     (lena, "/projects/{bridge}"),
     (lena, "/projects/{bridge}/2027-02-22/{ann_id}"),
@@ -159,7 +159,7 @@ test "every button in a screen's header has a background" {
 
 test "on a phone, the button beside the arrows is drawn from the left edge" {
   play(() => {
-    (address, button) = each(("/payroll", "Settings"), ("/?week=2027-02-22", "Go to this week"))
+    (address, button) = each(("/payroll", "Settings"), (own_week, "Go to this week"))
     tab = Office().pat.open_tab(address)
     tab.resize(390, 800)
     expect tab.bounding_box(button).x == tab.bounding_box(css("h1")).x

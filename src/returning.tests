@@ -1,23 +1,23 @@
 // What whoever decides is told of an earlier return. Dina is the deputy of Theo's tunnel.
-import calls { Edit, Seen }
+import calls { Seen }
 import test_tabs { css }
 import server/scenarios { TestClient }
 import ./approvals
 import ./main { play }
 import ./my_week
-import ./office { Office, approve_all, last_week, submit_week, waiting_for, week_of }
-import ./shift { Shift, shift_on }
+import ./office {
+  Office, approve_all, change_entry, last_week, send_back, submit_shift, submit_week, waiting_for,
+  week_of,
+}
+import ./shift { shift_on }
 
 with scenarios, test_tabs
 
+const not_on_site = "You were not on site"
 const from_theo = "Theo returned these hours earlier: “You were not on site”"
 
 fn notices(approver: TestClient, address: Str = "/approvals") -> List<Text> {
   approver.open_tab(address).texts(css(".slice-card .last-return"))
-}
-
-fn send_back(approver: TestClient, reason: Str = "You were not on site") {
-  approver.send(Server.approvals.send_back(Seen.of(waiting_for(approver)[0]), reason))
 }
 
 test "a slice that's submitted again says who returned it and why, until it's approved" {
@@ -28,27 +28,22 @@ test "a slice that's submitted again says who returned it and why, until it's ap
     ann.send(Server.my_week.add(shift_on("2027-02-22", "08:00-12:00", tunnel)))
     ann.send(Server.my_week.add(shift_on("2027-02-23", "08:00-12:00", bridge)))
     submit_week(ann)
-    send_back(theo)
+    send_back(theo, not_on_site)
     submit_week(ann)
     for approver in [dina, theo] { expect notices(approver) == [from_theo] }
     leads = lena.open_tab("/approvals")
     expect leads.count(css(".slice-card")) == 1 and leads.count(css(".alert")) == 0
     expect not leads.received_text().contains("not on site") and not leads.screen().contains("Theo")
 
-    resubmit_monday(office, "08:00-11:00")
+    office.correct_monday("08:00-11:00")
+    submit_week(ann)
     expect notices(dina) == [from_theo]
     dina.open_tab("/approvals").click("Approve Ann's hours on Tunnel")
     expect week_of(ann).slices[0].review == :approved(0)
-    resubmit_monday(office, "08:00-10:00")
+    office.correct_monday("08:00-10:00")
+    submit_week(ann)
     expect waiting_for(dina).size == 1 and notices(dina).is_empty()
   })
-}
-
-fn resubmit_monday(office: Office, times: Str) {
-  monday = copy week_of(office.ann).entries[0]
-  change = Edit.of(monday.shift, shift_on("2027-02-22", times, office.tunnel))
-  _ = office.ann.send(Server.my_week.update(last_week, monday.id, change))
-  submit_week(office.ann)
 }
 
 test "a card from before the return can't approve the slice once it's submitted again" {
@@ -56,7 +51,7 @@ test "a card from before the return can't approve the slice once it's submitted 
     office = Office.with_friday_on_tunnel()
     (dina, _) = office.name_dina()
     stale = Seen.of(waiting_for(dina)[0])
-    send_back(office.theo)
+    send_back(office.theo, not_on_site)
     submit_week(office.ann)
     expect dina.send(Server.approvals.approve(stale)) fails e and e.code == "changed_elsewhere"
     approve_all(dina)
@@ -68,8 +63,7 @@ test "payroll is told that the deputy returned the lead's own hours" {
   play(() => {
     office = Office()
     Office { theo, pat, tunnel, .. } = office
-    theo.send(Server.my_week.add(shift_on("2027-02-22", "08:00-12:00", tunnel)))
-    submit_week(theo)
+    submit_shift(theo, shift_on("2027-02-22", "08:00-12:00", tunnel))
     send_back(office.name_dina().0, "Check Monday")
     submit_week(theo)
     expect notices(pat) == ["Dina returned these hours earlier: “Check Monday”"]
@@ -82,9 +76,8 @@ test "an amendment's card has its own project's return, and not the amendment's 
     Office { ann, lena, theo, tunnel, .. } = office
     (dina, _) = office.name_dina()
     office.add_call_out()
-    ann.send(Server.my_week.add(shift_on("2027-02-27", "09:00-11:00", tunnel)))
-    submit_week(ann)
-    send_back(theo)
+    submit_shift(ann, shift_on("2027-02-27", "09:00-11:00", tunnel))
+    send_back(theo, not_on_site)
     send_back(lena, "The bridge was shut")
     submit_week(ann)
     expect notices(dina) == [from_theo]
@@ -97,11 +90,10 @@ test "withdrawing a returned slice and entering it again doesn't hide the return
   play(() => {
     office = Office.with_friday_on_tunnel()
     Office { ann, theo, tunnel, .. } = office
-    send_back(theo)
+    send_back(theo, not_on_site)
     office.delete_all_on(tunnel)
     submit_week(ann)
-    ann.send(Server.my_week.add(shift_on("2027-02-26", "08:00-16:00", tunnel)))
-    submit_week(ann)
+    submit_shift(ann, shift_on("2027-02-26", "08:00-16:00", tunnel))
     expect notices(office.name_dina().0) == [from_theo]
   })
 }
@@ -149,11 +141,7 @@ test "a card names a return just while it waits and that's its own project's lat
           }
         }
         :lengthen_monday => office.correct_monday("08:00-19:0{step}")
-        :reword_friday => {
-          friday = copy week_of(ann).entries[4]
-          change = Edit.of(friday.shift, Shift { ..friday.shift, note: "Note {step}" })
-          _ = ann.send(Server.my_week.update(last_week, friday.id, change))
-        }
+        :reword_friday => change_entry(ann, 4, it => it.note = "Note {step}")
       }
 
       if is_submitted {

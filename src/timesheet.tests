@@ -1,10 +1,9 @@
-import calls { Edit }
+import calls
 import server/scenarios
-import ./access { SliceId }
 import ./approvals { ShownSlice }
 import ./firm_settings { Hours }
 import ./main { play }
-import ./office { Office, approve_all, closing, last_week, week_of }
+import ./office { Office, approve_all, closing, last_week, set_zone, week_of }
 import ./payroll { OneWeek }
 import ./people
 import ./projects { change_project }
@@ -19,7 +18,7 @@ fn Views.new(office: Office) -> Views {
     own: week_of(ann),
     for_payroll: pat.send(Server.payroll.one(last_week, ann_id)),
     slices: [bridge, tunnel].map(project_id => {
-      pat.send(Server.approvals.one(SliceId { week: last_week, engineer_id: ann_id, project_id }))
+      pat.send(Server.approvals.one(office.slice_on(project_id)))
     }),
     exported: pat.get("/exports/{last_week}").body,
   }
@@ -62,10 +61,7 @@ test "a closed week reads the same, whatever payroll then changes in the firm" (
           change_project(pat, sites[Int(site)], it => it.is_archived = is_archived)
         }
         :set_threshold(hours) => pat.send(Server.firm_settings.set_threshold(last_week, hours, 0))
-        :move_to_berlin => {
-          moving = Edit<Text?>.of(pat.send(Server.firm_settings.show()).time_zone, "Europe/Berlin")
-          _ = pat.send(Server.firm_settings.set_time_zone(moving))
-        }
+        :move_to_berlin => set_zone(pat, "Europe/Berlin")
       }
 
       expect Views(office) == closed

@@ -1,10 +1,9 @@
-import calls { Seen }
+import calls
 import test_tabs { BrowserTab, css }
 import server/scenarios { wait }
 import ./main { play }
-import ./approvals
 import ./my_week
-import ./office { Office, closing, waiting_for, week_of }
+import ./office { Office, closing, own_week, send_back, week_of }
 import ./projects { change_project }
 import ./shift { shift_on }
 
@@ -67,7 +66,7 @@ test "the hours above the bars are whole, apart and in their places, at any widt
       ("09:00-17:00", 6, 18),
     )
     ann.send(Server.my_week.add(shift_on("2027-02-22", times, bridge)))
-    tab = ann.open_tab("/?week=2027-02-22")
+    tab = ann.open_tab(own_week)
     labels = css(".axis :not(:has(*))")
     for width in [1152, 1280, 1920, 1024, 900, 768, 640, 639, 390, 320, 260] {
       tab.resize(width, 800)
@@ -92,7 +91,7 @@ fn type_times(tab: BrowserTab, start: Str, stop: Str) {
 
 test "an engineer adds, copies, corrects, deletes and submits time" {
   play(() => {
-    tab = Office().ann.open_tab("/?week=2027-02-22")
+    tab = Office().ann.open_tab(own_week)
     tab.click("Add time on Monday")
     tab.type("Project", "Tunnel")
     type_times(tab, "09:00", "12:00")
@@ -124,7 +123,7 @@ test "an engineer adds, copies, corrects, deletes and submits time" {
 
 test "Sunday's night shift has to be confirmed, and its morning counts in the next week" {
   play(() => {
-    tab = Office().ann.open_tab("/?week=2027-02-22")
+    tab = Office().ann.open_tab(own_week)
     tab.click("Add time on Sunday")
     tab.type("Project", "Tunnel")
     type_times(tab, "22:00", "05:00")
@@ -144,7 +143,7 @@ test "a correction can run past midnight" {
   play(() => {
     office = Office()
     office.work_last_week()
-    tab = office.ann.open_tab("/?week=2027-02-22")
+    tab = office.ann.open_tab(own_week)
     tab.click("Edit Monday 8:00 AM – 5:00 PM")
     tab.type("Stop", "01:00")
     tab.click("Ends the next day")
@@ -156,7 +155,7 @@ test "a correction can run past midnight" {
 test "time is added once, whatever the network does" {
   play(() => {
     ann = Office().ann
-    tab = ann.open_tab("/?week=2027-02-22")
+    tab = ann.open_tab(own_week)
     tab.click("Add time on Monday")
     tab.type("Project", "Tunnel")
     type_times(tab, "09:00", "12:00")
@@ -171,7 +170,7 @@ test "a correction doesn't overwrite one from another device unasked" {
   play(() => {
     office = Office()
     office.work_last_week()
-    tab = office.ann.open_tab("/?week=2027-02-22")
+    tab = office.ann.open_tab(own_week)
     tab.click("Edit Monday 8:00 AM – 5:00 PM")
     tab.type("Stop", "18:00")
     office.correct_monday("08:00-16:00")
@@ -205,7 +204,7 @@ test "an earlier week is pointed out once it's returned" {
     Office { ann, lena, .. } = Office.with_week_submitted()
     tab = ann.open_tab("/")
     expect tab.count(css(".alert")) == 0
-    lena.send(Server.approvals.send_back(Seen.of(waiting_for(lena)[0]), "Check Monday."))
+    send_back(lena, "Check Monday.")
     wait(15s)
     expect tab.texts(css(".alert a")) == ["Feb 22 – Feb 28, 2027"]
   })
@@ -217,7 +216,7 @@ test "an approved slice still names who approved it once its project has another
     if each(false, true) { office.pat.send(closing(office.pat)) }
     change_project(office.pat, office.bridge, it => it.lead_id = office.ann_id)
     change_project(office.pat, office.tunnel, it => it.lead_id = office.lena_id)
-    expect office.ann.open_tab("/?week=2027-02-22").texts(css(".slice small"))
+    expect office.ann.open_tab(own_week).texts(css(".slice small"))
       == ["Approver: Lena", "Approver: Theo"]
   })
 }

@@ -1,22 +1,21 @@
 // A week in which a project that was submitted has lost all of its hours.
-import calls { Edit, Seen }
+import calls { Seen }
 import tasks
 import test_tabs { css }
 import server/scenarios { TestClient, kill, start }
-import ./approvals
 import ./main { play }
 import ./my_week
 import ./office {
-  Office, approve_all, closing, history_at, last_week, submit_week, waiting_for, week_of,
+  Office, approve_all, closing, history_at, last_week, own_week, race, send_back, submit_shift,
+  submit_week, unapproved, waiting_for, week_of,
 }
 import ./pay_export { timesheets_file }
 import ./payroll
 import ./projects { change_project }
-import ./shift { Shift, shift_on }
+import ./shift { shift_on }
 
 with scenarios, test_tabs
 
-const unapproved = "A week can't be closed until all of its hours are approved."
 const nothing_new = "There's nothing new to submit for that week."
 const notice = "Tunnel had hours when you last submitted this week, and now has none. Enter its hours, or submit without them."
 
@@ -28,18 +27,17 @@ test "a week waits while its engineer enters a returned slice afresh" {
   play(() => {
     office = Office.with_friday_on_tunnel()
     Office { ann, lena, theo, pat, ann_id, tunnel, .. } = office
-    theo.send(Server.approvals.send_back(Seen.of(waiting_for(theo)[0]), "You left at three."))
+    send_back(theo, "You left at three.")
     office.delete_all_on(tunnel)
     expect pat.send(closing(pat)) fails e and e.message == unapproved
     expect payroll_row(pat) == ["Ann", "Not submitted", "Ann"]
     expect ann.open_tab("/").texts(css(".alert a")) == ["Feb 22 – Feb 28, 2027"]
-    expect ann.open_tab("/?week={last_week}").texts(css(".alert")) == [notice]
+    expect ann.open_tab(own_week).texts(css(".alert")) == [notice]
     whole = pat.open_tab("/payroll/{last_week}/{ann_id}")
     expect whole.texts(css(".slice .project-name")) == ["Bridge", "Tunnel"]
     expect whole.texts(css(".slice .badge")) == ["Approved", "Not submitted"]
 
-    ann.send(Server.my_week.add(shift_on("2027-02-26", "08:00-15:00", tunnel)))
-    submit_week(ann)
+    submit_shift(ann, shift_on("2027-02-26", "08:00-15:00", tunnel))
     expect waiting_for(lena).is_empty()
     approve_all(theo)
     pat.send(closing(pat))
@@ -58,7 +56,7 @@ test "submitting withdraws an emptied project, and nobody has to approve that" {
     start([])
     expect pat.send(closing(pat)) fails e and e.message == unapproved
 
-    tab = ann.open_tab("/?week={last_week}")
+    tab = ann.open_tab(own_week)
     tab.click("Submit for approval")
     expect tab.texts(css(".history p"))[..2]
       == ["Ann withdrew Tunnel.", "Ann changed the entries on Tunnel."]
@@ -72,12 +70,9 @@ test "submitting withdraws an emptied project, and nobody has to approve that" {
 
 test "one submission sends the hours that were moved, and withdraws the project that they left" {
   play(() => {
-    Office { ann, lena, pat, ann_id, bridge, .. } = Office.with_friday_on_tunnel()
-    for it in week_of(ann).entries[4..] {
-      moved = Edit.of(it.shift, Shift { ..it.shift, project_id: bridge })
-      _ = ann.send(Server.my_week.update(last_week, it.id, moved))
-    }
-
+    office = Office.with_friday_on_tunnel()
+    Office { ann, lena, pat, ann_id, bridge, .. } = office
+    office.move_tunnel_to(bridge)
     submit_week(ann)
     expect history_at(ann)[5..] == ["Ann submitted Bridge.", "Ann withdrew Tunnel."]
     expect history_at(lena, "/projects/{bridge}/{last_week}/{ann_id}")[3..]
@@ -105,7 +100,7 @@ test "a week with no hours waits for nothing, until it has some again" {
     office = Office.with_friday_on_tunnel()
     Office { ann, lena, pat, ann_id, bridge, tunnel, .. } = office
     for id in [bridge, tunnel] { office.delete_all_on(id) }
-    tab = ann.open_tab("/?week={last_week}")
+    tab = ann.open_tab(own_week)
     expect tab.is_visible("No hours") and tab.count(css(".alert, .slice")) == 0
     expect pat.send(Server.payroll.overview(last_week)).rows.is_empty()
     expect ann.send(Server.my_week.unsent()).is_empty()
@@ -113,8 +108,7 @@ test "a week with no hours waits for nothing, until it has some again" {
     pay = pat.send(Server.payroll.one(last_week, ann_id)).row.pay
     expect pat.send(Server.payroll.close(Seen.of([pay]))) fails e and e.message == unapproved
 
-    ann.send(Server.my_week.add(shift_on("2027-02-22", "08:00-18:00", bridge)))
-    submit_week(ann)
+    submit_shift(ann, shift_on("2027-02-22", "08:00-18:00", bridge))
     expect history_at(ann)[5..] == ["Ann submitted Bridge.", "Ann withdrew Tunnel."]
     approve_all(lena)
     pat.send(closing(pat))
@@ -128,7 +122,7 @@ test "an archived project's hours can be entered afresh, until it's withdrawn" {
     Office { ann, pat, tunnel, .. } = office
     change_project(pat, tunnel, it => it.is_archived = true)
     office.delete_all_on(tunnel)
-    tab = ann.open_tab("/?week={last_week}")
+    tab = ann.open_tab(own_week)
     tab.click("Add time on Friday")
     tab.type("Project", "Tunnel")
     tab.type("Start", "08:00")
@@ -155,13 +149,7 @@ test "of a closing and the deletion of a project's last hours, sent at once, jus
     tuesday = copy week_of(ann).entries[1]
     simulate(only: [], () => {
       deleting = Server.my_week.delete(tuesday.id, Seen.of(tuesday.shift))
-      (sending, first) = ([(ann, deleting), (pat, closing(pat))], each(0, 1))
-      replies = tasks.map_index(2, i => {
-        (person, call) = sending[(first + i) % 2]
-        person.post_call(call)
-      })
-
-      expect replies.count(reply => reply.status() == 200) == 1
+      expect race((ann, deleting), (pat, closing(pat))) == 1
       after = week_of(ann)
       expect (after.status, after.entries.size) is (:closed, 2) | (:draft, 1)
     })
