@@ -270,7 +270,10 @@ test "no step of a history is removed, altered, moved or forged" {
   )
 
   expect rule_against(each("ann", "lena", "pat"), before, Sheet { ..before, events }) == rewritten
-  expect rule_against("ann", before, none) == rewritten
+
+  // Nor can it go with its timesheet. If that was submitted, an earlier rule objects first.
+  expect rule_against("ann", Sheet { ..before, reviews: Map() }, none) == rewritten
+  expect rule_against("ann", before, none) == "a week is submitted whole, by its engineer"
 }
 
 test "a project only loses its oldest steps once it has 500" {
