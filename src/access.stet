@@ -1,12 +1,12 @@
 // Who may see and do what. Queries and mutations get their rows from these functions, and don't
 // test the user themselves. main.stet lists the ones that can look inside a timesheet.
 import calls
-import fields
 import time { Date }
 import server/backend { Staff, User }
 import server/private_rows
 import ./firm
 import ./history { Stamp }
+import ./ids { SheetId, SliceId, VersionId, week_itself }
 import ./roles
 import ./sheet { Sheet, Slice, Verdict }
 import ./state { Project, SheetKey, State, VersionKey }
@@ -18,28 +18,36 @@ pub fn project(db: State, id: Str) -> Project {
 
 // ## Engineers
 
+pub fn own_id(user: User, week: Date) -> SheetId { SheetId { week, engineer_id: user.id } }
+
 // The newest version of a week, which is the only one that can be open.
 pub fn own_sheet(db: State, user: User, week: Date) -> Sheet {
-  own_version(db, user, week, db.newest((week, user.id)).2)
+  own_version(db, user, week, db.newest(own_id(user, week)).number)
+}
+
+pub fn put_own_sheet(edit db: State, user: User, week: Date, take saved: Sheet) {
+  db.put_version(db.newest(own_id(user, week)), saved)
 }
 
 // The week, and then each of its amendments.
 pub fn own_versions(db: State, user: User, week: Date) -> List<Sheet> {
-  List.filled_by(db.newest((week, user.id)).2 + 1, number => own_version(db, user, week, number))
+  count = db.version_count(own_id(user, week))
+  List.filled_by(count, number => own_version(db, user, week, number))
 }
 
 // A week that they haven't begun is blank.
 pub fn own_version(db: State, user: User, week: Date, number: Int) -> Sheet {
-  claim if db.row_at((week, user.id, number)) is not none {
-    identical(result, db.version_at((week, user.id, number)))
+  spec theirs = SheetId { week, engineer_id: user.id }.version(number)
+  claim if db.row_at(theirs) is not none {
+    identical(result, db.version_at(theirs))
   } else {
-    number == 0
+    number == week_itself
       and identical(result, Sheet { threshold: result.threshold })
       and firm.has_threshold(db.thresholds, week, result.threshold)
   }
 
-  stored = db.version((week, user.id, number)) else {
-    if number != 0 { panic("a week's amendments are numbered with no gap") }
+  stored = db.version(own_id(user, week).version(number)) else {
+    if number != week_itself { panic("a week's amendments are numbered with no gap") }
     return Sheet { threshold: firm.threshold_for(db, week) }
   }
 
@@ -47,17 +55,14 @@ pub fn own_version(db: State, user: User, week: Date, number: Int) -> Sheet {
 }
 
 pub fn own_open_weeks(db: State, user: User) -> List<Date> {
-  db.sheets.all_with_key(it => it.open, user.id).keys().map(key => key.0)
+  db.sheets.all_with_key(it => it.open, user.id).keys().map(((week, _)) => week)
 }
 
 pub fn own_weeks_being_amended(db: State, user: User) -> List<Date> {
-  db.amendments.all_with_key(it => it.open, user.id).keys().map(key => key.0)
+  db.amendments.all_with_key(it => it.open, user.id).keys().map(((week, _, _)) => week)
 }
 
 // ## Leads and deputies
-
-pub data SliceId { week: Date, engineer_id: Text, project_id: Text }
-pub SliceId is fields.Fields
 
 // A deputy sees and decides just as the lead does, so what's said of a lead here goes for both.
 fn is_lead_or_deputy(user: User, saved: Project) -> Bool {
@@ -89,7 +94,7 @@ fn check_oversees(db: State, user: User, project_id: Str) {
 // A lead's queries never get the whole sheet, so they can't give away the rest of it. This is none
 // if that version of the week doesn't concern the project.
 pub fn slice_in(db: State, user: User, id: SliceId, number: Int) -> Slice? {
-  spec version = db.version_at((id.week, id.engineer_id, number))
+  spec version = db.version_at(id.sheet().version(number))
   claim if succeeds {
     is_named_on(db, user, id.project_id) or user.role >= roles.Role.payroll.rank()
   }
@@ -104,14 +109,14 @@ pub fn slice_in(db: State, user: User, id: SliceId, number: Int) -> Slice? {
   claim if succeeds { (result is not none) == version.concerns(id.project_id) }
 
   check_oversees(db, user, id.project_id)
-  stored = try db.version((id.week, id.engineer_id, number))
+  stored = try db.version(id.sheet().version(number))
   whole = stored.read(private_rows.read_as(stored.owner)) else panic("that's its owner")
   if whole.concerns(id.project_id) { whole.slice(id.project_id) } else { none }
 }
 
 // The slice in each version of the week that concerns the project, with the oldest first.
 pub fn slices(db: State, user: User, id: SliceId) -> List<Slice> {
-  count = db.newest((id.week, id.engineer_id)).2 + 1
+  count = db.version_count(id.sheet())
   found = List.filled_by(count, number => slice_in(db, user, id, number)).filter_map(it => it)
   if found.is_empty() { fail no_such_hours() }
   found
@@ -119,29 +124,28 @@ pub fn slices(db: State, user: User, id: SliceId) -> List<Slice> {
 
 // The newest of those, which is the only one that can be decided on.
 pub fn slice(db: State, user: User, id: SliceId) -> Slice {
-  spec week = id.week
-  spec engineer_id = id.engineer_id
-  spec newest = db.newest((week, engineer_id)).2
+  spec sheet_id = id.sheet()
+  spec newest = db.newest(sheet_id).number
   claim if succeeds {
     any number in 0..=newest {
-      result.is_part_of(db.version_at((week, engineer_id, number)), id.project_id)
+      result.is_part_of(db.version_at(sheet_id.version(number)), id.project_id)
     }
   }
 
-  claim if succeeds and db.newest_at((week, engineer_id)).concerns(id.project_id) {
-    result.is_part_of(db.newest_at((week, engineer_id)), id.project_id)
+  claim if succeeds and db.newest_at(sheet_id).concerns(id.project_id) {
+    result.is_part_of(db.newest_at(sheet_id), id.project_id)
   }
 
   claim if is_named_on(db, user, id.project_id) and fails {
     every number in 0..=newest {
-      not db.version_at((week, engineer_id, number)).concerns(id.project_id)
+      not db.version_at(sheet_id.version(number)).concerns(id.project_id)
     }
   }
 
   check_oversees(db, user, id.project_id)
-  for number in reverse 0..=db.newest((id.week, id.engineer_id)).2 {
+  for number in reverse 0..=db.newest(id.sheet()).number {
     invariant every later in number + 1..=newest {
-      not db.version_at((week, engineer_id, later)).concerns(id.project_id)
+      not db.version_at(sheet_id.version(later)).concerns(id.project_id)
     }
 
     if slice_in(db, user, id, number) is some(found) { return found }
@@ -158,11 +162,17 @@ pub fn slices_between(
   last: Date,
 ) -> List<SliceId> {
   check_oversees(db, user, project_id)
-  weeks = db.sheets.all_with_key(it => it.project, project_id).keys()
-  amended = db.amendments.all_with_key(it => it.project, project_id).keys()
-  Set.of((weeks + amended.map(key => (key.0, key.1))).filter(key => first <= key.0 <= last))
-    .keys()
-    .map(((week, engineer_id)) => SliceId { week, engineer_id, project_id })
+  worked_on = sheet_ids(
+    db.sheets.all_with_key(it => it.project, project_id).keys(),
+    db.amendments.all_with_key(it => it.project, project_id).keys(),
+  )
+
+  Set.of(worked_on.filter(id => first <= id.week <= last)).keys().map(id => id.slice(project_id))
+}
+
+// The timesheets that these weeks and amendments belong to.
+fn sheet_ids(weeks: [SheetKey], amendments: [VersionKey]) -> List<SheetId> {
+  weeks.map(key => SheetId(key)) + amendments.map(key => VersionId(key).sheet)
 }
 
 fn no_such_hours() -> calls.CallError {
@@ -179,51 +189,52 @@ pub fn decision_refusal(user: User, saved: Project, engineer_id: Str) -> Text? {
 }
 
 pub fn slices_to_decide(db: State, user: User) -> List<SliceId> {
-  var ids = List<SliceId>()
+  var found = List<SliceId>()
   for (project_id, saved) in overseen_projects(db, user) {
-    weeks = db.sheets.all_with_key(it => it.waiting, project_id).keys()
-    amended = db.amendments.all_with_key(it => it.waiting, project_id).keys()
-    for (week, engineer_id) in weeks + amended.map(key => (key.0, key.1)) {
-      if decision_refusal(user, saved, engineer_id) is none {
-        ids.push(SliceId { week, engineer_id, project_id })
-      }
+    waiting = sheet_ids(
+      db.sheets.all_with_key(it => it.waiting, project_id).keys(),
+      db.amendments.all_with_key(it => it.waiting, project_id).keys(),
+    )
+
+    for id in waiting {
+      if decision_refusal(user, saved, id.engineer_id) is none { found.push(id.slice(project_id)) }
     }
   }
 
-  ids.sorted_by(id => id.week)
+  found.sorted_by(id => id.week)
 }
 
 pub fn decide(edit db: State, user: User, id: SliceId, verdict: Verdict, now: Moment) {
   refusal = decision_refusal(user, project(db, id.project_id), id.engineer_id)
   if refusal is some(reason) { fail calls.forbidden(reason) }
-  key = db.newest((id.week, id.engineer_id))
-  stored = db.version(key) else fail no_such_hours()
+  newest = db.newest(id.sheet())
+  stored = db.version(newest) else fail no_such_hours()
   var whole: Sheet = stored.read(private_rows.read_as(stored.owner)) else panic("that's its owner")
 
   // To a lead who can't see its amendment, the week is just closed.
   if not whole.concerns(id.project_id) { fail sheet.closed_week() }
   whole.decide(id.project_id, verdict, Stamp { user_id: user.id, at: now })
-  db.put_version(key, whole)
+  db.put_version(newest, whole)
 }
 
 // ## Payroll
 
 // The week itself, without its amendments.
-pub fn any_sheet(db: State, staff: Staff, key: SheetKey) -> Sheet {
-  claim if succeeds { identical(result, db.sheet_at(key)) }
+pub fn any_sheet(db: State, staff: Staff, id: SheetId) -> Sheet {
+  claim if succeeds { identical(result, db.sheet_at(id.key())) }
 
-  any_version(db, staff, (key.0, key.1, 0))
+  any_version(db, staff, id.version(week_itself))
 }
 
 // The week, and then each of its amendments.
-pub fn any_versions(db: State, staff: Staff, key: SheetKey) -> List<Sheet> {
-  List.filled_by(db.newest(key).2 + 1, number => any_version(db, staff, (key.0, key.1, number)))
+pub fn any_versions(db: State, staff: Staff, id: SheetId) -> List<Sheet> {
+  List.filled_by(db.version_count(id), number => any_version(db, staff, id.version(number)))
 }
 
 // Only payroll's calls have a Staff.
-pub fn any_version(db: State, _staff: Staff, key: VersionKey) -> Sheet {
-  claim if succeeds { identical(result, db.version_at(key)) }
+pub fn any_version(db: State, _staff: Staff, id: VersionId) -> Sheet {
+  claim if succeeds { identical(result, db.version_at(id)) }
 
-  stored = db.version(key) else fail calls.not_found("There's no such timesheet.")
+  stored = db.version(id) else fail calls.not_found("There's no such timesheet.")
   stored.read(private_rows.read_as(stored.owner)) else panic("that's its owner")
 }

@@ -1,8 +1,9 @@
 // The slices that leads approve or return.
 import calls { Seen }
 import server/backend { Tx, User }
-import ./access { SliceId }
+import ./access
 import ./account
+import ./ids { SliceId }
 import ./overtime
 import ./projects { ProjectLabel }
 import ./review { Reason, Review }
@@ -107,8 +108,8 @@ fn shown(db: State, user: User, id: SliceId, slice: Slice) -> ShownSlice {
 fn newest_shown(db: State, user: User, id: SliceId) -> ShownSlice {
   claim if succeeds { result.submission.id == id }
   claim if succeeds {
-    any number in 0..=db.newest((id.week, id.engineer_id)).2 {
-      result.submission.is_true_of(db.version_at((id.week, id.engineer_id, number)))
+    any number in 0..=db.newest(id.sheet()).number {
+      result.submission.is_true_of(db.version_at(id.sheet().version(number)))
     }
   }
 
@@ -181,12 +182,10 @@ export mutation approve(user: User, edit db: State, edit tx: Tx, seen: Seen<Subm
   spec id = seen.value.id
 
   // A lead approves just the hours and the charge that they were shown.
-  claim if succeeds {
-    seen.value.is_true_of((old db).newest_at((id.week, id.engineer_id)))
-  }
+  claim if succeeds { seen.value.is_true_of((old db).newest_at(id.sheet())) }
 
   claim if succeeds {
-    db.version_at((old db).newest((id.week, id.engineer_id))).reviews.get(id.project_id)
+    db.version_at((old db).newest(id.sheet())).reviews.get(id.project_id)
       == Review.approved(seen.value.charge)
   }
 

@@ -3,8 +3,8 @@ import calls { Seen }
 import tasks
 import test_tabs { css }
 import server/scenarios { TestClient, becomes_true }
-import ./access { SliceId }
 import ./approvals { ShownSlice }
+import ./ids { SliceId }
 import ./main { play }
 import ./office {
   Office, approve_all, closing, closing_amendment, history_at, last_week, own_week, send_back,

@@ -8,6 +8,7 @@ import ./calendar
 import ./firm
 import ./history { Stamp }
 import ./history_rules
+import ./ids { SheetId }
 import ./sheet_rules
 import ./state { SheetKey, State }
 
@@ -77,7 +78,7 @@ fn recount_from(edit db: State, staff: Staff, tx: Tx, week: Date) {
   stamp = Stamp { user_id: tx.user_id, at: tx.now }
 
   // This uses a filter for the same reason as `firm.threshold_for`.
-  keys = db.sheets.all().keys().filter(key => key.0 >= week)
+  keys = db.sheets.all().keys().filter(((monday, _)) => monday >= week)
   for done, key in keys {
     invariant every i in done..keys.size {
       identical(db.sheets.row(keys[i]), (old db).sheets.row(keys[i]))
@@ -94,8 +95,9 @@ fn recount_from(edit db: State, staff: Staff, tx: Tx, week: Date) {
           and history_rules.records_threshold(was, current, stamp))
     }
 
-    saved = access.any_sheet(db, staff, key)
-    threshold = firm.threshold_for(db, key.0)
+    id = SheetId(key)
+    saved = access.any_sheet(db, staff, id)
+    threshold = firm.threshold_for(db, id.week)
     if saved.is_closed or saved.threshold == threshold { continue }
     recounted = saved.revised(saved.entries, threshold, stamp)
     prove sheet_rules.is_correction((old db).sheet_at(key), recounted)
@@ -103,5 +105,5 @@ fn recount_from(edit db: State, staff: Staff, tx: Tx, week: Date) {
     db.put_sheet(key, recounted)
   }
 
-  prove every at: SheetKey { at.0 < week or db.has_right_threshold(at) }
+  prove every at: SheetKey { SheetId(at).week < week or db.has_right_threshold(at) }
 }

@@ -9,6 +9,7 @@ import ./calendar
 import ./firm
 import ./history { Stamp }
 import ./history_rules
+import ./ids { SheetId, VersionId }
 import ./night { Night }
 import ./review { Reason }
 import ./sheet { Sheet }
@@ -21,7 +22,7 @@ import ./timesheet { Timesheet }
 export query show(user: User, db: State, now: Now, date: Date?, version: Int? = none) -> Timesheet {
   today = firm.today(db, now)
   week = calendar.week_of(date else today)
-  Timesheet(db, (week, user.id), access.own_versions(db, user, week), version, today)
+  Timesheet(db, access.own_id(user, week), access.own_versions(db, user, week), version, today)
 }
 
 // What an engineer is warned of before they change one half of a night shift.
@@ -36,7 +37,7 @@ export query halves(user: User, db: State, now: Now, date: Date?) -> Halves {
   current = earlier + own.entries.map(saved => Shift(week, saved)) + later
   Halves {
     nights: night.all_in(firm_zone, current),
-    left_by_discarding: if own.amendment is some(it) and not own.is_closed {
+    left_by_discarding: if own.is_open_amendment() and own.amendment is some(it) {
       restored = earlier + it.last_closed.map(saved => Shift(week, saved)) + later
       night.left_behind(firm_zone, current, restored)
     } else {
@@ -83,7 +84,7 @@ export mutation start_amendment(user: User, edit db: State, date: Date, reason: 
     )
   }
 
-  key = (week, user.id, db.newest((week, user.id)).2 + 1)
+  key = db.newest(access.own_id(user, week)).next().key()
   if db.amendments.has(key) { panic("a week's amendments are numbered with no gap") }
   db.put_amendment(key, own.amended(reason))
 }
@@ -93,15 +94,15 @@ pub data Unwanted { week: Date, version: Int, reason: Text, shifts: List<Shift> 
 
 export mutation discard_amendment(user: User, edit db: State, seen: Seen<Unwanted>) {
   week = calendar.week_of(seen.value.week)
-  (key, own) = (db.newest((week, user.id)), access.own_sheet(db, user, week))
+  (newest, own) = (db.newest(access.own_id(user, week)), access.own_sheet(db, user, week))
   amendment = own.amendment else fail calls.not_found("That week has no amendment.")
   if own.is_closed {
     fail calls.invalid("That week has no open amendment, and a closed one can't be discarded.")
   }
 
   shifts = own.entries.map(saved => Shift(week, saved))
-  seen.check_unchanged(Unwanted { week, version: key.2, reason: amendment.reason, shifts })
-  db.amendments.remove(key)
+  seen.check_unchanged(Unwanted { week, version: newest.number, reason: amendment.reason, shifts })
+  db.amendments.remove(newest.key())
 }
 
 export mutation add(user: User, edit db: State, edit tx: Tx, shift: Shift) {
@@ -134,10 +135,7 @@ export mutation delete(user: User, edit db: State, edit tx: Tx, id: Text, seen: 
   own = access.own_sheet(db, user, week)
   saved = own.entry(id) else return
   seen.check_unchanged(Shift(week, saved))
-  db.put_version(
-    db.newest((week, user.id)),
-    own.without(id, Stamp { user_id: user.id, at: tx.now }),
-  )
+  access.put_own_sheet(edit db, user, week, own.without(id, Stamp { user_id: user.id, at: tx.now }))
 }
 
 // Repeats one day's times and projects on another, without the notes.
@@ -165,7 +163,7 @@ export mutation submit(
   var own = access.own_sheet(db, user, week)
   seen.check_unchanged(own.entries.map(saved => Shift(week, saved)))
   own.submit(Stamp { user_id: user.id, at: tx.now })
-  db.put_version(db.newest((week, user.id)), own)
+  access.put_own_sheet(edit db, user, week, own)
 }
 
 // Each week is revised once, so that a charge can't dip and then seem to rise within one save.
@@ -189,7 +187,8 @@ fn save_pieces(edit db: State, user: User, now: Moment, pieces: [Piece]) {
 
     invariant every i in done..weeks.size {
       every at: VersionKey {
-        at.0 != weeks[i] or identical(db.amendments.row(at), (old db).amendments.row(at))
+        VersionId(at).sheet.week != weeks[i]
+          or identical(db.amendments.row(at), (old db).amendments.row(at))
       }
     }
 
@@ -198,14 +197,14 @@ fn save_pieces(edit db: State, user: User, now: Moment, pieces: [Piece]) {
     own = access.own_sheet(db, user, week)
     added = pieces.filter(it => it.week == week).map(it => it.entry)
     for it in added { check_takes_time(db, own, it.project_id) }
-    key = db.newest((week, user.id))
+    newest = db.newest(access.own_id(user, week))
     corrected = own.including(added, stamp)
-    prove identical(db.row_at(key), (old db).row_at(key))
-    prove sheet_rules.is_correction((old db).version_at(key), corrected) by {
-      cases db.row_at(key) is none
+    prove identical(db.row_at(newest), (old db).row_at(newest))
+    prove sheet_rules.is_correction((old db).version_at(newest), corrected) by {
+      cases db.row_at(newest) is none
     }
 
-    db.put_version(key, corrected)
+    db.put_version(newest, corrected)
   }
 }
 
@@ -213,7 +212,8 @@ fn save_pieces(edit db: State, user: User, now: Moment, pieces: [Piece]) {
 spec fn only_corrects(before: State, after: State, stamp: Stamp) -> Bool {
   (every at: SheetKey {
     identical(after.sheets.row(at), before.sheets.row(at))
-      or (at.1 == stamp.user_id and is_corrected(before.sheet_at(at), after.sheet_at(at), stamp))
+      or (SheetId(at).engineer_id == stamp.user_id
+        and is_corrected(before.sheet_at(at), after.sheet_at(at), stamp))
   })
     and (every at: SheetKey {
       if before.sheets.row(at) is none {
@@ -226,7 +226,7 @@ spec fn only_corrects(before: State, after: State, stamp: Stamp) -> Bool {
     and every at: VersionKey {
       (was, current) = (before.amendment_at(at), after.amendment_at(at))
       identical(after.amendments.row(at), before.amendments.row(at))
-        or (at.1 == stamp.user_id
+        or (VersionId(at).sheet.engineer_id == stamp.user_id
           and before.amendments.row(at) is not none
           and after.amendments.row(at) is not none
           and current.threshold == was.threshold

@@ -4,9 +4,9 @@ import tasks
 import test_tabs { css }
 import time { Date }
 import server/scenarios { TestClient }
-import ./access { SliceId }
 import ./approvals { Submission }
 import ./firm_settings
+import ./ids { SliceId }
 import ./my_week { Unwanted }
 import ./payroll
 import ./people { invited }

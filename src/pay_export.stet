@@ -9,6 +9,7 @@ import server/verbs { Verbs }
 import ./access
 import ./account
 import ./calendar
+import ./ids { SheetId }
 import ./payroll
 import ./state { database, State }
 import ./timesheet
@@ -49,11 +50,12 @@ fn closed_slices(db: State, staff: Staff, week: Date, emails: Map<Text, Text>) -
     "Week", "Engineer", "Email", "Code", "Project", "Regular minutes", "Overtime minutes",
   ])
   for key in db.sheets.all().under(week).keys() {
-    saved = access.any_sheet(db, staff, key)
+    id = SheetId(key)
+    saved = access.any_sheet(db, staff, id)
     if not saved.is_closed { continue }
-    name = account.name_of(db, key.1)
-    email = emails.get(key.1) else panic("an account that has been used is never removed")
-    for it in timesheet.slice_totals(db, key.1, saved) {
+    name = account.name_of(db, id.engineer_id)
+    email = emails.get(id.engineer_id) else panic("an account that has been used is never removed")
+    for it in timesheet.slice_totals(db, id.engineer_id, saved) {
       output.write_row([
         "{week}",
         name,
@@ -76,7 +78,7 @@ fn adjustments(db: State, staff: Staff, week: Date, emails: Map<Text, Text>) -> 
     "Overtime minutes",
   ])
   for row in payroll.adjustment_rows(db, staff, week) {
-    (amended_week, engineer_id, number) = row.amendment
+    SheetId { week: amended_week, engineer_id } = row.amendment.sheet
     email = emails.get(engineer_id) else panic("an account that has been used is never removed")
     output.write_row([
       "{amended_week}",
@@ -84,7 +86,7 @@ fn adjustments(db: State, staff: Staff, week: Date, emails: Map<Text, Text>) -> 
       email,
       row.paid.project.code,
       row.paid.project.name,
-      "{number}",
+      "{row.amendment.number}",
       "{row.paid.regular}",
       "{row.paid.overtime}",
     ])

@@ -12,9 +12,10 @@ import ./calendar
 import ./firm
 import ./history { Stamp }
 import ./history_rules
+import ./ids { SheetId, VersionId }
 import ./overtime
 import ./sheet { Sheet }
-import ./state { SheetKey, State, VersionKey }
+import ./state { SheetKey, State }
 import ./timesheet { ShownAdjustment, SliceTotal, Status, Timesheet }
 
 // What payroll saw of a week when they chose to close it.
@@ -37,14 +38,14 @@ pub data PayWeek {
   adjustments: AdjustmentTotals,
 }
 
-fn Pay.new(key: SheetKey, saved: Sheet) -> Pay {
+fn Pay.new(id: SheetId, saved: Sheet) -> Pay {
   claim result.overtime == overtime.excess(saved.entries, saved.threshold)
   claim result.regular + result.overtime == saved.entries.sum(it => it.minutes)
 
   counted = saved.counted()
   Pay {
-    week: key.0,
-    engineer_id: key.1,
+    week: id.week,
+    engineer_id: id.engineer_id,
     regular: counted.sum(it => it.regular),
     overtime: counted.sum(it => it.overtime),
   }
@@ -54,8 +55,8 @@ fn Pay.new(key: SheetKey, saved: Sheet) -> Pay {
 export query overview(staff: Staff, db: State, now: Now, date: Date?) -> PayWeek {
   today = firm.today(db, now)
   week = calendar.week_of(date else calendar.days_after(today, -7))
-  rows = db.sheets.all().under(week).keys().map(key => row_for(db, staff, key, today))
-  open_weeks = Set.of(db.sheets.all_by(it => it.open).keys().map(key => key.0))
+  rows = db.sheets.all().under(week).keys().map(key => row_for(db, staff, SheetId(key), today))
+  open_weeks = Set.of(db.sheets.all_by(it => it.open).keys().map(((monday, _)) => monday))
   adjustments = adjustment_rows(db, staff, week).map(row => row.paid)
   PayWeek {
     week,
@@ -71,15 +72,15 @@ export query overview(staff: Staff, db: State, now: Now, date: Date?) -> PayWeek
   }
 }
 
-fn row_for(db: State, staff: Staff, key: SheetKey, today: Date) -> PayRow {
-  saved = access.any_sheet(db, staff, key)
-  (engineer, status) = (account.name_of(db, key.1), timesheet.status_of(saved))
+fn row_for(db: State, staff: Staff, id: SheetId, today: Date) -> PayRow {
+  saved = access.any_sheet(db, staff, id)
+  (engineer, status) = (account.name_of(db, id.engineer_id), timesheet.status_of(saved))
   PayRow {
-    pay: Pay(key, saved),
+    pay: Pay(id, saved),
     engineer,
     status,
-    waiting_on: waiting_on(db, key.1, saved),
-    may_close: status is :approved and calendar.is_over(key.0, today),
+    waiting_on: waiting_on(db, id.engineer_id, saved),
+    may_close: status is :approved and calendar.is_over(id.week, today),
   }
 }
 
@@ -107,6 +108,7 @@ fn held_up_by(slice: SliceTotal, engineer: Str) -> Text? {
 // `row` is for the week itself, and `open_amendment` is there if `sheet` is that.
 pub data OneWeek { row: PayRow, sheet: Timesheet, open_amendment: AmendmentRow? }
 
+// With no version, it shows the week itself.
 export query one(
   staff: Staff,
   db: State,
@@ -115,15 +117,14 @@ export query one(
   engineer_id: Text,
   version: Int = 0,
 ) -> OneWeek {
-  key = (week, engineer_id)
-  today = firm.today(db, now)
-  sheet = Timesheet(db, key, access.any_versions(db, staff, key), version, today)
-  is_open_amendment = sheet.amendment is not none and sheet.status is not :closed
+  (id, today) = (SheetId { week, engineer_id }, firm.today(db, now))
+  versions = access.any_versions(db, staff, id)
+  sheet = Timesheet(db, id, versions, version, today)
   OneWeek {
-    row: row_for(db, staff, key, today),
+    row: row_for(db, staff, id, today),
     sheet,
-    open_amendment: if is_open_amendment {
-      amendment_row(db, staff, (week, engineer_id, version))
+    open_amendment: if versions[version].is_open_amendment() {
+      amendment_row(db, staff, id.version(version))
     } else {
       none
     },
@@ -132,28 +133,28 @@ export query one(
 
 // Closes all of these weeks, or else none of them.
 export mutation close(staff: Staff, edit db: State, edit tx: Tx, seen: Seen<List<Pay>>) {
-  keys = seen.value.map(pay => (pay.week, pay.engineer_id))
-  seen.check_unchanged(keys.map(key => Pay(key, access.any_sheet(db, staff, key))))
+  chosen = seen.value.map(pay => SheetId { week: pay.week, engineer_id: pay.engineer_id })
+  seen.check_unchanged(chosen.map(id => Pay(id, access.any_sheet(db, staff, id))))
   today = firm.today(db, tx.now)
   stamp = Stamp { user_id: tx.user_id, at: tx.now }
-  for key in keys {
+  for id in chosen {
     invariant every at: SheetKey {
       (was, current) = ((old db).sheet_at(at), db.sheet_at(at))
       identical(db.sheets.row(at), (old db).sheets.row(at))
-        or (calendar.is_over(at.0, today)
+        or (calendar.is_over(SheetId(at).week, today)
           and not was.is_closed
           and was.is_fully_approved()
           and identical(current, Sheet { ..was, is_closed: true, events: current.events })
           and history_rules.extends(was.events, current.events, stamp))
     }
 
-    if not calendar.is_over(key.0, today) {
+    if not calendar.is_over(id.week, today) {
       fail calls.invalid("A week can't be closed until it's over.")
     }
 
-    var saved = access.any_sheet(db, staff, key)
+    var saved = access.any_sheet(db, staff, id)
     saved.close(stamp)
-    db.put_sheet(key, saved)
+    db.put_sheet(id.key(), saved)
   }
 }
 
@@ -185,25 +186,31 @@ pub data AmendmentRow {
 
 pub AmendmentRow is fields.Fields
 
-fn Difference.new(key: VersionKey, saved: Sheet) -> Difference {
+fn Difference.new(id: VersionId, saved: Sheet) -> Difference {
   reason = saved.amendment?.reason else fail calls.not_found("There's no such amendment.")
-  (week, engineer_id, version) = key
-  Difference { week, engineer_id, version, reason, adjustments: adjustment.all_in(saved) }
+  SheetId { week, engineer_id } = id.sheet
+  adjustments = adjustment.all_in(saved)
+  Difference { week, engineer_id, version: id.number, reason, adjustments }
+}
+
+fn Difference.id(self) -> VersionId {
+  SheetId { week: @week, engineer_id: @engineer_id }.version(@version)
 }
 
 // The oldest week comes first.
 export query open_amendments(staff: Staff, db: State) -> List<AmendmentRow> {
-  rows = db.amendments.all_by(it => it.open).keys().map(key => amendment_row(db, staff, key))
+  rows =
+    db.amendments.all_by(it => it.open).keys().map(key => amendment_row(db, staff, VersionId(key)))
   rows.sorted_by(row => (row.difference.week, unicode.lower(row.engineer)))
 }
 
-fn amendment_row(db: State, staff: Staff, key: VersionKey) -> AmendmentRow {
-  saved = access.any_version(db, staff, key)
-  difference = Difference(key, saved)
+fn amendment_row(db: State, staff: Staff, id: VersionId) -> AmendmentRow {
+  saved = access.any_version(db, staff, id)
+  difference = Difference(id, saved)
   AmendmentRow {
-    engineer: account.name_of(db, key.1),
+    engineer: account.name_of(db, id.sheet.engineer_id),
     status: timesheet.status_of(saved),
-    waiting_on: waiting_on(db, key.1, saved),
+    waiting_on: waiting_on(db, id.sheet.engineer_id, saved),
     regular: difference.adjustments.sum(it => it.regular),
     overtime: difference.adjustments.sum(it => it.overtime),
     difference,
@@ -217,31 +224,32 @@ export mutation close_amendment(staff: Staff, edit db: State, edit tx: Tx, seen:
     closed.is_closed and adjustment.are_for(seen.value.adjustments, closed)
   }
 
-  key = (seen.value.week, seen.value.engineer_id, seen.value.version)
-  if not db.amendments.has(key) { fail calls.not_found("That amendment has been discarded.") }
-  var saved = access.any_version(db, staff, key)
+  id = seen.value.id()
+  if not db.amendments.has(id.key()) { fail calls.not_found("That amendment has been discarded.") }
+  var saved = access.any_version(db, staff, id)
   if saved.is_closed {
     fail calls.invalid("That amendment has already been closed.")
   }
 
-  seen.check_unchanged(Difference(key, saved))
+  seen.check_unchanged(Difference(id, saved))
   saved.close(Stamp { user_id: tx.user_id, at: tx.now })
   week = firm.today(db, tx.now).monday()
   filing = Filing { week, position: db.amendments.count_by(it => it.filed, week) }
   saved.amendment = saved.amendment.map(it => Amendment { ..it, filing })
-  db.put_amendment(key, saved)
+  db.put_amendment(id.key(), saved)
 }
 
-pub data AdjustmentRow { amendment: VersionKey, paid: ShownAdjustment }
+pub data AdjustmentRow { amendment: VersionId, paid: ShownAdjustment }
 
 // What the amendments that were closed during this week pay, whichever weeks they amend. The export
 // lists these rows and the screen adds them up, so that the two can't disagree.
 pub fn adjustment_rows(db: State, staff: Staff, week: Date) -> List<AdjustmentRow> {
   closed = db.amendments.all_with_key(it => it.filed, week).keys().map(key => {
-    saved = access.any_version(db, staff, key)
+    id = VersionId(key)
+    saved = access.any_version(db, staff, id)
     filing = saved.amendment?.filing else panic("that's how it was found")
     rows =
-      timesheet.adjustments_by_code(db, saved).map(paid => AdjustmentRow { amendment: key, paid })
+      timesheet.adjustments_by_code(db, saved).map(paid => AdjustmentRow { amendment: id, paid })
     (filing.position, rows)
   })
 

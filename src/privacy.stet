@@ -3,14 +3,15 @@
 // so access.tests tests those.
 import time { Date }
 import server/backend { Now, User }
-import ./access { SliceId }
+import ./access
 import ./amendment { Amendment }
 import ./amendment_rules
 import ./approvals
+import ./ids { SliceId, VersionId }
 import ./my_week
 import ./review { Reason }
 import ./sheet { Sheet }
-import ./state { State, VersionKey }
+import ./state { State }
 
 type Outcome<T, E> = replied(T) | refused(E)
 
@@ -25,16 +26,16 @@ pub fn own_week_hides_others(
   now: Now,
   date: Date?,
   version: Int?,
-  key: VersionKey,
+  other: VersionId,
   secret: Sheet,
 ) -> ProofOnly<Bool> fails nothing {
   claim result
 
-  if key.1 == user.id { return proof_only(true) }
+  if other.sheet.engineer_id == user.id { return proof_only(true) }
   before = outcome(() => my_week.show(user, db, now, date, version))
-  db.put_version(key, secret)
+  db.put_version(other, secret)
   prove every week: Date {
-    db.newest((week, user.id)) == (old db).newest((week, user.id))
+    db.newest(access.own_id(user, week)) == (old db).newest(access.own_id(user, week))
   }
 
   after = outcome(() => my_week.show(user, db, now, date, version))
@@ -47,16 +48,16 @@ pub fn own_halves_hide_others(
   user: User,
   now: Now,
   date: Date?,
-  key: VersionKey,
+  other: VersionId,
   secret: Sheet,
 ) -> ProofOnly<Bool> fails nothing {
   claim result
 
-  if key.1 == user.id { return proof_only(true) }
+  if other.sheet.engineer_id == user.id { return proof_only(true) }
   before = outcome(() => my_week.halves(user, db, now, date))
-  db.put_version(key, secret)
+  db.put_version(other, secret)
   prove every week: Date {
-    db.newest((week, user.id)) == (old db).newest((week, user.id))
+    db.newest(access.own_id(user, week)) == (old db).newest(access.own_id(user, week))
   }
 
   after = outcome(() => my_week.halves(user, db, now, date))
@@ -68,7 +69,7 @@ pub fn slice_is_hidden_from_others(
   edit db: State,
   user: User,
   id: SliceId,
-  key: VersionKey,
+  other: VersionId,
   secret: Sheet,
 ) -> ProofOnly<Bool> fails nothing {
   claim result
@@ -80,7 +81,7 @@ pub fn slice_is_hidden_from_others(
   }
 
   before = outcome(() => approvals.one(user, db, id))
-  db.put_version(key, secret)
+  db.put_version(other, secret)
   after = outcome(() => approvals.one(user, db, id))
   proof_only(identical(before, after))
 }
@@ -124,9 +125,9 @@ pub fn slice_hides_the_rest(
     first.concerns(id.project_id) == second.concerns(id.project_id)
   }
 
-  db.put_version((id.week, id.engineer_id, number), first)
+  db.put_version(id.sheet().version(number), first)
   before = outcome(() => access.slice_in(db, user, id, number))
-  db.put_version((id.week, id.engineer_id, number), second)
+  db.put_version(id.sheet().version(number), second)
   after = outcome(() => access.slice_in(db, user, id, number))
   proof_only(not identical(first_slice, second_slice) or identical(before, after))
 }
@@ -141,13 +142,13 @@ pub fn amendment_is_hidden_if_it_leaves_a_slice_alone(
 ) -> ProofOnly<Bool> fails nothing {
   claim result
 
-  key = (id.week, id.engineer_id, number)
-  if db.version(key) is not none or not amendment_rules.leaves_alone(secret, id.project_id) {
+  version = id.sheet().version(number)
+  if db.version(version) is not none or not amendment_rules.leaves_alone(secret, id.project_id) {
     return proof_only(true)
   }
 
   before = outcome(() => access.slice_in(db, user, id, number))
-  db.put_version(key, secret)
+  db.put_version(version, secret)
   after = outcome(() => access.slice_in(db, user, id, number))
   proof_only(identical(before, after))
 }

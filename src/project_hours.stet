@@ -2,10 +2,11 @@
 import fields
 import time { Date }
 import server/backend { Now, User }
-import ./access { SliceId }
+import ./access
 import ./account
 import ./calendar
 import ./firm
+import ./ids { SliceId }
 import ./projects { ProjectLabel }
 import ./review { Review }
 import ./sheet { Slice }
@@ -46,7 +47,7 @@ export query report(user: User, db: State, now: Now, project_id: Text, until: Da
   var rows = List<SliceRow>(), being_amended = List<BeingAmended>()
   for id in access.slices_between(db, user, project_id, weeks[0], last) {
     (engineer, versions) = (account.name_of(db, id.engineer_id), access.slices(db, user, id))
-    counted = versions.filter(it => it.last_closed is none or it.is_closed)
+    counted = versions.filter(it => not it.is_open_amendment())
     if not counted.is_empty() { rows.push(row_for(id, engineer, counted)) }
     if counted.size < versions.size { being_amended.push(BeingAmended { id, engineer }) }
   }

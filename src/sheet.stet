@@ -67,6 +67,8 @@ pub fn Sheet.emptied_ids(self) -> List<Text> {
 // A week with no hours has nothing to submit or close, but an amendment may remove every hour.
 pub fn Sheet.is_blank(self) -> Bool { @entries.is_empty() and @amendment is none }
 
+pub fn Sheet.is_open_amendment(self) -> Bool { @amendment is not none and not @is_closed }
+
 pub fn Sheet.amends_nothing(self) -> Bool {
   @amendment is some(it) and amendment.read_the_same(@entries, it.last_closed)
 }
@@ -139,6 +141,7 @@ pub data Slice {
   last_closed: List<Counted>?,
 }
 
+pub fn Slice.is_open_amendment(self) -> Bool { @last_closed is not none and not @is_closed }
 pub fn Slice.regular(self) -> Int { @counted.sum(it => it.regular) }
 pub fn Slice.charge(self) -> Int { @counted.sum(it => it.overtime) }
 

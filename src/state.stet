@@ -17,6 +17,7 @@ import ./firm
 import ./history { Stamp }
 import ./history_order
 import ./history_rules
+import ./ids { SheetId, VersionId }
 import ./overtime { Threshold }
 import ./roles { Role }
 import ./sheet { Sheet }
@@ -45,11 +46,8 @@ pub data Project {
   deputy_id: Text? = none,
 }
 
-// A week's Monday, and the engineer's id.
+// How a `SheetId` and an amendment's `VersionId` are saved.
 pub type SheetKey = (Date, Text)
-
-// The same, and a number. The week itself is 0, and its amendments follow in order. Only the newest
-// version of a week can be open.
 pub type VersionKey = (Date, Text, Int)
 
 pub const usual_threshold: Threshold = 40 * 60

@@ -394,12 +394,18 @@ fn with_amendments(amendments: [Sheet]) -> State {
   db
 }
 
-fn anns(number: Int) -> VersionKey { (on_date("2027-02-22"), "ann", number) }
+fn anns(number: Int) -> VersionId {
+  SheetId { week: on_date("2027-02-22"), engineer_id: "ann" }.version(number)
+}
 
 // Returns the rule that stops `user_id` from starting, replacing or removing her first amendment.
 fn rule_against_amending(user_id: Str, before: Sheet?, after: Sheet?) -> Text? {
   broken_rule(with_amendments(if before is some(saved) { [saved] } else { [] }), user_id, db => {
-    if after is some(kept) { db.put_version(anns(1), kept) } else { db.amendments.remove(anns(1)) }
+    if after is some(kept) {
+      db.put_version(anns(1), kept)
+    } else {
+      db.amendments.remove(anns(1).key())
+    }
   })
 }
 
@@ -542,7 +548,7 @@ test "an amendment follows its engineer's closed week or amendment" {
   expect broken_rule(
     with_amendments([]),
     "ann",
-    db => db.amendments.put(anns(1), Private("lena", begun())),
+    db => db.amendments.put(anns(1).key(), Private("lena", begun())),
   ) == "an amendment follows its engineer's closed week or amendment"
 }
 

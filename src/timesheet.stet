@@ -7,12 +7,13 @@ import ./account
 import ./adjustment
 import ./entry
 import ./history { Step }
+import ./ids { SheetId }
 import ./overtime { Counted }
 import ./projects { ProjectLabel }
 import ./review { Review }
 import ./sheet { Sheet }
 import ./shift { Shift }
-import ./state { SheetKey, State }
+import ./state { State }
 
 pub type Status = blank | draft | returned | waiting | approved | closed
 
@@ -69,12 +70,12 @@ pub data Timesheet {
 // With no number, it shows the newest version.
 pub fn Timesheet.new(
   db: State,
-  key: SheetKey,
+  id: SheetId,
   versions: [Sheet],
   number: Int?,
   today: Date,
 ) -> Timesheet {
-  (week, engineer_id) = key
+  SheetId { week, engineer_id } = id
   version = number else versions.size - 1
   saved = versions.get(version)
     else fail calls.not_found("There's no such amendment. It may have been discarded.")
@@ -86,7 +87,7 @@ pub fn Timesheet.new(
     threshold: saved.threshold,
     entries: saved.counted().map(it => ShownEntry(db, week, it)),
     slices: slice_totals(db, engineer_id, saved, earlier: versions[..version]),
-    emptied: saved.emptied_ids().map(id => projects.label_of(db, id)),
+    emptied: saved.emptied_ids().map(project_id => projects.label_of(db, project_id)),
     events: saved.events.map(event => ShownEvent(db, event)),
     version,
     amendment: saved.amendment.map(it => ShownAmendment {
@@ -95,7 +96,7 @@ pub fn Timesheet.new(
       adjustments: adjustments_by_code(db, saved),
     }),
     closed_amendments: versions[1..].count(it => it.is_closed),
-    has_open_amendment: versions[1..].any(it => not it.is_closed),
+    has_open_amendment: versions.any(it => it.is_open_amendment()),
   }
 }
 

@@ -1,7 +1,7 @@
 // What's waiting for a lead, and any one slice with its history.
 import icons { Icon }
 import time { Date }
-import ../../src/access { SliceId }
+import ../../src/ids { SliceId }
 import ../../src/approvals { ShownSlice }
 import ./layout { Shell }
 import ./slice_card { SliceCard }

@@ -9,8 +9,9 @@ pub data SheetIndexes {
 
 pub SheetIndexes is store.Indexes<SheetKey, Private<Sheet>> {
   fn add_keys(edit self, key: SheetKey, stored: Private<Sheet>) {
+    (_, engineer_id) = key
     saved = stored.read_for_index(@open)
-    if not saved.is_closed and not saved.entries.is_empty() { @open.add(key.1) }
+    if not saved.is_closed and not saved.entries.is_empty() { @open.add(engineer_id) }
     for project_id in saved.project_ids() {
       @project.add(project_id)
       if saved.review(project_id).waits_for_lead() { @waiting.add(project_id) }
@@ -27,8 +28,9 @@ pub data AmendmentIndexes {
 
 pub AmendmentIndexes is store.Indexes<VersionKey, Private<Sheet>> {
   fn add_keys(edit self, key: VersionKey, stored: Private<Sheet>) {
+    (_, engineer_id, _) = key
     saved = stored.read_for_index(@open)
-    if not saved.is_closed { @open.add(key.1) }
+    if not saved.is_closed { @open.add(engineer_id) }
     if saved.amendment?.filing is some(filing) { @filed.add(filing.week) }
     for project_id in saved.project_ids() {
       @project.add(project_id)

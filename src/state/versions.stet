@@ -1,10 +1,28 @@
-// Finds and saves the versions of a week, which are in two tables.
+// Finds and saves a timesheet's versions. The week itself is in one table, and its amendments are
+// in another.
 part of state
+
+pub fn State.version_count(self, id: SheetId) -> Int { @amendments.count_under(id.key()) + 1 }
+
+pub fn State.newest(self, id: SheetId) -> VersionId { id.version(@version_count(id) - 1) }
+
+pub fn State.version(self, id: VersionId) -> Private<Sheet>? {
+  if id.is_week_itself() { @sheets.get(id.sheet.key()) } else { @amendments.get(id.key()) }
+}
+
+pub fn State.put_version(edit self, id: VersionId, take saved: Sheet) {
+  if id.is_week_itself() {
+    @put_sheet(id.sheet.key(), saved)
+  } else {
+    @put_amendment(id.key(), saved)
+  }
+}
 
 pub fn State.put_sheet(edit self, key: SheetKey, take saved: Sheet) {
   claim identical(@sheet_at(key), old saved) and @sheets.differs_only_at(old @sheets, key)
 
-  @sheets.put(key, Private(key.1, saved))
+  (_, engineer_id) = key
+  @sheets.put(key, Private(engineer_id, saved))
 }
 
 pub fn State.put_amendment(edit self, key: VersionKey, take saved: Sheet) {
@@ -12,33 +30,22 @@ pub fn State.put_amendment(edit self, key: VersionKey, take saved: Sheet) {
     and @amendments.differs_only_at(old @amendments, key)
   claim @amendments.row(key) is not none
 
-  @amendments.put(key, Private(key.1, saved))
-}
-
-pub fn State.newest(self, key: SheetKey) -> VersionKey {
-  (key.0, key.1, @amendments.count_under(key))
-}
-
-pub fn State.version(self, key: VersionKey) -> Private<Sheet>? {
-  if key.2 == 0 { @sheets.get((key.0, key.1)) } else { @amendments.get(key) }
-}
-
-pub fn State.put_version(edit self, key: VersionKey, take saved: Sheet) {
-  if key.2 == 0 { @put_sheet((key.0, key.1), saved) } else { @put_amendment(key, saved) }
+  (_, engineer_id, _) = key
+  @amendments.put(key, Private(engineer_id, saved))
 }
 
 // ## For claims, which count a missing sheet as blank
 
 pub spec fn State.sheet_at(self, key: SheetKey) -> Sheet { opened(@sheets.row(key)) }
 
-pub spec fn State.row_at(self, key: VersionKey) -> Private<Sheet>? {
-  if key.2 == 0 { @sheets.row((key.0, key.1)) } else { @amendments.row(key) }
-}
-
 pub spec fn State.amendment_at(self, key: VersionKey) -> Sheet { opened(@amendments.row(key)) }
 
-pub spec fn State.version_at(self, key: VersionKey) -> Sheet {
-  if key.2 == 0 { @sheet_at((key.0, key.1)) } else { @amendment_at(key) }
+pub spec fn State.row_at(self, id: VersionId) -> Private<Sheet>? {
+  if id.is_week_itself() { @sheets.row(id.sheet.key()) } else { @amendments.row(id.key()) }
 }
 
-pub spec fn State.newest_at(self, key: SheetKey) -> Sheet { @version_at(@newest(key)) }
+pub spec fn State.version_at(self, id: VersionId) -> Sheet {
+  if id.is_week_itself() { @sheet_at(id.sheet.key()) } else { @amendment_at(id.key()) }
+}
+
+pub spec fn State.newest_at(self, id: SheetId) -> Sheet { @version_at(@newest(id)) }

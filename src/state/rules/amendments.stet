@@ -7,7 +7,7 @@ fn proved_amendment_rules(before: State, after: State, edit tx: saved_state.Tx) 
   State { sheets, amendments, .. } = after
 
   only_own_amendments = amendments.all_changes(before.amendments, (key, old_row, new_row) => {
-    key.1 == tx.user_id or (old_row is not none and new_row is not none)
+    VersionId(key).sheet.engineer_id == tx.user_id or (old_row is not none and new_row is not none)
   })
 
   kept_own_amendments =
@@ -73,8 +73,9 @@ fn amendment_invariants(before: State, after: State, edit checks: saved_state.Ch
   // So a week has one open amendment at most, and their numbers have no gap.
   in_sequence = amendments.all_changes(before.amendments, (key, _, new_row) => {
     stored = new_row else return true
-    key.2 >= 1
-      and stored.owner == key.1
+    (_, engineer_id, number) = key
+    number >= 1
+      and stored.owner == engineer_id
       and amendment_rules.follows(previous(after, key), opened(stored))
   })
 
@@ -89,4 +90,4 @@ fn amendment_invariants(before: State, after: State, edit checks: saved_state.Ch
 }
 
 // The version that an amendment amends.
-fn previous(db: State, key: VersionKey) -> Sheet { opened(db.version((key.0, key.1, key.2 - 1))) }
+fn previous(db: State, key: VersionKey) -> Sheet { opened(db.version(VersionId(key).previous())) }

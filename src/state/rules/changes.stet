@@ -2,9 +2,9 @@
 part of state
 
 // Whether `is_allowed` accepts each week and each amendment that changed, as it was and as it is.
-fn all_edits(before: State, after: State, is_allowed: fn(SheetKey, Sheet, Sheet) -> Bool) -> Bool {
+fn all_edits(before: State, after: State, is_allowed: fn(SheetId, Sheet, Sheet) -> Bool) -> Bool {
   after.sheets.all_changes(before.sheets, (key, old_row, new_row) => {
-    is_allowed(key, opened(old_row), opened(new_row))
+    is_allowed(SheetId(key), opened(old_row), opened(new_row))
   }) and all_amendment_edits(before, after, is_allowed)
 }
 
@@ -12,12 +12,12 @@ fn all_edits(before: State, after: State, is_allowed: fn(SheetKey, Sheet, Sheet)
 fn all_amendment_edits(
   before: State,
   after: State,
-  is_allowed: fn(SheetKey, Sheet, Sheet) -> Bool,
+  is_allowed: fn(SheetId, Sheet, Sheet) -> Bool,
 ) -> Bool {
   after.amendments.all_changes(before.amendments, (key, old_row, new_row) => {
     old_row is none
       or new_row is none
-      or is_allowed((key.0, key.1), opened(old_row), opened(new_row))
+      or is_allowed(VersionId(key).sheet, opened(old_row), opened(new_row))
   })
 }
 

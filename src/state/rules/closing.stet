@@ -24,8 +24,8 @@ fn proved_closing_rules(before: State, after: State, edit tx: saved_state.Tx) {
     tx.keeps_rule("only payroll closes a week, and only a fully approved one", closed_properly)
   proved require kept_closed_properly
 
-  closed_when_over = sheets.all_changes(before.sheets, (key, _, new_row) => {
-    not opened(new_row).is_closed or calendar.is_over(key.0, firm.today(before, tx.now))
+  closed_when_over = sheets.all_changes(before.sheets, ((week, _), _, new_row) => {
+    not opened(new_row).is_closed or calendar.is_over(week, firm.today(before, tx.now))
   })
 
   kept_when_over = tx.keeps_rule("a week isn't closed until it's over", closed_when_over)

@@ -48,9 +48,10 @@ fn proved_firm_rules(before: State, after: State, edit tx: saved_state.Tx) {
 }
 
 pub spec fn State.has_right_threshold(self, key: SheetKey) -> Bool {
+  (week, _) = key
   @sheets.row(key) is none
     or @sheet_at(key).is_closed
-    or firm.has_threshold(@thresholds, key.0, @sheet_at(key).threshold)
+    or firm.has_threshold(@thresholds, week, @sheet_at(key).threshold)
 }
 
 spec fn State.has_right_thresholds(self) -> Bool {
@@ -81,6 +82,7 @@ fn firm_invariants(before: State, after: State, edit checks: saved_state.Checks)
 }
 
 fn follows_firm(db: State, key: SheetKey) -> Bool {
+  (week, _) = key
   saved = opened(db.sheets.get(key) else return true)
-  saved.is_closed or saved.threshold == firm.threshold_for(db, key.0)
+  saved.is_closed or saved.threshold == firm.threshold_for(db, week)
 }

@@ -4,8 +4,8 @@ part of state
 // ## Proved
 
 fn proved_hours_rules(before: State, after: State, edit tx: saved_state.Tx) {
-  only_own_hours = all_edits(before, after, (key, was, now) => {
-    key.1 == tx.user_id
+  only_own_hours = all_edits(before, after, (id, was, now) => {
+    id.engineer_id == tx.user_id
       or (now.entries == was.entries
         and sheet_rules.all_new_reviews(was, now, (_, review) => review is not :submitted))
   })
@@ -19,10 +19,10 @@ fn proved_hours_rules(before: State, after: State, edit tx: saved_state.Tx) {
 
 fn checked_hours_rules(before: State, after: State, edit tx: saved_state.Tx) {
   // An entry that was saved in another time zone keeps its minutes.
-  timed_right = all_edits(before, after, (key, was, now) => {
+  timed_right = all_edits(before, after, (id, was, now) => {
     if now.entries == was.entries { return true }
     firm_zone = firm.time_zone(after)
-    now.entries.all(it => was.entries.has(it) or entry_rules.is_timed_right(firm_zone, key.0, it))
+    now.entries.all(it => was.entries.has(it) or entry_rules.is_timed_right(firm_zone, id.week, it))
   })
 
   tx.guard_rule("an entry's minutes are the time from its start to its stop", timed_right)
@@ -32,8 +32,8 @@ fn hours_invariants(before: State, after: State, edit checks: saved_state.Checks
   State { projects, sheets, .. } = after
 
   // Otherwise two of an engineer's timesheets could cover the same day.
-  filed_right = sheets.all_changes(before.sheets, (key, _, new_row) => {
-    new_row is none or (key.0.weekday() == 1 and new_row?.owner == key.1)
+  filed_right = sheets.all_changes(before.sheets, ((week, engineer_id), _, new_row) => {
+    new_row is none or (week.weekday() == 1 and new_row?.owner == engineer_id)
   })
 
   checks.guard_rule("a timesheet is filed under a Monday and its engineer", filed_right)

@@ -6,13 +6,13 @@ part of state
 fn proved_review_rules(before: State, after: State, edit tx: saved_state.Tx) {
   is_payroll = roles.is_payroll(tx.role)
 
-  only_approvers = all_edits(before, after, (key, was, now) => {
+  only_approvers = all_edits(before, after, (id, was, now) => {
     sheet_rules.all_decisions(was, now, project_id => {
       project = before.projects.get(project_id) else return false
-      key.1 != tx.user_id
+      id.engineer_id != tx.user_id
         and (project.lead_id == tx.user_id
           or project.deputy_id == tx.user_id
-          or (project.lead_id == key.1 and is_payroll))
+          or (project.lead_id == id.engineer_id and is_payroll))
     })
   })
 
@@ -37,8 +37,9 @@ fn proved_review_rules(before: State, after: State, edit tx: saved_state.Tx) {
   kept_with_cause = tx.keeps_rule("a review doesn't change without cause", with_cause)
   proved require kept_with_cause
 
-  sent_whole = all_edits(before, after, (key, was, now) => {
-    not sheet_rules.submits(was, now) or (key.1 == tx.user_id and sheet_rules.is_all_sent(now))
+  sent_whole = all_edits(before, after, (id, was, now) => {
+    not sheet_rules.submits(was, now)
+      or (id.engineer_id == tx.user_id and sheet_rules.is_all_sent(now))
   })
 
   kept_sent_whole = tx.keeps_rule("a week is submitted whole, by its engineer", sent_whole)

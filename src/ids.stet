@@ -1,0 +1,44 @@
+// What picks out a timesheet, one of its versions or one of its slices. The store's keys are
+// tuples, since it can only walk or count by a tuple's first parts, so this converts them too.
+import fields
+import time { Date }
+import ./state { SheetKey, VersionKey }
+
+// One engineer's week, with any amendments to it. `week` is its Monday.
+pub data SheetId { week: Date, engineer_id: Text }
+
+// A timesheet's first version is the week itself, and its amendments follow from 1, with no gap.
+// Only the newest version can be open.
+pub data VersionId { sheet: SheetId, number: Int }
+
+pub const week_itself = 0
+
+pub data SliceId { week: Date, engineer_id: Text, project_id: Text }
+pub SliceId is fields.Fields
+
+pub fn SheetId.version(self, number: Int) -> VersionId { VersionId { sheet: self, number } }
+
+pub fn SheetId.slice(self, project_id: Str) -> SliceId {
+  SliceId { week: @week, engineer_id: @engineer_id, project_id }
+}
+
+pub fn VersionId.is_week_itself(self) -> Bool { @number == week_itself }
+pub fn VersionId.previous(self) -> VersionId { @sheet.version(@number - 1) }
+pub fn VersionId.next(self) -> VersionId { @sheet.version(@number + 1) }
+
+pub fn SliceId.sheet(self) -> SheetId { SheetId { week: @week, engineer_id: @engineer_id } }
+
+// ## The store's keys
+
+pub fn SheetId.new(take key: SheetKey) -> SheetId {
+  (week, engineer_id) = take key
+  SheetId { week, engineer_id }
+}
+
+pub fn VersionId.new(take key: VersionKey) -> VersionId {
+  (week, engineer_id, number) = take key
+  VersionId { sheet: SheetId { week, engineer_id }, number }
+}
+
+pub fn SheetId.key(self) -> SheetKey { (@week, @engineer_id) }
+pub fn VersionId.key(self) -> VersionKey { (@sheet.week, @sheet.engineer_id, @number) }
