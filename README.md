@@ -91,7 +91,7 @@ These aren't proved for every mutation, but a change that breaks one isn't saved
 - Saving shifts across midnight and across weeks, clock changes, and runs of amendments are compared with plain models.
 - Each rule in src/state.stet refuses a change that breaks it, and generated requests break none.
 - That an out-of-date screen can't delete, submit or discard, or close a week whose totals have changed, and what happens with races, lost replies and restarts.
-- That no route shows someone hours that they may not see, even by a count or a refusal. The gate notes that the general access test can't judge `approvals.waiting_count`, which is a bare number. The leak tests beside it do. It also notes that those can't get `my_week.start_amendment` to work for an outsider, who has no closed week. That only reads its caller's own. The request search doesn't reach amendments either, so src/adjustments_export.tests generates those requests.
+- That no route shows someone hours that they may not see, even by a count or a refusal. The gate notes that the general access test can't judge `approvals.waiting_count`, which is a bare number. The leak tests beside it do. It also notes that those can't get `amending.start` to work for an outsider, who has no closed week. That only reads its caller's own. The request search doesn't reach amendments either, so src/adjustments_export.tests generates those requests.
 - That payroll's screen agrees with the week's adjustments export, over generated runs of amendments.
 - That a waiting card names the return before it, and only its own project's, and that a card without that notice can't approve.
 - That editing, deleting or discarding half of a night shift warns of the other half.

@@ -4,10 +4,12 @@ import server/request_search
 import server/scenarios { TestClient, anonymous }
 import server/two_worlds
 import ./account { signed_in }
+import ./amending
 import ./approvals
 import ./firm_settings
 import ./main { play }
 import ./my_week
+import ./night
 import ./office {
   Office, approve_all, change_entry, closing, discarding, last_week, send_back, set_zone,
   start_amendment, submit_shift, submit_week, this_week, waiting_for, week_of,
@@ -122,12 +124,12 @@ test "a lead can't tell why an amendment was made, or that others came before it
     _ = worlds.secretly_either(
       owner: ann,
       outsiders: [lena],
-      () => ann.post_call(Server.my_week.start_amendment(last_week, "I overslept.")),
+      () => ann.post_call(Server.amending.start(last_week, "I overslept.")),
       () => {
         start_amendment(ann)
         ann.send(Server.my_week.add(shift_on("2027-02-27", "09:00-12:00", tunnel)))
         office.see_amendment_through()
-        ann.post_call(Server.my_week.start_amendment(last_week, "I was ill."))
+        ann.post_call(Server.amending.start(last_week, "I was ill."))
       },
     )
 
@@ -152,11 +154,11 @@ test "a deputy can't tell why an amendment was made, or what it did on another p
       owner: ann,
       outsiders: [dina],
       () => {
-        ann.send(Server.my_week.start_amendment(last_week, "I came in early."))
+        ann.send(Server.amending.start(last_week, "I came in early."))
         ann.post_call(Server.my_week.add(shift_on("2027-02-22", "06:00-08:00", bridge)))
       },
       () => {
-        ann.send(Server.my_week.start_amendment(last_week, "I stayed late."))
+        ann.send(Server.amending.start(last_week, "I stayed late."))
         ann.post_call(Server.my_week.add(shift_on("2027-02-23", "18:00-20:00", bridge, "Leak")))
       },
     )
@@ -180,7 +182,7 @@ fn prying_writes(office: Office) -> List<ExportCall<()>> {
   writes + [
     closing(office.pat),
     discarding(office.ann),
-    Server.my_week.start_amendment(last_week, "Prying."),
+    Server.amending.start(last_week, "Prying."),
     Server.my_week.submit(last_week, Seen.of(entries.map(it => it.shift))),
     Server.my_week.delete(entries[2].id, Seen.of(entries[2].shift)),
     Server.my_week.copy_day(on_date("2027-02-27"), on_date("2027-02-28")),
@@ -275,7 +277,7 @@ fn set_up_with_amendments(name: Str) -> Customer {
   (engineer, lead, officer) = (customer.people[0], customer.people[1], customer.staff[0])
   project_id = week_of(engineer).entries[0].project.id
   week = on_date("2027-02-08")
-  starting = Server.my_week.start_amendment(week, "Mistake of {name}")
+  starting = Server.amending.start(week, "Mistake of {name}")
   submit_shift(engineer, shift_on("{week}", "09:00-10:00", project_id))
   lead.send(Server.approvals.approve(Seen.of(waiting_for(lead)[0])))
   ready = officer.send(Server.payroll.overview(week)).rows.filter(it => it.may_close)
@@ -295,7 +297,7 @@ fn set_up_with_amendments(name: Str) -> Customer {
 
   night = shift_on("2027-02-16", "22:00-02:00", project_id, "Night of {name}")
   engineer.send(Server.my_week.add(night))
-  _ = engineer.send(Server.my_week.halves(night.date))
+  _ = engineer.send(Server.night.halves(night.date))
 
   // Adding a project only works once, so the others can only try it if it comes last.
   ((_, lead_id), (_, deputy_id)) = (invited("second-{name}"), invited("third-{name}"))

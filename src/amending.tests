@@ -5,12 +5,13 @@ import time
 import server/scenarios { TestClient }
 import ./firm_settings
 import ./main { play }
-import ./my_week { UnsentAmendment }
+import ./my_week
 import ./office {
   Office, approve_all, closing, discarding, last_week, start_amendment, submit_shift, submit_week,
   this_week, week_of,
 }
 import ./projects { change_project }
+import ./reminders { Reminder }
 import ./shift { Shift, on_date, shift_on }
 import ./payroll
 
@@ -45,12 +46,12 @@ test "an amendment needs a closed week, a reason, and no other that's open" {
     ann = Office.with_week_closed().ann
     expect start_amendment(ann, this_week) fails e
       and e.message == "That week is still open, so it needs no amendment."
-    starting = ann.new_call(Server.my_week.start_amendment(last_week, "REASON"))
+    starting = ann.new_call(Server.amending.start(last_week, "REASON"))
     for reason in ["", "  ", "é".repeat(501)] {
       expect ann.post(starting.path, starting.body.replace("REASON", reason)).status() == 400
     }
 
-    ann.send(Server.my_week.start_amendment(last_week, "é".repeat(500)))
+    ann.send(Server.amending.start(last_week, "é".repeat(500)))
     expect start_amendment(ann) fails e and e.message == "That week already has an open amendment."
   })
 }
@@ -59,8 +60,7 @@ test "of two amendments that are started at once, only one is saved" {
   play(() => {
     ann = Office.with_week_closed().ann
     simulate(only: [], () => {
-      replies =
-        tasks.map_index(2, i => ann.post_call(Server.my_week.start_amendment(last_week, "{i}")))
+      replies = tasks.map_index(2, i => ann.post_call(Server.amending.start(last_week, "{i}")))
       expect replies.count(reply => reply.status() == 200) == 1 and week_of(ann).version == 1
     })
   })
@@ -102,14 +102,13 @@ test "nobody else can start, edit, submit or discard an engineer's amendment" {
 test "an engineer is reminded of an amendment until it's submitted, even one with no hours" {
   play(() => {
     office = Office.with_amendment_started()
-    reminders = Server.my_week.unsent_amendments()
-    expect office.ann.send(reminders) == [UnsentAmendment { week: last_week, amends_nothing: true }]
-    expect office.lena.send(reminders).is_empty()
+    listing = Server.reminders.list()
+    expect office.ann.send(listing) == [Reminder { week: last_week, unsent: :unchanged_amendment }]
+    expect office.lena.send(listing).is_empty()
     for id in [office.bridge, office.tunnel] { office.delete_all_on(id) }
-    expect office.ann.send(reminders)
-      == [UnsentAmendment { week: last_week, amends_nothing: false }]
+    expect office.ann.send(listing) == [Reminder { week: last_week, unsent: :amendment }]
     submit_week(office.ann)
-    expect office.ann.send(reminders).is_empty() and week_of(office.ann).status == :approved
+    expect office.ann.send(listing).is_empty() and week_of(office.ann).status == :approved
   })
 }
 
@@ -141,7 +140,7 @@ test "Sunday night is shared by an amendment and an open week, whose piece outla
     submit_week(ann)
     ann.send(discarding(ann))
     expect week_of(ann) == closed and totals(ann, this_week) == ["Tunnel 120 0"]
-    expect ann.send(Server.my_week.unsent_amendments()).is_empty()
+    expect ann.send(Server.reminders.list()).is_empty()
   })
 }
 

@@ -4,11 +4,11 @@ import tasks
 import server/scenarios
 import ./approvals
 import ./main { play }
-import ./my_week
 import ./office {
   Office, approve_all, change_entry, discarding, last_week, race, start_amendment, submit_shift,
   submit_week, waiting_for, week_of,
 }
+import ./reminders { Reminder }
 import ./shift { shift_on }
 
 with scenarios
@@ -63,7 +63,7 @@ test "a lead whose charge falls isn't asked, but can see that and return the sli
 
     office.send_back_on(tunnel, theo, "You left at six.")
     expect week_of(ann).status == :returned
-    expect ann.send(Server.my_week.unsent_amendments()).map(it => it.week) == [last_week]
+    expect ann.send(Server.reminders.list()) == [Reminder { week: last_week, unsent: :amendment }]
   })
 }
 

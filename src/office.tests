@@ -4,10 +4,11 @@ import tasks
 import test_tabs { css }
 import time { Date }
 import server/scenarios { TestClient }
+import ./amending { Unwanted }
 import ./approvals { Submission }
 import ./firm_settings
 import ./ids { SliceId }
-import ./my_week { Unwanted }
+import ./my_week
 import ./payroll
 import ./people { invited }
 import ./projects { change_project }
@@ -165,13 +166,13 @@ pub fn submit_shift(engineer: TestClient, shift: Shift) {
 }
 
 pub fn start_amendment(engineer: TestClient, week: Date = last_week) {
-  engineer.send(Server.my_week.start_amendment(week, "Forgot Monday's call-out"))
+  engineer.send(Server.amending.start(week, "Forgot Monday's call-out"))
 }
 
 // The call that would discard their amendment, as they see it now.
 pub fn discarding(engineer: TestClient, week: Date = last_week) -> ExportCall<()> {
   shown = week_of(engineer, week)
-  Server.my_week.discard_amendment(Seen.of(Unwanted {
+  Server.amending.discard(Seen.of(Unwanted {
     week,
     version: shown.version,
     reason: shown.amendment?.reason else "",

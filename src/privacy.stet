@@ -9,6 +9,7 @@ import ./amendment_rules
 import ./approvals
 import ./ids { SliceId, VersionId }
 import ./my_week
+import ./night
 import ./review { Reason }
 import ./sheet { Sheet }
 import ./state { State }
@@ -54,13 +55,13 @@ pub fn own_halves_hide_others(
   claim result
 
   if other.sheet.engineer_id == user.id { return proof_only(true) }
-  before = outcome(() => my_week.halves(user, db, now, date))
+  before = outcome(() => night.halves(user, db, now, date))
   db.put_version(other, secret)
   prove every week: Date {
     db.newest(access.own_id(user, week)) == (old db).newest(access.own_id(user, week))
   }
 
-  after = outcome(() => my_week.halves(user, db, now, date))
+  after = outcome(() => night.halves(user, db, now, date))
   proof_only(identical(before, after))
 }
 

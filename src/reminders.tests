@@ -1,4 +1,3 @@
-// What an engineer is told is waiting for them.
 import test_tabs { css }
 import server/scenarios
 import ./main { play }

@@ -3,14 +3,17 @@ import server/backend
 import server/http
 import ./account
 import ./account_mail
+import ./amending
 import ./approvals
 import ./firm_settings
 import ./my_week
+import ./night
 import ./pay_export
 import ./payroll
 import ./people
 import ./project_hours
 import ./projects
+import ./reminders
 import ./reset
 import ./state { database }
 
@@ -24,14 +27,17 @@ pub fn config() -> http.Config {
 // A file's add_routes serves its queries and mutations.
 pub fn add(edit router: backend.Router) {
   account.add_routes(edit router)
+  amending.add_routes(edit router)
   approvals.add_routes(edit router)
   firm_settings.add_routes(edit router)
   my_week.add_routes(edit router)
+  night.add_routes(edit router)
   pay_export.add_routes(edit router)
   payroll.add_routes(edit router)
   people.add_routes(edit router)
   project_hours.add_routes(edit router)
   projects.add_routes(edit router)
+  reminders.add_routes(edit router)
   reset.add_routes(edit router)
   backend.add_sign_out(edit router, database)
   router.background(() => account_mail.send_links(database))

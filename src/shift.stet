@@ -43,6 +43,11 @@ pub fn Shift.new(week: Date, saved: Entry) -> Shift {
   }
 }
 
+// A week's entries as they're shown, each as a shift of its own.
+pub fn all_in(week: Date, entries: [Entry]) -> List<Shift> {
+  entries.map(saved => Shift(week, saved))
+}
+
 // A shift is cut at midnight, so Sunday night's is shared between two weeks. The second piece, if
 // there is one, gets `next_id`.
 pub fn Shift.pieces(self, firm_zone: Zone, id: Str, next_id: Str) -> List<Piece> {

@@ -12,6 +12,7 @@ import ./office {
 import ./pay_export { timesheets_file }
 import ./payroll
 import ./projects { change_project }
+import ./reminders
 import ./shift { shift_on }
 
 with scenarios, test_tabs
@@ -103,7 +104,7 @@ test "a week with no hours waits for nothing, until it has some again" {
     tab = ann.open_tab(own_week)
     expect tab.is_visible("No hours") and tab.count(css(".alert, .slice")) == 0
     expect pat.send(Server.payroll.overview(last_week)).rows.is_empty()
-    expect ann.send(Server.my_week.unsent()).is_empty()
+    expect ann.send(Server.reminders.list()).is_empty()
     expect submit_week(ann) fails e and e.message == nothing_new
     pay = pat.send(Server.payroll.one(last_week, ann_id)).row.pay
     expect pat.send(Server.payroll.close(Seen.of([pay]))) fails e and e.message == unapproved

@@ -34,7 +34,7 @@ with tempfile.TemporaryDirectory() as folder:
     with restarted(folder, "ann") as ann:
         first = as_first_closed(ann)
         assert [it["person"] for it in first[4]] == ["ann", "ann", "lena", "theo", "pat"]
-        ann.call("my_week/start_amendment", date=WEEK, reason="Forgot Monday's call-out")
+        ann.call("amending/start", date=WEEK, reason="Forgot Monday's call-out")
 
     with restarted(folder, "ann") as ann:
         bridge = first[2][0]["project"]["id"]

@@ -5,7 +5,7 @@ import router
 import time { Date }
 import widgets/dialog { Dialog }
 import widgets/toasts
-import ../../src/my_week { Unwanted }
+import ../../src/amending { Unwanted }
 import ../../src/shift { Shift }
 import ../../src/timesheet { Timesheet }
 import ./wording { halves_stay, week_name }
@@ -19,7 +19,7 @@ pub view StartButton(week: Date) {
       <form
         key={"{week}"}
         on.submit={
-          await Server.my_week.start_amendment(week, form)
+          await Server.amending.start(week, form)
           router.replace("/?week={week}")
         }
       >
@@ -61,7 +61,7 @@ pub view DiscardButton(sheet: Timesheet, reason: Str, left_behind: List<Shift>) 
         accept: "Discard",
         is_destructive: true,
       ) {
-        await Server.my_week.discard_amendment(@decision.seen)
+        await Server.amending.discard(@decision.seen)
         toasts.show("You discarded the amendment.")
       }
     }

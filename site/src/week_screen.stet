@@ -5,9 +5,10 @@ import router
 import time { Date }
 import widgets/dialog
 import widgets/toasts
-import ../../src/my_week { Halves }
-import ../../src/night { Night }
+import ../../src/my_week
+import ../../src/night { Halves, Night }
 import ../../src/projects { ListedProject, ProjectLabel }
+import ../../src/reminders { Reminder }
 import ../../src/timesheet { ShownEntry, Timesheet }
 import ./amendment_forms { DiscardButton, StartButton }
 import ./amendment_parts { Versions, newest_version }
@@ -20,9 +21,8 @@ import ./wording { night_warning, times, week_name, weekday }
 
 view WeekScreen(week: Date? = none, version: Int? = none) at "/" in Shell {
   live sheet = await Server.my_week.show(week, version)
-  live halves = await Server.my_week.halves(week)
-  live unsent_weeks = await Server.my_week.unsent()
-  live unsent_amendments = await Server.my_week.unsent_amendments()
+  live halves = await Server.night.halves(week)
+  live reminders = await Server.reminders.list()
   live listed = await Server.projects.list()
 
   // The newest version's address has no number, so it still works if that's discarded.
@@ -43,31 +43,26 @@ view WeekScreen(week: Date? = none, version: Int? = none) at "/" in Shell {
     if @sheet.week != @sheet.today.monday() { <a class="button" href="/">"Go to this week"</a> }
     <WeekPicker week={@sheet.week} on.pick={router.push("/?week={value}")}/>
   </header>
-  for other in @unsent_weeks if other != @sheet.week key other.day_number() {
-    <p class="alert warning">
-      <span>
-        <a href="/?week={other}">{week_name(other)}</a> " is waiting for you to submit it."
-      </span>
-    </p>
-  }
-  for other in @unsent_amendments key other.week.day_number() {
-    if other.week != @sheet.week or @sheet.status is :closed {
-      <p class="alert warning">
-        <span>
-          "Your amendment to "
-          <a href="/?week={other.week}">{week_name(other.week)}</a>
-          if other.amends_nothing {
-            " changes nothing. Change it or discard it."
-          } else {
-            " is waiting for you to submit it."
-          }
-        </span>
-      </p>
-    }
-  }
+  <Reminders reminders={@reminders} sheet={@sheet}/>
   <Versions sheet={@sheet} on.pick={go_to(value)}>
     <OwnSheet sheet={@sheet} halves={@halves} listed={@listed}/>
   </Versions>
+}
+
+// There's none for what's on the screen, but a closed version has one for its open amendment.
+view Reminders(reminders: List<Reminder>, sheet: Timesheet) {
+  for it in reminders if it.week != sheet.week or sheet.status is :closed key it.week.day_number() {
+    <p class="alert warning">
+      <span>
+        if it.unsent is not :week { "Your amendment to " }
+        <a href="/?week={it.week}">{week_name(it.week)}</a>
+        match it.unsent {
+          :week | :amendment => " is waiting for you to submit it."
+          :unchanged_amendment => " changes nothing. Change it or discard it."
+        }
+      </span>
+    </p>
+  }
 }
 
 view OwnSheet(sheet: Timesheet, halves: Halves, listed: List<ListedProject>) {
