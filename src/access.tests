@@ -5,6 +5,7 @@ import server/scenarios { TestClient, anonymous }
 import server/two_worlds
 import ./account { signed_in }
 import ./amending
+import ./amendment_closing
 import ./approvals
 import ./firm_settings
 import ./main { play }
@@ -233,6 +234,7 @@ fn set_up_users(name: Str) -> Customer {
     people: [user, lead],
     staff: [copy admin, copy clerk],  // They may see every user's data.
     staff_only: [
+      "/_calls/amendment_closing/*",
       "/_calls/firm_settings/*",
       "/_calls/payroll/*",
       "/_calls/people/*",
@@ -289,8 +291,8 @@ fn set_up_with_amendments(name: Str) -> Customer {
   submit_shift(engineer, shift_on("{week}", "11:00-12:00", project_id))
   _ = lead.send(Server.approvals.earlier(waiting_for(lead)[0].id, 1))
   lead.send(Server.approvals.approve(Seen.of(waiting_for(lead)[0])))
-  approved = officer.send(Server.payroll.open_amendments()).filter(it => it.status is :approved)
-  officer.send(Server.payroll.close_amendment(Seen.of(approved[0].difference)))
+  approved = officer.send(Server.amendment_closing.list()).filter(it => it.status is :approved)
+  officer.send(Server.amendment_closing.close(Seen.of(approved[0].pay)))
 
   engineer.send(starting)
   submit_shift(engineer, shift_on("{week}", "13:00-14:00", project_id))

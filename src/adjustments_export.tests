@@ -4,6 +4,7 @@ import tasks
 import test_tabs { css }
 import server/scenarios { TestClient, anonymous, day, kill, move_clock, start }
 import ./account { signed_in }
+import ./amendment_closing
 import ./firm_settings
 import ./main { play }
 import ./my_week
@@ -15,7 +16,6 @@ import ./pay_export { ExportFile, adjustments_file, timesheets_file }
 import ./people { invited }
 import ./projects
 import ./shift { on_date, shift_on }
-import ./payroll
 import ./timesheet { Timesheet }
 
 with scenarios
@@ -125,7 +125,7 @@ test "a discarded amendment pays nothing, and takes no number" {
     start_amendment(ann)
     submit_shift(ann, shift_on("2027-02-28", "22:00-02:00", tunnel))
     ann.send(discarding(ann))
-    expect waiting_for(theo).is_empty() and pat.send(Server.payroll.open_amendments()).is_empty()
+    expect waiting_for(theo).is_empty() and pat.send(Server.amendment_closing.list()).is_empty()
     expect adjustments_file(pat).figures().is_empty()
     start_amendment(ann)
     office.add_call_out()

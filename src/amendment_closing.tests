@@ -18,8 +18,8 @@ const unready =
   "An amendment can't be closed until it's submitted and all of its hours are approved."
 
 fn listed(officer: TestClient) -> List<Text> {
-  officer.send(Server.payroll.open_amendments()).map(it => {
-    "{it.difference.week}|{it.engineer}|{it.waiting_on}|{it.regular}|{it.overtime}"
+  officer.send(Server.amendment_closing.list()).map(it => {
+    "{it.pay.week}|{it.engineer}|{it.waiting_on}|{it.regular}|{it.overtime}"
   })
 }
 

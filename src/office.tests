@@ -5,6 +5,7 @@ import test_tabs { css }
 import time { Date }
 import server/scenarios { TestClient }
 import ./amending { Unwanted }
+import ./amendment_closing
 import ./approvals { Submission }
 import ./firm_settings
 import ./ids { SliceId }
@@ -217,8 +218,8 @@ pub fn closing(officer: TestClient, week: Date = last_week) -> ExportCall<()> {
 
 // The call that would close the oldest open amendment, as payroll sees it now.
 pub fn closing_amendment(officer: TestClient) -> ExportCall<()> {
-  rows = officer.send(Server.payroll.open_amendments())
-  Server.payroll.close_amendment(Seen.of(rows[0].difference))
+  rows = officer.send(Server.amendment_closing.list())
+  Server.amendment_closing.close(Seen.of(rows[0].pay))
 }
 
 // Ann submits her amendment, each lead who is asked approves, and Pat closes it.

@@ -10,11 +10,22 @@ import ./access
 import ./account
 import ./calendar
 import ./ids { SheetId }
-import ./payroll
+import ./pay_adjustments
+import ./projects { ProjectLabel }
 import ./state { database, State }
 import ./timesheet
 
 type Export = timesheets | adjustments
+
+// A row of either file says whose week and which project it's for, and ends with some numbers.
+data Row { sheet: SheetId, project: ProjectLabel, numbers: List<Int> }
+
+fn Export.number_columns(self) -> List<Text> {
+  match self {
+    :timesheets => ["Regular minutes", "Overtime minutes"]
+    :adjustments => ["Amendment", "Regular minutes", "Overtime minutes"]
+  }
+}
 
 pub fn add_routes(edit router: backend.Router) {
   router.read("GET /exports/:date", (staff: Staff, request: Request, date: Date) => {
@@ -32,64 +43,51 @@ fn download(kind: Export, staff: Staff, request: Request, date: Date) -> http.Re
   // Two people may share a name, but not an address.
   emails = Map.of(database.members().list().items, member => (member.id, member.name))
   database.read(request, db => {
-    output = match kind {
-      :timesheets => closed_slices(db, staff, week, emails)
-      :adjustments => adjustments(db, staff, week, emails)
+    rows = match kind {
+      :timesheets => closed_slices(db, staff, week)
+      :adjustments => adjustments(db, staff, week)
     } catch _ {
       panic("its timesheets and their projects exist")
     }
 
-    sheets.download("{kind.name}-{week}.csv", output)
+    sheets.download("{kind.name}-{week}.csv", written(db, emails, kind, rows))
   })
 }
 
 // Only closed timesheets are listed, so no figure in an export can change later.
-fn closed_slices(db: State, staff: Staff, week: Date, emails: Map<Text, Text>) -> csv.Writer {
-  var output = csv.Writer.for_people(',', [:general, :words, :words, :words, :words])
-  output.write_row([
-    "Week", "Engineer", "Email", "Code", "Project", "Regular minutes", "Overtime minutes",
-  ])
-  for key in db.sheets.all().under(week).keys() {
-    id = SheetId(key)
-    saved = access.any_sheet(db, staff, id)
-    if not saved.is_closed { continue }
-    name = account.name_of(db, id.engineer_id)
-    email = emails.get(id.engineer_id) else panic("an account that has been used is never removed")
-    for it in timesheet.slice_totals(db, id.engineer_id, saved) {
-      output.write_row([
-        "{week}",
-        name,
-        email,
-        it.project.code,
-        it.project.name,
-        "{it.regular}",
-        "{it.charge}",
-      ])
-    }
-  }
-
-  output
+fn closed_slices(db: State, staff: Staff, week: Date) -> List<Row> {
+  db.sheets.all().under(week).keys().flat_map(key => {
+    sheet = SheetId(key)
+    saved = access.any_sheet(db, staff, sheet)
+    if not saved.is_closed { return [] }
+    timesheet.slice_totals(db, sheet.engineer_id, saved)
+      .map(it => Row { sheet, project: it.project, numbers: [it.regular, it.charge] })
+  })
 }
 
-fn adjustments(db: State, staff: Staff, week: Date, emails: Map<Text, Text>) -> csv.Writer {
+fn adjustments(db: State, staff: Staff, week: Date) -> List<Row> {
+  pay_adjustments.rows(db, staff, week).map(it => Row {
+    sheet: it.amendment.sheet,
+    project: it.paid.project,
+    numbers: [it.amendment.number, it.paid.regular, it.paid.overtime],
+  })
+}
+
+fn written(db: State, emails: Map<Text, Text>, kind: Export, rows: [Row]) -> csv.Writer {
   var output = csv.Writer.for_people(',', [:general, :words, :words, :words, :words])
-  output.write_row([
-    "Week", "Engineer", "Email", "Code", "Project", "Amendment", "Regular minutes",
-    "Overtime minutes",
-  ])
-  for row in payroll.adjustment_rows(db, staff, week) {
-    SheetId { week: amended_week, engineer_id } = row.amendment.sheet
+  first_columns: List<Text> = ["Week", "Engineer", "Email", "Code", "Project"]
+  output.write_row(first_columns + kind.number_columns())
+  for row in rows {
+    SheetId { week, engineer_id } = row.sheet
     email = emails.get(engineer_id) else panic("an account that has been used is never removed")
-    output.write_row([
-      "{amended_week}",
+    first_cells: List<Text> = [
+      "{week}",
       account.name_of(db, engineer_id),
       email,
-      row.paid.project.code,
-      row.paid.project.name,
-      "{row.amendment.number}",
-      "{row.paid.regular}",
-      "{row.paid.overtime}",
-    ])
+      row.project.code,
+      row.project.name,
+    ]
+    output.write_row(first_cells + row.numbers.map(number => "{number}"))
   }
 
   output

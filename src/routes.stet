@@ -4,6 +4,7 @@ import server/http
 import ./account
 import ./account_mail
 import ./amending
+import ./amendment_closing
 import ./approvals
 import ./firm_settings
 import ./my_week
@@ -28,6 +29,7 @@ pub fn config() -> http.Config {
 pub fn add(edit router: backend.Router) {
   account.add_routes(edit router)
   amending.add_routes(edit router)
+  amendment_closing.add_routes(edit router)
   approvals.add_routes(edit router)
   firm_settings.add_routes(edit router)
   my_week.add_routes(edit router)

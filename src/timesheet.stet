@@ -189,6 +189,27 @@ fn last_decision(saved: Sheet, project_id: Str) -> history.Event? {
   )
 }
 
+// Who payroll has to chase before this can be closed.
+pub fn waiting_on(db: State, engineer_id: Str, saved: Sheet) -> Text {
+  engineer = account.name_of(db, engineer_id)
+  var holdups = slice_totals(db, engineer_id, saved).filter_map(it => held_up_by(it, engineer))
+  if not saved.emptied_ids().is_empty() or saved.amends_nothing() { holdups.push(engineer) }
+
+  // "Lena, Theo or Dina" would read as any one of the three.
+  Set.of(holdups).keys().join(if holdups.any(it => it.contains(" or ")) { "; " } else { ", " })
+}
+
+fn held_up_by(slice: SliceTotal, engineer: Str) -> Text? {
+  if slice.review.waits_for_engineer() { return engineer }
+  if not slice.review.waits_for_lead() { return none }
+  match slice.approver {
+    :person(name) => name
+    :lead_or_deputy(lead, deputy) => "{lead} or {deputy}"
+    :deputy_or_payroll(deputy) => "{deputy} or payroll"
+    :payroll | :unrecorded => "Payroll"
+  }
+}
+
 pub fn ShownEntry.new(db: State, week: Date, counted: Counted) -> ShownEntry {
   claim if succeeds { result.shift == Shift(week, counted.entry) }
   claim if succeeds {

@@ -17,7 +17,7 @@ def restarted(folder, name):
 
 def closes(officer, row):
     try:
-        officer.call("payroll/close_amendment", seen=row["difference"])
+        officer.call("amendment_closing/close", seen=row["pay"])
         return True
     except AssertionError as refusal:
         assert "already been closed" in str(refusal), refusal
@@ -49,7 +49,7 @@ with tempfile.TemporaryDirectory() as folder:
         lena.call("approvals/approve", seen=card["submission"])
 
     with restarted(folder, "pat") as pat, ThreadPoolExecutor() as pool:
-        [row] = pat.call("payroll/open_amendments")
+        [row] = pat.call("amendment_closing/list")
         assert sorted(pool.map(closes, [pat, signed_in("admin")], [row, row])) == [False, True]
 
     with restarted(folder, "ann") as ann:

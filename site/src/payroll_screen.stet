@@ -7,7 +7,8 @@ import time { Date }
 import extra/data_table { DataTable, FilterOption, column }
 import widgets/dialog
 import widgets/toasts
-import ../../src/payroll { AdjustmentTotals, PayRow, PayWeek }
+import ../../src/pay_adjustments { AdjustmentTotals }
+import ../../src/payroll { PayRow, PayWeek }
 import ../../src/people
 import ../../src/timesheet { Status }
 import ./labels { Overtime, Stat, WeekStatus, status_name }
