@@ -8,7 +8,8 @@ import widgets/toasts
 import ../../src/amending { Unwanted }
 import ../../src/shift { Shift }
 import ../../src/timesheet { Timesheet }
-import ./wording { halves_stay, week_name }
+import ./night_wording { halves_stay }
+import ./wording { week_name }
 
 pub view StartButton(week: Date) {
   var is_asking = false

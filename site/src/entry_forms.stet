@@ -8,7 +8,8 @@ import ../../src/projects { ProjectLabel }
 import ../../src/shift { Shift }
 import ../../src/timesheet { ShownEntry, Timesheet }
 import ./layout { Field }
-import ./wording { day_name, days_of, night_warning }
+import ./night_wording { night_warning }
+import ./wording { day_name, days_of }
 
 pub view NewEntryDialog(sheet: Timesheet, choices: List<ProjectLabel>, date: Date, on.close) {
   // It carries on from the last entry up to this day.

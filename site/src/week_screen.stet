@@ -8,7 +8,7 @@ import widgets/toasts
 import ../../src/my_week
 import ../../src/night { Halves, Night }
 import ../../src/projects { ListedProject, ProjectLabel }
-import ../../src/reminders { Reminder }
+import ../../src/reminders
 import ../../src/timesheet { ShownEntry, Timesheet }
 import ./amendment_forms { DiscardButton, StartButton }
 import ./amendment_parts { Versions, newest_version }
@@ -16,8 +16,10 @@ import ./days { Days }
 import ./entry_forms { EntryEditor, NewEntryDialog }
 import ./labels { WeekStatus }
 import ./layout { IconButton, Shell }
+import ./night_wording { night_warning }
+import ./week_notices { Notices, Reminders, can_be_submitted, to_withdraw }
 import ./week_parts { History, SliceList, WeekPicker, WeekTotals }
-import ./wording { night_warning, times, week_name, weekday }
+import ./wording { times, week_name, weekday }
 
 view WeekScreen(week: Date? = none, version: Int? = none) at "/" in Shell {
   live sheet = await Server.my_week.show(week, version)
@@ -49,52 +51,8 @@ view WeekScreen(week: Date? = none, version: Int? = none) at "/" in Shell {
   </Versions>
 }
 
-// There's none for what's on the screen, but a closed version has one for its open amendment.
-view Reminders(reminders: List<Reminder>, sheet: Timesheet) {
-  for it in reminders if it.week != sheet.week or sheet.status is :closed key it.week.day_number() {
-    <p class="alert warning">
-      <span>
-        if it.unsent is not :week { "Your amendment to " }
-        <a href="/?week={it.week}">{week_name(it.week)}</a>
-        match it.unsent {
-          :week | :amendment => " is waiting for you to submit it."
-          :unchanged_amendment => " changes nothing. Change it or discard it."
-        }
-      </span>
-    </p>
-  }
-}
-
 view OwnSheet(sheet: Timesheet, halves: Halves, listed: List<ListedProject>) {
-  // Such an amendment can't be submitted, so no project in it is waiting to be withdrawn.
-  live amends_nothing = sheet.amendment?.amends_nothing == true
-  live emptied: List<ProjectLabel> = if @amends_nothing { [] } else { sheet.emptied }
-
-  if @amends_nothing {
-    <p class="alert warning">"This amendment changes nothing. Change it or discard it."</p>
-  }
-  for slice in sheet.slices key slice.project.id {
-    if slice.review is :returned(reason) {
-      <p class="alert danger">"{slice.project.name} was returned: “{reason}”"</p>
-    }
-  }
-  for project in @emptied key project.id {
-    <p class="alert warning">
-      if sheet.amendment is none {
-        "{project.name} had hours when you last submitted this week, and now has none. "
-      } else {
-        "{project.name} had hours, and now has none in this amendment. "
-      }
-      "Enter its hours, or submit without them."
-    </p>
-  }
-  if listed.is_empty() {
-    <p class="alert">
-      <span>
-        "You can enter time once payroll has set up a " <a href="/projects">"project"</a> "."
-      </span>
-    </p>
-  }
+  <Notices sheet={sheet} has_projects={not listed.is_empty()}/>
   <WeekTotals sheet={sheet}/>
   <div class="with-aside" key={"{sheet.week} {sheet.version}"}>
     if sheet.status is :closed or listed.is_empty() {
@@ -105,10 +63,8 @@ view OwnSheet(sheet: Timesheet, halves: Halves, listed: List<ListedProject>) {
     <aside class="stack">
       <div class="card stack">
         <h2>"Approvals"</h2>
-        <SliceList slices={sheet.slices} emptied={@emptied}/>
-        if sheet.status is :draft | :returned and not @amends_nothing {
-          <SubmitButton sheet={sheet}/>
-        }
+        <SliceList slices={sheet.slices} emptied={to_withdraw(sheet)}/>
+        if can_be_submitted(sheet) { <SubmitButton sheet={sheet}/> }
         if sheet.status is :closed {
           if sheet.version == newest_version(sheet) { <StartButton week={sheet.week}/> }
         } else if sheet.amendment is some(amendment) {
@@ -125,10 +81,7 @@ view OwnSheet(sheet: Timesheet, halves: Halves, listed: List<ListedProject>) {
 }
 
 view OpenDays(sheet: Timesheet, nights: List<Night>, listed: List<ListedProject>) {
-  live in_week = sheet.slices.map(slice => slice.project) + sheet.emptied
-  live choices = listed
-    .filter(it => not it.details.is_archived or @in_week.any(project => project.id == it.label.id))
-    .map(it => it.label)
+  live choices = projects_taking_time(sheet, listed)
   var adding_on: Date? = none
   var edited_id: Text? = none
 
@@ -167,6 +120,15 @@ view OpenDays(sheet: Timesheet, nights: List<Night>, listed: List<ListedProject>
       on.close={@edited_id = none}
     />
   }
+}
+
+// The server accepts an archived project that's in the week or was emptied from it. So this reads
+// `sheet.emptied`, and offers even one that `to_withdraw` keeps off the screen.
+fn projects_taking_time(sheet: Timesheet, listed: [ListedProject]) -> List<ProjectLabel> {
+  in_week = sheet.slices.map(slice => slice.project) + sheet.emptied
+  listed
+    .filter(it => not it.details.is_archived or in_week.any(project => project.id == it.label.id))
+    .map(it => it.label)
 }
 
 // An empty day can be filled from the last one that was worked.

@@ -1,7 +1,6 @@
-// How lengths of time, days and weeks are written.
+// How lengths of time, times of day, days and weeks are written.
 import locale
 import time { Date }
-import ../../src/night { Night }
 import ../../src/shift { Shift }
 
 // As in "7h 30m", "8h" or "45m".
@@ -45,32 +44,3 @@ pub fn day_name(date: Date) -> Text {
 }
 
 pub fn times(shift: Shift) -> Text { "{locale.time(shift.start)} – {locale.time(shift.stop)}" }
-
-// What to say before this entry is edited or deleted, if it's half of a night shift.
-pub fn night_warning(nights: [Night], entry: Shift) -> Text? {
-  others = nights.filter_map(it => {
-    if it.evening == entry {
-      some(it.morning)
-    } else if it.morning == entry {
-      some(it.evening)
-    } else {
-      none
-    }
-  })
-
-  "This entry is half of a night shift. {try halves_stay(others)}"
-}
-
-// As in "The other half, Monday, Feb 22 from 10:00 PM to midnight, stays as it is."
-pub fn halves_stay(halves: [Shift]) -> Text? {
-  names = halves.map(it => {
-    stop = if it.ends_next_day { "midnight" } else { locale.time(it.stop) }
-    "{weekday(it.date)}, {locale.date(it.date, :month_and_day)} from {locale.time(it.start)} to {stop}"
-  })
-
-  match names {
-    [] => none
-    [only] => "The other half, {only}, stays as it is."
-    else => "The other halves, {locale.list(names)}, stay as they are."
-  }
-}
