@@ -42,3 +42,17 @@ pub fn VersionId.new(take key: VersionKey) -> VersionId {
 
 pub fn SheetId.key(self) -> SheetKey { (@week, @engineer_id) }
 pub fn VersionId.key(self) -> VersionKey { (@sheet.week, @sheet.engineer_id, @number) }
+
+// The rules, the claims and the code all call these, so only this would notice a mistake in one.
+pub proof fn ids_keep_their_parts(week: Date, engineer_id: Text, project_id: Text, number: Size) {
+  spec sheet = SheetId { week, engineer_id }
+  spec version = VersionId { sheet, number }
+  spec slice = SliceId { week, engineer_id, project_id }
+  claim sheet.key() == (week, engineer_id) and SheetId((week, engineer_id)) == sheet
+  claim version.key() == (week, engineer_id, number)
+    and VersionId((week, engineer_id, number)) == version
+  claim sheet.version(number) == version and version.is_week_itself() == (number == 0)
+  claim version.previous().sheet == sheet and version.previous().number == number - 1
+  claim version.next().sheet == sheet and version.next().number == number + 1
+  claim sheet.slice(project_id) == slice and slice.sheet() == sheet
+}
