@@ -1,28 +1,92 @@
 # Timesheets
 
-A weekly timesheet in which each project lead approves their own slice, and overtime is worked out across the whole week.
+This is a web app for a firm whose engineers work on several projects in a week. It works out their overtime across the whole week, and has each project's lead approve that project's part.
 
-- **Engineers** enter start and stop times, see where their week crossed the overtime threshold, and submit it. If a closed week was wrong, they amend it.
-- **Leads** approve or return their project's hours and its charge, which is the overtime that was worked on it. A slice comes back to them if its charge rises.
-- **Deputies** see and decide on a project's slices as its lead does, so pay needn't wait while the lead is away. One approval is enough.
-- **Payroll** invites people, sets up projects with their leads and deputies, closes fully approved weeks and amendments, and exports the weeks and their adjustments.
+Engineers enter start and stop times, and submit them. A lead, or their deputy, approves the hours or returns them. A payroll officer sets up the people and the projects, closes each week once it's fully approved, and exports it to be paid.
 
 Four words come up everywhere:
 - A **timesheet** is one engineer's week.
 - A **slice** is the part of a timesheet that was worked on one project.
-- A **charge** is the overtime that was worked on a slice. It's time and not money, since the app holds no rates of pay.
-- An **amendment** corrects a closed week. It's approved and closed as a week is, and pays only the difference.
+- A **charge** is the overtime that was worked on a slice. It's time and not money, since the app holds no rates of pay. If a correction raises a charge, its lead has to approve again.
+- An **amendment** corrects a closed week, which itself never changes. It's approved and closed as a week is, and only the difference is paid. Those differences are called adjustments, and have their own export.
 
-Payroll's export lists only closed timesheets, in minutes. NOTES.md has the other rules.
+NOTES.md has the detailed rules.
+
+## Try it
+You need Stet, and Node 22.15 or later. In a fresh checkout, this starts an empty server with one admin, who is also a payroll officer:
+
+    ADMIN_EMAIL=admin@example.com ADMIN_PASSWORD=a-long-password stet run --watch
+
+The example uses a week in January 2025, so it works whatever today's date is.
+
+1. **Invite two people.** Open http://127.0.0.1:8081, and sign in with that address and password. Under People, use "Invite someone" to invite Ann at ann@example.com, and then Lena at lena@example.com. Each one's link is printed in the terminal.
+2. **Add two projects.** Under Projects, use "New project" to add Bridge, with the code BR-1 and Lena as its lead. Then add Tunnel, with the code TU-1 and Admin as its lead.
+3. **Sign in as Ann.** Open her link, set a long password, and sign in with it. Then go to http://127.0.0.1:8081/?week=2025-01-06.
+4. **Enter her week.** On Monday, use "Add time" to add 8:00 AM to 5:00 PM on Bridge. Press the copy button on Tuesday, Wednesday and Thursday. On Friday, add 8:00 AM to 2:00 PM on Tunnel. That makes 42 hours, and the 2 that are past the threshold of 40 are Tunnel's charge. Press "Submit for approval".
+5. **Approve Bridge as Lena.** Open her link, set a password, and sign in with it. Under Approvals, she sees just Bridge's 36 hours. Press "Approve".
+6. **Approve Tunnel as the admin.** Sign out, and sign in as admin@example.com again. Under Approvals, press "Approve".
+7. **Close the week and export it.** Under Payroll, follow the link beside "Still to close". Press "Close" in Ann's row, then "Close for good", and then "Export closed".
+
+That downloads timesheets-2025-01-06.csv, which has a row for each slice of the closed timesheets:
+
+    Week,Engineer,Email,Code,Project,Regular minutes,Overtime minutes
+    "2025-01-06","Ann","ann@example.com","BR-1","Bridge","2160","0"
+    "2025-01-06","Ann","ann@example.com","TU-1","Tunnel","240","120"
+
+For a real firm, begin by choosing the time zone and the threshold under Payroll, Settings.
+
+## What's proved
+`stet prove` shows that what follows holds for every input, and `stet prove --list-claims` gives the exact claims. Here "payroll" includes admins, and "lead" includes a project's deputy.
+
+No request to the server can break these rules:
+- Only the engineer changes or submits their hours, or starts or discards their amendment.
+- Only a project's lead approves or returns its slices, though payroll may decide on the lead's own. No account decides on its own hours, or on hours that haven't been submitted.
+- An approval ends if its slice's entries change or its charge rises, and changed entries have to be submitted again. Otherwise it stands, unless the slice is returned or its amendment is discarded.
+- Only payroll closes a week or an amendment, and only when all of its slices are approved. What was saved then never changes.
+- A week that was submitted to this release only closes with exactly the entries that were last submitted.
+- An amendment begins as its week was last closed, and keeps that threshold. When it closes, each project that has hours in it has the entries that were last closed or last approved, at no higher a charge.
+- Only payroll changes the projects, the time zone or a threshold. No change gives an open week any threshold but the firm's.
+- A history only gains steps at its end, in the name of whoever made the change. Unless its amendment is discarded, it only loses a project's oldest step once that project has 500, and the same goes for the steps about the whole week.
+
+These are proved of the functions that do the work:
+- A shift that's accepted is cut into entries with no gap or overlap. Their minutes are the time that passed, taking a repeated hour as the first.
+- Adding, correcting or deleting an entry keeps the week's other entries.
+- Each minute counts once, and the earliest are the regular ones. A project's charge is the overtime that was worked on it, and the charges add up to just what's past the threshold.
+- A week's figures plus its adjustments equal a fresh count of its latest closed entries.
+- A lead only approves the hours and the charge that they confirmed, and payroll only closes an amendment with the adjustments that they confirmed.
+- Only a project's lead or payroll can read one of its slices. A slice has no other project's entries or steps, and nothing of an amendment's reason. Reading it gives no sign of an amendment that leaves it alone.
+- Nobody else's hours affect the week that an engineer is shown, or the night shifts that they're warned of.
+
+The proofs take the store's word for how its tables behave, and the zone library's for when clocks change. They say nothing of how long a reply takes, or of a call that panics, which saves nothing.
+
+## What's checked on every save
+These aren't proved for every request, but a change that breaks one isn't saved:
+- A week's entries are in order and don't overlap. Each has its own id and a project that exists, and a new or corrected one has the right minutes.
+- A timesheet is filed under a Monday and its engineer. Each amendment follows a closed version of its week, so only one is open at a time.
+- A closed amendment's own history has an approval for each project with changed hours or a higher charge, unless it has no hours left.
+- A history gains one step for each thing that happened, and no others.
+- Only payroll sets someone else's name.
+
+## What's only tested
+`stet test --thorough --scripts` runs the tests, and its scripts need Python 3.9 or later. They show the following, none of which is proved:
+- The page has the right figures, reminders, notices and warnings, and the example above works (src/readme.tests).
+- People can be invited and sign in, and have the roles that they were given.
+- Today's date is found in the firm's zone. That decides when a week is over, which days take time, and which week pays an amendment.
+- A valid shift is accepted, each half of a night shift reaches its week, and an archived project is refused.
+- Both exports, payroll's lists, a lead's list and a project's report have the right rows.
+- No list, count, report, earlier version or refusal shows someone hours that they may not see.
+- Out-of-date screens, races, lost replies and restarts do no harm, and data that an earlier release saved still works.
+
+The tests print a few "Not tested" notes about src/access.tests. Its general test can't judge `approvals.waiting_count`, which the leak tests beside it do. Those can't get `amending.start` to work for an outsider, who has no closed week. Its request search doesn't reach amendments, so src/adjustments_export.tests generates those requests.
 
 ## Limits to know if you run the firm
 - **Payroll officers are trusted, with their own pay too.** One can invite a second address of their own, make it a lead, lower the threshold, and approve and close their own week. One can also take over a project, or become its deputy, and approve others' hours on it.
-- **Disabling an admin doesn't cancel the invitations that they sent,** so they could come back by one. Look under People, and withdraw those.
+- **Disabling an admin doesn't cancel the invitations that they sent,** so they could come back by one. Look under People, and withdraw those. Any admin can demote or disable the others.
 - **A deputy's own hours on their project wait for its lead,** since nobody approves their own. If the lead is away, name another deputy. A disabled deputy is still shown as someone who may decide, until you replace them.
 - **Taking away all of a project's hours needs no approval,** even in an amendment that takes back pay. In an open week, its lead then loses sight of the slice and its history.
 - **An engineer can get rid of a return's record, and so of its notice,** by discarding the amendment that it was in, or by editing and submitting the slice some 250 times.
 - **"Close all that are ready" includes the rows that a search or a filter hides,** and closing can't be undone.
-- **People who share a name look the same on cards and in lists, and nobody can be renamed.** Invite them under names that differ. The exports have their addresses.
+- **People who share a name look the same on cards and in lists, and nobody can be renamed.** Invite them under names that differ. The exports have their addresses. Everyone who is added by ADMIN_EMAIL is called Admin.
 - **Payroll can't discard the amendment of someone who has left.** Only its engineer can discard, correct or submit it. So unless it can be approved and closed as it is, it stays in payroll's list until you enable their account and they see to it.
 - **A repeated hour means the first.** When the clocks go back, a shift that starts in the second of the two counts an hour too much, and one that stops in it an hour too little. One from the first 01:30 to the second 01:15 can't be entered, and ticking "Ends the next day" would add a day to it.
 - **A corrected entry is counted in the present time zone,** even if only its note changed. After a change of zone, that can move a clock-change night by an hour.
@@ -31,83 +95,8 @@ Payroll's export lists only closed timesheets, in minutes. NOTES.md has the othe
 - **An amendment is paid from the adjustments of the week during which it was closed,** and not those of the week that it amends. Wait until that week is over before you pay from the file. Moving the time zone west just after a week ends makes it the current one again, and it can then gain rows.
 - **A spreadsheet may misread a code such as MAR12 or 007.** It may take the first for a date, and the second is exported with a ' before it. A code can't be corrected, even for a stray space.
 
-## Starting it
-It's written in Stet, and its tests and `stet run --watch` need Node 22.15 or later. Three test scripts need Python 3.9 or later.
-
-    ADMIN_EMAIL=you@example.com ADMIN_PASSWORD=a-long-password stet run --watch
-
-Sign in at http://127.0.0.1:8081. Choose your time zone and threshold under Payroll, Settings. Then invite people, whose links are printed in the terminal, and add a project. Nobody approves their own hours, so it takes two people to try it all. Any admin can demote or disable the others.
-
-## What's proved
-The proofs are about the server. Signing in, who has which role, and everything on the page are only tested. Here "payroll" includes admins, and a *slice* is one project's part of one engineer's week.
-
-`stet prove` shows that no request can break these rules. They're in src/state.stet, and are checked on every save too. Those about slices, hours and histories cover an amendment as well, unless its engineer discards it.
-- A closed timesheet or amendment never changes, as it's saved. The names that are shown with it aren't part of that.
-- Only payroll closes a week, and only when it's over and all of its slices are approved. Finding today's date in the firm's zone is only tested.
-- A week only closes with exactly the entries that it had when its engineer last submitted it (src/sheet_rules.stet). For a week that was saved before projects could be withdrawn, that's only tested until it's submitted again.
-- An approval ends if its slice's charge rises, and a slice whose entries change has to be submitted again. Nothing else ends an approval, unless the slice is returned.
-- A slice only comes to wait for its lead by being submitted, or because it was approved and its charge rose. One that hasn't been submitted can't be approved or returned.
-- Only a project's lead or its present deputy approves or returns its slices, though payroll may also decide on the lead's own hours. No account decides on its own hours.
-- Only the engineer changes or submits their hours.
-- Only payroll changes the projects and their deputies, the firm's settings or a timesheet's threshold. A project is never removed, given another code, or saved with one account as both its lead and its deputy.
-- Every open week has the threshold that the firm set for it. Weeks that another release saved are checked when this one starts.
-- A timesheet that has hours never gets a new threshold without a step in its history that says who changed it and when, both thresholds, and the overtime before and after.
-- Steps are only added at the end of a history, with the time and the account that made the change, and they stay in order. The oldest of a project's steps is only dropped once that project has 500. The same goes for the steps about the whole week.
-- Only its engineer starts or discards an amendment. It begins with the entries, approvals and threshold of the closed version before it, and keeps that threshold and its reason.
-- Only payroll closes an amendment, and only when all of its slices are approved. One whose entries read the same as last closed isn't submitted or closed.
-- When an amendment closes, each project that has hours in it has the entries that were last closed or last approved, at no higher a charge (src/amendment_rules.stet). Taking away all of a project's hours needs no approval.
-- A slice that an amendment leaves alone isn't returned.
-- A closed amendment is filed under the week during which it was closed, after those that were closed before it. Finding that week in the firm's zone is only tested.
-
-These are proved of the functions that do the work. What they say of a lead goes for a deputy too. Choosing and writing the rows of both exports is only tested.
-- **Counting** (src/overtime.stet). Each minute counts once, and the earliest are the regular ones. A project's charge is the overtime that was worked on it, and never more than its hours.
-- **Totals** (src/timesheet.stet, src/payroll.stet). A week's charges add up to just what's past its threshold, which is also the overtime in payroll's row.
-- **Adjustments** (src/adjustment.stet). For each project, an amendment pays just the difference between its entries and those last closed, each counted afresh. No adjustment is all zeros. So a week's figures plus its adjustments equal a fresh count of its latest closed entries. An amendment only closes if the adjustments that payroll confirms are its real ones.
-- **Entering time** (src/shift.stet). A shift's pieces run from its start to its stop with no gap or overlap, where a stop that's the same moment as midnight counts as midnight. Each one's minutes are the time that passed in the firm's zone, taking a repeated hour as the first. That a valid shift is accepted, and that each piece is then saved in its week, are only tested.
-- **Correcting** (src/sheet.stet). Adding, replacing or deleting an entry keeps all the others. An entry is refused if its week is closed, or would have an overlap or over 300 entries. Refusing a day that hasn't begun, or an archived project, is only tested. An approval stands if its entries are the same and its charge hasn't risen. A correction never submits or withdraws a project.
-- **Approving** (src/approvals.stet). A lead is sent all of a slice's entries and its real charge. An approval only goes through if the hours and the charge that they confirm are the slice's at that moment, and it records that charge. Of the slices that are found to be waiting, a lead's list has each engineer's first ten. Finding and ordering them is only tested, and so is what's shown as last closed.
-- **No needless refusals** (src/sheet.stet). A timesheet accepts an entry, a submission, a decision or a closing whenever its own state allows one. That the right people can get that far is only tested.
-- **Privacy** (src/access.stet, src/privacy.stet).
-  - A slice is only read for its lead, its present deputy or payroll, and the deputy reads just what the lead does.
-  - It has no other project's entries or steps, no step about the whole week but its closing, and nothing of an amendment's reason.
-  - If an amendment leaves a slice alone, reading that slice gives no sign of it. That it's also hidden from the lead of a project with no hours in the week is only tested.
-  - Anyone else who opens a slice gets a reply that no timesheet affects.
-  - Nobody else's timesheet or amendment affects the week that an engineer is shown, or the night shifts that they're warned of.
-  - That nothing leaks by any other way is only tested. That includes a lead's list, count and report, a slice's earlier versions, and a refused decision. The proofs leave out how long a reply takes.
-
-The proofs take the store's word for how its tables behave, and the zone library's for when clocks change. They say nothing of a call that panics, which saves nothing. The compiler checks that only the functions listed in src/main.stet open a saved timesheet.
-
-## What's checked on every save
-These aren't proved for every mutation, but a change that breaks one isn't saved.
-- A week's entries are in order, with no overlap. Each has its own id, and a project that exists.
-- A new or corrected entry's minutes are the time from its start to its stop.
-- A timesheet is filed under a Monday and its engineer, so no two of theirs cover the same day.
-- Each amendment follows a closed week or amendment of the same engineer's, so a week has one open at most, and their numbers have no gap.
-- In a closed amendment's own history, the last step for each project with hours that changed, or with a higher charge, is an approval of at least that charge.
-- A history gains one step for each thing that happened, such as a withdrawal, and no others.
-
-## What's only tested
-`stet test --thorough --scripts` covers the rest.
-- Saving shifts across midnight and across weeks, clock changes, and runs of amendments are compared with plain models.
-- Each rule in src/state.stet refuses a change that breaks it, and generated requests break none.
-- That an out-of-date screen can't delete, submit or discard, or close a week whose totals have changed, and what happens with races, lost replies and restarts.
-- That no route shows someone hours that they may not see, even by a count or a refusal. The gate notes that the general access test can't judge `approvals.waiting_count`, which is a bare number. The leak tests beside it do. It also notes that those can't get `amending.start` to work for an outsider, who has no closed week. That only reads its caller's own. The request search doesn't reach amendments either, so src/adjustments_export.tests generates those requests.
-- That payroll's screen agrees with the week's adjustments export, over generated runs of amendments.
-- That a waiting card names the return before it, and only its own project's, and that a card without that notice can't approve.
-- That editing, deleting or discarding half of a night shift warns of the other half.
-- That an engineer is asked for a submission, and offered one, only if it would be accepted.
-- That a week which waits for an emptied project shows so in its status, in payroll's list and in its engineer's reminders.
-- That a closed week reads the same after a change of lead, deputy, threshold or zone, and names who approved it.
-- That a deputy gets the lead's list, count and report, and that a slice names who may decide on it and then who did. Generated scenes in src/deputies.tests change the lead and the deputy between decisions.
-- That a new deputy can sign in, and that their invitation can't be withdrawn.
-- That Sunday night's pieces reach their own week or amendment, that an unsent amendment is in its engineer's reminders, and that a project's report has the latest closed figures.
-- That a week which an earlier release closed can be amended (test/upgrade.py), and that naming a deputy leaves its approver and its export alone (test/upgrade_deputy.py).
-- That a lead can still approve after one engineer has submitted 1,350 full weeks (test/flood.py).
-- Accounts, roles and invitations.
-- The exports, and the figures, lists and bars on the screens. Nothing about the page is proved.
-
 ## Reading the code
-Start at src/sheet.stet, which is one week as a plain value. An amendment is the same, with what src/amendment.stet adds, and src/adjustment.stet says what it pays. src/state.stet saves both under the rules, and src/access.stet says who sees what. my_week, approvals and payroll in src/ are what each kind of person calls from the screens in site/src/.
+Start at src/sheet.stet, which is one week as a plain value. AGENTS.md says where everything else is.
 
 The page uses Stet's look, data tables, dialogs, menus, tabs, comboboxes, toasts and tooltips. It leaves these:
 - extra/data_table, for a week's entries and a slice's. Their order is the point, so they're lists that can't be sorted.
