@@ -13,15 +13,15 @@ Four words come up everywhere:
 NOTES.md has the detailed rules.
 
 ## Try it
-You need Stet, and Node 22.15 or later. In a fresh checkout, this starts an empty server with one admin, who is also a payroll officer:
+The app is written in Stet. In a fresh checkout, this starts an empty server, which saves in data/. It has one admin, who is also a payroll officer:
 
-    ADMIN_EMAIL=admin@example.com ADMIN_PASSWORD=a-long-password stet run --watch
+    ADMIN_EMAIL=admin@example.com ADMIN_PASSWORD=a-long-password stet run
 
 The example uses a week in January 2025, so it works whatever today's date is.
 
-1. **Invite two people.** Open http://127.0.0.1:8081, and sign in with that address and password. Under People, use "Invite someone" to invite Ann at ann@example.com, and then Lena at lena@example.com. Each one's link is printed in the terminal.
+1. **Invite two people.** Open http://127.0.0.1:8080, and sign in with that address and password. Under People, use "Invite someone" to invite Ann at ann@example.com, and then Lena at lena@example.com. Each one's link is printed in the terminal.
 2. **Add two projects.** Under Projects, use "New project" to add Bridge, with the code BR-1 and Lena as its lead. Then add Tunnel, with the code TU-1 and Admin as its lead.
-3. **Sign in as Ann.** Open her link, set a long password, and sign in with it. Then go to http://127.0.0.1:8081/?week=2025-01-06.
+3. **Sign in as Ann.** Open her link, set a long password, and sign in with it. Then go to http://127.0.0.1:8080/?week=2025-01-06.
 4. **Enter her week.** On Monday, use "Add time" to add 8:00 AM to 5:00 PM on Bridge. Press the copy button on Tuesday, Wednesday and Thursday. On Friday, add 8:00 AM to 2:00 PM on Tunnel. That makes 42 hours, and the 2 that are past the threshold of 40 are Tunnel's charge. Press "Submit for approval".
 5. **Approve Bridge as Lena.** Open her link, set a password, and sign in with it. Under Approvals, she sees just Bridge's 36 hours. Press "Approve".
 6. **Approve Tunnel as the admin.** Sign out, and sign in as admin@example.com again. Under Approvals, press "Approve".
@@ -68,7 +68,7 @@ These aren't proved for every request, but a change that breaks one isn't saved:
 - Only payroll sets someone else's name.
 
 ## What's only tested
-`stet test --thorough --scripts` runs the tests, and its scripts need Python 3.9 or later. They show the following, none of which is proved:
+`stet test --thorough --scripts` runs the tests, which need Node 22.15 and Python 3.9, or later versions. They show the following, none of which is proved:
 - The page has the right figures, reminders, notices and warnings, and the example above works (src/readme.tests).
 - People can be invited and sign in, and have the roles that they were given.
 - Today's date is found in the firm's zone. That decides when a week is over, which days take time, and which week pays an amendment.
@@ -96,7 +96,7 @@ The tests print a few "Not tested" notes about src/access.tests. Its general tes
 - **A spreadsheet may misread a code such as MAR12 or 007.** It may take the first for a date, and the second is exported with a ' before it. A code can't be corrected, even for a stray space.
 
 ## Reading the code
-Start at src/sheet.stet, which is one week as a plain value. AGENTS.md says where everything else is.
+Start at src/sheet.stet, which is one week as a plain value. AGENTS.md says where everything else is. While you edit, `stet run --watch` keeps the page at http://127.0.0.1:8081 up to date.
 
 The page uses Stet's look, data tables, dialogs, menus, tabs, comboboxes, toasts and tooltips. It leaves these:
 - extra/data_table, for a week's entries and a slice's. Their order is the point, so they're lists that can't be sorted.
