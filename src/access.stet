@@ -162,17 +162,25 @@ pub fn slices_between(
   last: Date,
 ) -> List<SliceId> {
   check_oversees(db, user, project_id)
-  worked_on = sheet_ids(
+  worked_on = slices_of(
+    project_id,
     db.sheets.all_with_key(it => it.project, project_id).keys(),
     db.amendments.all_with_key(it => it.project, project_id).keys(),
   )
 
-  Set.of(worked_on.filter(id => first <= id.week <= last)).keys().map(id => id.slice(project_id))
+  Set.of(worked_on.filter(id => first <= id.week <= last)).keys()
 }
 
-// The timesheets that these weeks and amendments belong to.
-fn sheet_ids(weeks: [SheetKey], amendments: [VersionKey]) -> List<SheetId> {
-  weeks.map(key => SheetId(key)) + amendments.map(key => VersionId(key).sheet)
+// A project's slice of each of these weeks and amendments. It takes the keys so as not to copy them.
+fn slices_of(
+  project_id: Str,
+  take weeks: List<SheetKey>,
+  take amendments: List<VersionKey>,
+) -> List<SliceId> {
+  var found = List<SliceId>()
+  for key in take weeks { found.push(SheetId(key).slice(project_id)) }
+  for key in take amendments { found.push(VersionId(key).sheet.slice(project_id)) }
+  found
 }
 
 fn no_such_hours() -> calls.CallError {
@@ -191,13 +199,14 @@ pub fn decision_refusal(user: User, saved: Project, engineer_id: Str) -> Text? {
 pub fn slices_to_decide(db: State, user: User) -> List<SliceId> {
   var found = List<SliceId>()
   for (project_id, saved) in overseen_projects(db, user) {
-    waiting = sheet_ids(
+    waiting = slices_of(
+      project_id,
       db.sheets.all_with_key(it => it.waiting, project_id).keys(),
       db.amendments.all_with_key(it => it.waiting, project_id).keys(),
     )
 
-    for id in waiting {
-      if decision_refusal(user, saved, id.engineer_id) is none { found.push(id.slice(project_id)) }
+    for id in take waiting {
+      if decision_refusal(user, saved, id.engineer_id) is none { found.push(id) }
     }
   }
 

@@ -18,8 +18,9 @@ pub SliceId is fields.Fields
 
 pub fn SheetId.version(self, number: Int) -> VersionId { VersionId { sheet: self, number } }
 
-pub fn SheetId.slice(self, project_id: Str) -> SliceId {
-  SliceId { week: @week, engineer_id: @engineer_id, project_id }
+pub fn SheetId.slice(take self, project_id: Str) -> SliceId {
+  SheetId { week, engineer_id } = take self
+  SliceId { week, engineer_id, project_id }
 }
 
 pub fn VersionId.is_week_itself(self) -> Bool { @number == week_itself }
