@@ -171,7 +171,8 @@ pub fn slices_between(
   Set.of(worked_on.filter(id => first <= id.week <= last)).keys()
 }
 
-// A project's slice of each of these weeks and amendments. It takes the keys so as not to copy them.
+// A project's slice of each of these weeks and amendments. It takes the keys so as not to copy
+// them.
 fn slices_of(
   project_id: Str,
   take weeks: List<SheetKey>,

@@ -1,6 +1,5 @@
 // What leads see of an amendment, and decide on.
 import calls { Seen }
-import tasks
 import server/scenarios
 import ./approvals
 import ./main { play }

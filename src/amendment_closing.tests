@@ -1,6 +1,5 @@
 // Payroll's list of open amendments, and closing one.
 import calls { Seen }
-import tasks
 import server/scenarios { TestClient }
 import ./approvals
 import ./main { play }

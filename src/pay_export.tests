@@ -1,4 +1,3 @@
-import calls
 import server/scenarios { Reply, TestClient, anonymous }
 import ./main { play }
 import ./my_week

@@ -1,4 +1,3 @@
-import tasks
 import server/scenarios { kill, start, wait }
 import ./account { signed_in }
 import ./approvals

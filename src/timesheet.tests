@@ -1,4 +1,3 @@
-import calls
 import server/scenarios
 import ./approvals { ShownSlice }
 import ./firm_settings { Hours }

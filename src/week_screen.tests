@@ -1,4 +1,3 @@
-import calls
 import test_tabs { BrowserTab, css }
 import server/scenarios { wait }
 import ./main { play }

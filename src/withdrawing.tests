@@ -1,6 +1,5 @@
 // A week in which a project that was submitted has lost all of its hours.
 import calls { Seen }
-import tasks
 import test_tabs { css }
 import server/scenarios { TestClient, kill, start }
 import ./main { play }
